@@ -1,0 +1,147 @@
+// Reads the line that names a ticket's columns.
+import ./figures
+import ./moisture { Basis }
+import ./units { Unit }
+import ./words { Word }
+
+// `design` is the recipe for one yard or one cubic meter, and `target` is for the whole load.
+pub type Column =
+  | design
+  | target
+  | actual
+  | moisture
+  | total_moisture
+  | free_moisture
+  | absorption
+  | other
+
+pub data Place { column: Column, from: Int = 0, to: Int = 0 }
+
+// `places` has only the columns of figures. `unit` is one that's given in the heading itself.
+pub data Heading { places: List<Place>, unit: Unit? = none, is_in_columns: Bool = false }
+
+// This is the guess for a ticket that has no heading, which the inspector has to confirm.
+pub fn assumed() -> Heading {
+  columns = [Column.target, :actual, :moisture, :absorption]
+  Heading { places: columns.map(column => Place { column }) }
+}
+
+pub fn Heading.has(self, column: Column) -> Bool { @places.any(place => place.column == column) }
+
+// An absorption column hints at total moisture, but a wrong guess would take the absorbed water
+// off twice. So only the heading's own words count.
+pub fn Heading.basis(self) -> Basis? {
+  if @has(:free_moisture) { :free } else if @has(:total_moisture) { :total } else { none }
+}
+
+pub fn Heading.moisture_column(self) -> Column {
+  match @basis() {
+    some(:free) => :free_moisture
+    some(:total) => :total_moisture
+    none => :moisture
+  }
+}
+
+pub fn read(line: [Word]) -> Heading? {
+  if line.any(word => figures.read_number(word.text) is not none) { return none }
+
+  var places = List<Place>(), unit: Unit? = none
+  for cell in cells_of(line) {
+    for place in places_in(cell) {
+      // Whatever comes before the first known column describes the material.
+      if place.column != :other or not places.is_empty() { places.push(place) }
+    }
+  }
+
+  var heading = Heading { places, is_in_columns: words.are_in_columns(line) }
+  if not heading.has(:target) {
+    for edit place in heading.places {
+      if place.column == :design { place.column = :target }
+    }
+  }
+
+  if not heading.has(:target) or not heading.has(:actual) { return none }
+  heading.unit = unit_of_weights(line, heading.places)
+  heading
+}
+
+// Splits the line into cells, and each of their words into its runs of letters.
+fn cells_of(line: [Word]) -> List<List<Word>> {
+  var cells = List<List<Word>>()
+  for word in line {
+    if word.starts_cell or cells.is_empty() { cells.push([]) }
+    for text in words.letter_runs(word.text) { cells[cells.size - 1].push(Word { ..word, text }) }
+  }
+
+  cells
+}
+
+// A cell is usually one column, but with single spaces the whole heading is one cell.
+fn places_in(cell: [Word]) -> List<Place> {
+  terms = cell.filter(word => not is_filler(word.text))
+  if terms.is_empty() { return [] }
+  whole_cell = Place { column: :other, from: cell[0].from, to: cell[cell.size - 1].to }
+  if terms.size == 2 and pair_named(terms[1].text, terms[0].text) is some(column) {
+    if column is :free_moisture | :total_moisture { return [Place { ..whole_cell, column }] }
+  }
+
+  places = places_named(terms)
+  known = places.filter(place => place.column != :other)
+  if known.any(place => place.column != known[0].column) { return places }
+  [Place { ..whole_cell, column: known.first()?.column else :other }]
+}
+
+fn places_named(terms: [Word]) -> List<Place> {
+  var places = List<Place>(), at = 0
+  while at < terms.size {
+    term = terms[at]
+    if terms.get(at + 1) is some(next) and pair_named(term.text, next.text) is some(column) {
+      places.push(Place { column, from: term.from, to: next.to })
+      at += 2
+    } else {
+      places.push(Place { column: column_named(term.text), from: term.from, to: term.to })
+      at += 1
+    }
+  }
+
+  places
+}
+
+fn pair_named(first: Str, second: Str) -> Column? {
+  match (first, column_named(second)) {
+    ("total" | "tot", :moisture) => :total_moisture
+    ("free" | "surface" | "surf", :moisture) => :free_moisture
+    ("ssd", :target) => :design
+    ("actual" | "free" | "total" | "moisture", _) if second is "water" | "wat" => :other
+    else => none
+  }
+}
+
+table column_named(word: Str) -> Column {
+  "design" or "recipe"                        => :design
+  "target" or "tgt" or "required" or "req" or "reqd" => :target
+  "actual" or "act" or "batched" or "weighed" => :actual
+  "moisture" or "moist" or "mois" or "mst" or "mc" => :moisture
+  "absorption" or "absorp" or "absorb" or "abs" => :absorption
+  else                                        => :other
+}
+
+// These words add to a column's name, or head a column that has no figures.
+fn is_filler(word: Str) -> Bool {
+  word is "qty" | "quantity" | "wt" | "wgt" | "weight" | "amount" | "content" | "pct" | "percent"
+    or word is "unit" | "units" | "uom" | "status"
+    or figures.unit_named(word) is not none
+}
+
+// Finds the "lb" in "Actual (lb)", and not the "gal" in a later "Free water (gal)".
+fn unit_of_weights(line: [Word], places: [Place]) -> Unit? {
+  weights = places.filter(place => place.column is :target | :actual)
+  from = weights.first()?.from else 0
+  last = weights.last()?.from else 0
+  end = places.first_where(place => place.from > last)?.from else Int.max_value()
+  line
+    .filter(word => from <= word.from < end)
+    .flat_map(word => words.letter_runs(word.text))
+    .filter_map(text => figures.unit_named(text))
+    .first()
+}

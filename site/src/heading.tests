@@ -1,0 +1,34 @@
+fn heading(line: Str) -> Heading { read(words.of(line)) else panic("that's a heading") }
+
+fn columns(line: Str) -> List<Column> { heading(line).places.map(place => place.column) }
+
+test "names of several words are one column each, however they're spaced" {
+  line = each(
+    "Material   Design Qty   Required   Batched   % Var   % Moisture   Actual Wat",
+    "Material Design Qty Required Batched % Var % Moisture Actual Wat",
+  )
+  expect columns(line) == [:design, :target, :actual, :other, :moisture, :other]
+}
+
+test "columns can come in any order, and one for units has no figures" {
+  expect columns("Code|Material|Abs%|Moist%|UOM|Actual|Adj Target")
+    == [:absorption, :moisture, :actual, :target]
+}
+
+test "the basis of the moisture is only known if the heading says it" {
+  expect heading("Item  Target  Actual  Total Moist %  Abs %").basis() == :total
+  expect heading("Item  Target  Actual  Moisture (free)  Abs %").basis() == :free
+  expect heading("Item Target Actual Surface Moisture").basis() == :free
+  expect heading("Item  Target  Actual  Moisture  Absorption").basis() is none
+  expect heading("Item Target Actual Moisture Free Water").basis() is none
+}
+
+test "the weights' unit is read, and not another column's" {
+  expect heading("Item  Target (kg)  Actual (kg)  Free water (L)").unit == :kilogram
+  expect heading("Item  Target  Actual  Free water (gal)").unit is none
+}
+
+test "other lines aren't headings" {
+  line = each("", "Truck  Driver  Ticket", "Design 320 gl  Actual 300 gl", "Actual slump")
+  expect read(words.of(line)) is none
+}
