@@ -81,8 +81,8 @@ fn places_in(cell: [Word]) -> List<Place> {
   terms = cell.filter(word => not is_filler(word.text))
   if terms.is_empty() { return [] }
   whole_cell = Place { column: :other, from: cell[0].from, to: cell[cell.size - 1].to }
-  if terms.size == 2 and pair_named(terms[1].text, terms[0].text) is some(column) {
-    if column is :free_moisture | :total_moisture { return [Place { ..whole_cell, column }] }
+  if terms is [first, second] and cell_named(first.text, second.text) is some(column) {
+    return [Place { ..whole_cell, column }]
   }
 
   places = places_named(terms)
@@ -105,6 +105,16 @@ fn places_named(terms: [Word]) -> List<Place> {
   }
 
   places
+}
+
+// These pairs are only one column when they fill a cell. Elsewhere they may be two.
+fn cell_named(first: Str, second: Str) -> Column? {
+  match (column_named(first), column_named(second)) {
+    (:actual, :moisture) => :moisture
+    (:moisture, :other) => pair_named(second, first) else :other
+    (:absorption, :other) => :other
+    else => none
+  }
 }
 
 fn pair_named(first: Str, second: Str) -> Column? {

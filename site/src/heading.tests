@@ -15,6 +15,11 @@ test "columns can come in any order, and one for units has no figures" {
     == [:absorption, :moisture, :actual, :target]
 }
 
+test "a correction for moisture isn't the moisture" {
+  expect columns("Item  Target  Actual  Moisture Adj  Actual Moisture  Abs Water")
+    == [:target, :actual, :other, :moisture, :other]
+}
+
 test "the basis of the moisture is only known if the heading says it" {
   expect heading("Item  Target  Actual  Total Moist %  Abs %").basis() == :total
   expect heading("Item  Target  Actual  Moisture (free)  Abs %").basis() == :free

@@ -1,0 +1,131 @@
+// Fits a line's figures to the heading's columns. Where that would take a guess, the figure is left
+// out or the row isn't read, since either one stops a pass and a wrong figure might not.
+import ./figures { Figure }
+import ./heading { Column, Heading, Place }
+import ./units { Amount, Number, Unit }
+import ./words { Word }
+
+// A line with one figure, such as "Water in truck: 5 gal", has no target.
+pub data Row {
+  label: Text,
+  actual: Amount,
+  target: Amount? = none,
+  unit: Unit? = none,
+  moisture: Number? = none,
+  absorption: Number? = none,
+}
+
+type Cells = List<(Column, Figure)>
+
+// What a line is called, whether or not its figures can be read.
+pub fn label_of(line: [Word], heading: Heading) -> Text {
+  end = figures_of(line, heading).first()?.first_word else line.size
+  words.joined(line[..end]).trim_end_chars(ascii_set(":= "))
+}
+
+pub fn read(line: [Word], heading: Heading) -> Row? {
+  found = figures_of(line, heading)
+  cells = try fit(found, heading, is_in_columns: words.are_in_columns(line))
+  actual = try cells.first_where(((column, _)) => column == :actual)?.1
+  target = cells.last_where(((column, _)) => column == :target)?.1 else Figure { number: none }
+  if actual.is_percent or target.is_percent { return none }
+  if actual.unit is not none and target.unit is not none and actual.unit != target.unit {
+    return none
+  }
+
+  label = label_of(line, heading)
+  Row {
+    label,
+    actual: try Amount.of(try actual.number),
+    target: if target.number is some(number) { try Amount.of(number) } else { none },
+    unit: actual.unit else target.unit else unit_in(label) else heading.unit,
+    moisture: percent_in(cells, heading.moisture_column()),
+    absorption: percent_in(cells, :absorption),
+  }
+}
+
+// Some plants end the label with the unit, as in "Water (gal)". A lone "L" is too often a grade.
+fn unit_in(label: Str) -> Unit? {
+  last = try label.words().list().last()
+  if last is "L" | "l" | "#" { return none }
+  figures.unit_named(last.lower_ascii().trim_chars(ascii_set("()[]")))
+}
+
+fn percent_in(cells: Cells, wanted: Column) -> Number? {
+  (_, figure) = try cells.first_where(((column, _)) => column == wanted)
+  if figure.unit is none { figure.number } else { none }
+}
+
+// The figures that end a line, without a number that belongs to its label, as in "STONE 57".
+fn figures_of(line: [Word], heading: Heading) -> List<Figure> {
+  var found = figures.trailing(line)
+  while found.size > 1 and begins_with_label(found, line, heading) { found.remove(0) }
+  found
+}
+
+fn begins_with_label(found: [Figure], line: [Word], heading: Heading) -> Bool {
+  first = found[0]
+  word = line[first.first_word]
+  is_in_label_cell = words.are_in_columns(line) and not word.starts_cell
+  if first.number is none {
+    return is_in_label_cell or (word.text == "-" and found.size == 2)
+  }
+
+  // Type 1L is a cement, and not a liter of it.
+  if word.text == "1L" and found.size >= 3 and not word.starts_cell { return true }
+
+  is_bare = word.text.parse_digits(10) is not none and first.unit is none and not first.is_percent
+  if not is_bare or found.size < 3 { return false }
+  if found.size > heading.places.size { return is_in_label_cell or word.text.size <= 3 }
+  if is_in_label_cell { return not is_under(first, heading.places[0]) }
+  not word.starts_cell and found[1].unit is not none and found[2].unit is not none
+}
+
+fn fit(found: [Figure], heading: Heading, is_in_columns: Bool) -> Cells? {
+  columns = heading.places.map(place => place.column)
+  if found.size == 1 { return in_order([Column.actual], found) }
+  if found.size == columns.size { return in_order(columns, found) }
+  if found.is_empty() or found.size > columns.size { return none }
+  if is_in_columns and heading.is_in_columns and by_position(found, heading) is some(cells) {
+    return cells
+  }
+
+  weights_only(found, columns)
+}
+
+fn in_order(columns: [Column], found: [Figure]) -> Cells {
+  List.filled_by(columns.size, at => (columns[at], found[at]))
+}
+
+// Each figure has to stand under a heading of its own, and one of them has to be the actual weight.
+fn by_position(found: [Figure], heading: Heading) -> Cells? {
+  var cells: Cells = [], next = 0
+  for figure in found {
+    at = try heading.places.find_where(place => is_under(figure, place))
+    if at < next or heading.places.count(place => is_under(figure, place)) > 1 { return none }
+    cells.push((heading.places[at].column, figure))
+    next = at + 1
+  }
+
+  if cells.any(((column, _)) => column == :actual) { cells } else { none }
+}
+
+fn is_under(figure: Figure, place: Place) -> Bool {
+  figure.from < place.to and place.from < figure.to
+}
+
+// Some cells are blank, and there's no telling which. The weights can still be found if they're
+// the first columns or the last, but a lone percentage could be a variance or an absorption.
+fn weights_only(found: [Figure], columns: [Column]) -> Cells? {
+  weights = columns.filter(column => column is :design | :target | :actual)
+  amounts = found.filter(figure => not figure.is_percent)
+  wanted = if amounts.size == 2 { weights.filter(column => column != :design) } else { weights }
+
+  if amounts.size < wanted.size { return none }
+  if columns[..weights.size] == weights { return in_order(wanted, found) }
+  if columns[columns.size - weights.size..] == weights {
+    return in_order(wanted, found[found.size - wanted.size..])
+  }
+
+  if amounts.size == wanted.size { in_order(wanted, amounts) } else { none }
+}

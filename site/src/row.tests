@@ -1,0 +1,65 @@
+const in_columns = "Material      Target     Actual    Var %   Moist %   Abs %"
+const run_together = "Material Target Actual Moist Abs"
+
+fn under(heading_text: Str, line: Str) -> Row? {
+  read(words.of(line), heading.read(words.of(heading_text)) else panic("that's a heading"))
+}
+
+test "a full row is read in order" {
+  expect under(in_columns, "SAND  14,108 lb  14,080 lb  -0.2  4.5  1.2") == Row {
+    label: "SAND",
+    target: 14_108,
+    actual: 14_080,
+    unit: :pound,
+    moisture: 4.5,
+    absorption: 1.2,
+  }
+}
+
+test "a blank cell is found by position, so an absorption isn't taken for the moisture" {
+  row = under(in_columns, "SAND           14108      14080     -0.2               1.2")
+  expect row == Row { label: "SAND", target: 14_108, actual: 14_080, absorption: 1.2 }
+  expect under("Material\tTarget\tActual\tMoist\tAbs", "SAND\t14108\t14080\t\t1.2") == row
+  expect under(run_together, "SAND 14108 14080 -- 1.2") == row
+}
+
+test "a lone percentage that isn't under a heading is left out" {
+  expect under(run_together, "SAND 14108 14080 1.2")
+    == Row { label: "SAND", target: 14_108, actual: 14_080 }
+}
+
+test "a number at the end of a label stays in the label" {
+  expect under(in_columns, "WRDA 64          200        198     -1.0")?.label == "WRDA 64"
+  expect under(run_together, "WRDA 64 200 oz 198 oz")?.label == "WRDA 64"
+  expect under(run_together, "STONE 57 18000 18100 0.5 1.0")?.label == "STONE 57"
+}
+
+test "the design quantity isn't taken for the target" {
+  headings = "Material Design Required Batched Var Moisture"
+  full = Row { label: "CEMENT", target: 5640, actual: 5630 }
+  expect under(headings, "CEMENT 564 5640 5630 -0.18%") == full
+  expect under(headings, "CEMENT 5640 5630 -0.18%") == full
+}
+
+test "the weights can be the last columns" {
+  expect under("Material Moist Abs Actual Target", "CEMENT 4990 5000")
+    == Row { label: "CEMENT", target: 5000, actual: 4990 }
+}
+
+test "a unit can come from the label or the heading" {
+  expect under("Item Target Actual (lb)", "Water (gal) 200 198")?.unit == :gallon
+  expect under("Item Target Actual (lb)", "Cement 1L 500 498")?.unit == :pound
+}
+
+test "a row isn't read if its weights are blank, negative, garbled, huge or in two units" {
+  line = each(
+    "WATER 200 gal --",
+    "WATER 200 -198",
+    "WATER 200 gal 1650 lb",
+    "SAND 14108 14,O80",
+    "SAND 14108 4.5%",
+    "SAND 14108 9999999",
+    "SAND 14108 14080 1 2 3 4",
+  )
+  expect under(run_together, line) is none
+}
