@@ -1,0 +1,104 @@
+// Works out what a row's label means. A label is only familiar if every word in it is.
+import ./ingredient { Kind }
+import ./words
+
+// `kind` is the best guess, which is only relied on if `is_familiar`.
+pub data Meaning { kind: Kind?, is_familiar: Bool }
+
+// Each phrase is replaced by one word before the label is read, so that a water reducer isn't
+// taken for water, or slag cement for plain cement.
+const phrases: List<(Text, Text)> = [
+  ("water reducer", "admixture"),
+  ("water reducing", "admixture"),
+  ("water red", "admixture"),
+  ("fly ash", "flyash"),
+  ("silica fume", "flyash"),
+  ("slag cement", "slag"),
+  ("fine aggregate", "sand"),
+  ("fine agg", "sand"),
+  ("coarse aggregate", "stone"),
+  ("coarse agg", "stone"),
+]
+
+pub fn meaning(label: Str) -> Meaning {
+  terms = terms_of(label)
+  kinds = terms.filter_map(term => kind_named(term))
+  if kinds.is_empty() {
+    return Meaning { kind: terms.filter_map(hint).first(), is_familiar: false }
+  }
+
+  is_one_kind = kinds.all(kind => kind == kinds[0])
+  if is_one_kind and kinds[0] == :water { return meaning_of_water(terms) }
+  is_plain = terms.all(term => kind_named(term) is not none or is_qualifier(term))
+  Meaning { kind: if is_one_kind { kinds[0] } else { none }, is_familiar: is_one_kind and is_plain }
+}
+
+fn meaning_of_water(terms: [Text]) -> Meaning {
+  place = terms.filter_map(term => later_water(term)).first()
+  is_plain = terms.all(term => {
+    kind_named(term) == :water
+      or is_qualifier(term)
+      or later_water(term) is not none
+      or term is "added" | "in" | "on" | "at" | "the" | "left"
+  })
+
+  Meaning { kind: place else :water, is_familiar: is_plain }
+}
+
+fn terms_of(label: Str) -> List<Text> {
+  var text = " {words.letter_runs(label).join(" ")} "
+  for (phrase, term) in phrases { text = text.replace(" {phrase} ", " {term} ") }
+  words.letter_runs(text)
+}
+
+pub fn names_ingredient(text: Str) -> Bool {
+  terms_of(text).any(term => kind_named(term) is not none or term is "agg" | "aggregate")
+}
+
+// Whether the text tells of water that didn't come through the plant's meter.
+pub fn names_later_water(text: Str) -> Bool {
+  terms = terms_of(text)
+  terms.any(term => kind_named(term) == :water)
+    and terms.any(term => later_water(term) is not none or term == "added")
+}
+
+table kind_named(term: Str) -> Kind? {
+  "cement" or "cem" or "portland" or "opc"    => :cement
+  "flyash" or "slag" or "ggbs" or "ggbfs" or "pfa" => :supplement
+  "pozzolan" or "microsilica" or "metakaolin" => :supplement
+  "sand"                                      => :sand
+  "stone" or "gravel" or "rock" or "limestone" or "granite" => :stone
+  "water" or "wtr"                            => :water
+  "ice"                                       => :ice
+  "admixture" or "admix" or "air" or "aea" or "retarder" => :admixture
+  "accelerator" or "plasticizer" or "superplasticizer" => :admixture
+  "wra" or "mrwr" or "hrwr"                   => :admixture
+  "fiber" or "fibers" or "fibre" or "fibres"  => :dry_additive
+  else                                        => none
+}
+
+// These are too short to be sure of. "FA" has no hint, since it's fly ash at one plant and fine
+// aggregate at the next.
+table hint(term: Text) -> Kind? {
+  "agg" or "aggregate" or "ca" or "stn" or "pea" or "coarse" => :stone
+  "snd" or "fines"                => :sand
+  "ash" or "scm"                  => :supplement
+  "cmt" or "type"                 => :cement
+  "wr" or "wrda" or "ae" or "adm" => :admixture
+  else                            => none
+}
+
+table later_water(term: Str) -> Kind? {
+  "truck" or "drum" or "wash" or "washout" => :drum_water
+  "site" or "jobsite" or "job" or "temper" => :added_water
+  else                                     => none
+}
+
+// Words that describe a material without changing what it is.
+fn is_qualifier(term: Str) -> Bool {
+  term is "type" | "class" | "grade" | "no" | "i" | "ii" | "iii" | "il" | "v" | "gu" | "c" | "f"
+    or term is "natural" | "washed" | "crushed" | "manufactured" | "concrete" | "river" | "pea"
+    or term is "fine" | "coarse" | "mm" | "in" | "inch" | "entrainer" | "entraining" | "agent"
+    or term is "hot" | "cold" | "chilled" | "city" | "well" | "batch" | "plant"
+    or term is "lb" | "kg" | "gal" | "oz" | "ml" | "l"
+}
