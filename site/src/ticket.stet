@@ -1,0 +1,147 @@
+// Reads a pasted ticket into entries. Every line that isn't blank becomes one, so that nothing is
+// dropped before the inspector has had the chance to see it.
+import ./figures
+import ./heading { Heading }
+import ./labels
+import ./moisture { Basis }
+import ./row { Row }
+import ./words { Word }
+
+// A real ticket has a few dozen lines, and a pasted book would stall the page.
+pub const max_size = 20_000
+
+// A `remark` is something like a date, a slump or a total.
+pub type Role = heading | remark | ingredient
+
+// `line` counts from 1. `row` is there whenever figures could be read, even in a remark.
+pub data Entry {
+  line: Size,
+  text: Text,
+  role: Role,
+  label: Text,
+  row: Row? = none,
+  basis: Basis? = none,
+}
+
+// `heading` is the text of the first one, and is none if the columns had to be assumed.
+pub data Ticket { entries: List<Entry>, heading: Text? }
+
+pub fn read(text: Str) -> Ticket {
+  lines = text.lines()
+  is_csv = lines.any(line => line.count(",") >= 2 and heading_in(line, is_csv: true) is not none)
+  first_heading = lines.find_where(line => heading_in(line, is_csv: is_csv) is not none)
+
+  var entries = List<Entry>(), columns = heading.assumed()
+  for index, line in lines {
+    line_words = words.of(line, is_csv: is_csv)
+    if heading.read(line_words) is some(found) {
+      columns = found
+      entries.push(Entry {
+        line: index + 1,
+        text: words.joined(line_words),
+        role: :heading,
+        label: "",
+      })
+
+      continue
+    }
+
+    is_in_table = index > (first_heading else -1)
+    for part in statements(line_words) {
+      entries.push(entry_for(part, index + 1, columns, is_in_table))
+    }
+  }
+
+  Ticket { entries, heading: entries.first_where(entry => entry.role == :heading)?.text }
+}
+
+fn heading_in(line: Str, is_csv: Bool = false) -> Heading? {
+  heading.read(words.of(line, is_csv: is_csv))
+}
+
+// A ticket's footer can hide real water among other facts, as in "Slump: 4 in  Water in Truck:
+// 5 gl  Trim Water: 0 gl". Such a line is cut into its statements, and any other is left whole.
+fn statements(line: [Word]) -> List<List<Word>> {
+  if line.is_empty() { return [] }
+  if not labels.names_later_water(words.joined(line)) { return [line] }
+
+  var parts: List<List<Word>> = [[]]
+  for at, word in line {
+    if is_finished(parts[parts.size - 1]) and begins_statement(line, at) { parts.push([]) }
+    parts[parts.size - 1].push(word)
+  }
+
+  parts
+}
+
+fn is_finished(part: [Word]) -> Bool {
+  colon = part.find_where(word => word.text.has(':')) else return false
+  colon < part.size - 1
+}
+
+fn begins_statement(line: [Word], at: Size) -> Bool {
+  word = line[at]
+  if figures.is_part_of_figure(word.text) or word.text is "in" | "/" { return false }
+  is_break = word.starts_cell or not words.are_in_columns(line)
+  is_break and line[at..].any(later => later.text.has(':'))
+}
+
+fn entry_for(part: [Word], line: Size, columns: Heading, is_in_table: Bool) -> Entry {
+  found = row.read(part, columns)
+  role: Role = if may_be_ingredient(part, found, is_in_table) { :ingredient } else { :remark }
+  label = row.label_of(part, columns)
+  Entry { line, text: words.joined(part), role, label, row: found, basis: columns.basis() }
+}
+
+// This leans toward yes. A remark that's wrongly questioned costs a tap, and an ingredient that's
+// wrongly passed over could let a wet load through.
+fn may_be_ingredient(part: [Word], found: Row?, is_in_table: Bool) -> Bool {
+  text = words.joined(part)
+  terms = words.letter_runs(text)
+  names_ingredient = labels.names_ingredient(text)
+  has_amount = figures.has_amount(part)
+  has_digit = figures.has_digit(text.upper_ascii().replace("H2O", ""))
+
+  if found?.target is not none and (is_in_table or names_ingredient or has_amount) {
+    return terms.is_empty() or not terms.all(term => is_sum(term) or is_plain_term(term))
+  }
+
+  is_a_setting = terms.any(term => is_setting(term)) or text.lower_ascii().contains("to add")
+  if labels.names_later_water(text) or (terms.has("added") and has_amount) {
+    // "Max water added on site: 12 gal" is only a limit, but a second figure may be what was added.
+    is_only_limit = is_a_setting and part.count(word => figures.has_digit(word.text)) <= 1
+    return has_digit and not is_only_limit
+  }
+
+  if is_a_setting { return false }
+  if terms.any(term => is_sum(term)) or is_ratio(text) { return false }
+  if names_ingredient and has_amount { return true }
+  if terms.any(term => is_paperwork(term)) { return false }
+  if not is_in_table { return has_amount }
+  has_digit or (names_ingredient and terms.size <= 3)
+}
+
+fn is_ratio(text: Str) -> Bool {
+  lower = text.lower_ascii()
+  lower.contains("w/c") or lower.contains("water/cem")
+}
+
+// A total repeats what the rows have already said.
+fn is_sum(term: Str) -> Bool { term is "total" | "totals" | "gross" | "tare" | "net" }
+
+fn is_plain_term(term: Str) -> Bool {
+  term is "load" | "batch" | "weight" or figures.unit_named(term) is not none
+}
+
+// These tell of a limit or a plant's setting, and not of anything that went into the truck.
+fn is_setting(term: Str) -> Bool {
+  term is "max" | "maximum" | "allowed" | "allowable" | "permitted" | "withheld" | "held"
+    or term is "design" | "trim" | "adjust" | "ratio" | "temp" | "temperature"
+}
+
+fn is_paperwork(term: Str) -> Bool {
+  term is "ticket" | "truck" | "driver" | "date" | "time" | "customer" | "project" | "job" | "order"
+    or term is "plant" | "mix" | "load" | "slump" | "phone" | "tel" | "page" | "revolutions"
+      | "revs"
+    or term is "batches" | "psi" | "mpa" | "yd" | "yards" | "cy" | "volume" | "arrived" | "signed"
+}
