@@ -31,6 +31,9 @@ pub fn read_number(text: Str) -> Number? {
   read_unsigned(text.trim_prefix("+"))
 }
 
+// Reads a percentage as it's typed, with or without its sign.
+pub fn read_percent(text: Str) -> Number? { read_number(text.trim().trim_suffix("%").trim()) }
+
 fn read_unsigned(text: Str) -> Number? {
   if text.skip(0, numerals) < text.size or not has_digit(text) { return none }
   before_point = text.cut('.').0

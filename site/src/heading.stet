@@ -45,7 +45,7 @@ pub fn Heading.moisture_column(self) -> Column {
 pub fn read(line: [Word]) -> Heading? {
   if line.any(word => figures.read_number(word.text) is not none) { return none }
 
-  var places = List<Place>(), unit: Unit? = none
+  var places = List<Place>()
   for cell in cells_of(line) {
     for place in places_in(cell) {
       // Whatever comes before the first known column describes the material.

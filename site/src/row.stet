@@ -119,7 +119,7 @@ fn is_under(figure: Figure, place: Place) -> Bool {
 fn weights_only(found: [Figure], columns: [Column]) -> Cells? {
   weights = columns.filter(column => column is :design | :target | :actual)
   amounts = found.filter(figure => not figure.is_percent)
-  wanted = if amounts.size == 2 { weights.filter(column => column != :design) } else { weights }
+  wanted = weights.filter(column => column != :design or amounts.size > 2)
 
   if amounts.size < wanted.size { return none }
   if columns[..weights.size] == weights { return in_order(wanted, found) }

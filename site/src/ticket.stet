@@ -23,6 +23,8 @@ pub data Entry {
   basis: Basis? = none,
 }
 
+pub fn Entry.label_key(self) -> Text { @label.lower_ascii() }
+
 // `heading` is the text of the first one, and is none if the columns had to be assumed.
 pub data Ticket { entries: List<Entry>, heading: Text? }
 

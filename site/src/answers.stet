@@ -1,0 +1,45 @@
+// All that the inspector has told the page. What she types is kept as text, so that a half-typed
+// number stops a pass and doesn't quietly leave an older value in force.
+import json { Json }
+import ./ingredient { Kind }
+import ./moisture { Basis }
+import ./units { Unit }
+
+pub type Choice = count_as(Kind) | leave_out
+
+pub table Setting     | label: Str                   | usual: Str | advice: Str {
+  max_ratio           | "Highest water-cement ratio" | ""         | "Enter a ratio from 0.20 to 1, such as 0.45."
+  cement_tolerance    | "Cement tolerance"           | "1"        | "Enter 0 to 100."
+  aggregate_tolerance | "Aggregate tolerance"        | "2"        | "Enter 0 to 100."
+  water_tolerance     | "Water tolerance"            | "3"        | "Enter 0 to 100."
+  admixture_tolerance | "Admixture tolerance"        | "3"        | "Enter 0 to 100."
+  admixture_water     | "Water in liquid admixtures" | "100"      | "Enter 0 to 100."
+}
+
+// What holds from one truck to the next. `labels`, `units` and `absorptions` are keyed by a row's
+// label, and `bases` by the ticket's heading.
+pub data Project {
+  settings: Map<Setting, Text> = Map(),
+  counts_supplements: Bool = true,
+  labels: Map<Text, Choice> = Map(),
+  units: Map<Text, Unit> = Map(),
+  absorptions: Map<Text, Text> = Map(),
+  bases: Map<Text, Basis> = Map(),
+}
+
+// What's true of one truck alone. The maps are keyed by a row's whole text, so an answer can't
+// pass to a row with other figures.
+pub data Load {
+  ticket: Text = "",
+  in_drum: Text = "",
+  on_site: Text = "",
+  has_confirmed_columns: Bool = false,
+  choices: Map<Text, Choice> = Map(),
+  moistures: Map<Text, Text> = Map(),
+}
+
+pub data Answers { project: Project = Project {}, load: Load = Load {} }
+
+pub Answers is Json
+
+pub fn Project.typed(self, setting: Setting) -> Text { @settings.get(setting) else setting.usual }

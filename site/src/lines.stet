@@ -1,0 +1,145 @@
+// Settles what becomes of each entry on a ticket, from its own words and the inspector's answers.
+import ./answers { Answers, Choice }
+import ./ingredient { Ingredient, Kind }
+import ./labels
+import ./moisture { Basis }
+import ./ticket { Entry }
+import ./units { System, Unit }
+import ./wetness
+
+pub type Question =
+  | unreadable
+  | unfamiliar(guess: Kind?)
+  | repeats(line: Size, guess: Kind?)
+  | one_figure(guess: Kind)
+  | no_unit(Kind)
+  | wrong_unit(Kind)
+  | no_target(Kind)
+
+pub type Status = counted(Ingredient) | unrecognized(Question) | set_aside
+
+// `key` names the entry in a Load's answers. `repeats` is an earlier line with the same label.
+pub data Line { entry: Entry, key: Text, repeats: Size?, status: Status }
+
+// What's known about the ticket as a whole. `basis` is the inspector's answer.
+pub data Context { system: System, basis: Basis? }
+
+pub fn settle(entries: [Entry], given: Answers, context: Context) -> List<Line> {
+  claim result.size == entries.size
+  claim every at, line in result {
+    line.entry == entries[at] and is_accounted_for(line, at, given)
+  }
+
+  List.filled_by(entries.size, at => line_at(entries, at, given, context))
+}
+
+// A counted line stands for its own entry, at the weights that are printed there. An ingredient's
+// row is only ever set aside because the inspector said so.
+pub spec fn is_accounted_for(line: Line, at: Int, given: Answers) -> Bool {
+  match line.status {
+    :counted(item) => item.id == at
+      and line.entry.row is some(printed)
+      and item.actual == printed.actual
+      and item.target == printed.target
+    :unrecognized(_) => true
+    :set_aside => line.entry.role != :ingredient
+      or given.load.choices.get(line.key) == :leave_out
+      or given.project.labels.get(line.entry.label_key()) == :leave_out
+  }
+}
+
+fn line_at(entries: [Entry], at: Size, given: Answers, context: Context) -> Line {
+  require at < entries.size
+  claim result.entry == entries[at] and is_accounted_for(result, at, given)
+
+  entry = entries[at]
+  key = "{entries[..at].count(other => other.text == entry.text)} {entry.text}"
+  repeats = earlier_row(entries[..at], entry)
+  status: Status = match intent(entry, given.load.choices.get(key), repeats, given) {
+    :leave_out => :set_aside
+    :ask(question) => :unrecognized(question)
+    :count_as(kind) => weigh(entry, at, kind, key, given, context)
+  }
+
+  Line { entry, key, repeats, status }
+}
+
+fn earlier_row(earlier: [Entry], entry: Entry) -> Size? {
+  earlier.first_where(other => {
+    other.role == :ingredient
+      and other.row is not none
+      and other.label.equals_no_case_ascii(entry.label)
+  })?.line
+}
+
+type Intent = count_as(Kind) | leave_out | ask(Question)
+
+fn intent(entry: Entry, chosen: Choice?, repeats: Size?, given: Answers) -> Intent {
+  if chosen is some(:count_as(kind)) { return :count_as(kind) }
+  if chosen == :leave_out or entry.role != :ingredient { return :leave_out }
+  remembered = given.project.labels.get(entry.label_key())
+  if remembered == :leave_out { return :leave_out }
+  printed = entry.row else return :ask(:unreadable)
+
+  meaning = if remembered is some(:count_as(kind)) {
+    labels.Meaning { kind, is_familiar: true }
+  } else {
+    labels.meaning(entry.label)
+  }
+
+  // A ticket that's pasted twice would double the allowance.
+  if repeats is some(line) { return :ask(:repeats(line, meaning.kind)) }
+  kind = meaning.kind else return :ask(:unfamiliar(none))
+  if not meaning.is_familiar { return :ask(:unfamiliar(kind)) }
+
+  // Slag is also sold as an aggregate, and a moisture gives that away.
+  if kind.group == :cement and (printed.moisture else 0) > 0 { return :ask(:unfamiliar(none)) }
+
+  // The one figure may be a target whose actual weight is missing.
+  is_doubtful = printed.target is none and kind.group is not none and not kind.is_always_weighed()
+  if is_doubtful { :ask(:one_figure(kind)) } else { :count_as(kind) }
+}
+
+fn weigh(entry: Entry, id: Size, kind: Kind, key: Str, given: Answers, context: Context) -> Status {
+  printed = entry.row else return :unrecognized(:unreadable)
+  if kind.is_always_weighed() and printed.target is none { return :unrecognized(:no_target(kind)) }
+  unit = unit_of(entry, given)
+    else usual_unit(kind, context.system)
+    else return :unrecognized(:no_unit(kind))
+  if kind.is_always_weighed() and unit.is_volume { return :unrecognized(:wrong_unit(kind)) }
+
+  :counted(Ingredient {
+    id,
+    label: if entry.label.is_empty() { kind.label } else { entry.label },
+    kind,
+    unit,
+    actual: printed.actual,
+    target: printed.target,
+    moisture: wetness.of(entry, key, given, entry.basis else context.basis),
+  })
+}
+
+fn unit_of(entry: Entry, given: Answers) -> Unit? {
+  entry.row?.unit else given.project.units.get(entry.label_key())
+}
+
+// A solid is always weighed, but 200 of water could be pounds or eight times as much.
+fn usual_unit(kind: Kind, system: System) -> Unit? {
+  if kind.is_always_weighed() or kind == :dry_additive { system.weight_unit() } else { none }
+}
+
+pub fn system_of(entries: [Entry], given: Answers) -> System {
+  found = entries.filter(entry => entry.role == :ingredient).filter_map(it => unit_of(it, given))
+  (found.first_where(unit => not unit.is_volume) else found.first())?.system else :us
+}
+
+// Records the inspector's choice for a line. What an unfamiliar label means is kept for later
+// trucks too, but a choice about a repeated row says nothing about its label.
+pub fn choose(edit given: Answers, line: Line, choice: Choice) {
+  given.load.choices[line.key] = choice
+  is_about_label = line.entry.role == :ingredient
+    and line.repeats is none
+    and not line.entry.label.is_empty()
+    and not labels.meaning(line.entry.label).is_familiar
+  if is_about_label { given.project.labels[line.entry.label_key()] = choice }
+}

@@ -1,0 +1,45 @@
+// Finds an aggregate's moisture and absorption, on the ticket or in what the inspector has typed.
+import ./answers { Answers }
+import ./figures
+import ./moisture { Basis, Content, FreeContent, Moisture }
+import ./ticket { Entry }
+import ./units
+
+// `key` names the entry in the load's answers.
+pub fn of(entry: Entry, key: Str, given: Answers, basis: Basis?) -> Moisture? {
+  // Nothing stands in for a figure that's missing.
+  claim if entry.row?.moisture is none and not given.load.moistures.has(key) { result is none }
+  claim if basis is none { result is none }
+  claim if basis == :total and entry.row?.absorption is none {
+    result is none or given.project.absorptions.has(entry.label_key())
+  }
+
+  content = try (printed_moisture(entry, basis)
+    else read_moisture(try given.load.moistures.get(key), basis))
+  absorption = printed_absorption(entry) else typed_absorption(entry, given)
+  match try basis {
+    :total => :total(try Content.of(content), try absorption)
+    :free => :free(content, absorption)
+  }
+}
+
+fn typed_absorption(entry: Entry, given: Answers) -> Content? {
+  read_absorption(try given.project.absorptions.get(entry.label_key()))
+}
+
+// A printed figure that can't be a moisture counts as missing.
+pub fn printed_moisture(entry: Entry, basis: Basis?) -> FreeContent? {
+  as_moisture(try entry.row?.moisture, basis)
+}
+
+pub fn printed_absorption(entry: Entry) -> Content? { Content.of(try entry.row?.absorption) }
+
+pub fn read_moisture(typed: Str, basis: Basis?) -> FreeContent? {
+  as_moisture(try figures.read_percent(typed), basis)
+}
+
+pub fn read_absorption(typed: Str) -> Content? { Content.of(try figures.read_percent(typed)) }
+
+fn as_moisture(number: units.Number, basis: Basis?) -> FreeContent? {
+  if basis == :total and number < 0 { none } else { FreeContent.of(number) }
+}
