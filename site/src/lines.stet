@@ -21,6 +21,12 @@ pub type Status = counted(Ingredient) | unrecognized(Question) | set_aside
 // `key` names the entry in a Load's answers. `repeats` is an earlier line with the same label.
 pub data Line { entry: Entry, key: Text, repeats: Size?, status: Status }
 
+pub fn Line.ingredient(self) -> Ingredient? {
+  if @status is :counted(item) { item } else { none }
+}
+
+pub fn Line.is_unrecognized(self) -> Bool { @status is :unrecognized(_) }
+
 // What's known about the ticket as a whole. `basis` is the inspector's answer.
 pub data Context { system: System, basis: Basis? }
 

@@ -3,10 +3,7 @@ fn settled(rows: Str, given: Answers = Answers {}, basis: Basis? = :total) -> Li
   settle(entries, given, Context { system: system_of(entries, given), basis })
 }
 
-fn counted(line: Line) -> Ingredient {
-  :counted(item) = line.status else panic("that line isn't counted")
-  item
-}
+fn counted(line: Line) -> Ingredient { line.ingredient() else panic("that line isn't counted") }
 
 test "each kind of trouble is asked about" {
   expect settled("XJ-9  5 lb  5 lb")[0].status == :unrecognized(:unfamiliar(none))

@@ -1,0 +1,80 @@
+// Goes from the inspector's answers to everything that the page shows.
+import ./account { Extra, all_cement, all_water }
+import ./allowance { is_within_ratio }
+import ./answers { Answers }
+import ./form
+import ./ingredient { Ingredient }
+import ./limits { Limits }
+import ./lines { Context, Line }
+import ./ticket { Ticket }
+import ./verdict { Doubt, Judgment }
+
+pub data Review {
+  lines: List<Line>,
+  items: List<Ingredient>,
+  context: Context,
+  limits: Limits,
+  extra: Extra,
+  judgment: Judgment,
+}
+
+pub fn of(pasted: Ticket, given: Answers) -> Review {
+  spec water = all_water(result.items, result.extra, result.limits)
+  spec cement = all_cement(result.items, result.limits)
+  spec unit = result.context.system.water_unit()
+
+  // Each entry has one line, and the sums are of the counted lines, once each.
+  claim result.lines.size == pasted.entries.size
+  claim every at, line in result.lines {
+    line.entry == pasted.entries[at] and lines.is_accounted_for(line, at, given)
+  }
+
+  claim result.items == result.lines.filter_map(line => line.ingredient())
+  claim result.judgment.account.water == water and result.judgment.account.cement == cement
+
+  // A load neither passes nor gets an allowance while a row, a moisture or a field is in doubt.
+  claim if result.judgment.verdict == :passes or result.judgment.allowance is not none {
+    not result.lines.any(line => line.is_unrecognized())
+      and not result.items.any(item => item.lacks_moisture())
+      and form.unreadable_fields(given).is_empty()
+  }
+
+  // A load that passes is within its ratio, and still is with the whole allowance poured in.
+  claim if result.judgment.verdict == :passes {
+    result.limits.max_ratio is some(limit) and is_within_ratio(water, cement, limit)
+  }
+
+  claim if result.judgment.allowance is some(:remaining(count)) {
+    result.limits.max_ratio is some(limit)
+      and is_within_ratio(water + count * unit.one(), cement, limit)
+  }
+
+  context = Context {
+    system: lines.system_of(pasted.entries, given),
+    basis: given.project.bases.get(pasted.heading else ""),
+  }
+
+  settled = lines.settle(pasted.entries, given, context)
+  items = settled.filter_map(line => line.ingredient())
+  project_limits = form.limits_of(given.project)
+  water_unit = context.system.water_unit()
+  extra = form.extra_of(given.load, water_unit)
+  doubts = doubts_about(pasted, settled, given)
+  judgment = verdict.judge(items, extra, project_limits, water_unit, earlier_doubts: doubts)
+  Review { lines: settled, items, context, limits: project_limits, extra, judgment }
+}
+
+fn doubts_about(pasted: Ticket, settled: [Line], given: Answers) -> List<Doubt> {
+  var doubts = List<Doubt>()
+  if needs_columns_confirmed(pasted, given) { doubts.push(:assumed_columns) }
+  unrecognized = settled.count(line => line.is_unrecognized())
+  if unrecognized > 0 { doubts.push(:unrecognized_rows(unrecognized)) }
+  doubts + form.unreadable_fields(given).map(label => Doubt.unreadable_field(label))
+}
+
+// A row that's above the first heading was read with the assumed columns too.
+fn needs_columns_confirmed(pasted: Ticket, given: Answers) -> Bool {
+  end = pasted.entries.find_where(entry => entry.role == :heading) else pasted.entries.size
+  not given.load.has_confirmed_columns
+    and pasted.entries[..end].any(it => it.role == :ingredient and it.row?.target is not none)
+}

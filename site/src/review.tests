@@ -1,0 +1,76 @@
+import ./helpers { kilograms }
+import ./units
+
+// The water is 300 + 90 = 390 kg, and 0.45 allows 450.
+const rows = """
+  CEMENT  1000 kg  1000 kg
+  SAND    2120 kg  2120 kg  6  1.5
+  WATER    300 L    300 L
+  """
+const headings = "Material  Target  Actual  Total moisture  Abs"
+
+fn with_limit() -> Answers {
+  var given = Answers {}
+  given.project.settings[:max_ratio] = "0.45"
+  given
+}
+
+fn judged(text: Str, given: Answers) -> Judgment { of(ticket.read(text), given).judgment }
+
+test "a ticket and its typed water are judged together" {
+  var given = with_limit()
+  given.load.on_site = "12.5"
+  judgment = judged("{headings}\n{rows}\nWater in drum: 7 L", given)
+  expect judgment.account.water == kilograms(409.5)
+  expect judgment.verdict == :passes and judgment.allowance == :remaining(40)
+}
+
+test "an unrecognized row or an unreadable field stops a pass" {
+  expect judged("{headings}\n{rows}\nXJ-9  5  5", with_limit()).doubts == [:unrecognized_rows(1)]
+
+  var given = with_limit()
+  given.load.on_site = "5 or 6"
+  given.project.settings[:water_tolerance] = ""
+  expect judged("{headings}\n{rows}", given).doubts
+    == [:unreadable_field("Water tolerance"), :unreadable_field("Added on site")]
+}
+
+test "with no heading, the columns and the basis both have to be confirmed" {
+  var given = with_limit()
+  expect judged(rows, given).doubts.starts_with([:assumed_columns, :no_moisture("SAND")])
+  given.load.has_confirmed_columns = true
+  given.project.bases[""] = :total
+  expect judged(rows, given).allowance == :remaining(60)
+}
+
+test "a ticket that's pasted twice doesn't get twice the allowance" {
+  judgment = judged("{headings}\n{rows}\n{headings}\n{rows}", with_limit())
+  expect judgment.allowance is none and judgment.account.cement == kilograms(1000)
+}
+
+type Tenths = Int where 0 <= it <= 80
+
+fn tenths(count: Tenths) -> Text { "{count / 10}.{count % 10}" }
+
+// This works the load out as an inspector would on paper, in floating point.
+test "any layout of a ticket agrees with the textbook sums" (
+  sand: u8,
+  moisture: Tenths,
+  absorption: Tenths,
+  water: u8,
+) {
+  separator = each("  ", " ", "\t", " | ", ";", ",")
+  (wet, gallons) = (14_000 + Int(sand), 250 + Int(water))
+  table_rows: List<List<Text>> = [
+    ["Material", "Target", "Actual", "Total Moisture", "Absorption"],
+    ["Type I Cement", "6000 lb", "6000 lb", "", ""],
+    ["Sand 2", "14100 lb", "{wet} lb", tenths(moisture), tenths(absorption)],
+    ["Water", "{gallons} gal", "{gallons} gal", "", ""],
+  ]
+  text = table_rows.map(cells => cells.join(separator)).join("\n")
+
+  dry = F64(wet) / (1.0 + F64(moisture) / 1000.0)
+  pounds = F64(gallons) * 8.34 + dry * F64(moisture - absorption) / 1000.0
+  counted = F64(judged(text, with_limit()).account.water) / F64(units.Unit.pound.one())
+  expect (counted - pounds).abs() < 0.0001
+}
