@@ -6,17 +6,17 @@ import ./units { Amount, Mass, Percent, Unit }
 pub type Group = cement | aggregate | water | admixture
 
 // Water that nobody weighed out has no group, since it has no target to miss.
-pub table Kind | label: Str               | group: Group? {
-  cement       | "Cement"                 | :cement
-  supplement   | "Fly ash or slag"        | :cement
-  sand         | "Sand"                   | :aggregate
-  stone        | "Stone"                  | :aggregate
-  water        | "Plant water"            | :water
-  ice          | "Ice"                    | :water
-  admixture    | "Liquid admixture"       | :admixture
-  dry_additive | "Fiber or dry additive"  | :admixture
-  drum_water   | "Water left in the drum" | none
-  added_water  | "Water added later"      | none
+pub table Kind | label: Str               | short_label: Str | group: Group? {
+  cement       | "Cement"                 | "Cement"         | :cement
+  supplement   | "Fly ash or slag"        | "Ash, slag"      | :cement
+  sand         | "Sand"                   | "Sand"           | :aggregate
+  stone        | "Stone"                  | "Stone"          | :aggregate
+  water        | "Plant water"            | "Water"          | :water
+  ice          | "Ice"                    | "Ice"            | :water
+  admixture    | "Liquid admixture"       | "Admixture"      | :admixture
+  dry_additive | "Fiber or dry additive"  | "Additive"       | :admixture
+  drum_water   | "Water left in the drum" | "In drum"        | none
+  added_water  | "Water added later"      | "Added"          | none
 }
 
 pub fn Kind.is_aggregate(self) -> Bool { self is :sand | :stone }

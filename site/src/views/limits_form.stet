@@ -1,0 +1,56 @@
+import ../answers { Setting }
+import ../desk
+import ../form
+import ./number_field { NumberField }
+
+const tolerances: List<(Setting, Text)> = [
+  (:cement_tolerance, "Cement"),
+  (:aggregate_tolerance, "Aggregate"),
+  (:water_tolerance, "Water"),
+  (:admixture_tolerance, "Admixture"),
+]
+
+pub view LimitsForm() {
+  <section class="panel" id="limits" aria-labelledby="limits-title">
+    <h2 id="limits-title">"Project limits"</h2>
+    <div class="fields two">
+      <SettingField setting={:max_ratio} label={Setting.max_ratio.label} unit="by weight"/>
+      <SettingField setting={:admixture_water} label={Setting.admixture_water.label} unit="%"/>
+    </div>
+    <label>
+      <input
+        type="checkbox"
+        checked={desk.given.project.counts_supplements}
+        on.change={desk.set_counts_supplements(checked)}
+      />
+      "Count fly ash and slag as cement"
+    </label>
+    <fieldset>
+      <legend>"How far each may be from its target"</legend>
+      <div class="fields four">
+        for (setting, label) in tolerances key setting.name {
+          <SettingField setting={setting} label={label} unit="± %"/>
+        }
+      </div>
+    </fieldset>
+    <p class="note">
+      "The percentages start at common values. Check them against the specification."
+    </p>
+  </section>
+}
+
+view SettingField(setting: Setting, label: Str, unit: Str) {
+  live typed = desk.given.project.typed(setting)
+
+  // The ratio starts blank, which isn't a mistake.
+  live is_fine = form.is_readable(desk.given.project, setting) or @typed == setting.usual
+
+  <NumberField
+    label={label}
+    full_label={setting.label}
+    unit={unit}
+    typed={@typed}
+    problem={if @is_fine { none } else { setting.advice }}
+    on.enter={desk.set_setting(setting, value)}
+  />
+}

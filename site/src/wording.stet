@@ -1,0 +1,57 @@
+// Puts a review into sentences.
+import ./ingredient { Ingredient }
+import ./review { Review }
+import ./show
+import ./verdict { Doubt, Verdict }
+
+pub table headline(outcome: Verdict) -> Str {
+  :passes       => "Within limits"
+  :fails_limits => "Outside limits"
+  :undecided    => "Can’t pass yet"
+}
+
+// What the inspector should know or do, with the most pressing first.
+pub fn findings(checked: Review) -> List<Text> {
+  judgment = checked.judgment
+  var sentences = judgment.doubts.map(doubt => explain(doubt))
+  if about_water(checked) is some(sentence) { sentences.push(sentence) }
+  sentences + judgment.off_target.map(item => off_target(item, checked))
+}
+
+// A load that fails on something else isn't an invitation to add water.
+fn about_water(checked: Review) -> Text? {
+  system = checked.context.system
+  match try checked.judgment.allowance {
+    :over_by(count) =>
+      "The load has {show.whole_units(count, system)} more water than the ratio allows."
+    :remaining(_) if checked.judgment.verdict != :passes => none
+    :remaining(0) => "Add no more water: less than {show.whole_units(1, system)} is left."
+    :remaining(count) => "Up to {show.whole_units(count, system)} more water may be added."
+  }
+}
+
+fn off_target(item: Ingredient, checked: Review) -> Text {
+  (some(target), some(group)) =
+    (item.target, item.kind.group) else panic("it has no target to miss")
+  hundredths = ingredient.departure(target, item.actual)
+    else return "{item.label} was batched, but its target is zero."
+  side = if hundredths > 0 { "over" } else { "under" }
+  tolerance = show.number(checked.limits.tolerance(group))
+  "{item.label} is {show.fixed(hundredths.abs(), 2)}% {side} its target, and may be off by {tolerance}%."
+}
+
+fn explain(doubt: Doubt) -> Text {
+  match doubt {
+    :unrecognized_rows(1) => "1 row is unrecognized."
+    :unrecognized_rows(count) => "{count} rows are unrecognized."
+    :assumed_columns => "The order of the columns needs confirming."
+    :unreadable_field(label) => "“{label}” needs a number that’s in range."
+    :no_moisture(label) => "The moisture figures for {label} are incomplete."
+    :no_cement => "No cement has been counted."
+    :too_little_aggregate =>
+      "There’s less sand and stone than cement. Look for a missing row or a wrong unit."
+    :too_little_water =>
+      "There’s too little water to be concrete. Look for a missing row or a wrong unit."
+    :no_limit => "Enter the project’s highest water-cement ratio."
+  }
+}
