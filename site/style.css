@@ -5,14 +5,28 @@
 :root {
   --radius: 6px;
   --font-ticket: ui-monospace, "SF Mono", Menlo, Consolas, "Liberation Mono", monospace;
-  --slab: light-dark(#e9e7e2, #14171a);
-  --panel: light-dark(#fff, #1f2428);
-  --paper: light-dark(#fffdf5, #191c1e);
+  --slab: #e9e7e2;
+  --panel: #fff;
+  --paper: #fffdf5;
+  --steel: #39424b;
+  --hollow: #f3f5f7;
   --caution: #ffcb2f;
-  --good: light-dark(#17753f, #58c98a);
-  --bad: light-dark(#bb2a20, #ff7d73);
+  --good: #17753f;
+  --bad: #bb2a20;
   --page-width: 80rem;
   --gutter: clamp(0.6rem, 2.5vw, 1.5rem);
+}
+
+@media screen and (prefers-color-scheme: dark) {
+  :root {
+    --slab: #14171a;
+    --panel: #1f2428;
+    --paper: #191c1e;
+    --steel: #b9c2cb;
+    --hollow: #161a1d;
+    --good: #58c98a;
+    --bad: #ff7d73;
+  }
 }
 
 /* Each kind of ingredient has one color, in the ticket's margin, the bucket and the tables. */
@@ -29,7 +43,7 @@
 [data-verdict="fails_limits"] { --verdict: #b3261e; --on-verdict: #fff }
 [data-verdict="undecided"] { --verdict: var(--caution); --on-verdict: #1c2126 }
 
-body { background: var(--slab) }
+html, body { background: var(--slab) }
 
 .masthead {
   display: flex;

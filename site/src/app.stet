@@ -1,4 +1,6 @@
 // Reads a concrete truck's batch ticket, and accounts for all of its water.
+import ./views/bucket_diagram { BucketDiagram }
+import ./views/extra_water { ExtraWater }
 import ./views/limits_form { LimitsForm }
 import ./views/ticket_box { TicketBox }
 import ./views/verdict_card { VerdictCard }
@@ -18,6 +20,8 @@ view Page() {
       </div>
       <div class="outcome">
         <VerdictCard/>
+        <BucketDiagram/>
+        <ExtraWater/>
       </div>
     </div>
   </main>

@@ -1,7 +1,9 @@
 // The page's state. Everything that's shown is worked out from `given`.
 import ./answers { Answers, Setting }
+import ./form
 import ./review
 import ./ticket
+import ./units { Number }
 
 pub var given = Answers {}
 
@@ -21,3 +23,13 @@ pub fn set_setting(setting: Setting, typed: Str) {
 }
 
 pub fn set_counts_supplements(is_on: Bool) { change(it => it.project.counts_supplements = is_on) }
+
+pub fn set_drum_water(typed: Str) { change(it => it.load.in_drum = typed) }
+
+pub fn set_site_water(typed: Str) { change(it => it.load.on_site = typed) }
+
+// Adds whole gallons or liters to the site's water, unless its field can't be read.
+pub fn add_site_water(count: Int) {
+  so_far = form.read_water(@given.load.on_site) else return
+  set_site_water("{so_far + Number(count)}".without_trailing_zeros())
+}

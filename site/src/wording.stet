@@ -1,4 +1,6 @@
 // Puts a review into sentences.
+import ./account { Share }
+import ./form
 import ./ingredient { Ingredient }
 import ./review { Review }
 import ./show
@@ -54,4 +56,36 @@ fn explain(doubt: Doubt) -> Text {
       "There’s too little water to be concrete. Look for a missing row or a wrong unit."
     :no_limit => "Enter the project’s highest water-cement ratio."
   }
+}
+
+pub fn source_of(share: Share) -> Text {
+  match share.source {
+    :ticket(item) => item.label
+    :drum => form.drum_label
+    :site => form.site_label
+  }
+}
+
+// Without an absorption, there's water inside an aggregate that can't be put in figures.
+pub fn absorbed(checked: Review) -> Text {
+  known = checked.judgment.account.absorbed
+  amount = show.water(known, checked.context.system)
+  is_partial = checked.items.any(item => {
+    item.lacks_moisture() or (item.kind.is_aggregate() and item.moisture is some(:free(_, none)))
+  })
+
+  if not is_partial { amount } else if known > 0 { "at least {amount}" } else { "amount not given" }
+}
+
+pub fn describe_bucket(checked: Review) -> Text {
+  (sums, system) = (checked.judgment.account, checked.context.system)
+  if sums.shares.is_empty() { return "An empty bucket" }
+  shares = sums.shares.map(share => "{source_of(share)}, {show.water(share.water, system)}")
+  drained = if sums.thirst > 0 {
+    " Dry aggregate soaks up {show.water(sums.thirst, system)}."
+  } else {
+    ""
+  }
+
+  "A bucket with {show.water(sums.water, system)} of mixing water: {shares.join("; ")}.{drained}"
 }

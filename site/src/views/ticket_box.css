@@ -13,9 +13,9 @@
 /* The margin and the text have the same padding and line height, which keeps them level. */
 .margin, textarea { margin: 0; padding: 0.7rem 0.6rem; line-height: var(--line) }
 
-.margin { list-style: none; width: 7rem; border-right: 1px dashed var(--border) }
+.margin { list-style: none; width: 7.4rem; border-right: 1px dashed var(--border) }
 .margin li { display: flex; align-items: center; gap: 0.4rem; height: var(--line); margin: 0 }
-.line-number { width: 1.1rem; font-size: 0.68rem; text-align: right; color: var(--muted-foreground) }
+.line-number { flex: none; width: 1.1rem; font-size: 0.68rem; text-align: right; color: var(--muted-foreground) }
 
 textarea {
   field-sizing: fixed;
@@ -50,5 +50,5 @@ textarea:placeholder-shown { white-space: pre-wrap; font-size: 0.9rem }
 .tag.quiet { --kind: transparent; font-weight: 400; color: var(--muted-foreground) }
 
 @media (max-width: 40rem) {
-  .margin { width: 6.2rem; padding-inline: 0.2rem }
+  .margin { width: 6.4rem; padding-inline: 0.2rem }
 }
