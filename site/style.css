@@ -11,6 +11,7 @@
   --steel: #39424b;
   --hollow: #f3f5f7;
   --caution: #ffcb2f;
+  --caution-tint: #fff8de;
   --good: #17753f;
   --bad: #bb2a20;
   --page-width: 80rem;
@@ -24,6 +25,7 @@
     --paper: #191c1e;
     --steel: #b9c2cb;
     --hollow: #161a1d;
+    --caution-tint: #322d19;
     --good: #58c98a;
     --bad: #ff7d73;
   }
@@ -88,6 +90,29 @@ main { gap: 1rem; max-width: var(--page-width); margin: 0 auto; padding: 1rem va
 .fields.four { grid-template-columns: repeat(auto-fit, minmax(7.5rem, 1fr)) }
 .input input { min-width: 0; width: 100% }
 .input span { white-space: nowrap }
+
+.questions { outline: 0 }
+.questions:not(:has(.question)) { display: none }
+
+.question {
+  display: grid;
+  grid-template-columns: minmax(0, 1fr);
+  gap: 0.5rem;
+  margin: 0;
+  padding: 0.7rem 0.85rem;
+  overflow-wrap: anywhere;
+  border-left: 4px solid var(--border);
+  border-radius: 4px;
+  background: var(--hollow);
+}
+
+.question.open { border-color: var(--caution); background: var(--caution-tint) }
+.question select { width: auto }
+.question .row { --gap: 0.5rem }
+.question .segmented { justify-self: start }
+.quoted { display: flex; align-items: baseline; gap: 0.6rem }
+.quoted .note { flex: none }
+.quoted code { padding: 0; font-family: var(--font-ticket); font-weight: 700; background: none }
 
 @media (max-width: 62rem) {
   .workbench { grid-template-columns: minmax(0, 1fr) }

@@ -1,7 +1,9 @@
 // Reads a concrete truck's batch ticket, and accounts for all of its water.
 import ./views/bucket_diagram { BucketDiagram }
 import ./views/extra_water { ExtraWater }
+import ./views/figure_questions { FigureQuestions }
 import ./views/limits_form { LimitsForm }
+import ./views/row_questions { RowQuestions }
 import ./views/ticket_box { TicketBox }
 import ./views/verdict_card { VerdictCard }
 
@@ -16,6 +18,11 @@ view Page() {
     <div class="workbench">
       <div class="inputs">
         <TicketBox/>
+        <section class="panel questions" tabindex="-1" aria-labelledby="questions-title">
+          <h2 id="questions-title">"To confirm"</h2>
+          <RowQuestions/>
+          <FigureQuestions/>
+        </section>
         <LimitsForm/>
       </div>
       <div class="outcome">

@@ -66,15 +66,17 @@ pub fn of(pasted: Ticket, given: Answers) -> Review {
 
 fn doubts_about(pasted: Ticket, settled: [Line], given: Answers) -> List<Doubt> {
   var doubts = List<Doubt>()
-  if needs_columns_confirmed(pasted, given) { doubts.push(:assumed_columns) }
+  if has_assumed_columns(pasted) and not given.load.has_confirmed_columns {
+    doubts.push(:assumed_columns)
+  }
+
   unrecognized = settled.count(line => line.is_unrecognized())
   if unrecognized > 0 { doubts.push(:unrecognized_rows(unrecognized)) }
   doubts + form.unreadable_fields(given).map(label => Doubt.unreadable_field(label))
 }
 
 // A row that's above the first heading was read with the assumed columns too.
-fn needs_columns_confirmed(pasted: Ticket, given: Answers) -> Bool {
+pub fn has_assumed_columns(pasted: Ticket) -> Bool {
   end = pasted.entries.find_where(entry => entry.role == :heading) else pasted.entries.size
-  not given.load.has_confirmed_columns
-    and pasted.entries[..end].any(it => it.role == :ingredient and it.row?.target is not none)
+  pasted.entries[..end].any(entry => entry.role == :ingredient and entry.row?.target is not none)
 }

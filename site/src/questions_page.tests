@@ -1,0 +1,72 @@
+import test_tabs { css }
+import ./page_helpers { figures, findings, headline, open_with, plain_ticket }
+
+with test_tabs
+
+test "a ticket that says everything asks nothing" {
+  expect open_with(plain_ticket).count(css(".question")) == 0
+}
+
+test "an unfamiliar row is shown, and isn't counted until she says what it is" {
+  tab = open_with(plain_ticket.replace("FLY ASH", "FA     "))
+  expect findings(tab) == ["1 row is unrecognized."] and figures(tab) == ["0.502", "0.450", "–"]
+  expect tab.texts(css(".quoted code")) == ["FA 1,000 lb 1,020 lb"]
+  expect tab.texts(css(".tag.unknown")) == ["Unknown"]
+
+  tab.type("What line 4 is", "Fly ash or slag")
+  expect headline(tab) == "Can’t pass yet"
+  tab.click("Confirm line 4")
+  expect figures(tab) == ["0.417", "0.450", "24 gal"] and tab.count(css(".question")) == 0
+}
+
+test "a guess takes one press, and so does leaving a row out" {
+  tab = open_with("{plain_ticket}\nRECYCLED WATER  10 gal  10 gal\nLot 88")
+  expect findings(tab) == ["2 rows are unrecognized."]
+  tab.click("Count as plant water, line 9")
+  tab.click("Leave out line 10")
+  expect figures(tab)[2] == "14 gal" and tab.texts(css(".tag")).last() == "Left out"
+}
+
+test "a repeated row waits to be told from a second batch" {
+  tab = open_with("{plain_ticket}\nCEMENT      5,000 lb    4,980 lb")
+  expect figures(tab) == ["0.417", "0.450", "–"]
+  expect tab.texts(css(".asked"))
+    == ["Line 3 has the same label. Is this a second batch, or the same one again?"]
+  tab.click("Leave out line 9")
+  expect figures(tab)[2] == "24 gal"
+}
+
+test "a missing moisture stops a pass until it's typed, and again if it's spoiled" {
+  tab = open_with(plain_ticket.replace("6.0%", "    "))
+  expect findings(tab) == ["The moisture figures for SAND are incomplete."]
+  tab.type("Total moisture of SAND", "6.0")
+  expect headline(tab) == "Within limits" and figures(tab)[2] == "24 gal"
+  tab.type("Total moisture of SAND", each("", "60", "-1", "wet"))
+  expect headline(tab) == "Can’t pass yet" and figures(tab)[2] == "–"
+}
+
+test "total moisture needs its absorption too" {
+  tab = open_with(plain_ticket.replace("6.0%             1.5%", "6.0%"))
+  expect headline(tab) == "Can’t pass yet"
+  tab.type("Absorption of SAND", "1.5")
+  expect figures(tab)[2] == "24 gal"
+}
+
+// As free moisture, the sand has 780 lb and the stone 90, so there's 2,963.34 lb in all.
+test "a moisture that could be either kind is asked about, and the answer matters" {
+  tab = open_with(plain_ticket.replace("Total moisture", "Moisture      "))
+  expect headline(tab) == "Can’t pass yet"
+  tab.click("Yes, it’s total moisture")
+  expect figures(tab) == ["0.417", "0.450", "24 gal"]
+  tab.click("No, it’s free (surface) moisture")
+  expect figures(tab) == ["0.494", "0.450", "32 gal"] and headline(tab) == "Outside limits"
+}
+
+test "a bare list of numbers can be talked through to a verdict" {
+  tab = open_with("Cement 1000 1000\nSand 2120 2120 6 1.5\nWater 300 300")
+  tab.click("Water in L")
+  tab.click("Yes, it’s total moisture")
+  expect findings(tab) == ["The order of the columns needs confirming."]
+  tab.click("They are target, actual, moisture and absorption")
+  expect figures(tab) == ["0.390", "0.450", "60 L"]
+}

@@ -1,0 +1,122 @@
+// Asks for the units and the moisture figures that the ticket leaves out. Each question stays once
+// it's answered, so that a field doesn't vanish under her fingers.
+import ../desk
+import ../lines { Line }
+import ../moisture { Basis }
+import ../units { Unit }
+import ../wetness
+import ./number_field { NumberField }
+
+live aggregates = desk.checked.lines.filter(line => line.ingredient()?.kind.is_aggregate() == true)
+
+pub view FigureQuestions() {
+  for line in desk.checked.lines key line.key {
+    if needs_unit(line) { <UnitQuestion line={line}/> }
+  }
+  if @aggregates.any(line => line.entry.basis is none) { <BasisQuestion/> }
+  for line in @aggregates key line.key { <MoistureQuestion line={line}/> }
+}
+
+fn needs_unit(line: Line) -> Bool {
+  was_answered = desk.given.project.units.has(line.entry.label_key())
+  line.status is :unrecognized(:no_unit(_))
+    or (line.status != :set_aside
+      and line.entry.row is some(row)
+      and row.unit is none
+      and was_answered)
+}
+
+view UnitQuestion(line: Line) {
+  live chosen = desk.given.project.units.get(line.entry.label_key())
+
+  <div class="question" class.open={@chosen is none}>
+    <p>"What is " <b>{line.entry.label}</b> " measured in? The ticket doesn’t say."</p>
+    <div class="segmented">
+      for unit in Unit.all {
+        <button
+          aria-label="{line.entry.label} in {unit.symbol}"
+          aria-pressed={@chosen == unit}
+          on.click={desk.set_unit(line, unit)}
+        >
+          {unit.symbol}
+        </button>
+      }
+    </div>
+  </div>
+}
+
+view BasisQuestion() {
+  <fieldset class="question" class.open={desk.checked.context.basis is none}>
+    <p id="basis-question">
+      "Does the moisture include the water that’s absorbed inside the stone? The ticket doesn’t say, "
+      "so ask the plant if you aren’t sure."
+    </p>
+    <BasisChoice basis={:total} label="Yes, it’s total moisture"/>
+    <BasisChoice basis={:free} label="No, it’s free (surface) moisture"/>
+  </fieldset>
+}
+
+view BasisChoice(basis: Basis, label: Str) {
+  <label>
+    <input
+      type="radio"
+      name="basis"
+      aria-describedby="basis-question"
+      checked={desk.checked.context.basis == basis}
+      on.change={desk.set_basis(basis)}
+    />
+    {label}
+  </label>
+}
+
+view MoistureQuestion(line: Line) {
+  live basis = line.entry.basis else desk.checked.context.basis
+  live moisture = desk.given.load.moistures.get(line.key) else ""
+  live absorption = desk.given.project.absorptions.get(line.entry.label_key()) else ""
+  live asks_moisture = wetness.printed_moisture(line.entry, @basis) is none
+
+  // An absorption that she typed earlier is always shown, since it's in use.
+  live asks_absorption = wetness.printed_absorption(line.entry) is none
+    and (@basis == :total or not @absorption.is_empty())
+
+  if not @asks_moisture and not @asks_absorption { return }
+  <div class="question" class.open={line.ingredient()?.lacks_moisture() == true}>
+    <p>
+      "The ticket lacks a usable figure for "
+      <b>{line.entry.label}</b>
+      ", on line {line.entry.line}."
+    </p>
+    <div class="fields two">
+      if @asks_moisture {
+        <NumberField
+          label={moisture_label(@basis)}
+          full_label="{moisture_label(@basis)} of {line.entry.label}"
+          unit="%"
+          typed={@moisture}
+          problem={problem(@moisture, wetness.read_moisture(@moisture, @basis) is not none)}
+          on.enter={desk.set_moisture(line, value)}
+        />
+      }
+      if @asks_absorption {
+        <NumberField
+          label="Absorption"
+          full_label="Absorption of {line.entry.label}"
+          unit="%"
+          typed={@absorption}
+          problem={problem(@absorption, wetness.read_absorption(@absorption) is not none)}
+          on.enter={desk.set_absorption(line, value)}
+        />
+      }
+    </div>
+  </div>
+}
+
+table moisture_label(basis: Basis?) -> Str {
+  some(:total) => "Total moisture"
+  some(:free)  => "Free moisture"
+  none         => "Moisture"
+}
+
+fn problem(typed: Str, is_usable: Bool) -> Text? {
+  if is_usable or typed.is_blank() { none } else { "Enter a percentage up to 40, such as 4.5." }
+}
