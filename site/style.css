@@ -73,6 +73,8 @@ main { gap: 1rem; max-width: var(--page-width); margin: 0 auto; padding: 1rem va
   align-items: start;
 }
 
+.details { display: grid; grid-template-columns: repeat(2, minmax(0, 1fr)); gap: 1rem }
+
 .panel, .outcome {
   background: var(--panel);
   border-radius: 10px;
@@ -115,5 +117,5 @@ main { gap: 1rem; max-width: var(--page-width); margin: 0 auto; padding: 1rem va
 .quoted code { padding: 0; font-family: var(--font-ticket); font-weight: 700; background: none }
 
 @media (max-width: 62rem) {
-  .workbench { grid-template-columns: minmax(0, 1fr) }
+  .workbench, .details { grid-template-columns: minmax(0, 1fr) }
 }

@@ -1,5 +1,8 @@
 // Reads a concrete truck's batch ticket, and accounts for all of its water.
+import ./desk
+import ./views/aggregates { Aggregates }
 import ./views/bucket_diagram { BucketDiagram }
+import ./views/departures { Departures }
 import ./views/extra_water { ExtraWater }
 import ./views/figure_questions { FigureQuestions }
 import ./views/limits_form { LimitsForm }
@@ -31,5 +34,11 @@ view Page() {
         <ExtraWater/>
       </div>
     </div>
+    if desk.has_ticket {
+      <div class="details">
+        <Aggregates/>
+        <Departures/>
+      </div>
+    }
   </main>
 }
