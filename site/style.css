@@ -82,6 +82,8 @@ main { gap: 1rem; max-width: var(--page-width); margin: 0 auto; padding: 1rem va
 }
 
 .panel { gap: 0.8rem; padding: 1rem clamp(0.75rem, 2.5vw, 1.25rem) 1.15rem }
+.panel > header { display: flex; flex-wrap: wrap; align-items: center; gap: 0.5rem }
+.panel > header h2 { margin-right: auto }
 .panel h2 { margin: 0; font-size: 1.1rem }
 .panel p { margin: 0 }
 .outcome { overflow: hidden }

@@ -1,4 +1,5 @@
 // Reads a concrete truck's batch ticket, and accounts for all of its water.
+import widgets/toasts
 import ./desk
 import ./views/aggregates { Aggregates }
 import ./views/bucket_diagram { BucketDiagram }
@@ -41,4 +42,5 @@ view Page() {
       </div>
     }
   </main>
+  <toasts.ToastList/>
 }

@@ -1,13 +1,18 @@
 // The page's state. Everything that's shown is worked out from `given`.
-import ./answers { Answers, Choice, Setting }
+import storage
+import widgets/toasts
+import ./answers { Answers, Choice, Load, Setting }
 import ./form
 import ./lines { Line }
 import ./moisture { Basis }
+import ./next_truck
 import ./review
 import ./ticket
 import ./units { Number, Unit }
 
-pub var given = Answers {}
+live saved = storage.slot("answers", Answers {})
+
+pub live given = @saved.value
 
 live text = @given.load.ticket
 pub live is_too_long = @text.size > ticket.max_size
@@ -16,9 +21,27 @@ pub live has_ticket = not @pasted.entries.is_empty()
 pub live checked = review.of(@pasted, @given)
 pub live system = @checked.context.system
 
-fn change(edit_answers: fn(edit Answers)) { edit_answers(edit @given) }
+fn change(edit_answers: fn(edit Answers)) { @saved.change(it => edit_answers(edit it)) }
 
-pub fn set_ticket(typed: Str) { change(it => it.load.ticket = typed) }
+pub fn set_ticket(typed: Str) {
+  if next_truck.is_another_ticket(@text, typed) { return start_load(typed) }
+  change(it => it.load.ticket = typed)
+}
+
+// One truck's water and answers must not pass to the next, but the project's limits and labels do.
+pub fn start_load(pasted_text: Str) {
+  last_load = copy @saved.value.load
+  @saved.change(it => it.load = Load { ticket: pasted_text })
+  if last_load != (Load {}) { offer_undo(last_load) }
+}
+
+action offer_undo(last_load: Load) {
+  restart if running
+
+  if await toasts.show_with_button("The last truck’s ticket and water were cleared.", "Undo") {
+    @saved.change(it => it.load = copy last_load)
+  }
+}
 
 pub fn set_setting(setting: Setting, typed: Str) {
   change(it => it.project.settings[setting] = typed)

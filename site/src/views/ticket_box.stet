@@ -1,4 +1,6 @@
 // The ticket as it was pasted, with a margin that says what each line was taken for.
+import icons { Icon }
+import ../answers { Load }
 import ../desk
 import ../lines { Line }
 
@@ -8,7 +10,12 @@ pub view TicketBox() {
   live line_count = if desk.is_too_long { 0 } else { desk.given.load.ticket.count("\n") + 1 }
 
   <section class="panel" aria-labelledby="ticket-title">
-    <h2 id="ticket-title">"Batch ticket"</h2>
+    <header>
+      <h2 id="ticket-title">"Batch ticket"</h2>
+      <button disabled={desk.given.load == (Load {})} on.click={begin_next_truck()}>
+        <Icon name={icons.truck}/>"Next truck"
+      </button>
+    </header>
     <div class="paper">
       <ol class="margin" aria-hidden="true">
         for number in 1..=@line_count {
@@ -31,6 +38,11 @@ pub view TicketBox() {
       <p class="alert danger" role="alert">"That’s too long to be one ticket. Paste just one."</p>
     }
   </section>
+}
+
+fn begin_next_truck() {
+  desk.start_load("")
+  Window.focus("ticket")
 }
 
 // A footer can have several entries on one line, and the margin has room for the one that matters.

@@ -1,0 +1,63 @@
+import test_tabs { css, open_tab }
+import ./page_helpers { figures, headline, open_with, plain_ticket }
+
+with test_tabs
+
+const second_ticket = plain_ticket.replace("1042", "1043").replace("250 gal", "251 gal")
+
+test "the truck and the limits are still there after a reload" {
+  tab = open_with(plain_ticket)
+  tab.type("Added on site", "10")
+  tab.reload()
+  expect figures(tab) == ["0.431", "0.450", "14 gal"] and tab.value("Added on site") == "10"
+}
+
+test "the next truck keeps the limits and the labels, but not the water or the typed moisture" {
+  cryptic = plain_ticket.replace("FLY ASH", "ASH-2  ").replace("6.0%", "    ")
+  tab = open_with(cryptic)
+  tab.click("Count as fly ash or slag, line 4")
+  tab.type("Total moisture of SAND", "6")
+  tab.type("Added on site", "10")
+  expect figures(tab)[2] == "14 gal"
+
+  tab.click("Next truck")
+  expect headline(tab) == "Waiting for a ticket" and tab.is_focused("Ticket text")
+  expect tab.is_disabled("Next truck")
+  tab.paste("Ticket text", cryptic)
+  expect headline(tab) == "Can’t pass yet" and tab.value("Total moisture of SAND") == ""
+  tab.type("Total moisture of SAND", "6")
+  expect figures(tab)[2] == "24 gal"
+}
+
+test "pasting over a ticket starts the next truck, and Undo brings the last one back" {
+  tab = open_with(plain_ticket)
+  tab.type("Added on site", "10")
+  tab.press_in("Ticket text", "ctrl+a")
+  tab.paste("Ticket text", second_ticket)
+  expect figures(tab)[2] == "23 gal" and tab.value("Added on site") == ""
+  tab.click("Undo")
+  expect figures(tab)[2] == "14 gal" and tab.value("Ticket text") == plain_ticket
+}
+
+test "correcting a ticket keeps its site water" {
+  tab = open_with(plain_ticket)
+  tab.type("Added on site", "10")
+  tab.press_in("Ticket text", "ctrl+a")
+  tab.paste("Ticket text", plain_ticket.replace("250 gal", "251 gal"))
+  expect figures(tab)[2] == "13 gal"
+}
+
+test "water that's added in two tabs is all counted in both" {
+  first = open_with(plain_ticket)
+  second = open_tab("/")
+  first.click("Add 5 gal on site")
+  second.click("Add 1 gal on site")
+  expect figures(first)[2] == "18 gal" and figures(second)[2] == "18 gal"
+}
+
+test "the page still works when the browser can't save" {
+  tab = open_with(plain_ticket)
+  tab.set_storage_full(true)
+  tab.type("Added on site", "30")
+  expect headline(tab) == "Outside limits"
+}
