@@ -4,6 +4,7 @@ import ./desk
 import ./views/aggregates { Aggregates }
 import ./views/bucket_diagram { BucketDiagram }
 import ./views/departures { Departures }
+import ./views/example_picker { ExamplePicker }
 import ./views/extra_water { ExtraWater }
 import ./views/figure_questions { FigureQuestions }
 import ./views/limits_form { LimitsForm }
@@ -17,6 +18,7 @@ view Page() {
       <h1>"Concrete Ticket Explained"</h1>
       <p>"Where a truck’s water came from, and how much more it can take."</p>
     </hgroup>
+    <ExamplePicker/>
   </header>
   <main>
     <div class="workbench">

@@ -57,6 +57,9 @@ test "a limit that's blank or mistyped takes the pass away" {
 
 test "text that isn't a ticket gets no verdict" {
   expect headline(open_with("Dear Sam, see you on Monday.")) == "Can’t pass yet"
+}
+
+test "a paste that's far too long is refused" {
   tab = open_with(plain_ticket.repeat(100))
   expect headline(tab) == "Waiting for a ticket"
   expect tab.is_visible("That’s too long to be one ticket. Paste just one.")

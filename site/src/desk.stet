@@ -2,6 +2,7 @@
 import storage
 import widgets/toasts
 import ./answers { Answers, Choice, Load, Setting }
+import ./examples { Example }
 import ./form
 import ./lines { Line }
 import ./moisture { Basis }
@@ -12,7 +13,17 @@ import ./units { Number, Unit }
 
 live saved = storage.slot("answers", Answers {})
 
-pub live given = @saved.value
+// An example is a scratch copy, so its limits and labels never mix with her own project's. The
+// first visit opens on one.
+var scratch: (Example, Answers)? = if @saved.found is none {
+  (Example.wet_sand, Example.wet_sand.answers())
+} else {
+  none
+}
+
+pub live example = @scratch?.0
+pub live given = @scratch?.1 else @saved.value
+pub live has_own_ticket = not @saved.value.load.ticket.is_blank()
 
 live text = @given.load.ticket
 pub live is_too_long = @text.size > ticket.max_size
@@ -21,7 +32,14 @@ pub live has_ticket = not @pasted.entries.is_empty()
 pub live checked = review.of(@pasted, @given)
 pub live system = @checked.context.system
 
-fn change(edit_answers: fn(edit Answers)) { @saved.change(it => edit_answers(edit it)) }
+fn change(edit_answers: fn(edit Answers)) {
+  if edit @scratch is some((_, copied)) { return edit_answers(edit copied) }
+  @saved.change(it => edit_answers(edit it))
+}
+
+pub fn show_example(chosen: Example) { @scratch = (chosen, chosen.answers()) }
+
+pub fn leave_example() { @scratch = none }
 
 pub fn set_ticket(typed: Str) {
   if next_truck.is_another_ticket(@text, typed) { return start_load(typed) }
@@ -30,6 +48,7 @@ pub fn set_ticket(typed: Str) {
 
 // One truck's water and answers must not pass to the next, but the project's limits and labels do.
 pub fn start_load(pasted_text: Str) {
+  leave_example()
   last_load = copy @saved.value.load
   @saved.change(it => it.load = Load { ticket: pasted_text })
   if last_load != (Load {}) { offer_undo(last_load) }
@@ -39,6 +58,7 @@ action offer_undo(last_load: Load) {
   restart if running
 
   if await toasts.show_with_button("The last truck’s ticket and water were cleared.", "Undo") {
+    leave_example()
     @saved.change(it => it.load = copy last_load)
   }
 }

@@ -21,6 +21,7 @@ pub const plain_ticket = """
 // Opens the page with a ticket, a ratio of 0.45, and room for the fly ash's 2% departure.
 pub fn open_with(ticket_text: Str) -> BrowserTab {
   tab = open_tab("/")
+  tab.click("Use my own ticket")
   tab.paste("Ticket text", ticket_text)
   tab.type("Highest water-cement ratio", "0.45")
   tab.type("Cement tolerance", "2")

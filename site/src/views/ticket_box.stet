@@ -11,10 +11,11 @@ pub view TicketBox() {
 
   <section class="panel" aria-labelledby="ticket-title">
     <header>
-      <h2 id="ticket-title">"Batch ticket"</h2>
-      <button disabled={desk.given.load == (Load {})} on.click={begin_next_truck()}>
-        <Icon name={icons.truck}/>"Next truck"
-      </button>
+      <h2 id="ticket-title">
+        "Batch ticket"
+        if desk.example is not none { " " <span class="badge">"Made-up example"</span> }
+      </h2>
+      <LeaveButton/>
     </header>
     <div class="paper">
       <ol class="margin" aria-hidden="true">
@@ -31,6 +32,12 @@ pub view TicketBox() {
         autocapitalize="off"
         rows={max(@line_count + 1, least_rows)}
         value={desk.given.load.ticket}
+        on.paste={
+          if replaces_example(event.text) {
+            event.prevent_default()
+            desk.start_load(event.text)
+          }
+        }
         on.input={desk.set_ticket(value)}
       ></textarea>
     </div>
@@ -40,9 +47,34 @@ pub view TicketBox() {
   </section>
 }
 
-fn begin_next_truck() {
-  desk.start_load("")
-  Window.focus("ticket")
+view LeaveButton() {
+  if desk.example is none {
+    <button
+      disabled={desk.given.load == (Load {})}
+      on.click={
+        desk.start_load("")
+        Window.focus("ticket")
+      }
+    >
+      <Icon name={icons.truck}/>"Next truck"
+    </button>
+  } else {
+    <button
+      class="primary"
+      on.click={
+        desk.leave_example()
+        Window.focus("ticket")
+      }
+    >
+      <Icon name={icons.clipboard_paste}/>
+      if desk.has_own_ticket { "Back to my ticket" } else { "Use my own ticket" }
+    </button>
+  }
+}
+
+// A whole ticket that's pasted into an example is hers, wherever the caret was.
+fn replaces_example(pasted_text: Str) -> Bool {
+  desk.example is not none and pasted_text.trim().lines().size > 2
 }
 
 // A footer can have several entries on one line, and the margin has room for the one that matters.

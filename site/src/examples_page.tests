@@ -1,0 +1,55 @@
+import test_tabs { open_tab }
+import ./page_helpers { figures, findings, headline, open_with, plain_ticket }
+
+with test_tabs
+
+// The sand has 594.78 lb free and the stone 124.98. With 214 gal and 345 oz, that's 2,527.00 lb of
+// the 2,754 lb that 6,120 lb of cement allows.
+test "the first visit shows a load that passes" {
+  tab = open_tab("/")
+  expect tab.is_visible("Made-up example")
+  expect headline(tab) == "Within limits" and figures(tab) == ["0.413", "0.450", "27 gal"]
+}
+
+// The sand has 476.92 lb free and the stone 79.80. With 211 gal and 36 oz, that's 2,318.81 lb of
+// the 2,547.5 lb that 5,095 lb of cement allows.
+test "the cryptic example can be talked through to a pass" {
+  tab = open_tab("/")
+  tab.click("Cryptic labels")
+  tab.type("What line 4 is", "Fly ash or slag")
+  tab.click("Confirm line 4")
+  tab.click("Count as stone, line 6")
+  tab.click("Count as liquid admixture, line 8")
+  tab.click("No, it’s free (surface) moisture")
+  expect findings(tab) == ["The moisture figures for CA-67 are incomplete."]
+  tab.type("Free moisture of CA-67", "0.5")
+  expect headline(tab) == "Within limits" and figures(tab) == ["0.456", "0.500", "27 gal"]
+}
+
+// The sand has 349.95 kg free and the stone takes 30.92. With 940.75 L, that's 1,259.79 kg, and
+// 2,547 kg of cement allows 1,222.56.
+test "the metric example fails on its water and on its slag" {
+  tab = open_tab("/")
+  tab.click("Too wet")
+  expect figures(tab) == ["0.495", "0.480", "38 L"]
+  expect findings(tab) == [
+    "The load has 38 L more water than the ratio allows.",
+    "Slag is 2.82% under its target, and may be off by 1%.",
+  ]
+}
+
+test "her own ticket, pasted into an example, isn't judged by the example's limit or water" {
+  tab = open_tab("/")
+  tab.paste("Ticket text", plain_ticket)
+  expect tab.value("Ticket text") == plain_ticket and not tab.is_visible("Made-up example")
+  expect figures(tab) == ["0.417", "–", "–"]
+}
+
+test "playing with an example leaves her own truck alone" {
+  tab = open_with(plain_ticket)
+  tab.click("Too wet")
+  tab.type("Highest water-cement ratio", "0.6")
+  tab.click("Add 5 L on site")
+  tab.click("Back to my ticket")
+  expect figures(tab) == ["0.417", "0.450", "24 gal"]
+}
