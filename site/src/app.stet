@@ -9,6 +9,7 @@ import ./views/extra_water { ExtraWater }
 import ./views/figure_questions { FigureQuestions }
 import ./views/limits_form { LimitsForm }
 import ./views/row_questions { RowQuestions }
+import ./views/sums { Sums }
 import ./views/ticket_box { TicketBox }
 import ./views/verdict_card { VerdictCard }
 
@@ -42,6 +43,7 @@ view Page() {
         <Aggregates/>
         <Departures/>
       </div>
+      <Sums/>
     }
   </main>
   <toasts.ToastList/>

@@ -45,3 +45,46 @@ test "a ticket with no ingredients says so" {
   expect tab.is_visible("No sand or stone has been counted.")
   expect tab.is_visible("No ingredient has been counted.")
 }
+
+test "the sums are set out in full" {
+  tab = open_with(plain_ticket)
+  tab.type("Added on site", "10")
+  expect tab.texts(css(".sums dd")) == [
+    "70.1 gal", "250.0 gal", "1.0 gal", "10.0 gal", "−21.6 gal", "309.6 gal",
+    "4,980 lb", "1,020 lb", "0.431",
+    "323.7 gal", "−309.6 gal", "14 gal",
+  ]
+}
+
+test "the copied report has the verdict, the sums, what was left out and the ticket" {
+  text = "{plain_ticket}\nXJ-9  5 oz  5 oz"
+  tab = open_with(text)
+  tab.click("Leave out line 9")
+  tab.click("Copy report")
+  expect tab.copied() == """
+    Within limits
+    Up to 24 gal more water may be added.
+
+    SAND: 70.1 gal
+    WATER: 250.0 gal
+    AIR: 1.0 gal
+    Soaked up by dry aggregate: −21.6 gal
+    Mixing water: 299.6 gal
+
+    CEMENT: 4,980 lb
+    FLY ASH: 1,020 lb
+    2,498 lb of water ÷ 6,000 lb, rounded up: 0.417
+
+    0.450 × 6,000 lb allows: 323.7 gal
+    Less the mixing water: −299.6 gal
+    Allowance left, rounded down: 24 gal
+
+    SAND: 6% total moisture, 1.5% absorption
+    STONE: 0.5% total moisture, 1.5% absorption
+
+    Not counted, line 9: XJ-9 5 oz 5 oz
+
+    The ticket:
+    {text}
+    """
+}

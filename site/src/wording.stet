@@ -2,6 +2,7 @@
 import ./account { Share }
 import ./form
 import ./ingredient { Ingredient }
+import ./moisture { Moisture }
 import ./review { Review }
 import ./show
 import ./verdict { Doubt, Verdict }
@@ -88,4 +89,14 @@ pub fn describe_bucket(checked: Review) -> Text {
   }
 
   "A bucket with {show.water(sums.water, system)} of mixing water: {shares.join("; ")}.{drained}"
+}
+
+pub fn describe_moisture(wetness: Moisture) -> Text {
+  match wetness {
+    :total(content, absorption) =>
+      "{show.number(content)}% total moisture, {show.number(absorption)}% absorption"
+    :free(content, some(absorption)) =>
+      "{show.number(content)}% free moisture, {show.number(absorption)}% absorption"
+    :free(content, none) => "{show.number(content)}% free moisture"
+  }
 }

@@ -1,8 +1,9 @@
 // Takes each aggregate apart into stone, absorbed water and free water.
 import ../desk
 import ../ingredient { Ingredient }
-import ../moisture { Moisture, Split }
+import ../moisture { Split }
 import ../show
+import ../wording
 
 pub view Aggregates() {
   live items = desk.checked.items.filter(item => item.kind.is_aggregate())
@@ -29,7 +30,7 @@ view Aggregate(item: Ingredient, longest: Int) {
     <header>
       <h3>{item.label}</h3>
       <span class="wet">"{show.amount(item.actual, item.unit)} as weighed"</span>
-      if item.moisture is some(wetness) { <span class="note">{describe(wetness)}</span> }
+      if item.moisture is some(wetness) { <span class="note">{wording.describe_moisture(wetness)}</span> }
     </header>
     if item.split() is some(parts) {
       <Parts
@@ -83,12 +84,3 @@ fn percent_of(mass: Int, longest: Int) -> F64 {
   if longest == 0 { 0.0 } else { F64(mass) * 100.0 / F64(longest) }
 }
 
-fn describe(wetness: Moisture) -> Text {
-  match wetness {
-    :total(content, absorption) =>
-      "{show.number(content)}% total moisture, {show.number(absorption)}% absorption"
-    :free(content, some(absorption)) =>
-      "{show.number(content)}% free moisture, {show.number(absorption)}% absorption"
-    :free(content, none) => "{show.number(content)}% free moisture"
-  }
-}
