@@ -1,7 +1,7 @@
 // The page's state. Everything that's shown is worked out from `given`.
 import storage
 import widgets/toasts
-import ./answers { Answers, Choice, Load, Setting }
+import ./answers { Answers, Choice, Load, Project, Setting }
 import ./examples { Example }
 import ./form
 import ./lines { Line }
@@ -51,15 +51,26 @@ pub fn start_load(pasted_text: Str) {
   leave_example()
   last_load = copy @saved.value.load
   @saved.change(it => it.load = Load { ticket: pasted_text })
-  if last_load != (Load {}) { offer_undo(last_load) }
+  if last_load != (Load {}) { offer_load_back(last_load) }
 }
 
-action offer_undo(last_load: Load) {
+action offer_load_back(last_load: Load) {
   restart if running
 
   if await toasts.show_with_button("The last truck’s ticket and water were cleared.", "Undo") {
     leave_example()
     @saved.change(it => it.load = copy last_load)
+  }
+}
+
+pub action start_project() {
+  restart if running
+
+  last_project = copy @saved.value.project
+  @saved.change(it => it.project = Project {})
+  if await toasts.show_with_button("The limits and remembered labels were cleared.", "Undo") {
+    leave_example()
+    @saved.change(it => it.project = copy last_project)
   }
 }
 

@@ -70,3 +70,17 @@ test "a bare list of numbers can be talked through to a verdict" {
   tab.click("They are target, actual, moisture and absorption")
   expect figures(tab) == ["0.390", "0.450", "60 L"]
 }
+
+test "a wrong answer can be changed, and so can a label that was taken for granted" {
+  tab = open_with(plain_ticket.replace("FLY ASH", "FA     "))
+  expect tab.texts(css("#tally")) == ["5 counted, 1 unrecognized, 2 set aside."]
+  tab.click("Leave out line 4")
+  expect figures(tab)[0] == "0.502"
+
+  tab.click(css(".readings summary"))
+  tab.type("Reading of “FA 1,000 lb 1,020 lb”", "Fly ash or slag")
+  expect figures(tab)[0] == "0.417"
+  tab.type("Reading of “AIR 128 oz 128 oz”", "Not counted")
+  expect figures(tab)[0] == "0.415"
+  expect tab.texts(css("#tally")) == ["5 counted, 0 unrecognized, 3 set aside."]
+}

@@ -61,3 +61,14 @@ test "the page still works when the browser can't save" {
   tab.type("Added on site", "30")
   expect headline(tab) == "Outside limits"
 }
+
+test "a new project forgets the limits and the labels, unless that's undone" {
+  tab = open_with(plain_ticket.replace("FLY ASH", "ASH-2  "))
+  tab.click("Count as fly ash or slag, line 4")
+  tab.press_in("Ticket text", "ctrl+a")
+  tab.paste("Ticket text", second_ticket.replace("FLY ASH", "ASH-2  "))
+  tab.click("New project")
+  expect figures(tab) == ["0.504", "–", "–"] and tab.value("Cement tolerance") == "1"
+  tab.click(css(".toast:first-child button", text: "Undo"))
+  expect figures(tab) == ["0.418", "0.450", "23 gal"]
+}

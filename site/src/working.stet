@@ -13,11 +13,20 @@ pub fn water_steps(checked: Review) -> List<Step> {
   var steps: List<Step> = sums.shares.map(share => {
     Step { label: wording.source_of(share), figure: show.water(share.water, system) }
   })
+
   if sums.thirst > 0 {
-    steps.push(Step { label: "Soaked up by dry aggregate", figure: "−{show.water(sums.thirst, system)}" })
+    steps.push(Step {
+      label: "Soaked up by dry aggregate",
+      figure: "−{show.water(sums.thirst, system)}",
+    })
   }
 
-  label = if checked.judgment.verdict == :undecided { "Mixing water so far" } else { "Mixing water" }
+  label = if checked.judgment.verdict == :undecided {
+    "Mixing water so far"
+  } else {
+    "Mixing water"
+  }
+
   steps + [Step { label, figure: show.water(sums.water, system), is_result: true }]
 }
 
@@ -40,7 +49,10 @@ pub fn allowance_steps(checked: Review) -> List<Step> {
   }
 
   [
-    Step { label: "{limit} × {show.weight(sums.cement, system)} allows", figure: show.water(most, system) },
+    Step {
+      label: "{limit} × {show.weight(sums.cement, system)} allows",
+      figure: show.water(most, system),
+    },
     Step { label: "Less the mixing water", figure: "−{show.water(sums.water, system)}" },
     Step { label, figure: show.whole_units(count, system), is_result: true },
   ]

@@ -30,7 +30,9 @@ view Aggregate(item: Ingredient, longest: Int) {
     <header>
       <h3>{item.label}</h3>
       <span class="wet">"{show.amount(item.actual, item.unit)} as weighed"</span>
-      if item.moisture is some(wetness) { <span class="note">{wording.describe_moisture(wetness)}</span> }
+      if item.moisture is some(wetness) {
+        <span class="note">{wording.describe_moisture(wetness)}</span>
+      }
     </header>
     if item.split() is some(parts) {
       <Parts
@@ -83,4 +85,3 @@ view Water(mass: Int) {
 fn percent_of(mass: Int, longest: Int) -> F64 {
   if longest == 0 { 0.0 } else { F64(mass) * 100.0 / F64(longest) }
 }
-

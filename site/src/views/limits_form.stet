@@ -1,4 +1,4 @@
-import ../answers { Setting }
+import ../answers { Project, Setting }
 import ../desk
 import ../form
 import ./number_field { NumberField }
@@ -12,7 +12,14 @@ const tolerances: List<(Setting, Text)> = [
 
 pub view LimitsForm() {
   <section class="panel" id="limits" aria-labelledby="limits-title">
-    <h2 id="limits-title">"Project limits"</h2>
+    <header>
+      <h2 id="limits-title">"Project limits"</h2>
+      if desk.example is none {
+        <button disabled={desk.given.project == (Project {})} on.click={desk.start_project()}>
+          "New project"
+        </button>
+      }
+    </header>
     <div class="fields two">
       <SettingField setting={:max_ratio} label={Setting.max_ratio.label} unit="by weight"/>
       <SettingField setting={:admixture_water} label={Setting.admixture_water.label} unit="%"/>

@@ -27,7 +27,11 @@ pub view Sums() {
     </div>
     <p class="note">
       "Figures are rounded only to be shown, so the last digits may not add up. "
-      if desk.system == :us { "A gallon of water weighs 8.34 lb." } else { "A liter of water weighs 1 kg." }
+      if desk.system == :us {
+        "A gallon of water weighs 8.34 lb."
+      } else {
+        "A liter of water weighs 1 kg."
+      }
     </p>
   </section>
 }

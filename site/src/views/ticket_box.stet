@@ -3,6 +3,7 @@ import icons { Icon }
 import ../answers { Load }
 import ../desk
 import ../lines { Line }
+import ./line_readings { LineReadings }
 
 const least_rows = 9
 
@@ -41,6 +42,7 @@ pub view TicketBox() {
         on.input={desk.set_ticket(value)}
       ></textarea>
     </div>
+    if desk.has_ticket { <LineReadings/> }
     if desk.is_too_long {
       <p class="alert danger" role="alert">"That’s too long to be one ticket. Paste just one."</p>
     }
