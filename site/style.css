@@ -63,7 +63,7 @@ html, body { background: var(--slab) }
 .masthead p { margin: 0; font-size: 0.9rem; color: #c3cad1 }
 
 main, .inputs, .panel { display: grid; grid-template-columns: minmax(0, 1fr); align-content: start }
-main { gap: 1rem; max-width: var(--page-width); margin: 0 auto; padding: 1rem var(--gutter) 2rem }
+main { gap: 1rem; max-width: var(--page-width); margin: 0 auto; padding: 1rem var(--gutter) }
 .inputs { gap: 1rem }
 
 .workbench {
@@ -73,7 +73,7 @@ main { gap: 1rem; max-width: var(--page-width); margin: 0 auto; padding: 1rem va
   align-items: start;
 }
 
-.details { display: grid; grid-template-columns: repeat(2, minmax(0, 1fr)); gap: 1rem }
+.details { display: grid; grid-template-columns: minmax(0, 5fr) minmax(0, 6fr); gap: 1rem }
 
 .panel, .outcome {
   background: var(--panel);
@@ -88,6 +88,8 @@ main { gap: 1rem; max-width: var(--page-width); margin: 0 auto; padding: 1rem va
 .panel p { margin: 0 }
 .outcome { overflow: hidden }
 .note { font-size: 0.85rem; color: var(--muted-foreground) }
+
+.colophon { max-width: 44rem; margin: 0 auto; padding: 0 1rem 1.5rem; text-align: center }
 
 .fields { display: grid; gap: 0.75rem; align-items: start }
 .fields.two { grid-template-columns: repeat(auto-fit, minmax(min(12rem, 100%), 1fr)) }
@@ -120,4 +122,20 @@ main { gap: 1rem; max-width: var(--page-width); margin: 0 auto; padding: 1rem va
 
 @media (max-width: 62rem) {
   .workbench, .details { grid-template-columns: minmax(0, 1fr) }
+
+  /* These keep a focused field and a toast clear of the verdict's bar. */
+  html { scroll-padding-block: 0.5rem 4rem }
+  .toasts { --toasts-inset: auto 0.6rem 4rem auto }
+}
+
+@media screen and (min-width: 62.01rem) and (min-height: 46rem) {
+  .outcome { position: sticky; top: 0.75rem }
+}
+
+@media print {
+  html, body, .masthead { background: none; color: #000 }
+  .masthead p, .masthead [role="group"], .panel > header button, .readings:not([open]) { display: none }
+  .panel, .outcome { box-shadow: none; border: 1px solid #bbb; break-inside: avoid }
+  main { display: block; print-color-adjust: exact }
+  main > * + * { margin-top: 1rem }
 }

@@ -11,6 +11,7 @@ import ./views/limits_form { LimitsForm }
 import ./views/row_questions { RowQuestions }
 import ./views/sums { Sums }
 import ./views/ticket_box { TicketBox }
+import ./views/verdict_bar { VerdictBar }
 import ./views/verdict_card { VerdictCard }
 
 view Page() {
@@ -46,5 +47,10 @@ view Page() {
       <Sums/>
     }
   </main>
+  <footer class="colophon note">
+    "Nothing that you enter leaves this browser. The page checks a ticket’s arithmetic, and doesn’t "
+    "replace the specification or tests of the fresh concrete."
+  </footer>
+  <VerdictBar/>
   <toasts.ToastList/>
 }

@@ -23,15 +23,15 @@ test "a tighter ratio fails the load, and says by how much" {
 test "each tolerance is applied to its own ingredients" {
   tab = open_with(plain_ticket.replace("128 oz      128", "130 oz      128"))
   tab.type("Cement tolerance", "1")
-  expect findings(tab) == ["FLY ASH is 2.00% over its target, and may be off by 1%."]
+  expect findings(tab) == ["FLY ASH is 2.00% over its target, beyond the 1% allowed."]
   tab.type("Cement tolerance", "2")
   tab.type("Aggregate tolerance", "0.6")
   tab.type("Water tolerance", "0.7")
   tab.type("Admixture tolerance", "1.5")
   expect findings(tab) == [
-    "STONE is 0.61% under its target, and may be off by 0.6%.",
-    "WATER is 0.80% under its target, and may be off by 0.7%.",
-    "AIR is 1.54% under its target, and may be off by 1.5%.",
+    "STONE is 0.61% under its target, beyond the 0.6% allowed.",
+    "WATER is 0.80% under its target, beyond the 0.7% allowed.",
+    "AIR is 1.54% under its target, beyond the 1.5% allowed.",
   ]
 }
 

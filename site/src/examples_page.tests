@@ -34,7 +34,7 @@ test "the metric example fails on its water and on its slag" {
   expect figures(tab) == ["0.495", "0.480", "38 L"]
   expect findings(tab) == [
     "The load has 38 L more water than the ratio allows.",
-    "Slag is 2.82% under its target, and may be off by 1%.",
+    "Slag is 2.82% under its target, beyond the 1% allowed.",
   ]
 }
 

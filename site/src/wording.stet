@@ -21,6 +21,18 @@ pub fn findings(checked: Review) -> List<Text> {
   sentences + judgment.off_target.map(item => off_target(item, checked))
 }
 
+// The main finding in two or three words.
+pub fn in_brief(checked: Review) -> Text {
+  (judgment, system) = (checked.judgment, checked.context.system)
+  match judgment.allowance {
+    none => "See why"
+    some(:over_by(count)) => "{show.whole_units(count, system)} over"
+    some(:remaining(count)) if judgment.verdict == :passes =>
+      "{show.whole_units(count, system)} left"
+    some(:remaining(_)) => "{judgment.off_target.size} off target"
+  }
+}
+
 // A load that fails on something else isn't an invitation to add water.
 fn about_water(checked: Review) -> Text? {
   system = checked.context.system
@@ -40,7 +52,7 @@ fn off_target(item: Ingredient, checked: Review) -> Text {
     else return "{item.label} was batched, but its target is zero."
   side = if hundredths > 0 { "over" } else { "under" }
   tolerance = show.number(checked.limits.tolerance(group))
-  "{item.label} is {show.fixed(hundredths.abs(), 2)}% {side} its target, and may be off by {tolerance}%."
+  "{item.label} is {show.fixed(hundredths.abs(), 2)}% {side} its target, beyond the {tolerance}% allowed."
 }
 
 fn explain(doubt: Doubt) -> Text {

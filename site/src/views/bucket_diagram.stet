@@ -27,10 +27,17 @@ live label_heights = bucket.spread(
   @shape.depth() + 20.0,
 )
 
+// With no labels beside it, the bucket is centered.
+live left_edge = if @label_heights.is_empty() {
+  middle - F64(bucket_shape.width) / 2.0
+} else {
+  0.0
+}
+
 pub view BucketDiagram() {
   <svg
     class="bucket"
-    viewBox="0 0 {bucket_shape.width} {@shape.floor + 78.0}"
+    viewBox="{@left_edge} 0 {bucket_shape.width} {@shape.floor + 78.0}"
     role="img"
     aria-label={wording.describe_bucket(desk.checked)}
   >
@@ -110,10 +117,14 @@ view UnknownStream(name: Str, y: F64) {
 
 view Label(name: Str, amount: Str, y: F64) {
   <rect class="spout" x={label_edge + 6.0} y={y - 14.0} width="5" height="28" rx="2"/>
-  <text class="name" x={label_edge} y={y - 3.0}>
-    if name.char_count() > 15 { "{name.first_chars(14)}…" } else { {name} }
-  </text>
+  <text class="name" x={label_edge} y={y - 3.0}>{shortened(name)}</text>
   <text class="amount" x={label_edge} y={y + 14.0}>{amount}</text>
+}
+
+// Text in a drawing doesn't wrap, and capitals are wider.
+fn shortened(name: Str) -> Text {
+  room = if name == name.upper_ascii() { 13 } else { 18 }
+  if name.char_count() > room { "{name.first_chars(room - 1)}…" } else { name }
 }
 
 // The space between the water and the limit, on whichever side of the limit that is.
@@ -134,7 +145,9 @@ view LimitMark(most: Int) {
 
   <g class="limit">
     <path d="M{middle - radius} {y} H{bucket_shape.width - 6}"/>
-    <text class="name" x={bucket_shape.width - 6} y={y - 23.0}>"Limit"</text>
+    <text class="name" x={bucket_shape.width - 6} y={y - 23.0}>
+      if desk.checked.judgment.verdict == :undecided { "Limit so far" } else { "Limit" }
+    </text>
     <text class="amount" x={bucket_shape.width - 6} y={y - 6.0}>
       {show.water(most, desk.system)}
     </text>

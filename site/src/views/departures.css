@@ -26,3 +26,14 @@
 }
 
 .needle.off { background: var(--bad) }
+
+.ingredient { white-space: normal; overflow-wrap: anywhere }
+.weights { display: none; white-space: normal; color: var(--muted-foreground) }
+
+#departures { --background: var(--panel); container-type: inline-size }
+
+@container (max-width: 36rem) {
+  .weights { display: block }
+  .gauge { width: 3.6rem }
+  #departures :global(tr > :nth-child(2)), #departures :global(tr > :nth-child(3)) { display: none }
+}

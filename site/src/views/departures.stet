@@ -45,24 +45,39 @@ pub view Departures() {
     data_table.column("hundredths", "Departure", numeric: true),
     data_table.column("tolerance", "Tolerance", sortable: false),
   ]
-  live table = data_table.table(@rows, row => "{row.id}", @columns, is_paged: false)
+  live table = data_table.table(@rows, row => "{row.id}", @columns)
 
   <section class="panel" id="departures" aria-labelledby="departures-title">
     <h2 id="departures-title">"Departures from target"</h2>
     <data_table.Table
       table={@table}
       label="Departures from target"
+      cards={false}
       empty="No ingredient has been counted."
     >
       view cell(row, field) {
         match field {
+          "label" => <Name row={row}/>
           "hundredths" => <Figure row={row}/>
           "tolerance" => <Gauge row={row}/>
           else => "{@table.cell_text(row, field)}"
         }
       }
     </data_table.Table>
+    if @table.page_count > 1 { <data_table.Footer table={@table}/> }
+    <p class="note">
+      "Departures are rounded away from zero, so one may differ slightly from the ticket’s."
+    </p>
   </section>
+}
+
+// A phone has no room for the weights' own columns.
+view Name(row: Departure) {
+  <span class="ingredient">{row.label}</span>
+  <small class="weights">
+    {row.actual}
+    if row.hundredths is not none { " of {row.target}" }
+  </small>
 }
 
 view Figure(row: Departure) {

@@ -56,6 +56,7 @@ view SettingField(setting: Setting, label: Str, unit: Str) {
     label={label}
     full_label={setting.label}
     unit={unit}
+    hint={if setting == :max_ratio { "From the specification" } else { "" }}
     typed={@typed}
     problem={if @is_fine { none } else { setting.advice }}
     on.enter={desk.set_setting(setting, value)}

@@ -1,5 +1,5 @@
 .readings { margin: 0; padding: 0; border: 0 }
-summary { padding: 0; font-size: 0.88rem; font-weight: 400; color: var(--primary-text) }
+summary { flex-wrap: wrap; row-gap: 0; padding: 0; font-size: 0.88rem; font-weight: 400; color: var(--primary-text) }
 #tally { color: var(--muted-foreground) }
 
 ul { margin: 0.5rem 0 0; padding: 0; list-style: none }
@@ -15,5 +15,5 @@ li {
 }
 
 li p { flex: 1 1 16rem; overflow-wrap: anywhere }
-li code { font-weight: 400 }
+li .quoted code { font-weight: 400 }
 li > select, li > span { width: 12.5rem }

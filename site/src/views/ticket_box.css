@@ -24,6 +24,7 @@ textarea {
   font-size: 0.78rem;
   white-space: pre;
   overflow: auto hidden;
+  text-overflow: clip;
   resize: none;
   background: none;
   border: 0;
