@@ -26,7 +26,7 @@ pub live given = @scratch?.1 else @saved.value
 pub live has_own_ticket = not @saved.value.load.ticket.is_blank()
 
 live text = @given.load.ticket
-pub live is_too_long = @text.size > ticket.max_size
+pub live is_too_long = ticket.is_too_long(@text)
 pub live pasted = ticket.read(if @is_too_long { "" } else { @text })
 pub live has_ticket = not @pasted.entries.is_empty()
 pub live checked = review.of(@pasted, @given)

@@ -60,6 +60,9 @@ pub fn has_digit(text: Str) -> Bool { text.bytes.any(byte => byte.is_digit()) }
 
 // Reads one word, such as "14,080lb", "-0.2%", "18120*" or "--".
 fn figure_in(word: Str) -> Figure? {
+  // Type 1L is a cement, and not a liter of it.
+  if word == "1L" { return none }
+
   text = word.lower_ascii()
   if text is "-" | "--" | "---" | "–" | "—" | "n/a" | "na" | "?" { return Figure { number: none } }
 

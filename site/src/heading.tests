@@ -34,6 +34,12 @@ test "the weights' unit is read, and not another column's" {
 }
 
 test "other lines aren't headings" {
-  line = each("", "Truck  Driver  Ticket", "Design 320 gl  Actual 300 gl", "Actual slump")
+  line = each(
+    "",
+    "Truck  Driver  Ticket",
+    "Design 320 gl  Actual 300 gl",
+    "Actual slump",
+    "Sand target 900kg actual=905kg",
+  )
   expect read(words.of(line)) is none
 }

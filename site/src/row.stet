@@ -25,6 +25,10 @@ pub fn label_of(line: [Word], heading: Heading) -> Text {
 
 pub fn read(line: [Word], heading: Heading) -> Row? {
   found = figures_of(line, heading)
+
+  // In "Water: 5 gal + 3 gal", the first amount would be lost in the label.
+  if figures.has_amount(line[..try found.first()?.first_word]) { return none }
+
   cells = try fit(found, heading, is_in_columns: words.are_in_columns(line))
   actual = try cells.first_where(((column, _)) => column == :actual)?.1
   target = cells.last_where(((column, _)) => column == :target)?.1 else Figure { number: none }
@@ -71,14 +75,22 @@ fn begins_with_label(found: [Figure], line: [Word], heading: Heading) -> Bool {
     return is_in_label_cell or (word.text == "-" and found.size == 2)
   }
 
-  // Type 1L is a cement, and not a liter of it.
-  if word.text == "1L" and found.size >= 3 and not word.starts_cell { return true }
-
   is_bare = word.text.parse_digits(10) is not none and first.unit is none and not first.is_percent
   if not is_bare or found.size < 3 { return false }
   if found.size > heading.places.size { return is_in_label_cell or word.text.size <= 3 }
   if is_in_label_cell { return not is_under(first, heading.places[0]) }
-  not word.starts_cell and found[1].unit is not none and found[2].unit is not none
+  if word.starts_cell { return false }
+  (found[1].unit is not none and found[2].unit is not none)
+    or is_size_before_weights(found, heading)
+}
+
+// With single spaces and no units, the 57 of "STONE 57 18000 18100" is told by how small it is.
+fn is_size_before_weights(found: [Figure], heading: Heading) -> Bool {
+  (some(size), some(first), some(second)) =
+    (found[0].number, found[1].number, found[2].number) else return false
+  heading.places[..2].all(place => place.column is :target | :actual)
+    and size < 100
+    and min(first, second) >= 500
 }
 
 fn fit(found: [Figure], heading: Heading, is_in_columns: Bool) -> Cells? {

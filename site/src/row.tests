@@ -31,6 +31,7 @@ test "a lone percentage that isn't under a heading is left out" {
 test "a number at the end of a label stays in the label" {
   expect under(in_columns, "WRDA 64          200        198     -1.0")?.label == "WRDA 64"
   expect under(run_together, "WRDA 64 200 oz 198 oz")?.label == "WRDA 64"
+  expect under(run_together, "STONE 57 18000 18100")?.label == "STONE 57"
   expect under(run_together, "STONE 57 18000 18100 0.5 1.0")?.label == "STONE 57"
 }
 
@@ -55,6 +56,7 @@ test "a row isn't read if its weights are blank, negative, garbled, huge or in t
   line = each(
     "WATER 200 gal --",
     "WATER 200 -198",
+    "Water added on site: 5 gal + 3 gal",
     "WATER 200 gal 1650 lb",
     "SAND 14108 14,O80",
     "SAND 14108 4.5%",

@@ -4,11 +4,12 @@ import ./figures
 import ./heading { Heading }
 import ./labels
 import ./moisture { Basis }
+import ./remarks
 import ./row { Row }
 import ./words { Word }
 
 // A real ticket has a few dozen lines, and a pasted book would stall the page.
-pub const max_size = 20_000
+pub fn is_too_long(text: Str) -> Bool { text.size > 20_000 or text.count("\n") >= 300 }
 
 // A `remark` is something like a date, a slump or a total.
 pub type Role = heading | remark | ingredient
@@ -90,60 +91,12 @@ fn begins_statement(line: [Word], at: Size) -> Bool {
 
 fn entry_for(part: [Word], line: Size, columns: Heading, is_in_table: Bool) -> Entry {
   found = row.read(part, columns)
-  role: Role = if may_be_ingredient(part, found, is_in_table) { :ingredient } else { :remark }
+  role: Role = if remarks.may_be_ingredient(part, found, is_in_table) {
+    :ingredient
+  } else {
+    :remark
+  }
+
   label = row.label_of(part, columns)
   Entry { line, text: words.joined(part), role, label, row: found, basis: columns.basis() }
-}
-
-// This leans toward yes. A remark that's wrongly questioned costs a tap, and an ingredient that's
-// wrongly passed over could let a wet load through.
-fn may_be_ingredient(part: [Word], found: Row?, is_in_table: Bool) -> Bool {
-  text = words.joined(part)
-  terms = words.letter_runs(text)
-  names_ingredient = labels.names_ingredient(text)
-  has_amount = figures.has_amount(part)
-  has_digit = figures.has_digit(text.upper_ascii().replace("H2O", ""))
-
-  if found?.target is not none and (is_in_table or names_ingredient or has_amount) {
-    return terms.is_empty() or not terms.all(term => is_sum(term) or is_plain_term(term))
-  }
-
-  is_a_setting = terms.any(term => is_setting(term)) or text.lower_ascii().contains("to add")
-  if labels.names_later_water(text) or (terms.has("added") and has_amount) {
-    // "Max water added on site: 12 gal" is only a limit, but a second figure may be what was added.
-    is_only_limit = is_a_setting and part.count(word => figures.has_digit(word.text)) <= 1
-    return has_digit and not is_only_limit
-  }
-
-  if is_a_setting { return false }
-  if terms.any(term => is_sum(term)) or is_ratio(text) { return false }
-  if names_ingredient and has_amount { return true }
-  if terms.any(term => is_paperwork(term)) { return false }
-  if not is_in_table { return has_amount }
-  has_digit or (names_ingredient and terms.size <= 3)
-}
-
-fn is_ratio(text: Str) -> Bool {
-  lower = text.lower_ascii()
-  lower.contains("w/c") or lower.contains("water/cem")
-}
-
-// A total repeats what the rows have already said.
-fn is_sum(term: Str) -> Bool { term is "total" | "totals" | "gross" | "tare" | "net" }
-
-fn is_plain_term(term: Str) -> Bool {
-  term is "load" | "batch" | "weight" or figures.unit_named(term) is not none
-}
-
-// These tell of a limit or a plant's setting, and not of anything that went into the truck.
-fn is_setting(term: Str) -> Bool {
-  term is "max" | "maximum" | "allowed" | "allowable" | "permitted" | "withheld" | "held"
-    or term is "design" | "trim" | "adjust" | "ratio" | "temp" | "temperature"
-}
-
-fn is_paperwork(term: Str) -> Bool {
-  term is "ticket" | "truck" | "driver" | "date" | "time" | "customer" | "project" | "job" | "order"
-    or term is "plant" | "mix" | "load" | "slump" | "phone" | "tel" | "page" | "revolutions"
-      | "revs"
-    or term is "batches" | "psi" | "mpa" | "yd" | "yards" | "cy" | "volume" | "arrived" | "signed"
 }

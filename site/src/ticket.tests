@@ -31,6 +31,17 @@ test "in the table, anything else with a figure or an ingredient's name is held 
   expect role_below(line) == :ingredient
 }
 
+test "a row isn't mistaken for a remark by one of its words" {
+  line = each(
+    "GL 3000  50 oz  50 oz",
+    "MIX WATER  2OO  199",
+    "HOT WATER  50 gal  Temp 140",
+    "Sand 14,050 lb, total moisture 5%",
+    "JOB XJ-9  20 oz",
+  )
+  expect role_below(line) == :ingredient
+}
+
 test "water is held as a row wherever it's mentioned" {
   line = each(
     "Water added on site: 5",
