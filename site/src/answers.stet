@@ -17,11 +17,13 @@ pub table Setting     | label: Str                   | usual: Str | advice: Str 
 }
 
 // What holds from one truck to the next. `labels`, `units` and `absorptions` are keyed by a row's
-// label, and `bases` by the ticket's heading.
+// label, and `bases` by the ticket's heading. `boilerplate` has lines that she's left out, such as
+// the plant's address.
 pub data Project {
   settings: Map<Setting, Text> = Map(),
   counts_supplements: Bool = true,
-  labels: Map<Text, Choice> = Map(),
+  labels: Map<Text, Kind> = Map(),
+  boilerplate: List<Text> = [],
   units: Map<Text, Unit> = Map(),
   absorptions: Map<Text, Text> = Map(),
   bases: Map<Text, Basis> = Map(),

@@ -64,6 +64,7 @@ test "the copied report has the verdict, the sums, what was left out and the tic
   expect tab.copied() == """
     Within limits
     Up to 24 gal more water may be added.
+    You left out 1 row with figures.
 
     SAND: 70.1 gal
     WATER: 250.0 gal

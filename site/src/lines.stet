@@ -1,11 +1,13 @@
 // Settles what becomes of each entry on a ticket, from its own words and the inspector's answers.
 import ./answers { Answers, Choice }
+import ./figures
 import ./ingredient { Ingredient, Kind }
 import ./labels
 import ./moisture { Basis }
 import ./ticket { Entry }
 import ./units { System, Unit }
 import ./wetness
+import ./words
 
 pub type Question =
   | unreadable
@@ -40,7 +42,8 @@ pub fn settle(entries: [Entry], given: Answers, context: Context) -> List<Line> 
 }
 
 // A counted line stands for its own entry, at the weights that are printed there. An ingredient's
-// row is only ever set aside because the inspector said so.
+// row is only ever set aside because the inspector said so, and if its weights can be read, she
+// said so of this truck.
 pub spec fn is_accounted_for(line: Line, at: Int, given: Answers) -> Bool {
   match line.status {
     :counted(item) => item.id == at
@@ -50,7 +53,7 @@ pub spec fn is_accounted_for(line: Line, at: Int, given: Answers) -> Bool {
     :unrecognized(_) => true
     :set_aside => line.entry.role != :ingredient
       or given.load.choices.get(line.key) == :leave_out
-      or given.project.labels.get(line.entry.label_key()) == :leave_out
+      or (line.entry.row is none and given.project.boilerplate.has(line.entry.text))
   }
 }
 
@@ -83,11 +86,10 @@ type Intent = count_as(Kind) | leave_out | ask(Question)
 fn intent(entry: Entry, chosen: Choice?, repeats: Size?, given: Answers) -> Intent {
   if chosen is some(:count_as(kind)) { return :count_as(kind) }
   if chosen == :leave_out or entry.role != :ingredient { return :leave_out }
-  remembered = given.project.labels.get(entry.label_key())
-  if remembered == :leave_out { return :leave_out }
+  if entry.row is none and given.project.boilerplate.has(entry.text) { return :leave_out }
   printed = entry.row else return :ask(:unreadable)
 
-  meaning = if remembered is some(:count_as(kind)) {
+  meaning = if given.project.labels.get(entry.label_key()) is some(kind) {
     labels.Meaning { kind, is_familiar: true }
   } else {
     labels.meaning(entry.label)
@@ -140,12 +142,25 @@ pub fn system_of(entries: [Entry], given: Answers) -> System {
 }
 
 // Records the inspector's choice for a line. What an unfamiliar label means is kept for later
-// trucks too, but a choice about a repeated row says nothing about its label.
+// trucks too. Leaving out a row with weights isn't, since the next truck's may have water in it.
 pub fn choose(edit given: Answers, line: Line, choice: Choice) {
+  entry = line.entry
   given.load.choices[line.key] = choice
-  is_about_label = line.entry.role == :ingredient
-    and line.repeats is none
-    and not line.entry.label.is_empty()
-    and not labels.meaning(line.entry.label).is_familiar
-  if is_about_label { given.project.labels[line.entry.label_key()] = choice }
+  if entry.role != :ingredient or line.repeats is not none { return }
+
+  match choice {
+    :count_as(kind) => if not entry.label.is_empty()
+        and not labels.meaning(entry.label).is_familiar {
+      given.project.labels[entry.label_key()] = kind
+    }
+    :leave_out => if is_like_boilerplate(entry) and not given.project.boilerplate.has(entry.text) {
+      given.project.boilerplate.push(entry.text)
+    }
+  }
+}
+
+fn is_like_boilerplate(entry: Entry) -> Bool {
+  entry.row is none
+    and not labels.names_ingredient(entry.text)
+    and not figures.has_amount(words.of(entry.text))
 }

@@ -36,6 +36,15 @@ test "an unfamiliar label is remembered, and leaving out a familiar one isn't" {
     == [:supplement, :sand]
 }
 
+test "leaving out the plant's address is remembered, and leaving out a row with weights isn't" {
+  rows = "12 Quarry Road\nRECYCLED WATER  0 gal  0 gal"
+  var given = Answers {}
+  for line in settled(rows) { choose(edit given, line, :leave_out) }
+  given.load = answers.Load {}
+  expect settled(rows, given: given).map(line => line.status)
+    == [:set_aside, :unrecognized(:unfamiliar(:water))]
+}
+
 test "solids with no unit follow the rest of the ticket" {
   expect counted(settled("CEMENT  500  500\nWATER  200 L  200 L")[0]).unit == :kilogram
   expect counted(settled("CEMENT  500  500\nWATER  20 gal  20 gal")[0]).unit == :pound

@@ -18,7 +18,20 @@ pub fn findings(checked: Review) -> List<Text> {
   judgment = checked.judgment
   var sentences = judgment.doubts.map(doubt => explain(doubt))
   if about_water(checked) is some(sentence) { sentences.push(sentence) }
-  sentences + judgment.off_target.map(item => off_target(item, checked))
+  sentences + judgment.off_target.map(item => off_target(item, checked)) + left_out(checked)
+}
+
+// A verdict that rests on leaving rows out says so.
+fn left_out(checked: Review) -> List<Text> {
+  count = checked.lines.count(line => {
+    line.status == :set_aside and line.entry.role == :ingredient and line.entry.row is not none
+  })
+
+  if count == 0 {
+    []
+  } else {
+    ["You left out {count.with_noun("row", "rows")} with figures."]
+  }
 }
 
 // The main finding in two or three words.
