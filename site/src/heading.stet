@@ -18,12 +18,17 @@ pub type Column =
 pub data Place { column: Column, from: Int = 0, to: Int = 0 }
 
 // `places` has only the columns of figures. `unit` is one that's given in the heading itself.
-pub data Heading { places: List<Place>, unit: Unit? = none, is_in_columns: Bool = false }
+pub data Heading {
+  places: List<Place>,
+  unit: Unit? = none,
+  is_in_columns: Bool = false,
+  is_assumed: Bool = false,
+}
 
 // This is the guess for a ticket that has no heading, which the inspector has to confirm.
 pub fn assumed() -> Heading {
   columns = [Column.target, :actual, :moisture, :absorption]
-  Heading { places: columns.map(column => Place { column }) }
+  Heading { places: columns.map(column => Place { column }), is_assumed: true }
 }
 
 pub fn Heading.has(self, column: Column) -> Bool { @places.any(place => place.column == column) }
@@ -130,6 +135,11 @@ fn pair_named(first: Str, second: Str) -> Column? {
     ("actual" | "free" | "total" | "moisture", _) if second is "water" | "wat" => :other
     else => none
   }
+}
+
+pub fn begins_column_name(word: Str) -> Bool {
+  column_named(word.lower_ascii()) != :other
+    or pair_named(word.lower_ascii(), "moisture") is not none
 }
 
 table column_named(word: Str) -> Column {

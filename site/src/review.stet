@@ -75,8 +75,6 @@ fn doubts_about(pasted: Ticket, settled: [Line], given: Answers) -> List<Doubt> 
   doubts + form.unreadable_fields(given).map(label => Doubt.unreadable_field(label))
 }
 
-// A row that's above the first heading was read with the assumed columns too.
 pub fn has_assumed_columns(pasted: Ticket) -> Bool {
-  end = pasted.entries.find_where(entry => entry.role == :heading) else pasted.entries.size
-  pasted.entries[..end].any(entry => entry.role == :ingredient and entry.row?.target is not none)
+  pasted.entries.any(entry => entry.role == :ingredient and entry.has_assumed_columns)
 }

@@ -74,3 +74,33 @@ test "any layout of a ticket agrees with the textbook sums" (
   counted = F64(judged(text, with_limit()).account.water) / F64(units.Unit.pound.one())
   expect (counted - pounds).abs() < 0.0001
 }
+
+test "rows that name their own figures need no heading" {
+  text = """
+    Cement: target 1,000 kg, actual 1,000 kg
+    Sand 2 - actual=2120kg target=2100kg absorption 1.5%, total moisture: 6%
+    Water  Target: 300 L  Actual: 300 L
+    """
+  expect judged(text, with_limit()).allowance == :remaining(60)
+  expect judged(text.replace("6%", ""), with_limit()).allowance is none
+}
+
+test "a whole ticket in a batching computer's layout is read without a question" {
+  text = """
+    Truck  Driver  User  Disp Ticket Num  Ticket ID  Time   Date
+    412    1188    user  20931            88123      10:42  1/8/27
+    Load Size   Mix Code   Returned   Qty   Mix Age   Seq   Load ID
+    10.00 CYDS  4000AE                                D     91022
+    Material   Design Qty   Required    Batched    % Var   % Free Moist   Actual Wat
+    57 STONE     1800 lb    18090 lb   18090 lb    0.00%       0.50% M       11 gl
+    SAND         1300 lb    13520 lb   13520 lb    0.00%       4.00% A       62 gl
+    CEMENT      600.0 lb   6000.0 lb  6000.0 lb    0.00%
+    WATER       31.00 gl   230.00 gl  229.00 gl   -0.43%                 229.00 gl
+    Actual        Num Batches: 1                          Manual 10:42:10
+    Load Total: 39520 lb  Design 0.431 Water/Cement 0.420 T  Design 310.0 gl  To Add: 8.0 gl
+    Slump: 4.00 in  Water in Truck: 2.0 gl  Adjust Water: 0.0 gl / Load  Trim Water: -0.7 gl/ CYD
+    """
+
+  // The water is 90 + 520 + 231 × 8.34 = 2,536.54 lb, of the 2,700 allowed.
+  expect judged(text, with_limit()).allowance == :remaining(19)
+}

@@ -20,7 +20,7 @@ type Cells = List<(Column, Figure)>
 // What a line is called, whether or not its figures can be read.
 pub fn label_of(line: [Word], heading: Heading) -> Text {
   end = figures_of(line, heading).first()?.first_word else line.size
-  words.joined(line[..end]).trim_end_chars(ascii_set(":= "))
+  words.joined(line[..end]).trim_end_chars(ascii_set(":=,- "))
 }
 
 pub fn read(line: [Word], heading: Heading) -> Row? {
@@ -72,7 +72,8 @@ fn begins_with_label(found: [Figure], line: [Word], heading: Heading) -> Bool {
   word = line[first.first_word]
   is_in_label_cell = words.are_in_columns(line) and not word.starts_cell
   if first.number is none {
-    return is_in_label_cell or (word.text == "-" and found.size == 2)
+    is_spare = found.size == 2 or found.size > heading.places.size
+    return is_in_label_cell or (word.text == "-" and is_spare)
   }
 
   is_bare = word.text.parse_digits(10) is not none and first.unit is none and not first.is_percent

@@ -2,6 +2,7 @@
 // dropped before the inspector has had the chance to see it.
 import ./figures
 import ./heading { Heading }
+import ./labeled_row
 import ./labels
 import ./moisture { Basis }
 import ./remarks
@@ -22,11 +23,12 @@ pub data Entry {
   label: Text,
   row: Row? = none,
   basis: Basis? = none,
+  has_assumed_columns: Bool = false,
 }
 
 pub fn Entry.label_key(self) -> Text { @label.lower_ascii() }
 
-// `heading` is the text of the first one, and is none if the columns had to be assumed.
+// `heading` is the text of the first one, and is none if the ticket has no heading.
 pub data Ticket { entries: List<Entry>, heading: Text? }
 
 pub fn read(text: Str) -> Ticket {
@@ -90,13 +92,15 @@ fn begins_statement(line: [Word], at: Size) -> Bool {
 }
 
 fn entry_for(part: [Word], line: Size, columns: Heading, is_in_table: Bool) -> Entry {
-  found = row.read(part, columns)
-  role: Role = if remarks.may_be_ingredient(part, found, is_in_table) {
-    :ingredient
-  } else {
-    :remark
+  table = labeled_row.as_table(part) else labeled_row.Table { heading: columns, row: part }
+  found = row.read(table.row, table.heading)
+  Entry {
+    line,
+    text: words.joined(part),
+    role: if remarks.may_be_ingredient(part, found, is_in_table) { :ingredient } else { :remark },
+    label: row.label_of(table.row, table.heading),
+    row: found,
+    basis: table.heading.basis(),
+    has_assumed_columns: table.heading.is_assumed and found?.target is not none,
   }
-
-  label = row.label_of(part, columns)
-  Entry { line, text: words.joined(part), role, label, row: found, basis: columns.basis() }
 }
