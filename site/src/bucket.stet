@@ -38,7 +38,9 @@ pub fn layers(sums: Account) -> List<Layer> {
 
   var stacked = List<Layer>(), level = -sums.thirst
   ordered = in_pouring_order(sums.shares)
-  for share in ordered {
+  for at, share in ordered {
+    invariant stacked.map(layer => layer.share) == ordered[..at]
+
     stacked.push(Layer { share, from: max(0, level), to: max(0, level + share.water) })
     level += share.water
   }

@@ -38,6 +38,12 @@ pub fn Ingredient.mass(self) -> Mass { @unit.mass(@actual) }
 
 // This is none unless it's an aggregate whose moisture is known.
 pub fn Ingredient.split(self) -> Split? {
+  claim if @kind is :sand | :stone and @moisture is some(known) {
+    result == moisture.split(@actual.units * @unit.milligrams, known)
+  } else {
+    result is none
+  }
+
   if not @kind.is_aggregate() { return none }
   moisture.split(@mass(), try @moisture)
 }

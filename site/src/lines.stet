@@ -24,6 +24,8 @@ pub type Status = counted(Ingredient) | unrecognized(Question) | set_aside
 pub data Line { entry: Entry, key: Text, repeats: Size?, status: Status }
 
 pub fn Line.ingredient(self) -> Ingredient? {
+  claim if result is some(item) { @status == :counted(item) } else { @status is not :counted(_) }
+
   if @status is :counted(item) { item } else { none }
 }
 

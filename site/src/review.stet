@@ -34,8 +34,10 @@ pub fn of(pasted: Ticket, given: Answers) -> Review {
 
   // A load neither passes nor gets an allowance while a row, a moisture or a field is in doubt.
   claim if result.judgment.verdict == :passes or result.judgment.allowance is not none {
-    not result.lines.any(line => line.is_unrecognized())
-      and not result.items.any(item => item.lacks_moisture())
+    result.lines.all(line => line.status is not :unrecognized(_))
+      and result.items.all(
+        item => item.kind is not :sand | :stone or item.actual == 0 or item.moisture is not none
+      )
       and form.unreadable_fields(given).is_empty()
   }
 
