@@ -56,6 +56,7 @@ test "total moisture needs its absorption too" {
 test "a moisture that could be either kind is asked about, and the answer matters" {
   tab = open_with(plain_ticket.replace("Total moisture", "Moisture      "))
   expect headline(tab) == "Can’t pass yet"
+  expect findings(tab)[0] == "Say whether the ticket’s moisture is total or free."
   tab.click("Yes, it’s total moisture")
   expect figures(tab) == ["0.417", "0.450", "24 gal"]
   tab.click("No, it’s free (surface) moisture")

@@ -61,17 +61,18 @@ pub fn of(pasted: Ticket, given: Answers) -> Review {
   project_limits = form.limits_of(given.project)
   water_unit = context.system.water_unit()
   extra = form.extra_of(given.load, water_unit)
-  doubts = doubts_about(pasted, settled, given)
+  doubts = doubts_about(pasted, settled, given, context)
   judgment = verdict.judge(items, extra, project_limits, water_unit, earlier_doubts: doubts)
   Review { lines: settled, items, context, limits: project_limits, extra, judgment }
 }
 
-fn doubts_about(pasted: Ticket, settled: [Line], given: Answers) -> List<Doubt> {
+fn doubts_about(pasted: Ticket, settled: [Line], given: Answers, context: Context) -> List<Doubt> {
   var doubts = List<Doubt>()
   if has_assumed_columns(pasted) and not given.load.has_confirmed_columns {
     doubts.push(:assumed_columns)
   }
 
+  if context.basis is none and needs_basis(settled) { doubts.push(:unknown_basis) }
   unrecognized = settled.count(line => line.is_unrecognized())
   if unrecognized > 0 { doubts.push(:unrecognized_rows(unrecognized)) }
   doubts + form.unreadable_fields(given).map(label => Doubt.unreadable_field(label))
@@ -79,4 +80,8 @@ fn doubts_about(pasted: Ticket, settled: [Line], given: Answers) -> List<Doubt> 
 
 pub fn has_assumed_columns(pasted: Ticket) -> Bool {
   pasted.entries.any(entry => entry.role == :ingredient and entry.has_assumed_columns)
+}
+
+pub fn needs_basis(settled: [Line]) -> Bool {
+  settled.any(line => line.entry.basis is none and line.ingredient()?.kind.is_aggregate() == true)
 }

@@ -37,7 +37,8 @@ test "an unrecognized row or an unreadable field stops a pass" {
 
 test "with no heading, the columns and the basis both have to be confirmed" {
   var given = with_limit()
-  expect judged(rows, given).doubts.starts_with([:assumed_columns, :no_moisture("SAND")])
+  expect judged(rows, given).doubts
+    .starts_with([:assumed_columns, :unknown_basis, :no_moisture("SAND")])
   given.load.has_confirmed_columns = true
   given.project.bases[""] = :total
   expect judged(rows, given).allowance == :remaining(60)

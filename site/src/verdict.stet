@@ -5,11 +5,12 @@ import ./ingredient { Ingredient }
 import ./limits { Limits }
 import ./units { Unit }
 
-// A reason why the sums can't be trusted yet. The first three are found while reading the ticket
+// A reason why the sums can't be trusted yet. The first four are found while reading the ticket
 // and the form, and the rest here.
 pub type Doubt =
   | unrecognized_rows(count: Size)
   | assumed_columns
+  | unknown_basis
   | unreadable_field(label: Text)
   | no_moisture(label: Text)
   | no_cement

@@ -73,6 +73,7 @@ fn explain(doubt: Doubt) -> Text {
     :unrecognized_rows(1) => "1 row is unrecognized."
     :unrecognized_rows(count) => "{count} rows are unrecognized."
     :assumed_columns => "The order of the columns needs confirming."
+    :unknown_basis => "Say whether the ticket’s moisture is total or free."
     :unreadable_field(label) => "“{label}” needs a number that’s in range."
     :no_moisture(label) => "The moisture figures for {label} are incomplete."
     :no_cement => "No cement has been counted."

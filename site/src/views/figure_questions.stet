@@ -3,6 +3,7 @@
 import ../desk
 import ../lines { Line }
 import ../moisture { Basis }
+import ../review
 import ../units { Unit }
 import ../wetness
 import ./number_field { NumberField }
@@ -13,7 +14,7 @@ pub view FigureQuestions() {
   for line in desk.checked.lines key line.key {
     if needs_unit(line) { <UnitQuestion line={line}/> }
   }
-  if @aggregates.any(line => line.entry.basis is none) { <BasisQuestion/> }
+  if review.needs_basis(desk.checked.lines) { <BasisQuestion/> }
   for line in @aggregates key line.key { <MoistureQuestion line={line}/> }
 }
 
