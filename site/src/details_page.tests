@@ -1,5 +1,5 @@
 import test_tabs { BrowserTab, css }
-import ./page_helpers { open_with, plain_ticket }
+import ./page_helpers { findings, open_with, plain_ticket }
 
 with test_tabs
 
@@ -88,4 +88,10 @@ test "the copied report has the verdict, the sums, what was left out and the tic
     The ticket:
     {text}
     """
+}
+
+test "something that was batched against a target of zero fails the load" {
+  tab = open_with("{plain_ticket}\nRETARDER  0 oz  30 oz")
+  expect tab.texts(css(".departure.off")) == ["Unplanned"]
+  expect findings(tab) == ["RETARDER was batched, but its target is zero."]
 }

@@ -7,7 +7,7 @@ import ../limits { Limits }
 import ../show
 import ../units { Percent }
 
-// `hundredths` is the departure in hundredths of a percent, and is none if there's no target.
+// `hundredths` is the departure in hundredths of a percent, and is none if the target is absent or 0.
 data Departure {
   id: Int,
   label: Text,
@@ -82,8 +82,14 @@ view Name(row: Departure) {
 
 view Figure(row: Departure) {
   <span class="departure" class.off={row.is_off}>
-    "{row.hundredths.map(hundredths => show.departure(hundredths)) else "–"}"
-    if row.is_off { " out" }
+    if row.hundredths is some(hundredths) {
+      "{show.departure(hundredths)}"
+      if row.is_off { " out" }
+    } else if row.is_off {
+      "Unplanned"
+    } else {
+      "–"
+    }
   </span>
 }
 
