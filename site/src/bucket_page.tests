@@ -67,3 +67,21 @@ test "an aggregate with no moisture is shown as unknown" {
   expect tab.texts(css(".share.unknown text")) == ["SAND", "unknown"]
   expect tab.texts(css(".absorbed .amount")) == ["at least 10.8 gal"]
 }
+
+test "each stream ends on its own layer, and the labels stand apart in the layers' order" {
+  tab = open_with(plain_ticket)
+  top_of_sand = number_of(tab, ".layer[data-kind=sand]", "y")
+  top_of_water = number_of(tab, ".layer[data-kind=water]", "y")
+  stream = tab.attribute(css("[data-kind=sand] .stream"), "d") else ""
+  expect stream.contains(" {top_of_sand} H") and stream.contains(" V{top_of_water} ")
+
+  heights =
+    ["water", "sand", "admixture"].map(kind => number_of(tab, "[data-kind={kind}] .spout", "y"))
+  expect heights[0] - heights[1] >= 37.9 and heights[1] - heights[2] >= 37.9
+}
+
+test "a screen reader is told what's in the bucket" {
+  expect open_with(plain_ticket).attribute(css(".bucket"), "aria-label")
+    == "A bucket with 299.6 gal of mixing water: SAND, 70.1 gal; WATER, 250.0 gal; AIR, 1.0 gal. "
+      + "Dry aggregate soaks up 21.6 gal."
+}
