@@ -7,7 +7,8 @@ import ../limits { Limits }
 import ../show
 import ../units { Percent }
 
-// `hundredths` is the departure in hundredths of a percent, and is none if the target is absent or 0.
+// `hundredths` is the departure in hundredths of a percent, and is none if the target is absent
+// or 0.
 data Departure {
   id: Int,
   label: Text,
