@@ -24,7 +24,8 @@ another ticket over the last does the same. Three made-up tickets are there to t
 aggregate's solid, absorbed and free parts add up to its wet weight, and that only the moisture
 beyond its absorption is mixing water, to the microgram. It's also proved that the water that's
 judged is the sum of the counted rows' mixing water and the water that you add, and that the
-bucket's layers are those shares, stacked with no gap or overlap. (moisture, account, bucket)
+bucket's layers are those shares, stacked with no gap or overlap up to that same total. Each layer's
+thickness is only tested. (moisture, account, bucket)
 
 **Every ingredient row is counted once or shown as unrecognized.** It's proved that each entry read
 from the ticket is counted once at the weights that were read, or is unrecognized, or is set aside.
@@ -34,9 +35,10 @@ or a total, and finding its label, columns and units. "Review or change" lists e
 you can check. (lines, review)
 
 **Missing moisture figures prevent a pass.** It's proved that a load gets neither a pass nor an
-allowance while any counted sand or stone that was batched has no moisture. It's also proved that an
-aggregate has none unless a figure was printed or typed, it's known to be total or free, and a total
-has its absorption. (wetness, review)
+allowance while any counted sand or stone that was batched has no moisture. It's also proved that a row
+has none unless a figure was printed or typed for it. The function that finds a moisture is proved to
+give none until it's known to be total or free, and a total has its absorption. That the page passes
+it the right answers is only tested. (wetness, lines, review)
 
 **The remaining allowance is always rounded down to whole units.** It's proved that adding the whole
 allowance keeps a load within its ratio, and that one more gallon or liter wouldn't. The ratio is

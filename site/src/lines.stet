@@ -43,15 +43,18 @@ pub fn settle(entries: [Entry], given: Answers, context: Context) -> List<Line> 
   List.filled_by(entries.size, at => line_at(entries, at, given, context))
 }
 
-// A counted line stands for its own entry, at the weights that are printed there. An ingredient's
-// row is only ever set aside because the inspector said so, and if its weights can be read, she
-// said so of this truck.
+// A counted line stands for its own entry, at the weights that are printed there, and has no
+// moisture that wasn't printed or typed. An ingredient's row is only ever set aside because the
+// inspector said so, and if its weights can be read, she said so of this truck.
 pub spec fn is_accounted_for(line: Line, at: Int, given: Answers) -> Bool {
   match line.status {
     :counted(item) => item.id == at
       and line.entry.row is some(printed)
       and item.actual == printed.actual
       and item.target == printed.target
+      and (item.moisture is none
+        or printed.moisture is not none
+        or given.load.moistures.has(line.key))
     :unrecognized(_) => true
     :set_aside => line.entry.role != :ingredient
       or given.load.choices.get(line.key) == :leave_out
