@@ -1,0 +1,54 @@
+import test_tabs { BrowserTab, css }
+import ./page_helpers { figures, findings, headline, open_with, plain_ticket }
+
+with test_tabs
+
+// It leaves 24.18 gal, so another 30 gal, or 250 lb of ice, make 0.459 and are 6 gal too many.
+const on_target = plain_ticket.replace("1,000 lb", "1,020 lb")
+
+type Place = above | below
+
+fn open_beside(text: Str, place: Place) -> BrowserTab {
+  open_with(if place == :above { "{text}\n{on_target}" } else { "{on_target}\n{text}" })
+}
+
+fn is_held(tab: BrowserTab) -> Bool {
+  headline(tab) == "Can’t pass yet" and figures(tab) == ["0.417", "0.450", "–"]
+}
+
+fn quoted(tab: BrowserTab) -> List<Text> { tab.texts(css(".row-question code")) }
+
+test "added water or ice is asked about, whatever else its line says" {
+  line = each(
+    "Water added to adjust slump: 30 gal",
+    "Gallons added on job: 30",
+    "Gal added at job: 30",
+    "Held water added on site: 30 gal",
+    "Trim water added: 30 gal",
+    "Water added to reach design slump: 30 gal",
+    "Temp 72 F   Extra water 30 gal",
+    "W/C: 0.42   Additional water: 30 gal",
+    "W/C 0.42   Ice: 250 lb",
+  )
+  tab = open_beside(line, each(Place.above, Place.below))
+  expect is_held(tab) and quoted(tab) == [line.words().list().join(" ")]
+}
+
+test "plainly worded site water is counted without a question" {
+  tab = open_beside("Water added on site: 30 gal", each(Place.above, Place.below))
+  expect headline(tab) == "Outside limits" and figures(tab) == ["0.459", "0.450", "6 gal"]
+}
+
+test "a plant's totals and trims, a plain limit, a blank and a warning ask nothing" {
+  footer = """
+    Load Total: 39124 lb   Design 0.458   Water/Cement 0.441 T   Design 310.0 gl   Actual 298.0 gl   To Add: 12.0 gl
+    Slump: 4.00 in   Water in Truck: 0.0 gl   Adjust Water: 0.0 gl / Load   Trim Water: -1.0 gl / CYD
+    Max water added on site: 12 gal
+    Water added on site: ______ gal
+    Any water added is at the customer's own risk
+    """
+  tab = open_beside(footer, :below)
+  expect headline(tab) == "Within limits" and figures(tab) == ["0.417", "0.450", "24 gal"]
+  expect findings(tab) == ["Up to 24 gal more water may be added."]
+  expect tab.count(css(".question")) == 0
+}
