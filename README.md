@@ -59,6 +59,27 @@ units are lb, gal, oz, kg, L and mL, and all amounts are taken to be for the who
 The test tickets are made up, in the style of common batching computers. No real plant's tickets
 have been tried, and a layout that the page can't read has to be tidied in the text box.
 
+## Added water and ice
+
+A line is never set aside without your say if it has a figure and either
+
+- says "added", "extra" or "additional" along with water, gallons or liters, in any spelling that the
+  page knows (water, wtr, wat, H2O, gal, gl, L, lt, ltr, litre and so on), or
+- gives an amount of ice, other than a total.
+
+It's counted once or shown as unrecognized, wherever it stands and whatever else it says. Any figure
+beside the word "ice" is taken for a possible amount, unless that's plainly a total, a temperature or
+a place such as an ice rink.
+
+A plain limit, which begins with "Max" or "Maximum" and has one figure, asks nothing. Nor does a blank
+to be filled in, a warning with no figure, or a plant's totals, trims and "to add" that don't meet
+the rule.
+
+**The rule can miss** an amount that's spelled out ("thirty gallons added"), other words for adding
+("topped up", "add'l"), words that are misspelled or run together, an amount in a column of another
+row, and real water on a line that looks like a plain limit ("Max slump reached, water added: 30
+gal"). So read the ticket too, and enter such water under "Added on site".
+
 ## What was decided where the brief is silent
 
 - **Total or free moisture is never guessed.** Unless the ticket says which, the page asks. Total
@@ -74,7 +95,8 @@ have been tried, and a layout that the page can't read has to be tidied in the t
   allowance. A row with weights that you leave out is left out for that truck alone.
 - **A load that can't be concrete gets no verdict:** one with no cement, with less aggregate than
   cement, or with a ratio under 0.20.
-- **A plant's own totals, trims and "water to add" are set aside,** and worked out again from the rows.
+- **A plant's own totals, trims and "water to add" are set aside,** and worked out again from the rows,
+  unless they meet the rule for added water.
 
 ## The code
 
@@ -83,7 +105,7 @@ It's all in site/src, and the files are named above where they hold a proof.
 | To | Files |
 |-|-|
 | Do the sums | units, moisture, ingredient, limits, account, allowance, verdict, bucket |
-| Read the text | words, figures, heading, row, labeled_row, labels, remarks, ticket |
+| Read the text | words, figures, heading, row, labeled_row, labels, remarks, additions, ticket |
 | Apply your answers | answers, form, wetness, lines, review, next_truck |
 | Put it in words | show, wording, working |
 | Keep the state and draw it | desk, examples, app, views/ |

@@ -58,6 +58,18 @@ fn is_grouped(digits: Str, mark: Ascii) -> Bool {
 
 pub fn has_digit(text: Str) -> Bool { text.bytes.any(byte => byte.is_digit()) }
 
+// How many numbers a text has, readable or not. The digits in "H2O" and "m3" aren't numbers.
+pub fn count_in(text: Str) -> Int {
+  plain = text.lower_ascii().replace("h2o", "").replace("m3", "").replace("yd3", "")
+  var count = 0, is_in_number = false
+  for byte in plain.bytes {
+    if byte.is_digit() and not is_in_number { count += 1 }
+    is_in_number = byte.is_digit() or (is_in_number and numerals.has(byte))
+  }
+
+  count
+}
+
 // Reads one word, such as "14,080lb", "-0.2%", "18120*" or "--".
 fn figure_in(word: Str) -> Figure? {
   // Type 1L is a cement, and not a liter of it.

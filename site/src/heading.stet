@@ -48,7 +48,8 @@ pub fn Heading.moisture_column(self) -> Column {
 }
 
 pub fn read(line: [Word]) -> Heading? {
-  if line.any(word => has_figure(word.text)) { return none }
+  // A line with a figure in it may be an ingredient's row, whatever its words are.
+  if line.any(word => figures.count_in(word.text) > 0) { return none }
 
   var places = List<Place>()
   for cell in cells_of(line) {
@@ -68,11 +69,6 @@ pub fn read(line: [Word]) -> Heading? {
   if not heading.has(:target) or not heading.has(:actual) { return none }
   heading.unit = unit_of_weights(line, heading.places)
   heading
-}
-
-// A line with a figure in it may be an ingredient's row, whatever its words are.
-fn has_figure(word: Str) -> Bool {
-  figures.has_digit(word.lower_ascii().replace("h2o", "").replace("m3", "").replace("yd3", ""))
 }
 
 // Splits the line into cells, and each of their words into its runs of letters.

@@ -1,5 +1,6 @@
 // Reads a pasted ticket into entries. Every line that isn't blank becomes one, so that nothing is
 // dropped before the inspector has had the chance to see it.
+import ./additions
 import ./figures
 import ./heading { Heading }
 import ./labeled_row
@@ -51,13 +52,29 @@ pub fn read(text: Str) -> Ticket {
       continue
     }
 
-    is_in_table = index > (first_heading else -1)
-    for part in statements(line_words) {
-      entries.push(entry_for(part, index + 1, columns, is_in_table))
-    }
+    entries.append(entries_on(line_words, index + 1, columns, index > (first_heading else -1)))
   }
 
   Ticket { entries, heading: entries.first_where(entry => entry.role == :heading)?.text }
+}
+
+fn entries_on(line: [Word], number: Size, columns: Heading, is_in_table: Bool) -> List<Entry> {
+  parts = statements(line)
+  var entries = List<Entry>(), is_after_addition = false
+  for part in parts {
+    // What follows added water on its line may be more of it, even above the table.
+    var entry = entry_for(part, number, columns, is_in_table or is_after_addition)
+    if additions.is_held(part, parts) {
+      entry.role = :ingredient
+      is_after_addition = true
+    } else if additions.is_harmless(part) {
+      entry.role = :remark
+    }
+
+    entries.push(entry)
+  }
+
+  entries
 }
 
 fn heading_in(line: Str, is_csv: Bool = false) -> Heading? {

@@ -55,6 +55,52 @@ test "water is held as a row wherever it's mentioned" {
   expect role_below(line) == :ingredient and role_above(line) == :ingredient
 }
 
+test "added water and ice are held in any spelling, and beside a total or a limit" {
+  line = each(
+    "Trim H2O added 30",
+    "Extra ltr at job: 30",
+    "Load total 39124 lb Ice 250 lb",
+    "Temp 72 250 lb ice total 39124 lb",
+    "Total: ____ Ice: 250",
+    "Ice used to hold temp: 250",
+    "Ice temp 28 F, 250 lb",
+    "Max extra water 12 gal, used 30",
+    "Max water: ____ Extra water: 30 gal",
+    "Allowed extra water: 12 gal",
+  )
+  expect role_below(line) == :ingredient and role_above(line) == :ingredient
+}
+
+test "totals of ice, plain limits, blanks and warnings are remarks" {
+  line = each(
+    "Total ice: 250 lb",
+    "Ice total: 250 lb",
+    "Total water and ice: 280 gal",
+    "Ice temp: 28 F",
+    "Job invoice 5521, price 120",
+    "Maximum extra H2O: 1,200.5 L",
+    "Max. water added 7 L/m3",
+    "Max ice: 250 lb",
+    "Extra water: ______ gal",
+    "Ice: ______ lb",
+    "No extra water",
+  )
+  expect role_below(line) == :remark and role_above(line) == :remark
+}
+
+expect role_above("Project: City Ice Rink   Ticket 1042") == :remark
+
+test "a line's words and its figure are held even when they're in different statements" {
+  (line, roles) = each(
+    ("Max water added: 12 gal   Actual: 30", [Role.ingredient, :ingredient]),
+    ("Water added: yes   Amount: 30", [Role.ingredient, :ingredient]),
+    ("Water added on site: 10 gal   Trim extra: 20", [Role.ingredient, :ingredient]),
+    ("Truck: 7   Water added: ____", [Role.remark, :ingredient]),
+    ("Max water added: 12 gal   Water added on site: 5 gal", [Role.remark, :ingredient]),
+  )
+  expect read("{line}\n{headings}").entries[..2].map(entry => entry.role) == roles
+}
+
 test "water in the drum is picked out of a footer" {
   gap = each(" ", "   ")
   ticket = read("Slump: 4.00 in{gap}Water in Truck: 5.0 gl{gap}Trim Water: -1.0 gl/ CYD")

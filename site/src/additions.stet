@@ -1,0 +1,82 @@
+// The owner's rule for lines that tell of added water or ice, which are never taken for remarks.
+// It looks for a few words, so that nothing else on a line can hide them.
+import ./figures
+import ./words { Word }
+
+fn meets_rule(line: [Word]) -> Bool {
+  text = words.joined(line)
+  figures.count_in(text) > 0
+    and (says_added_water(text) or gives_ice(line))
+    and not is_plain_limit(text)
+}
+
+// Whether this statement is to be counted or asked about. `statements` are all those on its line,
+// which may have the rule's words in one statement and its figure in another.
+pub fn is_held(statement: [Word], statements: [List<Word>]) -> Bool {
+  if meets_rule(statement) { return true }
+  if not has_key_word(statement) or not meets_rule(statements.flat_map(it => it)) { return false }
+
+  text = words.joined(statement)
+  is_limit_or_blank = is_plain_limit(text) or figures.count_in(text) == 0
+  not is_limit_or_blank or not statements.any(other => meets_rule(other))
+}
+
+fn has_key_word(line: [Word]) -> Bool {
+  words.letter_runs(words.joined(line)).any(term => is_adding(term)) or gives_ice(line)
+}
+
+// A plain limit, a blank to be filled in or a warning, which has the rule's words but asks nothing.
+pub fn is_harmless(statement: [Word]) -> Bool {
+  text = words.joined(statement)
+  if not has_words(text) { return false }
+  if figures.count_in(text) > 0 { return is_plain_limit(text) }
+  text.contains(blank) or text.ends_with(":") or words.letter_runs(text).has("no")
+}
+
+fn has_words(text: Str) -> Bool { says_added_water(text) or words.letter_runs(text).has("ice") }
+
+fn says_added_water(text: Str) -> Bool {
+  terms = words.letter_runs(text)
+  terms.any(term => is_adding(term)) and terms.any(term => {
+    term is "water" | "wtr" | "wat" or figures.unit_named(term) is some(:gallon | :liter)
+  })
+}
+
+fn is_adding(term: Str) -> Bool { term is "added" | "extra" | "additional" }
+
+// Any figure on a line that names ice may be its amount, unless it's plain that it isn't.
+fn gives_ice(line: [Word]) -> Bool {
+  phrases(line).any(terms => {
+    at = terms.find("ice") else return false
+    next = terms.get(at + 1) else ""
+    is_total = terms[..at].any(term => is_total_word(term)) or terms is ["ice", "total" | "totals"]
+    is_other_thing = next is "temp" | "temperature" | "rink" | "arena" | "house" | "road" | "street"
+    not is_total and (not is_other_thing or figures.has_amount(line))
+  })
+}
+
+fn is_total_word(term: Str) -> Bool { term is "total" | "totals" }
+
+// The terms of each phrase, so that "Total 39124 lb Ice 250 lb" isn't taken for a total of ice.
+fn phrases(line: [Word]) -> List<List<Text>> {
+  var found: List<List<Text>> = [[]]
+  for word in line {
+    has_figure = figures.count_in(word.text) > 0
+    if word.starts_cell or has_figure { found.push([]) }
+    found[found.size - 1].append(words.letter_runs(word.text))
+    if has_figure or word.text.has(':') { found.push([]) }
+  }
+
+  found
+}
+
+const blank = "__"
+
+// In "Max water: ____ Extra water: 30 gal" the limit is blank, and the figure isn't its own.
+fn is_plain_limit(text: Str) -> Bool {
+  after_blank = text.cut_text(blank).1 else ""
+  text.lower_ascii().trim_start_chars(ascii_set("*([- ")).starts_with("max")
+    and words.letter_runs(text)[0] is "max" | "maximum"
+    and figures.count_in(text) == 1
+    and not (has_words(after_blank) and figures.count_in(after_blank) == 1)
+}
