@@ -34,6 +34,13 @@ test "added water or ice is asked about, whatever else its line says" {
   expect is_held(tab) and quoted(tab) == [line.words().list().join(" ")]
 }
 
+test "figures on the line below those words are asked about too" {
+  (caption, numbers) =
+    each(("Water Added (gal)", "30"), ("Slump   Air   Water Added", "4.0     6.0   30"))
+  tab = open_beside("{caption}\n{numbers}", each(Place.above, Place.below))
+  expect is_held(tab) and quoted(tab) == [caption, numbers].map(it => it.words().list().join(" "))
+}
+
 test "plainly worded site water is counted without a question" {
   tab = open_beside("Water added on site: 30 gal", each(Place.above, Place.below))
   expect headline(tab) == "Outside limits" and figures(tab) == ["0.459", "0.450", "6 gal"]
