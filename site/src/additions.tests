@@ -99,3 +99,32 @@ test "no allowance is given until added water or ice is counted" (told: Telling,
     expect (line, water_beyond_ticket(checked)) == (line, told.unit().mass(30))
   }
 }
+
+const captions = [
+  "Water ADDED (gal)",
+  "ADDED gallons:",
+  "Slump   Air   ADDED H2O",
+  "Truck | Total | Ice",
+  "Max water ADDED",
+  "Ice (lb)",
+]
+
+const figure_lines = [
+  "30", "30 gal", "4.0   6.0   30", "4 in | 6% | 30", "10:42  72F  30", "--  30",
+]
+
+const line_breaks = ["\n", "\r\n", "\n\n", "\n-------\n"]
+
+test "figures under those words are always asked about" (
+  caption: u16,
+  adding_word: u16,
+  line_break: u16,
+  numbers: u16,
+  place: u16,
+) {
+  words_above = pick(captions, caption).replace("ADDED", pick(adding_words, adding_word))
+  below = pick(figure_lines, numbers)
+  checked = reviewed("{words_above}{pick(line_breaks, line_break)}{below}", place)
+  expect checked.judgment.allowance is none
+  expect checked.lines.any(line => line.is_unrecognized() and line.entry.text.contains("30"))
+}
