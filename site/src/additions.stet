@@ -33,6 +33,28 @@ pub fn is_harmless(statement: [Word]) -> Bool {
   text.contains(blank) or text.ends_with(":") or words.letter_runs(text).has("no")
 }
 
+// The words that would say what the next line's figures are, once this line has been read. They
+// reach past blank lines and ruled lines, and down a column of figures.
+pub fn caption_after(line: [Word], earlier: Text?) -> Text? {
+  text = words.joined(line)
+  if has_only_figure_words(line) { return earlier }
+  if has_words(text) and figures.count_in(text) == 0 { text } else { none }
+}
+
+pub fn holds_only_figures(line: [Word]) -> Bool {
+  has_only_figure_words(line) and figures.count_in(words.joined(line)) > 0
+}
+
+fn has_only_figure_words(line: [Word]) -> Bool {
+  line.all(word => {
+    figures.is_part_of_figure(word.text) or words.letter_runs(word.text).all(term => {
+      figures.is_part_of_figure(term) or is_length(term) or term is "f" | "c" | "am" | "pm"
+    })
+  })
+}
+
+fn is_length(term: Str) -> Bool { term is "in" | "inch" | "inches" | "mm" | "cm" }
+
 fn has_words(text: Str) -> Bool { says_added_water(text) or words.letter_runs(text).has("ice") }
 
 fn says_added_water(text: Str) -> Bool {

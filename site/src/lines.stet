@@ -102,6 +102,7 @@ fn intent(entry: Entry, chosen: Choice?, repeats: Size?, given: Answers) -> Inte
 
   // A ticket that's pasted twice would double the allowance.
   if repeats is some(line) { return :ask(:repeats(line, meaning.kind)) }
+  if entry.caption is not none { return :ask(:one_figure(meaning.kind else :added_water)) }
   kind = meaning.kind else return :ask(:unfamiliar(none))
   if not meaning.is_familiar { return :ask(:unfamiliar(kind)) }
 

@@ -16,7 +16,8 @@ pub fn is_too_long(text: Str) -> Bool { text.size > 20_000 or text.count("\n") >
 // A `remark` is something like a date, a slump or a total.
 pub type Role = heading | remark | ingredient
 
-// `line` counts from 1. `row` is there whenever figures could be read, even in a remark.
+// `line` counts from 1. `row` is there whenever figures could be read, even in a remark. A
+// line of bare figures has a `caption` if the words above it tell of added water or ice.
 pub data Entry {
   line: Size,
   text: Text,
@@ -25,6 +26,7 @@ pub data Entry {
   row: Row? = none,
   basis: Basis? = none,
   has_assumed_columns: Bool = false,
+  caption: Text? = none,
 }
 
 pub fn Entry.label_key(self) -> Text { @label.lower_ascii() }
@@ -37,9 +39,10 @@ pub fn read(text: Str) -> Ticket {
   is_csv = lines.any(line => line.count(",") >= 2 and heading_in(line, is_csv: true) is not none)
   first_heading = lines.find_where(line => heading_in(line, is_csv: is_csv) is not none)
 
-  var entries = List<Entry>(), columns = heading.assumed()
+  var entries = List<Entry>(), columns = heading.assumed(), caption: Text? = none
   for index, line in lines {
     line_words = words.of(line, is_csv: is_csv)
+    caption = additions.caption_after(line_words, caption)
     if heading.read(line_words) is some(found) {
       columns = found
       entries.push(Entry {
@@ -48,14 +51,28 @@ pub fn read(text: Str) -> Ticket {
         role: :heading,
         label: "",
       })
-
-      continue
+    } else if caption is some(above) and additions.holds_only_figures(line_words) {
+      entries.push(entry_under(above, line_words, index + 1))
+    } else {
+      entries.append(entries_on(line_words, index + 1, columns, index > (first_heading else -1)))
     }
-
-    entries.append(entries_on(line_words, index + 1, columns, index > (first_heading else -1)))
   }
 
   Ticket { entries, heading: entries.first_where(entry => entry.role == :heading)?.text }
+}
+
+// Of several figures, there's no telling which is the water.
+fn entry_under(caption: Str, line: [Word], number: Size) -> Entry {
+  text = words.joined(line)
+  found = row.read(words.of("{caption} {text}"), heading.assumed())
+  Entry {
+    line: number,
+    text,
+    role: :ingredient,
+    label: found?.label else caption,
+    row: if figures.count_in(text) == 1 { found } else { none },
+    caption,
+  }
 }
 
 fn entries_on(line: [Word], number: Size, columns: Heading, is_in_table: Bool) -> List<Entry> {

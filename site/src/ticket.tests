@@ -101,6 +101,18 @@ test "a line's words and its figure are held even when they're in different stat
   expect read("{line}\n{headings}").entries[..2].map(entry => entry.role) == roles
 }
 
+test "a caption reaches down a column of figures, and no further" {
+  entries = read("Water added (gal)\n10\n20\nTicket\n1042\n{headings}").entries
+  expect entries.map(entry => entry.role)
+    == [:remark, :ingredient, :ingredient, :remark, :remark, :heading]
+}
+
+test "a row below a warning isn't taken for its figures" {
+  label = each("CEM1", "H2O", "57STONE")
+  entry = read("{headings}\nNo water added\n{label}  500 lb  498 lb").entries[2]
+  expect entry.caption is none and entry.row?.actual == 498
+}
+
 test "water in the drum is picked out of a footer" {
   gap = each(" ", "   ")
   ticket = read("Slump: 4.00 in{gap}Water in Truck: 5.0 gl{gap}Trim Water: -1.0 gl/ CYD")

@@ -34,6 +34,9 @@ view RowQuestion(line: Line, question: Question) {
   live number = line.entry.line
 
   <div class="question open row-question">
+    if line.entry.caption is some(caption) {
+      <p class="quoted"><span class="note">"Under"</span><code>{caption}</code></p>
+    }
     <p class="quoted"><span class="note">"Line {@number}"</span><code>{line.entry.text}</code></p>
     <p class="asked">{ask(question)}</p>
     <div class="row">
