@@ -59,3 +59,15 @@ test "a plant's totals and trims, a plain limit, a blank and a warning ask nothi
   expect findings(tab) == ["Up to 24 gal more water may be added."]
   expect tab.count(css(".question")) == 0
 }
+
+test "added water that's left out is asked about again on the next truck, and the verdict says so" {
+  line = "Gallons added on job: 30 (driver)"
+  tab = open_beside(line, :below)
+  tab.click("Leave out line 9")
+  left_out = findings(tab)
+
+  tab.click("Next truck")
+  tab.paste("Ticket text", "{on_target}\n{line}")
+  expect is_held(tab) and quoted(tab) == [line]
+  expect left_out == ["Up to 24 gal more water may be added.", "You left out 1 row with figures."]
+}
