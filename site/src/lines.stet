@@ -45,7 +45,8 @@ pub fn settle(entries: [Entry], given: Answers, context: Context) -> List<Line> 
 
 // A counted line stands for its own entry, at the weights that are printed there, and has no
 // moisture that wasn't printed or typed. An ingredient's row is only ever set aside because the
-// inspector said so, and if its weights can be read, she said so of this truck.
+// inspector said so, and if its weights can be read, or it tells of added water or ice, she said so
+// of this truck.
 pub spec fn is_accounted_for(line: Line, at: Int, given: Answers) -> Bool {
   match line.status {
     :counted(item) => item.id == at
@@ -56,6 +57,7 @@ pub spec fn is_accounted_for(line: Line, at: Int, given: Answers) -> Bool {
         or printed.moisture is not none
         or given.load.moistures.has(line.key))
     :unrecognized(_) => true
+    :set_aside if line.entry.is_addition => given.load.choices.get(line.key) == :leave_out
     :set_aside => line.entry.role != :ingredient
       or given.load.choices.get(line.key) == :leave_out
       or (line.entry.row is none and given.project.boilerplate.has(line.entry.text))

@@ -41,6 +41,15 @@ pub fn of(pasted: Ticket, given: Answers) -> Review {
       and form.unreadable_fields(given).is_empty()
   }
 
+  // Nor does it while added water or ice is neither counted nor left out for this very truck.
+  claim if result.judgment.verdict == :passes or result.judgment.allowance is not none {
+    every line in result.lines {
+      not line.entry.is_addition
+        or line.status is :counted(_)
+        or given.load.choices.get(line.key) == :leave_out
+    }
+  }
+
   // A load that passes is within its ratio, and still is with the whole allowance poured in.
   claim if result.judgment.verdict == :passes {
     result.limits.max_ratio is some(limit) and is_within_ratio(water, cement, limit)

@@ -16,8 +16,9 @@ pub fn is_too_long(text: Str) -> Bool { text.size > 20_000 or text.count("\n") >
 // A `remark` is something like a date, a slump or a total.
 pub type Role = heading | remark | ingredient
 
-// `line` counts from 1. `row` is there whenever figures could be read, even in a remark. A
-// line of bare figures has a `caption` if the words above it tell of added water or ice.
+// `line` counts from 1. `row` is there whenever figures could be read, even in a remark. An
+// addition meets the rule for added water and ice. If it's only figures, `caption` has the words
+// above them.
 pub data Entry {
   line: Size,
   text: Text,
@@ -26,6 +27,7 @@ pub data Entry {
   row: Row? = none,
   basis: Basis? = none,
   has_assumed_columns: Bool = false,
+  is_addition: Bool = false,
   caption: Text? = none,
 }
 
@@ -71,6 +73,7 @@ fn entry_under(caption: Str, line: [Word], number: Size) -> Entry {
     role: :ingredient,
     label: found?.label else caption,
     row: if figures.count_in(text) == 1 { found } else { none },
+    is_addition: true,
     caption,
   }
 }
@@ -83,6 +86,7 @@ fn entries_on(line: [Word], number: Size, columns: Heading, is_in_table: Bool) -
     var entry = entry_for(part, number, columns, is_in_table or is_after_addition)
     if additions.is_held(part, parts) {
       entry.role = :ingredient
+      entry.is_addition = true
       is_after_addition = true
     } else if additions.is_harmless(part) {
       entry.role = :remark
