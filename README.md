@@ -70,7 +70,7 @@ A line is never set aside without your say if it has a figure and either
 It's counted once or shown as unrecognized, wherever it stands and whatever else it says. Any figure
 beside the word "ice" is taken for a possible amount, unless that's plainly a total, a temperature or
 a place such as an ice rink. Where those words have no figure, and the next line holds only figures,
-the page asks about those figures.
+the page asks about those figures. If you leave such a line out, that's for one truck alone.
 
 A plain limit, which begins with "Max" or "Maximum" and has one figure, asks nothing. Nor does a blank
 to be filled in, a warning with no figure, or a plant's totals, trims and "to add" that don't meet

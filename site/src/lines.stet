@@ -92,8 +92,10 @@ type Intent = count_as(Kind) | leave_out | ask(Question)
 
 fn intent(entry: Entry, chosen: Choice?, repeats: Size?, given: Answers) -> Intent {
   if chosen is some(:count_as(kind)) { return :count_as(kind) }
-  if chosen == :leave_out or entry.role != :ingredient { return :leave_out }
-  if entry.row is none and given.project.boilerplate.has(entry.text) { return :leave_out }
+  if chosen == :leave_out { return :leave_out }
+  is_paperwork =
+    entry.role != :ingredient or (entry.row is none and given.project.boilerplate.has(entry.text))
+  if is_paperwork and not entry.is_addition { return :leave_out }
   printed = entry.row else return :ask(:unreadable)
 
   meaning = if given.project.labels.get(entry.label_key()) is some(kind) {
@@ -169,6 +171,7 @@ pub fn choose(edit given: Answers, line: Line, choice: Choice) {
 
 fn is_like_boilerplate(entry: Entry) -> Bool {
   entry.row is none
+    and not entry.is_addition
     and not labels.names_ingredient(entry.text)
     and not figures.has_amount(words.of(entry.text))
 }

@@ -45,6 +45,13 @@ test "leaving out the plant's address is remembered, and leaving out a row with 
     == [:set_aside, :unrecognized(:unfamiliar(:water))]
 }
 
+test "added water is asked about even if it was saved as boilerplate" {
+  line = "Gallons added on job: 30 (driver)"
+  var given = Answers {}
+  given.project.boilerplate.push(line)
+  expect settled(line, given: given)[0].is_unrecognized()
+}
+
 test "solids with no unit follow the rest of the ticket" {
   expect counted(settled("CEMENT  500  500\nWATER  200 L  200 L")[0]).unit == :kilogram
   expect counted(settled("CEMENT  500  500\nWATER  20 gal  20 gal")[0]).unit == :pound

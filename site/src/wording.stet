@@ -24,7 +24,8 @@ pub fn findings(checked: Review) -> List<Text> {
 // A verdict that rests on leaving rows out says so.
 fn left_out(checked: Review) -> List<Text> {
   count = checked.lines.count(line => {
-    line.status == :set_aside and line.entry.role == :ingredient and line.entry.row is not none
+    has_figures = line.entry.row is not none or line.entry.is_addition
+    line.status == :set_aside and line.entry.role == :ingredient and has_figures
   })
 
   if count == 0 {
