@@ -71,3 +71,27 @@ test "added water that's left out is asked about again on the next truck, and th
   expect is_held(tab) and quoted(tab) == [line]
   expect left_out == ["Up to 24 gal more water may be added.", "You left out 1 row with figures."]
 }
+
+test "a limit, or an amount that's in doubt, is asked about and can't be counted" {
+  line = each(
+    "Note: Max water added on site: 12 gal",
+    "Water added on site: 12 gal maximum at 10:42",
+    "Water added on site: 5 (max 12 gal)",
+    "Water that may be added: 12 gal",
+    "Water added on site: 20 + 10 gal",
+    "Water added on site: 30 gal 4.0",
+    "Water added on site: ____ gal Truck 7",
+    "Hot water: target 9 gal, actual 9 gal, added 30 gal",
+  )
+  tab = open_beside(line, :below)
+  expect is_held(tab) and quoted(tab) == [line]
+  expect tab.texts(css(".row-question button, .row-question select")) == ["Leave out"]
+}
+
+test "added water doesn't take its unit from the table's heading" {
+  in_pounds = on_target.replace("Actual      ", "Actual (lb) ")
+  tab = open_with("{in_pounds}\nWater added on site: 30")
+  expect is_held(tab)
+  tab.click("Water added on site in gal")
+  expect figures(tab) == ["0.459", "0.450", "6 gal"]
+}
