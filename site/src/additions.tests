@@ -1,5 +1,6 @@
 // Draws lines that meet the rule for added water and ice, and follows each to the load's verdict.
 import ./answers { Answers }
+import ./lines
 import ./page_helpers { plain_ticket }
 import ./review { Review }
 import ./ticket
@@ -80,14 +81,18 @@ fn Telling.unit(self) -> Unit { tellings[Int(@wording) % tellings.size].1 }
 
 fn Telling.line(self) -> Text {
   core = tellings[Int(@wording) % tellings.size].0
-    .replace("ADDED", pick(adding_words, @adding_word))
-    .replace("~", pick(qualifiers, @qualifier))
-  parts: List<Text?> = [
-    @before.map(draw => pick(other_facts, draw)),
-    core,
-    @after.map(draw => pick(other_facts, draw)),
-  ]
-  parts.filter_map(part => part).join(pick(gaps, @gap))
+  @among_facts(
+    core
+      .replace("ADDED", pick(adding_words, @adding_word))
+      .replace("~", pick(qualifiers, @qualifier))
+  )
+}
+
+fn Telling.among_facts(self, core: Str) -> Text {
+  var line = Text(core)
+  if @before is some(draw) { line = pick(other_facts, draw) + pick(gaps, @gap) + line }
+  if @after is some(draw) { line += pick(gaps, @gap) + pick(other_facts, draw) }
+  line
 }
 
 test "no allowance is given until added water or ice is counted" (told: Telling, place: u16) {
@@ -127,4 +132,48 @@ test "figures under those words are always asked about" (
   checked = reviewed("{words_above}{pick(line_breaks, line_break)}{below}", place)
   expect checked.judgment.allowance is none
   expect checked.lines.any(line => line.is_unrecognized() and line.entry.text.contains("30"))
+}
+
+// The inspector agrees to count every addition that she's asked about.
+fn after_agreeing(text: Str, place: u16) -> Review {
+  var given = project()
+  for line in reviewed(text, place).lines {
+    if line.is_unrecognized() and line.entry.is_addition {
+      lines.choose(edit given, line, :count_as(:added_water))
+    }
+  }
+
+  reviewed(text, place, given: given)
+}
+
+const stray_figures = ["", "", " 4.0", " + 5 gal", " Truck 7", " (max 12 gal)", "   Total 280 gal"]
+
+test "the only amount that can be counted is the one that was added" (
+  told: Telling,
+  stray: u16,
+  place: u16,
+) {
+  line = told.line() + pick(stray_figures, stray)
+  checked = after_agreeing(line, place)
+  counted = water_beyond_ticket(checked)
+  expect (line, counted) == (line, told.unit().mass(30))
+    or (counted == 0 and checked.judgment.allowance is none)
+}
+
+const limits = [
+  "Max water ADDED on site: 12 gal",
+  "Maximum ADDED water 12 gal",
+  "Water ADDED on site: 12 gal max",
+  "Water ADDED on site: <12 gal",
+  "Water ADDED on site, not to exceed: 12 gal",
+  "Allowable water ADDED on site: 12 gal",
+  "ADDED water up to 12 gal",
+  "Ice limit: 12 lb",
+  "Max water ADDED (gal)\n12",
+]
+
+test "a limit is never counted as water" (told: Telling, has_note: Bool, place: u16) {
+  limit = pick(limits, told.wording).replace("ADDED", pick(adding_words, told.adding_word))
+  text = told.among_facts(if has_note { "Note: {limit}" } else { limit })
+  expect (text, water_beyond_ticket(after_agreeing(text, place))) == (text, 0)
 }
