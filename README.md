@@ -72,6 +72,10 @@ beside the word "ice" is taken for a possible amount, unless that's plainly a to
 a place such as an ice rink. Where those words have no figure, and the next line holds only figures,
 the page asks about those figures. If you leave such a line out, that's for one truck alone.
 
+If its amount is in doubt, the page asks. A line that sounds like a limit, or has two figures that
+could be the amount, can't be counted at all: correct its text, or leave it out and enter the water
+under "Added on site". An amount with no unit never takes the table's, unless it has a target too.
+
 A plain limit, which begins with "Max" or "Maximum" and has one figure, asks nothing. Nor does a blank
 to be filled in, a warning with no figure, or a plant's totals, trims and "to add" that don't meet
 the rule.
@@ -106,7 +110,7 @@ It's all in site/src, and the files are named above where they hold a proof.
 | To | Files |
 |-|-|
 | Do the sums | units, moisture, ingredient, limits, account, allowance, verdict, bucket |
-| Read the text | words, figures, heading, row, labeled_row, labels, remarks, additions, ticket |
+| Read the text | words, figures, heading, row, labeled_row, labels, remarks, additions, addition_row, ticket |
 | Apply your answers | answers, form, wetness, lines, review, next_truck |
 | Put it in words | show, wording, working |
 | Keep the state and draw it | desk, examples, app, views/ |

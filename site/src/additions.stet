@@ -53,9 +53,9 @@ fn has_only_figure_words(line: [Word]) -> Bool {
   })
 }
 
-fn is_length(term: Str) -> Bool { term is "in" | "inch" | "inches" | "mm" | "cm" }
+pub fn is_length(term: Str) -> Bool { term is "in" | "inch" | "inches" | "mm" | "cm" }
 
-fn has_words(text: Str) -> Bool { says_added_water(text) or words.letter_runs(text).has("ice") }
+pub fn has_words(text: Str) -> Bool { says_added_water(text) or words.letter_runs(text).has("ice") }
 
 fn says_added_water(text: Str) -> Bool {
   terms = words.letter_runs(text)
@@ -65,6 +65,8 @@ fn says_added_water(text: Str) -> Bool {
 }
 
 fn is_adding(term: Str) -> Bool { term is "added" | "extra" | "additional" }
+
+pub fn is_key_term(term: Str) -> Bool { is_adding(term) or term == "ice" }
 
 // Any figure on a line that names ice may be its amount, unless it's plain that it isn't.
 fn gives_ice(line: [Word]) -> Bool {
@@ -92,7 +94,7 @@ fn phrases(line: [Word]) -> List<List<Text>> {
   found
 }
 
-const blank = "__"
+pub const blank = "__"
 
 // In "Max water: ____ Extra water: 30 gal" the limit is blank, and the figure isn't its own.
 fn is_plain_limit(text: Str) -> Bool {
@@ -101,4 +103,14 @@ fn is_plain_limit(text: Str) -> Bool {
     and words.letter_runs(text)[0] is "max" | "maximum"
     and figures.count_in(text) == 1
     and not (has_words(after_blank) and figures.count_in(after_blank) == 1)
+}
+
+pub fn sounds_like_limit(text: Str) -> Bool {
+  terms = words.letter_runs(text)
+  spaced = " {terms.join(" ")} "
+  ["to add", "be added", "up to", "more than", "at most"].any(it => spaced.contains(" {it} "))
+    or terms.any(term => {
+      term is "max" | "maximum" | "limit" | "exceed" | "allowance" | "remaining" | "available"
+        or term is "allowed" | "allowable" | "permitted" | "permissible"
+    })
 }

@@ -19,6 +19,7 @@ fn is_held(tab: BrowserTab) -> Bool {
 fn quoted(tab: BrowserTab) -> List<Text> { tab.texts(css(".row-question code")) }
 
 test "added water or ice is asked about, whatever else its line says" {
+  set_time_limit(120s)
   line = each(
     "Water added to adjust slump: 30 gal",
     "Gallons added on job: 30",
@@ -32,6 +33,10 @@ test "added water or ice is asked about, whatever else its line says" {
   )
   tab = open_beside(line, each(Place.above, Place.below))
   expect is_held(tab) and quoted(tab) == [line.words().list().join(" ")]
+
+  tab.click(css(".row-question .primary"))
+  expect headline(tab) == "Outside limits" and figures(tab) == ["0.459", "0.450", "6 gal"]
+  expect findings(tab) == ["The load has 6 gal more water than the ratio allows."]
 }
 
 test "figures on the line below those words are asked about too" {
@@ -73,6 +78,7 @@ test "added water that's left out is asked about again on the next truck, and th
 }
 
 test "a limit, or an amount that's in doubt, is asked about and can't be counted" {
+  set_time_limit(120s)
   line = each(
     "Note: Max water added on site: 12 gal",
     "Water added on site: 12 gal maximum at 10:42",
@@ -80,6 +86,7 @@ test "a limit, or an amount that's in doubt, is asked about and can't be counted
     "Water that may be added: 12 gal",
     "Water added on site: 20 + 10 gal",
     "Water added on site: 30 gal 4.0",
+    "Ice (lb) 30 4.0",
     "Water added on site: ____ gal Truck 7",
     "Hot water: target 9 gal, actual 9 gal, added 30 gal",
   )
@@ -93,5 +100,27 @@ test "added water doesn't take its unit from the table's heading" {
   tab = open_with("{in_pounds}\nWater added on site: 30")
   expect is_held(tab)
   tab.click("Water added on site in gal")
+  expect figures(tab) == ["0.459", "0.450", "6 gal"]
+}
+
+test "the amount is told from a slump on the same line, and is confirmed" {
+  tab = open_beside("Water added to reach 5 in slump: 10 gal", :below)
+  expect is_held(tab) and tab.texts(css(".asked")) == ["Is 10 gal what actually went in?"]
+  tab.click("Count as water added later, line 9")
+  expect headline(tab) == "Within limits" and figures(tab) == ["0.431", "0.450", "14 gal"]
+}
+
+test "one figure under its caption can be counted, in the caption's unit" {
+  tab = open_beside("Water Added (gal)\n30", each(Place.above, Place.below))
+  expect tab.texts(css(".asked")) == ["Is 30 gal what actually went in?"]
+  tab.click(css(".row-question .primary", text: "Count as water added later"))
+  expect figures(tab) == ["0.459", "0.450", "6 gal"]
+}
+
+test "of several figures under a caption none is counted, and she enters the water herself" {
+  tab = open_beside("Slump   Air   Water Added\n4.0     6.0   30", :below)
+  expect tab.texts(css(".row-question button, .row-question select")) == ["Leave out"]
+  tab.type("Added on site", "30")
+  tab.click("Leave out line 10")
   expect figures(tab) == ["0.459", "0.450", "6 gal"]
 }

@@ -11,6 +11,8 @@ import ./words
 
 pub type Question =
   | unreadable
+  | unclear_amount
+  | confirm_amount(guess: Kind)
   | unfamiliar(guess: Kind?)
   | repeats(line: Size, guess: Kind?)
   | one_figure(guess: Kind)
@@ -96,17 +98,17 @@ fn intent(entry: Entry, chosen: Choice?, repeats: Size?, given: Answers) -> Inte
   is_paperwork =
     entry.role != :ingredient or (entry.row is none and given.project.boilerplate.has(entry.text))
   if is_paperwork and not entry.is_addition { return :leave_out }
-  printed = entry.row else return :ask(:unreadable)
+  printed = entry.row else return :ask(question_without_row(entry))
 
   meaning = if given.project.labels.get(entry.label_key()) is some(kind) {
     labels.Meaning { kind, is_familiar: true }
   } else {
-    labels.meaning(entry.label)
+    meaning_of(entry)
   }
 
   // A ticket that's pasted twice would double the allowance.
   if repeats is some(line) { return :ask(:repeats(line, meaning.kind)) }
-  if entry.caption is not none { return :ask(:one_figure(meaning.kind else :added_water)) }
+  if needs_confirming(entry) { return :ask(:confirm_amount(meaning.kind else :added_water)) }
   kind = meaning.kind else return :ask(:unfamiliar(none))
   if not meaning.is_familiar { return :ask(:unfamiliar(kind)) }
 
@@ -118,8 +120,29 @@ fn intent(entry: Entry, chosen: Choice?, repeats: Size?, given: Answers) -> Inte
   if is_doubtful { :ask(:one_figure(kind)) } else { :count_as(kind) }
 }
 
+fn question_without_row(entry: Entry) -> Question {
+  if entry.is_addition { :unclear_amount } else { :unreadable }
+}
+
+// Water that was added, and had no target, most likely didn't come from the plant.
+fn meaning_of(entry: Entry) -> labels.Meaning {
+  found = labels.meaning(entry.label)
+  is_later = entry.is_addition and entry.row?.target is none and found.kind is none | some(:water)
+  if is_later and (not found.is_familiar or needs_confirming(entry)) {
+    labels.Meaning { ..found, kind: :added_water }
+  } else {
+    found
+  }
+}
+
+// These are asked about on every truck, however well their labels are known.
+fn needs_confirming(entry: Entry) -> Bool {
+  has_other_figure = entry.row?.target is none and figures.count_in(entry.label) > 0
+  entry.is_addition and (entry.caption is not none or has_other_figure)
+}
+
 fn weigh(entry: Entry, id: Size, kind: Kind, key: Str, given: Answers, context: Context) -> Status {
-  printed = entry.row else return :unrecognized(:unreadable)
+  printed = entry.row else return :unrecognized(question_without_row(entry))
   if kind.is_always_weighed() and printed.target is none { return :unrecognized(:no_target(kind)) }
   unit = unit_of(entry, given)
     else usual_unit(kind, context.system)

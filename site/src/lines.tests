@@ -52,6 +52,31 @@ test "added water is asked about even if it was saved as boilerplate" {
   expect settled(line, given: given)[0].is_unrecognized()
 }
 
+test "a table's own rows of ice or added water are counted at their actual weights" {
+  line = each(
+    "ICE  250 lb  248 lb",
+    "ICE 250 lb 248 lb",
+    "ICE 2   250 lb   248 lb",
+    "Ice:  250 lb  248 lb",
+    "Ice: target 250 lb, actual 248 lb",
+    "WATER ADDED  250 lb  248 lb",
+  )
+  item = counted(settled(line)[0])
+  expect item.target == 250 and item.actual == 248 and item.unit == :pound
+}
+
+test "a statement of site water is counted beside a limit that's plainly another statement" {
+  line = each(
+    "Water added on site: 5 gal   Max: 12 gal",
+    "Max water added: 12 gal Water added on site: 5 gal",
+    "Max water: ____ gal Water added on site: 5 gal",
+  )
+  expect settled(line).filter_map(it => it.ingredient()?.actual) == [5]
+  expect not settled(line).any(it => it.is_unrecognized())
+}
+
+expect settled("Temp 72 F   Litres added: 30 4.0")[0].status == :unrecognized(:unclear_amount)
+
 test "solids with no unit follow the rest of the ticket" {
   expect counted(settled("CEMENT  500  500\nWATER  200 L  200 L")[0]).unit == :kilogram
   expect counted(settled("CEMENT  500  500\nWATER  20 gal  20 gal")[0]).unit == :pound

@@ -1,5 +1,6 @@
 // Reads a pasted ticket into entries. Every line that isn't blank becomes one, so that nothing is
 // dropped before the inspector has had the chance to see it.
+import ./addition_row
 import ./additions
 import ./figures
 import ./heading { Heading }
@@ -16,7 +17,7 @@ pub fn is_too_long(text: Str) -> Bool { text.size > 20_000 or text.count("\n") >
 // A `remark` is something like a date, a slump or a total.
 pub type Role = heading | remark | ingredient
 
-// `line` counts from 1. `row` is there whenever figures could be read, even in a remark. An
+// `line` counts from 1. `row` is there whenever figures could be read, even in most remarks. An
 // addition meets the rule for added water and ice. If it's only figures, `caption` has the words
 // above them.
 pub data Entry {
@@ -66,15 +67,20 @@ pub fn read(text: Str) -> Ticket {
 // Of several figures, there's no telling which is the water.
 fn entry_under(caption: Str, line: [Word], number: Size) -> Entry {
   text = words.joined(line)
-  found = row.read(words.of("{caption} {text}"), heading.assumed())
+  both = words.of("{caption} {text}")
+  var entry = as_addition(entry_for(both, number, heading.assumed(), false), both)
+  if figures.count_in(text) > 1 { entry.row = none }
+  Entry { ..entry, text, caption, has_assumed_columns: false }
+}
+
+fn as_addition(entry: Entry, statement: [Word]) -> Entry {
+  found = if entry.row is some(printed) { addition_row.confirmed(printed, statement) } else { none }
   Entry {
-    line: number,
-    text,
+    ..entry,
     role: :ingredient,
-    label: found?.label else caption,
-    row: if figures.count_in(text) == 1 { found } else { none },
+    row: found,
+    has_assumed_columns: entry.has_assumed_columns and found is not none,
     is_addition: true,
-    caption,
   }
 }
 
@@ -83,16 +89,15 @@ fn entries_on(line: [Word], number: Size, columns: Heading, is_in_table: Bool) -
   var entries = List<Entry>(), is_after_addition = false
   for part in parts {
     // What follows added water on its line may be more of it, even above the table.
-    var entry = entry_for(part, number, columns, is_in_table or is_after_addition)
+    entry = entry_for(part, number, columns, is_in_table or is_after_addition)
     if additions.is_held(part, parts) {
-      entry.role = :ingredient
-      entry.is_addition = true
+      entries.push(as_addition(entry, part))
       is_after_addition = true
     } else if additions.is_harmless(part) {
-      entry.role = :remark
+      entries.push(Entry { ..entry, role: :remark, row: none })
+    } else {
+      entries.push(entry)
     }
-
-    entries.push(entry)
   }
 
   entries
@@ -108,9 +113,13 @@ fn statements(line: [Word]) -> List<List<Word>> {
   if line.is_empty() { return [] }
   if not labels.names_later_water(words.joined(line)) { return [line] }
 
+  tells_of_addition = additions.has_words(words.joined(line))
   var parts: List<List<Word>> = [[]]
   for at, word in line {
-    if is_finished(parts[parts.size - 1]) and begins_statement(line, at) { parts.push([]) }
+    is_cut = is_finished(parts[parts.size - 1])
+      and begins_statement(line, at)
+      and not (tells_of_addition and may_part_limit(line, at))
+    if is_cut { parts.push([]) }
     parts[parts.size - 1].push(word)
   }
 
@@ -127,6 +136,15 @@ fn begins_statement(line: [Word], at: Size) -> Bool {
   if figures.is_part_of_figure(word.text) or word.text is "in" | "/" { return false }
   is_break = word.starts_cell or not words.are_in_columns(line)
   is_break and line[at..].any(later => later.text.has(':'))
+}
+
+// With single spaces, a cut could part "Max" from its "water added", and leave a limit to be
+// counted.
+fn may_part_limit(line: [Word], at: Size) -> Bool {
+  if line[at].starts_cell { return false }
+  from = (line[..at].find_last_where(word => figures.is_part_of_figure(word.text)) else -1) + 1
+  to = at + (line[at..].find_where(word => word.text.has(':')) else 0)
+  additions.sounds_like_limit(words.joined(line[from..=to]))
 }
 
 fn entry_for(part: [Word], line: Size, columns: Heading, is_in_table: Bool) -> Entry {

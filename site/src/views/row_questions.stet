@@ -1,9 +1,11 @@
 // Asks about the rows that couldn't be counted, and about columns that had to be assumed.
 import ../answers { Choice }
 import ../desk
+import ../form
 import ../ingredient { Kind }
 import ../lines { Line, Question }
 import ../review
+import ../show
 
 pub view RowQuestions() {
   if review.has_assumed_columns(desk.pasted) {
@@ -38,7 +40,7 @@ view RowQuestion(line: Line, question: Question) {
       <p class="quoted"><span class="note">"Under"</span><code>{caption}</code></p>
     }
     <p class="quoted"><span class="note">"Line {@number}"</span><code>{line.entry.text}</code></p>
-    <p class="asked">{ask(question)}</p>
+    <p class="asked">{ask(question, line)}</p>
     <div class="row">
       if guess_in(question) is some(kind) {
         words = "Count as {kind.label.lower_ascii()}"
@@ -50,7 +52,7 @@ view RowQuestion(line: Line, question: Question) {
           {words}
         </button>
       }
-      if question != :unreadable { <KindPicker line={line}/> }
+      if line.entry.row is not none { <KindPicker line={line}/> }
       <button aria-label="Leave out line {@number}" on.click={desk.choose(line, :leave_out)}>
         "Leave out"
       </button>
@@ -80,15 +82,19 @@ view KindPicker(line: Line) {
 fn guess_in(question: Question) -> Kind? {
   match question {
     :unfamiliar(guess) | :repeats(_, guess) => guess
-    :one_figure(kind) => kind
+    :one_figure(kind) | :confirm_amount(kind) => kind
     else => none
   }
 }
 
-fn ask(question: Question) -> Text {
+fn ask(question: Question, asked: Line) -> Text {
   match question {
     :unreadable =>
       "Its weights can’t be read. Correct the ticket’s text, or leave it out if it’s no ingredient."
+    :unclear_amount =>
+      "This may be added water or ice, but its amount is in doubt. Correct the ticket’s text, or "
+        + "leave it out and enter any such water under “{form.site_label}”."
+    :confirm_amount(_) => "Is {amount_on(asked)} what actually went in?"
     :unfamiliar(_) => "This label is unfamiliar. What is it?"
     :repeats(line, _) =>
       "Line {line} has the same label. Is this a second batch, or the same one again?"
@@ -98,4 +104,9 @@ fn ask(question: Question) -> Text {
       "{kind.label} is weighed, but this is a volume. Correct it, or say what else it is."
     :no_target(kind) => "{kind.label} needs a target and an actual weight, but this has one figure."
   }
+}
+
+fn amount_on(line: Line) -> Text {
+  printed = line.entry.row else panic("only an amount that was read is asked about")
+  "{show.number(printed.actual)} {printed.unit?.symbol else ""}".trim()
 }
