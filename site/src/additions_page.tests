@@ -124,3 +124,21 @@ test "of several figures under a caption none is counted, and she enters the wat
   tab.click("Leave out line 10")
   expect figures(tab) == ["0.459", "0.450", "6 gal"]
 }
+
+test "water that's told of twice is asked about, even under a label that's remembered" {
+  (again, asked) = each(
+    ("Gallons added on job: 10", "Line 9 has the same amount. Is this more, or the same again?"),
+    ("Total water added: 14 gal", "Is 14 gal what actually went in, and on no other line?"),
+  )
+  tab = open_beside(again, :below)
+  tab.click("Count as water added later, line 9")
+  tab.click("Next truck")
+
+  tab.paste(
+    "Ticket text",
+    "{on_target}\nWater added on site: 10 gal\nWater in drum: 4 gal\n{again}",
+  )
+  expect figures(tab) == ["0.436", "0.450", "–"] and tab.texts(css(".asked")) == [asked]
+  tab.click("Leave out line 11")
+  expect figures(tab) == ["0.436", "0.450", "10 gal"]
+}
