@@ -177,3 +177,20 @@ test "a limit is never counted as water" (told: Telling, has_note: Bool, place: 
   text = told.among_facts(if has_note { "Note: {limit}" } else { limit })
   expect (text, water_beyond_ticket(after_agreeing(text, place))) == (text, 0)
 }
+
+test "water that's told of twice is never counted twice unasked" (
+  first: Telling,
+  second: Telling,
+  place: u16,
+) {
+  if first.unit() != second.unit() { return }
+  text = "{first.line()}\n{second.line()}"
+
+  // Both labels are known from earlier trucks.
+  var given = project()
+  for line in reviewed(text, place).lines {
+    if line.entry.is_addition { given.project.labels[line.entry.label_key()] = :added_water }
+  }
+
+  expect water_beyond_ticket(reviewed(text, place, given: given)) <= first.unit().mass(30)
+}
