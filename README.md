@@ -75,6 +75,8 @@ the page asks about those figures. If you leave such a line out, that's for one 
 If its amount is in doubt, the page asks. A line that sounds like a limit, or has two figures that
 could be the amount, can't be counted at all: correct its text, or leave it out and enter the water
 under "Added on site". An amount with no unit never takes the table's, unless it has a target too.
+A total of added water, or an amount that an earlier such line has too, is asked about on every truck,
+so that it isn't counted twice. The page can't tell if you type the ticket's water in again yourself.
 
 A plain limit, which begins with "Max" or "Maximum" and has one figure, asks nothing. Nor does a blank
 to be filled in, a warning with no figure, or a plant's totals, trims and "to add" that don't meet

@@ -79,7 +79,7 @@ fn gives_ice(line: [Word]) -> Bool {
   })
 }
 
-fn is_total_word(term: Str) -> Bool { term is "total" | "totals" }
+pub fn is_total_word(term: Str) -> Bool { term is "total" | "totals" }
 
 // The terms of each phrase, so that "Total 39124 lb Ice 250 lb" isn't taken for a total of ice.
 fn phrases(line: [Word]) -> List<List<Text>> {

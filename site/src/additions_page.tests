@@ -105,14 +105,15 @@ test "added water doesn't take its unit from the table's heading" {
 
 test "the amount is told from a slump on the same line, and is confirmed" {
   tab = open_beside("Water added to reach 5 in slump: 10 gal", :below)
-  expect is_held(tab) and tab.texts(css(".asked")) == ["Is 10 gal what actually went in?"]
+  expect is_held(tab)
+    and tab.texts(css(".asked")) == ["Is 10 gal what actually went in, and on no other line?"]
   tab.click("Count as water added later, line 9")
   expect headline(tab) == "Within limits" and figures(tab) == ["0.431", "0.450", "14 gal"]
 }
 
 test "one figure under its caption can be counted, in the caption's unit" {
   tab = open_beside("Water Added (gal)\n30", each(Place.above, Place.below))
-  expect tab.texts(css(".asked")) == ["Is 30 gal what actually went in?"]
+  expect tab.texts(css(".asked")) == ["Is 30 gal what actually went in, and on no other line?"]
   tab.click(css(".row-question .primary", text: "Count as water added later"))
   expect figures(tab) == ["0.459", "0.450", "6 gal"]
 }

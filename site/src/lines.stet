@@ -1,4 +1,5 @@
 // Settles what becomes of each entry on a ticket, from its own words and the inspector's answers.
+import ./additions
 import ./answers { Answers, Choice }
 import ./figures
 import ./ingredient { Ingredient, Kind }
@@ -15,6 +16,7 @@ pub type Question =
   | confirm_amount(guess: Kind)
   | unfamiliar(guess: Kind?)
   | repeats(line: Size, guess: Kind?)
+  | same_amount(line: Size, guess: Kind?)
   | one_figure(guess: Kind)
   | no_unit(Kind)
   | wrong_unit(Kind)
@@ -73,7 +75,8 @@ fn line_at(entries: [Entry], at: Size, given: Answers, context: Context) -> Line
   entry = entries[at]
   key = "{entries[..at].count(other => other.text == entry.text)} {entry.text}"
   repeats = earlier_row(entries[..at], entry)
-  status: Status = match intent(entry, given.load.choices.get(key), repeats, given) {
+  same_amount = earlier_addition(entries[..at], entry)
+  status: Status = match intent(entry, given.load.choices.get(key), repeats, same_amount, given) {
     :leave_out => :set_aside
     :ask(question) => :unrecognized(question)
     :count_as(kind) => weigh(entry, at, kind, key, given, context)
@@ -90,9 +93,27 @@ fn earlier_row(earlier: [Entry], entry: Entry) -> Size? {
   })?.line
 }
 
+// A driver's note and a plant's footer can tell of the same water in different words.
+fn earlier_addition(earlier: [Entry], entry: Entry) -> Size? {
+  printed = try entry.row
+  if not entry.is_addition or printed.actual == 0 { return none }
+  earlier.first_where(other => {
+    other.is_addition
+      and other.row is some(before)
+      and before.actual == printed.actual
+      and (before.unit == printed.unit or before.unit is none or printed.unit is none)
+  })?.line
+}
+
 type Intent = count_as(Kind) | leave_out | ask(Question)
 
-fn intent(entry: Entry, chosen: Choice?, repeats: Size?, given: Answers) -> Intent {
+fn intent(
+  entry: Entry,
+  chosen: Choice?,
+  repeats: Size?,
+  same_amount: Size?,
+  given: Answers,
+) -> Intent {
   if chosen is some(:count_as(kind)) { return :count_as(kind) }
   if chosen == :leave_out { return :leave_out }
   is_paperwork =
@@ -108,6 +129,7 @@ fn intent(entry: Entry, chosen: Choice?, repeats: Size?, given: Answers) -> Inte
 
   // A ticket that's pasted twice would double the allowance.
   if repeats is some(line) { return :ask(:repeats(line, meaning.kind)) }
+  if same_amount is some(line) { return :ask(:same_amount(line, meaning.kind)) }
   if needs_confirming(entry) { return :ask(:confirm_amount(meaning.kind else :added_water)) }
   kind = meaning.kind else return :ask(:unfamiliar(none))
   if not meaning.is_familiar { return :ask(:unfamiliar(kind)) }
@@ -138,7 +160,8 @@ fn meaning_of(entry: Entry) -> labels.Meaning {
 // These are asked about on every truck, however well their labels are known.
 fn needs_confirming(entry: Entry) -> Bool {
   has_other_figure = entry.row?.target is none and figures.count_in(entry.label) > 0
-  entry.is_addition and (entry.caption is not none or has_other_figure)
+  is_total = words.letter_runs(entry.label).any(term => additions.is_total_word(term))
+  entry.is_addition and (entry.caption is not none or has_other_figure or is_total)
 }
 
 fn weigh(entry: Entry, id: Size, kind: Kind, key: Str, given: Answers, context: Context) -> Status {

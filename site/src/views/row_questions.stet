@@ -81,7 +81,7 @@ view KindPicker(line: Line) {
 
 fn guess_in(question: Question) -> Kind? {
   match question {
-    :unfamiliar(guess) | :repeats(_, guess) => guess
+    :unfamiliar(guess) | :repeats(_, guess) | :same_amount(_, guess) => guess
     :one_figure(kind) | :confirm_amount(kind) => kind
     else => none
   }
@@ -94,10 +94,11 @@ fn ask(question: Question, asked: Line) -> Text {
     :unclear_amount =>
       "This may be added water or ice, but its amount is in doubt. Correct the ticket’s text, or "
         + "leave it out and enter any such water under “{form.site_label}”."
-    :confirm_amount(_) => "Is {amount_on(asked)} what actually went in?"
+    :confirm_amount(_) => "Is {amount_on(asked)} what actually went in, and on no other line?"
     :unfamiliar(_) => "This label is unfamiliar. What is it?"
     :repeats(line, _) =>
       "Line {line} has the same label. Is this a second batch, or the same one again?"
+    :same_amount(line, _) => "Line {line} has the same amount. Is this more, or the same again?"
     :one_figure(_) => "It has only one figure. Is that what actually went in?"
     :no_unit(_) => "It has no unit."
     :wrong_unit(kind) =>
