@@ -164,6 +164,8 @@ const limits = [
   "Max water ADDED on site: 12 gal",
   "Maximum ADDED water 12 gal",
   "Water ADDED on site: 12 gal max",
+  "Water ADDED on site: 12 gal   (max)",
+  "Max   water ADDED on site: 12 gal",
   "Water ADDED on site: <12 gal",
   "Water ADDED on site, not to exceed: 12 gal",
   "Allowable water ADDED on site: 12 gal",

@@ -77,6 +77,15 @@ test "a statement of site water is counted beside a limit that's plainly another
 
 expect settled("Temp 72 F   Litres added: 30 4.0")[0].status == :unrecognized(:unclear_amount)
 
+test "a limit isn't counted when its word stands in a cell of its own" {
+  line = each(
+    "Water added on site: 12 gal   (max)   Time: 10:42",
+    "Water added on site: 12 gal   (max) W/C: 0.42",
+    "Note: Max   Water added: 12 gal",
+  )
+  expect settled(line)[0].status == :unrecognized(:unclear_amount)
+}
+
 test "solids with no unit follow the rest of the ticket" {
   expect counted(settled("CEMENT  500  500\nWATER  200 L  200 L")[0]).unit == :kilogram
   expect counted(settled("CEMENT  500  500\nWATER  20 gal  20 gal")[0]).unit == :pound

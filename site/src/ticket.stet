@@ -138,13 +138,14 @@ fn begins_statement(line: [Word], at: Size) -> Bool {
   is_break and line[at..].any(later => later.text.has(':'))
 }
 
-// With single spaces, a cut could part "Max" from its "water added", and leave a limit to be
-// counted.
+// A cut could part "Max" from its "water added", and leave a limit to be counted. A cell with a
+// name of its own, such as "Max: 12 gal", is plainly another statement.
 fn may_part_limit(line: [Word], at: Size) -> Bool {
-  if line[at].starts_cell { return false }
   from = (line[..at].find_last_where(word => figures.is_part_of_figure(word.text)) else -1) + 1
-  to = at + (line[at..].find_where(word => word.text.has(':')) else 0)
-  additions.sounds_like_limit(words.joined(line[from..=to]))
+  colon = at + (line[at..].find_where(word => word.text.has(':')) else 0)
+  is_aside = colon > at and (line[at + 1].starts_cell or line[at].text.ends_with(")"))
+  end = if not line[at].starts_cell { colon + 1 } else if is_aside { at + 1 } else { at }
+  additions.sounds_like_limit(words.joined(line[from..end]))
 }
 
 fn entry_for(part: [Word], line: Size, columns: Heading, is_in_table: Bool) -> Entry {
