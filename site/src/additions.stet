@@ -30,7 +30,8 @@ pub fn is_harmless(statement: [Word]) -> Bool {
   text = words.joined(statement)
   if not has_words(text) { return false }
   if figures.count_in(text) > 0 { return is_plain_limit(text) }
-  text.contains(blank) or text.ends_with(":") or words.letter_runs(text).has("no")
+  is_unfilled = text.cut_last(':').1 is some(rest) and has_only_figure_words(words.of(rest))
+  is_unfilled or text.contains(blank) or text.contains("...") or words.letter_runs(text).has("no")
 }
 
 // The words that would say what the next line's figures are, once this line has been read. They

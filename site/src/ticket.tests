@@ -83,6 +83,8 @@ test "totals of ice, plain limits, blanks and warnings are remarks" {
     "Max ice: 250 lb",
     "Extra water: ______ gal",
     "Ice: ______ lb",
+    "Extra water:       gal",
+    "Extra water ....... gal",
     "No extra water",
   )
   expect role_below(line) == :remark and role_above(line) == :remark
