@@ -34,6 +34,11 @@ Reading the text is only tested: cutting it into entries, telling a row from a r
 or a total, and finding its label, columns and units. "Review or change" lists every entry, so that
 you can check. (lines, review)
 
+**Added water and ice are never passed over.** Once a line is found to meet the rule below, it's
+proved that the load gets neither a pass nor an allowance until that line is counted, or you leave it
+out for this truck. Finding those lines is only tested, as are reading their amounts, and that no
+water is counted twice and no limit as water. Those tests draw many wordings and places. (lines, review)
+
 **Missing moisture figures prevent a pass.** It's proved that a load gets neither a pass nor an
 allowance while any counted sand or stone that was batched has no moisture. It's also proved that a row
 has none unless a figure was printed or typed for it. The function that finds a moisture is proved to
@@ -67,20 +72,23 @@ A line is never set aside without your say if it has a figure and either
   page knows (water, wtr, wat, H2O, gal, gl, L, lt, ltr, litre and so on), or
 - gives an amount of ice, other than a total.
 
-It's counted once or shown as unrecognized, wherever it stands and whatever else it says. Any figure
-beside the word "ice" is taken for a possible amount, unless that's plainly a total, a temperature or
-a place such as an ice rink. Where those words have no figure, and the next line holds only figures,
-the page asks about those figures. If you leave such a line out, that's for one truck alone.
-
-If its amount is in doubt, the page asks. A line that sounds like a limit, or has two figures that
-could be the amount, can't be counted at all: correct its text, or leave it out and enter the water
-under "Added on site". An amount with no unit never takes the table's, unless it has a target too.
-A total of added water, or an amount that an earlier such line has too, is asked about on every truck,
-so that it isn't counted twice. The page can't tell if you type the ticket's water in again yourself.
+It's counted once or shown as unrecognized, wherever it stands and whatever else it says. Where those
+words have no figure, and the next line holds only figures, the page asks about those figures. If you
+leave such a line out, that's for one truck alone.
 
 A plain limit, which begins with "Max" or "Maximum" and has one figure, asks nothing. Nor does a blank
 to be filled in, a warning with no figure, or a plant's totals, trims and "to add" that don't meet
 the rule.
+
+If the amount is in doubt, the page asks:
+
+- A line that sounds like a limit, or has two figures that could be the amount, can't be counted at
+  all. Correct its text, or leave it out and enter the water under "Added on site".
+- An amount beside another figure, a total of added water, and an amount that an earlier such line
+  has too are confirmed on every truck. The page can't tell if you type the same water in yourself.
+- An amount with no unit on its line doesn't take the table's, unless it has a target too.
+- Any figure on a line with the word "ice" may be its amount, unless that's plainly a total, a
+  temperature or a place such as an ice rink.
 
 **The rule can miss** an amount that's spelled out ("thirty gallons added"), other words for adding
 ("topped up", "add'l"), words that are misspelled or run together, an amount in a column of another

@@ -1,5 +1,5 @@
 // The owner's rule for lines that tell of added water or ice, which are never taken for remarks.
-// It looks for a few words, so that nothing else on a line can hide them.
+// It looks for a few words, so that nothing else on a line can hide them. README.md has it in full.
 import ./figures
 import ./words { Word }
 
