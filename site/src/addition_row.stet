@@ -64,7 +64,7 @@ fn has_rival_figure(label: Str) -> Bool {
     if text.contains(additions.blank) { return true }
     if figures.count_in(text) == 0 { continue }
 
-    next_term = words.letter_runs(words.joined(line[at..])).first() else ""
+    next_term = words.letter_runs(words.joined(line[at..min(at + 2, line.size)])).first() else ""
     is_time = text[0].is_digit() and text.has(':')
     if not is_time and not text.has('"') and not additions.is_length(next_term) { return true }
   }

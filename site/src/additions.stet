@@ -10,15 +10,16 @@ fn meets_rule(line: [Word]) -> Bool {
     and not is_plain_limit(text)
 }
 
-// Whether this statement is to be counted or asked about. `statements` are all those on its line,
-// which may have the rule's words in one statement and its figure in another.
-pub fn is_held(statement: [Word], statements: [List<Word>]) -> Bool {
-  if meets_rule(statement) { return true }
-  if not has_key_word(statement) or not meets_rule(statements.flat_map(it => it)) { return false }
-
-  text = words.joined(statement)
-  is_limit_or_blank = is_plain_limit(text) or figures.count_in(text) == 0
-  not is_limit_or_blank or not statements.any(other => meets_rule(other))
+// Which of a line's statements are to be counted or asked about. The line may have the rule's words
+// in one statement and its figure in another.
+pub fn held_among(statements: [List<Word>]) -> List<Bool> {
+  line_meets_rule = meets_rule(statements.flat_map(it => it))
+  is_met_by_one = statements.any(statement => meets_rule(statement))
+  statements.map(statement => {
+    text = words.joined(statement)
+    is_excused = is_met_by_one and (is_plain_limit(text) or figures.count_in(text) == 0)
+    meets_rule(statement) or (line_meets_rule and has_key_word(statement) and not is_excused)
+  })
 }
 
 fn has_key_word(line: [Word]) -> Bool {
@@ -71,12 +72,14 @@ pub fn is_key_term(term: Str) -> Bool { is_adding(term) or term == "ice" }
 
 // Any figure on a line that names ice may be its amount, unless it's plain that it isn't.
 fn gives_ice(line: [Word]) -> Bool {
+  if not words.letter_runs(words.joined(line)).has("ice") { return false }
+  has_amount = figures.has_amount(line)
   phrases(line).any(terms => {
     at = terms.find("ice") else return false
     next = terms.get(at + 1) else ""
     is_total = terms[..at].any(term => is_total_word(term)) or terms is ["ice", "total" | "totals"]
     is_other_thing = next is "temp" | "temperature" | "rink" | "arena" | "house" | "road" | "street"
-    not is_total and (not is_other_thing or figures.has_amount(line))
+    not is_total and (not is_other_thing or has_amount)
   })
 }
 

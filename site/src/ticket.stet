@@ -55,7 +55,8 @@ pub fn read(text: Str) -> Ticket {
         label: "",
       })
     } else if caption is some(above) and additions.holds_only_figures(line_words) {
-      entries.push(entry_under(above, line_words, index + 1))
+      is_first = entries.last()?.caption is none
+      entries.push(entry_under(above, line_words, index + 1, is_first))
     } else {
       entries.append(entries_on(line_words, index + 1, columns, index > (first_heading else -1)))
     }
@@ -64,13 +65,15 @@ pub fn read(text: Str) -> Ticket {
   Ticket { entries, heading: entries.first_where(entry => entry.role == :heading)?.text }
 }
 
-// Of several figures, there's no telling which is the water.
-fn entry_under(caption: Str, line: [Word], number: Size) -> Entry {
+// Of several figures, across or down, there's no telling which is the water.
+fn entry_under(caption: Str, line: [Word], number: Size, is_first: Bool) -> Entry {
   text = words.joined(line)
+  if not is_first or figures.count_in(text) > 1 {
+    return Entry { line: number, text, role: :ingredient, label: "", is_addition: true, caption }
+  }
+
   both = words.of("{caption} {text}")
-  var entry = as_addition(entry_for(both, number, heading.assumed(), false), both)
-  if figures.count_in(text) > 1 { entry.row = none }
-  Entry { ..entry, text, caption, has_assumed_columns: false }
+  Entry { ..as_addition(entry_for(both, number, heading.assumed(), false), both), text, caption }
 }
 
 fn as_addition(entry: Entry, statement: [Word]) -> Entry {
@@ -86,11 +89,12 @@ fn as_addition(entry: Entry, statement: [Word]) -> Entry {
 
 fn entries_on(line: [Word], number: Size, columns: Heading, is_in_table: Bool) -> List<Entry> {
   parts = statements(line)
+  held = additions.held_among(parts)
   var entries = List<Entry>(), is_after_addition = false
-  for part in parts {
+  for at, part in parts {
     // What follows added water on its line may be more of it, even above the table.
     entry = entry_for(part, number, columns, is_in_table or is_after_addition)
-    if additions.is_held(part, parts) {
+    if held[at] {
       entries.push(as_addition(entry, part))
       is_after_addition = true
     } else if additions.is_harmless(part) {
@@ -114,12 +118,14 @@ fn statements(line: [Word]) -> List<List<Word>> {
   if not labels.names_later_water(words.joined(line)) { return [line] }
 
   tells_of_addition = additions.has_words(words.joined(line))
-  var parts: List<List<Word>> = [[]]
+  var parts: List<List<Word>> = [[]], is_beside_limit = false
   for at, word in line {
-    is_cut = is_finished(parts[parts.size - 1])
-      and begins_statement(line, at)
-      and not (tells_of_addition and may_part_limit(line, at))
-    if is_cut { parts.push([]) }
+    if figures.is_part_of_figure(word.text) { is_beside_limit = false }
+    if not is_beside_limit and is_finished(parts[parts.size - 1]) and begins_statement(line, at) {
+      is_beside_limit = tells_of_addition and may_part_limit(parts[parts.size - 1], line[at..])
+      if not is_beside_limit { parts.push([]) }
+    }
+
     parts[parts.size - 1].push(word)
   }
 
@@ -140,12 +146,12 @@ fn begins_statement(line: [Word], at: Size) -> Bool {
 
 // A cut could part "Max" from its "water added", and leave a limit to be counted. A cell with a
 // name of its own, such as "Max: 12 gal", is plainly another statement.
-fn may_part_limit(line: [Word], at: Size) -> Bool {
-  from = (line[..at].find_last_where(word => figures.is_part_of_figure(word.text)) else -1) + 1
-  colon = at + (line[at..].find_where(word => word.text.has(':')) else 0)
-  is_aside = colon > at and (line[at + 1].starts_cell or line[at].text.ends_with(")"))
-  end = if not line[at].starts_cell { colon + 1 } else if is_aside { at + 1 } else { at }
-  additions.sounds_like_limit(words.joined(line[from..end]))
+fn may_part_limit(before: [Word], after: [Word]) -> Bool {
+  from = (before.find_last_where(word => figures.is_part_of_figure(word.text)) else -1) + 1
+  colon = after.find_where(word => word.text.has(':')) else 0
+  is_aside = colon > 0 and (after[1].starts_cell or after[0].text.ends_with(")"))
+  end = if not after[0].starts_cell { colon + 1 } else if is_aside { 1 } else { 0 }
+  additions.sounds_like_limit("{words.joined(before[from..])} {words.joined(after[..end])}")
 }
 
 fn entry_for(part: [Word], line: Size, columns: Heading, is_in_table: Bool) -> Entry {
