@@ -16,8 +16,12 @@ pub fn confirmed(found: Row, statement: [Word]) -> Row? {
   after_label = words.letter_runs(text)[words.letter_runs(found.label).size..]
   if after_label.any(term => additions.is_key_term(term)) { return none }
 
-  is_clear =
-    if found.target is none { has_one_amount(found, statement) } else { is_row(found, statement) }
+  is_clear = if found.target is none {
+    has_one_amount(found, statement)
+  } else {
+    is_row(found, statement)
+  }
+
   if not is_clear { return none }
 
   named = unit_in(found.label)
