@@ -27,6 +27,14 @@ pub spec fn all_water(items: [Ingredient], extra: Extra, limits: Limits) -> Int 
   max(0, items.sum(item => mixing_water(item, limits)) + extra.in_drum + extra.on_site)
 }
 
+pub spec fn all_absorbed(items: [Ingredient]) -> Int {
+  items.sum(item => item.split()?.absorbed else 0)
+}
+
+pub spec fn all_thirst(items: [Ingredient]) -> Int {
+  items.sum(item => item.split()?.thirst else 0)
+}
+
 pub spec fn all_cement(items: [Ingredient], limits: Limits) -> Int {
   items.sum(item => match item.kind {
     :cement => item.mass()
@@ -38,6 +46,7 @@ pub spec fn all_cement(items: [Ingredient], limits: Limits) -> Int {
 pub fn add_up(items: [Ingredient], extra: Extra, limits: Limits) -> Account {
   claim result.water == all_water(items, extra, limits)
   claim result.cement == all_cement(items, limits)
+  claim result.absorbed == all_absorbed(items) and result.thirst == all_thirst(items)
 
   // The shares that the bucket is drawn from are the same water that's judged.
   claim result.water == max(0, result.shares.sum(share => share.water) - result.thirst)

@@ -54,6 +54,18 @@ pub fn split(wet: Mass, moisture: Moisture) -> Split {
   // Stone that isn't saturated gives the mix nothing.
   claim if moisture is :total(content, absorption) and content <= absorption { result.free == 0 }
 
+  // The solid is the oven-dry weight, so all the water that isn't free is the absorbed water.
+  claim if moisture is :total(content, _) {
+    is_rounded_down(result.solid, wet * 100_000, 100_000 + content.units)
+  }
+
+  claim if moisture is :free(content, some(absorption)) {
+    wet_parts = (100_000 + content.units) * (100_000 + absorption.units)
+    is_rounded_down(result.solid, wet * min(100_000 * 100_000, wet_parts), wet_parts)
+  }
+
+  claim if moisture is :free(_, none) { result.absorbed == 0 }
+
   surplus = moisture.surplus()
   free = fraction_up(wet, max(surplus, 0), moisture.wet_parts())
   thirst = fraction_down(wet, max(-surplus, 0), moisture.wet_parts())
@@ -63,6 +75,10 @@ pub fn split(wet: Mass, moisture: Moisture) -> Split {
 
 spec fn is_rounded_up(rounded: Int, numerator: Int, denominator: Int) -> Bool {
   (rounded - 1) * denominator < numerator <= rounded * denominator
+}
+
+spec fn is_rounded_down(rounded: Int, numerator: Int, denominator: Int) -> Bool {
+  rounded * denominator <= numerator < (rounded + 1) * denominator
 }
 
 // With free moisture and no absorption, the water inside can't be told from the stone.

@@ -32,6 +32,10 @@ pub data Judgment {
 // No truck mixes concrete drier than this, so a lower ratio means a lost row or a wrong unit.
 const lowest_real_ratio_percent = 20
 
+pub spec fn all_aggregate(items: [Ingredient]) -> Int {
+  items.sum(item => if item.kind is :sand | :stone { item.mass() } else { 0 })
+}
+
 pub fn judge(
   items: [Ingredient],
   extra: Extra,
@@ -48,7 +52,7 @@ pub fn judge(
     == (earlier_doubts.is_empty()
       and not items.any(item => item.lacks_moisture())
       and limits.max_ratio is not none
-      and 0 < cement <= aggregate_mass(items)
+      and 0 < cement <= all_aggregate(items)
       and water * 5 >= cement)
   claim (result.allowance is none) == (result.verdict == :undecided)
 
