@@ -4,14 +4,56 @@ import ./allowance { MaxRatio }
 import ./answers { Answers, Project, Setting }
 import ./figures
 import ./limits { Limits }
-import ./units { Amount, Percent, Unit }
+import ./units { Amount, Mass, Percent, Unit }
 
 pub const drum_label = "Left in the drum"
 pub const site_label = "Added on site"
 
+// The number in a setting's field, which holds its usual value until she changes it.
+spec fn typed_percent(project: Project, setting: Setting) -> Percent? {
+  Percent.of(try figures.read_percent(project.settings.get(setting) else setting.usual))
+}
+
+spec fn is_typed_percent(used: Percent, project: Project, setting: Setting) -> Bool {
+  typed_percent(project, setting) is none or typed_percent(project, setting) == used
+}
+
+// Each limit is the one in its own field, if that can be read.
+pub spec fn are_typed_limits(used: Limits, project: Project) -> Bool {
+  used.max_ratio == typed_ratio(project)
+    and used.counts_supplements == project.counts_supplements
+    and is_typed_percent(used.admixture_water, project, :admixture_water)
+    and is_typed_percent(used.cement_tolerance, project, :cement_tolerance)
+    and is_typed_percent(used.aggregate_tolerance, project, :aggregate_tolerance)
+    and is_typed_percent(used.water_tolerance, project, :water_tolerance)
+    and is_typed_percent(used.admixture_tolerance, project, :admixture_tolerance)
+}
+
+spec fn typed_ratio(project: Project) -> MaxRatio? {
+  MaxRatio.of(try figures.read_number((project.settings.get(:max_ratio) else "").trim()))
+}
+
+spec fn typed_water(typed: Str) -> Amount? {
+  if typed.is_blank() { 0 } else { Amount.of(try figures.read_number(typed.trim())) }
+}
+
+pub spec fn is_typed_water(used: Mass, typed: Str, unit: Unit) -> Bool {
+  used == (typed_water(typed)?.units else 0) * unit.milligrams
+}
+
+pub spec fn are_fields_readable(given: Answers) -> Bool {
+  typed_water(given.load.in_drum) is not none
+    and typed_water(given.load.on_site) is not none
+    and every setting: Setting {
+      setting == :max_ratio or typed_percent(given.project, setting) is not none
+    }
+}
+
 // A field that can't be read has its usual value here, so the sums can still be shown. It's also
 // among the `unreadable_fields`, which stops a pass.
 pub fn limits_of(project: Project) -> Limits {
+  claim are_typed_limits(result, project)
+
   usual = Limits {}
   Limits {
     max_ratio: read_ratio(project.typed(:max_ratio)),
@@ -25,6 +67,9 @@ pub fn limits_of(project: Project) -> Limits {
 }
 
 pub fn extra_of(load: answers.Load, unit: Unit) -> Extra {
+  claim is_typed_water(result.in_drum, load.in_drum, unit)
+  claim is_typed_water(result.on_site, load.on_site, unit)
+
   Extra {
     in_drum: unit.mass(read_water(load.in_drum) else 0),
     on_site: unit.mass(read_water(load.on_site) else 0),
@@ -33,9 +78,7 @@ pub fn extra_of(load: answers.Load, unit: Unit) -> Extra {
 
 // The ratio isn't among these, since it has no usual value to fall back on.
 pub fn unreadable_fields(given: Answers) -> List<Text> {
-  claim if result.is_empty() {
-    read_water(given.load.on_site) is not none and read_water(given.load.in_drum) is not none
-  }
+  claim result.is_empty() == are_fields_readable(given)
 
   var labels: List<Text> = Setting.all
     .filter(setting => setting != :max_ratio and not is_readable(given.project, setting))

@@ -34,7 +34,11 @@ pub data Ingredient {
   moisture: Moisture? = none,
 }
 
-pub fn Ingredient.mass(self) -> Mass { @unit.mass(@actual) }
+pub fn Ingredient.mass(self) -> Mass {
+  claim result == @actual.units * @unit.milligrams
+
+  @unit.mass(@actual)
+}
 
 // This is none unless it's an aggregate whose moisture is known.
 pub fn Ingredient.split(self) -> Split? {

@@ -32,13 +32,19 @@ pub fn of(pasted: Ticket, given: Answers) -> Review {
   claim result.items == result.lines.filter_map(line => line.ingredient())
   claim result.judgment.account.water == water and result.judgment.account.cement == cement
 
+  // The limits and the extra water are those that she typed, in the gallons or liters that are
+  // shown.
+  claim form.are_typed_limits(result.limits, given.project)
+  claim form.is_typed_water(result.extra.in_drum, given.load.in_drum, unit)
+  claim form.is_typed_water(result.extra.on_site, given.load.on_site, unit)
+
   // A load neither passes nor gets an allowance while a row, a moisture or a field is in doubt.
   claim if result.judgment.verdict == :passes or result.judgment.allowance is not none {
     result.lines.all(line => line.status is not :unrecognized(_))
       and result.items.all(
         item => item.kind is not :sand | :stone or item.actual == 0 or item.moisture is not none
       )
-      and form.unreadable_fields(given).is_empty()
+      and form.are_fields_readable(given)
   }
 
   // Nor does it while added water or ice is neither counted nor left out for this very truck.

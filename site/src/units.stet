@@ -26,19 +26,32 @@ pub table Unit | symbol: Str | system: System | is_volume: Bool | milligrams: In
 }
 
 claim Unit.gallon.milligrams * 100 == Unit.pound.milligrams * 834
+claim Unit.liter.milligrams == Unit.kilogram.milligrams
+claim Unit.liter.milligrams == Unit.milliliter.milligrams * 1000
+
+// There are 128 fluid ounces in a gallon, and an ounce is rounded up to the milligram.
+claim Unit.fluid_ounce.milligrams == (Unit.gallon.milligrams + 127) / 128
 
 pub fn System.weight_unit(self) -> Unit {
+  claim result.system == self and result is :pound | :kilogram
+
   if self == :us { :pound } else { :kilogram }
 }
 
 pub fn System.water_unit(self) -> Unit {
+  claim result.system == self and result is :gallon | :liter
+
   if self == :us { :gallon } else { :liter }
 }
 
 pub fn Unit.mass(self, amount: Amount) -> Mass { amount.units * @milligrams }
 
 // The mass of exactly one of this unit.
-pub fn Unit.one(self) -> Mass { @milligrams * 1000 }
+pub fn Unit.one(self) -> Mass {
+  claim result == @mass(1)
+
+  @milligrams * 1000
+}
 
 // Returns `mass * parts / out_of`, rounded down.
 pub fn fraction_down(mass: Mass, parts: Int, out_of: Int) -> Int {
