@@ -43,13 +43,27 @@ pub spec fn all_cement(items: [Ingredient], limits: Limits) -> Int {
   })
 }
 
+// The shares that the bucket is drawn from are the same water that's judged, each under the name of
+// its own source.
+pub spec fn is_itemized(sums: Account, items: [Ingredient], extra: Extra, limits: Limits) -> Bool {
+  sums.absorbed == all_absorbed(items)
+    and sums.thirst == all_thirst(items)
+    and sums.water == max(0, sums.shares.sum(share => share.water) - sums.thirst)
+    and sums.shares.all(share => is_true_share(share, items, extra, limits))
+}
+
+spec fn is_true_share(share: Share, items: [Ingredient], extra: Extra, limits: Limits) -> Bool {
+  match share.source {
+    :ticket(item) => items.has(item) and share.water == mixing_water(item, limits)
+    :drum => share.water == extra.in_drum
+    :site => share.water == extra.on_site
+  }
+}
+
 pub fn add_up(items: [Ingredient], extra: Extra, limits: Limits) -> Account {
   claim result.water == all_water(items, extra, limits)
   claim result.cement == all_cement(items, limits)
-  claim result.absorbed == all_absorbed(items) and result.thirst == all_thirst(items)
-
-  // The shares that the bucket is drawn from are the same water that's judged.
-  claim result.water == max(0, result.shares.sum(share => share.water) - result.thirst)
+  claim is_itemized(result, items, extra, limits)
   claim result.cement >= 0
 
   var shares = List<Share>(), thirst = 0, absorbed = 0, cement = 0

@@ -54,6 +54,8 @@ pub fn Ingredient.split(self) -> Split? {
 
 // An aggregate that wasn't batched at all carries no water, however wet it is.
 pub fn Ingredient.lacks_moisture(self) -> Bool {
+  claim result == (@kind is :sand | :stone and @actual != 0 and @moisture is none)
+
   @kind.is_aggregate() and @moisture is none and @actual > 0
 }
 

@@ -31,6 +31,7 @@ pub fn of(pasted: Ticket, given: Answers) -> Review {
 
   claim result.items == result.lines.filter_map(line => line.ingredient())
   claim result.judgment.account.water == water and result.judgment.account.cement == cement
+  claim account.is_itemized(result.judgment.account, result.items, result.extra, result.limits)
 
   // The limits and the extra water are those that she typed, in the gallons or liters that are
   // shown.
@@ -56,14 +57,39 @@ pub fn of(pasted: Ticket, given: Answers) -> Review {
     }
   }
 
-  // A load that passes is within its ratio, and still is with the whole allowance poured in.
-  claim if result.judgment.verdict == :passes {
-    result.limits.max_ratio is some(limit) and is_within_ratio(water, cement, limit)
+  // Nothing else holds a verdict back, so a page that refused every load wouldn't meet these
+  // claims.
+  claim (result.judgment.verdict != :undecided)
+    == (has_no_open_question(pasted, result.lines, given, result.context)
+      and not result.items.any(item => item.lacks_moisture())
+      and result.limits.max_ratio is not none
+      and 0 < cement <= verdict.all_aggregate(result.items)
+      and water * 5 >= cement)
+  claim (result.judgment.allowance is none) == (result.judgment.verdict == :undecided)
+
+  // A load that gets a verdict passes exactly when it's within its ratio and nothing is off target.
+  claim if result.judgment.verdict != :undecided {
+    result.limits.max_ratio is some(limit)
+      and (result.judgment.verdict == :passes)
+        == (is_within_ratio(water, cement, limit)
+          and not result.items.any(item => result.limits.is_off_target(item)))
   }
 
+  claim result.judgment.off_target == result.items.filter(item => result.limits.is_off_target(item))
+
+  // It's still within its ratio with the whole allowance poured in, and not with one more unit.
   claim if result.judgment.allowance is some(:remaining(count)) {
     result.limits.max_ratio is some(limit)
+      and count >= 0
       and is_within_ratio(water + count * unit.one(), cement, limit)
+      and not is_within_ratio(water + (count + 1) * unit.one(), cement, limit)
+  }
+
+  claim if result.judgment.allowance is some(:over_by(count)) {
+    result.limits.max_ratio is some(limit)
+      and count >= 1
+      and is_within_ratio(water - count * unit.one(), cement, limit)
+      and not is_within_ratio(water - (count - 1) * unit.one(), cement, limit)
   }
 
   context = Context {
@@ -81,7 +107,26 @@ pub fn of(pasted: Ticket, given: Answers) -> Review {
   Review { lines: settled, items, context, limits: project_limits, extra, judgment }
 }
 
+spec fn has_no_open_question(
+  pasted: Ticket,
+  settled: [Line],
+  given: Answers,
+  context: Context,
+) -> Bool {
+  has_guessed_columns = pasted.entries.any(it => it.role == :ingredient and it.has_assumed_columns)
+  has_unnamed_basis = settled.any(line => {
+    line.entry.basis is none and line.status is :counted(item) and item.kind is :sand | :stone
+  })
+
+  (given.load.has_confirmed_columns or not has_guessed_columns)
+    and (context.basis is not none or not has_unnamed_basis)
+    and settled.all(line => line.status is not :unrecognized(_))
+    and form.are_fields_readable(given)
+}
+
 fn doubts_about(pasted: Ticket, settled: [Line], given: Answers, context: Context) -> List<Doubt> {
+  claim result.is_empty() == has_no_open_question(pasted, settled, given, context)
+
   var doubts = List<Doubt>()
   if has_assumed_columns(pasted) and not given.load.has_confirmed_columns {
     doubts.push(:assumed_columns)

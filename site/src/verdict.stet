@@ -46,6 +46,7 @@ pub fn judge(
   spec water = all_water(items, extra, limits)
   spec cement = all_cement(items, limits)
   claim result.account.water == water and result.account.cement == cement
+  claim account.is_itemized(result.account, items, extra, limits)
 
   // A load is decided exactly when nothing is missing and its figures are plausible.
   claim (result.verdict != :undecided)
@@ -65,9 +66,21 @@ pub fn judge(
 
   // Pouring in the whole allowance never takes the load past its limit, and one more unit would.
   claim if result.allowance is some(:remaining(count)) and limits.max_ratio is some(limit) {
-    is_within_ratio(water + count * unit.one(), cement, limit)
+    count >= 0
+      and is_within_ratio(water + count * unit.one(), cement, limit)
       and not is_within_ratio(water + (count + 1) * unit.one(), cement, limit)
   }
+
+  // An excess is the fewest whole units that would have to come out.
+  claim if result.allowance is some(:over_by(count)) and limits.max_ratio is some(limit) {
+    count >= 1
+      and is_within_ratio(water - count * unit.one(), cement, limit)
+      and not is_within_ratio(water - (count - 1) * unit.one(), cement, limit)
+  }
+
+  // She's told of each ingredient that's off target, and is never left undecided with no reason.
+  claim result.off_target == items.filter(item => limits.is_off_target(item))
+  claim result.doubts.is_empty() == (result.verdict != :undecided)
 
   sums = account.add_up(items, extra, limits)
   off_target = items.filter(item => limits.is_off_target(item))
