@@ -41,17 +41,17 @@ pub data Context { system: System, basis: Basis? }
 pub fn settle(entries: [Entry], given: Answers, context: Context) -> List<Line> {
   claim result.size == entries.size
   claim every at, line in result {
-    line.entry == entries[at] and is_accounted_for(line, at, given)
+    line.entry == entries[at] and is_accounted_for(line, at, given, context)
   }
 
   List.filled_by(entries.size, at => line_at(entries, at, given, context))
 }
 
-// A counted line stands for its own entry, at the weights that are printed there, and has no
-// moisture that wasn't printed or typed. An ingredient's row is only ever set aside because the
-// inspector said so, and if its weights can be read, or it tells of added water or ice, she said so
-// of this truck.
-pub spec fn is_accounted_for(line: Line, at: Int, given: Answers) -> Bool {
+// A counted line stands for its own entry, at the weights that are printed there, and its kind,
+// unit and moisture are those that were printed or given. An ingredient's row is only ever set
+// aside because the inspector said so, and if its weights can be read, or it tells of added water
+// or ice, she said so of this truck.
+pub spec fn is_accounted_for(line: Line, at: Int, given: Answers, context: Context) -> Bool {
   match line.status {
     :counted(item) => item.id == at
       and line.entry.row is some(printed)
@@ -60,6 +60,11 @@ pub spec fn is_accounted_for(line: Line, at: Int, given: Answers) -> Bool {
       and (item.moisture is none
         or printed.moisture is not none
         or given.load.moistures.has(line.key))
+      and is_right_kind(item.kind, line, given)
+      and is_right_unit(item, line.entry, given, context.system)
+      and if item.moisture is some(used) {
+        wetness.is_as_given(used, line.entry, line.key, given, line.entry.basis else context.basis)
+      }
     :unrecognized(_) => true
     :set_aside if line.entry.is_addition => given.load.choices.get(line.key) == :leave_out
     :set_aside => line.entry.role != :ingredient
@@ -68,9 +73,28 @@ pub spec fn is_accounted_for(line: Line, at: Int, given: Answers) -> Bool {
   }
 }
 
+// It's what she chose for this line. If she chose nothing, the line is no remark, and its label is
+// one that she has explained or that's familiar. A guess is never counted.
+spec fn is_right_kind(kind: Kind, line: Line, given: Answers) -> Bool {
+  entry = line.entry
+  if given.load.choices.get(line.key) is some(choice) { return choice == :count_as(kind) }
+  if entry.role != :ingredient and not entry.is_addition { return false }
+  if given.project.labels.get(entry.label_key()) is some(explained) { return kind == explained }
+  labels.meaning(entry.label) == labels.Meaning { kind, is_familiar: true }
+}
+
+// Only a solid's unit is ever assumed, and cement, sand and stone are never counted by volume.
+spec fn is_right_unit(item: Ingredient, entry: Entry, given: Answers, system: System) -> Bool {
+  is_bulk = item.kind is :cement | :supplement | :sand | :stone
+  if is_bulk and item.unit.is_volume { return false }
+  if entry.row?.unit is some(printed) { return item.unit == printed }
+  if given.project.units.get(entry.label_key()) is some(said) { return item.unit == said }
+  (is_bulk or item.kind == :dry_additive) and item.unit == system.weight_unit()
+}
+
 fn line_at(entries: [Entry], at: Size, given: Answers, context: Context) -> Line {
   require at < entries.size
-  claim result.entry == entries[at] and is_accounted_for(result, at, given)
+  claim result.entry == entries[at] and is_accounted_for(result, at, given, context)
 
   entry = entries[at]
   key = "{entries[..at].count(other => other.text == entry.text)} {entry.text}"
@@ -192,7 +216,19 @@ fn usual_unit(kind: Kind, system: System) -> Unit? {
   if kind.is_always_weighed() or kind == :dry_additive { system.weight_unit() } else { none }
 }
 
+// The system is that of one of the rows, and of one that's weighed if there is any.
+pub spec fn is_system_of(system: System, entries: [Entry], given: Answers) -> Bool {
+  named = entries
+    .filter(entry => entry.role == :ingredient)
+    .filter_map(entry => entry.row?.unit else given.project.units.get(entry.label_key()))
+  if named.is_empty() { return system == :us }
+  has_weight = named.any(unit => not unit.is_volume)
+  named.any(unit => unit.system == system and not (has_weight and unit.is_volume))
+}
+
 pub fn system_of(entries: [Entry], given: Answers) -> System {
+  claim is_system_of(result, entries, given)
+
   found = entries.filter(entry => entry.role == :ingredient).filter_map(it => unit_of(it, given))
   (found.first_where(unit => not unit.is_volume) else found.first())?.system else :us
 }

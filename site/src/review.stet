@@ -26,9 +26,11 @@ pub fn of(pasted: Ticket, given: Answers) -> Review {
   // Each entry has one line, and the sums are of the counted lines, once each.
   claim result.lines.size == pasted.entries.size
   claim every at, line in result.lines {
-    line.entry == pasted.entries[at] and lines.is_accounted_for(line, at, given)
+    line.entry == pasted.entries[at] and lines.is_accounted_for(line, at, given, result.context)
   }
 
+  claim result.context.basis == given.project.bases.get(pasted.heading else "")
+  claim lines.is_system_of(result.context.system, pasted.entries, given)
   claim result.items == result.lines.filter_map(line => line.ingredient())
   claim result.judgment.account.water == water and result.judgment.account.cement == cement
   claim account.is_itemized(result.judgment.account, result.items, result.extra, result.limits)

@@ -3,7 +3,36 @@ import ./answers { Answers }
 import ./figures
 import ./moisture { Basis, Content, FreeContent, Moisture }
 import ./ticket { Entry }
-import ./units
+import ./units { Number }
+
+// A moisture is of the kind that was named, and has this row's own figures. A printed figure comes
+// before a typed one, unless it's out of range.
+pub spec fn is_as_given(
+  used: Moisture,
+  entry: Entry,
+  key: Str,
+  given: Answers,
+  basis: Basis?,
+) -> Bool {
+  match used {
+    :total(content, absorption) => basis == :total
+      and given_content(entry, key, given, 0) == content
+      and given_absorption(entry, given) == absorption
+    :free(content, absorption) => basis == :free
+      and given_content(entry, key, given, -10) == content
+      and given_absorption(entry, given) == absorption
+  }
+}
+
+spec fn given_content(entry: Entry, key: Str, given: Answers, lowest: Number) -> Number? {
+  if entry.row?.moisture is some(printed) and lowest <= printed <= 40 { return printed }
+  figures.read_percent(try given.load.moistures.get(key))
+}
+
+spec fn given_absorption(entry: Entry, given: Answers) -> Content? {
+  if entry.row?.absorption is some(printed) and 0 <= printed <= 40 { return printed }
+  Content.of(try figures.read_percent(try given.project.absorptions.get(entry.label_key())))
+}
 
 // `key` names the entry in the load's answers.
 pub fn of(entry: Entry, key: Str, given: Answers, basis: Basis?) -> Moisture? {
@@ -12,6 +41,14 @@ pub fn of(entry: Entry, key: Str, given: Answers, basis: Basis?) -> Moisture? {
   claim if basis is none { result is none }
   claim if basis == :total and entry.row?.absorption is none {
     result is none or given.project.absorptions.has(entry.label_key())
+  }
+
+  claim if result is some(found) { is_as_given(found, entry, key, given, basis) }
+
+  // Figures that are all there and in range are never refused.
+  claim if entry.row?.moisture is some(number) and 0 <= number <= 40 {
+    (result is not none)
+      == (basis == :free or (basis == :total and given_absorption(entry, given) is not none))
   }
 
   content = try (printed_moisture(entry, basis)
@@ -40,6 +77,6 @@ pub fn read_moisture(typed: Str, basis: Basis?) -> FreeContent? {
 
 pub fn read_absorption(typed: Str) -> Content? { Content.of(try figures.read_percent(typed)) }
 
-fn as_moisture(number: units.Number, basis: Basis?) -> FreeContent? {
+fn as_moisture(number: Number, basis: Basis?) -> FreeContent? {
   if basis == :total and number < 0 { none } else { FreeContent.of(number) }
 }
