@@ -44,6 +44,11 @@ pub fn settle(entries: [Entry], given: Answers, context: Context) -> List<Line> 
     line.entry == entries[at] and is_accounted_for(line, at, given, context)
   }
 
+  claim every at, line in result { is_asked_rightly(line, entries[..at], given) }
+
+  // An answer about one line is never taken for another, even one with the same text.
+  claim every at, line in result { line.key == key_of(entries, at) }
+
   List.filled_by(entries.size, at => line_at(entries, at, given, context))
 }
 
@@ -92,9 +97,53 @@ spec fn is_right_unit(item: Ingredient, entry: Entry, given: Answers, system: Sy
   (is_bulk or item.kind == :dry_additive) and item.unit == system.weight_unit()
 }
 
+// Until she has answered, a row that may repeat an earlier one is never counted, and a plain row of
+// the table always is.
+pub spec fn is_asked_rightly(line: Line, earlier: [Entry], given: Answers) -> Bool {
+  if given.load.choices.get(line.key) == :leave_out { return line.status == :set_aside }
+  if given.load.choices.has(line.key) { return line.status != :set_aside }
+  if earlier.any(other => may_repeat(line.entry, other)) { return line.status is not :counted(_) }
+  line.status is :counted(_) or not is_plain_row(line.entry, given)
+}
+
+spec fn may_repeat(entry: Entry, other: Entry) -> Bool {
+  (some(now), some(before)) = (entry.row, other.row) else return false
+  has_same_label = other.role == :ingredient and other.label.equals_no_case_ascii(entry.label)
+  has_same_amount = now.actual == before.actual
+    and (now.unit == before.unit or now.unit is none or before.unit is none)
+  has_same_label or (entry.is_addition and other.is_addition and now.actual > 0 and has_same_amount)
+}
+
+// It has a familiar label, a target and a unit, and nothing that's odd for cement, sand or stone.
+spec fn is_plain_row(entry: Entry, given: Answers) -> Bool {
+  printed = entry.row else return false
+  (some(kind), some(unit)) = (labels.meaning(entry.label).kind, printed.unit) else return false
+  entry.role == :ingredient
+    and not entry.is_addition
+    and labels.meaning(entry.label).is_familiar
+    and not given.project.labels.has(entry.label_key())
+    and printed.target is not none
+    and not (kind is :cement | :supplement | :sand | :stone and unit.is_volume)
+    and not (kind is :cement | :supplement and printed.moisture is not none)
+}
+
+pub spec fn key_of(entries: [Entry], at: Int) -> [u8] {
+  require 0 <= at < entries.size
+
+  signed_decimal(entries[..at].count(other => other.text == entries[at].text))
+    + " ".bytes
+    + entries[at].text.bytes
+}
+
+pub proof fn keys_differ(entries: [Entry], earlier: Int, later: Int) {
+  require 0 <= earlier < later < entries.size
+  claim key_of(entries, earlier) != key_of(entries, later)
+}
+
 fn line_at(entries: [Entry], at: Size, given: Answers, context: Context) -> Line {
   require at < entries.size
   claim result.entry == entries[at] and is_accounted_for(result, at, given, context)
+  claim is_asked_rightly(result, entries[..at], given) and result.key == key_of(entries, at)
 
   entry = entries[at]
   key = "{entries[..at].count(other => other.text == entry.text)} {entry.text}"
@@ -236,6 +285,18 @@ pub fn system_of(entries: [Entry], given: Answers) -> System {
 // Records the inspector's choice for a line. What an unfamiliar label means is kept for later
 // trucks too. Leaving out a row with weights isn't, since the next truck's may have water in it.
 pub fn choose(edit given: Answers, line: Line, choice: Choice) {
+  claim given.load.choices.get(line.key) == choice
+  claim every key: Text {
+    key == line.key or given.load.choices.get(key) == old given.load.choices.get(key)
+  }
+
+  claim identical(given.load, answers.Load { ..old given.load, choices: given.load.choices })
+
+  // Later trucks never learn to pass over weights, added water or ice.
+  claim if choice == :leave_out and (line.entry.row is not none or line.entry.is_addition) {
+    identical(given.project, old given.project)
+  }
+
   entry = line.entry
   given.load.choices[line.key] = choice
   if entry.role != :ingredient or line.repeats is not none { return }

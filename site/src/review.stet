@@ -29,6 +29,11 @@ pub fn of(pasted: Ticket, given: Answers) -> Review {
     line.entry == pasted.entries[at] and lines.is_accounted_for(line, at, given, result.context)
   }
 
+  claim every at, line in result.lines {
+    lines.is_asked_rightly(line, pasted.entries[..at], given)
+      and line.key == lines.key_of(pasted.entries, at)
+  }
+
   claim result.context.basis == given.project.bases.get(pasted.heading else "")
   claim lines.is_system_of(result.context.system, pasted.entries, given)
   claim result.items == result.lines.filter_map(line => line.ingredient())
