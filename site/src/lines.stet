@@ -4,6 +4,7 @@ import ./answers { Answers, Choice }
 import ./figures
 import ./ingredient { Ingredient, Kind }
 import ./labels
+import ./line_rules { is_accounted_for, is_asked_rightly, is_system_of, key_of }
 import ./moisture { Basis }
 import ./ticket { Entry }
 import ./units { System, Unit }
@@ -50,94 +51,6 @@ pub fn settle(entries: [Entry], given: Answers, context: Context) -> List<Line> 
   claim every at, line in result { line.key == key_of(entries, at) }
 
   List.filled_by(entries.size, at => line_at(entries, at, given, context))
-}
-
-// A counted line stands for its own entry, at the weights that are printed there, and its kind,
-// unit and moisture are those that were printed or given. An ingredient's row is only ever set
-// aside because the inspector said so, and if its weights can be read, or it tells of added water
-// or ice, she said so of this truck.
-pub spec fn is_accounted_for(line: Line, at: Int, given: Answers, context: Context) -> Bool {
-  match line.status {
-    :counted(item) => item.id == at
-      and line.entry.row is some(printed)
-      and item.actual == printed.actual
-      and item.target == printed.target
-      and (item.moisture is none
-        or printed.moisture is not none
-        or given.load.moistures.has(line.key))
-      and is_right_kind(item.kind, line, given)
-      and is_right_unit(item, line.entry, given, context.system)
-      and if item.moisture is some(used) {
-        wetness.is_as_given(used, line.entry, line.key, given, line.entry.basis else context.basis)
-      }
-    :unrecognized(_) => true
-    :set_aside if line.entry.is_addition => given.load.choices.get(line.key) == :leave_out
-    :set_aside => line.entry.role != :ingredient
-      or given.load.choices.get(line.key) == :leave_out
-      or (line.entry.row is none and given.project.boilerplate.has(line.entry.text))
-  }
-}
-
-// It's what she chose for this line. If she chose nothing, the line is no remark, and its label is
-// one that she has explained or that's familiar. A guess is never counted.
-spec fn is_right_kind(kind: Kind, line: Line, given: Answers) -> Bool {
-  entry = line.entry
-  if given.load.choices.get(line.key) is some(choice) { return choice == :count_as(kind) }
-  if entry.role != :ingredient and not entry.is_addition { return false }
-  if given.project.labels.get(entry.label_key()) is some(explained) { return kind == explained }
-  labels.meaning(entry.label) == labels.Meaning { kind, is_familiar: true }
-}
-
-// Only a solid's unit is ever assumed, and cement, sand and stone are never counted by volume.
-spec fn is_right_unit(item: Ingredient, entry: Entry, given: Answers, system: System) -> Bool {
-  is_bulk = item.kind is :cement | :supplement | :sand | :stone
-  if is_bulk and item.unit.is_volume { return false }
-  if entry.row?.unit is some(printed) { return item.unit == printed }
-  if given.project.units.get(entry.label_key()) is some(said) { return item.unit == said }
-  (is_bulk or item.kind == :dry_additive) and item.unit == system.weight_unit()
-}
-
-// Until she has answered, a row that may repeat an earlier one is never counted, and a plain row of
-// the table always is.
-pub spec fn is_asked_rightly(line: Line, earlier: [Entry], given: Answers) -> Bool {
-  if given.load.choices.get(line.key) == :leave_out { return line.status == :set_aside }
-  if given.load.choices.has(line.key) { return line.status != :set_aside }
-  if earlier.any(other => may_repeat(line.entry, other)) { return line.status is not :counted(_) }
-  line.status is :counted(_) or not is_plain_row(line.entry, given)
-}
-
-spec fn may_repeat(entry: Entry, other: Entry) -> Bool {
-  (some(now), some(before)) = (entry.row, other.row) else return false
-  has_same_label = other.role == :ingredient and other.label.equals_no_case_ascii(entry.label)
-  has_same_amount = now.actual == before.actual
-    and (now.unit == before.unit or now.unit is none or before.unit is none)
-  has_same_label or (entry.is_addition and other.is_addition and now.actual > 0 and has_same_amount)
-}
-
-// It has a familiar label, a target and a unit, and nothing that's odd for cement, sand or stone.
-spec fn is_plain_row(entry: Entry, given: Answers) -> Bool {
-  printed = entry.row else return false
-  (some(kind), some(unit)) = (labels.meaning(entry.label).kind, printed.unit) else return false
-  entry.role == :ingredient
-    and not entry.is_addition
-    and labels.meaning(entry.label).is_familiar
-    and not given.project.labels.has(entry.label_key())
-    and printed.target is not none
-    and not (kind is :cement | :supplement | :sand | :stone and unit.is_volume)
-    and not (kind is :cement | :supplement and printed.moisture is not none)
-}
-
-pub spec fn key_of(entries: [Entry], at: Int) -> [u8] {
-  require 0 <= at < entries.size
-
-  signed_decimal(entries[..at].count(other => other.text == entries[at].text))
-    + " ".bytes
-    + entries[at].text.bytes
-}
-
-pub proof fn keys_differ(entries: [Entry], earlier: Int, later: Int) {
-  require 0 <= earlier < later < entries.size
-  claim key_of(entries, earlier) != key_of(entries, later)
 }
 
 fn line_at(entries: [Entry], at: Size, given: Answers, context: Context) -> Line {
@@ -263,16 +176,6 @@ fn unit_of(entry: Entry, given: Answers) -> Unit? {
 // A solid is always weighed, but 200 of water could be pounds or eight times as much.
 fn usual_unit(kind: Kind, system: System) -> Unit? {
   if kind.is_always_weighed() or kind == :dry_additive { system.weight_unit() } else { none }
-}
-
-// The system is that of one of the rows, and of one that's weighed if there is any.
-pub spec fn is_system_of(system: System, entries: [Entry], given: Answers) -> Bool {
-  named = entries
-    .filter(entry => entry.role == :ingredient)
-    .filter_map(entry => entry.row?.unit else given.project.units.get(entry.label_key()))
-  if named.is_empty() { return system == :us }
-  has_weight = named.any(unit => not unit.is_volume)
-  named.any(unit => unit.system == system and not (has_weight and unit.is_volume))
 }
 
 pub fn system_of(entries: [Entry], given: Answers) -> System {

@@ -5,6 +5,7 @@ import ./answers { Answers }
 import ./form
 import ./ingredient { Ingredient }
 import ./limits { Limits }
+import ./line_rules { is_accounted_for, is_asked_rightly, is_system_of, key_of }
 import ./lines { Context, Line }
 import ./ticket { Ticket }
 import ./verdict { Doubt, Judgment }
@@ -26,16 +27,15 @@ pub fn of(pasted: Ticket, given: Answers) -> Review {
   // Each entry has one line, and the sums are of the counted lines, once each.
   claim result.lines.size == pasted.entries.size
   claim every at, line in result.lines {
-    line.entry == pasted.entries[at] and lines.is_accounted_for(line, at, given, result.context)
+    line.entry == pasted.entries[at] and is_accounted_for(line, at, given, result.context)
   }
 
   claim every at, line in result.lines {
-    lines.is_asked_rightly(line, pasted.entries[..at], given)
-      and line.key == lines.key_of(pasted.entries, at)
+    is_asked_rightly(line, pasted.entries[..at], given) and line.key == key_of(pasted.entries, at)
   }
 
   claim result.context.basis == given.project.bases.get(pasted.heading else "")
-  claim lines.is_system_of(result.context.system, pasted.entries, given)
+  claim is_system_of(result.context.system, pasted.entries, given)
   claim result.items == result.lines.filter_map(line => line.ingredient())
   claim result.judgment.account.water == water and result.judgment.account.cement == cement
   claim account.is_itemized(result.judgment.account, result.items, result.extra, result.limits)
