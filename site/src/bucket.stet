@@ -36,6 +36,12 @@ pub fn layers(sums: Account) -> List<Layer> {
 
   claim (result.last()?.to else 0) == max(0, sums.shares.sum(share => share.water) - sums.thirst)
 
+  // Each is as thick as its share, less whatever thirst the layers below it haven't met.
+  claim every at, layer in result {
+    layer.to - layer.from
+      == left_after(layer.share.water, sums.thirst - result[..at].sum(below => below.share.water))
+  }
+
   var stacked = List<Layer>(), level = -sums.thirst
   ordered = in_pouring_order(sums.shares)
   for at, share in ordered {
@@ -47,6 +53,8 @@ pub fn layers(sums: Account) -> List<Layer> {
 
   stacked
 }
+
+spec fn left_after(water: Int, thirst: Int) -> Int { max(0, water - max(0, thirst)) }
 
 // Moves labels apart until they're `gap` from each other and between 0 and `top`. `wanted` rises,
 // and there has to be room for them all.
