@@ -1,11 +1,7 @@
 import test_tabs { BrowserTab, css }
-import ./page_helpers { figures, findings, headline, open_with, plain_ticket }
+import ./page_helpers { figures, findings, headline, number_of, open_with, plain_ticket }
 
 with test_tabs
-
-fn number_of(tab: BrowserTab, selector: Str, attribute: Str) -> F64 {
-  tab.attribute(css(selector), attribute)?.to_float() else panic("that should be a number")
-}
 
 // Turns a band's height back into gallons, by comparing it with the sand's 70.144 gal.
 fn is_drawn_as(tab: BrowserTab, selector: Str, gallons: F64) -> Bool {
@@ -84,4 +80,26 @@ test "a screen reader is told what's in the bucket" {
   expect open_with(plain_ticket).attribute(css(".bucket"), "aria-label")
     == "A bucket with 299.6 gal of mixing water: SAND, 70.1 gal; WATER, 250.0 gal; AIR, 1.0 gal. "
       + "Dry aggregate soaks up 21.6 gal."
+}
+
+test "water that's typed in is named for where it came from, and ice lies with the plant's water" {
+  rows = plain_ticket.replace("0.5%", "1.5%").cut_text("AIR").0
+  tab = open_with("{rows}WATER REDUCING AGENT 128 oz 128 oz\nICE  83.4 lb  83.4 lb")
+  tab.type("Left in the drum", "3")
+  tab.type("Added on site", "7")
+  expect tab.texts(css(".share .name"))
+    == ["WATER", "ICE", "Left in the drum", "SAND", "WATER REDUCI…", "Added on site"]
+  expect tab.attribute(css(".bucket"), "aria-label")
+    == "A bucket with 341.1 gal of mixing water: Left in the drum, 3.0 gal; SAND, 70.1 gal; "
+      + "WATER, 250.0 gal; WATER REDUCING AGENT, 1.0 gal; ICE, 10.0 gal; Added on site, 7.0 gal."
+}
+
+test "the bucket only looks final once there's a verdict, and only invites water after a pass" {
+  tab = open_with(plain_ticket)
+  names = css(".limit .name, .total .name")
+  expect tab.texts(names) == ["Limit", "mixing water"] and tab.count(css(".left .good")) == 1
+  tab.type("Cement tolerance", "1")
+  expect tab.texts(css(".left text")) == ["24 gal", "left"] and tab.count(css(".left .good")) == 0
+  tab.type("Cement tolerance", "")
+  expect tab.texts(names) == ["Limit so far", "counted so far"]
 }

@@ -34,3 +34,7 @@ pub fn findings(tab: BrowserTab) -> List<Text> { tab.texts(css(".findings li")) 
 
 // The ratio, its limit and the allowance.
 pub fn figures(tab: BrowserTab) -> List<Text> { tab.texts(css("#verdict dd")) }
+
+pub fn number_of(tab: BrowserTab, selector: Str, attribute: Str) -> F64 {
+  tab.attribute(css(selector), attribute)?.to_float() else panic("that should be a number")
+}
