@@ -54,8 +54,9 @@ pub fn read(line: [Word]) -> Heading? {
   var places = List<Place>()
   for cell in cells_of(line) {
     for place in places_in(cell) {
-      // Whatever comes before the first known column describes the material.
-      if place.column != :other or not places.is_empty() { places.push(place) }
+      // Whatever else comes before the first known column describes the material.
+      has_figures = place.column != :other or is_variance(place, cell)
+      if has_figures or not places.is_empty() { places.push(place) }
     }
   }
 
@@ -69,6 +70,13 @@ pub fn read(line: [Word]) -> Heading? {
   if not heading.has(:target) or not heading.has(:actual) { return none }
   heading.unit = unit_of_weights(line, heading.places)
   heading
+}
+
+fn is_variance(place: Place, cell: [Word]) -> Bool {
+  cell.any(word => {
+    place.from <= word.from < place.to
+      and word.text is "var" | "variance" | "dev" | "deviation" | "diff" | "difference" | "error"
+  })
 }
 
 // Splits the line into cells, and each of their words into its runs of letters.

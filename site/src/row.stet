@@ -29,11 +29,16 @@ pub fn read(line: [Word], heading: Heading) -> Row? {
   // In "Water: 5 gal + 3 gal", the first amount would be lost in the label.
   if figures.has_amount(line[..try found.first()?.first_word]) { return none }
 
-  cells = try fit(found, heading, is_in_columns: words.are_in_columns(line))
+  cells = try fit(found, heading, is_in_columns: stands_under_heading(line, found, heading))
   actual = try cells.first_where(((column, _)) => column == :actual)?.1
   target = cells.last_where(((column, _)) => column == :target)?.1 else Figure { number: none }
   if actual.is_percent or target.is_percent { return none }
   if actual.unit is not none and target.unit is not none and actual.unit != target.unit {
+    return none
+  }
+
+  // In "Slag 120 1088 1093", only its size shows that the 120 may be no weight at all.
+  if may_end_label(found, line) and (is_dwarfed(target, found) or is_dwarfed(actual, found)) {
     return none
   }
 
@@ -81,8 +86,25 @@ fn begins_with_label(found: [Figure], line: [Word], heading: Heading) -> Bool {
   if found.size > heading.places.size { return is_in_label_cell or word.text.size <= 3 }
   if is_in_label_cell { return not is_under(first, heading.places[0]) }
   if word.starts_cell { return false }
-  (found[1].unit is not none and found[2].unit is not none)
+
+  // The 2 of "Sand 2" could make up for a blank cell, and pass for a percentage.
+  is_percent_first = heading.places[0].column is not :design | :target | :actual
+  (is_percent_first and found.size == heading.places.size)
+    or (found[1].unit is not none and found[2].unit is not none)
     or is_size_before_weights(found, heading)
+}
+
+fn may_end_label(found: [Figure], line: [Word]) -> Bool {
+  word = line[found[0].first_word]
+  found.size > 2
+    and not word.starts_cell
+    and found[0].unit is none
+    and word.text.parse_digits(10) is not none
+}
+
+fn is_dwarfed(weight: Figure, found: [Figure]) -> Bool {
+  number = weight.number else return false
+  found.any(other => not other.is_percent and number.units < (other.number?.units else 0) / 2)
 }
 
 // With single spaces and no units, the 57 of "STONE 57 18000 18100" is told by how small it is.
@@ -94,16 +116,33 @@ fn is_size_before_weights(found: [Figure], heading: Heading) -> Bool {
     and min(first, second) >= 500
 }
 
+// A label that reaches under the first column has pushed its figures along.
+fn stands_under_heading(line: [Word], found: [Figure], heading: Heading) -> Bool {
+  label_end = line[..found[0].first_word].last()?.to else 0
+  heading.is_in_columns and words.are_in_columns(line) and label_end <= heading.places[0].from
+}
+
 fn fit(found: [Figure], heading: Heading, is_in_columns: Bool) -> Cells? {
   columns = heading.places.map(place => place.column)
   if found.size == 1 { return in_order([Column.actual], found) }
   if found.size == columns.size { return in_order(columns, found) }
   if found.is_empty() or found.size > columns.size { return none }
-  if is_in_columns and heading.is_in_columns and by_position(found, heading) is some(cells) {
+  if is_in_columns and by_position(found, heading) is some(cells) and suits_units(cells, found) {
     return cells
   }
 
-  weights_only(found, columns)
+  cells = try weights_only(found, columns)
+  if suits_units(cells, found) { cells } else { none }
+}
+
+// Units give a bad fit away. A percentage has none, and if the row prints them, the weights do.
+fn suits_units(cells: Cells, found: [Figure]) -> Bool {
+  prints_units = found.count(figure => figure.unit is not none) >= 2
+  cells.all(((column, figure)) => match column {
+    :moisture | :total_moisture | :free_moisture | :absorption => figure.unit is none
+    :target | :actual => figure.unit is not none or figure.number is none or not prints_units
+    :design | :other => true
+  })
 }
 
 fn in_order(columns: [Column], found: [Figure]) -> Cells {

@@ -65,3 +65,23 @@ test "a row isn't read if its weights are blank, negative, garbled, huge or in t
   )
   expect under(run_together, line) is none
 }
+
+test "a variance that comes first isn't taken for a weight or a moisture" {
+  expect under("Material\tVar\tMoist\tTarget\tActual", "SAND\t0.3\t\t14108\t14080")
+    == Row { label: "SAND", target: 14_108, actual: 14_080 }
+}
+
+test "figures that a long label has pushed along aren't read by their positions" {
+  expect under(in_columns, "CHILLED PLANT WATER      252        250")
+    == Row { label: "CHILLED PLANT WATER", target: 252, actual: 250 }
+}
+
+test "with a blank cell, a variance isn't taken for the actual weight" {
+  expect under("Material Design Target Actual Var", "WATER 242 gal 244 gal 0.8") is none
+}
+
+test "with single spaces, a number that ends a label doesn't fill in for a blank cell" {
+  expect under("Material Moist Target Actual", "Sand 2 13063 13065")
+    == Row { label: "Sand 2", target: 13_063, actual: 13_065 }
+  expect under(run_together, "Slag 120 1088 1093") is none
+}
