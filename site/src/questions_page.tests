@@ -85,3 +85,14 @@ test "a wrong answer can be changed, and so can a label that was taken for grant
   expect figures(tab)[0] == "0.415"
   expect tab.texts(css("#tally")) == ["5 counted, 0 unrecognized, 3 set aside."]
 }
+
+// At 4% free the sand has 530 lb, and at -1.5% the stone takes 275.48, which leaves 2,347.86 lb.
+test "stone can't be drier than oven-dry, so it can't soak up more than its absorption" {
+  as_free = plain_ticket.replace("Total moisture", "Free moisture ").replace("6.0%", "4.0%")
+  tab = open_with(as_free.replace(" 0.5%", "-4.5%"))
+  expect findings(tab) == ["The moisture figures for STONE are incomplete."]
+  tab.type("Free moisture of STONE", "-1.6")
+  expect figures(tab)[2] == "–" and tab.count(css(".question [role=alert]")) == 1
+  tab.type("Free moisture of STONE", "-1.5")
+  expect figures(tab) == ["0.392", "0.450", "42 gal"]
+}

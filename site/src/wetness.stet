@@ -19,7 +19,7 @@ pub spec fn is_as_given(
       and given_content(entry, key, given, 0) == content
       and given_absorption(entry, given) == absorption
     :free(content, absorption) => basis == :free
-      and given_content(entry, key, given, -10) == content
+      and given_content(entry, key, given, max(-10, -(absorption else 10))) == content
       and given_absorption(entry, given) == absorption
   }
 }
@@ -45,38 +45,48 @@ pub fn of(entry: Entry, key: Str, given: Answers, basis: Basis?) -> Moisture? {
 
   claim if result is some(found) { is_as_given(found, entry, key, given, basis) }
 
+  // No stone is drier than oven-dry, so none soaks up more than its absorption.
+  claim if result is some(:free(content, some(absorption))) { -content <= absorption }
+
   // Figures that are all there and in range are never refused.
   claim if entry.row?.moisture is some(number) and 0 <= number <= 40 {
     (result is not none)
       == (basis == :free or (basis == :total and given_absorption(entry, given) is not none))
   }
 
-  content = try (printed_moisture(entry, basis)
-    else read_moisture(try given.load.moistures.get(key), basis))
-  absorption = printed_absorption(entry) else typed_absorption(entry, given)
+  lowest = lowest_moisture(entry, given, basis)
+  content = try (printed_moisture(entry, lowest)
+    else read_moisture(try given.load.moistures.get(key), lowest))
+  absorption = absorption_of(entry, given)
   match try basis {
     :total => :total(try Content.of(content), try absorption)
     :free => :free(content, absorption)
   }
 }
 
-fn typed_absorption(entry: Entry, given: Answers) -> Content? {
-  read_absorption(try given.project.absorptions.get(entry.label_key()))
+fn absorption_of(entry: Entry, given: Answers) -> Content? {
+  printed_absorption(entry)
+    else read_absorption(try given.project.absorptions.get(entry.label_key()))
+}
+
+// A figure below this is drier than oven-dry, and would add to the allowance.
+pub fn lowest_moisture(entry: Entry, given: Answers, basis: Basis?) -> Number {
+  if basis == :total { 0 } else { -(absorption_of(entry, given) else 10) }
 }
 
 // A printed figure that can't be a moisture counts as missing.
-pub fn printed_moisture(entry: Entry, basis: Basis?) -> FreeContent? {
-  as_moisture(try entry.row?.moisture, basis)
+pub fn printed_moisture(entry: Entry, lowest: Number) -> FreeContent? {
+  as_moisture(try entry.row?.moisture, lowest)
 }
 
 pub fn printed_absorption(entry: Entry) -> Content? { Content.of(try entry.row?.absorption) }
 
-pub fn read_moisture(typed: Str, basis: Basis?) -> FreeContent? {
-  as_moisture(try figures.read_percent(typed), basis)
+pub fn read_moisture(typed: Str, lowest: Number) -> FreeContent? {
+  as_moisture(try figures.read_percent(typed), lowest)
 }
 
 pub fn read_absorption(typed: Str) -> Content? { Content.of(try figures.read_percent(typed)) }
 
-fn as_moisture(number: Number, basis: Basis?) -> FreeContent? {
-  if basis == :total and number < 0 { none } else { FreeContent.of(number) }
+fn as_moisture(number: Number, lowest: Number) -> FreeContent? {
+  if number < lowest { none } else { FreeContent.of(number) }
 }

@@ -74,7 +74,8 @@ view MoistureQuestion(line: Line) {
   live basis = line.entry.basis else desk.checked.context.basis
   live moisture = desk.given.load.moistures.get(line.key) else ""
   live absorption = desk.given.project.absorptions.get(line.entry.label_key()) else ""
-  live asks_moisture = wetness.printed_moisture(line.entry, @basis) is none
+  live lowest = wetness.lowest_moisture(line.entry, desk.given, @basis)
+  live asks_moisture = wetness.printed_moisture(line.entry, @lowest) is none
 
   // An absorption that she typed earlier is always shown, since it's in use.
   live asks_absorption = wetness.printed_absorption(line.entry) is none
@@ -94,7 +95,7 @@ view MoistureQuestion(line: Line) {
           full_label="{moisture_label(@basis)} of {line.entry.label}"
           unit="%"
           typed={@moisture}
-          problem={problem(@moisture, wetness.read_moisture(@moisture, @basis) is not none)}
+          problem={problem(@moisture, wetness.read_moisture(@moisture, @lowest) is not none)}
           on.enter={desk.set_moisture(line, value)}
         />
       }
