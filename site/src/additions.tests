@@ -1,26 +1,8 @@
 // Draws lines that meet the rule for added water and ice, and follows each to the load's verdict.
-import ./answers { Answers }
+import ./draw_helpers { gaps, other_facts, pick, project, reviewed }
 import ./lines
-import ./page_helpers { plain_ticket }
 import ./review { Review }
-import ./ticket
 import ./units { Unit }
-
-fn project() -> Answers {
-  var given = Answers {}
-  given.project.settings[:max_ratio] = "0.45"
-  given.project.settings[:cement_tolerance] = "2"
-  given
-}
-
-fn pick(choices: [Str], draw: u16) -> Text { choices[Int(draw) % choices.size] }
-
-// The text goes above the ticket, below it, or between any two of its lines.
-fn reviewed(text: Str, place: u16, given: Answers = project()) -> Review {
-  var all: List<Text> = plain_ticket.lines().map(line => Text(line))
-  all.insert(Int(place) % (all.size + 1), text)
-  review.of(ticket.read(all.join("\n")), given)
-}
 
 fn water_beyond_ticket(checked: Review) -> Int {
   checked.judgment.account.water - reviewed("", 0).judgment.account.water
@@ -58,22 +40,6 @@ const qualifiers = [
   " of held amount",
   " to net ratio",
 ]
-
-const other_facts = [
-  "Temp 72 F",
-  "W/C: 0.42",
-  "W/C 0.42",
-  "Load Total: 39124 lb",
-  "Slump: 4.00 in",
-  "Ticket 1042",
-  "Time: 10:42",
-  "Design",
-  "Driver: Sam",
-  "To Add: 12.0 gl",
-  "Signed: ______",
-]
-
-const gaps = [" ", "   ", "\t", " | "]
 
 data Telling { wording: u16, adding_word: u16, qualifier: u16, before: u16?, after: u16?, gap: u16 }
 

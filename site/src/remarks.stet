@@ -15,28 +15,98 @@ pub fn may_be_ingredient(line: [Word], found: Row?, is_in_table: Bool) -> Bool {
   has_amount = figures.has_amount(line)
   numbers = line.count(word => has_number(word))
 
-  if found?.target is not none and (is_in_table or names_ingredient or has_amount) {
-    return not is_row_of_totals(terms)
+  if found is some(printed)
+      and printed.target is not none
+      and (is_in_table or names_ingredient or has_amount) {
+    return not is_row_of_totals(printed.label, terms)
   }
+
+  if is_damaged_row(line) { return true }
 
   // Only the words before the first number say what a line is about.
   subject = words.joined(line[..line.find_where(word => has_number(word)) else line.size])
   if labels.names_later_water(text) or (terms.has("added") and has_amount) {
     // "Max water added on site: 12 gal" is only a limit, but a second figure may be what was added.
-    return numbers > 1 or (numbers == 1 and not is_setting(subject))
+    // Water that's held in the drum, unlike water that's held back, is in the load.
+    is_withheld = is_setting(subject.lower_ascii().replace("held in ", ""))
+    return numbers > 1 or (numbers == 1 and not is_withheld)
   }
 
-  if is_setting(subject)
-      or is_ratio(subject)
-      or words.letter_runs(subject).any(term => is_sum(term)) {
-    return false
-  }
+  // In "Load total 39124 lb  Water 298 gal", the first words are about all that follows.
+  if words.letter_runs(subject).any(term => is_sum(term) or term == "design") { return false }
+  if has_familiar_amount(line) { return true }
+  if is_setting(subject) or is_ratio(subject) { return false }
 
   if has_amount and (names_ingredient or is_in_table) { return true }
   if is_in_table and numbers > 0 and labels.names_ingredient(subject) { return true }
   if terms.any(term => is_paperwork(term)) { return false }
   if not is_in_table { return has_amount }
   numbers > 0 or (names_ingredient and terms.size <= 3)
+}
+
+// A row that's too damaged to read still has a row's shape.
+fn is_damaged_row(line: [Word]) -> Bool {
+  label = label_before_weights(line) else return false
+  has_unit = figures.has_amount(line) or line.any(word => ends_with_unit(word))
+  (has_unit or labels.names_ingredient(label))
+    and not is_row_of_totals(label, words.letter_runs(label))
+}
+
+// The label of a line that goes on with two weights, even if one of them is garbled or blank.
+fn label_before_weights(line: [Word]) -> Text? {
+  first = try line.find_where(word => may_be_weight(word))
+  label = words.joined(line[..first])
+  second = weight_end(line, first)
+  if label.has(':') or not may_be_weight(try line.get(second)) { return none }
+
+  // "Total water 300 gal 2502 lb" gives one amount in two ways.
+  if figures.trailing(line[first..weight_end(line, second)]) is [target, actual]
+      and target.number is not none
+      and actual.number is not none
+      and target.unit != actual.unit {
+    return none
+  }
+
+  label
+}
+
+// This finds the unit of a figure that's garbled, as in "5O lb" or "5Olb".
+fn ends_with_unit(word: Word) -> Bool {
+  text = word.text.lower_ascii()
+  figures.unit_named(text) is not none
+    or (has_number(word) and ["lb", "gal", "oz", "kg"].any(unit => text.ends_with(unit)))
+}
+
+// Dates, times, ranges and percentages aren't weights.
+fn may_be_weight(word: Word) -> Bool {
+  digits = word.text.trim_prefix("-")
+  digits is "-" | "--"
+    or (digits.bytes.first()?.is_digit() == true and digits.find_in(not_in_weights) is none)
+}
+
+const not_in_weights = ascii_set("/:-%")
+
+fn weight_end(line: [Word], at: Size) -> Size {
+  has_unit = line.get(at + 1) is some(next)
+    and not may_be_weight(next)
+    and figures.is_part_of_figure(next.text)
+  if has_unit { at + 2 } else { at + 1 }
+}
+
+// Finds a familiar label and its amount after another fact, as in "W/C 0.42  Hot water 50 gal".
+fn has_familiar_amount(line: [Word]) -> Bool {
+  var from = 0
+  for at, word in line {
+    if not has_number(word) { continue }
+    if from < at and figures.has_amount(line[at..min(at + 2, line.size)]) {
+      label = line[from..at].filter(it => not figures.is_part_of_figure(it.text))
+      if labels.meaning(words.joined(label)).is_familiar { return true }
+    }
+
+    from = at + 1
+  }
+
+  false
 }
 
 fn has_number(word: Word) -> Bool {
@@ -51,7 +121,11 @@ fn is_ratio(text: Str) -> Bool {
 // A total repeats what the rows have already said.
 fn is_sum(term: Str) -> Bool { term is "total" | "totals" | "gross" | "tare" | "net" }
 
-fn is_row_of_totals(terms: [Text]) -> Bool {
+fn is_row_of_totals(label: Str, terms: [Text]) -> Bool {
+  // The GL of "NET GL 3000" names a product, and isn't gallons.
+  has_unit = words.letter_runs(label).any(term => figures.unit_named(term) is not none)
+  if has_unit and figures.has_digit(label) { return false }
+
   terms.any(term => is_sum(term)) and terms.all(term => {
     is_sum(term) or term is "load" | "batch" | "weight" or figures.unit_named(term) is not none
   })

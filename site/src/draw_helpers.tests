@@ -1,0 +1,37 @@
+// What's shared by the tests that draw a line and put it into a sound ticket.
+import ./answers { Answers }
+import ./page_helpers { plain_ticket }
+import ./review { Review }
+import ./ticket
+
+pub fn project() -> Answers {
+  var given = Answers {}
+  given.project.settings[:max_ratio] = "0.45"
+  given.project.settings[:cement_tolerance] = "2"
+  given
+}
+
+pub fn pick(choices: [Str], draw: u16) -> Text { choices[Int(draw) % choices.size] }
+
+// The text goes above the ticket, below it, or between any two of its lines.
+pub fn reviewed(text: Str, place: u16, given: Answers = project()) -> Review {
+  var all: List<Text> = plain_ticket.lines().map(line => Text(line))
+  all.insert(Int(place) % (all.size + 1), text)
+  review.of(ticket.read(all.join("\n")), given)
+}
+
+pub const other_facts = [
+  "Temp 72 F",
+  "W/C: 0.42",
+  "W/C 0.42",
+  "Load Total: 39124 lb",
+  "Slump: 4.00 in",
+  "Ticket 1042",
+  "Time: 10:42",
+  "Design",
+  "Driver: Sam",
+  "To Add: 12.0 gl",
+  "Signed: ______",
+]
+
+pub const gaps = [" ", "   ", "\t", " | "]
