@@ -87,11 +87,22 @@ fn begins_with_label(found: [Figure], line: [Word], heading: Heading) -> Bool {
   if is_in_label_cell { return not is_under(first, heading.places[0]) }
   if word.starts_cell { return false }
 
-  // The 2 of "Sand 2" could make up for a blank cell, and pass for a percentage.
-  is_percent_first = heading.places[0].column is not :design | :target | :actual
-  (is_percent_first and found.size == heading.places.size)
+  (found.size == heading.places.size and may_fill_blank(found, heading.places[0].column))
     or (found[1].unit is not none and found[2].unit is not none)
     or is_size_before_weights(found, heading)
+}
+
+// The 2 of "Sand 2" could make up for a blank cell, and move another figure into the moisture's
+// place. It could pass for a percentage, but is too small to be an aggregate's design weight.
+fn may_fill_blank(found: [Figure], first_column: Column) -> Bool {
+  match first_column {
+    :target | :actual => false
+    :design => {
+      largest = found.filter_map(figure => figure.number).max() else 0
+      largest >= 500 and (found[0].number else 0) * 20 < largest
+    }
+    else => true
+  }
 }
 
 fn may_end_label(found: [Figure], line: [Word]) -> Bool {

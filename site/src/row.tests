@@ -83,5 +83,7 @@ test "with a blank cell, a variance isn't taken for the actual weight" {
 test "with single spaces, a number that ends a label doesn't fill in for a blank cell" {
   expect under("Material Moist Target Actual", "Sand 2 13063 13065")
     == Row { label: "Sand 2", target: 13_063, actual: 13_065 }
+  expect under("Material Design Var Moist Target Actual", "STONE 57 1800 lb 0.3 18000 lb 18001 lb")
+    is none
   expect under(run_together, "Slag 120 1088 1093") is none
 }
