@@ -43,7 +43,7 @@ pub fn leave_example() { @scratch = none }
 
 pub fn set_ticket(typed: Str) {
   if next_truck.is_another_ticket(@text, typed) { return start_load(typed) }
-  change(it => it.load.ticket = typed)
+  change(it => next_truck.correct(edit it.load, typed))
 }
 
 // One truck's water and answers must not pass to the next, but the project's limits and labels do.

@@ -59,7 +59,7 @@ fn line_at(entries: [Entry], at: Size, given: Answers, context: Context) -> Line
   claim is_asked_rightly(result, entries[..at], given) and result.key == key_of(entries, at)
 
   entry = entries[at]
-  key = "{entries[..at].count(other => other.text == entry.text)} {entry.text}"
+  key = key_at(entries, at)
   repeats = earlier_row(entries[..at], entry)
   same_amount = earlier_addition(entries[..at], entry)
   status: Status = match intent(entry, given.load.choices.get(key), repeats, same_amount, given) {
@@ -69,6 +69,11 @@ fn line_at(entries: [Entry], at: Size, given: Answers, context: Context) -> Line
   }
 
   Line { entry, key, repeats, status }
+}
+
+pub fn key_at(entries: [Entry], at: Size) -> Text {
+  text = entries[at].text
+  "{entries[..at].count(other => other.text == text)} {text}"
 }
 
 fn earlier_row(earlier: [Entry], entry: Entry) -> Size? {

@@ -1,9 +1,70 @@
 // Tells a correction to a ticket from the next truck's ticket.
+import ./answers { Load }
+import ./lines
+import ./ticket { Entry }
 
-// Typing changes one line at a time. Two tickets from one plant share many lines, but never all
-// but one, since the ticket's number and the actual weights both change.
+// Typing changes one line at a time. Two tickets from one plant share many lines, and can share all
+// but the one with their number.
 pub fn is_another_ticket(before: Str, after: Str) -> Bool {
-  lines_only_in(before, after) >= 2 and (after.is_blank() or lines_only_in(after, before) >= 2)
+  has_other_number(before, after)
+    or (lines_only_in(before, after) >= 2
+      and (after.is_blank() or lines_only_in(after, before) >= 2))
+}
+
+// Typing or erasing a digit changes a number's length, unless that's its only digit.
+fn has_other_number(before: Str, after: Str) -> Bool {
+  (some(last), some(next)) = (number_on(before), number_on(after)) else return false
+  last != next and last.size == next.size > 1
+}
+
+const digits = ascii_set("0123456789")
+
+// The first digits that follow the word "ticket" on its line.
+fn number_on(text: Str) -> Text? {
+  for line in text.lower_ascii().lines() {
+    rest = line.cut_text("ticket").1 else continue
+    from = rest.find_in(digits) else continue
+    return rest[from..rest.skip(from, digits)]
+  }
+
+  none
+}
+
+// The next truck can also come in by steps, each of which looks like a correction. So when several
+// lines come or go at once, she's asked again about any that may now be another truck's.
+pub fn correct(edit load: Load, typed: Str) {
+  claim load.ticket == typed
+
+  // Forgetting her water would add to the allowance.
+  claim load.in_drum == old load.in_drum and load.on_site == old load.on_site
+
+  if (typed.count("\n") - load.ticket.count("\n")).abs() >= 2 {
+    kept = lasting_keys(entries_of(load.ticket), entries_of(typed))
+    load.choices.retain((key, _) => kept.has(key))
+    load.moistures.retain((key, _) => kept.has(key))
+    load.has_confirmed_columns = false
+  }
+
+  load.ticket = typed
+}
+
+fn entries_of(text: Str) -> List<Entry> {
+  if ticket.is_too_long(text) { [] } else { ticket.read(text).entries }
+}
+
+// A line is the same one if the ticket has it as many times as before. A remark that she has
+// counted stays counted, since nothing would ask about it again.
+fn lasting_keys(before: [Entry], after: [Entry]) -> Set<Text> {
+  var kept = Set<Text>()
+  for entries in [before, after] {
+    for at, entry in entries {
+      is_same =
+        before.count(it => it.text == entry.text) == after.count(it => it.text == entry.text)
+      if is_same or entry.role == :remark { kept.add(lines.key_at(entries, at)) }
+    }
+  }
+
+  kept
 }
 
 fn lines_only_in(text: Str, other: Str) -> Int {

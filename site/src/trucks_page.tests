@@ -1,4 +1,4 @@
-import test_tabs { css, open_tab }
+import test_tabs { BrowserTab, css, open_tab }
 import ./page_helpers { figures, headline, open_with, plain_ticket }
 
 with test_tabs
@@ -71,4 +71,21 @@ test "a new project forgets the limits and the labels, unless that's undone" {
   expect figures(tab) == ["0.504", "–", "–"] and tab.value("Cement tolerance") == "1"
   tab.click(css(".toast:first-child button", text: "Undo"))
   expect figures(tab) == ["0.418", "0.450", "23 gal"]
+}
+
+fn paste_over(tab: BrowserTab, text: Str) {
+  tab.press_in("Ticket text", "ctrl+a")
+  tab.paste("Ticket text", text)
+}
+
+test "water that's left out for one truck is asked about on the next, even if it's batched alike" {
+  first = "{plain_ticket}\nGallons added on job: 30 (driver)"
+  tab = open_with(first)
+  tab.click("Leave out line 9")
+  expect headline(tab) == "Within limits"
+
+  // She pastes over the ticket, or first deletes all of it but a word.
+  if each(false, true) { paste_over(tab, "Ticket") }
+  paste_over(tab, first.replace("1042", "1043"))
+  expect headline(tab) == "Can’t pass yet" and figures(tab)[2] == "–"
 }

@@ -1,0 +1,140 @@
+// Draws two trucks' tickets from one plant, and the ways that she might get from one to the other.
+import ./draw_helpers { pick, project }
+import ./page_helpers { plain_ticket }
+import ./review { Review }
+
+// The sand has no moisture, and the last line is held until she counts it or leaves it out.
+const first_ticket = "{plain_ticket.replace("6.0%", "    ")}\nGallons added on job: 30 (driver)"
+
+fn reviewed(load: Load) -> Review {
+  review.of(ticket.read(load.ticket), answers.Answers { ..project(), load })
+}
+
+fn answered(text: Str) -> Load {
+  var given = project()
+  given.load = Load { ticket: text, in_drum: "2", on_site: "10", has_confirmed_columns: true }
+  for line in reviewed(given.load).lines {
+    if line.is_unrecognized() { lines.choose(edit given, line, :leave_out) }
+    if line.ingredient()?.lacks_moisture() == true { given.load.moistures[line.key] = "6" }
+  }
+
+  given.load
+}
+
+// This follows desk.set_ticket, with the box holding each of the texts in turn.
+fn after_edits(take load: Load, texts: [Text]) -> Load {
+  for text in texts {
+    if is_another_ticket(load.ticket, text) {
+      load = Load { ticket: text }
+    } else {
+      correct(edit load, text)
+    }
+  }
+
+  load
+}
+
+type FewLines = Int where 1 <= it <= 4
+
+type Way =
+  | paste_over
+  | empty_then_paste
+  | backspace_then_paste
+  | keep_some_lines_then_paste(FewLines)
+  | paste_below_then_delete
+  | paste_above_then_delete
+
+fn edits(way: Way, old_text: Text, new_text: Text) -> List<Text> {
+  on_the_way: List<Text> = match way {
+    :paste_over => []
+    :empty_then_paste => [""]
+    :backspace_then_paste => List.filled_by(old_text.size, n => old_text[..old_text.size - 1 - n])
+    :keep_some_lines_then_paste(count) => [old_text.lines()[..count].join("\n")]
+    :paste_below_then_delete => ["{old_text}\n{new_text}"]
+    :paste_above_then_delete => ["{new_text}\n{old_text}"]
+  }
+
+  on_the_way + [new_text]
+}
+
+// A plant can batch two trucks alike, so any of these may be left as they were.
+const weights = ["4,980", "1,020", "13,780", "18,090", "250 gal"]
+
+fn with_other_weights(text: Str, changes: [Bool; 5]) -> Text {
+  var changed = Text(text)
+  for at, weight in weights {
+    if changes[at] { changed = changed.replace(weight, weight.replace("0", "1")) }
+  }
+
+  changed
+}
+
+fn is_asked_afresh(load: Load) -> Bool {
+  reviewed(load).judgment.doubts == [:unrecognized_rows(1), :no_moisture("SAND")]
+}
+
+expect reviewed(answered(first_ticket)).judgment.allowance == :remaining(12)
+
+const number_styles = ["Ticket ", "TICKET NO. ", "Ticket#", "Plant 3   Batch ticket: "]
+
+test "a ticket with another number gets none of the last truck's answers" (
+  way: Way,
+  style: u16,
+  changes: [Bool; 5],
+) {
+  before = first_ticket.replace("Ticket ", pick(number_styles, style))
+  after = with_other_weights(before.replace("1042", "1043"), changes)
+  expect is_asked_afresh(after_edits(answered(before), edits(way, before, after)))
+}
+
+test "nor does one with no number, if two of its weights differ" (way: Way, changes: [Bool; 5]) {
+  before = first_ticket.replace("Ticket 1042   Truck 7", "Acme Ready Mix")
+  after = with_other_weights(before, changes).replace("4,980", "4,985").replace("1,020", "1,015")
+  expect is_asked_afresh(after_edits(answered(before), edits(way, before, after)))
+}
+
+test "a ticket with another number that's pasted over the last gets none of its water" (
+  changes: [Bool; 5],
+) {
+  after = with_other_weights(first_ticket.replace("1042", "1043"), changes)
+  expect after_edits(answered(first_ticket), [after]) == Load { ticket: after }
+}
+
+const keys = ["a", "7", " ", "\n", ",", ""]
+
+// An empty key is a backspace.
+test "a keystroke anywhere loses nothing that she has entered" (place: u16, key: u16) {
+  at = Int(place) % first_ticket.size
+  typed = pick(keys, key)
+  text = first_ticket[..at] + typed + first_ticket[at + if typed.is_empty() { 1 } else { 0 }..]
+  load = answered(first_ticket)
+  expect after_edits(load, [text]) == Load { ..load, ticket: text }
+}
+
+test "cutting out lines or pasting more keeps the water, and the answers about other lines" (
+  place: u16,
+  is_cut: Bool,
+) {
+  var all: List<Text> = first_ticket.lines().map(line => Text(line))
+  if is_cut {
+    all.remove_range(5, 8)
+  } else {
+    all.insert(Int(place) % (all.size + 1), "RETARDER  9 oz  9 oz\nFIBER  15 lb  15 lb")
+  }
+
+  load = answered(first_ticket)
+  corrected = after_edits(load, [all.join("\n")])
+  expect (corrected.in_drum, corrected.on_site) == ("2", "10")
+  expect corrected.choices == load.choices and corrected.moistures == load.moistures
+}
+
+test "a remark that she has counted stays counted when it's cut out and put back" {
+  text = "{plain_ticket}\nTrim water: 5 gal\nSigned: Sam"
+  var given = project()
+  given.load.ticket = text
+  lines.choose(edit given, reviewed(given.load).lines[8], :count_as(:added_water))
+  expect reviewed(after_edits(given.load, [plain_ticket, text])).judgment.allowance
+    == :remaining(19)
+}
+
+expect not is_another_ticket("Ticket 1   Truck 7", "Ticket    Truck 7")
