@@ -4,6 +4,7 @@ import ./answers { Answers }
 import ./ingredient { Ingredient, Kind }
 import ./labels
 import ./lines { Context, Line }
+import ./moisture { Basis }
 import ./ticket { Entry }
 import ./units { System }
 import ./wetness
@@ -23,9 +24,7 @@ pub spec fn is_accounted_for(line: Line, at: Int, given: Answers, context: Conte
         or given.load.moistures.has(line.key))
       and is_right_kind(item.kind, line, given)
       and is_right_unit(item, line.entry, given, context.system)
-      and if item.moisture is some(used) {
-        wetness.is_as_given(used, line.entry, line.key, given, line.entry.basis else context.basis)
-      }
+      and is_right_moisture(item, line, given, line.entry.basis else context.basis)
     :unrecognized(_) => true
     :set_aside if line.entry.is_addition => given.load.choices.get(line.key) == :leave_out
     :set_aside => line.entry.role != :ingredient
@@ -51,6 +50,11 @@ spec fn is_right_unit(item: Ingredient, entry: Entry, given: Answers, system: Sy
   if entry.row?.unit is some(printed) { return item.unit == printed }
   if given.project.units.get(entry.label_key()) is some(said) { return item.unit == said }
   (is_bulk or item.kind == :dry_additive) and item.unit == system.weight_unit()
+}
+
+spec fn is_right_moisture(item: Ingredient, line: Line, given: Answers, basis: Basis?) -> Bool {
+  used = item.moisture else return not wetness.has_all_figures(line.entry, given, basis)
+  wetness.is_as_given(used, line.entry, line.key, given, basis)
 }
 
 // Until she has answered, a row that may repeat an earlier one is never counted, and a plain row of

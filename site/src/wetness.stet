@@ -24,6 +24,12 @@ pub spec fn is_as_given(
   }
 }
 
+pub spec fn has_all_figures(entry: Entry, given: Answers, basis: Basis?) -> Bool {
+  entry.row?.moisture is some(printed)
+    and 0 <= printed <= 40
+    and (basis == :free or (basis == :total and given_absorption(entry, given) is not none))
+}
+
 spec fn given_content(entry: Entry, key: Str, given: Answers, lowest: Number) -> Number? {
   if entry.row?.moisture is some(printed) and lowest <= printed <= 40 { return printed }
   figures.read_percent(try given.load.moistures.get(key))
@@ -49,10 +55,7 @@ pub fn of(entry: Entry, key: Str, given: Answers, basis: Basis?) -> Moisture? {
   claim if result is some(:free(content, some(absorption))) { -content <= absorption }
 
   // Figures that are all there and in range are never refused.
-  claim if entry.row?.moisture is some(number) and 0 <= number <= 40 {
-    (result is not none)
-      == (basis == :free or (basis == :total and given_absorption(entry, given) is not none))
-  }
+  claim if has_all_figures(entry, given, basis) { result is not none }
 
   lowest = lowest_moisture(entry, given, basis)
   content = try (printed_moisture(entry, lowest)
