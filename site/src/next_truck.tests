@@ -138,3 +138,7 @@ test "a remark that she has counted stays counted when it's cut out and put back
 }
 
 expect not is_another_ticket("Ticket 1   Truck 7", "Ticket    Truck 7")
+
+test "two lines are enough for her to be asked about the columns again" {
+  expect not after_edits(answered(first_ticket), ["{first_ticket}\na\nb"]).has_confirmed_columns
+}

@@ -70,6 +70,9 @@ test "a bare list of numbers can be talked through to a verdict" {
   expect findings(tab) == ["The order of the columns needs confirming."]
   tab.click("They are target, actual, moisture and absorption")
   expect figures(tab) == ["0.390", "0.450", "60 L"]
+  expect tab.texts(css(".extra .input span")) == ["L", "L"]
+  tab.click("They are target, actual, moisture and absorption")
+  expect findings(tab) == ["The order of the columns needs confirming."]
 }
 
 test "a wrong answer can be changed, and so can a label that was taken for granted" {
@@ -95,4 +98,23 @@ test "stone can't be drier than oven-dry, so it can't soak up more than its abso
   expect figures(tab)[2] == "–" and tab.count(css(".question [role=alert]")) == 1
   tab.type("Free moisture of STONE", "-1.5")
   expect figures(tab) == ["0.392", "0.450", "42 gal"]
+}
+
+test "each kind of unrecognized row is shown, in the margin and with its question" {
+  (line, asked) = each(
+    ("GRAVEL 9OO lb 9OO lb", "Its weights can’t be read."),
+    ("HOT WATER 20 gal", "It has only one figure."),
+    ("SLAG 20 gal 20 gal", "Fly ash or slag is weighed, but this is a volume."),
+    ("GRAVEL 900 lb", "Stone needs a target and an actual weight, but this has one figure."),
+  )
+  tab = open_with("{plain_ticket}\n{line}")
+  expect findings(tab) == ["1 row is unrecognized."] and tab.texts(css(".quoted code")) == [line]
+  expect tab.texts(css(".asked"))[0].starts_with(asked)
+  expect tab.texts(css(".margin li:nth-child(9) .tag")) == ["Unknown"]
+}
+
+test "a line's margin shows its unrecognized entry, and not its counted one" {
+  tab = open_with("{plain_ticket}\nWater in truck: 2 gal   Extra water: 30 gal")
+  expect tab.texts(css(".margin li:nth-child(9) .tag")) == ["Unknown"]
+  expect tab.is_visible("The ticket’s 2.0 gal left in the drum is already counted.")
 }

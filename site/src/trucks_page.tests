@@ -1,5 +1,5 @@
 import test_tabs { BrowserTab, css, open_tab }
-import ./page_helpers { figures, headline, open_with, plain_ticket }
+import ./page_helpers { figures, findings, headline, open_with, plain_ticket }
 
 with test_tabs
 
@@ -88,4 +88,26 @@ test "water that's left out for one truck is asked about on the next, even if it
   if each(false, true) { paste_over(tab, "Ticket") }
   paste_over(tab, first.replace("1042", "1043"))
   expect headline(tab) == "Can’t pass yet" and figures(tab)[2] == "–"
+}
+
+test "the next truck keeps the units and the absorptions, but not the drum's water or the columns" {
+  bare = "Cement 1000 1000\nSand 2120 2120 6 --\nWater 300 300"
+  tab = open_with(bare)
+  tab.click("Water in L")
+  tab.click("Yes, it’s total moisture")
+  tab.type("Absorption of Sand", "1.5")
+  tab.click("They are target, actual, moisture and absorption")
+  tab.type("Left in the drum", "7")
+  expect figures(tab)[2] == "53 L"
+
+  tab.click("Next truck")
+  tab.paste("Ticket text", bare)
+  expect findings(tab) == ["The order of the columns needs confirming."]
+  tab.click("They are target, actual, moisture and absorption")
+  expect figures(tab)[2] == "60 L"
+
+  // The button alone has to clear them, since a short ticket can be typed in.
+  tab.click("Next truck")
+  tab.type("Ticket text", "Cement 1000 1000")
+  expect not tab.is_checked("They are target, actual, moisture and absorption")
 }
