@@ -35,3 +35,18 @@ test "a dash is a blank, and numbers before the last word of a label aren't figu
 
 expect has_amount(words.of("Driver added 5 gal at the pump"))
 expect not has_amount(words.of("Mix 4000 psi, 6% air"))
+
+// The proofs take a printed unit on trust, and the wrong one can be eight times too light.
+test "every spelling of a unit is read as that unit" {
+  (unit, spellings) = each(
+    (Unit.pound, "lb LBS pound pounds #"),
+    (Unit.gallon, "gal gals GL gallon Gallons"),
+    (Unit.fluid_ounce, "oz ozs floz ounces"),
+    (Unit.kilogram, "kg KGS"),
+    (Unit.liter, "L lt ltr liter liters litre litres"),
+    (Unit.milliliter, "mL"),
+  )
+  for name in spellings.words() {
+    expect read("X 20 {name} 19{name}") == [(20, unit, false), (19, unit, false)]
+  }
+}

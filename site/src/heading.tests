@@ -24,6 +24,8 @@ test "the basis of the moisture is only known if the heading says it" {
   expect heading("Item  Target  Actual  Total Moist %  Abs %").basis() == :total
   expect heading("Item  Target  Actual  Moisture (free)  Abs %").basis() == :free
   expect heading("Item Target Actual Surface Moisture").basis() == :free
+  expect heading("Item  Target  Actual  Surf Moist").basis() == :free
+  expect heading("Item  Target  Actual  Tot Moist").basis() == :total
   expect heading("Item  Target  Actual  Moisture  Absorption").basis() is none
   expect heading("Item Target Actual Moisture Free Water").basis() is none
 }

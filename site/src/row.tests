@@ -87,3 +87,10 @@ test "with single spaces, a number that ends a label doesn't fill in for a blank
     is none
   expect under(run_together, "Slag 120 1088 1093") is none
 }
+
+test "of two moistures the free one is read, and one in gallons is no percentage" {
+  expect under("Item  Target  Actual  Total Moist  Free Moist", "SAND  900  905  6  4.5")?.moisture
+    == 4.5
+  expect under(run_together, "SAND 900 905 12 gal 1.5")
+    == Row { label: "SAND", target: 900, actual: 905, absorption: 1.5 }
+}

@@ -153,3 +153,10 @@ test "every word of any ticket is in exactly one entry, in order" (picks: List<u
 }
 
 test "no text makes the reader panic" (text: Text) { _ = read("{headings}\n{text}") }
+
+test "each row is read under the nearest heading above it" {
+  second = "Material  Actual  Target  Free Moist"
+  entries = read("{headings}\nSAND  900  905  6  1\n{second}\nSTONE  810  800  2").entries
+  expect entries.map(entry => entry.row?.actual) == [none, 905, none, 810]
+  expect entries[1].basis is none and entries[3].basis == :free
+}
