@@ -38,7 +38,8 @@ pub fn read(line: [Word], heading: Heading) -> Row? {
   }
 
   // In "Slag 120 1088 1093", only its size shows that the 120 may be no weight at all.
-  if may_end_label(found, line) and (is_dwarfed(target, found) or is_dwarfed(actual, found)) {
+  if may_end_label(found, line, heading)
+      and (is_dwarfed(target, found) or is_dwarfed(actual, found)) {
     return none
   }
 
@@ -85,7 +86,7 @@ fn begins_with_label(found: [Figure], line: [Word], heading: Heading) -> Bool {
   if not is_bare or found.size < 3 { return false }
   if found.size > heading.places.size { return is_in_label_cell or word.text.size <= 3 }
   if is_in_label_cell { return not is_under(first, heading.places[0]) }
-  if word.starts_cell { return false }
+  if is_first_cell(first, line, heading) { return false }
 
   (found.size == heading.places.size and may_fill_blank(found, heading.places[0].column))
     or (found[1].unit is not none and found[2].unit is not none)
@@ -105,10 +106,15 @@ fn may_fill_blank(found: [Figure], first_column: Column) -> Bool {
   }
 }
 
-fn may_end_label(found: [Figure], line: [Word]) -> Bool {
+// A number in a cell of its own, to the left of the first column, may be a bin's.
+fn is_first_cell(figure: Figure, line: [Word], heading: Heading) -> Bool {
+  line[figure.first_word].starts_cell and is_under(figure, heading.places[0])
+}
+
+fn may_end_label(found: [Figure], line: [Word], heading: Heading) -> Bool {
   word = line[found[0].first_word]
   found.size > 2
-    and not word.starts_cell
+    and not is_first_cell(found[0], line, heading)
     and found[0].unit is none
     and word.text.parse_digits(10) is not none
 }

@@ -94,3 +94,8 @@ test "of two moistures the free one is read, and one in gallons is no percentage
   expect under(run_together, "SAND 900 905 12 gal 1.5")
     == Row { label: "SAND", target: 900, actual: 905, absorption: 1.5 }
 }
+
+test "a bin's number doesn't stand in for a blank moisture" {
+  expect under("Material\tBin\tMoist\tTarget\tActual", "SAND\t3\t\t14108\t14080")
+    == Row { label: "SAND 3", target: 14_108, actual: 14_080 }
+}

@@ -122,9 +122,10 @@ fn Layout.line(self, label: Text, cells: [Text]) -> Text {
   }
 }
 
-fn Layout.ticket(self, rows: [Printed]) -> Text {
-  top = @line("Material", @columns().map(column => Text(heading_of(column))))
-  body = rows.map(row => @line(row.label, @columns().map(column => @cell(row, column))))
+fn Layout.ticket(self, rows: [Printed], has_bins: Bool = false) -> Text {
+  (bin_heading, bin): (List<Text>, List<Text>) = if has_bins { (["Bin"], ["3"]) } else { ([], []) }
+  top = @line("Material", bin_heading + @columns().map(column => Text(heading_of(column))))
+  body = rows.map(row => @line(row.label, bin + @columns().map(column => @cell(row, column))))
   "{top}\n{body.join("\n")}"
 }
 
@@ -167,7 +168,19 @@ test "where blank cells can't be placed, no wrong figure is counted or offered" 
 ) {
   loose = Layout { ..layout, spacing: each(Spacing.ragged, :single, :double), shows_dashes: false }
   rows = printed_rows(draws, layout.is_metric)
-  text = loose.ticket(rows)
+  expect_nothing_wrong(loose.ticket(rows), rows)
+}
+
+test "nor is one where a column of bin numbers comes first, if the cells line up" (
+  layout: Layout,
+  draws: [Draw; 6],
+) {
+  if layout.spacing is :ragged | :single | :double { return }
+  rows = printed_rows(draws, layout.is_metric)
+  expect_nothing_wrong(layout.ticket(rows, has_bins: true), rows)
+}
+
+fn expect_nothing_wrong(text: Str, rows: [Printed]) {
   checked = reviewed(text)
   for at, row in rows {
     line = checked.lines[at + 1]
