@@ -11,7 +11,8 @@ browser. It's written in Stet, whose pages are experimental and have been tried 
    departure from its target, and the sums, which you can copy or print.
 
 "Next truck" clears the load and keeps the project's limits, labels, units and absorptions. Pasting
-another ticket over the last does the same. Three made-up tickets are there to try.
+another ticket over the last does the same, as "The next truck" below explains. Three made-up
+tickets are there to try.
 
     stet run --watch    # serves it at http://127.0.0.1:8080, and needs Node 22.15 or later
     stet prove          # proves the claims
@@ -20,39 +21,57 @@ another ticket over the last does the same. Three made-up tickets are there to t
 
 ## The rules, and what's proved
 
-**Water absorbed inside the stone never counts as free mixing water.** It's proved that an
-aggregate's solid, absorbed and free parts add up to its wet weight, and that only the moisture
-beyond its absorption is mixing water, to the microgram. It's also proved that the water that's
-judged is the sum of the counted rows' mixing water and the water that you add, and that the
-bucket's layers are those shares, stacked with no gap or overlap up to that same total. Each layer's
-thickness is only tested. (moisture, account, bucket)
+The proofs begin with the entries that were read from the ticket and with your answers, and end with
+the verdict, the sums and the bucket's layers. They cover every calculation that finishes. That a sum
+doesn't overflow is checked at run time.
 
-**Every ingredient row is counted once or shown as unrecognized.** It's proved that each entry read
-from the ticket is counted once at the weights that were read, or is unrecognized, or is set aside.
-An ingredient's row is only set aside if you said so, and nothing passes while one is unrecognized.
-Reading the text is only tested: cutting it into entries, telling a row from a remark such as a date
-or a total, and finding its label, columns and units. "Review or change" lists every entry, so that
-you can check. (lines, review)
+**Water absorbed inside the stone never counts as free mixing water.** It's proved, to the microgram,
+that an aggregate's dry, absorbed and free parts add up to its wet weight, and that only the moisture
+beyond its absorption is mixing water. The absorbed total is the sum of the absorbed parts alone. The
+water that's judged is the sum of the counted rows' mixing water and the water that you typed. The
+bucket's layers are those shares, with no gap or overlap, each as thick as its source's water less
+what dry stone draws from it. (moisture, account, bucket, review)
+
+**Every ingredient row is counted once or shown as unrecognized.** It's proved that each entry is
+counted once, or is unrecognized, or is set aside, and that nothing passes while one is unrecognized.
+What was read as an ingredient's row is only set aside if you said so. A counted row has the weights
+that were read. Its unit was printed or chosen by you, or else it's a solid and is in the ticket's
+pounds or kilograms. Its kind is the one that you chose, or that of a familiar label. Until you
+answer, a row that repeats a label is never counted. Any other row of the table with a familiar
+label, a target and a unit is, unless it's cement with a moisture, or cement or aggregate by volume.
+No two lines of a ticket share a choice. (line_rules, lines, review)
 
 **Added water and ice are never passed over.** Once a line is found to meet the rule below, it's
 proved that the load gets neither a pass nor an allowance until that line is counted, or you leave it
-out for this truck. Finding those lines is only tested, as are reading their amounts, and that no
-water is counted twice and no limit as water. Those tests draw many wordings and places. (lines, review)
+out for this truck. Leaving it out changes nothing that's kept for later trucks, and one that repeats
+an earlier such line's amount isn't counted unasked. (line_rules, lines, review)
 
 **Missing moisture figures prevent a pass.** It's proved that a load gets neither a pass nor an
-allowance while any counted sand or stone that was batched has no moisture. It's also proved that a row
-has none unless a figure was printed or typed for it. The function that finds a moisture is proved to
-give none until it's known to be total or free, and a total has its absorption. That the page passes
-it the right answers is only tested. (wetness, lines, review)
+allowance while any counted sand or stone that was batched has no moisture. A row's moisture and
+absorption are the figures that were read or typed for it, and are taken as total or free only as the
+ticket or you said. (wetness, line_rules, review)
 
 **The remaining allowance is always rounded down to whole units.** It's proved that adding the whole
-allowance keeps a load within its ratio, and that one more gallon or liter wouldn't. The ratio is
-rounded up, so a load that's over never shows as at its limit. (allowance, verdict)
+allowance keeps a load within its ratio, and that one more gallon or liter wouldn't. An excess and
+the ratio are rounded up, so a load that's over never shows as at its limit. (allowance, review)
 
-It's also proved that a load with nothing in doubt passes exactly when it's within its ratio and no
-ingredient is off target. Which tolerance goes with which ingredient is only tested, as are reading
-the fields, saving, and everything that's drawn or worded. The page tests compare the figures, lists
-and drawings with answers that were worked out by hand.
+**The verdict follows your limits.** It's proved that a load gets a verdict exactly when no question
+is open, its fields and moistures are complete, and it could be concrete. It then passes exactly when
+it's within its ratio and no ingredient is outside its own tolerance. The ratio, the tolerances, the
+admixtures' share of water and whether fly ash counts are those that you entered. (form, limits, review)
+
+### What's only tested
+
+| | Tested on |
+|-|-|
+| Finding a row's label, columns and units | Tables drawn with their columns in any order, nine kinds of spacing, and blank cells |
+| Telling a row from a remark | Drawn rows, with misleading words and garbled weights, and drawn paperwork, anywhere in a ticket |
+| Finding added water and ice, and counting no limit as water and no water twice | Drawn wordings and places |
+| Reading a number, and what a unit's spelling or a familiar label means | Drawn numbers, and a list of the spellings and names |
+| Telling the next truck from a correction, on which "for this truck" rests | Drawn pairs of tickets, six ways of replacing one, and a keystroke anywhere |
+| Saving, and everything that's drawn or worded | Page tests, against answers that were worked out by hand, and the bucket's geometry read back |
+
+"Review or change" lists every entry, so that you can check the reading.
 
 ## What it reads
 
@@ -63,6 +82,31 @@ units are lb, gal, oz, kg, L and mL, and all amounts are taken to be for the who
 
 The test tickets are made up, in the style of common batching computers. No real plant's tickets
 have been tried, and a layout that the page can't read has to be tidied in the text box.
+
+**It can miss or misread** these rows, so check the margin against the ticket:
+
+- One with a single amount, on a line that begins as a total, a design figure, a trim or a limit does
+  ("Net water 200 gal"). Those are taken for the plant's own sums. So is such a line if its two
+  weights are in different units, or follow a colon and can't be read.
+- One with no unit that stands above the heading, unless it has an ingredient's name and two weights.
+- One with no unit, a cryptic label that has a word such as "mix" or "trim", and a garbled weight.
+- One with a blank cell and no units, if the spacing doesn't show which cell that is.
+- One with a blank cell, if a column of figures that the page doesn't know comes first. Bin numbers
+  are allowed for, where the cells line up.
+
+## The next truck
+
+An edit starts the next truck, with a notice and an Undo, if it replaces two lines or more, empties a
+box that had two or more, or swaps the number after the word "Ticket" for another of the same length.
+Any other edit is a correction, and it's proved that a correction keeps the water that you typed.
+(next_truck)
+
+When a correction adds or removes several lines at once, your answers about lines that have gone or
+doubled are dropped, and assumed columns are asked about again. That covers a ticket that's pasted
+beside the last, or into a box that was erased by hand, though the last truck's typed water can stay.
+
+The page can't tell a ticket that's retyped over the last key by key, or one that differs in a single
+line and has no such number. Press "Next truck" for those.
 
 ## Added water and ice
 
@@ -100,7 +144,9 @@ gal"). So read the ticket too, and enter such water under "Added on site".
 - **Total or free moisture is never guessed.** Unless the ticket says which, the page asks. Total
   moisture is a percentage of the oven-dry weight, and free moisture of the surface-dry weight.
 - **Stone that's drier than its absorption takes water out of the mix,** as in the usual moisture
-  correction. That adds to the allowance, and the bucket shows it draining away.
+  correction. That adds to the allowance, and the bucket shows it draining away. It's proved
+  that a free moisture is never used if it's further below zero than the stone's known absorption.
+  That's drier than oven-dry, so it counts as missing. With no absorption, the floor is -10%.
 - **A liquid admixture counts as water** by its whole volume, unless you enter a smaller share. Fly
   ash and slag count as cement, unless you turn that off. A gallon of water is 8.34 lb.
 - **An ingredient outside its tolerance fails the load,** even with water to spare. The tolerances
@@ -121,7 +167,7 @@ It's all in site/src, and the files are named above where they hold a proof.
 |-|-|
 | Do the sums | units, moisture, ingredient, limits, account, allowance, verdict, bucket |
 | Read the text | words, figures, heading, row, labeled_row, labels, remarks, additions, addition_row, ticket |
-| Apply your answers | answers, form, wetness, lines, review, next_truck |
+| Apply your answers | answers, form, wetness, lines, line_rules, review, next_truck |
 | Put it in words | show, wording, working |
 | Keep the state and draw it | desk, examples, app, views/ |
 
