@@ -2,6 +2,7 @@
 import ./draw_helpers { project }
 import ./review { Review }
 import ./ticket
+import ./units { Unit }
 
 fn reviewed(text: Str) -> Review { review.of(ticket.read(text), project()) }
 
@@ -19,4 +20,40 @@ test "gallons of water aren't counted as the heading's pounds" {
     under("(lb)", "WATER  1400  1400\nWater in truck: 30"),
   )
   expect reviewed(text).judgment.allowance is none
+}
+
+// The ~ is the unit.
+const unit_tellings = [
+  "WATER  200 ~  200 ~",
+  "WATER  200  200~",
+  "WATER (~)  200  200",
+  "WATER(~)  200  200",
+  "WATER [~]  200  200",
+  "Water, ~.  200  200",
+  "WATER/~  200  200",
+  "WATER  ~  200  200",
+  "~  WATER  200  200",
+  "Water (~) cold  200  200",
+  "Water in truck (~): 30",
+]
+
+// This is none if the last row is asked about.
+fn last_unit(text: Str) -> Unit? {
+  line = reviewed(text).lines.last() else panic("it has rows")
+  expect line.status != :set_aside
+  line.ingredient()?.unit
+}
+
+test "water is counted in the unit that its own line names, or else is asked about" {
+  (unit, weights_unit) = (each(Unit.all), each("", "(lb)", "kg", "(lb/gal)", "(kg or L)"))
+  text = under(weights_unit, each(unit_tellings).replace("~", unit.symbol))
+  expect (text, last_unit(text) else unit) == (text, unit)
+}
+
+test "water that names no unit takes the heading's only in the table, and if there's just one" {
+  (first, second) = (each(Unit.all), each(Unit.all))
+  weights_unit = "({first.symbol}{each("/", " or ")}{second.symbol})"
+  only: Unit? = if first == second { first } else { none }
+  expect last_unit(under(weights_unit, "WATER  200  200")) == only
+  expect last_unit(under(weights_unit, each("Water in truck: 30", "Site water  30"))) is none
 }
