@@ -22,6 +22,10 @@ pub table unit_named(name: Str) -> Unit? {
   else                                        => none
 }
 
+pub fn units_in(text: Str) -> List<Unit> {
+  words.letter_runs(text).filter_map(term => unit_named(term))
+}
+
 const decoration = ascii_set("*<>!()[].:")
 const numerals = ascii_set("0123456789.,")
 

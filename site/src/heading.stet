@@ -162,15 +162,13 @@ fn is_filler(word: Str) -> Bool {
     or figures.unit_named(word) is not none
 }
 
-// Finds the "lb" in "Actual (lb)", and not the "gal" in a later "Free water (gal)".
+// Finds the "lb" in "Actual (lb)", and not the "gal" in a later "Free water (gal)". "Actual
+// (lb/gal)" doesn't say which rows have which.
 fn unit_of_weights(line: [Word], places: [Place]) -> Unit? {
   weights = places.filter(place => place.column is :target | :actual)
   from = weights.first()?.from else 0
   last = weights.last()?.from else 0
   end = places.first_where(place => place.from > last)?.from else Int.max_value()
-  line
-    .filter(word => from <= word.from < end)
-    .flat_map(word => words.letter_runs(word.text))
-    .filter_map(text => figures.unit_named(text))
-    .first()
+  named = figures.units_in(words.joined(line.filter(word => from <= word.from < end)))
+  if named.all(unit => unit == named[0]) { named.first() } else { none }
 }

@@ -48,7 +48,7 @@ pub fn read(line: [Word], heading: Heading) -> Row? {
     label,
     actual: try Amount.of(try actual.number),
     target: if target.number is some(number) { try Amount.of(number) } else { none },
-    unit: actual.unit else target.unit else unit_in(label) else heading.unit,
+    unit: actual.unit else target.unit else unit_in(label) else unit_from(heading, label, target),
     moisture: percent_in(cells, heading.moisture_column()),
     absorption: percent_in(cells, :absorption),
   }
@@ -56,9 +56,17 @@ pub fn read(line: [Word], heading: Heading) -> Row? {
 
 // Some plants end the label with the unit, as in "Water (gal)". A lone "L" is too often a grade.
 fn unit_in(label: Str) -> Unit? {
-  last = try label.words().list().last()
-  if last is "L" | "l" | "#" { return none }
-  figures.unit_named(last.lower_ascii().trim_chars(ascii_set("()[]")))
+  last = try label.replace("(", " (").words().list().last().map(word => word.lower_ascii())
+  if last is "l" | "#" { return none }
+  figures.unit_named(last.trim_chars(ascii_set("()[].")))
+}
+
+// The heading's unit is for the table's rows, and a bare 30 below them could be pounds or gallons.
+// Nor is it for a row whose label may name another. The L of "Type 1L" is no unit.
+fn unit_from(heading: Heading, label: Str, target: Figure) -> Unit? {
+  named = figures.units_in(label.replace("1L", ""))
+  is_for_row = target.number is not none and named.all(unit => unit == heading.unit)
+  if is_for_row { heading.unit } else { none }
 }
 
 fn percent_in(cells: Cells, wanted: Column) -> Number? {
