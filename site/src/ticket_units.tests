@@ -57,3 +57,10 @@ test "water that names no unit takes the heading's only in the table, and if the
   expect last_unit(under(weights_unit, "WATER  200  200")) == only
   expect last_unit(under(weights_unit, each("Water in truck: 30", "Site water  30"))) is none
 }
+
+// In pounds the load is 27 gal over.
+test "one row in the other system doesn't turn the cement's pounds into kilograms" {
+  stray = each("FIBER  5 kg  5 kg", "AIR  1300 mL  1300 mL")
+  text = "Material  Target  Actual  Free Moist\n{stray}\n{bare_solids}\nWATER  200 gal  200 gal"
+  expect reviewed(text).judgment.allowance is none
+}
