@@ -6,7 +6,7 @@ import ./labels
 import ./lines { Context, Line }
 import ./moisture { Basis }
 import ./ticket { Entry }
-import ./units { System }
+import ./units { System, Unit }
 import ./wetness
 
 // A counted line stands for its own entry, at the weights that are printed there, and its kind,
@@ -100,11 +100,24 @@ pub proof fn keys_differ(entries: [Entry], earlier: Int, later: Int) {
   claim key_of(entries, earlier) != key_of(entries, later)
 }
 
+spec fn named_unit(entry: Entry, given: Answers) -> Unit? {
+  entry.row?.unit else given.project.units.get(entry.label_key())
+}
+
+pub spec fn named_units(entries: [Entry], given: Answers) -> List<Unit> {
+  entries.filter(entry => entry.role == :ingredient).filter_map(entry => named_unit(entry, given))
+}
+
+// Pounds that are taken for kilograms would more than double the cement.
+pub spec fn is_safely_assumed(line: Line, entries: [Entry], given: Answers) -> Bool {
+  item = line.ingredient() else return true
+  named_unit(line.entry, given) is not none
+    or named_units(entries, given).all(unit => unit.system == item.unit.system)
+}
+
 // The system is that of one of the rows, and of one that's weighed if there is any.
 pub spec fn is_system_of(system: System, entries: [Entry], given: Answers) -> Bool {
-  named = entries
-    .filter(entry => entry.role == :ingredient)
-    .filter_map(entry => entry.row?.unit else given.project.units.get(entry.label_key()))
+  named = named_units(entries, given)
   if named.is_empty() { return system == :us }
   has_weight = named.any(unit => not unit.is_volume)
   named.any(unit => unit.system == system and not (has_weight and unit.is_volume))

@@ -36,6 +36,7 @@ pub fn of(pasted: Ticket, given: Answers) -> Review {
 
   claim result.context.basis == given.project.bases.get(pasted.heading else "")
   claim is_system_of(result.context.system, pasted.entries, given)
+  claim every line in result.lines { line_rules.is_safely_assumed(line, pasted.entries, given) }
   claim result.items == result.lines.filter_map(line => line.ingredient())
   claim result.judgment.account.water == water and result.judgment.account.cement == cement
   claim account.is_itemized(result.judgment.account, result.items, result.extra, result.limits)
