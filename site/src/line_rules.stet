@@ -23,7 +23,7 @@ pub spec fn is_accounted_for(line: Line, at: Int, given: Answers, context: Conte
         or printed.moisture is not none
         or given.load.moistures.has(line.key))
       and is_right_kind(item.kind, line, given)
-      and is_right_unit(item, line.entry, given, context.system)
+      and is_right_unit(item, line.entry, given, context)
       and is_right_moisture(item, line, given, line.entry.basis else context.basis)
     :unrecognized(_) => true
     :set_aside if line.entry.is_addition => given.load.choices.get(line.key) == :leave_out
@@ -44,12 +44,14 @@ spec fn is_right_kind(kind: Kind, line: Line, given: Answers) -> Bool {
 }
 
 // Only a solid's unit is ever assumed, and cement, sand and stone are never counted by volume.
-spec fn is_right_unit(item: Ingredient, entry: Entry, given: Answers, system: System) -> Bool {
+spec fn is_right_unit(item: Ingredient, entry: Entry, given: Answers, context: Context) -> Bool {
   is_bulk = item.kind is :cement | :supplement | :sand | :stone
   if is_bulk and item.unit.is_volume { return false }
   if entry.row?.unit is some(printed) { return item.unit == printed }
   if given.project.units.get(entry.label_key()) is some(said) { return item.unit == said }
-  (is_bulk or item.kind == :dry_additive) and item.unit == system.weight_unit()
+  (is_bulk or item.kind == :dry_additive)
+    and not context.is_mixed
+    and item.unit == context.system.weight_unit()
 }
 
 spec fn is_right_moisture(item: Ingredient, line: Line, given: Answers, basis: Basis?) -> Bool {

@@ -4,7 +4,7 @@ import ./answers { Answers, Choice }
 import ./figures
 import ./ingredient { Ingredient, Kind }
 import ./labels
-import ./line_rules { is_accounted_for, is_asked_rightly, is_system_of, key_of }
+import ./line_rules { is_accounted_for, is_asked_rightly, is_system_of, key_of, named_units }
 import ./moisture { Basis }
 import ./ticket { Entry }
 import ./units { System, Unit }
@@ -36,8 +36,18 @@ pub fn Line.ingredient(self) -> Ingredient? {
 
 pub fn Line.is_unrecognized(self) -> Bool { @status is :unrecognized(_) }
 
-// What's known about the ticket as a whole. `basis` is the inspector's answer.
-pub data Context { system: System, basis: Basis? }
+// What's known about the ticket as a whole. It's mixed if a row is in the other system. `basis` is
+// the inspector's answer.
+pub data Context { system: System, is_mixed: Bool, basis: Basis? }
+
+pub fn context_of(entries: [Entry], given: Answers, basis: Basis?) -> Context {
+  claim is_system_of(result.system, entries, given) and result.basis == basis
+  claim result.is_mixed == not named_units(entries, given).all(unit => unit.system == result.system)
+
+  found = entries.filter(entry => entry.role == :ingredient).filter_map(it => unit_of(it, given))
+  system = (found.first_where(unit => not unit.is_volume) else found.first())?.system else :us
+  Context { system, is_mixed: found.any(unit => unit.system != system), basis }
+}
 
 pub fn settle(entries: [Entry], given: Answers, context: Context) -> List<Line> {
   claim result.size == entries.size
@@ -158,9 +168,8 @@ fn needs_confirming(entry: Entry) -> Bool {
 fn weigh(entry: Entry, id: Size, kind: Kind, key: Str, given: Answers, context: Context) -> Status {
   printed = entry.row else return :unrecognized(question_without_row(entry))
   if kind.is_always_weighed() and printed.target is none { return :unrecognized(:no_target(kind)) }
-  unit = unit_of(entry, given)
-    else usual_unit(kind, context.system)
-    else return :unrecognized(:no_unit(kind))
+  unit =
+    unit_of(entry, given) else usual_unit(kind, context) else return :unrecognized(:no_unit(kind))
   if kind.is_always_weighed() and unit.is_volume { return :unrecognized(:wrong_unit(kind)) }
 
   :counted(Ingredient {
@@ -179,15 +188,9 @@ fn unit_of(entry: Entry, given: Answers) -> Unit? {
 }
 
 // A solid is always weighed, but 200 of water could be pounds or eight times as much.
-fn usual_unit(kind: Kind, system: System) -> Unit? {
-  if kind.is_always_weighed() or kind == :dry_additive { system.weight_unit() } else { none }
-}
-
-pub fn system_of(entries: [Entry], given: Answers) -> System {
-  claim is_system_of(result, entries, given)
-
-  found = entries.filter(entry => entry.role == :ingredient).filter_map(it => unit_of(it, given))
-  (found.first_where(unit => not unit.is_volume) else found.first())?.system else :us
+fn usual_unit(kind: Kind, context: Context) -> Unit? {
+  is_solid = kind.is_always_weighed() or kind == :dry_additive
+  if is_solid and not context.is_mixed { context.system.weight_unit() } else { none }
 }
 
 // Records the inspector's choice for a line. What an unfamiliar label means is kept for later

@@ -1,6 +1,6 @@
 fn settled(rows: Str, given: Answers = Answers {}, basis: Basis? = :total) -> List<Line> {
   entries = ticket.read("Material  Target  Actual  Moist  Abs\n{rows}").entries[1..].map(it => it)
-  settle(entries, given, Context { system: system_of(entries, given), basis })
+  settle(entries, given, context_of(entries, given, basis))
 }
 
 fn counted(line: Line) -> Ingredient { line.ingredient() else panic("that line isn't counted") }

@@ -118,3 +118,12 @@ test "a line's margin shows its unrecognized entry, and not its counted one" {
   expect tab.texts(css(".margin li:nth-child(9) .tag")) == ["Unknown"]
   expect tab.is_visible("The ticket’s 2.0 gal left in the drum is already counted.")
 }
+
+test "on a ticket that mixes the two systems, a solid's missing unit is asked for" {
+  tab = open_with(
+    plain_ticket.replace("5,000 lb    4,980 lb", "5,000       4,980   ").replace("oz", "mL")
+  )
+  expect figures(tab)[2] == "–"
+  tab.click("CEMENT in lb")
+  expect figures(tab)[2] == "25 gal"
+}

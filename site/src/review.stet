@@ -100,11 +100,7 @@ pub fn of(pasted: Ticket, given: Answers) -> Review {
       and not is_within_ratio(water - (count - 1) * unit.one(), cement, limit)
   }
 
-  context = Context {
-    system: lines.system_of(pasted.entries, given),
-    basis: given.project.bases.get(pasted.heading else ""),
-  }
-
+  context = lines.context_of(pasted.entries, given, given.project.bases.get(pasted.heading else ""))
   settled = lines.settle(pasted.entries, given, context)
   items = settled.filter_map(line => line.ingredient())
   project_limits = form.limits_of(given.project)
