@@ -99,3 +99,13 @@ test "a bin's number doesn't stand in for a blank moisture" {
   expect under("Material\tBin\tMoist\tTarget\tActual", "SAND\t3\t\t14108\t14080")
     == Row { label: "SAND 3", target: 14_108, actual: 14_080 }
 }
+
+test "a figure in a column that the page doesn't know isn't a moisture or an absorption" {
+  (headings, line) = each(
+    ("Material\tTarget\tActual\t+/-\tFree moist", "SAND\t13700\t13780\t0.58\t"),
+    ("Material\tSG\tFree moist\tTarget\tActual", "SAND\t2.65\t\t13700\t13780"),
+    ("Material  Target  Actual  Absorp (gal)", "SAND      13700   13780   8"),
+  )
+  row = under(headings, line) else panic("its weights are plain")
+  expect (row.actual, row.moisture, row.absorption) == (13_780, none, none)
+}
