@@ -1,5 +1,6 @@
 // Prints a drawn load in a drawn layout, and compares what the page counts with what was printed.
 import ./answers { Answers }
+import ./draw_helpers { pick }
 import ./ingredient { Ingredient, Kind }
 import ./moisture { Moisture }
 import ./review { Review }
@@ -122,11 +123,19 @@ fn Layout.line(self, label: Text, cells: [Text]) -> Text {
   }
 }
 
-fn Layout.ticket(self, rows: [Printed], has_bins: Bool = false) -> Text {
-  (bin_heading, bin): (List<Text>, List<Text>) = if has_bins { (["Bin"], ["3"]) } else { ([], []) }
-  top = @line("Material", bin_heading + @columns().map(column => Text(heading_of(column))))
-  body = rows.map(row => @line(row.label, bin + @columns().map(column => @cell(row, column))))
-  "{top}\n{body.join("\n")}"
+// A column that isn't one of the page's, with the same figure on every row.
+data Stranger { heading: Text, figure: Text, at: Size }
+
+fn Layout.ticket(self, rows: [Printed], stranger: Stranger? = none) -> Text {
+  var headings: List<Text> = @columns().map(column => Text(heading_of(column)))
+  if stranger is some(extra) { headings.insert(extra.at, extra.heading) }
+  body = rows.map(row => {
+    var cells: List<Text> = @columns().map(column => @cell(row, column))
+    if stranger is some(extra) { cells.insert(extra.at, extra.figure) }
+    @line(row.label, cells)
+  })
+
+  "{@line("Material", headings)}\n{body.join("\n")}"
 }
 
 fn Printed.ingredient(self, id: Size) -> Ingredient {
@@ -177,7 +186,43 @@ test "nor is one where a column of bin numbers comes first, if the cells line up
 ) {
   if layout.spacing is :ragged | :single | :double { return }
   rows = printed_rows(draws, layout.is_metric)
-  expect_nothing_wrong(layout.ticket(rows, has_bins: true), rows)
+  bins = Stranger { heading: "Bin", figure: "3", at: 0 }
+  expect_nothing_wrong(layout.ticket(rows, stranger: bins), rows)
+}
+
+const strange_headings = [
+  "SG", "Temp", "+/-", "±", "Δ", "%", "Pct", "Gallons", "Absorp (gal)", "Moist (lb)", "Abs Wt",
+]
+
+test "no figure of any other column is used as a moisture or an absorption" (
+  layout: Layout,
+  draws: [Draw; 6],
+  name: u16,
+  at: u8,
+) {
+  heading = pick(strange_headings, name)
+
+  // With single spaces, these can't be told from the "%" of "% Moist" or the unit of "Actual lb".
+  if layout.spacing == :single and heading is "%" | "Pct" | "Gallons" { return }
+
+  stranger = Stranger {
+    heading,
+    figure: each("9.65", "9"),
+    at: Int(at) % (layout.columns().size + 1),
+  }
+
+  rows = printed_rows(draws, layout.is_metric)
+  text = layout.ticket(rows, stranger: stranger)
+  lines = reviewed(text).lines
+  for index, row in rows {
+    found = lines[index + 1].entry.row else continue
+    expect (text, is_blank_or(found.moisture, row.moisture)) == (text, true)
+    expect (text, is_blank_or(found.absorption, row.absorption)) == (text, true)
+  }
+}
+
+fn is_blank_or(read: units.Number?, tenths: Int?) -> Bool {
+  read is none or read?.units == tenths.map(it => it * 100)
 }
 
 fn expect_nothing_wrong(text: Str, rows: [Printed]) {
