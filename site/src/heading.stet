@@ -15,11 +15,17 @@ pub type Column =
   | absorption
   | other
 
+pub fn Column.is_percentage(self) -> Bool {
+  self is :moisture | :total_moisture | :free_moisture | :absorption
+}
+
 pub data Place { column: Column, from: Int = 0, to: Int = 0 }
 
 // `places` has only the columns of figures. `unit` is one that's given in the heading itself.
+// `leading` has the columns before them, unless the last of those plainly holds the label.
 pub data Heading {
   places: List<Place>,
+  leading: List<Place> = [],
   unit: Unit? = none,
   is_in_columns: Bool = false,
   is_assumed: Bool = false,
@@ -51,16 +57,24 @@ pub fn read(line: [Word]) -> Heading? {
   // A line with a figure in it may be an ingredient's row, whatever its words are.
   if line.any(word => figures.count_in(word.text) > 0) { return none }
 
-  var places = List<Place>()
+  var places = List<Place>(), leading = List<Place>(), is_after_label = false
   for cell in cells_of(line) {
     for place in places_in(cell) {
-      // Whatever else comes before the first known column describes the material.
-      has_figures = place.column != :other or is_variance(place, cell)
-      if has_figures or not places.is_empty() { places.push(place) }
+      if place.column != :other or is_variance(place, cell) or not places.is_empty() {
+        places.push(place)
+      } else {
+        leading.push(place)
+        is_after_label = terms_at(place, cell).any(term => names_label(term))
+      }
     }
   }
 
-  var heading = Heading { places, is_in_columns: words.are_in_columns(line) }
+  var heading = Heading {
+    places: places.map(place => Place { ..place, column: column_at(place, places, line) }),
+    leading: if is_after_label { [] } else { leading },
+    is_in_columns: words.are_in_columns(line),
+  }
+
   if not heading.has(:target) {
     for edit place in heading.places {
       if place.column == :design { place.column = :target }
@@ -73,10 +87,31 @@ pub fn read(line: [Word]) -> Heading? {
 }
 
 fn is_variance(place: Place, cell: [Word]) -> Bool {
-  cell.any(word => {
-    place.from <= word.from < place.to
-      and word.text is "var" | "variance" | "dev" | "deviation" | "diff" | "difference" | "error"
+  terms_at(place, cell).any(term => {
+    term is "var" | "variance" | "dev" | "deviation" | "diff" | "difference" | "error"
   })
+}
+
+fn names_label(term: Str) -> Bool {
+  term is "material" | "materials" | "ingredient" | "item" | "product" | "description" | "name"
+}
+
+fn terms_at(place: Place, cell: [Word]) -> List<Text> {
+  cell.filter(word => place.from <= word.from < place.to).map(word => word.text)
+}
+
+// "Absorption (gal)" and "Moisture Wt" are amounts of water, and not percentages.
+fn column_at(place: Place, places: [Place], line: [Word]) -> Column {
+  if not place.column.is_percentage() { return place.column }
+  text = text_from(place.from, place, places, line)
+  is_weight = not text.has('%') and words.letter_runs(text).any(term => names_amount(term))
+  if is_weight or not figures.units_in(text).is_empty() { :other } else { place.column }
+}
+
+// The heading's words from a position up to the column that follows `last`.
+fn text_from(from: Int, last: Place, places: [Place], line: [Word]) -> Text {
+  end = places.first_where(place => place.from > last.from)?.from else Int.max_value()
+  words.joined(line.filter(word => from <= word.from < end))
 }
 
 // Splits the line into cells, and each of their words into its runs of letters.
@@ -84,24 +119,37 @@ fn cells_of(line: [Word]) -> List<List<Word>> {
   var cells = List<List<Word>>()
   for word in line {
     if word.starts_cell or cells.is_empty() { cells.push([]) }
-    for text in words.letter_runs(word.text) { cells[cells.size - 1].push(Word { ..word, text }) }
+    for text in terms_of(word.text) { cells[cells.size - 1].push(Word { ..word, text }) }
   }
 
   cells
 }
 
+// A sign can head a column by itself.
+fn terms_of(word: Str) -> List<Text> {
+  terms = words.letter_runs(word)
+  if not terms.is_empty() { return terms }
+  if ["+/-", "±", "Δ"].any(sign => word.contains(sign)) { return ["var"] }
+  if word.has('%') { ["pct"] } else { [] }
+}
+
 // A cell is usually one column, but with single spaces the whole heading is one cell.
 fn places_in(cell: [Word]) -> List<Place> {
+  if cell.all(word => has_no_figures(word.text)) { return [] }
   terms = cell.filter(word => not is_filler(word.text))
-  if terms.is_empty() { return [] }
   whole_cell = Place { column: :other, from: cell[0].from, to: cell[cell.size - 1].to }
-  if terms is [first, second] and cell_named(first.text, second.text) is some(column) {
+  if terms is [first, second]
+      and not cell.any(word => first.from < word.from < second.from and ends_name(word.text))
+      and cell_named(first.text, second.text) is some(column) {
     return [Place { ..whole_cell, column }]
   }
 
   places = places_named(terms)
   known = places.filter(place => place.column != :other)
   if known.any(place => place.column != known[0].column) { return places }
+
+  // What follows the name of a percentage may be another column, a single space away.
+  if places[..max(places.size - 1, 0)].any(place => place.column.is_percentage()) { return places }
   [Place { ..whole_cell, column: known.first()?.column else :other }]
 }
 
@@ -155,20 +203,27 @@ table column_named(word: Str) -> Column {
   else                                        => :other
 }
 
-// These words add to a column's name, or head a column that has no figures.
+// These words add to a column's name.
 fn is_filler(word: Str) -> Bool {
-  word is "qty" | "quantity" | "wt" | "wgt" | "weight" | "amount" | "content" | "pct" | "percent"
-    or word is "unit" | "units" | "uom" | "status"
+  word is "content" | "pct" | "percent"
+    or names_amount(word)
+    or has_no_figures(word)
     or figures.unit_named(word) is not none
 }
+
+fn names_amount(word: Str) -> Bool {
+  word is "qty" | "quantity" | "wt" | "wgt" | "weight" | "amount"
+}
+
+// "Absorp (gal) Var" is two columns.
+fn ends_name(word: Str) -> Bool { figures.unit_named(word) is not none }
+
+fn has_no_figures(word: Str) -> Bool { word is "unit" | "units" | "uom" | "status" }
 
 // Finds the "lb" in "Actual (lb)", and not the "gal" in a later "Free water (gal)". "Actual
 // (lb/gal)" doesn't say which rows have which.
 fn unit_of_weights(line: [Word], places: [Place]) -> Unit? {
   weights = places.filter(place => place.column is :target | :actual)
-  from = weights.first()?.from else 0
-  last = weights.last()?.from else 0
-  end = places.first_where(place => place.from > last)?.from else Int.max_value()
-  named = figures.units_in(words.joined(line.filter(word => from <= word.from < end)))
+  named = figures.units_in(text_from(try weights.first()?.from, try weights.last(), places, line))
   if named.all(unit => unit == named[0]) { named.first() } else { none }
 }

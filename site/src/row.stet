@@ -29,7 +29,7 @@ pub fn read(line: [Word], heading: Heading) -> Row? {
   // In "Water: 5 gal + 3 gal", the first amount would be lost in the label.
   if figures.has_amount(line[..try found.first()?.first_word]) { return none }
 
-  cells = try fit(found, heading, is_in_columns: stands_under_heading(line, found, heading))
+  cells = try fit(found, line, heading)
   actual = try cells.first_where(((column, _)) => column == :actual)?.1
   target = cells.last_where(((column, _)) => column == :target)?.1 else Figure { number: none }
   if actual.is_percent or target.is_percent { return none }
@@ -38,7 +38,7 @@ pub fn read(line: [Word], heading: Heading) -> Row? {
   }
 
   // In "Slag 120 1088 1093", only its size shows that the 120 may be no weight at all.
-  if may_end_label(found, line, heading)
+  if (may_end_label(found, line, heading) or may_be_leading(found, line, heading))
       and (is_dwarfed(target, found) or is_dwarfed(actual, found)) {
     return none
   }
@@ -92,9 +92,9 @@ fn begins_with_label(found: [Figure], line: [Word], heading: Heading) -> Bool {
 
   is_bare = word.text.parse_digits(10) is not none and first.unit is none and not first.is_percent
   if not is_bare or found.size < 3 { return false }
+  if is_first_cell(first, line, heading) { return false }
   if found.size > heading.places.size { return is_in_label_cell or word.text.size <= 3 }
   if is_in_label_cell { return not is_under(first, heading.places[0]) }
-  if is_first_cell(first, line, heading) { return false }
 
   (found.size == heading.places.size and may_fill_blank(found, heading.places[0].column))
     or (found[1].unit is not none and found[2].unit is not none)
@@ -127,6 +127,13 @@ fn may_end_label(found: [Figure], line: [Word], heading: Heading) -> Bool {
     and word.text.parse_digits(10) is not none
 }
 
+// The first figure may be in a column that comes before the known ones, such as a specific gravity,
+// unless the label has a cell for each of those.
+fn may_be_leading(found: [Figure], line: [Word], heading: Heading) -> Bool {
+  label_cells = line[..found[0].first_word].count(word => word.starts_cell)
+  found.size > 2 and max(label_cells, 1) < heading.leading.size
+}
+
 fn is_dwarfed(weight: Figure, found: [Figure]) -> Bool {
   number = weight.number else return false
   found.any(other => not other.is_percent and number.units < (other.number?.units else 0) / 2)
@@ -141,30 +148,56 @@ fn is_size_before_weights(found: [Figure], heading: Heading) -> Bool {
     and min(first, second) >= 500
 }
 
-// A label that reaches under the first column has pushed its figures along.
+// A label that reaches under the next column has pushed its figures along. If cells are only ever
+// two spaces apart, a figure stands under a heading only by chance.
 fn stands_under_heading(line: [Word], found: [Figure], heading: Heading) -> Bool {
   label_end = line[..found[0].first_word].last()?.to else 0
-  heading.is_in_columns and words.are_in_columns(line) and label_end <= heading.places[0].from
+  first_cell_end = line[line[1..].find_where(word => word.starts_cell) else 0].to
+  is_padded = any at in 1..line.size { line[at].from - line[at - 1].to > 2 }
+  heading.is_in_columns
+    and words.are_in_columns(line)
+    and is_padded
+    and label_end <= heading.places[0].from
+    and first_cell_end <= (heading.leading.get(1) else heading.places[0]).from
 }
 
-fn fit(found: [Figure], heading: Heading, is_in_columns: Bool) -> Cells? {
+fn fit(found: [Figure], line: [Word], heading: Heading) -> Cells? {
   columns = heading.places.map(place => place.column)
   if found.size == 1 { return in_order([Column.actual], found) }
-  if found.size == columns.size { return in_order(columns, found) }
   if found.is_empty() or found.size > columns.size { return none }
-  if is_in_columns and by_position(found, heading) is some(cells) and suits_units(cells, found) {
-    return cells
+
+  is_aligned = stands_under_heading(line, found, heading)
+
+  // Two figures under one heading show that it names two columns. A percentage's long name may just
+  // overhang them.
+  is_crowded = is_aligned and heading.places.any(place => {
+    not place.column.is_percentage() and found.count(figure => is_under(figure, place)) > 1
+  })
+
+  // A leading column's figure shows if it's taken for a weight, but could pass for anything else.
+  is_in_doubt = may_be_leading(found, line, heading)
+  if not is_crowded and (not is_in_doubt or columns[0] is :target | :actual) {
+    if found.size == columns.size {
+      cells = in_order(columns, found)
+      return if is_in_doubt and not suits_units(cells, found) { none } else { cells }
+    }
+
+    if is_aligned and by_position(found, heading) is some(cells) and suits_units(cells, found) {
+      return cells
+    }
   }
 
   cells = try weights_only(found, columns)
   if suits_units(cells, found) { cells } else { none }
 }
 
-// Units give a bad fit away. A percentage has none, and if the row prints them, the weights do.
+// Units give a bad fit away. A percentage has none and is small, and if the row prints them, the
+// weights do.
 fn suits_units(cells: Cells, found: [Figure]) -> Bool {
   prints_units = found.count(figure => figure.unit is not none) >= 2
   cells.all(((column, figure)) => match column {
-    :moisture | :total_moisture | :free_moisture | :absorption => figure.unit is none
+    :moisture | :total_moisture | :free_moisture | :absorption =>
+      figure.unit is none and (figure.number else 0) <= 100
     :target | :actual => figure.unit is not none or figure.number is none or not prints_units
     :design | :other => true
   })

@@ -109,3 +109,14 @@ test "a figure in a column that the page doesn't know isn't a moisture or an abs
   row = under(headings, line) else panic("its weights are plain")
   expect (row.actual, row.moisture, row.absorption) == (13_780, none, none)
 }
+
+test "two headings that are one space apart don't move a figure into a blank moisture" {
+  headings = "Material   Target   Actual   Temp Var   Free Moist"
+  expect under(headings, "SAND       13700    13780    68   0.6")
+    == Row { label: "SAND", target: 13_700, actual: 13_780 }
+}
+
+test "a row with more figures than columns doesn't give its first cell to the label" {
+  headings = "Material   Design   Abs   Temp Var   Target   Actual"
+  expect under(headings, "SAND       130      --    18   0.6   1300     1301") is none
+}

@@ -216,8 +216,10 @@ test "no figure of any other column is used as a moisture or an absorption" (
   lines = reviewed(text).lines
   for index, row in rows {
     found = lines[index + 1].entry.row else continue
-    expect (text, is_blank_or(found.moisture, row.moisture)) == (text, true)
-    expect (text, is_blank_or(found.absorption, row.absorption)) == (text, true)
+    is_right =
+      is_blank_or(found.moisture, row.moisture) and is_blank_or(found.absorption, row.absorption)
+    misread = if is_right { "" } else { "{row.label} in {text}" }
+    expect misread == ""
   }
 }
 
