@@ -86,6 +86,29 @@ pub fn read(line: [Word]) -> Heading? {
   heading
 }
 
+// Small print can have a heading's words, as in "Batched as required".
+pub fn is_sentence(line: Str) -> Bool {
+  terms = words.letter_runs(line).filter(term => term != "mix")
+  actual = terms.find_where(term => column_named(term) == :actual) else return false
+  leads_to_target = any at in actual + 1..terms.size {
+    terms[at - 1] is "as" | "to" | "per" | "vs" and column_named(terms[at]) is :target | :design
+  }
+
+  leads_to_target or terms.any(term => {
+    term is "the" | "this" | "is" | "are" | "was" | "were" | "been" | "shall"
+  })
+}
+
+// The comma of "Target, lb" sets off a unit, and not a cell.
+pub fn has_comma_cells(line: Str) -> Bool {
+  line.split(',').list()[1..].count(cell => not begins_with_unit(cell)) >= 2
+}
+
+fn begins_with_unit(text: Str) -> Bool {
+  term = terms_of(text.words().list().first() else "").first() else return false
+  term is "pct" | "percent" or figures.unit_named(term) is not none
+}
+
 fn is_variance(place: Place, cell: [Word]) -> Bool {
   terms_at(place, cell).any(term => {
     term is "var" | "variance" | "dev" | "deviation" | "diff" | "difference" | "error"
@@ -205,7 +228,7 @@ table column_named(word: Str) -> Column {
 
 // These words add to a column's name.
 fn is_filler(word: Str) -> Bool {
-  word is "content" | "pct" | "percent"
+  word is "as" | "content" | "pct" | "percent"
     or names_amount(word)
     or has_no_figures(word)
     or figures.unit_named(word) is not none

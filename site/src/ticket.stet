@@ -39,14 +39,15 @@ pub data Ticket { entries: List<Entry>, heading: Text? }
 
 pub fn read(text: Str) -> Ticket {
   lines = text.lines()
-  is_csv = lines.any(line => line.count(",") >= 2 and heading_in(line, is_csv: true) is not none)
+  is_csv =
+    lines.any(line => heading.has_comma_cells(line) and heading_in(line, is_csv: true) is not none)
   first_heading = lines.find_where(line => heading_in(line, is_csv: is_csv) is not none)
 
   var entries = List<Entry>(), columns = heading.assumed(), caption: Text? = none
   for index, line in lines {
     line_words = words.of(line, is_csv: is_csv)
     caption = additions.caption_after(line_words, caption)
-    if heading.read(line_words) is some(found) {
+    if heading_in(line, is_csv: is_csv) is some(found) {
       columns = found
       entries.push(Entry {
         line: index + 1,
@@ -108,6 +109,7 @@ fn entries_on(line: [Word], number: Size, columns: Heading, is_in_table: Bool) -
 }
 
 fn heading_in(line: Str, is_csv: Bool = false) -> Heading? {
+  if heading.is_sentence(line) { return none }
   heading.read(words.of(line, is_csv: is_csv))
 }
 
