@@ -162,3 +162,8 @@ test "water that's told of twice is never counted twice unasked" (
 
   expect water_beyond_ticket(reviewed(text, place, given: given)) <= first.unit().mass(30)
 }
+
+test "site water that doesn't say it was added isn't counted at the wrong figure" {
+  line = each("Water in truck: 30 gal 4.0", "Site water 10 + 20 gal", "Site water: 28 gal, 2 gal")
+  expect reviewed(line, 8).judgment.allowance is none
+}
