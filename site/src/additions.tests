@@ -167,3 +167,33 @@ test "site water that doesn't say it was added isn't counted at the wrong figure
   line = each("Water in truck: 30 gal 4.0", "Site water 10 + 20 gal", "Site water: 28 gal, 2 gal")
   expect reviewed(line, 8).judgment.allowance is none
 }
+
+const later_waters = [
+  "Water in truck",
+  "Water left in the drum",
+  "Wash water",
+  "Site water",
+  "Water on job",
+  "Temper H2O",
+  "Water added on site",
+]
+
+// Each tells of at least 30 gal.
+const later_amounts = [
+  "30 gal", "30 gal 4.0", "10 + 20 gal", "28 gal, 2 gal", "10 gal, 20 gal", "2 x 15 gal", ">20 gal",
+  "30 Truck 7 gal", "30 gal 12", "10/10, 10 gal",
+]
+
+test "drum and site water is counted in full or asked about, whatever figures are beside it" (
+  told: Telling,
+  amount: u16,
+  has_colon: Bool,
+  place: u16,
+) {
+  label = pick(later_waters, told.wording)
+  text = told.among_facts("{label}{if has_colon { ":" } else { "" }} {pick(later_amounts, amount)}")
+  checked = reviewed(text, place)
+  if checked.judgment.allowance is not none {
+    expect (text, water_beyond_ticket(checked)) == (text, Unit.gallon.mass(30))
+  }
+}
