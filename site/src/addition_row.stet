@@ -16,13 +16,7 @@ pub fn confirmed(found: Row, statement: [Word]) -> Row? {
   after_label = words.letter_runs(text)[words.letter_runs(found.label).size..]
   if after_label.any(term => additions.is_key_term(term)) { return none }
 
-  is_clear = if found.target is none {
-    has_one_amount(found, statement)
-  } else {
-    is_row(found, statement)
-  }
-
-  if not is_clear { return none }
+  if not is_clear(found, statement) { return none }
 
   named = unit_in(found.label)
   if figures.has_amount(statement) {
@@ -31,6 +25,11 @@ pub fn confirmed(found: Row, statement: [Word]) -> Row? {
 
   // The heading's unit is for the table's rows. A bare 30 below them could be pounds or gallons.
   Row { ..found, unit: if named is none and found.target is not none { found.unit } else { named } }
+}
+
+// Whether no other figure on the line could be the amount, or a part of it.
+pub fn is_clear(found: Row, statement: [Word]) -> Bool {
+  if found.target is none { has_one_amount(found, statement) } else { is_row(found, statement) }
 }
 
 fn has_one_amount(found: Row, statement: [Word]) -> Bool {
@@ -43,7 +42,12 @@ fn has_one_amount(found: Row, statement: [Word]) -> Bool {
 fn is_row(found: Row, statement: [Word]) -> Bool {
   if labeled_row.as_table(statement) is not none { return not has_rival_figure(found.label) }
 
-  with_units = figures.trailing(statement).filter(figure => figure.unit is not none)
+  // "10 gal, 20 gal" is a list.
+  run = figures.trailing(statement)
+  after_label = statement[(run.first()?.first_word else 0)..statement.size - 1]
+  if after_label.any(word => word.text.ends_with(",")) { return false }
+
+  with_units = run.filter(figure => figure.unit is not none)
   if with_units is [only] and only.number == found.target and found.target != found.actual {
     return false
   }

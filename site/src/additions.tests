@@ -190,6 +190,9 @@ test "drum and site water is counted in full or asked about, whatever figures ar
   has_colon: Bool,
   place: u16,
 ) {
+  // What follows "Design" is the plant's own figure.
+  if told.before is some(draw) and pick(other_facts, draw) == "Design" { return }
+
   label = pick(later_waters, told.wording)
   text = told.among_facts("{label}{if has_colon { ":" } else { "" }} {pick(later_amounts, amount)}")
   checked = reviewed(text, place)

@@ -100,12 +100,21 @@ fn entries_on(line: [Word], number: Size, columns: Heading, is_in_table: Bool) -
       is_after_addition = true
     } else if additions.is_harmless(part) {
       entries.push(Entry { ..entry, role: :remark, row: none })
+    } else if is_doubtful_later_water(entry, part) {
+      entries.push(Entry { ..entry, row: none, has_assumed_columns: false })
     } else {
       entries.push(entry)
     }
   }
 
   entries
+}
+
+// Water from the drum or the site has no tolerance, so a wrong figure wouldn't show as off target.
+fn is_doubtful_later_water(entry: Entry, statement: [Word]) -> Bool {
+  found = entry.row else return false
+  labels.meaning(entry.label).kind is some(:drum_water | :added_water)
+    and not addition_row.is_clear(found, statement)
 }
 
 fn heading_in(line: Str, is_csv: Bool = false) -> Heading? {
