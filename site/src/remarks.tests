@@ -147,3 +147,15 @@ test "these were once taken for remarks, and let a wet load pass" {
   )
   expect reviewed(text, each(u16(0), 8)).judgment.allowance is none
 }
+
+test "so were these, which don't say that their water was added" {
+  text = each(
+    "Site water to adjust slump: 30 gal",
+    "Hot water for temp control 50 gal",
+    "Wash water held: 30 gal",
+    "Topped up at job 30 gal",
+    "HOT WATER 50",
+    "Water in truck (gal)\n30",
+  )
+  expect reviewed(text, each(u16(0), 8)).judgment.allowance is none
+}
