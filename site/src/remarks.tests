@@ -159,3 +159,42 @@ test "so were these, which don't say that their water was added" {
   )
   expect reviewed(text, each(u16(0), 8)).judgment.allowance is none
 }
+
+const waters = ["Water", "Hot water", "Site water", "Wash water", "Water in truck", "Temper H2O"]
+const deeds = ["Topped up", "Driver put in", "Add'l", "Retempered", "Truck 7 hosed in"]
+
+// Each has a word by which a remark is known.
+const purposes = [
+  "",
+  " at job",
+  " to adjust slump",
+  " to reach design slump",
+  " for temp control",
+  " (temp 140)",
+  " for max workability",
+  " to trim the mix",
+  " for total load",
+]
+
+test "an amount of water is counted or asked about, whoever put it in and whatever for" (
+  what: u16,
+  purpose: u16,
+  amount: u16,
+  gap: u16,
+  place: u16,
+) {
+  subject = pick(each(waters[..], deeds[..]), what) + pick(purposes, purpose)
+  text = subject + pick(gaps, gap) + pick(["30 gal", "30gl", "110 L"], amount)
+  expect (text, is_passed_over(text, place)) == (text, false)
+}
+
+test "so is one with no unit, and drum or site water that's on the line below its name" (
+  what: u16,
+  place: u16,
+) {
+  text = each(
+    "{pick(waters, what)}{each(" ", ": ")}30",
+    "{pick(waters[2..], what)}{each("", ":", " (gal)", "   Slump")}\n{each("30", "30   4.0")}",
+  )
+  expect (text, is_passed_over(text, place)) == (text, false)
+}
