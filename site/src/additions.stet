@@ -1,6 +1,7 @@
 // The owner's rule for lines that tell of added water or ice, which are never taken for remarks.
 // It looks for a few words, so that nothing else on a line can hide them. README.md has it in full.
 import ./figures
+import ./labels
 import ./words { Word }
 
 fn meets_rule(line: [Word]) -> Bool {
@@ -40,7 +41,8 @@ pub fn is_harmless(statement: [Word]) -> Bool {
 pub fn caption_after(line: [Word], earlier: Text?) -> Text? {
   text = words.joined(line)
   if has_only_figure_words(line) { return earlier }
-  if has_words(text) and figures.count_in(text) == 0 { text } else { none }
+  names_water = has_words(text) or labels.names_later_water(text)
+  if names_water and figures.count_in(text) == 0 { text } else { none }
 }
 
 pub fn holds_only_figures(line: [Word]) -> Bool {

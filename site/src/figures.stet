@@ -122,9 +122,17 @@ pub fn trailing(line: [Word]) -> List<Figure> {
 }
 
 // Whether a weight or a volume is given anywhere in a line.
-pub fn has_amount(line: [Word]) -> Bool {
+pub fn has_amount(line: [Word]) -> Bool { has_amount_in(line, _ => true) }
+
+pub fn has_water_volume(line: [Word]) -> Bool {
+  has_amount_in(line, unit => unit is :gallon | :liter)
+}
+
+fn has_amount_in(line: [Word], is_wanted: fn(Unit) -> Bool) -> Bool {
   for end in 1..=line.size {
-    if trailing(line[max(0, end - 2)..end]).any(figure => figure.unit is not none) { return true }
+    for figure in trailing(line[max(0, end - 2)..end]) {
+      if figure.unit is some(unit) and is_wanted(unit) { return true }
+    }
   }
 
   false

@@ -24,12 +24,14 @@ pub fn may_be_ingredient(line: [Word], found: Row?, is_in_table: Bool) -> Bool {
   if is_damaged_row(line) { return true }
 
   // Only the words before the first number say what a line is about.
-  subject = words.joined(line[..line.find_where(word => has_number(word)) else line.size])
-  if labels.names_later_water(text) or (terms.has("added") and has_amount) {
+  opening = line[..line.find_where(word => has_number(word)) else line.size]
+  is_later_water = labels.names_later_water(text)
+  has_water_volume = figures.has_water_volume(line)
+  subject =
+    words.joined(if is_later_water or has_water_volume { before_aside(opening) } else { opening })
+  if is_later_water or (terms.has("added") and has_amount) {
     // "Max water added on site: 12 gal" is only a limit, but a second figure may be what was added.
-    // Water that's held in the drum, unlike water that's held back, is in the load.
-    is_withheld = is_setting(subject.lower_ascii().replace("held in ", ""))
-    return numbers > 1 or (numbers == 1 and not is_withheld)
+    return numbers > 1 or (numbers == 1 and not is_withheld(subject))
   }
 
   // In "Load total 39124 lb  Water 298 gal", the first words are about all that follows.
@@ -37,11 +39,32 @@ pub fn may_be_ingredient(line: [Word], found: Row?, is_in_table: Bool) -> Bool {
   if has_familiar_amount(line) { return true }
   if is_setting(subject) or is_ratio(subject) { return false }
 
-  if has_amount and (names_ingredient or is_in_table) { return true }
+  if has_water_volume or (has_amount and (names_ingredient or is_in_table)) { return true }
   if is_in_table and numbers > 0 and labels.names_ingredient(subject) { return true }
+  if found is some(printed) and labels.meaning(printed.label) == plain_water { return true }
   if terms.any(term => is_paperwork(term)) { return false }
   if not is_in_table { return has_amount }
   numbers > 0 or (names_ingredient and terms.size <= 3)
+}
+
+const plain_water = labels.Meaning { kind: :water, is_familiar: true }
+
+// What water was for, as in "to adjust slump", or how warm it was, doesn't make it a setting.
+fn before_aside(opening: [Word]) -> [Word] {
+  for at, word in opening {
+    term = words.letter_runs(word.text).first() else continue
+    is_to_add = term == "to" and opening.get(at + 1)?.text.lower_ascii().starts_with("add") == true
+    is_purpose = term is "to" | "for" and not is_to_add
+    if is_purpose or (at > 0 and term is "temp" | "temperature") { return opening[..at] }
+  }
+
+  opening
+}
+
+// Water that's held in the drum, unlike water that's held back, is in the load.
+fn is_withheld(subject: Str) -> Bool {
+  held = if labels.meaning(subject).kind == :drum_water { "held" } else { "held in " }
+  is_setting(subject.lower_ascii().replace(held, ""))
 }
 
 // A row that's too damaged to read still has a row's shape.
