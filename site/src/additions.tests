@@ -2,6 +2,7 @@
 import ./draw_helpers { gaps, other_facts, pick, project, reviewed }
 import ./lines
 import ./review { Review }
+import ./ticket
 import ./units { Unit }
 
 fn water_beyond_ticket(checked: Review) -> Int {
@@ -199,4 +200,15 @@ test "drum and site water is counted in full or asked about, whatever figures ar
   if checked.judgment.allowance is not none {
     expect (text, water_beyond_ticket(checked)) == (text, Unit.gallon.mass(30))
   }
+}
+
+test "water in a column of its own, on the plant water's row, isn't passed over" {
+  text = """
+    Material   Target      Actual      Free moist   Added on site
+    CEMENT     6,000 lb    6,000 lb
+    SAND       13,700 lb   13,780 lb   4.0%
+    STONE      18,200 lb   18,090 lb   0.5%
+    WATER      230 gal     230 gal                  30 gal
+    """
+  expect review.of(ticket.read(text), project()).judgment.allowance is none
 }
