@@ -212,3 +212,27 @@ test "water in a column of its own, on the plant water's row, isn't passed over"
     """
   expect review.of(ticket.read(text), project()).judgment.allowance is none
 }
+
+test "a column of added water is asked about exactly when it has some, wherever it stands" {
+  name = each("Added on site", "Water Added (gal)", "Extra", "Site water", "Temper")
+  amount = each("30", "30 gal", "0", "--", "")
+  var names: List<Text> = ["Material", "Target", "Actual", "Moist"]
+  var cells: List<Text> = ["WATER", "230 gal", "230 gal", each("", "--")]
+  at = each(1..=4)
+  names.insert(at, name)
+  cells.insert(at, amount)
+
+  gap = each("\t", " ", "  ")
+  text = if each(false, true) {
+    [names, cells].map(row => row.map(cell => cell.pad_end(20)).join("")).join("\n")
+  } else {
+    [names, cells].map(row => row.filter(cell => gap == "\t" or cell != "").join(gap)).join("\n")
+  }
+
+  line = review.of(ticket.read(text), project()).lines[1]
+  if amount.starts_with("30") {
+    expect (text, line.is_unrecognized()) == (text, true)
+  } else if text.has('\t') {
+    expect (text, line.ingredient()?.actual) == (text, 230)
+  }
+}
