@@ -13,6 +13,7 @@ pub type Column =
   | total_moisture
   | free_moisture
   | absorption
+  | added_water
   | other
 
 pub fn Column.is_percentage(self) -> Bool {
@@ -60,7 +61,9 @@ pub fn read(line: [Word]) -> Heading? {
   var places = List<Place>(), leading = List<Place>(), is_after_label = false
   for cell in cells_of(line) {
     for place in places_in(cell) {
-      if place.column != :other or is_variance(place, cell) or not places.is_empty() {
+      if place.column == :other and terms_at(place, cell).any(term => names_added_water(term)) {
+        places.push(Place { ..place, column: :added_water })
+      } else if place.column != :other or is_variance(place, cell) or not places.is_empty() {
         places.push(place)
       } else {
         leading.push(place)
@@ -113,6 +116,10 @@ fn is_variance(place: Place, cell: [Word]) -> Bool {
   terms_at(place, cell).any(term => {
     term is "var" | "variance" | "dev" | "deviation" | "diff" | "difference" | "error"
   })
+}
+
+fn names_added_water(term: Str) -> Bool {
+  term is "added" | "extra" | "additional" | "temper" | "retemper" | "site" | "jobsite" | "drum"
 }
 
 fn names_label(term: Str) -> Bool {
@@ -180,7 +187,12 @@ fn places_named(terms: [Word]) -> List<Place> {
   var places = List<Place>(), at = 0
   while at < terms.size {
     term = terms[at]
-    if terms.get(at + 1) is some(next) and pair_named(term.text, next.text) is some(column) {
+
+    // In "Actual Water Added", the water goes with the word after it.
+    is_parted = terms.get(at + 1)?.text == "water" and terms.get(at + 2)?.text == "added"
+    if not is_parted
+        and terms.get(at + 1) is some(next)
+        and pair_named(term.text, next.text) is some(column) {
       places.push(Place { column, from: term.from, to: next.to })
       at += 2
     } else {

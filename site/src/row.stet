@@ -2,6 +2,7 @@
 // out or the row isn't read, since either one stops a pass and a wrong figure might not.
 import ./figures { Figure }
 import ./heading { Column, Heading, Place }
+import ./labels
 import ./units { Amount, Number, Unit }
 import ./words { Word }
 
@@ -53,6 +54,19 @@ pub fn read(line: [Word], heading: Heading) -> Row? {
     absorption: percent_in(cells, :absorption),
   }
 }
+
+// Whether the row has more than its own weight, in a column of added water. On a row that may be
+// water, any figure that couldn't be placed may be in that column.
+pub fn has_added_water(line: [Word], heading: Heading) -> Bool {
+  if not heading.has(:added_water) { return false }
+  cells = fit(figures_of(line, heading), line, heading) else return false
+  placed = cells.filter(((_, figure)) => is_some_amount(figure))
+  has_spare = figures.trailing(line).count(figure => is_some_amount(figure)) > placed.size
+  may_be_water = labels.meaning(label_of(line, heading)).kind?.group is none | some(:water)
+  placed.any(((column, _)) => column == :added_water) or (has_spare and may_be_water)
+}
+
+fn is_some_amount(figure: Figure) -> Bool { not figure.is_percent and (figure.number else 0) != 0 }
 
 // Some plants end the label with the unit, as in "Water (gal)". A lone "L" is too often a grade.
 fn unit_in(label: Str) -> Unit? {
@@ -199,7 +213,7 @@ fn suits_units(cells: Cells, found: [Figure]) -> Bool {
     :moisture | :total_moisture | :free_moisture | :absorption =>
       figure.unit is none and (figure.number else 0) <= 100
     :target | :actual => figure.unit is not none or figure.number is none or not prints_units
-    :design | :other => true
+    :design | :added_water | :other => true
   })
 }
 

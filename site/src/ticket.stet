@@ -100,6 +100,8 @@ fn entries_on(line: [Word], number: Size, columns: Heading, is_in_table: Bool) -
       is_after_addition = true
     } else if additions.is_harmless(part) {
       entries.push(Entry { ..entry, role: :remark, row: none })
+    } else if entry.role == :ingredient and row.has_added_water(part, columns) {
+      entries.push(as_addition(Entry { ..entry, row: none }, part))
     } else if is_doubtful_later_water(entry, part) {
       entries.push(Entry { ..entry, row: none, has_assumed_columns: false })
     } else {
