@@ -120,3 +120,7 @@ test "a row with more figures than columns doesn't give its first cell to the la
   headings = "Material   Design   Abs   Temp Var   Target   Actual"
   expect under(headings, "SAND       130      --    18   0.6   1300     1301") is none
 }
+
+test "two rows that have run together aren't read as the second alone" {
+  expect under(run_together, "HOT WATER  200  200  COLD WATER  500  500") is none
+}
