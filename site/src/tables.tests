@@ -239,3 +239,17 @@ fn expect_nothing_wrong(text: Str, rows: [Printed]) {
     expect (text, line.ingredient()?.moisture else wanted.moisture) == (text, wanted.moisture)
   }
 }
+
+test "two rows on one line are asked about, and offer no figure to count" (
+  layout: Layout,
+  draws: [Draw; 6],
+  others: [Draw; 6],
+  at: u8,
+) {
+  first = printed_rows(draws, layout.is_metric)[Int(at) % 6]
+  second = printed_rows(others, layout.is_metric)[Int(at) / 6 % 6]
+  lines = layout.ticket([first, second]).lines()
+  text = "{lines[0]}\n{layout.line(lines[1], [lines[2]])}"
+  line = reviewed(text).lines[1]
+  expect (text, line.is_unrecognized(), line.entry.row?.actual) == (text, true, none)
+}
