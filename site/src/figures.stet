@@ -38,6 +38,8 @@ pub fn read_number(text: Str) -> Number? {
 // Reads a percentage as it's typed, with or without its sign.
 pub fn read_percent(text: Str) -> Number? { read_number(text.trim().trim_suffix("%").trim()) }
 
+pub fn opening_number(text: Str) -> Number? { read_unsigned(text[..text.skip(0, numerals)]) }
+
 fn read_unsigned(text: Str) -> Number? {
   if text.skip(0, numerals) < text.size or not has_digit(text) { return none }
   before_point = text.cut('.').0

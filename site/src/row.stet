@@ -28,7 +28,8 @@ pub fn read(line: [Word], heading: Heading) -> Row? {
   found = figures_of(line, heading)
 
   // In "Water: 5 gal + 3 gal", the first amount would be lost in the label.
-  if figures.has_amount(line[..try found.first()?.first_word]) { return none }
+  before = line[..try found.first()?.first_word]
+  if figures.has_amount(before) or holds_another_row(before) { return none }
 
   cells = try fit(found, line, heading)
   actual = try cells.first_where(((column, _)) => column == :actual)?.1
@@ -53,6 +54,22 @@ pub fn read(line: [Word], heading: Heading) -> Row? {
     moisture: percent_in(cells, heading.moisture_column()),
     absorption: percent_in(cells, :absorption),
   }
+}
+
+// In "HOT WATER 200 200 COLD WATER", a label and two weights come before the last label, which may
+// touch them. The figures of "Gravel 10 20 mm" are sizes.
+fn holds_another_row(label: [Word]) -> Bool {
+  var from = 0
+  for at, word in label {
+    if figures.is_part_of_figure(word.text) { continue }
+    least: Number = if words.letter_runs(word.text).first() == "mm" { 100 } else { 10 }
+    numbers = figures.trailing(label[from..at]).map(figure => figure.number)
+      + [figures.opening_number(word.text)]
+    if from > 0 and numbers.count(number => (number else 0) >= least) >= 2 { return true }
+    from = at + 1
+  }
+
+  false
 }
 
 // Whether the row has more than its own weight, in a column of added water. On a row that may be
