@@ -124,3 +124,7 @@ test "a row with more figures than columns doesn't give its first cell to the la
 test "two rows that have run together aren't read as the second alone" {
   expect under(run_together, "HOT WATER  200  200  COLD WATER  500  500") is none
 }
+
+test "1.055 kg of stone isn't read as about one kilogram" {
+  expect under(run_together, "STONE  1.050 kg  1.055 kg  2,0  1,0") is none
+}
