@@ -128,3 +128,24 @@ test "two rows that have run together aren't read as the second alone" {
 test "1.055 kg of stone isn't read as about one kilogram" {
   expect under(run_together, "STONE  1.050 kg  1.055 kg  2,0  1,0") is none
 }
+
+type Thousands = Int where 1000 <= it < 30_000
+
+test "a weight with its thousands marked is read in full, or not at all" (weight: Thousands) {
+  printed = "{weight.with_commas().replace(",", each(",", "."))}{each("", " kg", "kg*", " L")}"
+  (label, moisture) = each(
+    ("Cement", ""),
+    ("Slag", ""),
+    ("Sand", ""),
+    ("CA-67", ""),
+    ("Water", ""),
+    ("XJ-9", "4,5 1,0"),
+  )
+  found = under(run_together, "{label} {printed} {printed} {moisture}") else return
+  expect (printed, found.actual) == (printed, Amount(weight))
+}
+
+test "a small amount can still have three decimal places" {
+  line = each("Plasticizer 1.250 kg 1.255 kg", "XJ-9 1.250 L 1.255 L", "Site water: 1.255 gal")
+  expect under(run_together, line)?.actual == 1.255
+}
