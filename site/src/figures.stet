@@ -38,7 +38,16 @@ pub fn read_number(text: Str) -> Number? {
 // Reads a percentage as it's typed, with or without its sign.
 pub fn read_percent(text: Str) -> Number? { read_number(text.trim().trim_suffix("%").trim()) }
 
-pub fn opening_number(text: Str) -> Number? { read_unsigned(text[..text.skip(0, numerals)]) }
+pub fn opening_number(text: Str) -> Number? { read_unsigned(opening_numerals(text)) }
+
+// Whether a word's point may mark thousands. That of "250.000" can't, since no truck carries so
+// much.
+pub fn may_mark_thousands(word: Str) -> Bool {
+  digits = opening_numerals(word.trim_start_chars(decoration))
+  digits.size <= 6 and is_grouped(digits, '.')
+}
+
+fn opening_numerals(text: Str) -> Str { text[..text.skip(0, numerals)] }
 
 fn read_unsigned(text: Str) -> Number? {
   if text.skip(0, numerals) < text.size or not has_digit(text) { return none }

@@ -46,12 +46,21 @@ pub fn read(line: [Word], heading: Heading) -> Row? {
   }
 
   label = label_of(line, heading)
+  moisture = percent_in(cells, heading.moisture_column())
+
+  // "1.050" may be a thousand and fifty, of anything that's batched by the ton.
+  if figures.may_mark_thousands(line[actual.first_word].text)
+      and (labels.meaning(label).kind?.group is some(:cement | :aggregate | :water)
+        or (moisture else 0) != 0) {
+    return none
+  }
+
   Row {
     label,
     actual: try Amount.of(try actual.number),
     target: if target.number is some(number) { try Amount.of(number) } else { none },
     unit: actual.unit else target.unit else unit_in(label) else unit_from(heading, label, target),
-    moisture: percent_in(cells, heading.moisture_column()),
+    moisture,
     absorption: percent_in(cells, :absorption),
   }
 }
