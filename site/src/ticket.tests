@@ -160,3 +160,8 @@ test "each row is read under the nearest heading above it" {
   expect entries.map(entry => entry.row?.actual) == [none, 905, none, 810]
   expect entries[1].basis is none and entries[3].basis == :free
 }
+
+test "a long serial number doesn't stop the page" {
+  entries = read("Material Design Target Actual\nSeal 1234567890123456 600 7").entries
+  expect entries[1].role == :ingredient
+}
