@@ -165,3 +165,15 @@ test "a long serial number doesn't stop the page" {
   entries = read("Material Design Target Actual\nSeal 1234567890123456 600 7").entries
   expect entries[1].role == :ingredient
 }
+
+const first_columns = ["", "Design", "Var", "Moist", "SG Abs", "Added"]
+
+const extreme_figures = [
+  "0", "7", "600", "--", "9223372036854775", "-9223372036854775.807", "1.000",
+]
+
+test "no figures of any size do, under any heading" (first: u8, picks: [u8; 5], count: u8) {
+  numbers = picks[..Int(count) % 6].map(it => extreme_figures[Int(it) % extreme_figures.size])
+  line = "{each("Seal", "Water added", "Site water")} {numbers.join(each(" ", "   "))}"
+  _ = read("Material {first_columns[Int(first) % first_columns.size]} Target Actual\n{line}")
+}
