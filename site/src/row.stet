@@ -148,7 +148,7 @@ fn may_fill_blank(found: [Figure], first_column: Column) -> Bool {
     :target | :actual => false
     :design => {
       largest = found.filter_map(figure => figure.number).max() else 0
-      largest >= 500 and (found[0].number else 0) * 20 < largest
+      largest >= 500 and i128(found[0].number?.units else 0) * 20 < largest.units
     }
     else => true
   }
