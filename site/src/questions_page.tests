@@ -127,3 +127,10 @@ test "on a ticket that mixes the two systems, a solid's missing unit is asked fo
   tab.click("CEMENT in lb")
   expect figures(tab)[2] == "25 gal"
 }
+
+test "a pass that rests on leaving out a garbled row says so" {
+  tab = open_with("{plain_ticket}\nHOT WATER  5O gal  5O gal")
+  tab.click("Leave out line 9")
+  expect findings(tab)
+    == ["Up to 24 gal more water may be added.", "You left out 1 row with figures."]
+}
