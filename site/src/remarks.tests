@@ -1,6 +1,8 @@
 // Draws ingredients' rows and a ticket's paperwork, puts each anywhere in a ticket, and follows it
 // to the load's verdict.
-import ./draw_helpers { gaps, other_facts, pick, reviewed }
+import ./draw_helpers { gaps, other_facts, pick, project, reviewed }
+import ./lines
+import ./wording
 
 const familiar_labels = [
   "HOT WATER", "Chilled water", "RETARDER", "Slag", "SILICA FUME", "Pea Gravel", "Fibers", "HRWR",
@@ -197,4 +199,19 @@ test "so is one with no unit, and drum or site water that's on the line below it
     "{pick(waters[2..], what)}{each("", ":", " (gal)", "   Slump")}\n{each("30", "30   4.0")}",
   )
   expect (text, is_passed_over(text, place)) == (text, false)
+}
+
+test "the verdict mentions a row that she has left out, however it's worded or damaged" (
+  drawn: DrawnRow,
+  place: u16,
+) {
+  text = DrawnRow { ..drawn, is_familiar: true }.text()
+  var given = project()
+  for line in reviewed(text, place).lines {
+    if line.is_unrecognized() { lines.choose(edit given, line, :leave_out) }
+  }
+
+  mentions =
+    wording.findings(reviewed(text, place, given: given)).count(it => it.contains("left out"))
+  expect (text, mentions) == (text, min(given.load.choices.size, 1))
 }
