@@ -223,7 +223,7 @@ pub fn choose(edit given: Answers, line: Line, choice: Choice) {
   }
 }
 
-fn is_like_boilerplate(entry: Entry) -> Bool {
+pub fn is_like_boilerplate(entry: Entry) -> Bool {
   entry.row is none
     and not entry.is_addition
     and not labels.names_ingredient(entry.text)

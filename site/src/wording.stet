@@ -2,6 +2,7 @@
 import ./account { Share }
 import ./form
 import ./ingredient { Ingredient }
+import ./lines
 import ./moisture { Moisture }
 import ./review { Review }
 import ./show
@@ -24,8 +25,9 @@ pub fn findings(checked: Review) -> List<Text> {
 // A verdict that rests on leaving rows out says so.
 fn left_out(checked: Review) -> List<Text> {
   count = checked.lines.count(line => {
-    has_figures = line.entry.row is not none or line.entry.is_addition
-    line.status == :set_aside and line.entry.role == :ingredient and has_figures
+    line.status == :set_aside
+      and line.entry.role == :ingredient
+      and not lines.is_like_boilerplate(line.entry)
   })
 
   if count == 0 {
