@@ -111,3 +111,10 @@ test "the next truck keeps the units and the absorptions, but not the drum's wat
   tab.type("Ticket text", "Cement 1000 1000")
   expect not tab.is_checked("They are target, actual, moisture and absorption")
 }
+
+test "pasting a tidied copy of the same ticket keeps its site water" {
+  tab = open_with(plain_ticket)
+  tab.type("Added on site", "30")
+  paste_over(tab, plain_ticket.replace("CEMENT  ", "CEMENT I").replace("AIR", "AEA"))
+  expect headline(tab) == "Outside limits" and figures(tab) == ["0.459", "0.450", "6 gal"]
+}
