@@ -142,3 +142,28 @@ expect not is_another_ticket("Ticket 1   Truck 7", "Ticket    Truck 7")
 test "two lines are enough for her to be asked about the columns again" {
   expect not after_edits(answered(first_ticket), ["{first_ticket}\na\nb"]).has_confirmed_columns
 }
+
+test "no edit loses her water while the ticket keeps its number" (
+  style: u16,
+  changes: [Bool; 5],
+  is_recased: Bool,
+) {
+  before = first_ticket.replace("Ticket ", pick(number_styles, style))
+  changed = with_other_weights(before, changes)
+  corrected =
+    after_edits(answered(before), [if is_recased { changed.lower_ascii() } else { changed }])
+  expect (corrected.in_drum, corrected.on_site) == ("2", "10")
+}
+
+test "a figure that every truck's ticket shares isn't taken for its number" {
+  top = each(
+    "BATCH TICKET   Plant 103",
+    "Ticket 01/08/2027",
+    "Ticket 2027-01-08",
+    "Ticket 8 Jan 2027",
+    "Batch ticket   Mix 4000",
+    "Batch ticket\n1200 Quarry Road",
+  )
+  before = first_ticket.replace("Ticket 1042   Truck 7", top)
+  expect is_another_ticket(before, with_other_weights(before, [true; 5]))
+}
