@@ -4,8 +4,10 @@ import ./lines
 import ./ticket { Entry }
 
 // Typing changes one line at a time. Two tickets from one plant share many lines, and can share all
-// but the one with their number.
+// but the one with their number. A ticket that keeps its number is the same one, however it's
+// tidied.
 pub fn is_another_ticket(before: Str, after: Str) -> Bool {
+  if plain_number(before) is some(number) and plain_number(after) == number { return false }
   has_other_number(before, after)
     or (lines_only_in(before, after) >= 2
       and (after.is_blank() or lines_only_in(after, before) >= 2))
@@ -25,6 +27,20 @@ fn number_on(text: Str) -> Text? {
     rest = line.cut_text("ticket").1 else continue
     from = rest.find_in(digits) else continue
     return rest[from..rest.skip(from, digits)]
+  }
+
+  none
+}
+
+// The word straight after "Ticket" or "Ticket No.", if it has three digits and isn't a date. Any
+// other figure on that line could be the same for every truck.
+fn plain_number(text: Str) -> Text? {
+  for line in text.lower_ascii().lines() {
+    rest = line.cut_text("ticket").1 else continue
+    terms = rest.replace("#", " ").replace(":", " ").replace("no.", " ").words().list()
+    number = terms.first_where(term => term is not "no" | "num" | "number" | "id") else continue
+    is_plain = number.bytes.all(byte => byte is '0'..='9' | 'a'..='z')
+    if is_plain and number.bytes.count(byte => byte.is_digit()) >= 3 { return Text(number) }
   }
 
   none
