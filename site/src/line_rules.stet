@@ -65,6 +65,10 @@ pub spec fn is_asked_rightly(line: Line, earlier: [Entry], given: Answers) -> Bo
   if given.load.choices.get(line.key) == :leave_out { return line.status == :set_aside }
   if given.load.choices.has(line.key) { return line.status != :set_aside }
   if earlier.any(other => may_repeat(line.entry, other)) { return line.status is not :counted(_) }
+  if earlier.any(other => may_restate(line.entry, other, given)) {
+    return line.status is not :counted(_)
+  }
+
   line.status is :counted(_) or not is_plain_row(line.entry, given)
 }
 
@@ -74,6 +78,22 @@ spec fn may_repeat(entry: Entry, other: Entry) -> Bool {
   has_same_amount = now.actual == before.actual
     and (now.unit == before.unit or now.unit is none or before.unit is none)
   has_same_label or (entry.is_addition and other.is_addition and now.actual > 0 and has_same_amount)
+}
+
+spec fn likely_kind(entry: Entry, given: Answers) -> Kind? {
+  given.project.labels.get(entry.label_key()) else labels.meaning(entry.label).kind
+}
+
+// A summary can give a material another label. Nearly every load has one cement, and two of any
+// other solid seldom weigh just the same.
+spec fn may_restate(entry: Entry, other: Entry, given: Answers) -> Bool {
+  (some(now), some(before)) = (entry.row, other.row) else return false
+  kind = likely_kind(entry, given) else return false
+  other.role == :ingredient
+    and likely_kind(other, given) == kind
+    and now.actual > 0
+    and before.actual > 0
+    and (kind == :cement or (kind is :supplement | :sand | :stone and now.actual == before.actual))
 }
 
 // It has a familiar label, a target and a unit, and nothing that's odd for cement, sand or stone.
