@@ -86,7 +86,7 @@ spec fn likely_kind(entry: Entry, given: Answers) -> Kind? {
 
 // A summary can give a material another label. Nearly every load has one cement, and two of any
 // other solid seldom weigh just the same.
-spec fn may_restate(entry: Entry, other: Entry, given: Answers) -> Bool {
+pub spec fn may_restate(entry: Entry, other: Entry, given: Answers) -> Bool {
   (some(now), some(before)) = (entry.row, other.row) else return false
   kind = likely_kind(entry, given) else return false
   other.role == :ingredient

@@ -18,6 +18,7 @@ pub type Question =
   | unfamiliar(guess: Kind?)
   | repeats(line: Size, guess: Kind?)
   | same_amount(line: Size, guess: Kind?)
+  | same_material(line: Size, guess: Kind?)
   | one_figure(guess: Kind)
   | no_unit(Kind)
   | wrong_unit(Kind)
@@ -72,7 +73,9 @@ fn line_at(entries: [Entry], at: Size, given: Answers, context: Context) -> Line
   key = key_at(entries, at)
   repeats = earlier_row(entries[..at], entry)
   same_amount = earlier_addition(entries[..at], entry)
-  status: Status = match intent(entry, given.load.choices.get(key), repeats, same_amount, given) {
+  same_material = earlier_material(entries[..at], entry, given)
+  chosen = given.load.choices.get(key)
+  status: Status = match intent(entry, chosen, repeats, same_amount, same_material, given) {
     :leave_out => :set_aside
     :ask(question) => :unrecognized(question)
     :count_as(kind) => weigh(entry, at, kind, key, given, context)
@@ -106,6 +109,27 @@ fn earlier_addition(earlier: [Entry], entry: Entry) -> Size? {
   })?.line
 }
 
+// A summary below the table can give the cement again, under another label.
+fn earlier_material(earlier: [Entry], entry: Entry, given: Answers) -> Size? {
+  claim (result is not none) == earlier.any(other => line_rules.may_restate(entry, other, given))
+
+  earlier.first_where(other => is_same_material(entry, other, given))?.line
+}
+
+fn is_same_material(entry: Entry, other: Entry, given: Answers) -> Bool {
+  claim result == line_rules.may_restate(entry, other, given)
+
+  (some(printed), some(before)) = (entry.row, other.row) else return false
+  if other.role != :ingredient or printed.actual == 0 or before.actual == 0 { return false }
+  kind = guess_for(entry, given) else return false
+  is_alike = kind == :cement or (kind.is_always_weighed() and printed.actual == before.actual)
+  is_alike and guess_for(other, given) == kind
+}
+
+fn guess_for(entry: Entry, given: Answers) -> Kind? {
+  given.project.labels.get(entry.label_key()) else labels.meaning(entry.label).kind
+}
+
 type Intent = count_as(Kind) | leave_out | ask(Question)
 
 fn intent(
@@ -113,6 +137,7 @@ fn intent(
   chosen: Choice?,
   repeats: Size?,
   same_amount: Size?,
+  same_material: Size?,
   given: Answers,
 ) -> Intent {
   if chosen is some(:count_as(kind)) { return :count_as(kind) }
@@ -131,6 +156,7 @@ fn intent(
   // A ticket that's pasted twice would double the allowance.
   if repeats is some(line) { return :ask(:repeats(line, meaning.kind)) }
   if same_amount is some(line) { return :ask(:same_amount(line, meaning.kind)) }
+  if same_material is some(line) { return :ask(:same_material(line, meaning.kind)) }
   if needs_confirming(entry) { return :ask(:confirm_amount(meaning.kind else :added_water)) }
   kind = meaning.kind else return :ask(:unfamiliar(none))
   if not meaning.is_familiar { return :ask(:unfamiliar(kind)) }

@@ -134,3 +134,12 @@ test "a pass that rests on leaving out a garbled row says so" {
   expect findings(tab)
     == ["Up to 24 gal more water may be added.", "You left out 1 row with figures."]
 }
+
+// Another 500 lb of cement allows 225 lb more water, which makes 51.16 gal.
+test "a second cement is counted once she says that it's more" {
+  tab = open_with("{plain_ticket}\nCEMENT III  500 lb  500 lb")
+  expect tab.texts(css(".asked"))
+    == ["Line 3 may be the same material. Is this more of it, or the same again?"]
+  tab.click("Count as cement, line 9")
+  expect figures(tab)[2] == "51 gal"
+}

@@ -82,6 +82,7 @@ view KindPicker(line: Line) {
 fn guess_in(question: Question) -> Kind? {
   match question {
     :unfamiliar(guess) | :repeats(_, guess) | :same_amount(_, guess) => guess
+    :same_material(_, guess) => guess
     :one_figure(kind) | :confirm_amount(kind) => kind
     else => none
   }
@@ -99,6 +100,8 @@ fn ask(question: Question, asked: Line) -> Text {
     :repeats(line, _) =>
       "Line {line} has the same label. Is this a second batch, or the same one again?"
     :same_amount(line, _) => "Line {line} has the same amount. Is this more, or the same again?"
+    :same_material(line, _) =>
+      "Line {line} may be the same material. Is this more of it, or the same again?"
     :one_figure(_) => "It has only one figure. Is that what actually went in?"
     :no_unit(_) => "It has no unit."
     :wrong_unit(kind) =>
