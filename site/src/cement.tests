@@ -15,3 +15,30 @@ test "nor is slag that's sold as stone" {
   )
   expect reviewed(stone, 8).judgment.allowance is none
 }
+
+test "a label with a stone's size or description is never counted as cement unasked" {
+  name = each("Slag", "Pozzolan")
+  size = each(
+    "Coarse",
+    "Fine",
+    "Crushed",
+    "Washed",
+    "Pea",
+    "Manufactured",
+    "20 mm",
+    "3/4 in",
+    "3/4\"",
+    "#57",
+    "No. 8",
+    "67",
+  )
+  label = each("{size} {name}", "{name} {size}")
+  checked = reviewed("{label}   5,000 lb   5,000 lb", 8)
+  expect (label, checked.judgment.account.cement)
+    == (label, reviewed("", 0).judgment.account.cement)
+}
+
+test "slag of a cement's grade still is" {
+  label = each("Slag", "Slag 120", "SLAG GRADE 100", "Slag 80", "Slag cement", "GGBS 50", "Slag 1")
+  expect reviewed("{label}   500 lb   500 lb", 8).judgment.allowance == :remaining(51)
+}

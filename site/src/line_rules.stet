@@ -39,8 +39,14 @@ spec fn is_right_kind(kind: Kind, line: Line, given: Answers) -> Bool {
   entry = line.entry
   if given.load.choices.get(line.key) is some(choice) { return choice == :count_as(kind) }
   if entry.role != :ingredient and not entry.is_addition { return false }
+  if kind is :cement | :supplement and may_hold_water(entry) { return false }
   if given.project.labels.get(entry.label_key()) is some(explained) { return kind == explained }
   labels.meaning(entry.label) == labels.Meaning { kind, is_familiar: true }
+}
+
+// Only an aggregate has a moisture or an absorption.
+spec fn may_hold_water(entry: Entry) -> Bool {
+  (entry.row?.moisture else 0) != 0 or (entry.row?.absorption else 0) != 0
 }
 
 // Only a solid's unit is ever assumed, and cement, sand and stone are never counted by volume.
@@ -106,7 +112,7 @@ spec fn is_plain_row(entry: Entry, given: Answers) -> Bool {
     and not given.project.labels.has(entry.label_key())
     and printed.target is not none
     and not (kind is :cement | :supplement | :sand | :stone and unit.is_volume)
-    and not (kind is :cement | :supplement and printed.moisture is not none)
+    and not (kind is :cement | :supplement and may_hold_water(entry))
 }
 
 pub spec fn key_of(entries: [Entry], at: Int) -> [u8] {
