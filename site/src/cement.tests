@@ -1,5 +1,6 @@
 // Cement sets the allowance, so nothing may be added to it by mistake.
 import ./draw_helpers { reviewed }
+import ./labels
 
 // Each of these once raised the allowance from 24 gal to about 290.
 test "cement that's listed again under another label isn't counted unasked" {
@@ -39,6 +40,8 @@ test "a label with a stone's size or description is never counted as cement unas
 }
 
 test "slag of a cement's grade still is" {
-  label = each("Slag", "Slag 120", "SLAG GRADE 100", "Slag 80", "Slag cement", "GGBS 50", "Slag 1")
+  label = each("Slag", "Slag 120", "GRADE 100 SLAG", "Slag 80", "Slag cement", "GGBS 50", "Slag 1")
   expect reviewed("{label}   500 lb   500 lb", 8).judgment.allowance == :remaining(51)
 }
+
+expect labels.meaning("SLAG GRADE 100") == labels.Meaning { kind: :supplement, is_familiar: true }

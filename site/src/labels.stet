@@ -29,9 +29,27 @@ pub fn meaning(label: Str) -> Meaning {
 
   is_one_kind = kinds.all(kind => kind == kinds[0])
   if is_one_kind and kinds[0] == :water { return meaning_of_water(terms) }
+  if kinds.has(:supplement) and describes_stone(label, terms) {
+    return Meaning { kind: none, is_familiar: false }
+  }
+
   is_plain = terms.all(term => kind_named(term) is not none or is_qualifier(term))
   Meaning { kind: if is_one_kind { kinds[0] } else { none }, is_familiar: is_one_kind and is_plain }
 }
+
+// Slag is also sold as an aggregate, by its size. The numbers are the usual sizes of stone.
+fn describes_stone(label: Str, terms: [Text]) -> Bool {
+  numbers = label.split_in(not_digits).list()
+  terms.any(
+    term => term is "coarse" | "fine" | "crushed" | "washed" | "pea" | "river" | "manufactured"
+  )
+    or terms.any(term => term is "mm" | "in" | "inch")
+    or numbers.any(
+      it => it is "4" | "5" | "6" | "7" | "8" | "9" | "56" | "57" | "67" | "78" | "89" | "467"
+    )
+}
+
+const not_digits = ascii_set_where(c => c is not '0'..='9')
 
 fn meaning_of_water(terms: [Text]) -> Meaning {
   place = terms.filter_map(term => later_water(term)).first()

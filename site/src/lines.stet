@@ -161,8 +161,9 @@ fn intent(
   kind = meaning.kind else return :ask(:unfamiliar(none))
   if not meaning.is_familiar { return :ask(:unfamiliar(kind)) }
 
-  // Slag is also sold as an aggregate, and a moisture gives that away.
-  if kind.group == :cement and (printed.moisture else 0) > 0 { return :ask(:unfamiliar(none)) }
+  // Slag is also sold as an aggregate, and a moisture or an absorption gives that away.
+  is_porous = (printed.moisture else 0) != 0 or (printed.absorption else 0) != 0
+  if kind.group == :cement and is_porous { return :ask(:unfamiliar(none)) }
 
   // The one figure may be a target whose actual weight is missing.
   is_doubtful = printed.target is none and kind.group is not none and not kind.is_always_weighed()
