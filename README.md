@@ -19,6 +19,26 @@ tickets are there to try.
     stet test           # runs the tests, some of them in Chromium
     stet release        # writes the site to site/dist
 
+## Questions for the owner
+
+Each of these can let a load pass that shouldn't.
+
+1. **Should a plant's own total be compared with the rows?** "Total water: 360 gal" or "Actual W/C
+   0.52" is set aside even when the rows come to 300 gal, and so is "Trim water: 30 gal". Asking when
+   a total is higher would catch most rows that the reader misses, or that a paste has cut off.
+2. **Should added water with no readable figure be asked about?** "Thirty gallons added", "Water
+   added: lO gal" and "Water added at customer request" ask nothing, like a warning. Nor does "Max
+   slump reached, water added: 30 gal", which fits the rule for a plain limit.
+3. **Should very dry stone be confirmed?** A free moisture of -6% with no absorption is believed, and
+   adds about 140 gal to a full truck's allowance. So is an absorption of 15% that was meant as 1.5%.
+4. **Should plain "Slag" be confirmed once?** With no size, moisture or absorption it counts as
+   cement, even if it's the aggregate.
+5. **Should limits that are typed into an example be kept?** The first visit opens on one, and
+   pasting a ticket then blanks the ratio and puts the tolerances back to their usual values.
+6. **Should emptying the box wait for the next ticket before it clears the typed water?** Today, a
+   ticket that's cut out and pasted back has lost its water, unless Undo is pressed in time. Emptying
+   an example's box clears your own truck too.
+
 ## The rules, and what's proved
 
 The proofs begin with the entries that were read from the ticket and with your answers, and end with
@@ -35,11 +55,16 @@ what dry stone draws from it. (moisture, account, bucket, review)
 **Every ingredient row is counted once or shown as unrecognized.** It's proved that each entry is
 counted once, or is unrecognized, or is set aside, and that nothing passes while one is unrecognized.
 What was read as an ingredient's row is only set aside if you said so. A counted row has the weights
-that were read. Its unit was printed or chosen by you, or else it's a solid and is in the ticket's
-pounds or kilograms. Its kind is the one that you chose, or that of a familiar label. Until you
-answer, a row that repeats a label is never counted. Any other row of the table with a familiar
-label, a target and a unit is, unless it's cement with a moisture, or cement or aggregate by volume.
-No two lines of a ticket share a choice. (line_rules, lines, review)
+that were read. Its unit was read or chosen by you, or else it's a solid, and is in pounds or
+kilograms to agree with every other row. Its kind is the one that you chose, or that of a familiar
+label. No two lines of a ticket share a choice. (line_rules, lines, review)
+
+It's also proved that these rows aren't counted until you answer, and that any other row of the table
+with a familiar label, a target and a unit is counted, unless it's cement or aggregate by volume:
+
+- One that repeats a label.
+- A second row of cement, or sand, stone or ash of the same kind and weight as an earlier row.
+- Cement, ash or slag that has a moisture or an absorption.
 
 **Added water and ice are never passed over.** Once a line is found to meet the rule below, it's
 proved that the load gets neither a pass nor an allowance until that line is counted, or you leave it
@@ -49,7 +74,8 @@ an earlier such line's amount isn't counted unasked. (line_rules, lines, review)
 **Missing moisture figures prevent a pass.** It's proved that a load gets neither a pass nor an
 allowance while any counted sand or stone that was batched has no moisture. A row's moisture and
 absorption are the figures that were read or typed for it, and are taken as total or free only as the
-ticket or you said. (wetness, line_rules, review)
+ticket or you said. A typed absorption is kept for that label on later trucks. (wetness, line_rules,
+review)
 
 **The remaining allowance is always rounded down to whole units.** It's proved that adding the whole
 allowance keeps a load within its ratio, and that one more gallon or liter wouldn't. An excess and
@@ -64,9 +90,9 @@ admixtures' share of water and whether fly ash counts are those that you entered
 
 | | Tested on |
 |-|-|
-| Finding a row's label, columns and units | Tables drawn with their columns in any order, nine kinds of spacing, and blank cells |
-| Telling a row from a remark | Drawn rows, with misleading words and garbled weights, and drawn paperwork, anywhere in a ticket |
-| Finding added water and ice, and counting no limit as water and no water twice | Drawn wordings and places |
+| Finding a row's label, columns and units | Tables drawn with their columns in any order, nine kinds of spacing, blank cells, unknown columns and two rows on a line, and every unit in each place that a line can name it |
+| Telling a row from a remark | Drawn rows, with misleading words and garbled weights, and drawn paperwork and small print, anywhere in a ticket |
+| Finding added, drum and site water and ice, and counting no limit as water and no water twice | Drawn wordings, places and columns |
 | Reading a number, and what a unit's spelling or a familiar label means | Drawn numbers, and a list of the spellings and names |
 | Telling the next truck from a correction, on which "for this truck" rests | Drawn pairs of tickets, six ways of replacing one, and a keystroke anywhere |
 | Saving, and everything that's drawn or worded | Page tests, against answers that were worked out by hand, and the bucket's geometry read back |
@@ -80,6 +106,10 @@ line that names them, and separated by spaces, tabs, bars, semicolons or commas.
 its own figures, as in `Sand: target 900 kg, actual 905 kg, total moisture 5%, absorption 1%`. The
 units are lb, gal, oz, kg, L and mL, and all amounts are taken to be for the whole load.
 
+A heading's unit is used if it names just one, and only for a row that has a target and names no
+other. A weight such as "1.050" could be a thousand and fifty, so cement, aggregate or plant water
+that's written so has to be retyped.
+
 The test tickets are made up, in the style of common batching computers. No real plant's tickets
 have been tried, and a layout that the page can't read has to be tidied in the text box.
 
@@ -88,18 +118,24 @@ have been tried, and a layout that the page can't read has to be tidied in the t
 - One with a single amount, on a line that begins as a total, a design figure, a trim or a limit does
   ("Net water 200 gal"). Those are taken for the plant's own sums. So is such a line if its two
   weights are in different units, or follow a colon and can't be read.
-- One with no unit that stands above the heading, unless it has an ingredient's name and two weights.
+- One with no unit that stands above the heading, unless it's plainly water, or has an ingredient's
+  name and two weights.
 - One with no unit, a cryptic label that has a word such as "mix" or "trim", and a garbled weight.
 - One with a blank cell and no units, if the spacing doesn't show which cell that is.
-- One with a blank cell, if a column of figures that the page doesn't know comes first. Bin numbers
-  are allowed for, where the cells line up.
+- One with a blank moisture, if the name of the column before it is a single space away and looks
+  like a part of the moisture's own, as in "% Free Moist" or "Temp Total Moist".
+- One with a cryptic label, no moisture and a weight such as "1.050".
 
 ## The next truck
 
 An edit starts the next truck, with a notice and an Undo, if it replaces two lines or more, empties a
 box that had two or more, or swaps the number after the word "Ticket" for another of the same length.
-Any other edit is a correction, and it's proved that a correction keeps the water that you typed.
-(next_truck)
+But it never does if the ticket keeps a plain number of three digits or more, straight after that
+word. Any other edit is a correction, and it's proved that a correction keeps the water that you
+typed. (next_truck)
+
+The typed water is in the unit that's shown beside it. That follows the ticket's first weight, so
+check it if you change the ticket's units.
 
 When a correction adds or removes several lines at once, your answers about lines that have gone or
 doubled are dropped, and assumed columns are asked about again. That covers a ticket that's pasted
@@ -131,13 +167,19 @@ If the amount is in doubt, the page asks:
 - An amount beside another figure, a total of added water, and an amount that an earlier such line
   has too are confirmed on every truck. The page can't tell if you type the same water in yourself.
 - An amount with no unit on its line doesn't take the table's, unless it has a target too.
+- A row with an amount in a column of added water can't be counted until the text is corrected, or
+  you leave the row out and enter all of its water yourself.
 - Any figure on a line with the word "ice" may be its amount, unless that's plainly a total, a
   temperature or a place such as an ice rink.
 
-**The rule can miss** an amount that's spelled out ("thirty gallons added"), other words for adding
-("topped up", "add'l"), words that are misspelled or run together, an amount in a column of another
-row, and real water on a line that looks like a plain limit ("Max slump reached, water added: 30
-gal"). So read the ticket too, and enter such water under "Added on site".
+Beyond that rule, any amount in gallons or liters is counted or asked about, unless its line begins as
+a total, a setting or a limit does. Water in the drum or from the site is never counted if another
+figure on its line could be its amount, and figures under its name are asked about.
+
+**The page can miss** an amount that's spelled out or has no digit left ("thirty gallons added"), one
+with no unit beside other words for adding ("topped up at job: 30"), one that shares the line below
+its name with a word ("30  JS"), and real water on a line that looks like a plain limit. So read the
+ticket too, and enter such water under "Added on site".
 
 ## What was decided where the brief is silent
 
@@ -153,7 +195,8 @@ gal"). So read the ticket too, and enter such water under "Added on site".
   start at 1% for cement, 2% for aggregate, and 3% for water and admixtures. Each row is checked by
   itself, against its target as printed. There's no starting value for the ratio.
 - **A row that repeats a label is asked about,** since a ticket pasted twice would double the
-  allowance. A row with weights that you leave out is left out for that truck alone.
+  allowance. So is a second row of cement under any label. A row with weights that you leave out is
+  left out for that truck alone, and the verdict says so.
 - **A load that can't be concrete gets no verdict:** one with no cement, with less aggregate than
   cement, or with a ratio under 0.20.
 - **A plant's own totals, trims and "water to add" are set aside,** and worked out again from the rows,
