@@ -172,9 +172,9 @@ If the amount is in doubt, the page asks:
 - Any figure on a line with the word "ice" may be its amount, unless that's plainly a total, a
   temperature or a place such as an ice rink.
 
-Beyond that rule, any amount in gallons or liters is counted or asked about, unless its line begins as
-a total, a setting or a limit does. Water in the drum or from the site is never counted if another
-figure on its line could be its amount, and figures under its name are asked about.
+Beyond that rule, any amount in gallons or liters is counted or asked about, unless the words that
+open its line tell of a total, a setting or a limit. Water in the drum or from the site isn't counted
+if another figure on its line could be its amount, and figures under its name are asked about.
 
 **The page can miss** an amount that's spelled out or has no digit left ("thirty gallons added"), one
 with no unit beside other words for adding ("topped up at job: 30"), one that shares the line below
