@@ -110,6 +110,11 @@ A heading's unit is used if it names just one, and only for a row that has a tar
 other. A weight such as "1.050" could be a thousand and fifty, so cement, aggregate or plant water
 that's written so has to be retyped.
 
+A word or a sign that's one space before the name of a moisture or an absorption may head a column of
+its own, as in "% Free Moist" or "Temp Total Moist". Under such a heading, a moisture or an absorption
+is only read if some of it stands under its own name, and is otherwise asked for. So it's always asked
+for if the columns don't line up, as in text with single spaces.
+
 The test tickets are made up, in the style of common batching computers. No real plant's tickets
 have been tried, and a layout that the page can't read has to be tidied in the text box.
 
@@ -122,8 +127,9 @@ have been tried, and a layout that the page can't read has to be tidied in the t
   name and two weights.
 - One with no unit, a cryptic label that has a word such as "mix" or "trim", and a garbled weight.
 - One with a blank cell and no units, if the spacing doesn't show which cell that is.
-- One with a blank moisture, if the name of the column before it is a single space away and looks
-  like a part of the moisture's own, as in "% Free Moist" or "Temp Total Moist".
+- One with a blank moisture or absorption, if a figure from the column before reaches under its name,
+  or if a lone "%" heads a column one space after it. In single spaces, a "%" that follows a variance
+  or another percentage is never taken for a column.
 - One with a cryptic label, no moisture and a weight such as "1.050".
 
 ## The next truck

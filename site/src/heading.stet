@@ -20,7 +20,9 @@ pub fn Column.is_percentage(self) -> Bool {
   self is :moisture | :total_moisture | :free_moisture | :absorption
 }
 
-pub data Place { column: Column, from: Int = 0, to: Int = 0 }
+// `name_from` is where a percentage's own name begins, if the word before it may head another
+// column, as in "% Free Moist" or "Temp Total Moist".
+pub data Place { column: Column, from: Int = 0, to: Int = 0, name_from: Int? = none }
 
 // `places` has only the columns of figures. `unit` is one that's given in the heading itself.
 // `leading` has the columns before them, unless the last of those plainly holds the label.
@@ -109,7 +111,7 @@ pub fn has_comma_cells(line: Str) -> Bool {
 
 fn begins_with_unit(text: Str) -> Bool {
   term = terms_of(text.words().list().first() else "").first() else return false
-  term is "pct" | "percent" or figures.unit_named(term) is not none
+  is_percent_sign(term) or figures.unit_named(term) is not none
 }
 
 fn is_variance(place: Place, cell: [Word]) -> Bool {
@@ -171,17 +173,37 @@ fn places_in(cell: [Word]) -> List<Place> {
   if terms is [first, second]
       and not cell.any(word => first.from < word.from < second.from and ends_name(word.text))
       and cell_named(first.text, second.text) is some(column) {
-    return [Place { ..whole_cell, column }]
+    return [named_from(first.from, Place { ..whole_cell, column })]
   }
 
-  places = places_named(terms)
+  places = with_loose_signs(places_named(terms), cell)
   known = places.filter(place => place.column != :other)
   if known.any(place => place.column != known[0].column) { return places }
 
   // What follows the name of a percentage may be another column, a single space away.
   if places[..max(places.size - 1, 0)].any(place => place.column.is_percentage()) { return places }
-  [Place { ..whole_cell, column: known.first()?.column else :other }]
+  name = known.first() else return [whole_cell]
+  [named_from(name.from, Place { ..whole_cell, column: name.column })]
 }
+
+fn named_from(from: Int, place: Place) -> Place {
+  is_shared = place.column.is_percentage() and place.from < from
+  if is_shared { Place { ..place, name_from: from } } else { place }
+}
+
+// The sign in "Actual % Moist" may be a variance. That in "Var % Moist" or "Moist % Abs" isn't.
+fn with_loose_signs(take places: List<Place>, cell: [Word]) -> List<Place> {
+  for at in 1..places.size {
+    (before, place) = (places[at - 1], places[at])
+    has_sign = cell.any(word => before.to <= word.from < place.from and is_percent_sign(word.text))
+    is_loose = has_sign and not before.column.is_percentage() and not is_variance(before, cell)
+    if is_loose and place.column.is_percentage() { places[at].name_from = place.from }
+  }
+
+  places
+}
+
+fn is_percent_sign(term: Str) -> Bool { term is "pct" | "percent" }
 
 fn places_named(terms: [Word]) -> List<Place> {
   var places = List<Place>(), at = 0
@@ -240,7 +262,8 @@ table column_named(word: Str) -> Column {
 
 // These words add to a column's name.
 fn is_filler(word: Str) -> Bool {
-  word is "as" | "content" | "pct" | "percent"
+  word is "as" | "content"
+    or is_percent_sign(word)
     or names_amount(word)
     or has_no_figures(word)
     or figures.unit_named(word) is not none

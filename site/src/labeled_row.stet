@@ -24,7 +24,9 @@ pub fn as_table(line: [Word]) -> Table? {
     is_after_figure = is_figure
   }
 
-  found = try heading.read(names)
+  // Each figure follows its own name, so none can be another column's.
+  var found = try heading.read(names)
+  for edit place in found.places { place.name_from = none }
   has_all_figures = figures.trailing(row[1..]).size == found.places.size
   if has_all_figures and is_after_figure { Table { heading: found, row } } else { none }
 }

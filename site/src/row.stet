@@ -46,23 +46,35 @@ pub fn read(line: [Word], heading: Heading) -> Row? {
   }
 
   label = label_of(line, heading)
-  moisture = percent_in(cells, heading.moisture_column())
 
   // "1.050" may be a thousand and fifty, of anything that's batched by the ton.
   if figures.may_mark_thousands(line[actual.first_word].text)
       and (labels.meaning(label).kind?.group is some(:cement | :aggregate | :water)
-        or (moisture else 0) != 0) {
+        or (percent_in(cells, heading.moisture_column()) else 0) != 0) {
     return none
   }
+
+  sure_cells = beyond_doubt(cells, found, line, heading)
 
   Row {
     label,
     actual: try Amount.of(try actual.number),
     target: if target.number is some(number) { try Amount.of(number) } else { none },
     unit: actual.unit else target.unit else unit_in(label) else unit_from(heading, label, target),
-    moisture,
-    absorption: percent_in(cells, :absorption),
+    moisture: percent_in(sure_cells, heading.moisture_column()),
+    absorption: percent_in(sure_cells, :absorption),
   }
+}
+
+// If the heading may hide a column, any figure may have moved along by one. So only those that
+// stand under their columns' own names are kept.
+fn beyond_doubt(cells: Cells, found: [Figure], line: [Word], heading: Heading) -> Cells {
+  if heading.places.all(place => place.name_from is none) { return cells }
+  if not stands_under_heading(line, found, heading) { return [] }
+  cells.filter(((column, figure)) => heading.places.any(place => {
+    name = Place { ..place, from: place.name_from else place.from }
+    place.column == column and is_under(figure, name)
+  }))
 }
 
 // In "HOT WATER 200 200 COLD WATER", a label and two weights come before the last label, which may
