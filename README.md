@@ -187,6 +187,21 @@ with no unit beside other words for adding ("topped up at job: 30"), one that sh
 its name with a word ("30  JS"), and real water on a line that looks like a plain limit. So read the
 ticket too, and enter such water under "Added on site".
 
+## The plant's own total
+
+A stated total is an amount, on a line that's set aside, straight after "Total water" or "Actual
+water", or after "Actual" if it's in gallons or liters. If one is more than 3% above the mixing water
+of the counted rows, without the water that you typed, the page shows both amounts and asks. Correct
+the ticket, or go by the rows for this truck. A stated total is never counted as water. Lower totals,
+design figures (even "Design total water"), trims and printed ratios ask nothing.
+
+A total with no unit is taken in gallons or liters, or in pounds if that would be 1,000 gallons or
+more. One such as "1.200 L" is taken for twelve hundred. A line that could also be a row, such as a
+lone "Actual 298 gal", is first asked about as one, and is compared once you leave it out.
+
+**The page can miss** a total that's garbled, has a space between its thousands, or stands on the line
+below its name.
+
 ## What was decided where the brief is silent
 
 - **Total or free moisture is never guessed.** Unless the ticket says which, the page asks. Total
@@ -206,7 +221,7 @@ ticket too, and enter such water under "Added on site".
 - **A load that can't be concrete gets no verdict:** one with no cement, with less aggregate than
   cement, or with a ratio under 0.20.
 - **A plant's own totals, trims and "water to add" are set aside,** and worked out again from the rows,
-  unless they meet the rule for added water.
+  unless they meet the rule for added water. A higher total is asked about, as above.
 
 ## The code
 

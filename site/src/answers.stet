@@ -7,6 +7,9 @@ import ./units { Unit }
 
 pub type Choice = count_as(Kind) | leave_out
 
+// Something unlikely about a line, with the figures that its text alone doesn't settle.
+pub type Concern = | higher_total(rows_water: Int)
+
 pub table Setting     | label: Str                   | usual: Str | advice: Str {
   max_ratio           | "Highest water-cement ratio" | ""         | "Enter a ratio from 0.20 to 1, such as 0.45."
   cement_tolerance    | "Cement tolerance"           | "1"        | "Enter 0 to 100."
@@ -38,6 +41,7 @@ pub data Load {
   has_confirmed_columns: Bool = false,
   choices: Map<Text, Choice> = Map(),
   moistures: Map<Text, Text> = Map(),
+  confirmed: Map<Text, Concern> = Map(),
 }
 
 pub data Answers { project: Project = Project {}, load: Load = Load {} }

@@ -3,6 +3,7 @@ import widgets/toasts
 import ./desk
 import ./views/aggregates { Aggregates }
 import ./views/bucket_diagram { BucketDiagram }
+import ./views/concern_questions { ConcernQuestions }
 import ./views/departures { Departures }
 import ./views/example_picker { ExamplePicker }
 import ./views/extra_water { ExtraWater }
@@ -30,6 +31,7 @@ view Page() {
           <h2 id="questions-title">"To confirm"</h2>
           <RowQuestions/>
           <FigureQuestions/>
+          <ConcernQuestions/>
         </section>
         <LimitsForm/>
       </div>

@@ -1,7 +1,7 @@
 // The page's state. Everything that's shown is worked out from `given`.
 import storage
 import widgets/toasts
-import ./answers { Answers, Choice, Load, Project, Setting }
+import ./answers { Answers, Choice, Concern, Load, Project, Setting }
 import ./examples { Example }
 import ./form
 import ./lines { Line }
@@ -27,12 +27,19 @@ pub live has_own_ticket = not @saved.value.load.ticket.is_blank()
 
 live text = @given.load.ticket
 pub live is_too_long = ticket.is_too_long(@text)
-pub live pasted = ticket.read(if @is_too_long { "" } else { @text })
+pub live pasted = ticket.read_unless_too_long(@text)
 pub live has_ticket = not @pasted.entries.is_empty()
 pub live checked = review.of(@pasted, @given)
 pub live system = @checked.context.system
 
 fn change(edit_answers: fn(edit Answers)) {
+  store(it => {
+    edit_answers(edit it)
+    review.drop_lapsed(edit it)
+  })
+}
+
+fn store(edit_answers: fn(edit Answers)) {
   if edit @scratch is some((_, copied)) { return edit_answers(edit copied) }
   @saved.change(it => edit_answers(edit it))
 }
@@ -91,6 +98,15 @@ pub fn add_site_water(count: Int) {
 }
 
 pub fn confirm_columns(is_on: Bool) { change(it => it.load.has_confirmed_columns = is_on) }
+
+// None takes a confirmation back.
+pub fn confirm(line: Line, concern: Concern?) {
+  change(it => if concern is some(confirmed) {
+    it.load.confirmed[line.key] = confirmed
+  } else {
+    _ = it.load.confirmed.swap_remove(line.key)
+  })
+}
 
 pub fn choose(line: Line, choice: Choice) { change(it => lines.choose(edit it, line, choice)) }
 

@@ -58,15 +58,14 @@ pub fn correct(edit load: Load, typed: Str) {
     kept = lasting_keys(entries_of(load.ticket), entries_of(typed))
     load.choices.retain((key, _) => kept.has(key))
     load.moistures.retain((key, _) => kept.has(key))
+    load.confirmed.clear()
     load.has_confirmed_columns = false
   }
 
   load.ticket = typed
 }
 
-fn entries_of(text: Str) -> List<Entry> {
-  if ticket.is_too_long(text) { [] } else { ticket.read(text).entries }
-}
+fn entries_of(text: Str) -> List<Entry> { ticket.read_unless_too_long(text).entries }
 
 // A line is the same one if the ticket has it as many times as before. A remark that she has
 // counted stays counted, since nothing would ask about it again.

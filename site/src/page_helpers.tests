@@ -28,6 +28,11 @@ pub fn open_with(ticket_text: Str) -> BrowserTab {
   tab
 }
 
+pub fn paste_over(tab: BrowserTab, text: Str) {
+  tab.press_in("Ticket text", "ctrl+a")
+  tab.paste("Ticket text", text)
+}
+
 pub fn headline(tab: BrowserTab) -> Text { tab.texts(css("#verdict h2")).join("") }
 
 pub fn findings(tab: BrowserTab) -> List<Text> { tab.texts(css(".findings li")) }

@@ -41,13 +41,16 @@ fn DrawnTotal.text(self, excess: Int) -> Text {
     text = "{pick(facts.filter(fact => fact.bytes.any(it => it.is_digit())), draw)}|{text}"
   }
 
-  if @after is some(draw) { text += "|{pick(facts, draw)}" }
+  // Behind another fact, one with an amount is asked about, with a total or without one.
+  endings = facts.filter(fact => @before is none or not figures.has_amount(words.of(fact)))
+  if @after is some(draw) { text += "|{pick(endings, draw)}" }
   text.replace("#", "{(highest + excess).with_commas()}{unit}").replace("|", pick(gaps, @gap))
 }
 
 fn has_plain_sums(checked: Review) -> Bool {
   checked.judgment.account.water == reviewed("", 0).judgment.account.water
     and not checked.lines.any(line => line.is_unrecognized())
+    and checked.lines.all(line => line.entry.totals.is_empty() or line.entry.row is none)
 }
 
 test "a total asks exactly when it's over 3% above the rows, and is never offered as a row" (
@@ -78,4 +81,35 @@ test "design figures, trims, ratios and other totals ask nothing, however high" 
     "Total water to add: 360 gal",
   )
   expect (text, reviewed(text, place).judgment.allowance) == (text, :remaining(24))
+}
+
+fn totals_in(text: Str) -> List<Total> { all_in(words.of(text)) }
+
+test "a total's unit can come before it, and its point can mark thousands" {
+  expect totals_in("Total water (lb): 360") == [Total { number: 360, unit: :pound }]
+  expect totals_in("Total water 1.200 L") == [Total { number: 1200, unit: :liter }]
+  expect totals_in("Total water 290 lb/yd") == [Total { number: 290, unit: :pound }]
+  expect totals_in("Total water 360 %") == [] and totals_in("Actual 360") == []
+}
+
+test "a total with no unit is in gallons, unless that's more than a truck holds" {
+  (figure, is_higher) = each(("308", false), ("309", true), ("2,573", false), ("2,574", true))
+  expect (reviewed("Total water: {figure}", 8).judgment.allowance is none) == is_higher
+}
+
+test "a total of any size is compared" {
+  text = each("Total water: 999,999 gal", "Total water: 9223372036854775 gal")
+  expect reviewed(text, 8).judgment.doubts == [:higher_total(9)]
+}
+
+test "water that only looks like a total is still asked about" {
+  text = each(
+    "Actual water: 30 gal   Hot water 50 gal",
+    "Actual water: 30 gal on site",
+    "Actual water  30 gal  30 gal",
+    "Recyc actual water 30 gal",
+    "Actual 30 gal",
+    "Target 30 gal   Actual 30 gal",
+  )
+  expect (text, reviewed(text, 8).judgment.doubts) == (text, [:unrecognized_rows(1)])
 }

@@ -126,7 +126,7 @@ const paperwork = [
   "Max water added on site: # gal",
 ]
 
-test "paperwork, totals and limits ask nothing and change nothing" (
+test "paperwork, totals and limits change nothing, and only a higher total of water asks" (
   first: u16,
   number: u16,
   gap: u16,
@@ -134,7 +134,12 @@ test "paperwork, totals and limits ask nothing and change nothing" (
 ) {
   text = pick(paperwork, first).replace("#", "{number}").replace("|", pick(gaps, gap))
   checked = reviewed(text, place)
-  expect (text, checked.judgment.allowance) == (text, :remaining(24))
+  if number > 308 and (text.starts_with("Total water") or text.contains("Actual Water")) {
+    expect (text, checked.judgment.doubts) == (text, [:higher_total(Int(place) % 9 + 1)])
+  } else {
+    expect (text, checked.judgment.allowance) == (text, :remaining(24))
+  }
+
   expect checked.judgment.account.water == reviewed("", 0).judgment.account.water
 }
 

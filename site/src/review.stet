@@ -1,22 +1,30 @@
 // Goes from the inspector's answers to everything that the page shows.
 import ./account { Extra, all_cement, all_water }
 import ./allowance { is_within_ratio }
-import ./answers { Answers }
+import ./answers { Answers, Concern, Load }
+import ./concerns
 import ./form
 import ./ingredient { Ingredient }
 import ./limits { Limits }
 import ./line_rules { is_accounted_for, is_asked_rightly, is_system_of, key_of }
 import ./lines { Context, Line }
 import ./ticket { Ticket }
+import ./units { System }
 import ./verdict { Doubt, Judgment }
 
+// `rows_water` is the mixing water without what she typed.
 pub data Review {
   lines: List<Line>,
   items: List<Ingredient>,
   context: Context,
   limits: Limits,
   extra: Extra,
+  rows_water: Int,
   judgment: Judgment,
+}
+
+pub fn Review.concern_about(self, line: Line) -> Concern? {
+  concerns.about(line, @rows_water, @context.system)
 }
 
 pub fn of(pasted: Ticket, given: Answers) -> Review {
@@ -65,10 +73,21 @@ pub fn of(pasted: Ticket, given: Answers) -> Review {
     }
   }
 
+  // Nor while a plant's total is more than 3% above the rows, unless she chose to go by these rows.
+  claim result.rows_water == all_water(result.items, Extra {}, result.limits)
+  spec is_all_vouched_for = result.lines.all(line => {
+    concerns.is_vouched_for(line, result.rows_water, result.context.system, given.load)
+  })
+
+  claim if result.judgment.verdict == :passes or result.judgment.allowance is not none {
+    is_all_vouched_for
+  }
+
   // Nothing else holds a verdict back, so a page that refused every load wouldn't meet these
   // claims.
   claim (result.judgment.verdict != :undecided)
     == (has_no_open_question(pasted, result.lines, given, result.context)
+      and is_all_vouched_for
       and not result.items.any(item => item.lacks_moisture())
       and result.limits.max_ratio is not none
       and 0 < cement <= verdict.all_aggregate(result.items)
@@ -106,9 +125,29 @@ pub fn of(pasted: Ticket, given: Answers) -> Review {
   project_limits = form.limits_of(given.project)
   water_unit = context.system.water_unit()
   extra = form.extra_of(given.load, water_unit)
+  rows_water = account.add_up(items, Extra {}, project_limits).water
   doubts = doubts_about(pasted, settled, given, context)
+    + unconfirmed(settled, rows_water, context.system, given.load)
   judgment = verdict.judge(items, extra, project_limits, water_unit, earlier_doubts: doubts)
-  Review { lines: settled, items, context, limits: project_limits, extra, judgment }
+  Review { lines: settled, items, context, limits: project_limits, extra, rows_water, judgment }
+}
+
+fn unconfirmed(settled: [Line], rows_water: Int, system: System, load: Load) -> List<Doubt> {
+  claim result.is_empty()
+    == settled.all(line => concerns.is_vouched_for(line, rows_water, system, load))
+
+  settled.filter_map(line => match try concerns.open_about(line, rows_water, system, load) {
+    :higher_total(_) => Doubt.higher_total(line.entry.line)
+  })
+}
+
+// A confirmation ends when its figures change, even if they later change back.
+pub fn drop_lapsed(edit given: Answers) {
+  if given.load.confirmed.is_empty() { return }
+  checked = of(ticket.read_unless_too_long(given.load.ticket), given)
+  given.load.confirmed.retain((key, concern) => {
+    checked.lines.any(line => line.key == key and checked.concern_about(line) == concern)
+  })
 }
 
 spec fn has_no_open_question(

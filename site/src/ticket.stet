@@ -7,6 +7,7 @@ import ./heading { Heading }
 import ./labeled_row
 import ./labels
 import ./moisture { Basis }
+import ./plant_total { Total }
 import ./remarks
 import ./row { Row }
 import ./words { Word }
@@ -19,7 +20,7 @@ pub type Role = heading | remark | ingredient
 
 // `line` counts from 1. `row` is there whenever figures could be read, even in most remarks. An
 // addition meets the rule for added water and ice. If it's only figures, `caption` has the words
-// above them.
+// above them. `totals` only matter if the entry is set aside.
 pub data Entry {
   line: Size,
   text: Text,
@@ -30,12 +31,17 @@ pub data Entry {
   has_assumed_columns: Bool = false,
   is_addition: Bool = false,
   caption: Text? = none,
+  totals: List<Total> = [],
 }
 
 pub fn Entry.label_key(self) -> Text { @label.lower_ascii() }
 
 // `heading` is the text of the first one, and is none if the ticket has no heading.
 pub data Ticket { entries: List<Entry>, heading: Text? }
+
+pub fn read_unless_too_long(text: Str) -> Ticket {
+  read(if is_too_long(text) { "" } else { text })
+}
 
 pub fn read(text: Str) -> Ticket {
   lines = text.lines()
@@ -100,6 +106,8 @@ fn entries_on(line: [Word], number: Size, columns: Heading, is_in_table: Bool) -
       is_after_addition = true
     } else if additions.is_harmless(part) {
       entries.push(Entry { ..entry, role: :remark, row: none })
+    } else if not is_after_addition and is_only_totals(entry, part, columns, is_in_table) {
+      entries.push(Entry { ..entry, role: :remark, row: none })
     } else if entry.role == :ingredient and row.has_added_water(part, columns) {
       entries.push(as_addition(Entry { ..entry, row: none }, part))
     } else if is_doubtful_later_water(entry, part) {
@@ -110,6 +118,14 @@ fn entries_on(line: [Word], number: Size, columns: Heading, is_in_table: Bool) -
   }
 
   entries
+}
+
+// Whether a statement has the plant's totals, and nothing else that could be counted.
+fn is_only_totals(entry: Entry, statement: [Word], columns: Heading, is_in_table: Bool) -> Bool {
+  if entry.totals.is_empty() { return false }
+  if entry.role == :remark { return true }
+  rest = plant_total.rest_of(statement) else return false
+  not remarks.may_be_ingredient(rest, row.read(rest, columns), is_in_table)
 }
 
 // Water from the drum or the site has no tolerance, so a wrong figure wouldn't show as off target.
@@ -178,5 +194,6 @@ fn entry_for(part: [Word], line: Size, columns: Heading, is_in_table: Bool) -> E
     row: found,
     basis: table.heading.basis(),
     has_assumed_columns: table.heading.is_assumed and found?.target is not none,
+    totals: plant_total.all_in(part),
   }
 }

@@ -1,5 +1,5 @@
-import test_tabs { BrowserTab, css, open_tab }
-import ./page_helpers { figures, findings, headline, open_with, plain_ticket }
+import test_tabs { css, open_tab }
+import ./page_helpers { figures, findings, headline, open_with, paste_over, plain_ticket }
 
 with test_tabs
 
@@ -71,11 +71,6 @@ test "a new project forgets the limits and the labels, unless that's undone" {
   expect figures(tab) == ["0.504", "–", "–"] and tab.value("Cement tolerance") == "1"
   tab.click(css(".toast:first-child button", text: "Undo"))
   expect figures(tab) == ["0.418", "0.450", "23 gal"]
-}
-
-fn paste_over(tab: BrowserTab, text: Str) {
-  tab.press_in("Ticket text", "ctrl+a")
-  tab.paste("Ticket text", text)
 }
 
 test "water that's left out for one truck is asked about on the next, even if it's batched alike" {

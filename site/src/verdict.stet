@@ -5,13 +5,14 @@ import ./ingredient { Ingredient }
 import ./limits { Limits }
 import ./units { Unit }
 
-// A reason why the sums can't be trusted yet. The first four are found while reading the ticket
+// A reason why the sums can't be trusted yet. The first five are found while reading the ticket
 // and the form, and the rest here.
 pub type Doubt =
   | unrecognized_rows(count: Size)
   | assumed_columns
   | unknown_basis
   | unreadable_field(label: Text)
+  | higher_total(line: Size)
   | no_moisture(label: Text)
   | no_cement
   | too_little_aggregate

@@ -1,0 +1,74 @@
+import test_tabs { BrowserTab, css }
+import ./page_helpers { figures, findings, headline, open_with, paste_over, plain_ticket }
+
+with test_tabs
+
+const by_rows = "Go by the rows for this truck, line 9"
+
+fn is_held(tab: BrowserTab) -> Bool {
+  headline(tab) == "Can’t pass yet" and figures(tab)[2] == "–" and tab.count(css(".open")) == 1
+}
+
+test "a higher total shows both amounts, and going by the rows changes no sum" {
+  (line, amounts) = each(
+    ("Total water: 360 gal", "360 gal of water, but the rows come to 299.6 gal."),
+    ("Total water: 309 gal", "309 gal of water, but the rows come to 299.6 gal."),
+    ("Actual water: 3,000 lb", "3,000 lb of water, but the rows come to 2,498.3 lb."),
+  )
+  tab = open_with("{plain_ticket}\n{line}")
+  expect is_held(tab) and tab.texts(css(".question code")) == [line]
+  expect findings(tab) == ["The plant’s total on line 9 is more water than the rows come to."]
+  expect tab.texts(css(".asked"))[0].starts_with("The plant’s total is {amounts}")
+
+  tab.click(by_rows)
+  expect headline(tab) == "Within limits" and figures(tab) == ["0.417", "0.450", "24 gal"]
+  tab.click(by_rows)
+  expect is_held(tab)
+}
+
+test "site water neither answers a higher total nor unsettles her answer, and nor does a reload" {
+  tab = open_with("{plain_ticket}\nTotal water: 309 gal")
+  tab.type("Added on site", "10")
+  expect is_held(tab)
+  tab.click(by_rows)
+  tab.type("Added on site", "20")
+  tab.reload()
+  expect figures(tab)[2] == "4 gal"
+}
+
+test "a lower total, a design figure, a trim and a ratio ask nothing" {
+  tab = open_with(plain_ticket)
+  for line in [
+    "Total water: 308 gal",
+    "Total water: 250 gal",
+    "Design water: 360 gal",
+    "Trim water: 30 gal",
+    "Actual W/C 0.52",
+    "Design 310.0 gl   Actual 298.0 gl   To Add: 12.0 gl",
+  ] {
+    paste_over(tab, "{plain_ticket}\n{line}")
+    expect (line, tab.count(css(".question")), figures(tab)[2]) == (line, 0, "24 gal")
+  }
+}
+
+test "a footer gives away a lost row, and going by the rows lapses if either amount changes" {
+  rows = plain_ticket.lines().filter(line => not line.starts_with("SAND")).join("\n")
+  text = "{rows}\nDesign 310.0 gl   Actual 298.0 gl   To Add: 12.0 gl"
+  tab = open_with(text)
+  expect is_held(tab) and tab.texts(css(".asked"))[0].contains("the rows come to 229.4 gal")
+  tab.click("Go by the rows for this truck, line 8")
+  expect figures(tab) == ["0.319", "0.450", "94 gal"]
+
+  paste_over(tab, each(text.replace("298.0", "299.0"), text.replace("250 gal", "249 gal")))
+  expect is_held(tab)
+  paste_over(tab, text)
+  expect is_held(tab)
+}
+
+test "going by the rows is for one truck" {
+  text = "{plain_ticket}\nTotal water: 360 gal"
+  tab = open_with(text)
+  tab.click(by_rows)
+  paste_over(tab, text.replace("1042", "1043"))
+  expect is_held(tab)
+}
