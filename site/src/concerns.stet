@@ -1,5 +1,6 @@
 // Finds the figures that can be read and used, but are unlikely enough to need her word.
 import ./answers { Concern, Load }
+import ./ingredient { Ingredient }
 import ./lines { Line }
 import ./plant_total { Total }
 import ./units { System }
@@ -11,8 +12,21 @@ pub spec fn has_higher_total(line: Line, rows_water: Int, system: System) -> Boo
   })
 }
 
+// Sand nearly always has water on its surface, and stone is seldom far from saturated.
+pub spec fn is_unlikely_dry(item: Ingredient) -> Bool {
+  item.actual > 0 and match (item.kind, item.moisture) {
+    (:sand, some(:total(content, absorption))) => content <= absorption
+    (:sand, some(:free(content, _))) => content <= 0
+    (:stone, some(:total(content, absorption))) => content.units < absorption.units - 2000
+    (:stone, some(:free(content, _))) => content < -2
+    else => false
+  }
+}
+
 // She has confirmed whatever is unlikely about this line, at just the figures that it has now.
 pub spec fn is_vouched_for(line: Line, rows_water: Int, system: System, load: Load) -> Bool {
+  if line.status is :counted(item) and is_unlikely_dry(item) { return load.confirmed.has(line.key) }
+
   not has_higher_total(line, rows_water, system)
     or load.confirmed.get(line.key) == :higher_total(rows_water)
 }

@@ -73,7 +73,7 @@ pub fn of(pasted: Ticket, given: Answers) -> Review {
     }
   }
 
-  // Nor while a plant's total is more than 3% above the rows, unless she chose to go by these rows.
+  // Nor while a higher total or unlikely dryness is unconfirmed.
   claim result.rows_water == all_water(result.items, Extra {}, result.limits)
   spec is_all_vouched_for = result.lines.all(line => {
     concerns.is_vouched_for(line, result.rows_water, result.context.system, given.load)
@@ -81,6 +81,15 @@ pub fn of(pasted: Ticket, given: Answers) -> Review {
 
   claim if result.judgment.verdict == :passes or result.judgment.allowance is not none {
     is_all_vouched_for
+  }
+
+  // No sand leaves the mix as dry as it found it, or drier, without her word.
+  claim if result.judgment.allowance is not none and given.load.confirmed.is_empty() {
+    every line in result.lines {
+      if line.status is :counted(item) and item.kind == :sand and item.actual > 0 {
+        account.mixing_water(item, result.limits) > 0
+      }
+    }
   }
 
   // Nothing else holds a verdict back, so a page that refused every load wouldn't meet these
