@@ -202,6 +202,17 @@ lone "Actual 298 gal", is first asked about as one, and is compared once you lea
 **The page can miss** a total that's garbled, has a space between its thousands, or stands on the line
 below its name.
 
+## Unlikely dryness
+
+Dry aggregate adds to the allowance, so you're asked to confirm these figures, printed or typed:
+
+- Batched sand that has no free water.
+- Batched stone whose total moisture is more than 2 points below its absorption, or whose free
+  moisture is below -2%.
+
+Confirming them, or going by the rows, changes no sum. It's for one truck, survives a reload, and
+lapses when its line's text, a typed figure for that line, or for a total the rows' water, changes.
+
 ## What was decided where the brief is silent
 
 - **Total or free moisture is never guessed.** Unless the ticket says which, the page asks. Total

@@ -2,13 +2,13 @@
 // number stops a pass and doesn't quietly leave an older value in force.
 import json { Json }
 import ./ingredient { Kind }
-import ./moisture { Basis }
+import ./moisture { Basis, Moisture }
 import ./units { Unit }
 
 pub type Choice = count_as(Kind) | leave_out
 
 // Something unlikely about a line, with the figures that its text alone doesn't settle.
-pub type Concern = | higher_total(rows_water: Int)
+pub type Concern = higher_total(rows_water: Int) | dry(Moisture)
 
 pub table Setting     | label: Str                   | usual: Str | advice: Str {
   max_ratio           | "Highest water-cement ratio" | ""         | "Enter a ratio from 0.20 to 1, such as 0.45."

@@ -3,7 +3,7 @@ import ./answers { Concern, Load }
 import ./ingredient { Ingredient }
 import ./lines { Line }
 import ./plant_total { Total }
-import ./units { System }
+import ./units { Number, System }
 
 // `rows_water` is the mixing water of the counted rows, without the water that she typed.
 pub spec fn has_higher_total(line: Line, rows_water: Int, system: System) -> Bool {
@@ -25,13 +25,16 @@ pub spec fn is_unlikely_dry(item: Ingredient) -> Bool {
 
 // She has confirmed whatever is unlikely about this line, at just the figures that it has now.
 pub spec fn is_vouched_for(line: Line, rows_water: Int, system: System, load: Load) -> Bool {
-  if line.status is :counted(item) and is_unlikely_dry(item) { return load.confirmed.has(line.key) }
+  if line.status is :counted(item) and is_unlikely_dry(item) {
+    return item.moisture is some(used) and load.confirmed.get(line.key) == :dry(used)
+  }
 
   not has_higher_total(line, rows_water, system)
     or load.confirmed.get(line.key) == :higher_total(rows_water)
 }
 
 pub fn about(line: Line, rows_water: Int, system: System) -> Concern? {
+  if line.status is :counted(item) { return dryness(item) }
   if higher_total(line, rows_water, system) is none { none } else { :higher_total(rows_water) }
 }
 
@@ -41,6 +44,19 @@ pub fn open_about(line: Line, rows_water: Int, system: System, load: Load) -> Co
 
   concern = try about(line, rows_water, system)
   if load.confirmed.get(line.key) == concern { none } else { concern }
+}
+
+const stone_shortfall: Number = 2
+
+fn dryness(item: Ingredient) -> Concern? {
+  used = try item.moisture
+  is_too_dry = match item.kind {
+    :sand => used.surplus() <= 0
+    :stone => used.surplus() < -stone_shortfall.units
+    else => false
+  }
+
+  if is_too_dry and item.actual > 0 { :dry(used) } else { none }
 }
 
 const leeway_percent = 3

@@ -72,3 +72,47 @@ test "going by the rows is for one truck" {
   paste_over(tab, text.replace("1042", "1043"))
   expect is_held(tab)
 }
+
+const sand_is_right = "These figures are right for this truck, line 5"
+const stone_is_right = "These figures are right for this truck, line 6"
+
+test "dry sand is confirmed for one truck, and the sums are then as printed" {
+  text = plain_ticket.replace("6.0%", "0.0%")
+  tab = open_with(text)
+  expect is_held(tab)
+    and tab.texts(css(".asked"))[0]
+      .starts_with("At 0% total moisture, 1.5% absorption, this sand has no free water.")
+  tab.click(sand_is_right)
+  tab.reload()
+  expect headline(tab) == "Within limits" and figures(tab) == ["0.285", "0.450", "119 gal"]
+
+  tab.click("Next truck")
+  tab.paste("Ticket text", text)
+  expect is_held(tab)
+}
+
+fn with_stone_absorption(percent: Str) -> Text {
+  plain_ticket.replace("0.5%             1.5%", "0.5%             {percent}%")
+}
+
+test "thirsty stone is confirmed from over 2 points, and again when its figures change" {
+  tab = open_with(with_stone_absorption("2.5"))
+  expect figures(tab) == ["0.387", "0.450", "45 gal"] and tab.count(css(".question")) == 0
+  paste_over(tab, with_stone_absorption("2.6"))
+  expect is_held(tab)
+  tab.click(stone_is_right)
+  expect figures(tab) == ["0.384", "0.450", "47 gal"]
+  paste_over(tab, with_stone_absorption("5.1"))
+  expect is_held(tab)
+}
+
+test "typed figures are confirmed too, and each new one is confirmed afresh" {
+  tab = open_with(plain_ticket.replace("6.0%             1.5%", ""))
+  tab.type("Absorption of SAND", "1.5")
+  tab.type("Total moisture of SAND", "0")
+  expect is_held(tab)
+  tab.click(sand_is_right)
+  expect figures(tab)[2] == "119 gal"
+  tab.type(each("Absorption of SAND", "Total moisture of SAND"), "0.5")
+  expect is_held(tab)
+}

@@ -147,6 +147,7 @@ fn unconfirmed(settled: [Line], rows_water: Int, system: System, load: Load) -> 
 
   settled.filter_map(line => match try concerns.open_about(line, rows_water, system, load) {
     :higher_total(_) => Doubt.higher_total(line.entry.line)
+    :dry(_) => Doubt.unlikely_dryness(line.entry.line)
   })
 }
 

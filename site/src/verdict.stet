@@ -5,7 +5,7 @@ import ./ingredient { Ingredient }
 import ./limits { Limits }
 import ./units { Unit }
 
-// A reason why the sums can't be trusted yet. The first five are found while reading the ticket
+// A reason why the sums can't be trusted yet. The first six are found while reading the ticket
 // and the form, and the rest here.
 pub type Doubt =
   | unrecognized_rows(count: Size)
@@ -13,6 +13,7 @@ pub type Doubt =
   | unknown_basis
   | unreadable_field(label: Text)
   | higher_total(line: Size)
+  | unlikely_dryness(line: Size)
   | no_moisture(label: Text)
   | no_cement
   | too_little_aggregate

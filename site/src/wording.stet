@@ -79,6 +79,7 @@ fn explain(doubt: Doubt) -> Text {
     :unknown_basis => "Say whether the ticket’s moisture is total or free."
     :unreadable_field(label) => "“{label}” needs a number that’s in range."
     :higher_total(line) => "The plant’s total on line {line} is more water than the rows come to."
+    :unlikely_dryness(line) => "The aggregate on line {line} is unusually dry. Confirm its figures."
     :no_moisture(label) => "The moisture figures for {label} are incomplete."
     :no_cement => "No cement has been counted."
     :too_little_aggregate =>

@@ -6,6 +6,7 @@ import ../desk
 import ../lines { Line }
 import ../show
 import ../units { System }
+import ../wording
 
 pub view ConcernQuestions() {
   for line in desk.checked.lines key line.key {
@@ -44,7 +45,20 @@ fn ask(concern: Concern, line: Line, system: System) -> Text {
         + "{show.count_of(rows_water, unit, 1)} {unit.symbol}. Look for a row that’s missing or "
         + "misread, and correct the ticket’s text."
     }
+    :dry(used) => {
+      finding = if line.ingredient()?.kind == :sand {
+        "this sand has no free water"
+      } else {
+        "this stone is far from saturated"
+      }
+
+      "At {wording.describe_moisture(used)}, {finding}. That’s unusual, and a wrong figure could "
+        + "add to the allowance, so check with the plant."
+    }
   }
 }
 
-table answer(concern: Concern) -> Str { :higher_total(_) => "Go by the rows for this truck" }
+table answer(concern: Concern) -> Str {
+  :higher_total(_) => "Go by the rows for this truck"
+  :dry(_)          => "These figures are right for this truck"
+}
