@@ -1,4 +1,4 @@
-import test_tabs { css, open_tab }
+import test_tabs { BrowserTab, css, open_tab, wait }
 import ./page_helpers { figures, findings, headline, open_with, paste_over, plain_ticket }
 
 with test_tabs
@@ -112,4 +112,29 @@ test "pasting a tidied copy of the same ticket keeps its site water" {
   tab.type("Added on site", "30")
   paste_over(tab, plain_ticket.replace("CEMENT  ", "CEMENT I").replace("AIR", "AEA"))
   expect headline(tab) == "Outside limits" and figures(tab) == ["0.459", "0.450", "6 gal"]
+}
+
+fn empty_box(tab: BrowserTab) { tab.type("Ticket text", "") }
+
+fn is_over_by_six(tab: BrowserTab) -> Bool {
+  headline(tab) == "Outside limits" and figures(tab) == ["0.459", "0.450", "6 gal"]
+}
+
+test "a ticket that's cut out and pasted back keeps its water, and another doesn't get it" {
+  tab = open_with(plain_ticket)
+  tab.type("Added on site", "30")
+  empty_box(tab)
+  wait(10m)
+  tab.reload()
+  tab.paste("Ticket text", plain_ticket)
+  expect is_over_by_six(tab)
+
+  tab.click("Too wet")
+  empty_box(tab)
+  tab.click("Back to my ticket")
+  expect is_over_by_six(tab)
+
+  empty_box(tab)
+  tab.paste("Ticket text", plain_ticket.replace("1042", "1043"))
+  expect tab.value("Added on site") == "" and figures(tab)[2] == "24 gal"
 }
