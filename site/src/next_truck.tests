@@ -167,3 +167,45 @@ test "a figure that every truck's ticket shares isn't taken for its number" {
   before = first_ticket.replace("Ticket 1042   Truck 7", top)
   expect is_another_ticket(before, with_other_weights(before, [true; 5]))
 }
+
+type Emptying = cut | cut_to_a_space | cut_in_two_halves | backspace | delete_from_the_top
+
+fn emptied(way: Emptying, text: Text) -> List<Text> {
+  match way {
+    :cut => [""]
+    :cut_to_a_space => [" ", "", "\n"]
+    :cut_in_two_halves => [text[text.size / 2..], ""]
+    :backspace => List.filled_by(text.size, n => text[..text.size - 1 - n])
+    :delete_from_the_top => List.filled_by(text.size, n => text[n + 1..])
+  }
+}
+
+test "however the box is emptied, the same text gets back all that she had entered" (
+  way: Emptying,
+  has_number: Bool,
+) {
+  text = if has_number { Text(first_ticket) } else { first_ticket.replace("Ticket 1042", "Acme") }
+  load = answered(text)
+  expect after_edits(load, emptied(way, text) + [text]) == load
+}
+
+test "a ticket with the same number gets what a correction would, and any other text nothing" (
+  way: Emptying,
+  changes: [Bool; 5],
+) {
+  load = answered(first_ticket)
+  empty = after_edits(load, emptied(way, first_ticket))
+  tidied = with_other_weights(first_ticket, changes)
+  expect after_edits(empty, [tidied]) == after_edits(load, [tidied])
+
+  other = each(tidied.replace("1042", each("1043", "104", "10420", "")), "C")
+  expect after_edits(empty, [other]) == Load { ticket: other }
+}
+
+test "another number that's pasted over what's left of a ticket gets none of its water" (
+  kept: u16,
+) {
+  remains = first_ticket[..Int(kept) % first_ticket.size]
+  after = first_ticket.replace("1042", "1043")
+  expect after_edits(answered(first_ticket), [remains, after]) == Load { ticket: after }
+}

@@ -138,3 +138,24 @@ test "a ticket that's cut out and pasted back keeps its water, and another doesn
   tab.paste("Ticket text", plain_ticket.replace("1042", "1043"))
   expect tab.value("Added on site") == "" and figures(tab)[2] == "24 gal"
 }
+
+test "nothing short of another whole ticket takes her own truck away from inside an example" {
+  tab = open_with(plain_ticket)
+  tab.type("Added on site", "30")
+  tab.click("Wet sand")
+  example = tab.value("Ticket text")
+  empty_box(tab)
+  tab.paste("Ticket text", each(example, "x"))
+  tab.click("Back to my ticket")
+  expect is_over_by_six(tab)
+}
+
+test "nor does her own ticket, pasted into an example" {
+  tab = open_with(plain_ticket)
+  tab.type("Added on site", "30")
+  if each(false, true) { empty_box(tab) }
+  tab.click("Wet sand")
+  if each(false, true) { empty_box(tab) }
+  tab.paste("Ticket text", plain_ticket)
+  expect is_over_by_six(tab) and not tab.is_visible("Made-up example")
+}
