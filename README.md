@@ -134,18 +134,28 @@ have been tried, and a layout that the page can't read has to be tidied in the t
 
 ## The next truck
 
-An edit starts the next truck, with a notice and an Undo, if it replaces two lines or more, empties a
-box that had two or more, or swaps the number after the word "Ticket" for another of the same length.
-But it never does if the ticket keeps a plain number of three digits or more, straight after that
-word. Any other edit is a correction, and it's proved that a correction keeps the water that you
-typed. (next_truck)
+An edit starts the next truck, with a notice and an Undo, if it replaces two lines or more, or swaps
+the number after the word "Ticket" for another of the same length. But it never does if the ticket
+keeps a plain number of three digits or more, straight after that word. Pasting a ticket with another
+plain number over what's left of a partly erased one starts the next truck too. Any other edit is a
+correction, and it's proved that a correction keeps the water that you typed. (next_truck)
+
+Emptying the box, at once or key by key, is proved to forget nothing. If the next text in it is the
+same ticket (the same text, or the same plain number), that's a correction, however long you waited
+and after a reload. Any other text starts the next truck, and clears any water that you typed
+meanwhile. "Next truck" always clears the load.
+
+Emptying an example's box never touches your own truck, and nor does putting the example back or
+typing into that box. A ticket that you paste into an example is yours, and starts the next truck
+unless it's the same ticket that you had.
 
 The typed water is in the unit that's shown beside it. That follows the ticket's first weight, so
 check it if you change the ticket's units.
 
 When a correction adds or removes several lines at once, your answers about lines that have gone or
-doubled are dropped, and assumed columns are asked about again. That covers a ticket that's pasted
-beside the last, or into a box that was erased by hand, though the last truck's typed water can stay.
+doubled are dropped, and assumed columns and a higher total are asked about again. That covers a ticket
+with no plain number that's pasted beside the last, or over a scrap of it, though the last truck's
+typed water can stay.
 
 The page can't tell a ticket that's retyped over the last key by key, or one that differs in a single
 line and has no such number. Press "Next truck" for those.

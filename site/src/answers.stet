@@ -33,7 +33,8 @@ pub data Project {
 }
 
 // What's true of one truck alone. The maps are keyed by a row's whole text, so an answer can't
-// pass to a row with other figures.
+// pass to a row with other figures. If the latest edits have only shortened the ticket, `erased`
+// has its text before the first of them and before the last.
 pub data Load {
   ticket: Text = "",
   in_drum: Text = "",
@@ -42,6 +43,7 @@ pub data Load {
   choices: Map<Text, Choice> = Map(),
   moistures: Map<Text, Text> = Map(),
   confirmed: Map<Text, Concern> = Map(),
+  erased: List<Text> = [],
 }
 
 pub data Answers { project: Project = Project {}, load: Load = Load {} }

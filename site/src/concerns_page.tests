@@ -116,3 +116,20 @@ test "typed figures are confirmed too, and each new one is confirmed afresh" {
   tab.type(each("Absorption of SAND", "Total moisture of SAND"), "0.5")
   expect is_held(tab)
 }
+
+test "confirmations wait in an emptied box for their own ticket, and no other" {
+  text = "{plain_ticket.replace("6.0%", "0.0%")}\nTotal water: 360 gal"
+  tab = open_with(text)
+  tab.click(sand_is_right)
+  tab.click(by_rows)
+  if each(false, true) { paste_over(tab, text[..text.size - 5]) }
+  tab.type("Ticket text", "")
+  tab.type("Added on site", "10")
+  tab.reload()
+  tab.paste("Ticket text", text)
+  expect figures(tab)[2] == "109 gal"
+
+  tab.type("Ticket text", "")
+  tab.paste("Ticket text", text.replace("1042", "1043"))
+  expect figures(tab)[2] == "–" and tab.count(css(".open")) == 2
+}

@@ -49,14 +49,42 @@ pub fn show_example(chosen: Example) { @scratch = (chosen, chosen.answers()) }
 pub fn leave_example() { @scratch = none }
 
 pub fn set_ticket(typed: Str) {
-  if next_truck.is_another_ticket(@text, typed) { return start_load(typed) }
-  change(it => next_truck.correct(edit it.load, typed))
+  if not next_truck.is_started_by(typed, @given.load) { return correct_ticket(typed) }
+  if @scratch is none { return start_load(typed) }
+
+  // A few words in an example's emptied box mustn't cost her the truck that she has.
+  if @text.is_blank() and not is_whole_ticket(typed) and @saved.value.load != (Load {}) {
+    return change(it => it.load = Load { ticket: typed })
+  }
+
+  leave_example_for(typed)
+}
+
+pub fn is_whole_ticket(typed: Str) -> Bool { typed.trim().lines().size > 2 }
+
+pub fn leave_example_for(typed: Str) {
+  leave_example()
+  is_same = next_truck.copy_of(typed, @saved.value.load) is not none
+  if is_same { correct_ticket(typed) } else { start_load(typed) }
+}
+
+// A ticket that's being erased may be pasted back, so nothing lapses on the way.
+fn correct_ticket(typed: Str) {
+  store(it => {
+    is_erasing = next_truck.is_erasing(it.load.ticket, typed)
+    next_truck.correct(edit it.load, typed)
+    if not is_erasing { review.drop_lapsed(edit it) }
+  })
 }
 
 // One truck's water and answers must not pass to the next, but the project's limits and labels do.
 pub fn start_load(pasted_text: Str) {
   leave_example()
-  last_load = copy @saved.value.load
+  var last_load = copy @saved.value.load
+  if last_load.ticket.is_blank() and last_load.erased.last() is some(emptied) {
+    next_truck.correct(edit last_load, emptied)
+  }
+
   @saved.change(it => it.load = Load { ticket: pasted_text })
   if last_load != (Load {}) { offer_load_back(last_load) }
 }

@@ -3,14 +3,45 @@ import ./answers { Load }
 import ./lines
 import ./ticket { Entry }
 
+// Emptying the box decides nothing, since the ticket may be on its way back.
+pub fn is_started_by(typed: Str, load: Load) -> Bool {
+  claim if typed.is_blank() { not result }
+
+  if typed.is_blank() { return false }
+  if load.ticket.is_blank() {
+    return not load.erased.is_empty() and copy_of(typed, load) is none
+  }
+
+  is_another_ticket(load.ticket, typed) or is_pasted_over_remains(typed, load)
+}
+
+// The load's own ticket, as it last stood, if this has the same text or the same plain number.
+pub fn copy_of(text: Str, load: Load) -> Text? {
+  known: List<Text> = if load.ticket.is_blank() { load.erased } else { [load.ticket] }
+  known.last_where(own => squeezed(own) == squeezed(text))
+    else known.first_where(own => has_same_number(own, text))
+}
+
+// What's left of a ticket may have lost its number.
+fn is_pasted_over_remains(typed: Str, load: Load) -> Bool {
+  last = plain_number(load.erased.first() else "") else return false
+  next = plain_number(typed) else return false
+  last != next
+    and not has_same_number(load.ticket, typed)
+    and lines_only_in(typed, load.ticket) >= 2
+}
+
 // Typing changes one line at a time. Two tickets from one plant share many lines, and can share all
 // but the one with their number. A ticket that keeps its number is the same one, however it's
 // tidied.
-pub fn is_another_ticket(before: Str, after: Str) -> Bool {
-  if plain_number(before) is some(number) and plain_number(after) == number { return false }
+fn is_another_ticket(before: Str, after: Str) -> Bool {
+  if has_same_number(before, after) { return false }
   has_other_number(before, after)
-    or (lines_only_in(before, after) >= 2
-      and (after.is_blank() or lines_only_in(after, before) >= 2))
+    or (lines_only_in(before, after) >= 2 and lines_only_in(after, before) >= 2)
+}
+
+fn has_same_number(before: Str, after: Str) -> Bool {
+  plain_number(before) is some(number) and plain_number(after) == number
 }
 
 // Typing or erasing a digit changes a number's length, unless that's its only digit.
@@ -54,15 +85,32 @@ pub fn correct(edit load: Load, typed: Str) {
   // Forgetting her water would add to the allowance.
   claim load.in_drum == old load.in_drum and load.on_site == old load.on_site
 
-  if (typed.count("\n") - load.ticket.count("\n")).abs() >= 2 {
-    kept = lasting_keys(entries_of(load.ticket), entries_of(typed))
+  // Emptying the box forgets nothing at all.
+  claim if typed.is_blank() {
+    identical(load, Load { ..old load, ticket: load.ticket, erased: load.erased })
+  }
+
+  before: Text = copy_of(typed, load) else load.ticket
+  if not typed.is_blank() and (typed.count("\n") - before.count("\n")).abs() >= 2 {
+    kept = lasting_keys(entries_of(before), entries_of(typed))
     load.choices.retain((key, _) => kept.has(key))
     load.moistures.retain((key, _) => kept.has(key))
     load.confirmed.retain((key, concern) => kept.has(key) and concern is :dry(_))
     load.has_confirmed_columns = false
   }
 
+  if not is_erasing(load.ticket, typed) {
+    load.erased.clear()
+  } else if not load.ticket.is_blank() {
+    load.erased.truncate(1)
+    load.erased.push(load.ticket)
+  }
+
   load.ticket = typed
+}
+
+pub fn is_erasing(before: Str, after: Str) -> Bool {
+  after.is_blank() or (after.size < before.size and not before.is_blank())
 }
 
 fn entries_of(text: Str) -> List<Entry> { ticket.read_unless_too_long(text).entries }
@@ -89,9 +137,8 @@ fn lines_only_in(text: Str, other: Str) -> Int {
 
 fn squeezed(text: Str) -> Text { text.words().list().join("") }
 
-test "replacing or emptying a ticket starts another" {
+test "replacing a ticket starts another" {
   expect is_another_ticket("No. 1\nColumns\nSAND 100", "No. 2\nColumns\nSAND 101")
-  expect is_another_ticket("No. 1\nColumns\nSAND 100", "")
 }
 
 test "correcting, adding, removing, joining or splitting lines doesn't" {

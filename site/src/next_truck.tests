@@ -24,11 +24,7 @@ fn answered(text: Str) -> Load {
 // This follows desk.set_ticket, with the box holding each of the texts in turn.
 fn after_edits(take load: Load, texts: [Text]) -> Load {
   for text in texts {
-    if is_another_ticket(load.ticket, text) {
-      load = Load { ticket: text }
-    } else {
-      correct(edit load, text)
-    }
+    if is_started_by(text, load) { load = Load { ticket: text } } else { correct(edit load, text) }
   }
 
   load
@@ -108,7 +104,7 @@ test "a keystroke anywhere loses nothing that she has entered" (place: u16, key:
   typed = pick(keys, key)
   text = first_ticket[..at] + typed + first_ticket[at + if typed.is_empty() { 1 } else { 0 }..]
   load = answered(first_ticket)
-  expect after_edits(load, [text]) == Load { ..load, ticket: text }
+  expect Load { ..after_edits(load, [text]), erased: [] } == Load { ..load, ticket: text }
 }
 
 test "cutting out lines or pasting more keeps the water, and the answers about other lines" (
@@ -168,13 +164,12 @@ test "a figure that every truck's ticket shares isn't taken for its number" {
   expect is_another_ticket(before, with_other_weights(before, [true; 5]))
 }
 
-type Emptying = cut | cut_to_a_space | cut_in_two_halves | backspace | delete_from_the_top
+type Emptying = cut | cut_to_a_space | backspace | delete_from_the_top
 
 fn emptied(way: Emptying, text: Text) -> List<Text> {
   match way {
     :cut => [""]
     :cut_to_a_space => [" ", "", "\n"]
-    :cut_in_two_halves => [text[text.size / 2..], ""]
     :backspace => List.filled_by(text.size, n => text[..text.size - 1 - n])
     :delete_from_the_top => List.filled_by(text.size, n => text[n + 1..])
   }
@@ -208,4 +203,16 @@ test "another number that's pasted over what's left of a ticket gets none of its
   remains = first_ticket[..Int(kept) % first_ticket.size]
   after = first_ticket.replace("1042", "1043")
   expect after_edits(answered(first_ticket), [remains, after]) == Load { ticket: after }
+}
+
+// Cutting out several lines drops the answers about them, as any correction does.
+test "a ticket that's cut out in two parts keeps its water, whichever text comes back" (at: u16) {
+  text = first_ticket.replace("Ticket 1042", "Acme")
+  rest = text[Int(at) % text.size..]
+  back = after_edits(answered(text), [rest, "", each(text, Text(rest))])
+  expect (back.in_drum, back.on_site) == ("2", "10")
+}
+
+test "water that's typed before the first ticket is that truck's" {
+  expect after_edits(Load { in_drum: "2" }, [" ", first_ticket]).in_drum == "2"
 }

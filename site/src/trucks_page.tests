@@ -159,3 +159,21 @@ test "nor does her own ticket, pasted into an example" {
   tab.paste("Ticket text", plain_ticket)
   expect is_over_by_six(tab) and not tab.is_visible("Made-up example")
 }
+
+test "“Next truck” clears an emptied box's water too, and Undo brings back its ticket" {
+  tab = open_with(plain_ticket)
+  tab.type("Added on site", "30")
+  empty_box(tab)
+  tab.click("Next truck")
+  tab.paste("Ticket text", plain_ticket)
+  expect figures(tab)[2] == "24 gal"
+  tab.click("Undo")
+  expect is_over_by_six(tab)
+}
+
+test "a ticket that's typed into the first visit's emptied example is her own" {
+  tab = open_tab("/")
+  empty_box(tab)
+  tab.type("Ticket text", "T")
+  expect not tab.is_visible("Made-up example") and tab.value("Added on site") == ""
+}

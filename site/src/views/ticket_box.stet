@@ -36,7 +36,7 @@ pub view TicketBox() {
         on.paste={
           if replaces_example(event.text) {
             event.prevent_default()
-            desk.start_load(event.text)
+            desk.leave_example_for(event.text)
           }
         }
         on.input={desk.set_ticket(value)}
@@ -74,9 +74,12 @@ view LeaveButton() {
   }
 }
 
-// A whole ticket that's pasted into an example is hers, wherever the caret was.
+// A whole ticket that's pasted into an example is hers, wherever the caret was. An emptied box may
+// only be getting the example back.
 fn replaces_example(pasted_text: Str) -> Bool {
-  desk.example is not none and pasted_text.trim().lines().size > 2
+  desk.example is not none
+    and not desk.given.load.ticket.is_blank()
+    and desk.is_whole_ticket(pasted_text)
 }
 
 // A footer can have several entries on one line, and the margin has room for the one that matters.
