@@ -53,3 +53,21 @@ test "playing with an example leaves her own truck alone" {
   tab.click("Back to my ticket")
   expect figures(tab) == ["0.417", "0.450", "24 gal"]
 }
+
+const ratio = "Highest water-cement ratio"
+const on_target = plain_ticket.replace("1,000 lb", "1,020 lb")
+
+test "limits that she types on her first visit judge her ticket, and later examples leave them" {
+  tab = open_tab("/")
+  tab.type(ratio, "0.42")
+  tab.type("Water tolerance", "0.5")
+  tab.paste("Ticket text", on_target)
+  expect headline(tab) == "Outside limits" and figures(tab)[..2] == ["0.417", "0.420"]
+  expect findings(tab) == ["WATER is 0.80% under its target, beyond the 0.5% allowed."]
+  expect tab.value("Added on site") == ""
+
+  tab.click("Wet sand")
+  tab.type(ratio, "0.60")
+  tab.click("Back to my ticket")
+  expect tab.value(ratio) == "0.42"
+}
