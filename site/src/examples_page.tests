@@ -1,4 +1,5 @@
-import test_tabs { open_tab }
+import test_tabs { BrowserTab, css, open_tab }
+import ./answers { Setting }
 import ./page_helpers { figures, findings, headline, open_with, plain_ticket }
 
 with test_tabs
@@ -70,4 +71,66 @@ test "limits that she types on her first visit judge her ticket, and later examp
   tab.type(ratio, "0.60")
   tab.click("Back to my ticket")
   expect tab.value(ratio) == "0.42"
+}
+
+type Route = button | paste | empty_then_paste | empty_then_type | another_example | reload | undo
+
+fn leave_example(tab: BrowserTab, route: Route) {
+  match route {
+    :button => tab.click(css("#ticket-title + button"))
+    :paste => tab.paste("Ticket text", on_target)
+    :empty_then_paste => {
+      tab.type("Ticket text", "")
+      tab.paste("Ticket text", on_target)
+    }
+    :empty_then_type => {
+      tab.type("Ticket text", "")
+      tab.type("Ticket text", "T")
+    }
+    :another_example => {
+      tab.click("Too wet")
+      leave_example(tab, :button)
+    }
+    :reload => tab.reload()
+    :undo => tab.click("Undo")
+  }
+}
+
+fn settings(tab: BrowserTab) -> List<Text> { Setting.all.map(setting => tab.value(setting.label)) }
+
+test "by every route, just the limits that she typed and didn't have become her project's" {
+  set_time_limit(120s)
+  route = each(Route.all)
+  tab = open_tab("/")
+  tab.click("Use my own ticket")
+  tab.type("Cement tolerance", "1.5")
+  tab.type("Aggregate tolerance", "")
+  if route == :undo {
+    tab.paste("Ticket text", on_target)
+    tab.click("Next truck")
+  }
+
+  tab.click("Wet sand")
+  for setting in Setting.all {
+    if setting != :max_ratio { tab.type(setting.label, "0.5") }
+  }
+
+  tab.type("Admixture tolerance", "")
+  tab.type("Left in the drum", "7")
+  tab.click("Count fly ash and slag as cement")
+  leave_example(tab, route)
+
+  expect not tab.is_visible("Made-up example")
+  expect settings(tab) == ["", "1.5", "0.5", "0.5", "3", "100"]
+  expect tab.value("Left in the drum") == "" and tab.value("Added on site") == ""
+  expect tab.is_checked("Count fly ash and slag as cement")
+}
+
+test "a label that she explains in an example stays there" {
+  tab = open_tab("/")
+  tab.click("Cryptic labels")
+  tab.click("Count as stone, line 6")
+  tab.type(ratio, "0.45")
+  tab.paste("Ticket text", on_target.replace("STONE", "CA-67"))
+  expect findings(tab)[0] == "1 row is unrecognized." and tab.value(ratio) == "0.45"
 }
