@@ -160,6 +160,14 @@ typed water can stay.
 The page can't tell a ticket that's retyped over the last key by key, or one that differs in a single
 line and has no such number. Press "Next truck" for those.
 
+## The examples
+
+When you leave an example for your own ticket, by any route, a ratio or a tolerance that you typed
+there becomes your project's, unless you had already typed that one for your project. That includes a
+reload, and going by way of another example. A blank field counts as not typed. An example's own
+figures, its labels, any water, the admixtures' share of water and whether fly ash counts never carry
+over.
+
 ## Added water and ice
 
 A line is never set aside without your say if it has a figure and either

@@ -46,7 +46,12 @@ pub data Load {
   erased: List<Text> = [],
 }
 
-pub data Answers { project: Project = Project {}, load: Load = Load {} }
+// `typed_in_example` waits until she leaves the examples. It's saved, since a reload leaves them too.
+pub data Answers {
+  project: Project = Project {},
+  load: Load = Load {},
+  typed_in_example: Map<Setting, Text> = Map(),
+}
 
 pub Answers is Json
 

@@ -13,7 +13,7 @@ import ./units { Number, Unit }
 
 live saved = storage.slot("answers", Answers {})
 
-// An example is a scratch copy, so its limits and labels never mix with her own project's. The
+// An example is a scratch copy, so its own limits and labels never mix with her project's. The
 // first visit opens on one.
 var scratch: (Example, Answers)? = if @saved.found is none {
   (Example.wet_sand, Example.wet_sand.answers())
@@ -46,7 +46,13 @@ fn store(edit_answers: fn(edit Answers)) {
 
 pub fn show_example(chosen: Example) { @scratch = (chosen, chosen.answers()) }
 
-pub fn leave_example() { @scratch = none }
+pub fn leave_example() {
+  @scratch = none
+  if @saved.value.typed_in_example.is_empty() { return }
+  @saved.change(it => examples.adopt_limits(edit it))
+}
+
+task leave_example_on_reload { if @scratch is none { leave_example() } }
 
 pub fn set_ticket(typed: Str) {
   if not next_truck.is_started_by(typed, @given.load) { return correct_ticket(typed) }
@@ -104,13 +110,14 @@ pub action start_project() {
   last_project = copy @saved.value.project
   @saved.change(it => it.project = Project {})
   if await toasts.show_with_button("The limits and remembered labels were cleared.", "Undo") {
-    leave_example()
     @saved.change(it => it.project = copy last_project)
+    leave_example()
   }
 }
 
 pub fn set_setting(setting: Setting, typed: Str) {
   change(it => it.project.settings[setting] = typed)
+  if @scratch is not none { @saved.change(it => it.typed_in_example[setting] = typed) }
 }
 
 pub fn set_counts_supplements(is_on: Bool) { change(it => it.project.counts_supplements = is_on) }

@@ -1,5 +1,5 @@
 // Made-up tickets, each of which shows something different.
-import ./answers { Answers }
+import ./answers { Answers, Project, Setting }
 
 pub table Example | title: Str       | max_ratio: Str | on_site: Str {
   wet_sand        | "Wet sand"       | "0.45"         | "5"
@@ -18,6 +18,28 @@ pub fn Example.answers(self) -> Answers {
   }
 
   given
+}
+
+// Makes the ratio and the tolerances that she typed into examples her project's, unless it has them.
+pub fn adopt_limits(edit own: Answers) {
+  claim every setting: Setting {
+    had = old own.project.settings.get(setting)
+    typed = old own.typed_in_example.get(setting)
+    is_adopted =
+      setting != :admixture_water and (had else "").is_blank() and not (typed else "").is_blank()
+    own.project.settings.get(setting) == if is_adopted { typed } else { had }
+  }
+
+  claim identical(own.project, Project { ..old own.project, settings: own.project.settings })
+  claim identical(own.load, old own.load) and own.typed_in_example.is_empty()
+
+  for setting, typed in own.typed_in_example {
+    has_own = not (own.project.settings.get(setting) else "").is_blank()
+    if setting == :admixture_water or has_own or typed.is_blank() { continue }
+    own.project.settings[setting] = typed
+  }
+
+  own.typed_in_example.clear()
 }
 
 const wet_sand = """
