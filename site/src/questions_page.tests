@@ -143,3 +143,25 @@ test "a second cement is counted once she says that it's more" {
   tab.click("Count as cement, line 9")
   expect figures(tab)[2] == "51 gal"
 }
+
+test "plain slag is asked about, and needs a moisture once she calls it stone" {
+  stone = "STONE       12,200 lb   12,090 lb   0.5%             1.5%"
+  tab = open_with(
+    plain_ticket.replace(plain_ticket.lines()[5], "{stone}\nSLAG        6,000 lb    6,000 lb")
+  )
+  expect findings(tab) == ["1 row is unrecognized."] and figures(tab)[2] == "–"
+  tab.type("What line 7 is", "Stone")
+  tab.click("Confirm line 7")
+  expect findings(tab) == ["The moisture figures for SLAG are incomplete."]
+}
+
+test "slag that's cement is asked about once for the project" {
+  text = plain_ticket.replace("FLY ASH", "SLAG   ")
+  tab = open_with(text)
+  expect findings(tab) == ["1 row is unrecognized."]
+  tab.click("Count as fly ash or slag, line 4")
+  expect figures(tab) == ["0.417", "0.450", "24 gal"]
+  tab.click("Next truck")
+  tab.paste("Ticket text", text.replace("1042", "1043").replace("1,020", "1,019"))
+  expect headline(tab) == "Within limits" and tab.count(css(".question")) == 0
+}
