@@ -1,5 +1,5 @@
 // Cement sets the allowance, so nothing may be added to it by mistake.
-import ./draw_helpers { reviewed }
+import ./draw_helpers { pick, reviewed }
 import ./labels
 
 // Each of these once raised the allowance from 24 gal to about 290.
@@ -45,3 +45,20 @@ test "slag of a cement's grade still is" {
 }
 
 expect labels.meaning("SLAG GRADE 100") == labels.Meaning { kind: :supplement, is_familiar: true }
+
+// None of these says that slag is a cement.
+const idle_words = ["", "1", "No. 2", "Natural", "Concrete", "Plant", "(lb)", "Type C", "Grade"]
+
+test "slag is never counted unasked, nor passed over, unless its label says that it's a cement" (
+  before: u16,
+  after: u16,
+  place: u16,
+) {
+  label = "{pick(idle_words, before)} {each("Slag", "SLAG")} {pick(idle_words, after)}".trim()
+  checked = reviewed("{label}   5,000 lb   5,000 lb", place)
+  expect (label, checked.judgment.account.cement)
+    == (label, reviewed("", 0).judgment.account.cement)
+  expect (label, checked.judgment.allowance) == (label, none)
+}
+
+expect reviewed("W/C 0.42   Slag 500 lb", 8).judgment.allowance is none
