@@ -241,6 +241,8 @@ lapses when its line's text, a typed figure for that line, or for a total the ro
   That's drier than oven-dry, so it counts as missing. With no absorption, the floor is -10%.
 - **A liquid admixture counts as water** by its whole volume, unless you enter a smaller share. Fly
   ash and slag count as cement, unless you turn that off. A gallon of water is 8.34 lb.
+- **Plain "Slag" may be an aggregate,** so it's asked about once for the project, like an unfamiliar
+  label. "Slag cement", "GGBFS", "GGBS" and slag of grade 80, 100 or 120 are familiar.
 - **An ingredient outside its tolerance fails the load,** even with water to spare. The tolerances
   start at 1% for cement, 2% for aggregate, and 3% for water and admixtures. Each row is checked by
   itself, against its target as printed. There's no starting value for the ratio.

@@ -46,7 +46,8 @@ pub data Load {
   erased: List<Text> = [],
 }
 
-// `typed_in_example` waits until she leaves the examples. It's saved, since a reload leaves them too.
+// `typed_in_example` waits until she leaves the examples. It's saved, since a reload leaves them
+// too.
 pub data Answers {
   project: Project = Project {},
   load: Load = Load {},

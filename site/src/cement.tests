@@ -40,7 +40,7 @@ test "a label with a stone's size or description is never counted as cement unas
 }
 
 test "slag of a cement's grade still is" {
-  label = each("Slag", "Slag 120", "GRADE 100 SLAG", "Slag 80", "Slag cement", "GGBS 50", "Slag 1")
+  label = each("Slag 120", "GRADE 100 SLAG", "Slag 80", "Slag cement", "GGBS 50", "GGBFS slag")
   expect reviewed("{label}   500 lb   500 lb", 8).judgment.allowance == :remaining(51)
 }
 

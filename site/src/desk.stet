@@ -52,7 +52,9 @@ pub fn leave_example() {
   @saved.change(it => examples.adopt_limits(edit it))
 }
 
-task leave_example_on_reload { if @scratch is none { leave_example() } }
+task leave_example_on_reload {
+  if @scratch is none { leave_example() }
+}
 
 pub fn set_ticket(typed: Str) {
   if not next_truck.is_started_by(typed, @given.load) { return correct_ticket(typed) }

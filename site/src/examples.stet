@@ -10,6 +10,7 @@ pub table Example | title: Str       | max_ratio: Str | on_site: Str {
 pub fn Example.answers(self) -> Answers {
   var given = Answers {}
   given.project.settings[:max_ratio] = @max_ratio
+  if self == :too_wet { given.project.labels["slag"] = :supplement }
   given.load.on_site = @on_site
   given.load.ticket = match self {
     :wet_sand => wet_sand
@@ -20,7 +21,8 @@ pub fn Example.answers(self) -> Answers {
   given
 }
 
-// Makes the ratio and the tolerances that she typed into examples her project's, unless it has them.
+// Makes the ratio and the tolerances that she typed into examples her project's, unless it has
+// them.
 pub fn adopt_limits(edit own: Answers) {
   claim every setting: Setting {
     had = old own.project.settings.get(setting)

@@ -13,7 +13,7 @@ const phrases: List<(Text, Text)> = [
   ("water red", "admixture"),
   ("fly ash", "flyash"),
   ("silica fume", "flyash"),
-  ("slag cement", "slag"),
+  ("slag cement", "ggbs"),
   ("fine aggregate", "sand"),
   ("fine agg", "sand"),
   ("coarse aggregate", "stone"),
@@ -22,6 +22,21 @@ const phrases: List<(Text, Text)> = [
 
 pub fn meaning(label: Str) -> Meaning {
   terms = terms_of(label)
+  found = meaning_of_words(label, terms)
+  if is_plain_slag(label, terms) { Meaning { ..found, is_familiar: false } } else { found }
+}
+
+// Whether it's plainly a material's name, even if it may be either of two.
+pub fn is_known_name(label: Str) -> Bool { meaning_of_words(label, terms_of(label)).is_familiar }
+
+// Slag may be an aggregate, unless the label also has a cement's name or one of its three grades.
+fn is_plain_slag(label: Str, terms: [Text]) -> Bool {
+  terms.has("slag")
+    and terms.all(term => term == "slag" or kind_named(term) is none)
+    and not label.split_in(not_digits).list().any(it => it is "80" | "100" | "120")
+}
+
+fn meaning_of_words(label: Str, terms: [Text]) -> Meaning {
   kinds = terms.filter_map(term => kind_named(term))
   if kinds.is_empty() {
     return Meaning { kind: terms.filter_map(hint).first(), is_familiar: false }

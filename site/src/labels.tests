@@ -18,6 +18,7 @@ test "a phrase isn't read as its words" {
 test "a label with a strange word is only guessed at" {
   expect meaning("HOLCIM CEMENT") == Meaning { kind: :cement, is_familiar: false }
   expect meaning("Water repellent") == Meaning { kind: :water, is_familiar: false }
+  expect meaning("Slag") == Meaning { kind: :supplement, is_familiar: false }
   expect meaning("CA-67") == Meaning { kind: :stone, is_familiar: false }
 }
 
@@ -30,7 +31,7 @@ test "a label that could be two things has no guess" {
 test "every familiar name is of the right kind" {
   (kind, names) = each(
     (Kind.cement, "Cement, CEM, Portland, OPC"),
-    (Kind.supplement, "Fly ash, Flyash, PFA, Slag, Slag cement, GGBS, GGBFS"),
+    (Kind.supplement, "Fly ash, Flyash, PFA, Slag cement, GGBS, GGBFS"),
     (Kind.supplement, "Silica fume, Microsilica, Pozzolan, Metakaolin"),
     (Kind.sand, "Sand, Fine aggregate, Fine agg"),
     (Kind.stone, "Stone, Gravel, Rock, Limestone, Granite, Coarse aggregate, Coarse agg"),

@@ -159,11 +159,11 @@ fn intent(
   if same_material is some(line) { return :ask(:same_material(line, meaning.kind)) }
   if needs_confirming(entry) { return :ask(:confirm_amount(meaning.kind else :added_water)) }
   kind = meaning.kind else return :ask(:unfamiliar(none))
-  if not meaning.is_familiar { return :ask(:unfamiliar(kind)) }
 
   // Slag is also sold as an aggregate, and a moisture or an absorption gives that away.
   is_porous = (printed.moisture else 0) != 0 or (printed.absorption else 0) != 0
   if kind.group == :cement and is_porous { return :ask(:unfamiliar(none)) }
+  if not meaning.is_familiar { return :ask(:unfamiliar(kind)) }
 
   // The one figure may be a target whose actual weight is missing.
   is_doubtful = printed.target is none and kind.group is not none and not kind.is_always_weighed()

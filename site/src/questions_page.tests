@@ -104,7 +104,7 @@ test "each kind of unrecognized row is shown, in the margin and with its questio
   (line, asked) = each(
     ("GRAVEL 9OO lb 9OO lb", "Its weights can’t be read."),
     ("HOT WATER 20 gal", "It has only one figure."),
-    ("SLAG 20 gal 20 gal", "Fly ash or slag is weighed, but this is a volume."),
+    ("GGBS 20 gal 20 gal", "Fly ash or slag is weighed, but this is a volume."),
     ("GRAVEL 900 lb", "Stone needs a target and an actual weight, but this has one figure."),
   )
   tab = open_with("{plain_ticket}\n{line}")

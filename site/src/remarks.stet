@@ -123,7 +123,7 @@ fn has_familiar_amount(line: [Word]) -> Bool {
     if not has_number(word) { continue }
     if from < at and figures.has_amount(line[at..min(at + 2, line.size)]) {
       label = line[from..at].filter(it => not figures.is_part_of_figure(it.text))
-      if labels.meaning(words.joined(label)).is_familiar { return true }
+      if labels.is_known_name(words.joined(label)) { return true }
     }
 
     from = at + 1
