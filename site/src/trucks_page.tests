@@ -177,3 +177,18 @@ test "a ticket that's typed into the first visit's emptied example is her own" {
   tab.type("Ticket text", "T")
   expect not tab.is_visible("Made-up example") and tab.value("Added on site") == ""
 }
+
+test "answers that the first release saved still open" {
+  tab = open_tab("/")
+  ticket_json = plain_ticket.replace("\n", "\\n")
+  project =
+    `"settings":[["max_ratio","0.45"],["cement_tolerance","2"]],"labels":{"fa":"supplement"}`
+  load = `"in_drum":"","on_site":"30","has_confirmed_columns":false,"choices":{},"moistures":{}`
+  tab.store(
+    :local,
+    "answers",
+    "\{\"project\":\{{project}},\"load\":\{\"ticket\":\"{ticket_json}\",{load}}}",
+  )
+  tab.reload()
+  expect is_over_by_six(tab)
+}
