@@ -80,9 +80,11 @@ fn stated_at(pieces: [Word], start: Int) -> Stated? {
   figure = pieces[at].text.trim_start_chars(ascii_set("*<>([~+-")).trim_end_chars(ascii_set(".,"))
   if figure.has('%') or pieces.get(at + 1)?.text == "%" { return none }
   number = try figures.opening_number(figure)
-  touching = unit_at(pieces, at)
-  following = if touching is none { unit_at(pieces, at + 1) } else { none }
-  unit = touching else following else named_unit
+  is_unit_apart = unit_at(pieces, at) is none
+    and unit_at(pieces, at + 1) is not none
+    and figures.count_in(pieces[at + 1].text) == 0
+  last = if is_unit_apart { at + 1 } else { at }
+  unit = unit_at(pieces, last) else named_unit
   if not names_water and not (first == "actual" and unit is some(:gallon | :liter)) { return none }
 
   // "1.200 L" may be twelve hundred, and is taken at its larger reading.
@@ -91,8 +93,7 @@ fn stated_at(pieces: [Word], start: Int) -> Stated? {
     unit,
   }
 
-  is_unit_apart = following is not none and not figures.has_digit(pieces[at + 1].text)
-  Stated { total, names_water, end: if is_unit_apart { at + 2 } else { at + 1 } }
+  Stated { total, names_water, end: last + 1 }
 }
 
 fn terms_at(pieces: [Word], at: Int) -> List<Text> {

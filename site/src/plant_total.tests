@@ -89,6 +89,7 @@ test "a total's unit can come before it, and its point can mark thousands" {
   expect totals_in("Total water (lb): 360") == [Total { number: 360, unit: :pound }]
   expect totals_in("Total water 1.200 L") == [Total { number: 1200, unit: :liter }]
   expect totals_in("Total water 290 lb/yd") == [Total { number: 290, unit: :pound }]
+  expect totals_in("Total water 360 3002lb") == [Total { number: 360, unit: none }]
   expect totals_in("Total water 360 %") == [] and totals_in("Actual 360") == []
 }
 
