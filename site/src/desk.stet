@@ -88,13 +88,17 @@ fn correct_ticket(typed: Str) {
 // One truck's water and answers must not pass to the next, but the project's limits and labels do.
 pub fn start_load(pasted_text: Str) {
   leave_example()
-  var last_load = copy @saved.value.load
-  if last_load.ticket.is_blank() and last_load.erased.last() is some(emptied) {
-    next_truck.correct(edit last_load, emptied)
-  }
-
+  last_load = with_its_ticket(@saved.value.load)
   @saved.change(it => it.load = Load { ticket: pasted_text })
   if last_load != (Load {}) { offer_load_back(last_load) }
+}
+
+// Undo brings an emptied box's ticket back too, and not just the last scrap of it.
+fn with_its_ticket(take load: Load) -> Load {
+  if not load.ticket.is_blank() { return load }
+  own: Text = load.erased.last_where(it => is_whole_ticket(it)) else load.erased.first() else ""
+  next_truck.correct(edit load, own)
+  load
 }
 
 action offer_load_back(last_load: Load) {

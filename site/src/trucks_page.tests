@@ -192,3 +192,13 @@ test "answers that the first release saved still open" {
   tab.reload()
   expect is_over_by_six(tab)
 }
+
+test "Undo brings back the whole of a ticket that was erased in steps" {
+  tab = open_with(plain_ticket)
+  tab.type("Added on site", "30")
+  paste_over(tab, "T")
+  empty_box(tab)
+  tab.paste("Ticket text", second_ticket)
+  tab.click("Undo")
+  expect is_over_by_six(tab) and tab.value("Ticket text") == plain_ticket
+}
