@@ -5,7 +5,8 @@ what came in with wet sand or was added on site. It has no server, and keeps wha
 browser. It's written in Stet, whose pages are experimental and have been tried mostly in Chromium.
 
 1. Paste the ticket's text. The margin shows what each line was taken for.
-2. Answer whatever is under "To confirm": unfamiliar labels, missing units and missing moisture.
+2. Answer whatever is under "To confirm": unfamiliar labels, missing units, missing moisture, unlikely
+   dryness, and a plant's total that's higher than the rows.
 3. Enter the project's highest water-cement ratio, its tolerances, and any water added on site.
 4. Read the verdict and the bucket. Below them are each aggregate taken apart, each ingredient's
    departure from its target, and the sums, which you can copy or print.
@@ -19,25 +20,17 @@ tickets are there to try.
     stet test           # runs the tests, some of them in Chromium
     stet release        # writes the site to site/dist
 
-## Questions for the owner
+## What the owner has decided
 
-Each of these can let a load pass that shouldn't.
-
-1. **Should a plant's own total be compared with the rows?** "Total water: 360 gal" or "Actual W/C
-   0.52" is set aside even when the rows come to 300 gal, and so is "Trim water: 30 gal". Asking when
-   a total is higher would catch most rows that the reader misses, or that a paste has cut off.
-2. **Should added water with no readable figure be asked about?** "Thirty gallons added", "Water
-   added: lO gal" and "Water added at customer request" ask nothing, like a warning. Nor does "Max
-   slump reached, water added: 30 gal", which fits the rule for a plain limit.
-3. **Should very dry stone be confirmed?** A free moisture of -6% with no absorption is believed, and
-   adds about 140 gal to a full truck's allowance. So is an absorption of 15% that was meant as 1.5%.
-4. **Should plain "Slag" be confirmed once?** With no size, moisture or absorption it counts as
-   cement, even if it's the aggregate.
-5. **Should limits that are typed into an example be kept?** The first visit opens on one, and
-   pasting a ticket then blanks the ratio and puts the tolerances back to their usual values.
-6. **Should emptying the box wait for the next ticket before it clears the typed water?** Today, a
-   ticket that's cut out and pasted back has lost its water, unless Undo is pressed in time. Emptying
-   an example's box clears your own truck too.
+1. **A plant's own total is compared with the rows,** and asked about if it's more than 3% higher.
+   Lower totals, design figures, trims and printed ratios ask nothing.
+2. **The rule for added water stands,** with the limits under "Added water and ice". So "Thirty
+   gallons added", "Water added: lO gal" and "Max slump reached, water added: 30 gal" ask nothing.
+3. **Unlikely dryness is confirmed** for each truck.
+4. **Plain "Slag" may be an aggregate,** so it's asked about once for the project, like an unfamiliar
+   label. "Slag cement", "GGBFS" and "GGBS" are familiar.
+5. **Limits that you type into an example become your project's,** unless it has them already.
+6. **An emptied box waits for the next text** before it clears the typed water and answers.
 
 ## The rules, and what's proved
 
@@ -77,6 +70,12 @@ absorption are the figures that were read or typed for it, and are taken as tota
 ticket or you said. A typed absorption is kept for that label on later trucks. (wetness, line_rules,
 review)
 
+**A higher total or unlikely dryness prevents a pass until you confirm it.** It's proved that the load
+gets neither a pass nor an allowance while a total that was read is more than 3% above the rows, or a
+counted aggregate is that dry, unless you confirmed that line at those very figures. With nothing
+confirmed, there's no allowance unless every batched sand brings some free water. That confirming
+changes no sum is only tested. (concerns, review)
+
 **The remaining allowance is always rounded down to whole units.** It's proved that adding the whole
 allowance keeps a load within its ratio, and that one more gallon or liter wouldn't. An excess and
 the ratio are rounded up, so a load that's over never shows as at its limit. (allowance, review)
@@ -93,8 +92,10 @@ admixtures' share of water and whether fly ash counts are those that you entered
 | Finding a row's label, columns and units | Tables drawn with their columns in any order, nine kinds of spacing, blank cells, unknown columns and two rows on a line, and every unit in each place that a line can name it |
 | Telling a row from a remark | Drawn rows, with misleading words and garbled weights, and drawn paperwork and small print, anywhere in a ticket |
 | Finding added, drum and site water and ice, and counting no limit as water and no water twice | Drawn wordings, places and columns |
+| Finding a plant's total, and its unit | Drawn wordings, units and places, on both sides of the 3% |
 | Reading a number, and what a unit's spelling or a familiar label means | Drawn numbers, and a list of the spellings and names |
-| Telling the next truck from a correction, on which "for this truck" rests | Drawn pairs of tickets, six ways of replacing one, and a keystroke anywhere |
+| Telling the next truck from a correction, on which "for this truck" rests | Drawn pairs of tickets, six ways of replacing one, five of emptying the box, and a keystroke anywhere |
+| Confirming and its lapsing, and carrying limits out of an example | Page tests of the owner's cases, and seven routes out of an example |
 | Saving, and everything that's drawn or worded | Page tests, against answers that were worked out by hand, and the bucket's geometry read back |
 
 "Review or change" lists every entry, so that you can check the reading.
@@ -140,14 +141,14 @@ keeps a plain number of three digits or more, straight after that word. Pasting 
 plain number over what's left of a partly erased one starts the next truck too. Any other edit is a
 correction, and it's proved that a correction keeps the water that you typed. (next_truck)
 
-Emptying the box, at once or key by key, is proved to forget nothing. If the next text in it is the
-same ticket (the same text, or the same plain number), that's a correction, however long you waited
-and after a reload. Any other text starts the next truck, and clears any water that you typed
-meanwhile. "Next truck" always clears the load.
+It's also proved that the edit which empties the box starts no truck and forgets nothing. If the next
+text in it is the same ticket as before the erasing (the same text, or the same plain number), that's
+a correction, however long you waited and after a reload. Any other text, even one letter, starts the
+next truck, and clears any water that you typed meanwhile. "Next truck" always clears the load.
 
 Emptying an example's box never touches your own truck, and nor does putting the example back or
-typing into that box. A ticket that you paste into an example is yours, and starts the next truck
-unless it's the same ticket that you had.
+typing into that box. If you have no truck yet, what you type there is your own ticket. A ticket
+that you paste into an example is yours, and starts the next truck unless it's the same ticket that you had.
 
 The typed water is in the unit that's shown beside it. That follows the ticket's first weight, so
 check it if you change the ticket's units.
@@ -166,7 +167,8 @@ When you leave an example for your own ticket, by any route, a ratio or a tolera
 there becomes your project's, unless you had already typed that one for your project. That includes a
 reload, and going by way of another example. A blank field counts as not typed. An example's own
 figures, its labels, any water, the admixtures' share of water and whether fly ash counts never carry
-over.
+over. It's proved that taking up the typed limits replaces none of yours and changes nothing else.
+(examples)
 
 ## Added water and ice
 
@@ -218,7 +220,8 @@ more. One such as "1.200 L" is taken for twelve hundred. A line that could also 
 lone "Actual 298 gal", is first asked about as one, and is compared once you leave it out.
 
 **The page can miss** a total that's garbled, has a space between its thousands, or stands on the line
-below its name.
+below its name. And it takes "Actual water: 30 gal" for a total even if the line above says that this
+water was added.
 
 ## Unlikely dryness
 
@@ -229,7 +232,9 @@ Dry aggregate adds to the allowance, so you're asked to confirm these figures, p
   moisture is below -2%.
 
 Confirming them, or going by the rows, changes no sum. It's for one truck, survives a reload, and
-lapses when its line's text, a typed figure for that line, or for a total the rows' water, changes.
+lapses when its line's text changes, or a figure that you typed for that line, or, for a total, the
+rows' water. An edit that only shortens the ticket suspends it, so what you cut and put straight back
+is still confirmed.
 
 ## What was decided where the brief is silent
 
@@ -241,8 +246,7 @@ lapses when its line's text, a typed figure for that line, or for a total the ro
   That's drier than oven-dry, so it counts as missing. With no absorption, the floor is -10%.
 - **A liquid admixture counts as water** by its whole volume, unless you enter a smaller share. Fly
   ash and slag count as cement, unless you turn that off. A gallon of water is 8.34 lb.
-- **Plain "Slag" may be an aggregate,** so it's asked about once for the project, like an unfamiliar
-  label. "Slag cement", "GGBFS", "GGBS" and slag of grade 80, 100 or 120 are familiar.
+- **Slag of grade 80, 100 or 120 isn't plain slag.** Those are a cement's grades, so it's familiar.
 - **An ingredient outside its tolerance fails the load,** even with water to spare. The tolerances
   start at 1% for cement, 2% for aggregate, and 3% for water and admixtures. Each row is checked by
   itself, against its target as printed. There's no starting value for the ratio.
@@ -261,8 +265,8 @@ It's all in site/src, and the files are named above where they hold a proof.
 | To | Files |
 |-|-|
 | Do the sums | units, moisture, ingredient, limits, account, allowance, verdict, bucket |
-| Read the text | words, figures, heading, row, labeled_row, labels, remarks, additions, addition_row, ticket |
-| Apply your answers | answers, form, wetness, lines, line_rules, review, next_truck |
+| Read the text | words, figures, heading, row, labeled_row, labels, remarks, additions, addition_row, plant_total, ticket |
+| Apply your answers | answers, form, wetness, lines, line_rules, concerns, review, next_truck |
 | Put it in words | show, wording, working |
 | Keep the state and draw it | desk, examples, app, views/ |
 
