@@ -161,6 +161,30 @@ typed water can stay.
 The page can't tell a ticket that's retyped over the last key by key, or one that differs in a single
 line and has no such number. Press "Next truck" for those.
 
+## The pour log
+
+**What's logged.** Each of your trucks, in order of arrival, from its first ingredient row on. An
+entry is worked out from the truck's own ticket and answers, as the verdict is. It's named by its
+plain ticket number, or else by its place in the order of arrival, such as "Load 3", which a removal
+doesn't change. Examples, and text with no ingredient row, are never logged, and erasing a ticket
+loses no entry.
+
+**Each truck keeps what it was judged by.** A limit or a project's answer that you change applies to
+the open truck and to trucks yet to come. If the open truck's limits aren't the project's, the page
+says so and offers them.
+
+**Going back.** Choose an entry, or paste its truck's text. If only the plain number matches, the page
+asks whether it's that truck or another, and gives no pass or allowance until you say.
+
+**Your decision and note** change no verdict. An accepted truck that isn't within limits is flagged
+wherever it's listed.
+
+**Handing it in.** "Download log" gives a CSV file with a row for each truck, and printing includes
+the log.
+
+**Clearing.** Only "Remove" and "New pour" drop entries, and each has an Undo. If the browser can't
+save, the page says so.
+
 ## The examples
 
 When you leave an example for your own ticket, by any route, a ratio or a tolerance that you typed
@@ -179,8 +203,9 @@ A line is never set aside without your say if it has a figure and either
 - gives an amount of ice, other than a total.
 
 It's counted once or shown as unrecognized, wherever it stands and whatever else it says. Where those
-words have no figure, and the next line holds only figures, the page asks about those figures. If you
-leave such a line out, that's for one truck alone.
+words have no figure, and the next line holds only figures, the page asks about those figures. It
+also asks about an amount after "Actual" or "Actual water" on that next line, which would otherwise
+be taken for the plant's total. If you leave such a line out, that's for one truck alone.
 
 A plain limit, which begins with "Max" or "Maximum" and has one figure, asks nothing. Nor does a blank
 to be filled in, a warning with no figure, or a plant's totals, trims and "to add" that don't meet
@@ -220,8 +245,7 @@ more. One such as "1.200 L" is taken for twelve hundred. A line that could also 
 lone "Actual 298 gal", is first asked about as one, and is compared once you leave it out.
 
 **The page can miss** a total that's garbled, has a space between its thousands, or stands on the line
-below its name. And it takes "Actual water: 30 gal" for a total even if the line above says that this
-water was added.
+below its name.
 
 ## Unlikely dryness
 
