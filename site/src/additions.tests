@@ -127,6 +127,46 @@ test "the only amount that can be counted is the one that was added" (
     or (counted == 0 and checked.judgment.allowance is none)
 }
 
+const actual_amounts = [
+  "Actual water: 30 gal",
+  "ACTUAL H2O 30 gl",
+  "Actual (gal): 30",
+  "Actual 30 gal",
+  "Actual: 30",
+  "Design 24 gal   Actual 30 gal",
+  "Design water: 24 gal   Actual water: 30 gal",
+]
+
+test "an actual amount under those words is asked about, and no other figure is counted for it" (
+  told: Telling,
+  caption: u16,
+  line_break: u16,
+  place: u16,
+) {
+  words_above = pick(captions, caption).replace("ADDED", pick(adding_words, told.adding_word))
+  below = told.among_facts(pick(actual_amounts, told.wording))
+  text = "{words_above}{pick(line_breaks, line_break)}{below}"
+  is_asked =
+    reviewed(text, place).lines.any(it => it.is_unrecognized() and it.entry.text.contains("30"))
+  expect (text, is_asked) == (text, true)
+
+  agreed = after_agreeing(text, place)
+  if agreed.judgment.allowance is not none {
+    expect (text, water_beyond_ticket(agreed)) == (text, Unit.gallon.mass(30))
+  }
+}
+
+test "a total, a ratio or a slump under those words asks nothing, nor does a line further down" {
+  below = each(
+    "Total water: 300 gal",
+    "Actual W/C 0.42",
+    "Actual slump 4 in",
+    "Driver: Sam\nActual water: 298 gal",
+  )
+  expect (below, reviewed("Water added on site\n{below}", 8).judgment.allowance)
+    == (below, :remaining(24))
+}
+
 const limits = [
   "Max water ADDED on site: 12 gal",
   "Maximum ADDED water 12 gal",

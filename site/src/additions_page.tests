@@ -46,6 +46,17 @@ test "figures on the line below those words are asked about too" {
   expect is_held(tab) and quoted(tab) == [caption, numbers].map(it => it.words().list().join(" "))
 }
 
+test "so is an actual amount below them, which is a plant's total anywhere else" {
+  line = each("Actual water: 30 gal", "Design 24 gal   Actual 30 gal")
+  tab = open_beside(line, :below)
+  expect figures(tab)[2] == "24 gal" and tab.count(css(".question")) == 0
+
+  tab.type("Ticket text", "{on_target}\nWater added on site\n{line}")
+  expect is_held(tab) and quoted(tab) == ["Water added on site", line.words().list().join(" ")]
+  tab.click("Count as water added later, line 10")
+  expect headline(tab) == "Outside limits" and figures(tab) == ["0.459", "0.450", "6 gal"]
+}
+
 test "plainly worded site water is counted without a question" {
   tab = open_beside("Water added on site: 30 gal", each(Place.above, Place.below))
   expect headline(tab) == "Outside limits" and figures(tab) == ["0.459", "0.450", "6 gal"]

@@ -43,6 +43,15 @@ pub fn rest_of(line: [Word]) -> List<Word>? {
   rest
 }
 
+pub fn has_actual_amount(line: [Word]) -> Bool {
+  pieces = pieces_of(line)
+  for at in 0..pieces.size {
+    if terms_at(pieces, at) == ["actual"] and amount_at(pieces, at) is not none { return true }
+  }
+
+  false
+}
+
 // Parts a name from a figure that touches it, as in "water:360" or "water....360". A time stays
 // whole.
 fn pieces_of(line: [Word]) -> List<Word> {
@@ -57,11 +66,23 @@ fn pieces_of(line: [Word]) -> List<Word> {
 data Stated { total: Total, names_water: Bool, end: Int }
 
 fn stated_at(pieces: [Word], start: Int) -> Stated? {
-  [first] = terms_at(pieces, start) else return none
-  if first is not "total" | "actual" { return none }
+  stated = try amount_at(pieces, start)
   is_design =
     start > 0 and not pieces[start].starts_cell and terms_at(pieces, start - 1) == ["design"]
   if is_design { return none }
+
+  is_volume = stated.total.unit is some(:gallon | :liter)
+  if stated.names_water or (is_volume and terms_at(pieces, start) == ["actual"]) {
+    stated
+  } else {
+    none
+  }
+}
+
+// The amount after "Total" or "Actual", which may not be of water.
+fn amount_at(pieces: [Word], start: Int) -> Stated? {
+  [first] = terms_at(pieces, start) else return none
+  if first is not "total" | "actual" { return none }
 
   // Only the word for water, a unit and punctuation can come before the figure.
   var at = start + 1, names_water = false, named_unit: Unit? = none
@@ -85,7 +106,6 @@ fn stated_at(pieces: [Word], start: Int) -> Stated? {
     and figures.count_in(pieces[at + 1].text) == 0
   last = if is_unit_apart { at + 1 } else { at }
   unit = unit_at(pieces, last) else named_unit
-  if not names_water and not (first == "actual" and unit is some(:gallon | :liter)) { return none }
 
   // "1.200 L" may be twelve hundred, and is taken at its larger reading.
   total = Total {

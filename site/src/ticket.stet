@@ -19,8 +19,8 @@ pub fn is_too_long(text: Str) -> Bool { text.size > 20_000 or text.count("\n") >
 pub type Role = heading | remark | ingredient
 
 // `line` counts from 1. `row` is there whenever figures could be read, even in most remarks. An
-// addition meets the rule for added water and ice. If it's only figures, `caption` has the words
-// above them. `totals` only matter if the entry is set aside.
+// addition meets the rule for added water and ice. If its words are on the line above, `caption` has
+// them. `totals` only matter if the entry is set aside.
 pub data Entry {
   line: Size,
   text: Text,
@@ -52,6 +52,8 @@ pub fn read(text: Str) -> Ticket {
   var entries = List<Entry>(), columns = heading.assumed(), caption: Text? = none
   for index, line in lines {
     line_words = words.of(line, is_csv: is_csv)
+    is_first = entries.last()?.caption is none
+    just_above: Text? = if is_first { copy caption } else { none }
     caption = additions.caption_after(line_words, caption)
     if heading_in(line, is_csv: is_csv) is some(found) {
       columns = found
@@ -62,10 +64,10 @@ pub fn read(text: Str) -> Ticket {
         label: "",
       })
     } else if caption is some(above) and additions.holds_only_figures(line_words) {
-      is_first = entries.last()?.caption is none
       entries.push(entry_under(above, line_words, index + 1, is_first))
     } else {
-      entries.append(entries_on(line_words, index + 1, columns, index > (first_heading else -1)))
+      is_in_table = index > (first_heading else -1)
+      entries.append(entries_on(line_words, index + 1, columns, is_in_table, just_above))
     }
   }
 
@@ -94,19 +96,21 @@ fn as_addition(entry: Entry, statement: [Word]) -> Entry {
   }
 }
 
-fn entries_on(line: [Word], number: Size, columns: Heading, is_in_table: Bool) -> List<Entry> {
+fn entries_on(line: [Word], number: Size, columns: Heading, is_in_table: Bool, caption: Text?) -> List<Entry> {
   parts = statements(line)
   held = additions.held_among(parts)
   var entries = List<Entry>(), is_after_addition = false
   for at, part in parts {
     // What follows added water on its line may be more of it, even above the table.
     entry = entry_for(part, number, columns, is_in_table or is_after_addition)
+    is_totals = not is_after_addition and is_only_totals(entry, part, columns, is_in_table)
+    is_aside = is_totals or entry.role == :remark
     if held[at] {
       entries.push(as_addition(entry, part))
       is_after_addition = true
-    } else if additions.is_harmless(part) {
-      entries.push(Entry { ..entry, role: :remark, row: none })
-    } else if not is_after_addition and is_only_totals(entry, part, columns, is_in_table) {
+    } else if is_aside and caption is not none and plant_total.has_actual_amount(part) {
+      entries.push(as_addition(Entry { ..entry, caption }, part))
+    } else if is_totals or additions.is_harmless(part) {
       entries.push(Entry { ..entry, role: :remark, row: none })
     } else if entry.role == :ingredient and row.has_added_water(part, columns) {
       entries.push(as_addition(Entry { ..entry, row: none }, part))
