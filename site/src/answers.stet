@@ -33,8 +33,9 @@ pub data Project {
 }
 
 // What's true of one truck alone. The maps are keyed by a row's whole text, so an answer can't
-// pass to a row with other figures. If the latest edits have only shortened the ticket, `erased`
-// has its text before the first of them and before the last.
+// pass to a row with other figures. If the latest edits have only shortened the ticket or left it
+// with no rows, `erased` has its text before the first of them, as it last had rows, and before the
+// last.
 pub data Load {
   ticket: Text = "",
   in_drum: Text = "",

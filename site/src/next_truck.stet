@@ -12,12 +12,28 @@ pub fn is_started_by(typed: Str, load: Load) -> Bool {
     return not load.erased.is_empty() and copy_of(typed, load) is none
   }
 
+  if is_wiped(load) {
+    return ticket.has_rows(typed) and copy_of(typed, load) is none
+  }
+
   is_another_ticket(load.ticket, typed) or is_pasted_over_remains(typed, load)
+}
+
+// Whether the box has lost every row of the load's ticket.
+fn is_wiped(load: Load) -> Bool {
+  not load.erased.is_empty()
+    and not ticket.has_rows(load.ticket)
+    and load.erased.any(text => ticket.has_rows(text))
 }
 
 // The load's own ticket, as it last stood, if this has the same text or the same plain number.
 pub fn copy_of(text: Str, load: Load) -> Text? {
-  known: List<Text> = if load.ticket.is_blank() { load.erased } else { [load.ticket] }
+  known: List<Text> = if load.ticket.is_blank() or is_wiped(load) {
+    load.erased
+  } else {
+    [load.ticket]
+  }
+
   known.last_where(own => squeezed(own) == squeezed(text))
     else known.first_where(own => has_same_number(own, text))
 }
@@ -91,7 +107,8 @@ pub fn correct(edit load: Load, typed: Str) {
   }
 
   before: Text = copy_of(typed, load) else load.ticket
-  if not typed.is_blank() and (typed.count("\n") - before.count("\n")).abs() >= 2 {
+  has_rows = ticket.has_rows(typed)
+  if has_rows and (typed.count("\n") - before.count("\n")).abs() >= 2 {
     kept = lasting_keys(entries_of(before), entries_of(typed))
     load.choices.retain((key, _) => kept.has(key))
     load.moistures.retain((key, _) => kept.has(key))
@@ -99,10 +116,11 @@ pub fn correct(edit load: Load, typed: Str) {
     load.has_confirmed_columns = false
   }
 
-  if not is_erasing(load.ticket, typed) {
+  if has_rows and not is_erasing(load.ticket, typed) {
     load.erased.clear()
   } else if not load.ticket.is_blank() {
-    load.erased.truncate(1)
+    // The last text that had rows stays until there's another.
+    load.erased.truncate(if has_rows or ticket.has_rows(load.ticket) { 1 } else { 2 })
     load.erased.push(load.ticket)
   }
 

@@ -216,3 +216,15 @@ test "a ticket that's cut out in two parts keeps its water, whichever text comes
 test "water that's typed before the first ticket is that truck's" {
   expect after_edits(Load { in_drum: "2" }, [" ", first_ticket]).in_drum == "2"
 }
+
+test "words that are typed over a ticket cost it nothing, and another ticket gets nothing of it" (
+  has_number: Bool,
+) {
+  text = if has_number { Text(first_ticket) } else { first_ticket.replace("Ticket 1042", "Acme") }
+  load = answered(text)
+  typed_over = after_edits(load, ["h", "he", "hello", "hell"])
+  expect after_edits(typed_over, [text]) == load
+
+  other = with_other_weights(text, [true; 5]).replace("1042", "1043")
+  expect after_edits(typed_over, [other]) == Load { ticket: other }
+}

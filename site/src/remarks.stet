@@ -21,7 +21,7 @@ pub fn may_be_ingredient(line: [Word], found: Row?, is_in_table: Bool) -> Bool {
     return not is_row_of_totals(printed.label, terms)
   }
 
-  if is_damaged_row(line) { return true }
+  if has_row_shape(line) { return true }
 
   // Only the words before the first number say what a line is about.
   opening = line[..line.find_where(word => has_number(word)) else line.size]
@@ -68,7 +68,7 @@ fn is_withheld(subject: Str) -> Bool {
 }
 
 // A row that's too damaged to read still has a row's shape.
-fn is_damaged_row(line: [Word]) -> Bool {
+pub fn has_row_shape(line: [Word]) -> Bool {
   label = label_before_weights(line) else return false
   has_unit = figures.has_amount(line) or line.any(word => ends_with_unit(word))
   (has_unit or labels.names_ingredient(label))

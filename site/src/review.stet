@@ -151,10 +151,10 @@ fn unconfirmed(settled: [Line], rows_water: Int, system: System, load: Load) -> 
   })
 }
 
-// A confirmation ends when its figures change, even if they later change back. An emptied box has
-// changed none yet.
+// A confirmation ends when its figures change, even if they later change back. A box with no rows
+// has changed none yet.
 pub fn drop_lapsed(edit given: Answers) {
-  if given.load.confirmed.is_empty() or given.load.ticket.is_blank() { return }
+  if given.load.confirmed.is_empty() or not ticket.has_rows(given.load.ticket) { return }
   checked = of(ticket.read_unless_too_long(given.load.ticket), given)
   given.load.confirmed.retain((key, concern) => {
     checked.lines.any(line => line.key == key and checked.concern_about(line) == concern)

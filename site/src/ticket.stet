@@ -19,8 +19,8 @@ pub fn is_too_long(text: Str) -> Bool { text.size > 20_000 or text.count("\n") >
 pub type Role = heading | remark | ingredient
 
 // `line` counts from 1. `row` is there whenever figures could be read, even in most remarks. An
-// addition meets the rule for added water and ice. If its words are on the line above, `caption` has
-// them. `totals` only matter if the entry is set aside.
+// addition meets the rule for added water and ice. If its words are on the line above, `caption`
+// has them. `totals` only matter if the entry is set aside.
 pub data Entry {
   line: Size,
   text: Text,
@@ -38,6 +38,25 @@ pub fn Entry.label_key(self) -> Text { @label.lower_ascii() }
 
 // `heading` is the text of the first one, and is none if the ticket has no heading.
 pub data Ticket { entries: List<Entry>, heading: Text? }
+
+// A stray figure, as in "Call Sam at 5", is asked about, but doesn't make a ticket of its text.
+pub fn Ticket.row_count(self) -> Int {
+  @entries.count(entry => {
+    has_weight = entry.row?.target is not none
+      or figures.has_amount(words.of(entry.text))
+      or (labels.names_ingredient(entry.text) and figures.count_in(entry.text) > 0)
+    entry.role == :ingredient and has_weight
+  })
+}
+
+// This is asked at every keystroke, and one plain row saves reading the rest.
+pub fn has_rows(text: Str) -> Bool {
+  claim if text.is_blank() { not result }
+
+  if text.is_blank() or is_too_long(text) { return false }
+  text.lines().any(line => figures.has_digit(line) and remarks.has_row_shape(words.of(line)))
+    or read(text).row_count() > 0
+}
 
 pub fn read_unless_too_long(text: Str) -> Ticket {
   read(if is_too_long(text) { "" } else { text })
@@ -96,7 +115,13 @@ fn as_addition(entry: Entry, statement: [Word]) -> Entry {
   }
 }
 
-fn entries_on(line: [Word], number: Size, columns: Heading, is_in_table: Bool, caption: Text?) -> List<Entry> {
+fn entries_on(
+  line: [Word],
+  number: Size,
+  columns: Heading,
+  is_in_table: Bool,
+  caption: Text?,
+) -> List<Entry> {
   parts = statements(line)
   held = additions.held_among(parts)
   var entries = List<Entry>(), is_after_addition = false

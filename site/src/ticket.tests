@@ -177,3 +177,13 @@ test "no figures of any size do, under any heading" (first: u8, picks: [u8; 5], 
   line = "{each("Seal", "Water added", "Site water")} {numbers.join(each(" ", "   "))}"
   _ = read("Material {first_columns[Int(first) % first_columns.size]} Target Actual\n{line}")
 }
+
+test "a text has rows if it has an ingredient's weights, even ones that can't be read" {
+  expect has_rows(each("CEM1 4230 4245", "Hot water 50 gal", "CEMENT 5,OOO 4,98O"))
+}
+
+test "and not if it only has words, paperwork or a stray figure" {
+  expect not has_rows(
+    each("hello", "water", "Call Sam at 5", "Ticket 1042   Truck 7", "Total water: 300 gal")
+  )
+}
