@@ -7,11 +7,16 @@ import ./form
 import ./lines { Line }
 import ./moisture { Basis }
 import ./next_truck
+import ./pour { Log, Pour }
 import ./review
 import ./ticket
+import ./truck
 import ./units { Number, Unit }
 
-live saved = storage.slot("answers", Answers {})
+live saved = storage.slot("answers", Answers {}, on.outside_change: withdraw_undo())
+
+// The log is saved apart, so that a keystroke doesn't have to write every truck.
+live saved_log = storage.slot("log", Log {}, on.outside_change: withdraw_undo())
 
 // An example is a scratch copy, so its own limits and labels never mix with her project's. The
 // first visit opens on one.
@@ -34,7 +39,7 @@ pub live system = @checked.context.system
 
 fn change(edit_answers: fn(edit Answers)) {
   store(it => {
-    edit_answers(edit it)
+    pour.apply(edit it, either => edit_answers(edit either))
     review.drop_lapsed(edit it)
   })
 }
@@ -49,7 +54,7 @@ pub fn show_example(chosen: Example) { @scratch = (chosen, chosen.answers()) }
 pub fn leave_example() {
   @scratch = none
   if @saved.value.typed_in_example.is_empty() { return }
-  @saved.change(it => examples.adopt_limits(edit it))
+  @saved.change(it => pour.adopt_limits(edit it))
 }
 
 task leave_example_on_reload {
@@ -71,52 +76,74 @@ pub fn set_ticket(typed: Str) {
 pub fn is_whole_ticket(typed: Str) -> Bool { typed.trim().lines().size > 2 }
 
 pub fn leave_example_for(typed: Str) {
+  if next_truck.copy_of(typed, @saved.value.load) is none { return start_load(typed) }
   leave_example()
-  is_same = next_truck.copy_of(typed, @saved.value.load) is not none
-  if is_same { correct_ticket(typed) } else { start_load(typed) }
+  correct_ticket(typed)
 }
 
-// A ticket that's being erased may be pasted back, so nothing lapses on the way.
 fn correct_ticket(typed: Str) {
-  store(it => {
-    is_erasing = next_truck.is_erasing(it.load.ticket, typed)
-    next_truck.correct(edit it.load, typed)
-    if not is_erasing { review.drop_lapsed(edit it) }
-  })
+  log = @saved_log.value
+  if edit @scratch is some((_, copied)) { return pour.correct(edit copied, typed, log) }
+  @saved.change(it => pour.correct(edit it, typed, log))
 }
 
-// One truck's water and answers must not pass to the next, but the project's limits and labels do.
-pub fn start_load(pasted_text: Str) {
+// Takes a step that involves the log, and returns the pour as it was. The log is saved first, so
+// that a truck is in it before it leaves the box.
+fn step(change_pour: fn(edit Pour)) -> Pour {
+  @saved_log.read_again()
+  @saved.read_again()
+  before = Pour { given: @saved.value, log: @saved_log.value }
+  var after = copy before
+  change_pour(edit after)
+  @saved_log.change(it => it = copy after.log)
+  @saved.change(it => it = copy after.given)
+  before
+}
+
+// Leaves the open truck for another. An earlier Undo would now take back more than it says.
+fn move_on(change_pour: fn(edit Pour)) -> Pour {
+  withdraw_undo()
+  before = step(it => change_pour(edit it))
   leave_example()
-  last_load = with_its_ticket(@saved.value.load)
-  @saved.change(it => it.load = Load { ticket: pasted_text })
-  if last_load != (Load {}) { offer_load_back(last_load) }
+  before
 }
 
-// Undo brings an emptied box's ticket back too, and not just the last scrap of it.
-fn with_its_ticket(take load: Load) -> Load {
-  if not load.ticket.is_blank() { return load }
-  own: Text = load.erased.last_where(it => is_whole_ticket(it)) else load.erased.first() else ""
-  next_truck.correct(edit load, own)
-  load
+fn withdraw_undo() {
+  offer_pour_back.stop()
+  start_project.stop()
 }
 
-action offer_load_back(last_load: Load) {
+pub fn start_load(pasted_text: Str) {
+  before = move_on(it => it.start(pasted_text))
+  if truck.has_ticket(before.given.load) {
+    offer_pour_back("The last truck is in the log.", before)
+  } else if before.given.load != (Load {}) {
+    offer_pour_back("What you had typed was cleared.", before)
+  }
+}
+
+action offer_pour_back(notice: Text, before: Pour) {
   restart if running
 
-  if await toasts.show_with_button("The last truck’s ticket and water were cleared.", "Undo") {
+  if await toasts.show_with_button(notice, "Undo") {
+    start_project.stop()
+    _ = step(it => it.go_back(before))
     leave_example()
-    @saved.change(it => it.load = copy last_load)
   }
 }
 
 pub action start_project() {
   restart if running
 
-  last_project = copy @saved.value.project
-  @saved.change(it => it.project = Project {})
+  before = copy @saved.value
+  @saved.change(it => pour.apply(edit it, either => either.project = Project {}))
   if await toasts.show_with_button("The limits and remembered labels were cleared.", "Undo") {
-    @saved.change(it => it.project = copy last_project)
+    @saved.change(it => it = Answers {
+      ..it,
+      project: before.project,
+      next_project: before.next_project,
+    })
+
     leave_example()
   }
 }

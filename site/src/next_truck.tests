@@ -30,9 +30,9 @@ fn after_edits(take load: Load, texts: [Text]) -> Load {
   load
 }
 
-type FewLines = Int where 1 <= it <= 4
+pub type FewLines = Int where 1 <= it <= 4
 
-type Way =
+pub type Way =
   | paste_over
   | empty_then_paste
   | backspace_then_paste
@@ -40,7 +40,7 @@ type Way =
   | paste_below_then_delete
   | paste_above_then_delete
 
-fn edits(way: Way, old_text: Text, new_text: Text) -> List<Text> {
+pub fn edits(way: Way, old_text: Text, new_text: Text) -> List<Text> {
   on_the_way: List<Text> = match way {
     :paste_over => []
     :empty_then_paste => [""]

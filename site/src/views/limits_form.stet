@@ -15,9 +15,8 @@ pub view LimitsForm() {
     <header>
       <h2 id="limits-title">"Project limits"</h2>
       if desk.example is none {
-        <button disabled={desk.given.project == (Project {})} on.click={desk.start_project()}>
-          "New project"
-        </button>
+        is_new = desk.given.project == (Project {}) and desk.given.project_to_come() == (Project {})
+        <button disabled={is_new} on.click={desk.start_project()}>"New project"</button>
       }
     </header>
     <div class="fields two">

@@ -1,0 +1,104 @@
+// The day's trucks: the one that's open, and the log of the others.
+import json { Json }
+import ./answers { Answers, Load }
+import ./examples
+import ./next_truck
+import ./review
+import ./ticket
+import ./truck { Truck }
+
+// The trucks by their numbers, each as she last left it. So the open truck's copy may be missing or
+// out of date. `last_number` is the highest that has ever been here.
+pub data Log { trucks: Map<Int, Truck> = Map(), last_number: Int = 0 }
+
+pub Log is Json
+
+pub data Pour { given: Answers = Answers {}, log: Log = Log {} }
+
+// A truck that was saved before there was a log has no number yet.
+pub fn open_number(given: Answers, log: Log) -> Int? {
+  if given.number is none and truck.has_ticket(given.load) {
+    log.last_number + 1
+  } else {
+    given.number
+  }
+}
+
+// Leaves the open truck in the log, and the box empty.
+pub fn Pour.close(edit self) {
+  if open_number(@given, @log) is some(number) {
+    @log.trucks[number] = truck.as_logged(@given)
+    @log.last_number = max(@log.last_number, number)
+  }
+
+  @given = emptied(@given)
+}
+
+// She can't see the truck that she leaves, so limits from an example only go to the project.
+fn emptied(given: Answers) -> Answers {
+  var empty = Answers { project: given.project_to_come(), typed_in_example: given.typed_in_example }
+  examples.adopt_limits(edit empty)
+  empty
+}
+
+// One truck's water and answers must not pass to the next, but the project's limits and labels do.
+pub fn Pour.start(edit self, text: Str) {
+  if not text.is_blank() { truck.make_way(edit @given, text) }
+  @close()
+  correct(edit @given, text, @log)
+}
+
+pub fn Pour.open(edit self, number: Int) {
+  if not @log.trucks.has(number) and open_number(@given, @log) != number { return }
+  @close()
+  found = @log.trucks.get(number) else panic("it was in the log, or has just been put there")
+  @given = Answers {
+    project: found.project,
+    load: found.load,
+    number,
+    next_project: @given.project,
+  }
+}
+
+// Goes back to the trucks as they were, with the project as it is now.
+pub fn Pour.go_back(edit self, before: Pour) {
+  number = open_number(before.given, before.log)
+  to_come = @given.project_to_come()
+  @log = before.log
+  @given = Answers {
+    project: to_come,
+    load: before.given.load,
+    number,
+    typed_in_example: @given.typed_in_example,
+  }
+
+  if number is none { return }
+  Truck { project, load } = truck.as_logged(before.given)
+  @given = Answers { ..@given, project, load, next_project: to_come }
+}
+
+// A ticket that's being erased may be pasted back, so nothing lapses on the way.
+pub fn correct(edit given: Answers, typed: Str, log: Log) {
+  is_erasing = next_truck.is_erasing(given.load.ticket, typed)
+  next_truck.correct(edit given.load, typed)
+  if not is_erasing { review.drop_lapsed(edit given) }
+  given.number = open_number(given, log)
+}
+
+// What she changes of the project applies to the open truck, and to the trucks yet to come.
+pub fn apply(edit given: Answers, change: fn(edit Answers)) {
+  if given.next_project is some(project) {
+    var to_come = Answers { ..given, project }
+    change(edit to_come)
+    given.next_project = to_come.project
+  }
+
+  change(edit given)
+}
+
+// The open truck may lack a limit that the project has, and mustn't get an example's for it.
+pub fn adopt_limits(edit given: Answers) {
+  own = given.project_to_come().settings
+  given.typed_in_example.retain((setting, _) => (own.get(setting) else "").is_blank())
+  apply(edit given, it => examples.adopt_limits(edit it))
+}

@@ -1,0 +1,53 @@
+// One truck, with all that it's judged by.
+import ./answers { Answers, Load, Project }
+import ./next_truck
+import ./review { Review }
+import ./ticket
+
+pub data Truck { project: Project, load: Load }
+
+pub fn Truck.reviewed(self) -> Review {
+  given = Answers { project: @project, load: @load }
+  review.of(ticket.read_unless_too_long(@load.ticket), given)
+}
+
+pub fn has_ticket(load: Load) -> Bool {
+  ticket.has_rows(load.ticket) or load.erased.any(text => ticket.has_rows(text))
+}
+
+// The truck as the log has it. An emptied box still stands for the ticket that was in it.
+pub fn as_logged(given: Answers) -> Truck {
+  text: Text = if ticket.has_rows(given.load.ticket) {
+    given.load.ticket
+  } else {
+    before_erasing(given)
+  }
+
+  Truck { project: given.project, load: Load { ..given.load, ticket: text, erased: [] } }
+}
+
+// Takes back the edits that were only on the way to another ticket: erasing part of this one, or
+// pasting that one in beside it.
+pub fn make_way(edit given: Answers, next_text: Str) {
+  is_beside = ticket.has_rows(next_text) and given.load.ticket.contains(next_text)
+  if is_beside and next_truck.is_started_by(next_text, given.load) {
+    rest = given.load.ticket.replace(next_text, "")
+    if ticket.has_rows(rest) { return next_truck.correct(edit given.load, rest.trim_end()) }
+  }
+
+  if not given.load.erased.is_empty() { given.load.ticket = before_erasing(given) }
+}
+
+// Shortening a ticket may have corrected it, but not once it has too little left to be concrete.
+fn before_erasing(given: Answers) -> Text {
+  var latest_first: List<Text> = [given.load.ticket] + given.load.erased.reversed()
+  latest_first.retain(text => ticket.has_rows(text))
+  latest_first.first_where(text => could_be_concrete(text, given))
+    else latest_first.max_by(text => ticket.read(text).row_count())
+    else given.load.ticket
+}
+
+fn could_be_concrete(text: Str, given: Answers) -> Bool {
+  doubts = review.of(ticket.read(text), given).judgment.doubts
+  not doubts.any(doubt => doubt is :no_cement | :too_little_aggregate | :too_little_water)
+}
