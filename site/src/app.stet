@@ -9,6 +9,7 @@ import ./views/example_picker { ExamplePicker }
 import ./views/extra_water { ExtraWater }
 import ./views/figure_questions { FigureQuestions }
 import ./views/limits_form { LimitsForm }
+import ./views/pour_log { PourLog }
 import ./views/row_questions { RowQuestions }
 import ./views/sums { Sums }
 import ./views/ticket_box { TicketBox }
@@ -48,6 +49,7 @@ view Page() {
       </div>
       <Sums/>
     }
+    <PourLog/>
   </main>
   <footer class="colophon note">
     "Nothing that you enter leaves this browser. The page checks a ticket’s arithmetic, and doesn’t "

@@ -5,6 +5,7 @@ import ./answers { Answers, Choice, Concern, Load, Project, Setting }
 import ./examples { Example }
 import ./form
 import ./lines { Line }
+import ./log_entry { LogEntry }
 import ./moisture { Basis }
 import ./next_truck
 import ./pour { Log, Pour }
@@ -36,6 +37,20 @@ pub live pasted = ticket.read_unless_too_long(@text)
 pub live has_ticket = not @pasted.entries.is_empty()
 pub live checked = review.of(@pasted, @given)
 pub live system = @checked.context.system
+
+live stored_entries =
+  @saved_log.value.trucks.map((number, it) => log_entry.of(number, it.load, it.reviewed()))
+
+// Her own truck's entry, which stays while an example is shown.
+live own_entry = pour.open_number(@saved.value, @saved_log.value).map(number => {
+  is_shown = @scratch is none and ticket.has_rows(@text)
+  if is_shown { return log_entry.of(number, @given.load, @checked) }
+  own = truck.as_logged(@saved.value)
+  log_entry.of(number, own.load, own.reviewed())
+})
+
+pub live open_entry: LogEntry? = if @scratch is none { @own_entry } else { none }
+pub live entries = log_entry.in_order(@stored_entries, @own_entry)
 
 fn change(edit_answers: fn(edit Answers)) {
   store(it => {
@@ -121,6 +136,8 @@ pub fn start_load(pasted_text: Str) {
     offer_pour_back("What you had typed was cleared.", before)
   }
 }
+
+pub fn open_truck(number: Int) { _ = move_on(it => it.open(number)) }
 
 action offer_pour_back(notice: Text, before: Pour) {
   restart if running

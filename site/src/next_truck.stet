@@ -93,6 +93,13 @@ fn plain_number(text: Str) -> Text? {
   none
 }
 
+// The plain number, with its letters as they're printed.
+pub fn printed_number(text: Str) -> Text? {
+  number = try plain_number(text)
+  from = try text.lower_ascii().find_bytes(number)
+  text[from..from + number.size]
+}
+
 // The next truck can also come in by steps, each of which looks like a correction. So when several
 // lines come or go at once, she's asked again about any that may now be another truck's.
 pub fn correct(edit load: Load, typed: Str) {

@@ -31,14 +31,14 @@ pub fn Pour.close(edit self) {
     @log.last_number = max(@log.last_number, number)
   }
 
-  @given = emptied(@given)
+  empty_box(edit @given)
 }
 
 // She can't see the truck that she leaves, so limits from an example only go to the project.
-fn emptied(given: Answers) -> Answers {
-  var empty = Answers { project: given.project_to_come(), typed_in_example: given.typed_in_example }
-  examples.adopt_limits(edit empty)
-  empty
+fn empty_box(edit given: Answers) {
+  given.project = given.project_to_come()
+  (given.load, given.number, given.next_project) = (Load {}, none, none)
+  examples.adopt_limits(edit given)
 }
 
 // One truck's water and answers must not pass to the next, but the project's limits and labels do.
@@ -52,29 +52,23 @@ pub fn Pour.open(edit self, number: Int) {
   if not @log.trucks.has(number) and open_number(@given, @log) != number { return }
   @close()
   found = @log.trucks.get(number) else panic("it was in the log, or has just been put there")
-  @given = Answers {
-    project: found.project,
-    load: found.load,
-    number,
-    next_project: @given.project,
-  }
+  put_in_box(edit @given, number, found)
+}
+
+fn put_in_box(edit given: Answers, number: Int, chosen: Truck) {
+  given.next_project = given.project_to_come()
+  (given.project, given.load, given.number) = (chosen.project, chosen.load, number)
 }
 
 // Goes back to the trucks as they were, with the project as it is now.
 pub fn Pour.go_back(edit self, before: Pour) {
-  number = open_number(before.given, before.log)
-  to_come = @given.project_to_come()
   @log = before.log
-  @given = Answers {
-    project: to_come,
-    load: before.given.load,
-    number,
-    typed_in_example: @given.typed_in_example,
+  if open_number(before.given, before.log) is some(number) {
+    return put_in_box(edit @given, number, truck.as_logged(before.given))
   }
 
-  if number is none { return }
-  Truck { project, load } = truck.as_logged(before.given)
-  @given = Answers { ..@given, project, load, next_project: to_come }
+  empty_box(edit @given)
+  @given.load = before.given.load
 }
 
 // A ticket that's being erased may be pasted back, so nothing lapses on the way.

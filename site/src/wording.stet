@@ -22,14 +22,17 @@ pub fn findings(checked: Review) -> List<Text> {
   sentences + judgment.off_target.map(item => off_target(item, checked)) + left_out(checked)
 }
 
-// A verdict that rests on leaving rows out says so.
-fn left_out(checked: Review) -> List<Text> {
-  count = checked.lines.count(line => {
+pub fn rows_left_out(checked: Review) -> Int {
+  checked.lines.count(line => {
     line.status == :set_aside
       and line.entry.role == :ingredient
       and not lines.is_like_boilerplate(line.entry)
   })
+}
 
+// A verdict that rests on leaving rows out says so.
+fn left_out(checked: Review) -> List<Text> {
+  count = rows_left_out(checked)
   if count == 0 {
     []
   } else {

@@ -1,0 +1,112 @@
+// What the log says of each truck, and of them all.
+import ./allowance { Allowance, MaxRatio }
+import ./answers { Load }
+import ./form
+import ./next_truck
+import ./review { Review }
+import ./show
+import ./units { System }
+import ./verdict { Verdict }
+import ./wording
+
+// `ratio` is in thousandths. `added` is the mass of the water that was added on site, and is none
+// if its field can't be read. `remarks` tell what the verdict rests on, and `reasons` explain it.
+pub data LogEntry {
+  number: Int,
+  name: Text,
+  verdict: Verdict,
+  ratio: i128?,
+  limit: MaxRatio?,
+  added: Int?,
+  allowance: Allowance?,
+  system: System,
+  remarks: List<Text>,
+  reasons: List<Text>,
+}
+
+// `checked` is the review of this load.
+pub fn of(number: Int, load: Load, checked: Review) -> LogEntry {
+  judgment = checked.judgment
+  printed = checked.items.filter(item => item.kind == :added_water).sum(item => item.mass())
+  LogEntry {
+    number,
+    name: next_truck.printed_number(load.ticket) else "Load {number}",
+    verdict: judgment.verdict,
+    ratio: if judgment.verdict == :undecided {
+      none
+    } else {
+      allowance.ratio(judgment.account.water, judgment.account.cement)
+    },
+    limit: checked.limits.max_ratio,
+    added: if form.read_water(load.on_site) is none {
+      none
+    } else {
+      printed + checked.extra.on_site
+    },
+    allowance: judgment.allowance,
+    system: checked.context.system,
+    remarks: remarks_on(load, checked),
+    reasons: wording.findings(checked),
+  }
+}
+
+fn remarks_on(load: Load, checked: Review) -> List<Text> {
+  confirmed = checked.lines.filter_map(line => {
+    concern = try checked.concern_about(line)
+    if load.confirmed.get(line.key) == concern { concern } else { none }
+  })
+
+  var remarks = List<Text>()
+  off_target = checked.judgment.off_target.size
+  if off_target > 0 { remarks.push("{off_target} off target.") }
+  left_out = wording.rows_left_out(checked)
+  if left_out > 0 {
+    remarks.push("Left out {left_out.with_noun("row", "rows")} with figures.")
+  }
+
+  if confirmed.any(concern => concern is :dry(_)) { remarks.push("Dryness confirmed.") }
+  if confirmed.any(concern => concern is :higher_total(_)) { remarks.push("Went by the rows.") }
+  remarks
+}
+
+pub const no_figure = "–"
+
+pub fn ratio_text(ratio: i128?) -> Text {
+  ratio.map(thousandths => show.fixed(thousandths, 3)) else no_figure
+}
+
+pub fn LogEntry.limit_text(self) -> Text { @limit.map(limit => "{limit}") else no_figure }
+
+// Three places are as many as she can type.
+pub fn LogEntry.added_text(self) -> Text {
+  mass = @added else return no_figure
+  unit = @system.water_unit()
+  "{show.count_of(mass, unit, 3).without_trailing_zeros()} {unit.symbol}"
+}
+
+pub fn LogEntry.allowance_text(self) -> Text {
+  match @allowance {
+    some(:remaining(count)) => "{show.whole_units(count, @system)} left"
+    some(:over_by(count)) => "over by {show.whole_units(count, @system)}"
+    none => no_figure
+  }
+}
+
+// The open truck's entry takes the place of the one that it had when she last left it.
+pub fn in_order(stored: [LogEntry], open: LogEntry?) -> List<LogEntry> {
+  var entries = stored.filter(entry => entry.number != open?.number)
+  if open is some(entry) { entries.push(entry) }
+  entries.sort_by(entry => entry.number)
+  entries
+}
+
+pub data Summary { within: Int, outside: Int, undecided: Int, highest_ratio: i128? }
+
+pub fn summary_of(entries: [LogEntry]) -> Summary {
+  Summary {
+    within: entries.count(entry => entry.verdict == :passes),
+    outside: entries.count(entry => entry.verdict == :fails_limits),
+    undecided: entries.count(entry => entry.verdict == :undecided),
+    highest_ratio: entries.filter_map(entry => entry.ratio).max(),
+  }
+}

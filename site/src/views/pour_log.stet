@@ -1,0 +1,106 @@
+// Lists the day's trucks, and lets her go back to any of them.
+import fields
+import extra/data_table
+import ../desk
+import ../log_entry { LogEntry }
+import ../verdict { Verdict }
+import ../wording
+import ./verdict_card { VerdictIcon }
+
+data Listed {
+  number: Int,
+  name: Text,
+  verdict: Verdict,
+  ratio: Text,
+  limit: Text,
+  added: Text,
+  allowance: Text,
+  remarks: Text,
+}
+
+Listed is fields.Fields
+
+fn listed(entry: LogEntry) -> Listed {
+  Listed {
+    number: entry.number,
+    name: entry.name,
+    verdict: entry.verdict,
+    ratio: log_entry.ratio_text(entry.ratio),
+    limit: entry.limit_text(),
+    added: entry.added_text(),
+    allowance: entry.allowance_text(),
+    remarks: entry.remarks.join(" "),
+  }
+}
+
+pub view PourLog() {
+  <section class="panel" id="log" tabindex="-1" aria-labelledby="log-title">
+    <header>
+      <h2 id="log-title">"Pour log"</h2>
+    </header>
+    if desk.entries.is_empty() {
+      <p class="note">"Each of your trucks is listed here once you’ve pasted its ticket."</p>
+    } else {
+      <Totals/>
+      <Entries/>
+    }
+  </section>
+}
+
+view Totals() {
+  live summary = log_entry.summary_of(desk.entries)
+
+  <dl class="totals">
+    <div><dt>{wording.headline(:passes)}</dt><dd>"{@summary.within}"</dd></div>
+    <div><dt>{wording.headline(:fails_limits)}</dt><dd>"{@summary.outside}"</dd></div>
+    <div><dt>{wording.headline(:undecided)}</dt><dd>"{@summary.undecided}"</dd></div>
+    <div><dt>"Highest ratio"</dt><dd>{log_entry.ratio_text(@summary.highest_ratio)}</dd></div>
+  </dl>
+}
+
+// Every truck is drawn, so that every truck is printed.
+const one_page = data_table.Query { page_size: 0xffff_ffff }
+
+view Entries() {
+  live rows = desk.entries.map(entry => listed(entry))
+  live columns = [
+    data_table.column("name", "Ticket", sortable: false),
+    data_table.column("verdict", "Verdict", sortable: false),
+    data_table.column("ratio", "Ratio", sortable: false, numeric: true),
+    data_table.column("limit", "Limit", sortable: false, numeric: true),
+    data_table.column("added", "Added on site", sortable: false, numeric: true),
+    data_table.column("allowance", "Allowance", sortable: false, numeric: true),
+    data_table.column("remarks", "Remarks", sortable: false),
+  ]
+  live table = data_table.table(@rows, row => "{row.number}", @columns, query: one_page)
+
+  <data_table.Table table={@table} label="Pour log">
+    view cell(row, field) {
+      match field {
+        "name" => <OpenButton number={row.number} name={row.name}/>
+        "verdict" => <VerdictBadge outcome={row.verdict}/>
+        else => "{@table.cell_text(row, field)}"
+      }
+    }
+  </data_table.Table>
+}
+
+view OpenButton(number: Int, name: Str) {
+  <button
+    class="link row-link"
+    aria-label="Open {name}"
+    aria-current={desk.open_entry?.number == number}
+    on.click={
+      desk.open_truck(number)
+      Window.scroll_to("verdict")
+    }
+  >
+    {name}
+  </button>
+}
+
+view VerdictBadge(outcome: Verdict) {
+  <span class="verdict-badge" data-verdict={outcome}>
+    <VerdictIcon outcome={outcome}/>{wording.headline(outcome)}
+  </span>
+}
