@@ -9,6 +9,7 @@ import ./views/example_picker { ExamplePicker }
 import ./views/extra_water { ExtraWater }
 import ./views/figure_questions { FigureQuestions }
 import ./views/limits_form { LimitsForm }
+import ./views/other_limits { OtherLimits }
 import ./views/pour_log { PourLog }
 import ./views/row_questions { RowQuestions }
 import ./views/sums { Sums }
@@ -38,6 +39,7 @@ view Page() {
       </div>
       <div class="outcome">
         <VerdictCard/>
+        <OtherLimits/>
         <BucketDiagram/>
         <ExtraWater/>
       </div>

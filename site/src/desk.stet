@@ -170,6 +170,8 @@ pub fn set_setting(setting: Setting, typed: Str) {
   if @scratch is not none { @saved.change(it => it.typed_in_example[setting] = typed) }
 }
 
+pub fn use_project_limits() { store(it => pour.use_project_limits(edit it)) }
+
 pub fn set_counts_supplements(is_on: Bool) { change(it => it.project.counts_supplements = is_on) }
 
 pub fn set_drum_water(typed: Str) { change(it => it.load.in_drum = typed) }

@@ -93,6 +93,12 @@ pub fn is_readable(project: Project, setting: Setting) -> Bool {
   percent(project, setting) is not none
 }
 
+// Limits that are only written differently, as ".5" and "0.50" are, don't differ.
+pub fn have_same_limits(one: Project, other: Project) -> Bool {
+  limits_of(one) == limits_of(other)
+    and Setting.all.all(setting => is_readable(one, setting) == is_readable(other, setting))
+}
+
 fn read_ratio(typed: Str) -> MaxRatio? { MaxRatio.of(try figures.read_number(typed.trim())) }
 
 fn percent(project: Project, setting: Setting) -> Percent? {

@@ -1,6 +1,6 @@
 // The day's trucks: the one that's open, and the log of the others.
 import json { Json }
-import ./answers { Answers, Load }
+import ./answers { Answers, Load, Project }
 import ./examples
 import ./next_truck
 import ./review
@@ -95,4 +95,11 @@ pub fn adopt_limits(edit given: Answers) {
   own = given.project_to_come().settings
   given.typed_in_example.retain((setting, _) => (own.get(setting) else "").is_blank())
   apply(edit given, it => examples.adopt_limits(edit it))
+}
+
+// Its labels, units and absorptions stay, since those say what its ticket means.
+pub fn use_project_limits(edit given: Answers) {
+  Project { settings, counts_supplements, .. } = given.project_to_come()
+  (given.project.settings, given.project.counts_supplements) = (settings, counts_supplements)
+  review.drop_lapsed(edit given)
 }
