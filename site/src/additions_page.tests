@@ -83,7 +83,7 @@ test "added water that's left out is asked about again on the next truck, and th
   left_out = findings(tab)
 
   tab.click("Next truck")
-  tab.paste("Ticket text", "{on_target}\n{line}")
+  tab.paste("Ticket text", "{on_target.replace("1042", "1043")}\n{line}")
   expect is_held(tab) and quoted(tab) == [line]
   expect left_out == ["Up to 24 gal more water may be added.", "You left out 1 row with figures."]
 }
@@ -148,7 +148,7 @@ test "water that's told of twice is asked about, even under a label that's remem
 
   tab.paste(
     "Ticket text",
-    "{on_target}\nWater added on site: 10 gal\nWater in drum: 4 gal\n{again}",
+    "{on_target.replace("1042", "1043")}\nWater added on site: 10 gal\nWater in drum: 4 gal\n{again}",
   )
   expect figures(tab) == ["0.436", "0.450", "–"] and tab.texts(css(".asked")) == [asked]
   tab.click("Leave out line 11")

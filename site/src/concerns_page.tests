@@ -87,7 +87,7 @@ test "dry sand is confirmed for one truck, and the sums are then as printed" {
   expect headline(tab) == "Within limits" and figures(tab) == ["0.285", "0.450", "119 gal"]
 
   tab.click("Next truck")
-  tab.paste("Ticket text", text)
+  tab.paste("Ticket text", text.replace("1042", "1043"))
   expect is_held(tab)
 }
 

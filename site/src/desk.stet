@@ -2,6 +2,7 @@
 import storage
 import widgets/toasts
 import ./answers { Answers, Choice, Concern, Load, Project, Setting }
+import ./arrival
 import ./examples { Example }
 import ./form
 import ./lines { Line }
@@ -76,9 +77,16 @@ task leave_example_on_reload {
   if @scratch is none { leave_example() }
 }
 
-pub fn set_ticket(typed: Str) {
+pub fn set_ticket(typed: Str, is_pasted: Bool) {
+  if @scratch is none {
+    return match arrival.of(typed, is_pasted, @saved.value, @saved_log.value) {
+      :correction => correct_ticket(typed)
+      :next => start_load(typed)
+      :logged(number) => reopen(number, typed)
+    }
+  }
+
   if not next_truck.is_started_by(typed, @given.load) { return correct_ticket(typed) }
-  if @scratch is none { return start_load(typed) }
 
   // A few words in an example's emptied box mustn't cost her the truck that she has.
   if @text.is_blank() and not is_whole_ticket(typed) and @saved.value.load != (Load {}) {
@@ -91,6 +99,10 @@ pub fn set_ticket(typed: Str) {
 pub fn is_whole_ticket(typed: Str) -> Bool { typed.trim().lines().size > 2 }
 
 pub fn leave_example_for(typed: Str) {
+  if arrival.logged_with(typed, @saved.value, @saved_log.value) is some(number) {
+    return reopen(number, typed)
+  }
+
   if next_truck.copy_of(typed, @saved.value.load) is none { return start_load(typed) }
   leave_example()
   correct_ticket(typed)
@@ -125,6 +137,7 @@ fn move_on(change_pour: fn(edit Pour)) -> Pour {
 
 fn withdraw_undo() {
   offer_pour_back.stop()
+  offer_another_truck.stop()
   start_project.stop()
 }
 
@@ -138,6 +151,30 @@ pub fn start_load(pasted_text: Str) {
 }
 
 pub fn open_truck(number: Int) { _ = move_on(it => it.open(number)) }
+
+fn reopen(number: Int, text: Str) {
+  offer_another_truck(text, move_on(it => arrival.reopen(edit it, number, text)))
+}
+
+action offer_another_truck(text: Text, before: Pour) {
+  restart if running
+
+  var notice =
+    "{@own_entry?.name else "That truck"} is already in the log, and is open as you left it."
+  if arrival.early_water(before) is not none {
+    notice += " The water that you had just typed is added."
+  }
+
+  if await toasts.show_with_button(notice, "It’s another truck") {
+    start_project.stop()
+    _ = step(it => {
+      it.go_back(before)
+      arrival.take_as_another(edit it, text)
+    })
+
+    leave_example()
+  }
+}
 
 action offer_pour_back(notice: Text, before: Pour) {
   restart if running

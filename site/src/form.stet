@@ -110,6 +110,15 @@ pub fn read_water(typed: Str) -> Amount? {
   if typed.is_blank() { 0 } else { Amount.of(try figures.read_number(typed.trim())) }
 }
 
+// Two fields' water in one field, which can't be read if either can't.
+pub fn added_up(typed: Str, more: Str) -> Text {
+  if more.is_blank() { return typed }
+  (some(first), some(second)) = (read_water(typed), read_water(more)) else return "{typed} + {more}"
+  "{first + second}".without_trailing_zeros()
+}
+
 expect limits_of(Project {}) == Limits {}
 expect read_ratio(" 0,45 ") == 0.45 and read_ratio("45") is none
 expect read_water("") == 0 and read_water("-1") is none and read_water("five") is none
+expect added_up("20", "2,5") == "22.5" and added_up("", "5") == "5" and added_up("", " ") == ""
+expect read_water(added_up("20", "x")) is none and read_water(added_up("x", "5")) is none

@@ -34,7 +34,7 @@ pub fn copy_of(text: Str, load: Load) -> Text? {
     [load.ticket]
   }
 
-  known.last_where(own => squeezed(own) == squeezed(text))
+  known.last_where(own => has_same_text(own, text))
     else known.first_where(own => has_same_number(own, text))
 }
 
@@ -55,6 +55,8 @@ fn is_another_ticket(before: Str, after: Str) -> Bool {
   has_other_number(before, after)
     or (lines_only_in(before, after) >= 2 and lines_only_in(after, before) >= 2)
 }
+
+pub fn has_same_text(one: Str, other: Str) -> Bool { squeezed(one) == squeezed(other) }
 
 fn has_same_number(before: Str, after: Str) -> Bool {
   plain_number(before) is some(number) and plain_number(after) == number

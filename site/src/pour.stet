@@ -13,6 +13,16 @@ pub data Log { trucks: Map<Int, Truck> = Map(), last_number: Int = 0 }
 
 pub Log is Json
 
+// The numbers of the trucks whose tickets are wanted, leaving out the open one.
+pub fn Log.others(self, given: Answers, is_wanted: fn(Str) -> Bool) -> List<Int> {
+  var numbers = List<Int>()
+  for number, logged in @trucks {
+    if number != given.number and is_wanted(logged.load.ticket) { numbers.push(number) }
+  }
+
+  numbers
+}
+
 pub data Pour { given: Answers = Answers {}, log: Log = Log {} }
 
 // A truck that was saved before there was a log has no number yet.

@@ -23,7 +23,7 @@ test "the next truck keeps the limits and the labels, but not the water or the t
   tab.click("Next truck")
   expect headline(tab) == "Waiting for a ticket" and tab.is_focused("Ticket text")
   expect tab.is_disabled("Next truck")
-  tab.paste("Ticket text", cryptic)
+  tab.paste("Ticket text", cryptic.replace("1042", "1043"))
   expect headline(tab) == "Can’t pass yet" and tab.value("Total moisture of SAND") == ""
   tab.type("Total moisture of SAND", "6")
   expect figures(tab)[2] == "24 gal"
@@ -97,6 +97,7 @@ test "the next truck keeps the units and the absorptions, but not the drum's wat
 
   tab.click("Next truck")
   tab.paste("Ticket text", bare)
+  tab.click("It’s another truck")
   expect findings(tab) == ["The order of the columns needs confirming."]
   tab.click("They are target, actual, moisture and absorption")
   expect figures(tab)[2] == "60 L"
@@ -165,7 +166,7 @@ test "“Next truck” clears an emptied box's water too, and Undo brings back i
   tab.type("Added on site", "30")
   empty_box(tab)
   tab.click("Next truck")
-  tab.paste("Ticket text", plain_ticket)
+  tab.paste("Ticket text", plain_ticket.replace("1042", "1043"))
   expect figures(tab)[2] == "24 gal"
   tab.click("Undo")
   expect is_over_by_six(tab)

@@ -3,11 +3,13 @@ import icons { Icon }
 import ../answers { Load }
 import ../desk
 import ../lines { Line }
+import ../next_truck
 import ./line_readings { LineReadings }
 
 const least_rows = 9
 
 pub view TicketBox() {
+  var last_paste = ""
   live line_count = if desk.is_too_long { 0 } else { desk.given.load.ticket.count("\n") + 1 }
 
   <section class="panel" aria-labelledby="ticket-title">
@@ -37,9 +39,14 @@ pub view TicketBox() {
           if replaces_example(event.text) {
             event.prevent_default()
             desk.leave_example_for(event.text)
+          } else {
+            @last_paste = event.text
           }
         }
-        on.input={desk.set_ticket(value)}
+        on.input={
+          desk.set_ticket(value, is_pasted: next_truck.has_same_text(value, @last_paste))
+          @last_paste = ""
+        }
       ></textarea>
     </div>
     if desk.has_ticket { <LineReadings/> }
