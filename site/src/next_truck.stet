@@ -13,7 +13,9 @@ pub fn is_started_by(typed: Str, load: Load) -> Bool {
   }
 
   if is_wiped(load) {
-    return ticket.has_rows(typed) and copy_of(typed, load) is none
+    is_retyped =
+      lines_only_in(typed, load.ticket) < 2 and plain_number(typed) == plain_number(load.erased[0])
+    return ticket.has_rows(typed) and copy_of(typed, load) is none and not is_retyped
   }
 
   is_another_ticket(load.ticket, typed) or is_pasted_over_remains(typed, load)
@@ -34,8 +36,10 @@ pub fn copy_of(text: Str, load: Load) -> Text? {
     [load.ticket]
   }
 
-  known.last_where(own => has_same_text(own, text))
-    else known.first_where(own => has_same_number(own, text))
+  // A number that was typed over the ticket isn't its own.
+  known.last_where(own => has_same_text(own, text)) else known.first_where(
+    own => has_same_number(own, text) and (own == known[0] or ticket.has_rows(own))
+  )
 }
 
 // What's left of a ticket may have lost its number.
@@ -115,7 +119,13 @@ pub fn correct(edit load: Load, typed: Str) {
     identical(load, Load { ..old load, ticket: load.ticket, erased: load.erased })
   }
 
-  before: Text = copy_of(typed, load) else load.ticket
+  last_rows: Text? = if is_wiped(load) {
+    load.erased.last_where(text => ticket.has_rows(text))
+  } else {
+    none
+  }
+
+  before: Text = copy_of(typed, load) else last_rows else load.ticket
   has_rows = ticket.has_rows(typed)
   if has_rows and (typed.count("\n") - before.count("\n")).abs() >= 2 {
     kept = lasting_keys(entries_of(before), entries_of(typed))

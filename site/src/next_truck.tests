@@ -228,3 +228,16 @@ test "words that are typed over a ticket cost it nothing, and another ticket get
   other = with_other_weights(text, [true; 5]).replace("1042", "1043")
   expect after_edits(typed_over, [other]) == Load { ticket: other }
 }
+
+test "a ticket that's retyped key by key keeps its water unless its number is another, and is asked afresh" {
+  (before, after, water) = each(
+    ("Acme", "Acme", "10"),
+    ("Ticket 1042", "Ticket 1042", "10"),
+    ("Ticket 1042", "Ticket 1043", ""),
+    ("Ticket 1042", "Acme", ""),
+  )
+  text = first_ticket.replace("Ticket 1042", after)
+  keystrokes = List.filled_by(text.size, n => Text(text[..n + 1]))
+  load = after_edits(answered(first_ticket.replace("Ticket 1042", before)), keystrokes)
+  expect load.on_site == water and is_asked_afresh(load)
+}
