@@ -35,7 +35,8 @@ pub data Project {
 // What's true of one truck alone. The maps are keyed by a row's whole text, so an answer can't
 // pass to a row with other figures. If the latest edits have only shortened the ticket or left it
 // with no rows, `erased` has its text before the first of them, as it last had rows, and before the
-// last.
+// last. `may_be_logged` says that it came with a logged truck's number, and she hasn't said whose
+// it is.
 pub data Load {
   ticket: Text = "",
   in_drum: Text = "",
@@ -45,6 +46,7 @@ pub data Load {
   moistures: Map<Text, Text> = Map(),
   confirmed: Map<Text, Concern> = Map(),
   erased: List<Text> = [],
+  may_be_logged: Bool = false,
 }
 
 // The open truck is judged by `project`. Trucks yet to come get that too, unless there's a

@@ -12,6 +12,7 @@ import ./views/limits_form { LimitsForm }
 import ./views/other_limits { OtherLimits }
 import ./views/pour_log { PourLog }
 import ./views/row_questions { RowQuestions }
+import ./views/same_truck_question { SameTruckQuestion }
 import ./views/sums { Sums }
 import ./views/ticket_box { TicketBox }
 import ./views/verdict_bar { VerdictBar }
@@ -31,6 +32,7 @@ view Page() {
         <TicketBox/>
         <section class="panel questions" tabindex="-1" aria-labelledby="questions-title">
           <h2 id="questions-title">"To confirm"</h2>
+          <SameTruckQuestion/>
           <RowQuestions/>
           <FigureQuestions/>
           <ConcernQuestions/>

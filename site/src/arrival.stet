@@ -3,6 +3,7 @@ import ./answers { Answers, Load }
 import ./form
 import ./next_truck
 import ./pour { Log, Pour }
+import ./review
 import ./ticket
 import ./truck
 
@@ -43,8 +44,30 @@ pub fn early_water(day: Pour) -> Load? {
 
 // Two trucks with no number can have the very same text.
 pub fn take_as_another(edit day: Pour, text: Str) {
-  if pour.open_number(day.given, day.log) is not none { return day.start(text) }
-  pour.correct(edit day.given, text, day.log)
+  if pour.open_number(day.given, day.log) is none {
+    pour.correct(edit day.given, text, day.log)
+  } else {
+    day.start(text)
+  }
+
+  day.given.load.may_be_logged = false
+}
+
+// She says that the open ticket is this logged truck's. That takes its text as a correction, along
+// with the water and the answers about its lines that she gave while the page was asking.
+pub fn take_as_same(edit day: Pour, number: Int) {
+  if not day.log.trucks.has(number) or day.given.number == number { return }
+  newer = truck.as_logged(day.given).load
+  day.drop_open()
+  day.open(number)
+
+  edit load = day.given.load
+  next_truck.correct(edit load, newer.ticket)
+  load.erased.clear()
+  add_water(edit load, newer)
+  for key, choice in newer.choices { load.choices[key] = choice }
+  for key, typed in newer.moistures { load.moistures[key] = typed }
+  review.drop_lapsed(edit day.given)
 }
 
 fn add_water(edit load: Load, more: Load) {

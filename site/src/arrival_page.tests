@@ -1,6 +1,6 @@
 import test_tabs { BrowserTab, css }
-import ./page_helpers { figures, paste_over }
-import ./pour_helpers { entries, open_pour, open_three_trucks, three_trucks, ticket_a }
+import ./page_helpers { figures, findings, headline, paste_over }
+import ./pour_helpers { entries, open_pour, open_three_trucks, three_trucks, ticket_a, ticket_c }
 
 with test_tabs
 
@@ -79,4 +79,85 @@ test "a logged text that's pasted opens its truck even if one line differs, but 
   }
 
   expect tab.value("Ticket text") == unnumbered and entries(tab).size == 2
+}
+
+const reprinted = ticket_a.replace("250 gal", "251 gal")
+
+fn is_asking(tab: BrowserTab) -> Bool {
+  headline(tab) == "Can’t pass yet"
+    and figures(tab)[2] == "–"
+    and findings(tab) == ["Say whether this is a truck that’s already in the log, or another."]
+    and tab.is_visible("Another truck")
+}
+
+fn open_asking() -> BrowserTab {
+  tab = open_three_trucks()
+  if each(false, true) { tab.click("Next truck") }
+  paste_over(tab, reprinted)
+  tab
+}
+
+test "with only its number the same, the same truck takes the text as a correction" {
+  tab = open_asking()
+  tab.reload()
+  expect is_asking(tab)
+  tab.click("Same truck as load 1")
+  expect figures(tab) == ["0.446", "0.450", "3 gal"] and tab.value("Ticket text") == reprinted
+  expect entries(tab)
+    == ["1042 | Within limits | 0.446 | 0.450 | 20 gal | 3 gal left"] + three_trucks[1..]
+
+  tab.click("Undo")
+  expect is_asking(tab) and entries(tab)[..3] == three_trucks
+}
+
+test "another truck gets its own entry, and a third such ticket may be either" {
+  tab = open_asking()
+  tab.click("Another truck")
+  expect figures(tab) == ["0.418", "0.450", "23 gal"]
+  expect entries(tab)
+    == three_trucks + ["1042 | Within limits | 0.418 | 0.450 | 0 gal | 23 gal left"]
+
+  // Correcting it doesn't ask again.
+  paste_over(tab, reprinted.replace("251 gal", "252 gal"))
+  expect figures(tab)[2] == "22 gal"
+
+  tab.click("Next truck")
+  tab.paste("Ticket text", reprinted.replace("251 gal", "253 gal"))
+  expect tab.is_visible("Same truck as load 1")
+  tab.click("Same truck as load 4")
+  expect entries(tab)
+    == three_trucks + ["1042 | Within limits | 0.421 | 0.450 | 0 gal | 21 gal left"]
+}
+
+test "the question waits if she leaves it or erases the ticket, and no water is lost meanwhile" {
+  tab = open_asking()
+  tab.type("Added on site", "2")
+  paste_over(tab, reprinted[8..])
+  tab.type("Ticket text", "")
+  expect entries(tab)[3].contains("Can’t pass yet")
+  tab.paste("Ticket text", reprinted)
+  tab.click("Open 1043")
+  paste_over(tab, reprinted)
+  expect is_asking(tab)
+  tab.click("Same truck as load 1")
+  expect entries(tab)
+    == ["1042 | Within limits | 0.449 | 0.450 | 22 gal | 1 gal left"] + three_trucks[1..]
+}
+
+test "the same truck keeps its answers about the lines that didn't change" {
+  tab = open_three_trucks()
+  tab.type("Total moisture of SAND", "6")
+  tab.click("Next truck")
+  tab.paste("Ticket text", ticket_c.replace("250 gal", "251 gal"))
+  tab.click("Same truck as load 3")
+  expect figures(tab) == ["0.418", "0.450", "23 gal"]
+}
+
+test "a number that's corrected into a logged one asks too, until it's corrected out of it" {
+  tab = open_three_trucks()
+  paste_over(tab, reprinted.replace("1042", "104"))
+  paste_over(tab, reprinted)
+  expect is_asking(tab)
+  paste_over(tab, reprinted.replace("1042", "10425"))
+  expect figures(tab)[2] == "23 gal" and entries(tab).size == 4
 }

@@ -53,6 +53,14 @@ live own_entry = pour.open_number(@saved.value, @saved_log.value).map(number => 
 pub live open_entry: LogEntry? = if @scratch is none { @own_entry } else { none }
 pub live entries = log_entry.in_order(@stored_entries, @own_entry)
 
+// The logged trucks that the open one may be.
+pub live namesakes: List<LogEntry> = if @given.load.may_be_logged {
+  numbers = @saved_log.value.namesakes(@given, @text)
+  @entries.filter(entry => numbers.has(entry.number))
+} else {
+  []
+}
+
 fn change(edit_answers: fn(edit Answers)) {
   store(it => {
     pour.apply(edit it, either => edit_answers(edit either))
@@ -175,6 +183,13 @@ action offer_another_truck(text: Text, before: Pour) {
     leave_example()
   }
 }
+
+pub fn take_as_same(number: Int) {
+  before = move_on(it => arrival.take_as_same(edit it, number))
+  offer_pour_back("The logged truck’s ticket was corrected.", before)
+}
+
+pub fn take_as_another() { change(it => it.load.may_be_logged = false) }
 
 action offer_pour_back(notice: Text, before: Pour) {
   restart if running

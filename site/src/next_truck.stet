@@ -62,7 +62,7 @@ fn is_another_ticket(before: Str, after: Str) -> Bool {
 
 pub fn has_same_text(one: Str, other: Str) -> Bool { squeezed(one) == squeezed(other) }
 
-fn has_same_number(before: Str, after: Str) -> Bool {
+pub fn has_same_number(before: Str, after: Str) -> Bool {
   plain_number(before) is some(number) and plain_number(after) == number
 }
 

@@ -23,6 +23,10 @@ pub fn Log.others(self, given: Answers, is_wanted: fn(Str) -> Bool) -> List<Int>
   numbers
 }
 
+pub fn Log.namesakes(self, given: Answers, text: Str) -> List<Int> {
+  @others(given, other => next_truck.has_same_number(other, text)).sorted()
+}
+
 pub data Pour { given: Answers = Answers {}, log: Log = Log {} }
 
 // A truck that was saved before there was a log has no number yet.
@@ -65,6 +69,12 @@ pub fn Pour.open(edit self, number: Int) {
   put_in_box(edit @given, number, found)
 }
 
+// Takes the open truck out of the pour.
+pub fn Pour.drop_open(edit self) {
+  if @given.number is some(number) { _ = @log.trucks.swap_remove(number) }
+  empty_box(edit @given)
+}
+
 fn put_in_box(edit given: Answers, number: Int, chosen: Truck) {
   given.next_project = given.project_to_come()
   (given.project, given.load, given.number) = (chosen.project, chosen.load, number)
@@ -84,6 +94,13 @@ pub fn Pour.go_back(edit self, before: Pour) {
 // A ticket that's being erased may be pasted back, so nothing lapses on the way.
 pub fn correct(edit given: Answers, typed: Str, log: Log) {
   is_erasing = next_truck.is_erasing(given.load.ticket, typed)
+  has_new_number = next_truck.printed_number(typed) is not none
+    and (open_number(given, log) is none or next_truck.copy_of(typed, given.load) is none)
+  if has_new_number and ticket.has_rows(typed) {
+    is_shared = not log.namesakes(given, typed).is_empty()
+    given.load.may_be_logged = is_shared or (is_erasing and given.load.may_be_logged)
+  }
+
   next_truck.correct(edit given.load, typed)
   if not is_erasing { review.drop_lapsed(edit given) }
   given.number = open_number(given, log)

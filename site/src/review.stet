@@ -83,6 +83,11 @@ pub fn of(pasted: Ticket, given: Answers) -> Review {
     is_all_vouched_for
   }
 
+  // Nor while it may be a logged truck, whose water it doesn't have.
+  claim if result.judgment.verdict == :passes or result.judgment.allowance is not none {
+    not given.load.may_be_logged
+  }
+
   // No sand leaves the mix as dry as it found it, or drier, without her word.
   claim if result.judgment.allowance is not none and given.load.confirmed.is_empty() {
     every line in result.lines {
@@ -172,7 +177,8 @@ spec fn has_no_open_question(
     line.entry.basis is none and line.status is :counted(item) and item.kind is :sand | :stone
   })
 
-  (given.load.has_confirmed_columns or not has_guessed_columns)
+  not given.load.may_be_logged
+    and (given.load.has_confirmed_columns or not has_guessed_columns)
     and (context.basis is not none or not has_unnamed_basis)
     and settled.all(line => line.status is not :unrecognized(_))
     and form.are_fields_readable(given)
@@ -182,6 +188,7 @@ fn doubts_about(pasted: Ticket, settled: [Line], given: Answers, context: Contex
   claim result.is_empty() == has_no_open_question(pasted, settled, given, context)
 
   var doubts = List<Doubt>()
+  if given.load.may_be_logged { doubts.push(:may_be_logged) }
   if has_assumed_columns(pasted) and not given.load.has_confirmed_columns {
     doubts.push(:assumed_columns)
   }

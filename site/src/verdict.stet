@@ -5,9 +5,10 @@ import ./ingredient { Ingredient }
 import ./limits { Limits }
 import ./units { Unit }
 
-// A reason why the sums can't be trusted yet. The first six are found while reading the ticket
+// A reason why the sums can't be trusted yet. The first seven are found while reading the ticket
 // and the form, and the rest here.
 pub type Doubt =
+  | may_be_logged
   | unrecognized_rows(count: Size)
   | assumed_columns
   | unknown_basis

@@ -76,6 +76,7 @@ fn off_target(item: Ingredient, checked: Review) -> Text {
 
 fn explain(doubt: Doubt) -> Text {
   match doubt {
+    :may_be_logged => "Say whether this is a truck that’s already in the log, or another."
     :unrecognized_rows(1) => "1 row is unrecognized."
     :unrecognized_rows(count) => "{count} rows are unrecognized."
     :assumed_columns => "The order of the columns needs confirming."

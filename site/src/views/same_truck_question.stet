@@ -1,0 +1,30 @@
+// Asks whether a ticket that has a logged truck's number is that truck's.
+import ../desk
+
+pub view SameTruckQuestion() {
+  if not desk.given.load.may_be_logged or not desk.has_ticket { return }
+  <div class="question open same-truck">
+    <p class="asked">
+      if desk.namesakes.is_empty() {
+        "This ticket came with a logged truck’s number, which it no longer shares."
+      } else {
+        "Ticket {desk.namesakes[0].name} is already in the log, with other text. Is this the same truck? "
+        "If so, this text corrects its ticket, and any water that you type here is added to its own."
+      }
+    </p>
+    for entry in desk.namesakes key entry.number {
+      <div class="row">
+        <button
+          aria-label="Same truck as load {entry.number}"
+          on.click={desk.take_as_same(entry.number)}
+        >
+          "Same truck"
+        </button>
+        <span class="note">
+          "Load {entry.number} in the log, with {entry.added_text()} added on site"
+        </span>
+      </div>
+    }
+    <div class="row"><button on.click={desk.take_as_another()}>"Another truck"</button></div>
+  </div>
+}
