@@ -10,6 +10,11 @@ pub type Choice = count_as(Kind) | leave_out
 // Something unlikely about a line, with the figures that its text alone doesn't settle.
 pub type Concern = higher_total(rows_water: Int) | dry(Moisture)
 
+pub table Decision | label: Str {
+  accepted | "Accepted"
+  rejected | "Rejected"
+}
+
 pub table Setting     | label: Str                   | usual: Str | advice: Str {
   max_ratio           | "Highest water-cement ratio" | ""         | "Enter a ratio from 0.20 to 1, such as 0.45."
   cement_tolerance    | "Cement tolerance"           | "1"        | "Enter 0 to 100."
@@ -47,6 +52,8 @@ pub data Load {
   confirmed: Map<Text, Concern> = Map(),
   erased: List<Text> = [],
   may_be_logged: Bool = false,
+  decision: Decision? = none,
+  note: Text = "",
 }
 
 // The open truck is judged by `project`. Trucks yet to come get that too, unless there's a

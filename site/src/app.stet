@@ -4,6 +4,7 @@ import ./desk
 import ./views/aggregates { Aggregates }
 import ./views/bucket_diagram { BucketDiagram }
 import ./views/concern_questions { ConcernQuestions }
+import ./views/decision_form { DecisionForm }
 import ./views/departures { Departures }
 import ./views/example_picker { ExamplePicker }
 import ./views/extra_water { ExtraWater }
@@ -44,6 +45,7 @@ view Page() {
         <OtherLimits/>
         <BucketDiagram/>
         <ExtraWater/>
+        <DecisionForm/>
       </div>
     </div>
     if desk.has_ticket {

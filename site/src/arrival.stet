@@ -67,6 +67,8 @@ pub fn take_as_same(edit day: Pour, number: Int) {
   add_water(edit load, newer)
   for key, choice in newer.choices { load.choices[key] = choice }
   for key, typed in newer.moistures { load.moistures[key] = typed }
+  if newer.decision is not none { load.decision = newer.decision }
+  if not newer.note.is_blank() { load.note = "{load.note}\n{newer.note}".trim() }
   review.drop_lapsed(edit day.given)
 }
 

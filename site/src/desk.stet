@@ -1,7 +1,7 @@
 // The page's state. Everything that's shown is worked out from `given`.
 import storage
 import widgets/toasts
-import ./answers { Answers, Choice, Concern, Load, Project, Setting }
+import ./answers { Answers, Choice, Concern, Decision, Load, Project, Setting }
 import ./arrival
 import ./examples { Example }
 import ./form
@@ -235,6 +235,10 @@ pub fn add_site_water(count: Int) {
   so_far = form.read_water(@given.load.on_site) else return
   set_site_water("{so_far + Number(count)}".without_trailing_zeros())
 }
+
+pub fn decide(decision: Decision?) { store(it => it.load.decision = decision) }
+
+pub fn set_note(typed: Str) { store(it => it.load.note = typed) }
 
 pub fn confirm_columns(is_on: Bool) { change(it => it.load.has_confirmed_columns = is_on) }
 

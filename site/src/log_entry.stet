@@ -1,6 +1,6 @@
 // What the log says of each truck, and of them all.
 import ./allowance { Allowance, MaxRatio }
-import ./answers { Load }
+import ./answers { Decision, Load }
 import ./form
 import ./next_truck
 import ./review { Review }
@@ -22,7 +22,15 @@ pub data LogEntry {
   system: System,
   remarks: List<Text>,
   reasons: List<Text>,
+  decision: Decision?,
+  note: Text,
 }
+
+pub const flag = "Accepted, but not within limits"
+
+pub fn LogEntry.is_flagged(self) -> Bool { @decision == :accepted and @verdict != :passes }
+
+pub fn LogEntry.decision_text(self) -> Text { if @is_flagged() { flag } else { @decision?.label else "" } }
 
 // `checked` is the review of this load.
 pub fn of(number: Int, load: Load, checked: Review) -> LogEntry {
@@ -47,6 +55,8 @@ pub fn of(number: Int, load: Load, checked: Review) -> LogEntry {
     system: checked.context.system,
     remarks: remarks_on(load, checked),
     reasons: wording.findings(checked),
+    decision: load.decision,
+    note: load.note,
   }
 }
 
@@ -100,13 +110,14 @@ pub fn in_order(stored: [LogEntry], open: LogEntry?) -> List<LogEntry> {
   entries
 }
 
-pub data Summary { within: Int, outside: Int, undecided: Int, highest_ratio: i128? }
+pub data Summary { within: Int, outside: Int, undecided: Int, flagged: Int, highest_ratio: i128? }
 
 pub fn summary_of(entries: [LogEntry]) -> Summary {
   Summary {
     within: entries.count(entry => entry.verdict == :passes),
     outside: entries.count(entry => entry.verdict == :fails_limits),
     undecided: entries.count(entry => entry.verdict == :undecided),
+    flagged: entries.count(entry => entry.is_flagged()),
     highest_ratio: entries.filter_map(entry => entry.ratio).max(),
   }
 }

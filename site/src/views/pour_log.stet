@@ -5,6 +5,7 @@ import ../desk
 import ../log_entry { LogEntry }
 import ../verdict { Verdict }
 import ../wording
+import ./decision_form { Flag }
 import ./verdict_card { VerdictIcon }
 
 data Listed {
@@ -16,6 +17,9 @@ data Listed {
   added: Text,
   allowance: Text,
   remarks: Text,
+  decision: Text,
+  is_flagged: Bool,
+  note: Text,
 }
 
 Listed is fields.Fields
@@ -30,6 +34,9 @@ fn listed(entry: LogEntry) -> Listed {
     added: entry.added_text(),
     allowance: entry.allowance_text(),
     remarks: entry.remarks.join(" "),
+    decision: entry.decision_text(),
+    is_flagged: entry.is_flagged(),
+    note: entry.note,
   }
 }
 
@@ -56,6 +63,7 @@ view Totals() {
     <div><dt>{wording.headline(:undecided)}</dt><dd>"{@summary.undecided}"</dd></div>
     <div><dt>"Highest ratio"</dt><dd>{log_entry.ratio_text(@summary.highest_ratio)}</dd></div>
   </dl>
+  if @summary.flagged > 0 { <p class="flagged"><Flag/>": {@summary.flagged.with_noun("truck", "trucks")}"</p> }
 }
 
 // Every truck is drawn, so that every truck is printed.
@@ -71,6 +79,8 @@ view Entries() {
     data_table.column("added", "Added on site", sortable: false, numeric: true),
     data_table.column("allowance", "Allowance", sortable: false, numeric: true),
     data_table.column("remarks", "Remarks", sortable: false),
+    data_table.column("decision", "Decision", sortable: false),
+    data_table.column("note", "Note", sortable: false),
   ]
   live table = data_table.table(@rows, row => "{row.number}", @columns, query: one_page)
 
@@ -79,6 +89,7 @@ view Entries() {
       match field {
         "name" => <OpenButton number={row.number} name={row.name}/>
         "verdict" => <VerdictBadge outcome={row.verdict}/>
+        "decision" if row.is_flagged => <Flag/>
         else => "{@table.cell_text(row, field)}"
       }
     }

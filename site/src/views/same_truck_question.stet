@@ -1,5 +1,6 @@
 // Asks whether a ticket that has a logged truck's number is that truck's.
 import ../desk
+import ./decision_form { Flag }
 
 pub view SameTruckQuestion() {
   if not desk.given.load.may_be_logged or not desk.has_ticket { return }
@@ -23,6 +24,7 @@ pub view SameTruckQuestion() {
         <span class="note">
           "Load {entry.number} in the log, with {entry.added_text()} added on site"
         </span>
+        if entry.is_flagged() { <Flag/> }
       </div>
     }
     <div class="row"><button on.click={desk.take_as_another()}>"Another truck"</button></div>
