@@ -11,8 +11,8 @@ pub type Choice = count_as(Kind) | leave_out
 pub type Concern = higher_total(rows_water: Int) | dry(Moisture)
 
 pub table Decision | label: Str {
-  accepted | "Accepted"
-  rejected | "Rejected"
+  accepted         | "Accepted"
+  rejected         | "Rejected"
 }
 
 pub table Setting     | label: Str                   | usual: Str | advice: Str {

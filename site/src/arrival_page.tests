@@ -161,3 +161,11 @@ test "a number that's corrected into a logged one asks too, until it's corrected
   paste_over(tab, reprinted.replace("1042", "10425"))
   expect figures(tab)[2] == "23 gal" and entries(tab).size == 4
 }
+
+test "an example that's retyped stays an example, even with a logged truck's number" {
+  tab = open_three_trucks()
+  tab.click("Wet sand")
+  tab.type("Ticket text", tab.value("Ticket text").replace("20931", "1042"))
+  expect entries(tab) == three_trucks and headline(tab) == "Within limits"
+  expect tab.is_visible("Made-up example")
+}

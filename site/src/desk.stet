@@ -28,6 +28,9 @@ var scratch: (Example, Answers)? = if @saved.found is none {
   none
 }
 
+pub live cannot_save = @saved.has_failed or @saved_log.has_failed
+pub live is_log_unreadable = @saved_log.is_unreadable
+
 pub live example = @scratch?.0
 pub live given = @scratch?.1 else @saved.value
 pub live has_own_ticket = not @saved.value.load.ticket.is_blank()
@@ -70,6 +73,10 @@ fn change(edit_answers: fn(edit Answers)) {
 
 fn store(edit_answers: fn(edit Answers)) {
   if edit @scratch is some((_, copied)) { return edit_answers(edit copied) }
+  if @saved_log.has_failed {
+    @saved_log.change(_ => {})
+  }
+
   @saved.change(it => edit_answers(edit it))
 }
 
@@ -94,7 +101,10 @@ pub fn set_ticket(typed: Str, is_pasted: Bool) {
     }
   }
 
-  if not next_truck.is_started_by(typed, @given.load) { return correct_ticket(typed) }
+  is_retyping = not @text.is_blank() and not ticket.has_rows(@text)
+  if is_retyping or not next_truck.is_started_by(typed, @given.load) {
+    return correct_ticket(typed)
+  }
 
   // A few words in an example's emptied box mustn't cost her the truck that she has.
   if @text.is_blank() and not is_whole_ticket(typed) and @saved.value.load != (Load {}) {
@@ -117,9 +127,15 @@ pub fn leave_example_for(typed: Str) {
 }
 
 fn correct_ticket(typed: Str) {
+  // An example is no logged truck, whatever its number.
+  if edit @scratch is some((_, copied)) { return pour.correct(edit copied, typed, Log {}) }
+
   log = @saved_log.value
-  if edit @scratch is some((_, copied)) { return pour.correct(edit copied, typed, log) }
-  @saved.change(it => pour.correct(edit it, typed, log))
+  last_number = @saved.value.number
+  store(it => pour.correct(edit it, typed, log))
+
+  // Bringing the cleared trucks back would now drop this one, or list it twice.
+  if @saved.value.number != last_number { offer_cleared_back.stop() }
 }
 
 // Takes a step that involves the log, and returns the pour as it was. The log is saved first, so
@@ -144,9 +160,21 @@ fn move_on(change_pour: fn(edit Pour)) -> Pour {
 }
 
 fn withdraw_undo() {
-  offer_pour_back.stop()
-  offer_another_truck.stop()
+  withdraw_pour_undo()
   start_project.stop()
+}
+
+fn withdraw_pour_undo() {
+  offer_pour_back.stop()
+  offer_cleared_back.stop()
+  offer_another_truck.stop()
+}
+
+// Undo may open another truck, which the last project's answers mustn't be put back on.
+fn undo(change_pour: fn(edit Pour)) {
+  start_project.stop()
+  _ = step(it => change_pour(edit it))
+  leave_example()
 }
 
 pub fn start_load(pasted_text: Str) {
@@ -174,13 +202,10 @@ action offer_another_truck(text: Text, before: Pour) {
   }
 
   if await toasts.show_with_button(notice, "It’s another truck") {
-    start_project.stop()
-    _ = step(it => {
+    undo(it => {
       it.go_back(before)
       arrival.take_as_another(edit it, text)
     })
-
-    leave_example()
   }
 }
 
@@ -194,11 +219,29 @@ pub fn take_as_another() { change(it => it.load.may_be_logged = false) }
 action offer_pour_back(notice: Text, before: Pour) {
   restart if running
 
-  if await toasts.show_with_button(notice, "Undo") {
-    start_project.stop()
-    _ = step(it => it.go_back(before))
-    leave_example()
-  }
+  if await toasts.show_with_button(notice, "Undo") { undo(it => it.go_back(before)) }
+}
+
+pub fn remove_truck(number: Int, name: Str) {
+  is_open = @own_entry?.number == number
+  if is_open { withdraw_undo() } else { withdraw_pour_undo() }
+  before = step(it => it.remove(number))
+  offer_cleared_back("{name} was removed from the log.", before, has_emptied_box: is_open)
+}
+
+pub fn start_pour() {
+  offer_cleared_back(
+    "The log and the box were emptied.",
+    move_on(it => it.clear()),
+    has_emptied_box: true,
+  )
+}
+
+action offer_cleared_back(notice: Text, before: Pour, has_emptied_box: Bool) {
+  restart if running
+
+  if not await toasts.show_with_button(notice, "Undo") { return }
+  if has_emptied_box { undo(it => it.go_back(before)) } else { _ = step(it => it.log = before.log) }
 }
 
 pub action start_project() {

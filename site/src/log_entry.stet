@@ -30,7 +30,9 @@ pub const flag = "Accepted, but not within limits"
 
 pub fn LogEntry.is_flagged(self) -> Bool { @decision == :accepted and @verdict != :passes }
 
-pub fn LogEntry.decision_text(self) -> Text { if @is_flagged() { flag } else { @decision?.label else "" } }
+pub fn LogEntry.decision_text(self) -> Text {
+  if @is_flagged() { flag } else { @decision?.label else "" }
+}
 
 // `checked` is the review of this load.
 pub fn of(number: Int, load: Load, checked: Review) -> LogEntry {

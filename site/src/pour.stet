@@ -69,7 +69,18 @@ pub fn Pour.open(edit self, number: Int) {
   put_in_box(edit @given, number, found)
 }
 
-// Takes the open truck out of the pour.
+// Its number isn't given again, so no other truck comes to have its name.
+pub fn Pour.remove(edit self, number: Int) {
+  if open_number(@given, @log) == number { @close() }
+  _ = @log.trucks.swap_remove(number)
+}
+
+pub fn Pour.clear(edit self) {
+  @log = Log {}
+  empty_box(edit @given)
+}
+
+// Takes out an open truck that has turned out to be another's copy.
 pub fn Pour.drop_open(edit self) {
   if @given.number is some(number) { _ = @log.trucks.swap_remove(number) }
   empty_box(edit @given)

@@ -26,7 +26,12 @@ pub view DecisionForm() {
 view Choice(decision: Decision?, label: Str) {
   live is_chosen = desk.given.load.decision == decision
 
-  <button aria-pressed={@is_chosen} on.click={desk.decide(if @is_chosen { none } else { decision })}>{label}</button>
+  <button
+    aria-pressed={@is_chosen}
+    on.click={desk.decide(if @is_chosen { none } else { decision })}
+  >
+    {label}
+  </button>
 }
 
 pub view Flag() {

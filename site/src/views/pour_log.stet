@@ -1,5 +1,6 @@
 // Lists the day's trucks, and lets her go back to any of them.
 import fields
+import icons { Icon }
 import extra/data_table
 import ../desk
 import ../log_entry { LogEntry }
@@ -44,7 +45,16 @@ pub view PourLog() {
   <section class="panel" id="log" tabindex="-1" aria-labelledby="log-title">
     <header>
       <h2 id="log-title">"Pour log"</h2>
+      <button disabled={desk.entries.is_empty()} on.click={desk.start_pour()}>"New pour"</button>
     </header>
+    if desk.cannot_save {
+      <p class="alert danger" role="alert">
+        "This browser can’t save the log, so your latest work will be lost when the page is closed or reloaded."
+      </p>
+    }
+    if desk.is_log_unreadable {
+      <p class="alert danger" role="alert">"The log that this browser had saved can’t be read."</p>
+    }
     if desk.entries.is_empty() {
       <p class="note">"Each of your trucks is listed here once you’ve pasted its ticket."</p>
     } else {
@@ -63,7 +73,9 @@ view Totals() {
     <div><dt>{wording.headline(:undecided)}</dt><dd>"{@summary.undecided}"</dd></div>
     <div><dt>"Highest ratio"</dt><dd>{log_entry.ratio_text(@summary.highest_ratio)}</dd></div>
   </dl>
-  if @summary.flagged > 0 { <p class="flagged"><Flag/>": {@summary.flagged.with_noun("truck", "trucks")}"</p> }
+  if @summary.flagged > 0 {
+    <p class="flagged"><Flag/>": {@summary.flagged.with_noun("truck", "trucks")}"</p>
+  }
 }
 
 // Every truck is drawn, so that every truck is printed.
@@ -81,6 +93,7 @@ view Entries() {
     data_table.column("remarks", "Remarks", sortable: false),
     data_table.column("decision", "Decision", sortable: false),
     data_table.column("note", "Note", sortable: false),
+    data_table.actions_column("Remove"),
   ]
   live table = data_table.table(@rows, row => "{row.number}", @columns, query: one_page)
 
@@ -90,6 +103,7 @@ view Entries() {
         "name" => <OpenButton number={row.number} name={row.name}/>
         "verdict" => <VerdictBadge outcome={row.verdict}/>
         "decision" if row.is_flagged => <Flag/>
+        "actions" => <RemoveButton number={row.number} name={row.name}/>
         else => "{@table.cell_text(row, field)}"
       }
     }
@@ -107,6 +121,17 @@ view OpenButton(number: Int, name: Str) {
     }
   >
     {name}
+  </button>
+}
+
+view RemoveButton(number: Int, name: Str) {
+  <button
+    class="ghost icon remove"
+    aria-label="Remove {name}"
+    title="Remove"
+    on.click={desk.remove_truck(number, name)}
+  >
+    <Icon name={icons.trash_2}/>
   </button>
 }
 

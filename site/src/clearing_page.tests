@@ -1,0 +1,120 @@
+import test_tabs { BrowserTab, css, open_tab }
+import ./page_helpers { figures, headline, paste_over }
+import ./pour_helpers {
+  entries, open_three_trucks, ratio_field, three_trucks, ticket_a, ticket_b, ticket_c,
+}
+
+with test_tabs
+
+// It differs from A in two lines, so it isn't a correction of that.
+const unnumbered = ticket_a.replace("Ticket 1042", "Acme").replace("STONE ", "GRAVEL")
+
+fn names(tab: BrowserTab) -> List<Text> { tab.texts(css("#log .row-link")) }
+
+test "an entry can be removed, and Undo puts it in its place and keeps the water typed since" {
+  tab = open_three_trucks()
+  tab.click("Remove 1043")
+  expect entries(tab) == [three_trucks[0], three_trucks[2]] and tab.value("Ticket text") == ticket_c
+  tab.type("Left in the drum", "2")
+  tab.click("Undo")
+  expect entries(tab) == three_trucks and tab.value("Left in the drum") == "2"
+}
+
+test "removing the open truck empties the box, even if she had left that truck before" {
+  tab = open_three_trucks()
+  tab.click("Open 1042")
+  tab.click("Remove 1042")
+  expect entries(tab) == three_trucks[1..] and headline(tab) == "Waiting for a ticket"
+  if each(false, true) {
+    tab.click("Undo")
+    expect entries(tab) == three_trucks and figures(tab)[2] == "4 gal"
+  } else {
+    tab.reload()
+    expect entries(tab) == three_trucks[1..]
+  }
+}
+
+test "no removal changes a truck's name, or passes it on" {
+  tab = open_three_trucks()
+  paste_over(tab, unnumbered)
+  tab.click("Remove 1044")
+  expect names(tab) == ["1042", "1043", "Load 4"]
+  tab.click("Remove Load 4")
+  tab.paste("Ticket text", unnumbered)
+  expect names(tab) == ["1042", "1043", "Load 5"]
+}
+
+test "a new pour empties the log and the box, and keeps the project" {
+  tab = open_three_trucks()
+  if each(false, true) { tab.click("Wet sand") }
+  tab.click("New pour")
+  expect entries(tab) == [] and tab.value("Ticket text") == "" and tab.value(ratio_field) == "0.45"
+  if each(false, true) {
+    tab.click("Undo")
+    tab.reload()
+    expect entries(tab) == three_trucks and tab.value("Ticket text") == ticket_c
+  } else {
+    tab.paste("Ticket text", ticket_a)
+    expect figures(tab) == ["0.417", "0.450", "24 gal"]
+    paste_over(tab, unnumbered)
+    expect names(tab) == ["1042", "Load 2"]
+  }
+}
+
+test "Undo is withdrawn once a truck has come that it would drop or double" {
+  tab = open_three_trucks()
+  tab.click("Next truck")
+  tab.click(each("New pour", "Remove 1043"))
+  tab.type("Ticket text", "hello")
+  expect tab.is_visible("Undo")
+  paste_over(tab, ticket_b)
+  expect not tab.is_visible("Undo")
+}
+
+test "a truck that's being asked about gets no pass from its namesake's removal" {
+  tab = open_three_trucks()
+  paste_over(tab, ticket_a.replace("250 gal", "251 gal"))
+  tab.click(css("#log tbody tr:first-child .remove"))
+  expect names(tab) == ["1043", "1044", "1042"] and headline(tab) == "Can’t pass yet"
+  tab.click("Another truck")
+  expect figures(tab)[2] == "23 gal"
+}
+
+test "the page says when it can't save, goes on working, and saves it all once it can" {
+  tab = open_three_trucks()
+  tab.set_storage_full(true)
+  tab.click("Open 1042")
+  paste_over(tab, unnumbered)
+  expect tab.has_text(css("#log .alert"), "This browser can’t save the log")
+  expect entries(tab)[..3] == three_trucks and names(tab)[3] == "Load 4"
+
+  tab.set_storage_full(false)
+  tab.type("Added on site", "1")
+  expect tab.count(css("#log .alert")) == 0
+  tab.reload()
+  expect entries(tab)[..3] == three_trucks and names(tab)[3] == "Load 4"
+}
+
+test "it says so if the saved log can't be read" {
+  tab = open_three_trucks()
+  tab.store(:local, "log", "garbage")
+  tab.reload()
+  expect names(tab) == ["1044"]
+    and tab.is_visible("The log that this browser had saved can’t be read.")
+}
+
+test "two tabs that take turns keep one log" {
+  first = open_three_trucks()
+  second = open_tab("/")
+  second.click("Open 1042")
+  first.click("Add 1 gal on site")
+  paste_over(second, unnumbered)
+  first.click("Remove 1044")
+  second.click("Add 5 gal on site")
+  expect entries(first) == entries(second)
+  expect entries(first) == [
+    "1042 | Within limits | 0.446 | 0.450 | 21 gal | 3 gal left",
+    three_trucks[1],
+    "Load 4 | Within limits | 0.424 | 0.450 | 5 gal | 19 gal left",
+  ]
+}
