@@ -1,9 +1,11 @@
 // Lists the day's trucks, and lets her go back to any of them.
+import browser
 import fields
 import icons { Icon }
 import extra/data_table
 import ../desk
 import ../log_entry { LogEntry }
+import ../log_file
 import ../verdict { Verdict }
 import ../wording
 import ./decision_form { Flag }
@@ -41,15 +43,23 @@ fn listed(entry: LogEntry) -> Listed {
   }
 }
 
+fn download() {
+  Files.download(File([log_file.of(desk.entries)], "pour-log.csv", type: "text/csv"))
+}
+
 pub view PourLog() {
   <section class="panel" id="log" tabindex="-1" aria-labelledby="log-title">
     <header>
       <h2 id="log-title">"Pour log"</h2>
+      <button disabled={desk.entries.is_empty()} on.click={download()}>
+        <Icon name={icons.download}/>"Download log"
+      </button>
       <button disabled={desk.entries.is_empty()} on.click={desk.start_pour()}>"New pour"</button>
     </header>
     if desk.cannot_save {
       <p class="alert danger" role="alert">
-        "This browser can’t save the log, so your latest work will be lost when the page is closed or reloaded."
+        "This browser can’t save the log, so your latest work will be lost when the page is closed or reloaded. "
+        "Download the log now."
       </p>
     }
     if desk.is_log_unreadable {
