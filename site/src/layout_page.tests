@@ -1,5 +1,6 @@
-import test_tabs { css, open_tab }
-import ./page_helpers { open_with, plain_ticket }
+import test_tabs { BrowserTab, css, open_tab, wait }
+import ./page_helpers { open_with, paste_over, plain_ticket }
+import ./pour_helpers { entries, open_pour, ticket_b }
 
 with test_tabs
 
@@ -27,6 +28,42 @@ test "a phone's bar follows the verdict" {
   expect tab.texts(bar) == ["Outside limits", "6 gal over"]
   tab.type("Added on site", "x")
   expect tab.texts(bar) == ["Can’t pass yet", "See why"]
+}
+
+fn drop_to(tab: BrowserTab, selector: Str) -> F64 {
+  (tab.bounding_box(css(selector)).y - tab.bounding_box(css(".masthead")).y).round()
+}
+
+test "the log fits every screen and the paper, and pushes neither the ticket nor the verdict down" {
+  set_time_limit(120s)
+  tab = open_pour()
+  tab.resize(each(320, 390, 1024, 1280), 800)
+  tab.paste("Ticket text", ticket_b)
+  verdict_drop = drop_to(tab, "#verdict")
+  tab.click("Accepted")
+  tab.type("Note", "Unbroken{"-".repeat(80)}")
+  tab.click("New pour")
+  ticket_drop = drop_to(tab, "#ticket")
+  tab.click("Undo")
+  for number in 1..=5 { paste_over(tab, ticket_b.replace("1043", "200{number}")) }
+  expect drop_to(tab, "#ticket") == ticket_drop and drop_to(tab, "#verdict") == verdict_drop
+
+  tab.click("Log of 6 trucks")
+  wait(1s)
+  expect 0.0 <= tab.bounding_box(css("#log-title")).y < 600.0
+  latest = tab.bounding_box(css("#log tbody tr:last-child"))
+  expect latest.y + latest.height <= 800.0
+  expect not tab.overflows_horizontally(css("html"))
+  expect not tab.overflows_horizontally(css("#log div:has(> table)"))
+
+  tab.click("Next truck")
+  expect tab.is_visible("Print")
+  tab.resize(740, 300)
+  tab.set_printing(true)
+  expect entries(tab).size == 6
+    and tab.texts(css("#log td .flag")) == ["Accepted, but not within limits"]
+  expect tab.bounding_box(css("#log")).height > tab.bounding_box(css("#log table")).height
+  expect not tab.overflows_horizontally(css("#log div:has(> table)"))
 }
 
 test "random use never breaks the page" {

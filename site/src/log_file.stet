@@ -6,7 +6,10 @@ import ./wording
 pub fn of(entries: [LogEntry]) -> Text {
   // A ticket's number may begin with zeros, which a spreadsheet would drop.
   var writer = csv.Writer.for_people(',', columns: [:words])
-  writer.write_row(["Ticket", "Verdict", "Ratio", "Limit", "Added on site", "Allowance", "Remarks", "Decision", "Note", "Reasons"])
+  writer.write_row([
+    "Ticket", "Verdict", "Ratio", "Limit", "Added on site", "Allowance", "Remarks", "Decision",
+    "Note", "Reasons",
+  ])
   for entry in entries {
     writer.write_row([
       entry.name,

@@ -11,4 +11,4 @@ h2 { margin: 0; font-size: 1rem; overflow-wrap: anywhere }
 p { margin: 0 }
 textarea { min-height: var(--control-height) }
 
-.flag { display: inline-flex; align-items: center; gap: 0.3rem; white-space: normal; color: var(--bad) }
+.flag { color: var(--bad) }

@@ -35,5 +35,5 @@ view Choice(decision: Decision?, label: Str) {
 }
 
 pub view Flag() {
-  <strong class="flag"><Icon name={icons.flag}/>{log_entry.flag}</strong>
+  <strong class="flag"><Icon name={icons.flag}/>" {log_entry.flag}"</strong>
 }

@@ -48,12 +48,22 @@ fn download() {
 }
 
 pub view PourLog() {
-  <section class="panel" id="log" tabindex="-1" aria-labelledby="log-title">
+  <section
+    class="panel"
+    id="log"
+    class.is-empty={desk.entries.is_empty()}
+    tabindex="-1"
+    aria-labelledby="log-title"
+  >
     <header>
       <h2 id="log-title">"Pour log"</h2>
       <button disabled={desk.entries.is_empty()} on.click={download()}>
         <Icon name={icons.download}/>"Download log"
       </button>
+      // With a ticket, the sums have this button.
+      if not desk.has_ticket and not desk.entries.is_empty() {
+        <button on.click={Window.print()}><Icon name={icons.printer}/>"Print"</button>
+      }
       <button disabled={desk.entries.is_empty()} on.click={desk.start_pour()}>"New pour"</button>
     </header>
     if desk.cannot_save {
@@ -72,6 +82,23 @@ pub view PourLog() {
       <Entries/>
     }
   </section>
+}
+
+const past_the_end = 100_000_000
+
+// The log is at the foot of the page, so that it pushes nothing down. This goes to its latest
+// trucks.
+pub view LogButton() {
+  if desk.entries.is_empty() { return }
+  <button
+    aria-label="Log of {desk.entries.size.with_noun("truck", "trucks")}"
+    on.click={
+      Window.scroll_to("log")
+      Window.scroll("log-entries", 0, past_the_end)
+    }
+  >
+    <Icon name={icons.list}/>"Log"
+  </button>
 }
 
 view Totals() {
@@ -107,7 +134,7 @@ view Entries() {
   ]
   live table = data_table.table(@rows, row => "{row.number}", @columns, query: one_page)
 
-  <data_table.Table table={@table} label="Pour log">
+  <data_table.Table table={@table} label="Pour log" cards={false} id="log-entries">
     view cell(row, field) {
       match field {
         "name" => <OpenButton number={row.number} name={row.name}/>

@@ -50,6 +50,13 @@ textarea:placeholder-shown { white-space: pre-wrap; font-size: 0.9rem }
 .tag.unknown { --kind: #1c2126; background: var(--caution); color: #1c2126 }
 .tag.quiet { --kind: transparent; font-weight: 400; color: var(--muted-foreground) }
 
+.to-log { display: contents }
+
+/* The verdict's bar has the button here. */
+@media (max-width: 62rem) {
+  .to-log { display: none }
+}
+
 @media (max-width: 40rem) {
   .margin { width: 6.4rem; padding-inline: 0.2rem }
 }

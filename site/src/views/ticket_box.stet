@@ -5,6 +5,7 @@ import ../desk
 import ../lines { Line }
 import ../next_truck
 import ./line_readings { LineReadings }
+import ./pour_log { LogButton }
 
 const least_rows = 9
 
@@ -19,6 +20,7 @@ pub view TicketBox() {
         if desk.example is not none { " " <span class="badge">"Made-up example"</span> }
       </h2>
       <LeaveButton/>
+      <span class="to-log"><LogButton/></span>
     </header>
     <div class="paper">
       <ol class="margin" aria-hidden="true">

@@ -1,9 +1,15 @@
-// On a phone the verdict is far below the ticket, so this keeps it in sight and leads to it.
+// On a phone the verdict is far below the ticket, so this keeps it in sight and leads to it and
+// to the log.
 import ../desk
 import ../wording
+import ./pour_log { LogButton }
 import ./verdict_card { VerdictIcon }
 
 pub view VerdictBar() {
+  <div class="bottom-bar"><VerdictButton/><LogButton/></div>
+}
+
+view VerdictButton() {
   live judgment = desk.checked.judgment
 
   if not desk.has_ticket { return }
