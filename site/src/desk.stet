@@ -6,7 +6,7 @@ import ./arrival
 import ./examples { Example }
 import ./form
 import ./lines { Line }
-import ./log_entry { LogEntry }
+import ./log_entry { LogEntry, Worked }
 import ./moisture { Basis }
 import ./next_truck
 import ./pour { Log, Pour }
@@ -42,19 +42,33 @@ pub live has_ticket = not @pasted.entries.is_empty()
 pub live checked = review.of(@pasted, @given)
 pub live system = @checked.context.system
 
-live stored_entries =
-  @saved_log.value.trucks.map((number, it) => log_entry.of(number, it.load, it.reviewed()))
+// Reading every ticket again would hold up each change of truck. Entries are never saved, so they
+// can't outlive the rules that they were worked out by.
+var last_worked = Map<Int, Worked>()
+live worked = log_entry.work_out(@saved_log.value.trucks, @last_worked)
+live stored_entries = @worked.map((_, it) => it.entry)
+
+task remember_entries {
+  restart on @worked
+
+  @last_worked = @worked
+}
 
 // Her own truck's entry, which stays while an example is shown.
 live own_entry = pour.open_number(@saved.value, @saved_log.value).map(number => {
   is_shown = @scratch is none and ticket.has_rows(@text)
   if is_shown { return log_entry.of(number, @given.load, @checked) }
-  own = truck.as_logged(@saved.value)
-  log_entry.of(number, own.load, own.reviewed())
+  log_entry.of_truck(number, truck.as_logged(@saved.value))
 })
 
 pub live open_entry: LogEntry? = if @scratch is none { @own_entry } else { none }
 pub live entries = log_entry.in_order(@stored_entries, @own_entry)
+live own_number = @own_entry?.number
+
+// Whatever draws another truck's entry with this isn't drawn again at a keystroke.
+pub fn entry_of(number: Int) -> LogEntry? {
+  if number == @own_number { @own_entry } else { @worked.get(number)?.entry }
+}
 
 // The logged trucks that the open one may be.
 pub live namesakes: List<LogEntry> = if @given.load.may_be_logged {
@@ -223,7 +237,7 @@ action offer_pour_back(notice: Text, before: Pour) {
 }
 
 pub fn remove_truck(number: Int, name: Str) {
-  is_open = @own_entry?.number == number
+  is_open = @own_number == number
   if is_open { withdraw_undo() } else { withdraw_pour_undo() }
   before = step(it => it.remove(number))
   offer_cleared_back("{name} was removed from the log.", before, has_emptied_box: is_open)

@@ -5,6 +5,7 @@ import ./form
 import ./next_truck
 import ./review { Review }
 import ./show
+import ./truck { Truck }
 import ./units { System }
 import ./verdict { Verdict }
 import ./wording
@@ -60,6 +61,27 @@ pub fn of(number: Int, load: Load, checked: Review) -> LogEntry {
     decision: load.decision,
     note: load.note,
   }
+}
+
+pub fn of_truck(number: Int, logged: Truck) -> LogEntry {
+  of(number, logged.load, logged.reviewed())
+}
+
+// An entry, with the truck that it was worked out from.
+pub data Worked { from: Truck, entry: LogEntry }
+
+// Only works out the entries of trucks that have changed.
+pub fn work_out(trucks: Map<Int, Truck>, earlier: Map<Int, Worked>) -> Map<Int, Worked> {
+  var found = Map<Int, Worked>()
+  for number, logged in trucks {
+    found[number] = if earlier.get(number) is some(known) and known.from == logged {
+      known
+    } else {
+      Worked { from: logged, entry: of_truck(number, logged) }
+    }
+  }
+
+  found
 }
 
 fn remarks_on(load: Load, checked: Review) -> List<Text> {

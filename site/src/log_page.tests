@@ -1,9 +1,14 @@
+import json
 import test_tabs { css, open_tab }
+import ./answers { Load }
+import ./draw_helpers { project }
 import ./page_helpers { figures, headline, paste_over }
+import ./pour { Log }
 import ./pour_helpers {
   entries, numbered, open_pour, open_three_trucks, remarks, summary, three_trucks, ticket_a,
   ticket_b, ticket_c,
 }
+import ./truck { Truck }
 
 with test_tabs
 
@@ -137,4 +142,22 @@ test "a truck that was saved before there was a log is its first entry" {
   expect entries(tab) == three_trucks[..1]
   paste_over(tab, ticket_b)
   expect entries(tab) == three_trucks[..2]
+}
+
+test "200 trucks are all listed, and a keystroke doesn't write them again" {
+  set_time_limit(120s)
+  var log = Log { last_number: 200 }
+  for number in 1..=200 {
+    load = Load { ticket: numbered(2000 + number), on_site: "{number % 50}" }
+    log.trucks[number] = Truck { project: project().project, load }
+  }
+
+  tab = open_pour()
+  tab.store(:local, "log", json.encode(log))
+  tab.click("Open 2120")
+  stored = tab.stored(:local, "log")
+  tab.type("Added on site", "60")
+  expect entries(tab).size == 200 and summary(tab) == ["99", "101", "0", "0.500"]
+  expect entries(tab)[119] == "2120 | Outside limits | 0.500 | 0.450 | 60 gal | over by 36 gal"
+  expect tab.stored(:local, "log") == stored and (tab.stored(:local, "answers")?.size else 0) < 2000
 }

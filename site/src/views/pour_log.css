@@ -18,19 +18,28 @@ dd { margin: 0; font-size: 1.3rem; font-weight: 700; font-variant-numeric: tabul
   color: var(--on-verdict);
 }
 
-/* With fixed columns, a keystroke doesn't have every row measured again. */
-#log :global(table) { table-layout: fixed; width: 100% }
 #log :global(:is(th, td)) { padding: 0.3rem 0.5rem; white-space: normal; overflow-wrap: anywhere }
 #log :global(td:nth-child(9)) { white-space: pre-line }
-#log :global(th:nth-child(1)) { width: 7em }
-#log :global(th:nth-child(2)) { width: 11.5em }
-#log :global(th:is(:nth-child(3), :nth-child(4))) { width: 4.5em }
-#log :global(th:is(:nth-child(5), :nth-child(6))) { width: 9em }
-#log :global(th:nth-child(10)) { width: 3.5rem }
 
-/* A long log scrolls by itself, so its buttons and its latest trucks are in sight together. */
 @media screen {
+  /* A long log scrolls by itself, so its buttons and its latest trucks are in sight together. */
   :global(#log-entries) { max-height: max(16rem, 100dvh - 19rem); contain: content }
+
+  /* Each row is laid out alone, so a keystroke doesn't have them all measured again. */
+  #log :global(:is(table, thead, tbody)) { display: block; min-width: 0 }
+  #log :global(thead) { position: sticky; top: 0; z-index: 2; background: var(--panel) }
+
+  #log :global(tr) {
+    display: grid;
+    grid-template-columns: 6rem 10rem 4rem 4rem 7.5rem 8rem 1fr 1fr 1.3fr 3rem;
+    align-items: center;
+    height: auto;
+    border-bottom: 1px solid var(--border);
+    background: var(--row-background);
+    contain: content;
+  }
+
+  #log :global(:is(th, td)) { width: auto; min-width: 0; max-width: none; height: auto; border: 0; background: none; box-shadow: none }
 }
 
 /* The table's own cards would give each figure a line, and a phone would hold two trucks. */
@@ -39,21 +48,15 @@ dd { margin: 0; font-size: 1.3rem; font-weight: 700; font-variant-numeric: tabul
   #log > header h2 { flex-basis: 100% }
   .totals { display: grid; grid-template-columns: repeat(4, auto); gap: 0.6rem; align-items: end }
 
-  #log :global(:is(table, tbody)) { display: block; min-width: 0 }
-  #log :global(:is(thead, td:empty)) { display: none }
-
-  #log :global(tbody tr) {
-    display: grid;
+  #log :global(tr) {
     grid-template-columns: 2.8rem 2.8rem 5rem minmax(0, 1fr) auto;
     gap: 0.1rem 0.4rem;
     align-items: start;
-    height: auto;
     padding: 0.2rem 0.4rem 0.6rem;
-    border-top: 1px solid var(--border);
-    background: var(--row-background);
   }
 
-  #log :global(td) { width: auto; max-width: none; height: auto; padding: 0; border: 0; text-align: start; background: none; box-shadow: none }
+  #log :global(:is(thead, td:empty)) { display: none }
+  #log :global(td) { padding: 0; text-align: start }
   #log :global(td::before) { display: block; font-size: 0.75rem; color: var(--muted-foreground) }
   #log :global(td:nth-child(1)) { grid-area: 1 / 1 / 2 / 3; align-self: center }
   #log :global(td:nth-child(2)) { grid-area: 1 / 3 / 2 / 5; align-self: center; overflow: visible }

@@ -11,38 +11,6 @@ import ../wording
 import ./decision_form { Flag }
 import ./verdict_card { VerdictIcon }
 
-data Listed {
-  number: Int,
-  name: Text,
-  verdict: Verdict,
-  ratio: Text,
-  limit: Text,
-  added: Text,
-  allowance: Text,
-  remarks: Text,
-  decision: Text,
-  is_flagged: Bool,
-  note: Text,
-}
-
-Listed is fields.Fields
-
-fn listed(entry: LogEntry) -> Listed {
-  Listed {
-    number: entry.number,
-    name: entry.name,
-    verdict: entry.verdict,
-    ratio: log_entry.ratio_text(entry.ratio),
-    limit: entry.limit_text(),
-    added: entry.added_text(),
-    allowance: entry.allowance_text(),
-    remarks: entry.remarks.join(" "),
-    decision: entry.decision_text(),
-    is_flagged: entry.is_flagged(),
-    note: entry.note,
-  }
-}
-
 fn download() {
   Files.download(File([log_file.of(desk.entries)], "pour-log.csv", type: "text/csv"))
 }
@@ -118,40 +86,64 @@ view Totals() {
 // Every truck is drawn, so that every truck is printed.
 const one_page = data_table.Query { page_size: 0xffff_ffff }
 
+// The table only has the numbers, and each row looks up its entry. So a keystroke draws one row.
+data Listed { number: Int }
+
+Listed is fields.Fields
+
+live open_number = desk.open_entry?.number
+
+fn column(field: Str, label: Str, numeric: Bool = false) -> data_table.Column {
+  data_table.column(field, label, sortable: false, numeric: numeric, has_data: false)
+}
+
 view Entries() {
-  live rows = desk.entries.map(entry => listed(entry))
+  live rows = desk.entries.map(entry => Listed { number: entry.number })
   live columns = [
-    data_table.column("name", "Ticket", sortable: false),
-    data_table.column("verdict", "Verdict", sortable: false),
-    data_table.column("ratio", "Ratio", sortable: false, numeric: true),
-    data_table.column("limit", "Limit", sortable: false, numeric: true),
-    data_table.column("added", "Added on site", sortable: false, numeric: true),
-    data_table.column("allowance", "Allowance", sortable: false, numeric: true),
-    data_table.column("remarks", "Remarks", sortable: false),
-    data_table.column("decision", "Decision", sortable: false),
-    data_table.column("note", "Note", sortable: false),
+    column("name", "Ticket"),
+    column("verdict", "Verdict"),
+    column("ratio", "Ratio", numeric: true),
+    column("limit", "Limit", numeric: true),
+    column("added", "Added on site", numeric: true),
+    column("allowance", "Allowance", numeric: true),
+    column("remarks", "Remarks"),
+    column("decision", "Decision"),
+    column("note", "Note"),
     data_table.actions_column("Remove"),
   ]
   live table = data_table.table(@rows, row => "{row.number}", @columns, query: one_page)
 
   <data_table.Table table={@table} label="Pour log" cards={false} id="log-entries">
-    view cell(row, field) {
-      match field {
-        "name" => <OpenButton number={row.number} name={row.name}/>
-        "verdict" => <VerdictBadge outcome={row.verdict}/>
-        "decision" if row.is_flagged => <Flag/>
-        "actions" => <RemoveButton number={row.number} name={row.name}/>
-        else => "{@table.cell_text(row, field)}"
-      }
+    view row(index, row) {
+      entry = desk.entry_of(row.record.number) else return
+      is_open = @open_number == entry.number
+      <data_table.TableRow table={@table} index={index} row={row}>
+        view cell(_, field) { <Cell entry={entry} field={field} is_open={is_open}/> }
+      </data_table.TableRow>
     }
   </data_table.Table>
 }
 
-view OpenButton(number: Int, name: Str) {
+view Cell(entry: LogEntry, field: Str, is_open: Bool) {
+  match field {
+    "name" => <OpenButton number={entry.number} name={entry.name} is_open={is_open}/>
+    "verdict" => <VerdictBadge outcome={entry.verdict}/>
+    "ratio" => "{log_entry.ratio_text(entry.ratio)}"
+    "limit" => "{entry.limit_text()}"
+    "added" => "{entry.added_text()}"
+    "allowance" => "{entry.allowance_text()}"
+    "remarks" => "{entry.remarks.join(" ")}"
+    "decision" => if entry.is_flagged() { <Flag/> } else { "{entry.decision_text()}" }
+    "note" => "{entry.note}"
+    else => <RemoveButton number={entry.number} name={entry.name}/>
+  }
+}
+
+view OpenButton(number: Int, name: Str, is_open: Bool) {
   <button
     class="link row-link"
     aria-label="Open {name}"
-    aria-current={desk.open_entry?.number == number}
+    aria-current={is_open}
     on.click={
       desk.open_truck(number)
       Window.scroll_to("verdict")
