@@ -37,6 +37,11 @@ pub fn LogEntry.decision_text(self) -> Text {
 
 // `checked` is the review of this load.
 pub fn of(number: Int, load: Load, checked: Review) -> LogEntry {
+  claim result.number == number and result.verdict == checked.judgment.verdict
+  claim result.allowance == checked.judgment.allowance and result.limit == checked.limits.max_ratio
+  claim (result.ratio is none) == (result.verdict == :undecided)
+  claim result.is_flagged() == (load.decision == :accepted and checked.judgment.verdict != :passes)
+
   judgment = checked.judgment
   printed = checked.items.filter(item => item.kind == :added_water).sum(item => item.mass())
   LogEntry {
@@ -64,6 +69,13 @@ pub fn of(number: Int, load: Load, checked: Review) -> LogEntry {
 }
 
 pub fn of_truck(number: Int, logged: Truck) -> LogEntry {
+  // No truck is listed as within limits at a ratio over its limit, or offered water while in doubt.
+  claim if result.verdict == :passes {
+    result.ratio is some(ratio) and result.limit is some(limit) and ratio <= limit.units
+  }
+
+  claim if result.verdict == :undecided { result.ratio is none and result.allowance is none }
+
   of(number, logged.load, logged.reviewed())
 }
 
@@ -128,6 +140,13 @@ pub fn LogEntry.allowance_text(self) -> Text {
 
 // The open truck's entry takes the place of the one that it had when she last left it.
 pub fn in_order(stored: [LogEntry], open: LogEntry?) -> List<LogEntry> {
+  claim every at in 1..result.size { result[at - 1].number <= result[at].number }
+  claim if open is some(entry) {
+    result.has(entry) and result.count(it => it.number == entry.number) == 1
+  }
+
+  claim every entry in stored { entry.number == open?.number or result.has(entry) }
+
   var entries = stored.filter(entry => entry.number != open?.number)
   if open is some(entry) { entries.push(entry) }
   entries.sort_by(entry => entry.number)
@@ -137,6 +156,13 @@ pub fn in_order(stored: [LogEntry], open: LogEntry?) -> List<LogEntry> {
 pub data Summary { within: Int, outside: Int, undecided: Int, flagged: Int, highest_ratio: i128? }
 
 pub fn summary_of(entries: [LogEntry]) -> Summary {
+  claim result.within + result.outside + result.undecided == entries.size
+  claim every entry in entries {
+    if entry.ratio is some(ratio) { result.highest_ratio is some(highest) and ratio <= highest }
+  }
+
+  claim if result.highest_ratio is some(highest) { entries.any(entry => entry.ratio == highest) }
+
   Summary {
     within: entries.count(entry => entry.verdict == :passes),
     outside: entries.count(entry => entry.verdict == :fails_limits),

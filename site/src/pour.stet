@@ -38,8 +38,34 @@ pub fn open_number(given: Answers, log: Log) -> Int? {
   }
 }
 
+// Every truck but the one with this number is as it was, and none has come or gone.
+pub spec fn keeps_others(before: Log, after: Log, except: Int?) -> Bool {
+  every number: Int {
+    number == except or identical(after.trucks.get(number), before.trucks.get(number))
+  }
+}
+
+// The truck that was open is in the log, with her water, her answers and what it was judged by.
+pub spec fn keeps_open_truck(before: Pour, after: Log) -> Bool {
+  if before.given.number is some(number) {
+    after.trucks.get(number) is some(logged)
+      and identical(logged.project, before.given.project)
+      and identical(logged.load, Load {
+        ..before.given.load,
+        ticket: logged.load.ticket,
+        erased: logged.load.erased,
+      })
+  } else {
+    true
+  }
+}
+
 // Leaves the open truck in the log, and the box empty.
 pub fn Pour.close(edit self) {
+  claim keeps_others(old @log, @log, open_number(old @given, old @log))
+  claim keeps_open_truck(old self, @log)
+  claim identical(@given.load, Load {}) and @given.number is none
+
   if open_number(@given, @log) is some(number) {
     @log.trucks[number] = truck.as_logged(@given)
     @log.last_number = max(@log.last_number, number)
@@ -57,12 +83,33 @@ fn empty_box(edit given: Answers) {
 
 // One truck's water and answers must not pass to the next, but the project's limits and labels do.
 pub fn Pour.start(edit self, text: Str) {
+  claim if old @given.number is some(number) {
+    keeps_others(old @log, @log, number)
+      and @log.trucks.get(number) is some(logged)
+      and identical(logged.project, old @given.project)
+      and logged.load.on_site == old @given.load.on_site
+      and logged.load.in_drum == old @given.load.in_drum
+  }
+
+  // The new truck has none of that water, and doesn't take that truck's place.
+  claim @given.load.on_site == "" and @given.load.in_drum == ""
+  claim if old @given.number is some(last) and @given.number is some(next) { next > last }
+
   if not text.is_blank() { truck.make_way(edit @given, text) }
   @close()
   correct(edit @given, text, @log)
 }
 
 pub fn Pour.open(edit self, number: Int) {
+  claim keeps_others(old @log, @log, open_number(old @given, old @log))
+  claim if old @log.trucks.get(number) is some(logged)
+      and open_number(old @given, old @log) != number {
+    @given.number == number
+      and identical(@given.load, logged.load)
+      and identical(@given.project, logged.project)
+      and keeps_open_truck(old self, @log)
+  }
+
   if not @log.trucks.has(number) and open_number(@given, @log) != number { return }
   @close()
   found = @log.trucks.get(number) else panic("it was in the log, or has just been put there")
@@ -71,6 +118,10 @@ pub fn Pour.open(edit self, number: Int) {
 
 // Its number isn't given again, so no other truck comes to have its name.
 pub fn Pour.remove(edit self, number: Int) {
+  claim keeps_others(old @log, @log, number) and not @log.trucks.has(number)
+  claim @given.number != number
+  claim if open_number(old @given, old @log) != number { identical(@given, old @given) }
+
   if open_number(@given, @log) == number { @close() }
   _ = @log.trucks.swap_remove(number)
 }
