@@ -10,10 +10,12 @@ browser. It's written in Stet, whose pages are experimental and have been tried 
 3. Enter the project's highest water-cement ratio, its tolerances, and any water added on site.
 4. Read the verdict and the bucket. Below them are each aggregate taken apart, each ingredient's
    departure from its target, and the sums, which you can copy or print.
+5. Accept or reject the truck. The pour log, at the foot of the page, lists every truck. Choose one to
+   go back to it, and download or print the log to hand it in.
 
-"Next truck" clears the load and keeps the project's limits, labels, units and absorptions. Pasting
-another ticket over the last does the same, as "The next truck" below explains. Three made-up
-tickets are there to try.
+"Next truck" leaves the truck in the log, empties the box and keeps the project's limits, labels, units
+and absorptions. Pasting another ticket over the last does the same, as "The next truck" below
+explains. Three made-up tickets are there to try.
 
     stet run --watch    # serves it at http://127.0.0.1:8080, and needs Node 22.15 or later
     stet prove          # proves the claims
@@ -30,7 +32,7 @@ tickets are there to try.
 4. **Plain "Slag" may be an aggregate,** so it's asked about once for the project, like an unfamiliar
    label. "Slag cement", "GGBFS" and "GGBS" are familiar.
 5. **Limits that you type into an example become your project's,** unless it has them already.
-6. **An emptied box waits for the next text** before it clears the typed water and answers.
+6. **An emptied box waits for the next text** before it leaves the truck, with its typed water and answers.
 
 ## The rules, and what's proved
 
@@ -85,6 +87,20 @@ is open, its fields and moistures are complete, and it could be concrete. It the
 it's within its ratio and no ingredient is outside its own tolerance. The ratio, the tolerances, the
 admixtures' share of water and whether fly ash counts are those that you entered. (form, limits, review)
 
+**Nothing that you do to one truck changes another.** It's proved that opening or removing a truck, or
+starting the next, leaves every other truck in the log exactly as it was. The truck that you leave
+keeps its typed water and what it was judged by, the next starts with no water, and one that you go
+back to has all that was kept for it. Which text an erased ticket is kept with, "Same truck", Undo,
+and which trucks a changed limit reaches are only tested. (pour)
+
+**An entry gives its truck's own verdict.** It's proved that an entry has the verdict, limit and
+allowance of the review that it's made from, that one that can't pass yet has no ratio or allowance,
+and that none is within limits at a ratio over its limit. It's flagged exactly when it's accepted and
+isn't within limits. The open truck is listed once, the entries are in order, and the summary's counts
+add up to them and its ratio is the highest shown. It's also proved that a truck gets no pass or
+allowance while the page is asking whether it's a logged one. That the page and the file get the right
+review, and finding a logged truck by its text or number, are only tested. (log_entry, review)
+
 ### What's only tested
 
 | | Tested on |
@@ -96,6 +112,7 @@ admixtures' share of water and whether fly ash counts are those that you entered
 | Reading a number, and what a unit's spelling or a familiar label means | Drawn numbers, and a list of the spellings and names |
 | Telling the next truck from a correction, on which "for this truck" rests | Drawn pairs of tickets, six ways of replacing one, five of emptying the box, and a keystroke anywhere |
 | Confirming and its lapsing, and carrying limits out of an example | Page tests of the owner's cases, and seven routes out of an example |
+| The log as a whole, its file, Undo, and that a decision changes no verdict | Drawn days of work on the page against a plain list of trucks, the owner's cases, two tabs, full storage and 200 trucks |
 | Saving, and everything that's drawn or worded | Page tests, against answers that were worked out by hand, and the bucket's geometry read back |
 
 "Review or change" lists every entry, so that you can check the reading.
@@ -144,7 +161,12 @@ correction, and it's proved that a correction keeps the water that you typed. (n
 It's also proved that the edit which empties the box starts no truck and forgets nothing. If the next
 text in it is the same ticket as before the erasing (the same text, or the same plain number), that's
 a correction, however long you waited and after a reload. Any other text, even one letter, starts the
-next truck, and clears any water that you typed meanwhile. "Next truck" always clears the load.
+next truck. Until then the last truck is still open, so water or a limit that you type meanwhile is
+that truck's. "Next truck" always leaves it.
+
+A box that has lost every ingredient row, as when you type a word over the ticket, waits in the same
+way for the next text that has a row. That starts the next truck unless it's the same ticket, or is
+retyped key by key where neither has a plain number.
 
 Emptying an example's box never touches your own truck, and nor does putting the example back or
 typing into that box. If you have no truck yet, what you type there is your own ticket. A ticket
@@ -158,32 +180,60 @@ doubled are dropped, and assumed columns and a higher total are asked about agai
 with no plain number that's pasted beside the last, or over a scrap of it, though the last truck's
 typed water can stay.
 
-The page can't tell a ticket that's retyped over the last key by key, or one that differs in a single
-line and has no such number. Press "Next truck" for those.
+The page can't tell a ticket with no such number that's retyped over the last key by key, or that
+differs from it in a single line. **Press "Next truck" for these, and for those above,** since a ticket
+that's taken for a correction takes the last truck's place in the log.
 
 ## The pour log
 
 **What's logged.** Each of your trucks, in order of arrival, from its first ingredient row on. An
 entry is worked out from the truck's own ticket and answers, as the verdict is. It's named by its
-plain ticket number, or else by its place in the order of arrival, such as "Load 3", which a removal
-doesn't change. Examples, and text with no ingredient row, are never logged, and erasing a ticket
-loses no entry.
+plain ticket number, or else by its place in the order of arrival, such as "Load 3", which no removal
+changes or passes on. Its water added on site is what you typed and what the ticket's counted lines
+add, without the drum's. Examples, and text with no ingredient row, are never logged.
+
+Erasing a ticket loses no entry, and choosing the entry brings the ticket back. If you erased it in
+steps, that's the last text that could still be concrete. So deleting a stray line counts as a
+correction, and deleting half the ticket on the way to the next doesn't.
 
 **Each truck keeps what it was judged by.** A limit or a project's answer that you change applies to
-the open truck and to trucks yet to come. If the open truck's limits aren't the project's, the page
-says so and offers them.
+the open truck and to trucks yet to come. So does "New project", so press "Next truck" first to leave
+the last truck as it is. If the open truck's limits aren't the project's, the page says so and offers
+them. Taking them changes its ratio, its tolerances, the admixtures' share of water and whether fly
+ash counts, and keeps its labels, units and absorptions.
 
 **Going back.** Choose an entry, or paste its truck's text. If only the plain number matches, the page
-asks whether it's that truck or another, and gives no pass or allowance until you say.
+asks whether it's that truck or another, and gives no pass or allowance until you say. Meanwhile the
+ticket is listed as "Can't pass yet", so it isn't lost if you go to another truck. Water that you type
+before pasting, or while the page is asking, is added to the logged truck's. The limits of this matching:
 
-**Your decision and note** change no verdict. An accepted truck that isn't within limits is flagged
-wherever it's listed.
+- Text matches if only its spacing differs from the ticket as it now stands, with your corrections.
+  If several trucks have that text, the open one stays open, or else the latest opens.
+- **A ticket with no plain number matches only by its text.** If you've corrected it, or it's
+  reprinted with any change, it gets a new entry and its whole allowance. Choose its entry instead.
+- Two trucks with the very same text are taken for one. Press "It's another truck" in the notice.
+- A logged truck's whole text opens it even where it would have been a correction, if you paste it in
+  place of the box's text. A keystroke that happens to give that text doesn't.
+- Other text with the open truck's own number is a correction, and asks nothing. A number that you
+  correct into another logged truck's does ask.
+- A truck that you've removed, or one from an earlier pour, isn't matched.
 
-**Handing it in.** "Download log" gives a CSV file with a row for each truck, and printing includes
-the log.
+**Your decision and note** change no verdict. An accepted truck that isn't within limits, which
+includes one that can't pass yet, is flagged wherever it's listed.
 
-**Clearing.** Only "Remove" and "New pour" drop entries, and each has an Undo. If the browser can't
-save, the page says so.
+**Handing it in.** "Download log" gives a CSV file with a row for each truck, in the page's words and
+each truck's own units. A `'` goes before a note or a ticket number that a spreadsheet would run or
+change. Printing includes the log.
+
+**Clearing.** Only "Remove" and "New pour" drop entries, apart from Undo itself and "Same truck". An
+Undo is offered for ten seconds, and ends sooner if it would take back other work: when you go to
+another truck, clear anything else or change anything in another tab, or when a new truck comes after
+a removal or a new pour. The Undo for "New project" ends when you leave the open truck.
+
+The log is kept in this browser, which has room for a few thousand ordinary tickets. If it can't save,
+the page says so, and tries again at your next change. Every ticket is read again as the page opens,
+which takes under a second for 200 ordinary ones on a laptop, and far longer if they have hundreds of
+lines each.
 
 ## The examples
 
@@ -192,7 +242,8 @@ there becomes your project's, unless you had already typed that one for your pro
 reload, and going by way of another example. A blank field counts as not typed. An example's own
 figures, its labels, any water, the admixtures' share of water and whether fly ash counts never carry
 over. It's proved that taking up the typed limits replaces none of yours and changes nothing else.
-(examples)
+(examples) They also apply to your open truck if you go straight back to it, but to no truck that you
+leave, or choose from the log.
 
 ## Added water and ice
 
@@ -291,8 +342,12 @@ It's all in site/src, and the files are named above where they hold a proof.
 | Do the sums | units, moisture, ingredient, limits, account, allowance, verdict, bucket |
 | Read the text | words, figures, heading, row, labeled_row, labels, remarks, additions, addition_row, plant_total, ticket |
 | Apply your answers | answers, form, wetness, lines, line_rules, concerns, review, next_truck |
-| Put it in words | show, wording, working |
+| Keep the log | truck, pour, arrival, log_entry |
+| Put it in words | show, wording, working, log_file |
 | Keep the state and draw it | desk, examples, app, views/ |
 
 The page uses Stet's look, icons, toasts and data table. It leaves extra/code_view's `CodeField`,
-which has no margin for what each line was taken for, and takes the Tab key for indenting.
+which has no margin for what each line was taken for, and takes the Tab key for indenting. The log's
+table has its own cards on a phone, since the data table's give each figure a line. It leaves
+extra/undo, which steps back through every change to one value, where an Undo here takes back one
+step and keeps the project as it is now.
