@@ -83,9 +83,9 @@ fn empty_box(edit given: Answers) {
 
 // One truck's water and answers must not pass to the next, but the project's limits and labels do.
 pub fn Pour.start(edit self, text: Str) {
+  claim keeps_others(old @log, @log, old @given.number else (old @log.last_number + 1))
   claim if old @given.number is some(number) {
-    keeps_others(old @log, @log, number)
-      and @log.trucks.get(number) is some(logged)
+    @log.trucks.get(number) is some(logged)
       and identical(logged.project, old @given.project)
       and logged.load.on_site == old @given.load.on_site
       and logged.load.in_drum == old @given.load.in_drum

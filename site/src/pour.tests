@@ -1,3 +1,4 @@
+import ./arrival
 import ./draw_helpers { project }
 import ./lines
 import ./next_truck { Way, edits }
@@ -6,10 +7,10 @@ import ./pour_helpers { ticket_a, ticket_b, ticket_c }
 // This follows desk.set_ticket.
 fn Pour.type_in(edit self, texts: [Text]) {
   for text in texts {
-    if next_truck.is_started_by(text, @given.load) {
-      @start(text)
-    } else {
-      correct(edit @given, text, @log)
+    match arrival.of(text, false, @given, @log) {
+      :correction => correct(edit @given, text, @log)
+      :next => @start(text)
+      :logged(number) => arrival.reopen(edit self, number, text)
     }
   }
 }
@@ -87,4 +88,34 @@ test "starting a truck with some rows of the last takes none from it" {
   var day = begun_with(ticket_a)
   day.start(ticket_a.lines()[1..5].join("\n"))
   expect day.logged(1).load.ticket == ticket_a
+}
+
+type Edit = whole(u8) | below(u8) | cut_end(u16) | cut_start(u16) | empty | word
+
+fn Edit.applied_to(self, box: Str) -> Text {
+  tickets: List<Text> = [ticket_a, ticket_b, ticket_c, ticket_a.replace("250 gal", "251 gal")]
+  match self {
+    :whole(draw) => tickets[draw % 4]
+    :below(draw) => "{box}\n{tickets[draw % 4]}"
+    :cut_end(draw) => box[..Int(draw) % (box.size + 1)]
+    :cut_start(draw) => box[Int(draw) % (box.size + 1)..]
+    :empty => ""
+    :word => "hello"
+  }
+}
+
+test "no editing drops an entry, leaves one without rows, or loses a truck's water" (
+  all: [Edit; 8],
+) {
+  var day = begun_with(ticket_a), count = 1
+  for one in all {
+    day.type_in([one.applied_to(day.given.load.ticket)])
+    var closed = copy day
+    closed.close()
+    expect closed.log.trucks.size >= count
+    count = closed.log.trucks.size
+    expect closed.log.trucks.all((number, logged) => {
+      ticket.has_rows(logged.load.ticket) and (logged.load.on_site == "20") == (number == 1)
+    })
+  }
 }
