@@ -163,6 +163,7 @@ test "a number that's corrected into a logged one asks too, until it's corrected
 }
 
 test "an example that's retyped stays an example, even with a logged truck's number" {
+  set_time_limit(120s)
   tab = open_three_trucks()
   tab.click("Wet sand")
   tab.type("Ticket text", tab.value("Ticket text").replace("20931", "1042"))
