@@ -6,7 +6,8 @@ browser. It's written in Stet, whose pages are experimental and have been tried 
 
 1. Paste the ticket's text. The margin shows what each line was taken for.
 2. Answer whatever is under "To confirm": unfamiliar labels, missing units, missing moisture, unlikely
-   dryness, and a plant's total that's higher than the rows.
+   dryness, and a plant's total that's higher than the rows. One tap takes a missing moisture from an
+   earlier truck.
 3. Enter the project's highest water-cement ratio, its tolerances, and any water added on site.
 4. Read the verdict and the bucket. Below them are each aggregate taken apart, each ingredient's
    departure from its target, and the sums, which you can copy or print.
@@ -234,6 +235,35 @@ The log is kept in this browser, which has room for a few thousand ordinary tick
 the page says so, and tries again at your next change. Every ticket is read again as the page opens,
 which takes under a second for 200 ordinary ones on a laptop, and far longer if they have hundreds of
 lines each.
+
+## An earlier truck's moisture
+
+**What's offered.** Where the page asks for a sand's or stone's moisture and the field is blank, a
+button beside it, such as "Use 6% from 1042", offers that of the row with the same label, ignoring
+capitals. It comes from the latest earlier truck in the log that has a usable one, printed or typed.
+"Earlier" is in order of arrival. With nothing to offer, there's no button. Examples offer nothing
+and are offered nothing, and the button isn't printed.
+
+A truck whose figure isn't usable is passed over for the one before it. To be usable:
+
+- **It's the same kind of moisture, total or free, on both trucks.** A free moisture that was taken for
+  a total one would add to the allowance, and nothing is converted. So if a ticket doesn't say which
+  it gives, there's no button for it, or from it, until you've said.
+- Its row is counted as sand or stone, and has a label. If it was read from assumed columns, you've
+  confirmed them.
+- It's in range for both rows. Its own truck needn't pass, or have an absorption.
+
+If a truck has several such rows with one label, the wettest is offered, which leaves the least water.
+
+**Pressing it** fills that field on the open truck, and does nothing else. No moisture is taken from
+another truck unless you press it. The figure is then this truck's own, like one that you typed: you
+can change or erase it, it's saved, unlikely dryness is asked about, and later trucks are offered it.
+Nothing that you do to the earlier truck changes it.
+
+**The record.** The truck's entry, and its row in the file, say "SAND moisture from 1042.", with the name
+that the earlier truck had when you pressed. That goes for good once you edit the field, even back to
+the same figure. It's also left off while the figure isn't used, as when the row is left out, or its
+text is changed.
 
 ## The examples
 
