@@ -57,7 +57,7 @@ task remember_entries {
 // Her own truck's entry, which stays while an example is shown.
 live own_entry = pour.open_number(@saved.value, @saved_log.value).map(number => {
   is_shown = @scratch is none and ticket.has_rows(@text)
-  if is_shown { return log_entry.of(number, @given.load, @checked) }
+  if is_shown { return log_entry.of(number, @given, @checked) }
   log_entry.of_truck(number, truck.as_logged(@saved.value))
 })
 

@@ -1,7 +1,9 @@
 // What the log says of each truck, and of them all.
 import ./allowance { Allowance, MaxRatio }
-import ./answers { Decision, Load }
+import ./answers { Answers, Decision, Load }
+import ./borrowing { Measure }
 import ./form
+import ./moisture { FreeContent }
 import ./next_truck
 import ./review { Review }
 import ./show
@@ -12,6 +14,7 @@ import ./wording
 
 // `ratio` is in thousandths. `added` is the mass of the water that was added on site, and is none
 // if its field can't be read. `remarks` tell what the verdict rests on, and `reasons` explain it.
+// `moistures` are what it can offer later trucks.
 pub data LogEntry {
   number: Int,
   name: Text,
@@ -25,6 +28,7 @@ pub data LogEntry {
   reasons: List<Text>,
   decision: Decision?,
   note: Text,
+  moistures: Map<Measure, FreeContent>,
 }
 
 pub const flag = "Accepted, but not within limits"
@@ -35,14 +39,14 @@ pub fn LogEntry.decision_text(self) -> Text {
   if @is_flagged() { flag } else { @decision?.label else "" }
 }
 
-// `checked` is the review of this load.
-pub fn of(number: Int, load: Load, checked: Review) -> LogEntry {
+// `checked` is the review of `given`.
+pub fn of(number: Int, given: Answers, checked: Review) -> LogEntry {
   claim result.number == number and result.verdict == checked.judgment.verdict
   claim result.allowance == checked.judgment.allowance and result.limit == checked.limits.max_ratio
   claim (result.ratio is none) == (result.verdict == :undecided)
-  claim result.is_flagged() == (load.decision == :accepted and checked.judgment.verdict != :passes)
+  claim result.is_flagged() == (given.load.decision == :accepted and checked.judgment.verdict != :passes)
 
-  judgment = checked.judgment
+  (load, judgment) = (given.load, checked.judgment)
   printed = checked.items.filter(item => item.kind == :added_water).sum(item => item.mass())
   LogEntry {
     number,
@@ -65,6 +69,7 @@ pub fn of(number: Int, load: Load, checked: Review) -> LogEntry {
     reasons: wording.findings(checked),
     decision: load.decision,
     note: load.note,
+    moistures: borrowing.lendable(checked, given),
   }
 }
 
@@ -76,7 +81,7 @@ pub fn of_truck(number: Int, logged: Truck) -> LogEntry {
 
   claim if result.verdict == :undecided { result.ratio is none and result.allowance is none }
 
-  of(number, logged.load, logged.reviewed())
+  of(number, logged.answers(), logged.reviewed())
 }
 
 // An entry, with the truck that it was worked out from.

@@ -8,6 +8,7 @@ import ./ingredient { Ingredient }
 import ./limits { Limits }
 import ./line_rules { is_accounted_for, is_asked_rightly, is_system_of, key_of }
 import ./lines { Context, Line }
+import ./moisture { Basis }
 import ./ticket { Ticket }
 import ./units { System }
 import ./verdict { Doubt, Judgment }
@@ -26,6 +27,8 @@ pub data Review {
 pub fn Review.concern_about(self, line: Line) -> Concern? {
   concerns.about(line, @rows_water, @context.system)
 }
+
+pub fn Review.basis_of(self, line: Line) -> Basis? { line.entry.basis else @context.basis }
 
 pub fn of(pasted: Ticket, given: Answers) -> Review {
   spec water = all_water(result.items, result.extra, result.limits)

@@ -6,9 +6,10 @@ import ./ticket
 
 pub data Truck { project: Project, load: Load }
 
+pub fn Truck.answers(self) -> Answers { Answers { project: @project, load: @load } }
+
 pub fn Truck.reviewed(self) -> Review {
-  given = Answers { project: @project, load: @load }
-  review.of(ticket.read_unless_too_long(@load.ticket), given)
+  review.of(ticket.read_unless_too_long(@load.ticket), @answers())
 }
 
 pub fn has_ticket(load: Load) -> Bool {

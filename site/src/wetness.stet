@@ -57,14 +57,18 @@ pub fn of(entry: Entry, key: Str, given: Answers, basis: Basis?) -> Moisture? {
   // Figures that are all there and in range are never refused.
   claim if has_all_figures(entry, given, basis) { result is not none }
 
-  lowest = lowest_moisture(entry, given, basis)
-  content = try (printed_moisture(entry, lowest)
-    else read_moisture(try given.load.moistures.get(key), lowest))
+  content = try content_of(entry, key, given, basis)
   absorption = absorption_of(entry, given)
   match try basis {
     :total => :total(try Content.of(content), try absorption)
     :free => :free(content, absorption)
   }
+}
+
+// The moisture's own figure, which may still be waiting for an absorption.
+pub fn content_of(entry: Entry, key: Str, given: Answers, basis: Basis?) -> FreeContent? {
+  lowest = lowest_moisture(entry, given, basis)
+  printed_moisture(entry, lowest) else read_moisture(try given.load.moistures.get(key), lowest)
 }
 
 fn absorption_of(entry: Entry, given: Answers) -> Content? {

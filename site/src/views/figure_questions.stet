@@ -71,7 +71,7 @@ view BasisChoice(basis: Basis, label: Str) {
 }
 
 view MoistureQuestion(line: Line) {
-  live basis = line.entry.basis else desk.checked.context.basis
+  live basis = desk.checked.basis_of(line)
   live moisture = desk.given.load.moistures.get(line.key) else ""
   live absorption = desk.given.project.absorptions.get(line.entry.label_key()) else ""
   live lowest = wetness.lowest_moisture(line.entry, desk.given, @basis)

@@ -1,0 +1,37 @@
+// The moistures that one truck can take from another.
+import unicode
+import ./answers { Answers }
+import ./lines { Line }
+import ./moisture { Basis, FreeContent }
+import ./review { Review }
+import ./wetness
+
+// What a moisture is a figure for. A free moisture that was taken for a total one would add to the
+// allowance, so the two never match.
+pub data Measure { label: Text, basis: Basis }
+
+pub fn measure_of(line: Line, checked: Review) -> Measure? {
+  item = try line.ingredient()
+  if not item.kind.is_aggregate() or line.entry.label.is_empty() { return none }
+  Measure { label: unicode.fold_simple(line.entry.label), basis: try checked.basis_of(line) }
+}
+
+// What a truck has for later ones. Of several rows with one label, the wettest leaves the least
+// water to add.
+pub fn lendable(checked: Review, given: Answers) -> Map<Measure, FreeContent> {
+  var found = Map<Measure, FreeContent>()
+  for line in checked.lines {
+    measure = measure_of(line, checked) else continue
+    content = settled_content(line, given, measure.basis) else continue
+    found[measure] = max(content, found.get(measure) else content)
+  }
+
+  found
+}
+
+// A figure in a column that was only assumed may not be a moisture at all.
+fn settled_content(line: Line, given: Answers, basis: Basis) -> FreeContent? {
+  content = try wetness.content_of(line.entry, line.key, given, basis)
+  is_assumed = line.entry.has_assumed_columns and line.entry.row?.moisture == content
+  if is_assumed and not given.load.has_confirmed_columns { none } else { content }
+}
