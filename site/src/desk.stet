@@ -9,6 +9,7 @@ import ./lines { Line }
 import ./log_entry { LogEntry, Worked }
 import ./moisture { Basis }
 import ./next_truck
+import ./offer { Offer }
 import ./pour { Log, Pour }
 import ./review
 import ./ticket
@@ -64,6 +65,7 @@ live own_entry = pour.open_number(@saved.value, @saved_log.value).map(number => 
 pub live open_entry: LogEntry? = if @scratch is none { @own_entry } else { none }
 pub live entries = log_entry.in_order(@stored_entries, @own_entry)
 live own_number = @own_entry?.number
+pub live open_number = @open_entry?.number
 
 // Whatever draws another truck's entry with this isn't drawn again at a keystroke.
 pub fn entry_of(number: Int) -> LogEntry? {
@@ -76,6 +78,11 @@ pub live namesakes: List<LogEntry> = if @given.load.may_be_logged {
   @entries.filter(entry => numbers.has(entry.number))
 } else {
   []
+}
+
+// An example has no entry, and so is offered nothing.
+pub fn offer_for(line: Line) -> Offer? {
+  offer.of(line, @checked, @given, try @open_number, @stored_entries)
 }
 
 fn change(edit_answers: fn(edit Answers)) {
@@ -320,6 +327,8 @@ pub fn set_basis(basis: Basis) {
 }
 
 pub fn set_moisture(line: Line, typed: Str) { change(it => it.load.moistures[line.key] = typed) }
+
+pub fn take_offer(line: Line, taken: Offer) { set_moisture(line, taken.figure()) }
 
 pub fn set_absorption(line: Line, typed: Str) {
   change(it => it.project.absorptions[line.entry.label_key()] = typed)

@@ -5,10 +5,13 @@ import ./lines { Line }
 import ./log_entry { LogEntry }
 import ./moisture { FreeContent }
 import ./review { Review }
+import ./show
 import ./wetness
 
 // `number` and `name` are those of the truck that it's from.
 pub data Offer { content: FreeContent, number: Int, name: Text }
+
+pub fn Offer.figure(self) -> Text { show.number(@content) }
 
 // `line` is one of `checked`, which is the review of `given`, the truck with this number.
 pub fn of(line: Line, checked: Review, given: Answers, number: Int, logged: [LogEntry]) -> Offer? {

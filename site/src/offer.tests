@@ -2,6 +2,7 @@ import ./answers { Load }
 import ./draw_helpers { project }
 import ./pour_helpers { numbered, ticket_a, ticket_c }
 import ./truck { Truck }
+import ./units { Number }
 
 const sand = 4
 
@@ -117,4 +118,11 @@ test "of two rows with one label, the wetter is offered" {
     truck_with("{ticket_a}\nSand        1,000 lb    1,000 lb    {second}             1.5%")
   first.load.choices[first.reviewed().lines[8].key] = :count_as(:sand)
   expect offered([first, truck_with(ticket_c)]) == "{wetter} from 1042"
+}
+
+test "every figure reads back from the field as itself" {
+  for thousandths in -10_000..=40_000 {
+    content = FreeContent.of(Number.units(thousandths)) else panic("it's in range")
+    expect wetness.read_moisture(Offer { content, number: 1, name: "" }.figure(), -10) == content
+  }
 }

@@ -1,11 +1,12 @@
 // The owner's tickets for the pour log. At a ratio of 0.45, A leaves 24 gal, B is over by 6, and C
-// lacks its sand's moisture.
+// lacks its sand's moisture. D lacks its stone's too.
 import test_tabs { BrowserTab, css, open_tab }
 import ./page_helpers { paste_over, plain_ticket }
 
 pub const ticket_a = plain_ticket.replace("1,000 lb", "1,020 lb")
 pub const ticket_b = numbered(1043).replace("252 gal", "280 gal").replace("250 gal", "280 gal")
 pub const ticket_c = numbered(1044).replace("6.0%", "    ")
+pub const ticket_d = ticket_c.replace("1044", "1045").replace("0.5%", "    ")
 
 pub fn numbered(number: Int) -> Text { ticket_a.replace("1042", "{number}") }
 
@@ -44,3 +45,7 @@ pub fn entries(tab: BrowserTab) -> List<Text> {
 pub fn remarks(tab: BrowserTab) -> List<Text> { tab.texts(css("#log tbody td:nth-child(7)")) }
 
 pub fn summary(tab: BrowserTab) -> List<Text> { tab.texts(css(".totals dd")) }
+
+pub const sand_field = "Total moisture of SAND"
+
+pub fn offers(tab: BrowserTab) -> List<Text> { tab.texts(css(".moisture button")) }

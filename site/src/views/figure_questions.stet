@@ -90,14 +90,18 @@ view MoistureQuestion(line: Line) {
     </p>
     <div class="fields two">
       if @asks_moisture {
-        <NumberField
-          label={moisture_label(@basis)}
-          full_label="{moisture_label(@basis)} of {line.entry.label}"
-          unit="%"
-          typed={@moisture}
-          problem={problem(@moisture, wetness.read_moisture(@moisture, @lowest) is not none)}
-          on.enter={desk.set_moisture(line, value)}
-        />
+        // This gets the focus when the button goes. The field would bring up a phone's keyboard.
+        <div class="moisture" tabindex="-1">
+          <NumberField
+            label={moisture_label(@basis)}
+            full_label="{moisture_label(@basis)} of {line.entry.label}"
+            unit="%"
+            typed={@moisture}
+            problem={problem(@moisture, wetness.read_moisture(@moisture, @lowest) is not none)}
+            on.enter={desk.set_moisture(line, value)}
+          />
+          <OfferButton line={line}/>
+        </div>
       }
       if @asks_absorption {
         <NumberField
@@ -111,6 +115,15 @@ view MoistureQuestion(line: Line) {
       }
     </div>
   </div>
+}
+
+view OfferButton(line: Line) {
+  live offered = desk.offer_for(line)
+
+  found = @offered else return
+  <button title="Moisture of {line.entry.label}" on.click={desk.take_offer(line, found)}>
+    "Use {found.figure()}% from {found.name}"
+  </button>
 }
 
 table moisture_label(basis: Basis?) -> Str {

@@ -91,8 +91,6 @@ data Listed { number: Int }
 
 Listed is fields.Fields
 
-live open_number = desk.open_entry?.number
-
 fn column(field: Str, label: Str, numeric: Bool = false) -> data_table.Column {
   data_table.column(field, label, sortable: false, numeric: numeric, has_data: false)
 }
@@ -116,7 +114,7 @@ view Entries() {
   <data_table.Table table={@table} label="Pour log" cards={false} id="log-entries">
     view row(index, row) {
       entry = desk.entry_of(row.record.number) else return
-      is_open = @open_number == entry.number
+      is_open = desk.open_number == entry.number
       <data_table.TableRow table={@table} index={index} row={row}>
         view cell(_, field) { <Cell entry={entry} field={field} is_open={is_open}/> }
       </data_table.TableRow>
