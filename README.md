@@ -223,7 +223,7 @@ before pasting, or while the page is asking, is added to the logged truck's. The
 includes one that can't pass yet, is flagged wherever it's listed.
 
 **Handing it in.** "Download log" gives a CSV file with a row for each truck, in the page's words and
-each truck's own units. A `'` goes before a note or a ticket number that a spreadsheet would run or
+each truck's own units. A `'` goes before a note, a remark or a ticket number that a spreadsheet would run or
 change. Printing includes the log.
 
 **Clearing.** Only "Remove" and "New pour" drop entries, apart from Undo itself and "Same truck". An

@@ -41,7 +41,7 @@ pub data Project {
 // pass to a row with other figures. If the latest edits have only shortened the ticket or left it
 // with no rows, `erased` has its text before the first of them, as it last had rows, and before the
 // last. `may_be_logged` says that it came with a logged truck's number, and she hasn't said whose
-// it is.
+// it is. `moisture_sources` names the trucks that some of the `moistures` were taken from.
 pub data Load {
   ticket: Text = "",
   in_drum: Text = "",
@@ -49,11 +49,22 @@ pub data Load {
   has_confirmed_columns: Bool = false,
   choices: Map<Text, Choice> = Map(),
   moistures: Map<Text, Text> = Map(),
+  moisture_sources: Map<Text, Text> = Map(),
   confirmed: Map<Text, Concern> = Map(),
   erased: List<Text> = [],
   may_be_logged: Bool = false,
   decision: Decision? = none,
   note: Text = "",
+}
+
+// `source` is none for a figure that she typed.
+pub fn Load.set_moisture(edit self, key: Str, figure: Str, source: Text?) {
+  @moistures[key] = figure
+  if source is some(name) {
+    @moisture_sources[key] = name
+  } else {
+    _ = @moisture_sources.swap_remove(key)
+  }
 }
 
 // The open truck is judged by `project`. Trucks yet to come get that too, unless there's a

@@ -62,11 +62,18 @@ pub fn take_as_same(edit day: Pour, number: Int) {
   day.open(number)
 
   edit load = day.given.load
+  name = next_truck.printed_number(load.ticket)
   next_truck.correct(edit load, newer.ticket)
   load.erased.clear()
   add_water(edit load, newer)
   for key, choice in newer.choices { load.choices[key] = choice }
-  for key, typed in newer.moistures { load.moistures[key] = typed }
+  for key, figure in newer.moistures {
+    // A figure that only comes back to this truck keeps the record that it had here.
+    source = newer.moisture_sources.get(key)
+    is_returned = source == name and load.moistures.get(key) == figure
+    if not is_returned { load.set_moisture(key, figure, source) }
+  }
+
   if newer.decision is not none { load.decision = newer.decision }
   if not newer.note.is_blank() { load.note = "{load.note}\n{newer.note}".trim() }
   review.drop_lapsed(edit day.given)

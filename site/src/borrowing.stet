@@ -35,3 +35,13 @@ fn settled_content(line: Line, given: Answers, basis: Basis) -> FreeContent? {
   is_assumed = line.entry.has_assumed_columns and line.entry.row?.moisture == content
   if is_assumed and not given.load.has_confirmed_columns { none } else { content }
 }
+
+// The name of the truck that this row's moisture was taken from, for as long as that's in use.
+pub fn source_of(line: Line, checked: Review, given: Answers) -> Text? {
+  name = try given.load.moisture_sources.get(line.key)
+  if line.ingredient()?.kind.is_aggregate() != true { return none }
+  lowest = wetness.lowest_moisture(line.entry, given, checked.basis_of(line))
+  is_used = wetness.printed_moisture(line.entry, lowest) is none
+    and wetness.read_moisture(try given.load.moistures.get(line.key), lowest) is not none
+  if is_used { name } else { none }
+}

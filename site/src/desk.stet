@@ -326,9 +326,13 @@ pub fn set_basis(basis: Basis) {
   change(it => it.project.bases[heading] = basis)
 }
 
-pub fn set_moisture(line: Line, typed: Str) { change(it => it.load.moistures[line.key] = typed) }
+pub fn set_moisture(line: Line, typed: Str) {
+  change(it => it.load.set_moisture(line.key, typed, none))
+}
 
-pub fn take_offer(line: Line, taken: Offer) { set_moisture(line, taken.figure()) }
+pub fn take_offer(line: Line, taken: Offer) {
+  change(it => it.load.set_moisture(line.key, taken.figure(), taken.name))
+}
 
 pub fn set_absorption(line: Line, typed: Str) {
   change(it => it.project.absorptions[line.entry.label_key()] = typed)

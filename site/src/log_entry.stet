@@ -1,6 +1,6 @@
 // What the log says of each truck, and of them all.
 import ./allowance { Allowance, MaxRatio }
-import ./answers { Answers, Decision, Load }
+import ./answers { Answers, Decision }
 import ./borrowing { Measure }
 import ./form
 import ./moisture { FreeContent }
@@ -65,7 +65,7 @@ pub fn of(number: Int, given: Answers, checked: Review) -> LogEntry {
     },
     allowance: judgment.allowance,
     system: checked.context.system,
-    remarks: remarks_on(load, checked),
+    remarks: remarks_on(given, checked),
     reasons: wording.findings(checked),
     decision: load.decision,
     note: load.note,
@@ -101,10 +101,10 @@ pub fn work_out(trucks: Map<Int, Truck>, earlier: Map<Int, Worked>) -> Map<Int, 
   found
 }
 
-fn remarks_on(load: Load, checked: Review) -> List<Text> {
+fn remarks_on(given: Answers, checked: Review) -> List<Text> {
   confirmed = checked.lines.filter_map(line => {
     concern = try checked.concern_about(line)
-    if load.confirmed.get(line.key) == concern { concern } else { none }
+    if given.load.confirmed.get(line.key) == concern { concern } else { none }
   })
 
   var remarks = List<Text>()
@@ -117,7 +117,10 @@ fn remarks_on(load: Load, checked: Review) -> List<Text> {
 
   if confirmed.any(concern => concern is :dry(_)) { remarks.push("Dryness confirmed.") }
   if confirmed.any(concern => concern is :higher_total(_)) { remarks.push("Went by the rows.") }
-  remarks
+  remarks + checked.lines.filter_map(line => {
+    source = try borrowing.source_of(line, checked, given)
+    "{try line.ingredient()?.label} moisture from {source}."
+  })
 }
 
 pub const no_figure = "–"

@@ -131,6 +131,7 @@ pub fn correct(edit load: Load, typed: Str) {
     kept = lasting_keys(entries_of(before), entries_of(typed))
     load.choices.retain((key, _) => kept.has(key))
     load.moistures.retain((key, _) => kept.has(key))
+    load.moisture_sources.retain((key, _) => kept.has(key))
     load.confirmed.retain((key, concern) => kept.has(key) and concern is :dry(_))
     load.has_confirmed_columns = false
   }

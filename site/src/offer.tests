@@ -126,3 +126,14 @@ test "every figure reads back from the field as itself" {
     expect wetness.read_moisture(Offer { content, number: 1, name: "" }.figure(), -10) == content
   }
 }
+
+test "a taken figure has no remark while a printed one comes first, or it's out of range" {
+  fields = each(("-2 %", "6", "3", "1"), ("    ", "-2", "1", "3"))
+  (printed, figure, absorption_if_unused, absorption_if_used) = fields
+  var open = truck_with(as_free(ticket_a).replace("6.0%             1.5%", printed))
+  open.load.set_moisture(sand_key(open), figure, "1040")
+  open.project.absorptions["sand"] = absorption_if_used
+  expect log_entry.of_truck(2, open).remarks == ["SAND moisture from 1040."]
+  open.project.absorptions["sand"] = absorption_if_unused
+  expect log_entry.of_truck(2, open).remarks == []
+}

@@ -1,7 +1,8 @@
+import csv
 import test_tabs { BrowserTab, css, open_tab }
 import ./page_helpers { figures, findings, headline, paste_over }
 import ./pour_helpers {
-  entries, numbered, offers, open_pour, sand_field, ticket_a, ticket_c, ticket_d,
+  entries, numbered, offers, open_pour, remarks, sand_field, ticket_a, ticket_c, ticket_d,
 }
 
 with test_tabs
@@ -12,11 +13,18 @@ fn open_after(texts: [Text]) -> BrowserTab {
   tab
 }
 
+fn remarks_in_file(tab: BrowserTab) -> List<Text> {
+  tab.click("Download log")
+  csv.rows(tab.downloads()[0].text(), ',')[1..].map(row => row[6])
+}
+
 fn open_borrowed() -> BrowserTab {
   tab = open_after([ticket_a, ticket_c])
   tab.click("Use 6% from 1042")
   tab
 }
+
+const from_a = "SAND moisture from 1042."
 
 fn within(number: Int) -> Text {
   "{number} | Within limits | 0.417 | 0.450 | 0 gal | 24 gal left"
@@ -34,13 +42,15 @@ test "nothing is taken until she presses the button, and then the figure survive
   if each(false, true) { tab.reload() }
   expect tab.value(sand_field) == "6" and offers(tab) == []
   expect headline(tab) == "Within limits" and figures(tab) == ["0.417", "0.450", "24 gal"]
-  expect entries(tab) == [within(1042), within(1044)]
+  expect entries(tab) == [within(1042), within(1044)] and remarks(tab) == ["", from_a]
+  expect remarks_in_file(tab) == ["", from_a]
 }
 
 test "she can change the figure, and the next truck is offered hers" {
   tab = open_borrowed()
   tab.type(sand_field, "7")
   expect figures(tab) == ["0.437", "0.450", "9 gal"] and entries(tab)[0] == within(1042)
+  expect remarks(tab) == ["", ""] and remarks_in_file(tab) == ["", ""]
   paste_over(tab, ticket_d)
   expect offers(tab) == ["Use 7% from 1044", "Use 0.5% from 1044"]
 }
@@ -49,12 +59,16 @@ test "erasing it brings the question and the button back" {
   tab = open_borrowed()
   tab.type(sand_field, "")
   expect entries(tab) == [within(1042), waiting(1044)] and offers(tab) == ["Use 6% from 1042"]
+  expect remarks(tab) == ["", ""]
+  tab.type(sand_field, "6")
+  expect remarks(tab) == ["", ""]
 }
 
 test "a figure that was taken is offered on, as that truck's own" {
   tab = open_borrowed()
   paste_over(tab, ticket_c.replace("1044", "1046"))
   expect tab.value(sand_field) == "" and offers(tab) == ["Use 6% from 1044"]
+  expect remarks(tab) == ["", from_a, ""]
 }
 
 test "each row has its own button, and the trucks between are left as they were" {
@@ -66,6 +80,7 @@ test "each row has its own button, and the trucks between are left as they were"
   expect headline(tab) == "Can’t pass yet" and offers(tab) == [both[1 - first]]
   tab.click(both[1 - first])
   expect entries(tab) == [within(1042), waiting(1044), within(1045)]
+  expect remarks(tab) == ["", "", "{from_a} STONE moisture from 1044."]
 }
 
 test "correcting or removing the earlier truck leaves the figure alone" {
@@ -73,10 +88,12 @@ test "correcting or removing the earlier truck leaves the figure alone" {
   tab.click("Open 1042")
   paste_over(tab, ticket_a.replace("6.0%", "7.0%"))
   expect figures(tab) == ["0.437", "0.450", "9 gal"] and entries(tab)[1] == within(1044)
+  expect remarks(tab) == ["", from_a]
   tab.click("Remove 1042")
-  expect entries(tab) == [within(1044)]
+  expect entries(tab) == [within(1044)] and remarks(tab) == [from_a]
   tab.click("Open 1044")
   expect tab.value(sand_field) == "6" and figures(tab) == ["0.417", "0.450", "24 gal"]
+  expect remarks(tab) == [from_a]
 }
 
 test "until it's pressed, the button follows the log, even in another tab" {
@@ -102,6 +119,7 @@ test "dryness is asked about again, though the earlier truck's was confirmed" {
   expect findings(tab) == ["The aggregate on line 5 is unusually dry. Confirm its figures."]
   tab.click("These figures are right for this truck, line 5")
   expect figures(tab) == ["0.285", "0.450", "119 gal"]
+  expect remarks(tab)[1] == "Dryness confirmed. {from_a}"
 }
 
 fn asks_without_offer(tab: BrowserTab) -> Bool {
@@ -145,6 +163,71 @@ test "a ticket that doesn't say which moisture it gives has a button once she sa
   expect asks_without_offer(tab)
   tab.click("Yes, it’s total moisture")
   expect offers(tab) == ["Use 6% from 1042"]
+}
+
+test "the remark is only there while the figure is used" {
+  tab = open_borrowed()
+  reading = "Reading of “SAND 13,700 lb 13,780 lb 1.5%”"
+  tab.click(css(".readings summary"))
+  tab.type(reading, each("Not counted", "Fiber or dry additive"))
+  expect not remarks(tab)[1].contains("moisture")
+  tab.type(reading, "Sand")
+  expect remarks(tab) == ["", from_a]
+
+  paste_over(tab, each(numbered(1044), ticket_c.replace("13,780", "13,790")))
+  expect remarks(tab) == ["", ""]
+  paste_over(tab, ticket_c)
+  expect tab.value(sand_field) == "6" and remarks(tab) == ["", from_a]
+}
+
+test "it outlasts an emptied box, another row's correction, and a new name for the earlier truck" {
+  tab = open_borrowed()
+  tab.type("Ticket text", "")
+  expect remarks(tab) == ["", from_a]
+  tab.paste("Ticket text", "{ticket_c.replace("250 gal", "251 gal")}\nDriver: Sam\nSlump: 4 in")
+  expect remarks(tab) == ["", from_a]
+  tab.click("Open 1042")
+  paste_over(tab, numbered(10425))
+  expect entries(tab)[0] == within(10425) and remarks(tab) == ["", from_a]
+}
+
+test "a spreadsheet can't run a remark that begins with a row's label" {
+  tab = open_after([ticket_a, ticket_c].map(text => text.replace("SAND ", "@SAND")))
+  tab.click("Use 6% from 1042")
+  expect remarks_in_file(tab) == ["", "'@{from_a}"]
+}
+
+// Leaves C in the log, and has the page ask whether a reprint of it is the same truck.
+fn reprint(tab: BrowserTab) {
+  tab.click("Next truck")
+  tab.paste("Ticket text", ticket_c.replace("Truck 7", "Truck 8"))
+}
+
+test "a figure that she takes while the page asks goes to the same truck, with its remark" {
+  tab = open_after([ticket_a, ticket_c])
+  reprint(tab)
+  tab.click("Use 6% from 1042")
+  tab.click("Same truck as load 2")
+  expect entries(tab) == [within(1042), within(1044)] and remarks(tab) == ["", from_a]
+}
+
+test "one that she types then ends the remark, and the truck's own figure keeps it" {
+  tab = open_borrowed()
+  reprint(tab)
+  is_typed = each(false, true)
+  if is_typed { tab.type(sand_field, "7") } else { tab.click("Use 6% from 1044") }
+  tab.click("Same truck as load 2")
+  expect (tab.value(sand_field), remarks(tab)[1])
+    == if is_typed { ("7", "") } else { ("6", from_a) }
+}
+
+test "a log that was saved before there were offers has its typed moistures to offer" {
+  tab = open_pour()
+  text = ticket_c.replace("\n", "\\n")
+  load = `"ticket":"` + text + `","moistures":{"0 SAND 13,700 lb 13,780 lb 1.5%":"5.5"}`
+  tab.store(:local, "log", `{"trucks":[[1,{"project":{},"load":{` + load + `}}]],"last_number":1}`)
+  paste_over(tab, ticket_d)
+  expect offers(tab) == ["Use 5.5% from 1044", "Use 0.5% from 1044"] and remarks(tab) == ["", ""]
 }
 
 test "on a phone the button is large, beside its field and holds still, and it isn't printed" {
