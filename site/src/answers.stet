@@ -59,6 +59,20 @@ pub data Load {
 
 // `source` is none for a figure that she typed.
 pub fn Load.set_moisture(edit self, key: Str, figure: Str, source: Text?) {
+  claim @moistures.get(key) == figure and @moisture_sources.get(key) == source
+  claim every other: Text {
+    other == key
+      or (@moistures.get(other) == old @moistures.get(other)
+        and @moisture_sources.get(other) == old @moisture_sources.get(other))
+  }
+
+  // It confirms no dryness, and touches nothing else.
+  claim identical(self, Load {
+    ..old self,
+    moistures: @moistures,
+    moisture_sources: @moisture_sources,
+  })
+
   @moistures[key] = figure
   if source is some(name) {
     @moisture_sources[key] = name

@@ -10,7 +10,18 @@ import ./wetness
 // allowance, so the two never match.
 pub data Measure { label: Text, basis: Basis }
 
+// The line is a counted sand or stone with this label, and its moisture is said to be of this kind.
+pub spec fn is_measure_of(measure: Measure, line: Line, checked: Review) -> Bool {
+  line.status is :counted(item)
+    and item.kind is :sand | :stone
+    and line.entry.label != ""
+    and measure.label == unicode.fold_simple(line.entry.label)
+    and (line.entry.basis else checked.context.basis) == measure.basis
+}
+
 pub fn measure_of(line: Line, checked: Review) -> Measure? {
+  claim every measure: Measure { (result == measure) == is_measure_of(measure, line, checked) }
+
   item = try line.ingredient()
   if not item.kind.is_aggregate() or line.entry.label.is_empty() { return none }
   Measure { label: unicode.fold_simple(line.entry.label), basis: try checked.basis_of(line) }
@@ -19,6 +30,14 @@ pub fn measure_of(line: Line, checked: Review) -> Measure? {
 // What a truck has for later ones. Of several rows with one label, the wettest leaves the least
 // water to add.
 pub fn lendable(checked: Review, given: Answers) -> Map<Measure, FreeContent> {
+  // No figure is made up, or comes from another material or the other kind of moisture.
+  claim every measure, content in result {
+    checked.lines.any(line => {
+      is_measure_of(measure, line, checked)
+        and wetness.is_own_figure(content, line.entry, line.key, given)
+    })
+  }
+
   var found = Map<Measure, FreeContent>()
   for line in checked.lines {
     measure = measure_of(line, checked) else continue

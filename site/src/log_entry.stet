@@ -44,7 +44,9 @@ pub fn of(number: Int, given: Answers, checked: Review) -> LogEntry {
   claim result.number == number and result.verdict == checked.judgment.verdict
   claim result.allowance == checked.judgment.allowance and result.limit == checked.limits.max_ratio
   claim (result.ratio is none) == (result.verdict == :undecided)
-  claim result.is_flagged() == (given.load.decision == :accepted and checked.judgment.verdict != :passes)
+  claim result.is_flagged()
+    == (given.load.decision == :accepted and checked.judgment.verdict != :passes)
+  claim result.moistures == borrowing.lendable(checked, given)
 
   (load, judgment) = (given.load, checked.judgment)
   printed = checked.items.filter(item => item.kind == :added_water).sum(item => item.mass())

@@ -13,8 +13,44 @@ pub data Offer { content: FreeContent, number: Int, name: Text }
 
 pub fn Offer.figure(self) -> Text { show.number(@content) }
 
+spec fn is_waiting(line: Line, checked: Review, given: Answers) -> Bool {
+  wetness.content_of(line.entry, line.key, given, checked.basis_of(line)) is none
+    and (given.load.moistures.get(line.key) else "").is_blank()
+}
+
+spec fn would_do(entry: LogEntry, line: Line, checked: Review, given: Answers) -> Bool {
+  borrowing.measure_of(line, checked) is some(measure)
+    and entry.moistures.get(measure) is some(content)
+    and content >= wetness.lowest_moisture(line.entry, given, measure.basis)
+}
+
 // `line` is one of `checked`, which is the review of `given`, the truck with this number.
 pub fn of(line: Line, checked: Review, given: Answers, number: Int, logged: [LogEntry]) -> Offer? {
+  // It's an earlier truck's figure for the same thing, and no later one has a figure that would do.
+  claim if result is some(found) {
+    found.number < number
+      and borrowing.measure_of(line, checked) is some(measure)
+      and logged.any(entry => {
+        entry.number == found.number
+          and entry.name == found.name
+          and entry.moistures.get(measure) == found.content
+      })
+  }
+
+  claim if is_waiting(line, checked, given) {
+    every entry in logged {
+      if entry.number < number and would_do(entry, line, checked, given) {
+        result is some(found) and entry.number <= found.number
+      }
+    }
+  }
+
+  // It never takes the place of a figure that's printed or typed, or is drier than oven-dry.
+  claim if result is some(found) {
+    is_waiting(line, checked, given)
+      and found.content >= wetness.lowest_moisture(line.entry, given, checked.basis_of(line))
+  }
+
   measure = try borrowing.measure_of(line, checked)
   lowest = wetness.lowest_moisture(line.entry, given, measure.basis)
   is_blank = (given.load.moistures.get(line.key) else "").is_blank()

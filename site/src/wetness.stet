@@ -30,6 +30,11 @@ pub spec fn has_all_figures(entry: Entry, given: Answers, basis: Basis?) -> Bool
     and (basis == :free or (basis == :total and given_absorption(entry, given) is not none))
 }
 
+pub spec fn is_own_figure(content: Number, entry: Entry, key: Str, given: Answers) -> Bool {
+  entry.row?.moisture == content
+    or (given.load.moistures.get(key) is some(typed) and figures.read_percent(typed) == content)
+}
+
 spec fn given_content(entry: Entry, key: Str, given: Answers, lowest: Number) -> Number? {
   if entry.row?.moisture is some(printed) and lowest <= printed <= 40 { return printed }
   figures.read_percent(try given.load.moistures.get(key))
@@ -67,6 +72,8 @@ pub fn of(entry: Entry, key: Str, given: Answers, basis: Basis?) -> Moisture? {
 
 // The moisture's own figure, which may still be waiting for an absorption.
 pub fn content_of(entry: Entry, key: Str, given: Answers, basis: Basis?) -> FreeContent? {
+  claim if result is some(content) { is_own_figure(content, entry, key, given) }
+
   lowest = lowest_moisture(entry, given, basis)
   printed_moisture(entry, lowest) else read_moisture(try given.load.moistures.get(key), lowest)
 }

@@ -121,7 +121,12 @@ view OfferButton(line: Line) {
   live offered = desk.offer_for(line)
 
   found = @offered else return
-  <button class="primary" title="Moisture of {line.entry.label}" on.click={desk.take_offer(line, found)}>
+
+  <button
+    class="primary"
+    title="Moisture of {line.entry.label}"
+    on.click={desk.take_offer(line, found)}
+  >
     "Use {found.figure()}% from {found.name}"
   </button>
 }
