@@ -102,6 +102,14 @@ add up to them and its ratio is the highest shown. It's also proved that a truck
 allowance while the page is asking whether it's a logged one. That the page and the file get the right
 review, and finding a logged truck by its text or number, are only tested. (log_entry, review)
 
+**No moisture comes from another truck unless you take it.** It's proved that the next truck starts
+with no typed or taken moisture, and that filling a row's field changes nothing of the truck but that
+figure and the record of where it's from. What an entry has to offer was printed or filled in on its
+own counted sand or stone, under that label and for that kind of moisture. A row is offered one only
+while its field is blank, and gets that of the latest earlier entry whose figure is in range for it.
+Finding all of a truck's usable figures, that only the button takes one, that pressing it changes no
+other truck, and the remark are only tested. (pour, answers, borrowing, offer)
+
 ### What's only tested
 
 | | Tested on |
@@ -114,6 +122,7 @@ review, and finding a logged truck by its text or number, are only tested. (log_
 | Telling the next truck from a correction, on which "for this truck" rests | Drawn pairs of tickets, six ways of replacing one, five of emptying the box, and a keystroke anywhere |
 | Confirming and its lapsing, and carrying limits out of an example | Page tests of the owner's cases, and seven routes out of an example |
 | The log as a whole, its file, Undo, and that a decision changes no verdict | Drawn days of work on the page against a plain list of trucks, the owner's cases, two tabs, full storage and 200 trucks |
+| Taking an earlier truck's moisture, and its remark | Drawn days of missing moistures against a plain list of trucks, the owner's cases, two tabs, a phone and paper |
 | Saving, and everything that's drawn or worded | Page tests, against answers that were worked out by hand, and the bucket's geometry read back |
 
 "Review or change" lists every entry, so that you can check the reading.
@@ -263,7 +272,7 @@ Nothing that you do to the earlier truck changes it.
 **The record.** The truck's entry, and its row in the file, say "SAND moisture from 1042.", with the name
 that the earlier truck had when you pressed. That goes for good once you edit the field, even back to
 the same figure. It's also left off while the figure isn't used, as when the row is left out, or its
-text is changed.
+text is changed. "Same truck" brings the figure and its remark along.
 
 ## The examples
 
@@ -373,6 +382,7 @@ It's all in site/src, and the files are named above where they hold a proof.
 | Read the text | words, figures, heading, row, labeled_row, labels, remarks, additions, addition_row, plant_total, ticket |
 | Apply your answers | answers, form, wetness, lines, line_rules, concerns, review, next_truck |
 | Keep the log | truck, pour, arrival, log_entry |
+| Offer an earlier truck's moisture | borrowing, offer |
 | Put it in words | show, wording, working, log_file |
 | Keep the state and draw it | desk, examples, app, views/ |
 
