@@ -245,3 +245,14 @@ test "on a phone the button is large, beside its field and holds still, and it i
   tab.set_printing(true)
   expect not tab.is_visible("Use 0.5% from 1042") and tab.is_visible(sand_field)
 }
+
+test "a long ticket number in a remark doesn't push the printed log off the paper" {
+  set_time_limit(120s)
+  tab = open_after([ticket_a.replace("1042", "RB20270109001042"), ticket_c])
+  tab.click("Use 6% from RB20270109001042")
+  tab.resize(740, 300)
+  tab.set_printing(true)
+  expect remarks(tab)[1] == "SAND moisture from RB20270109001042."
+  (panel, log) = (tab.bounding_box(css("#log")), tab.bounding_box(css("#log table")))
+  expect log.x + log.width <= panel.x + panel.width
+}

@@ -74,6 +74,7 @@ dd { margin: 0; font-size: 1.3rem; font-weight: 700; font-variant-numeric: tabul
   #log :global(table) { table-layout: auto }
   #log :global(tr > :is(th, td):nth-child(n)) { width: auto; height: auto; padding: 0.25rem; font-size: 0.68rem; overflow-wrap: normal }
   .row-link, #log :global(td:nth-child(-n + 6)) { white-space: nowrap }
+  #log :global(tr > td:nth-child(7)) { min-width: 4rem; overflow-wrap: anywhere }
   #log :global(tr > td:nth-child(9)) { min-width: 9rem; overflow-wrap: anywhere }
   #log :global(tr) { break-inside: avoid }
 }
