@@ -37,9 +37,15 @@ explains. Three made-up tickets are there to try.
 
 ## The rules, and what's proved
 
-The proofs begin with the entries that were read from the ticket and with your answers, and end with
-the verdict, the sums and the bucket's layers. They cover every calculation that finishes. That a sum
-doesn't overflow is checked at run time.
+The proofs begin with what was read from the ticket and with your answers, and end with the verdict,
+the sums and the bucket's layers. A sum that's too large to hold stops with an error. Three jobs that
+the rules rest on are **only tested:**
+
+- **Reading the ticket.** A row, a moisture, a total or added water that's missed or misread can let a
+  wet load pass. "What it reads" and "Added water and ice" say what can be missed.
+- **Telling the next truck from a correction.** A ticket that's taken for a correction replaces the last
+  truck in the log, and gets its water, its answers and your decision. REVIEWS.md has cases of this.
+- **Showing and saving** the answers, on the page and in the file.
 
 **Water absorbed inside the stone never counts as free mixing water.** It's proved, to the microgram,
 that an aggregate's dry, absorbed and free parts add up to its wet weight, and that only the moisture
@@ -48,36 +54,37 @@ water that's judged is the sum of the counted rows' mixing water and the water t
 bucket's layers are those shares, with no gap or overlap, each as thick as its source's water less
 what dry stone draws from it. (moisture, account, bucket, review)
 
-**Every ingredient row is counted once or shown as unrecognized.** It's proved that each entry is
+**Every ingredient row is counted once or shown as unrecognized.** It's proved that each line is
 counted once, or is unrecognized, or is set aside, and that nothing passes while one is unrecognized.
 What was read as an ingredient's row is only set aside if you said so. A counted row has the weights
-that were read. Its unit was read or chosen by you, or else it's a solid, and is in pounds or
-kilograms to agree with every other row. Its kind is the one that you chose, or that of a familiar
+that were read. Its unit was read or chosen by you, except that a solid with no unit takes pounds or
+kilograms if all the other rows agree. Its kind is the one that you chose, or that of a familiar
 label. No two lines of a ticket share a choice. (line_rules, lines, review)
 
-It's also proved that these rows aren't counted until you answer, and that any other row of the table
-with a familiar label, a target and a unit is counted, unless it's cement or aggregate by volume:
+It's proved that an ordinary row, with a familiar label, a target and a unit, is counted unasked, and
+that these aren't:
 
 - One that repeats a label.
 - A second row of cement, or sand, stone or ash of the same kind and weight as an earlier row.
 - Cement, ash or slag that has a moisture or an absorption.
+- Cement, ash, slag, sand or stone that's given by volume.
 
-**Added water and ice are never passed over.** Once a line is found to meet the rule below, it's
-proved that the load gets neither a pass nor an allowance until that line is counted, or you leave it
-out for this truck. Leaving it out changes nothing that's kept for later trucks, and one that repeats
-an earlier such line's amount isn't counted unasked. (line_rules, lines, review)
+**Added water and ice, once found, are never passed over.** It's proved that the load gets neither a
+pass nor an allowance until such a line is counted, or you leave it out for this truck. Leaving it out
+changes nothing for later trucks. A line that repeats an earlier one's amount isn't counted unasked.
+(line_rules, lines, review)
 
 **Missing moisture figures prevent a pass.** It's proved that a load gets neither a pass nor an
 allowance while any counted sand or stone that was batched has no moisture. A row's moisture and
 absorption are the figures that were read or typed for it, and are taken as total or free only as the
-ticket or you said. A typed absorption is kept for that label on later trucks. (wetness, line_rules,
-review)
+ticket or you said. The absorption may be one that you typed for that label on an earlier truck.
+(wetness, line_rules, review)
 
 **A higher total or unlikely dryness prevents a pass until you confirm it.** It's proved that the load
 gets neither a pass nor an allowance while a total that was read is more than 3% above the rows, or a
-counted aggregate is that dry, unless you confirmed that line at those very figures. With nothing
-confirmed, there's no allowance unless every batched sand brings some free water. That confirming
-changes no sum is only tested. (concerns, review)
+counted sand or stone is too dry (see "Unlikely dryness"), unless you confirmed that line at those very
+figures. With nothing confirmed, there's no allowance unless every batched sand brings some free water.
+That confirming changes no sum is only tested. (concerns, review)
 
 **The remaining allowance is always rounded down to whole units.** It's proved that adding the whole
 allowance keeps a load within its ratio, and that one more gallon or liter wouldn't. An excess and
@@ -89,26 +96,33 @@ it's within its ratio and no ingredient is outside its own tolerance. The ratio,
 admixtures' share of water and whether fly ash counts are those that you entered. (form, limits, review)
 
 **Nothing that you do to one truck changes another.** It's proved that opening or removing a truck, or
-starting the next, leaves every other truck in the log exactly as it was. The truck that you leave
-keeps its typed water and what it was judged by, the next starts with no water, and one that you go
-back to has all that was kept for it. Which text an erased ticket is kept with, "Same truck", Undo,
-and which trucks a changed limit reaches are only tested. (pour)
+starting the next, leaves the rest of the log exactly as it was. The truck that you leave keeps its
+typed water, its limits and its labels, and the next starts with no typed water. One that you go back
+to is just as the log has it. (pour)
 
-**An entry gives its truck's own verdict.** It's proved that an entry has the verdict, limit and
-allowance of the review that it's made from, that one that can't pass yet has no ratio or allowance,
-and that none is within limits at a ratio over its limit. It's flagged exactly when it's accepted and
-isn't within limits. The open truck is listed once, the entries are in order, and the summary's counts
-add up to them and its ratio is the highest shown. It's also proved that a truck gets no pass or
-allowance while the page is asking whether it's a logged one. That the page and the file get the right
-review, and finding a logged truck by its text or number, are only tested. (log_entry, review)
+It isn't proved that the truck you leave keeps the right **ticket text,** and REVIEWS.md has cases
+where it doesn't, which change its verdict. That it keeps your other answers when the next truck starts
+is only tested. So are "Same truck", Undo, and which trucks a changed limit reaches.
+
+**A log entry gives its truck's own verdict.** It's proved that an entry has the verdict, limit and
+allowance that were worked out for it. One that can't pass yet has no ratio or allowance, and none is
+within limits at a ratio over its limit. It's flagged exactly when it's accepted and isn't within
+limits. The open truck is listed once, and the entries are in order. The summary's counts add up to the
+number of entries, and its ratio is the highest shown. A truck gets no pass or allowance while the page
+is asking whether it's a logged one. (log_entry, review)
+
+An entry's exact ratio, its water added on site, its remarks and each of the summary's counts are only
+tested. So are keeping the entry up to date, and finding a logged truck by its text or number.
 
 **No moisture comes from another truck unless you take it.** It's proved that the next truck starts
-with no typed or taken moisture, and that filling a row's field changes nothing of the truck but that
-figure and the record of where it's from. What an entry has to offer was printed or filled in on its
-own counted sand or stone, under that label and for that kind of moisture. A row is offered one only
-while its field is blank, and gets that of the latest earlier entry whose figure is in range for it.
-Finding all of a truck's usable figures, that only the button takes one, that pressing it changes no
-other truck, and the remark are only tested. (pour, answers, borrowing, offer)
+with no typed or taken moisture. A row is only offered one while its field is blank. The offer was
+printed or filled in on an earlier truck's counted sand or stone, with the same label and the same kind
+of moisture. It comes from the latest truck that offers a figure in range for the row. Filling a field
+changes nothing of the open truck but that figure and the record of where it's from. (pour, answers,
+borrowing, offer)
+
+It's only tested that all of a truck's usable figures are found, that only the button takes one, that
+it fills in the figure that it shows, and that pressing it changes no other truck.
 
 ### What's only tested
 
@@ -125,7 +139,7 @@ other truck, and the remark are only tested. (pour, answers, borrowing, offer)
 | Taking an earlier truck's moisture, and its remark | Drawn days of missing moistures against a plain list of trucks, the owner's cases, two tabs, a phone and paper |
 | Saving, and everything that's drawn or worded | Page tests, against answers that were worked out by hand, and the bucket's geometry read back |
 
-"Review or change" lists every entry, so that you can check the reading.
+"Review or change" lists every line of the ticket, so that you can check the reading.
 
 ## What it reads
 
@@ -168,11 +182,13 @@ keeps a plain number of three digits or more, straight after that word. Pasting 
 plain number over what's left of a partly erased one starts the next truck too. Any other edit is a
 correction, and it's proved that a correction keeps the water that you typed. (next_truck)
 
-It's also proved that the edit which empties the box starts no truck and forgets nothing. If the next
-text in it is the same ticket as before the erasing (the same text, or the same plain number), that's
-a correction, however long you waited and after a reload. Any other text, even one letter, starts the
-next truck. Until then the last truck is still open, so water or a limit that you type meanwhile is
-that truck's. "Next truck" always leaves it.
+It's also proved that emptying the box starts no truck, and keeps your typed water and answers. The
+rest of this section is only tested.
+
+If the next text in an emptied box is the same ticket as before the erasing (the same text, or the same
+plain number), that's a correction, however long you waited and after a reload. Any other text, even
+one letter, starts the next truck. Until then the last truck is still open, so water or a limit that
+you type meanwhile is that truck's. "Next truck" always leaves it.
 
 A box that has lost every ingredient row, as when you type a word over the ticket, waits in the same
 way for the next text that has a row. That starts the next truck unless it's the same ticket, or is
