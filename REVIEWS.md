@@ -108,3 +108,92 @@ Each of these was seen, and could hurt a user. README.md names or allows most of
 - Of two columns with one meaning, the second is dropped unasked, which README.md doesn't name. Under
   `Batched A  Batched B`, water of `110 gal  160 gal` counts as 110, and a load at 0.513 passes at
   0.444. The same goes for `Free Moist (set)  Free Moist (probe)`.
+
+## 2027-01-09, a second look, of fa9d051
+
+The code is the same as above, and so are A, B and the ratio.
+
+**Tried,** on the built page in Chromium, where the first review didn't look:
+
+- About 100 more tickets, with a second amount on a line, unknown columns, spaced thousands and other
+  line endings. What a left-out line does to later trucks. Reprints of the open truck.
+- Printing, with a log of 46 trucks. The copied report. Ctrl+Z, double clicks and double taps.
+- About 6,400 random steps over all the fields and buttons. None panicked or changed a truck that
+  wasn't open, and every reload gave the same verdicts. A few changed the truck being left, as in bug 4.
+
+### Bugs, worst first
+
+**1. Water or ice that's beside the plant water's weights is dropped unasked, and a wet load passes.**
+
+- *Input.* In A, write the water's row as `WATER       252 gal     250 gal +30 gal`. Or add a column
+  `Job water` to the heading, with `30 gal` under it on that row. Or a column `Ice`, with `250 lb`.
+- *Right.* Over by 6 gal, or a question, as there is for `+ 30 gal` and for a column `Site water`.
+  README.md says that "any amount in gallons or liters is counted or asked about", unless its line
+  opens as a total, a setting or a limit does.
+- *Seen.* "Within limits", 0.417 and 24 gal left, with nothing to confirm. Columns named `Add water`,
+  `Truck water`, `Wash water` and `Manual` do the same.
+
+**2. Of two additions on one line, only the second is counted.**
+
+- *Input.* A with the last line `Water added on site: 20 gal; 10 gal`.
+- *Right.* Over by 6 gal, or a question, as there is with a comma for the semicolon. README.md says that
+  a line with "two figures that could be the amount, can't be counted at all".
+- *Seen.* "Within limits", 0.431 and 14 gal left, with no question, and the log has 10 gal added. So it
+  is with `Water added on site:  20 gal  10 gal`, `Water added on site 20 gal +10 gal` and
+  `Water added on site: 10 gal; 10 gal; 10 gal`.
+
+**3. A row that's left out once is left out of every later truck, and no verdict says so.**
+
+- *Input.* Head A's weights `Target (lb) Actual (lb)`, and add the row `RECLAIM     250         250 MAN`.
+  Its weights can't be read, so press its only button, "Leave out", and type its 30 gal under "Added on
+  site". That's over by 6 gal. Paste the same ticket over it, with the number 1043.
+- *Right.* 1043 asks about the row, as it does without `MAN`. README.md says that "a row with weights
+  that you leave out is left out for that truck alone, and the verdict says so".
+- *Seen.* 1043 is "Within limits" with 24 gal left and no question, and so is a truck after "New pour"
+  and a reload. Neither truck's verdict or entry mentions the row. Only the margin says "Left out".
+
+**4. A reprint that's waiting on a question is thrown away, and its truck is logged as passing.**
+
+- *Input.* Paste A and accept it. Paste its reprint over it, with the water's row as
+  `RECYC  280 gal  280 gal`. It's "Can’t pass yet" and flagged, and would be over by 6 gal once that's
+  called water. Don't answer, and paste the next truck's ticket over it.
+- *Right.* 1042 keeps the reprint and its flag, as it does if that row is spaced like the others.
+  README.md says that other text with the open truck's number is a correction.
+- *Seen.* 1042 is "Within limits", 24 gal left and "Accepted", with no flag. Opening it, after a reload,
+  gives the first text. Unlike the first review's bug 1, nothing was erased.
+
+**5. Ctrl+Z puts another truck's ticket into the open one.**
+
+- *Input.* Paste A, then B over it, and then A as 1044. Choose 1042 in the log, and press Ctrl+Z in the
+  box. Pressing it once too often in the note does the same.
+- *Right.* Nothing happens, since 1042's ticket wasn't edited. README.md says that "nothing that you do
+  to one truck changes another".
+- *Seen.* All of B is joined to 1042's last line, and its entry becomes "Can’t pass yet".
+
+**6. A printed ticket is cut off at about 70 characters.**
+
+- *Input.* Print, on Letter paper, a ticket of 80 columns that has `Water added on site: 10 gal` at the
+  end of a line.
+- *Right.* The record that she hands in has the whole ticket.
+- *Seen.* The paper has a scroll bar, and lacks the 10 gal and the absorption column. If the box was
+  scrolled, the labels are cut off too.
+
+### For the owner to decide
+
+Each of these was seen, and isn't in the first review.
+
+- A plant's total that's a row of the table, `Total water 300 gal     360 gal`, is asked about as a
+  row. Once it's left out, only its target is compared, so A passes although the actual is 20% higher.
+- A still passes, and asks nothing, with `Mix design 4000AE   Hot water 30 gal` or
+  `Truck 7 Washout 250 lb` as its first line. `Water added on site . . . .30 gal` counts as 0.3 gal,
+  and a moisture of `>4%` as 4%.
+- For `Water added: 20 gal`, the button says "Count as plant water". The ratio is then right, but the
+  log and its file say that 0 gal was added on site.
+- Press "Next truck", type 30 gal, and choose a truck in the log. The 30 gal go with no notice or Undo,
+  though pasting that truck's text would have added them.
+- An absorption or a ratio that's typed while the page asks "same truck?" doesn't reach that truck.
+  Sand that was just given an absorption of 0.2% goes back to 1.5%, and 0.445 to 0.417.
+- Two taps on "Remove", half a second apart, remove two trucks, since the next one slides under the
+  finger. Only the second has an Undo. A quick double click or tap removes just one.
+- After "Next truck", the Undo stays while the next ticket is pasted and judged. Pressing it drops that
+  truck from the log, with its water and its decision.
