@@ -118,8 +118,9 @@ The code is the same as above, and so are A, B and the ratio.
 - About 100 more tickets, with a second amount on a line, unknown columns, spaced thousands and other
   line endings. What a left-out line does to later trucks. Reprints of the open truck.
 - Printing, with a log of 46 trucks. The copied report. Ctrl+Z, double clicks and double taps.
-- About 6,400 random steps over all the fields and buttons. None panicked or changed a truck that
-  wasn't open, and every reload gave the same verdicts. A few changed the truck being left, as in bug 4.
+- About 6,400 random steps over the fields and buttons. None panicked, and every reload gave the same
+  verdicts. Leaving aside Undo and the buttons that drop entries, none changed a truck that wasn't open.
+  Nine changed the truck that was being left. They look like bug 4, but I didn't trace each one.
 
 ### Bugs, worst first
 
