@@ -42,7 +42,8 @@ the sums and the bucket's layers. A sum that's too large to hold stops with an e
 the rules rest on are **only tested:**
 
 - **Reading the ticket.** A row, a moisture, a total or added water that's missed or misread can let a
-  wet load pass. "What it reads" and "Added water and ice" say what can be missed.
+  wet load pass. "What it reads", "Added water and ice" and "A second amount on a line" say what can
+  be missed.
 - **Telling the next truck from a correction.** A ticket that's taken for a correction replaces the last
   truck in the log, and gets its water, its answers and your decision. REVIEWS.md has cases of this.
 - **Showing and saving** the answers, on the page and in the file.
@@ -68,6 +69,7 @@ that these aren't:
 - A second row of cement, or sand, stone or ash of the same kind and weight as an earlier row.
 - Cement, ash or slag that has a moisture or an absorption.
 - Cement, ash, slag, sand or stone that's given by volume.
+- One on which a second amount of water or ice was found. No answer gets that counted.
 
 **Added water and ice, once found, are never passed over.** It's proved that the load gets neither a
 pass nor an allowance until such a line is counted, or you leave it out for this truck. Leaving it out
@@ -131,6 +133,7 @@ it fills in the figure that it shows, and that pressing it changes no other truc
 | Finding a row's label, columns and units | Tables drawn with their columns in any order, nine kinds of spacing, blank cells, unknown columns and two rows on a line, and every unit in each place that a line can name it |
 | Telling a row from a remark | Drawn rows, with misleading words and garbled weights, and drawn paperwork and small print, anywhere in a ticket |
 | Finding added, drum and site water and ice, and counting no limit as water and no water twice | Drawn wordings, places and columns |
+| Finding a second amount on a line, and not taking the plant's workings for one | Drawn columns, lists and spacings, and the owner's cases |
 | Finding a plant's total, and its unit | Drawn wordings, units and places, on both sides of the 3% |
 | Reading a number, and what a unit's spelling or a familiar label means | Drawn numbers, and a list of the spellings and names |
 | Telling the next truck from a correction, on which "for this truck" rests | Drawn pairs of tickets, six ways of replacing one, five of emptying the box, and a keystroke anywhere |
@@ -324,8 +327,6 @@ If the amount is in doubt, the page asks:
 - An amount beside another figure, a total of added water, and an amount that an earlier such line
   has too are confirmed on every truck. The page can't tell if you type the same water in yourself.
 - An amount with no unit on its line doesn't take the table's, unless it has a target too.
-- A row with an amount in a column of added water can't be counted until the text is corrected, or
-  you leave the row out and enter all of its water yourself.
 - Any figure on a line with the word "ice" may be its amount, unless that's plainly a total, a
   temperature or a place such as an ice rink.
 
@@ -337,6 +338,30 @@ if another figure on its line could be its amount, and figures under its name ar
 with no unit beside other words for adding ("topped up at job: 30"), one that shares the line below
 its name with a word ("30  JS"), and real water on a line that looks like a plain limit. So read the
 ticket too, and enter such water under "Added on site".
+
+## A second amount on a line
+
+A line with a second amount of water or ice can't be counted. Give that amount its own line in the
+text, or leave the line out and enter all of its water yourself.
+
+**The rule is that such an amount asks, unless the layout shows it to be a target or the plant's own
+working.** On a row of water or ice, that goes for any figure above zero that isn't a percentage. On
+other rows it goes for gallons and liters, and for what's in a column of added water or ice.
+
+- **Workings** stand in a column that's named as one, such as "Design", "Actual Wat", "Free water",
+  "Trim", "Temp" or "Bin". Under plain "Water" or "Gallons", a row of water can only repeat its weight.
+  A variance with a unit has to be the row's departure, give or take one. A figure whose
+  column can't be told has to be the variance, or else suit a column of workings, with no unknown
+  column that it could be in. The row's weight in another unit counts as a working there.
+- **Two figures are a target and an actual weight** on an ordinary row, or if the line names them so.
+  On a line of added, site or drum water, or one with a colon, they have to be set out as the table is.
+  That's under its columns, or within 10% of each other where one or two spaces part all its cells.
+  With a plus sign, or a colon after added, site or drum water, they never are.
+
+**Its limit** is that the layout is believed. Two additions that stand where a target and an actual
+would are counted as the second alone, as in `SITE WATER  15 gal  15 gal` or `ICE  125 lb  125 lb`. So
+is real water in a column of workings, or after "Trim", "Design" or a limit's words, passed over. And a
+harmless figure under a name that the page doesn't know asks on every truck.
 
 ## The plant's own total
 
@@ -395,7 +420,7 @@ It's all in site/src, and the files are named above where they hold a proof.
 | To | Files |
 |-|-|
 | Do the sums | units, moisture, ingredient, limits, account, allowance, verdict, bucket |
-| Read the text | words, figures, heading, row, labeled_row, labels, remarks, additions, addition_row, plant_total, ticket |
+| Read the text | words, figures, heading, row, labeled_row, labels, remarks, additions, addition_row, further_water, plant_total, ticket |
 | Apply your answers | answers, form, wetness, lines, line_rules, concerns, review, next_truck |
 | Keep the log | truck, pour, arrival, log_entry |
 | Offer an earlier truck's moisture | borrowing, offer |

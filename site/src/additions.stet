@@ -68,7 +68,7 @@ fn says_added_water(text: Str) -> Bool {
   })
 }
 
-fn is_adding(term: Str) -> Bool { term is "added" | "extra" | "additional" }
+pub fn is_adding(term: Str) -> Bool { term is "added" | "extra" | "additional" }
 
 pub fn is_key_term(term: Str) -> Bool { is_adding(term) or term == "ice" }
 

@@ -136,13 +136,20 @@ pub fn trailing(line: [Word]) -> List<Figure> {
 pub fn has_amount(line: [Word]) -> Bool { has_amount_in(line, _ => true) }
 
 pub fn has_water_volume(line: [Word]) -> Bool {
-  has_amount_in(line, unit => unit is :gallon | :liter)
+  has_amount_in(line, figure => figure.is_water_volume())
 }
 
-fn has_amount_in(line: [Word], is_wanted: fn(Unit) -> Bool) -> Bool {
+// Whether it has such a volume that's above zero.
+pub fn has_some_water(line: [Word]) -> Bool {
+  has_amount_in(line, figure => figure.is_water_volume() and (figure.number else 0) > 0)
+}
+
+pub fn Figure.is_water_volume(self) -> Bool { @unit is some(:gallon | :liter) }
+
+fn has_amount_in(line: [Word], is_wanted: fn(Figure) -> Bool) -> Bool {
   for end in 1..=line.size {
     for figure in trailing(line[max(0, end - 2)..end]) {
-      if figure.unit is some(unit) and is_wanted(unit) { return true }
+      if figure.unit is not none and is_wanted(figure) { return true }
     }
   }
 

@@ -84,6 +84,14 @@ test "the plant's workings ask nothing, however the table is spaced" (drawn: Tab
   expect (text, reviewed(text).judgment.allowance) == (text, :remaining(25))
 }
 
+test "nor does the water's weight in another unit, but a second batch of the same size does" {
+  text = Table { spacing: each(:aligned, :single), working: none, is_working_last: false }.text(
+    sound_columns
+  )
+  expect reviewed(text.replace("250 gal", "250 gal (2085 lb)")).judgment.allowance == :remaining(25)
+  expect reviewed(text.replace("250 gal", "250 gal (250 gal)")).judgment.allowance is none
+}
+
 const other_names = [
   "Job water", "Wash water", "Add water", "Truck water", "Hot water", "Ice", "Manual", "Hose",
   "Recycled", "Batched B",
@@ -107,6 +115,13 @@ test "so is water that's written beside a row's weight" (drawn: Table, amount: u
   }
 
   expect_counted_or_asked(drawn.text(columns))
+}
+
+test "even if it's less than the row's variance" {
+  drawn = Table { spacing: each(Spacing.all), working: 1, is_working_last: each(false, true) }
+  text = drawn.text(drawn.columns()).replace("248 gal", "243 gal").replace("+2 gal", "+7 gal")
+  expect reviewed(text).judgment.allowance == :remaining(25)
+  expect reviewed(text.replace("250 gal", "250 gal +4 gal")).judgment.allowance is none
 }
 
 const later_labels = [
@@ -144,6 +159,15 @@ test "and of one with no colon, if it isn't set out as the table is" (label: u16
 test "and of a list of ice or plant water" (drawn: Table) {
   line = each("Ice: 125 lb; 125 lb", "Ice 125 lb +125 lb", "Hot water 15 gal; 15 gal")
   expect_counted_or_asked("{drawn.text(drawn.columns())}\n{line}")
+}
+
+test "so is an amount in a later statement, unless it's plainly the plant's own" {
+  drawn = Table { spacing: :aligned, working: none, is_working_last: false }
+  text = "{drawn.text(sound_columns)}\nWater added on site: 20 gal{each("; ", " ", "   ")}"
+  expect_counted_or_asked(text + each("Then: 10 gal", "Slump adjust: 10 gal", "Total: 30 gal"))
+
+  own = each("Trim Water: 1 gl", "Adjust Water: 2 gl", "Total water: 300 gal", "Total: 0 gal")
+  expect (text + own, reviewed(text + own).judgment.allowance) == (text + own, :remaining(5))
 }
 
 test "a row that's set out as the others are is counted at its actual weight" (spacing: Spacing) {

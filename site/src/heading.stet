@@ -1,10 +1,13 @@
 // Reads the line that names a ticket's columns.
+import ./additions
 import ./figures
 import ./moisture { Basis }
 import ./units { Unit }
-import ./words { Word }
+import ./words { Spacing, Word }
 
 // `design` is the recipe for one yard or one cubic meter, and `target` is for the whole load.
+// `water` is headed by just that word or a unit of it. `other` has the rest of the plant's usual
+// workings, which add no water, and an `unknown` column may have anything.
 pub type Column =
   | design
   | target
@@ -13,8 +16,11 @@ pub type Column =
   | total_moisture
   | free_moisture
   | absorption
+  | variance
   | added_water
+  | water
   | other
+  | unknown
 
 pub fn Column.is_percentage(self) -> Bool {
   self is :moisture | :total_moisture | :free_moisture | :absorption
@@ -31,6 +37,7 @@ pub data Heading {
   leading: List<Place> = [],
   unit: Unit? = none,
   is_in_columns: Bool = false,
+  spacing: Spacing = :single,
   is_assumed: Bool = false,
 }
 
@@ -41,6 +48,11 @@ pub fn assumed() -> Heading {
 }
 
 pub fn Heading.has(self, column: Column) -> Bool { @places.any(place => place.column == column) }
+
+// Every column that may have a figure. The first of the leading ones holds the label.
+pub fn Heading.beyond_label(self) -> List<Column> {
+  (@leading[min(1, @leading.size)..] + @places).map(place => place.column)
+}
 
 // An absorption column hints at total moisture, but a wrong guess would take the absorbed water
 // off twice. So only the heading's own words count.
@@ -62,10 +74,15 @@ pub fn read(line: [Word]) -> Heading? {
 
   var places = List<Place>(), leading = List<Place>(), is_after_label = false
   for cell in cells_of(line) {
-    for place in places_in(cell) {
-      if place.column == :other and terms_at(place, cell).any(term => names_added_water(term)) {
-        places.push(Place { ..place, column: :added_water })
-      } else if place.column != :other or is_variance(place, cell) or not places.is_empty() {
+    for found in places_in(cell) {
+      column = if found.column == :other {
+        other_column(terms_at(found, cell))
+      } else {
+        found.column
+      }
+
+      place = Place { ..found, column }
+      if column is not :water | :other | :unknown or not places.is_empty() {
         places.push(place)
       } else {
         leading.push(place)
@@ -78,6 +95,7 @@ pub fn read(line: [Word]) -> Heading? {
     places: places.map(place => Place { ..place, column: column_at(place, places, line) }),
     leading: if is_after_label { [] } else { leading },
     is_in_columns: words.are_in_columns(line),
+    spacing: words.spacing_of(line),
   }
 
   if not heading.has(:target) {
@@ -114,10 +132,40 @@ fn begins_with_unit(text: Str) -> Bool {
   is_percent_sign(term) or figures.unit_named(term) is not none
 }
 
-fn is_variance(place: Place, cell: [Word]) -> Bool {
-  terms_at(place, cell).any(term => {
-    term is "var" | "variance" | "dev" | "deviation" | "diff" | "difference" | "error"
-  })
+// What a column holds, if it isn't one that's read.
+fn other_column(terms: [Text]) -> Column {
+  if terms.any(term => names_added_water(term)) { return :added_water }
+  if terms.any(term => names_variance(term)) { return :variance }
+  if terms.any(term => term is "temp" | "temperature") { return :other }
+
+  has_water =
+    terms.any(term => names_water(term) or figures.unit_named(term) is some(:gallon | :liter))
+  names = terms.filter(term => not is_filler(term) and not names_water(term))
+  if names.is_empty() {
+    if has_water { return :water }
+    return if terms.any(term => is_percent_sign(term)) { :other } else { :unknown }
+  }
+
+  if names.all(term => names_working(term)) or additions.sounds_like_limit(terms.join(" ")) {
+    return :other
+  }
+
+  if has_water or names.has("ice") { :added_water } else { :unknown }
+}
+
+fn names_water(term: Str) -> Bool { term is "water" | "wat" | "wtr" }
+
+fn names_variance(term: Str) -> Bool {
+  term is "var" | "variance" | "dev" | "deviation" | "diff" | "difference" | "error"
+}
+
+fn names_working(term: Str) -> Bool {
+  column_named(term) != :other
+    or term is "free" | "surface" | "surf" | "absorbed" | "total" | "tot" | "net" | "ssd" | "dry"
+    or term is "adj" | "adjust" | "adjusted" | "adjustment" | "corr" | "correction" | "trim"
+    or term is "held" | "withheld" | "tol" | "tolerance" | "min" | "low" | "high" | "tare" | "zero"
+    or term is "sg" | "specific" | "gravity" | "density" | "volume" | "vol" | "yield" | "dosage"
+    or term is "bin" | "silo" | "scale" | "code" | "no" | "id" | "time"
 }
 
 fn names_added_water(term: Str) -> Bool {
@@ -196,7 +244,8 @@ fn with_loose_signs(take places: List<Place>, cell: [Word]) -> List<Place> {
   for at in 1..places.size {
     (before, place) = (places[at - 1], places[at])
     has_sign = cell.any(word => before.to <= word.from < place.from and is_percent_sign(word.text))
-    is_loose = has_sign and not before.column.is_percentage() and not is_variance(before, cell)
+    is_variance = terms_at(before, cell).any(term => names_variance(term))
+    is_loose = has_sign and not before.column.is_percentage() and not is_variance
     if is_loose and place.column.is_percentage() { places[at].name_from = place.from }
   }
 

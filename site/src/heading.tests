@@ -7,7 +7,7 @@ test "names of several words are one column each, however they're spaced" {
     "Material   Design Qty   Required   Batched   % Var   % Moisture   Actual Wat",
     "Material Design Qty Required Batched % Var % Moisture Actual Wat",
   )
-  expect columns(line) == [:design, :target, :actual, :other, :moisture, :other]
+  expect columns(line) == [:design, :target, :actual, :variance, :moisture, :other]
 }
 
 test "columns can come in any order, and one for units has no figures" {

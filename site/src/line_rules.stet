@@ -9,16 +9,17 @@ import ./ticket { Entry }
 import ./units { System, Unit }
 import ./wetness
 
-// A counted line stands for its own entry, at the weights that are printed there, and its kind,
-// unit and moisture are those that were printed or given. An ingredient's row is only ever set
-// aside because the inspector said so, and if its weights can be read, or it tells of added water
-// or ice, she said so of this truck.
+// A counted line stands for its own entry, at the weights that are printed there, and has no other
+// water. Its kind, unit and moisture are those that were printed or given. An ingredient's row is
+// only ever set aside because the inspector said so, and if its weights can be read, or it tells of
+// added water or ice, she said so of this truck.
 pub spec fn is_accounted_for(line: Line, at: Int, given: Answers, context: Context) -> Bool {
   match line.status {
     :counted(item) => item.id == at
       and line.entry.row is some(printed)
       and item.actual == printed.actual
       and item.target == printed.target
+      and not may_drop_water(line.entry, item.kind)
       and (item.moisture is none
         or printed.moisture is not none
         or given.load.moistures.has(line.key))
@@ -31,6 +32,11 @@ pub spec fn is_accounted_for(line: Line, at: Int, given: Answers, context: Conte
       or given.load.choices.get(line.key) == :leave_out
       or (line.entry.row is none and given.project.boilerplate.has(line.entry.text))
   }
+}
+
+// Whatever she answers, the row's weight isn't all the water that's on its line.
+spec fn may_drop_water(entry: Entry, kind: Kind) -> Bool {
+  entry.further == :water or (entry.further is not none and kind.group is none | some(:water))
 }
 
 // It's what she chose for this line. If she chose nothing, the line is no remark, and its label is
@@ -102,12 +108,14 @@ pub spec fn may_restate(entry: Entry, other: Entry, given: Answers) -> Bool {
     and (kind == :cement or (kind is :supplement | :sand | :stone and now.actual == before.actual))
 }
 
-// It has a familiar label, a target and a unit, and nothing that's odd for cement, sand or stone.
+// It has a familiar label, a target and a unit, no further water, and nothing that's odd for
+// cement, sand or stone.
 spec fn is_plain_row(entry: Entry, given: Answers) -> Bool {
   printed = entry.row else return false
   (some(kind), some(unit)) = (labels.meaning(entry.label).kind, printed.unit) else return false
   entry.role == :ingredient
     and not entry.is_addition
+    and not may_drop_water(entry, kind)
     and labels.meaning(entry.label).is_familiar
     and not given.project.labels.has(entry.label_key())
     and printed.target is not none

@@ -14,6 +14,7 @@ import ./words
 pub type Question =
   | unreadable
   | unclear_amount
+  | further_water
   | confirm_amount(guess: Kind)
   | unfamiliar(guess: Kind?)
   | repeats(line: Size, guess: Kind?)
@@ -153,6 +154,8 @@ fn intent(
     meaning_of(entry)
   }
 
+  if entry.has_further_water(meaning.kind) { return :ask(:further_water) }
+
   // A ticket that's pasted twice would double the allowance.
   if repeats is some(line) { return :ask(:repeats(line, meaning.kind)) }
   if same_amount is some(line) { return :ask(:same_amount(line, meaning.kind)) }
@@ -194,6 +197,7 @@ fn needs_confirming(entry: Entry) -> Bool {
 
 fn weigh(entry: Entry, id: Size, kind: Kind, key: Str, given: Answers, context: Context) -> Status {
   printed = entry.row else return :unrecognized(question_without_row(entry))
+  if entry.has_further_water(kind) { return :unrecognized(:further_water) }
   if kind.is_always_weighed() and printed.target is none { return :unrecognized(:no_target(kind)) }
   unit =
     unit_of(entry, given) else usual_unit(kind, context) else return :unrecognized(:no_unit(kind))

@@ -16,12 +16,25 @@ pub data Row {
   absorption: Number? = none,
 }
 
-type Cells = List<(Column, Figure)>
+pub type Cells = List<(Column, Figure)>
 
 // What a line is called, whether or not its figures can be read.
 pub fn label_of(line: [Word], heading: Heading) -> Text {
-  end = figures_of(line, heading).first()?.first_word else line.size
-  words.joined(line[..end]).trim_end_chars(ascii_set(":=,- "))
+  words.joined(line[..label_size(line, heading)]).trim_end_chars(ascii_set(":=,- "))
+}
+
+// How many words its label has.
+pub fn label_size(line: [Word], heading: Heading) -> Size {
+  figures_of(line, heading).first()?.first_word else line.size
+}
+
+// The figures that could be given a column.
+pub fn cells_of(line: [Word], heading: Heading) -> Cells? {
+  fit(figures_of(line, heading), line, heading)
+}
+
+pub fn is_aligned(line: [Word], heading: Heading) -> Bool {
+  stands_under_heading(line, figures_of(line, heading), heading)
 }
 
 pub fn read(line: [Word], heading: Heading) -> Row? {
@@ -92,19 +105,6 @@ fn holds_another_row(label: [Word]) -> Bool {
 
   false
 }
-
-// Whether the row has more than its own weight, in a column of added water. On a row that may be
-// water, any figure that couldn't be placed may be in that column.
-pub fn has_added_water(line: [Word], heading: Heading) -> Bool {
-  if not heading.has(:added_water) { return false }
-  cells = fit(figures_of(line, heading), line, heading) else return false
-  placed = cells.filter(((_, figure)) => is_some_amount(figure))
-  has_spare = figures.trailing(line).count(figure => is_some_amount(figure)) > placed.size
-  may_be_water = labels.meaning(label_of(line, heading)).kind?.group is none | some(:water)
-  placed.any(((column, _)) => column == :added_water) or (has_spare and may_be_water)
-}
-
-fn is_some_amount(figure: Figure) -> Bool { not figure.is_percent and (figure.number else 0) != 0 }
 
 // Some plants end the label with the unit, as in "Water (gal)". A lone "L" is too often a grade.
 fn unit_in(label: Str) -> Unit? {
@@ -205,10 +205,9 @@ fn is_size_before_weights(found: [Figure], heading: Heading) -> Bool {
 fn stands_under_heading(line: [Word], found: [Figure], heading: Heading) -> Bool {
   label_end = line[..found[0].first_word].last()?.to else 0
   first_cell_end = line[line[1..].find_where(word => word.starts_cell) else 0].to
-  is_padded = any at in 1..line.size { line[at].from - line[at - 1].to > 2 }
   heading.is_in_columns
     and words.are_in_columns(line)
-    and is_padded
+    and words.spacing_of(line) is :padded | :separated
     and label_end <= heading.places[0].from
     and first_cell_end <= (heading.leading.get(1) else heading.places[0]).from
 }
@@ -218,11 +217,11 @@ fn fit(found: [Figure], line: [Word], heading: Heading) -> Cells? {
   if found.size == 1 { return in_order([Column.actual], found) }
   if found.is_empty() or found.size > columns.size { return none }
 
-  is_aligned = stands_under_heading(line, found, heading)
+  is_in_line = stands_under_heading(line, found, heading)
 
   // Two figures under one heading show that it names two columns. A percentage's long name may just
   // overhang them.
-  is_crowded = is_aligned and heading.places.any(place => {
+  is_crowded = is_in_line and heading.places.any(place => {
     not place.column.is_percentage() and found.count(figure => is_under(figure, place)) > 1
   })
 
@@ -234,7 +233,7 @@ fn fit(found: [Figure], line: [Word], heading: Heading) -> Cells? {
       return if is_in_doubt and not suits_units(cells, found) { none } else { cells }
     }
 
-    if is_aligned and by_position(found, heading) is some(cells) and suits_units(cells, found) {
+    if is_in_line and by_position(found, heading) is some(cells) and suits_units(cells, found) {
       return cells
     }
   }
@@ -251,7 +250,7 @@ fn suits_units(cells: Cells, found: [Figure]) -> Bool {
     :moisture | :total_moisture | :free_moisture | :absorption =>
       figure.unit is none and (figure.number else 0) <= 100
     :target | :actual => figure.unit is not none or figure.number is none or not prints_units
-    :design | :added_water | :other => true
+    :design | :variance | :added_water | :water | :other | :unknown => true
   })
 }
 
@@ -272,7 +271,7 @@ fn by_position(found: [Figure], heading: Heading) -> Cells? {
   if cells.any(((column, _)) => column == :actual) { cells } else { none }
 }
 
-fn is_under(figure: Figure, place: Place) -> Bool {
+pub fn is_under(figure: Figure, place: Place) -> Bool {
   figure.from < place.to and place.from < figure.to
 }
 

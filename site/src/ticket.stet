@@ -3,7 +3,9 @@
 import ./addition_row
 import ./additions
 import ./figures
+import ./further_water { Further }
 import ./heading { Heading }
+import ./ingredient { Kind }
 import ./labeled_row
 import ./labels
 import ./moisture { Basis }
@@ -20,7 +22,7 @@ pub type Role = heading | remark | ingredient
 
 // `line` counts from 1. `row` is there whenever figures could be read, even in most remarks. An
 // addition meets the rule for added water and ice. If its words are on the line above, `caption`
-// has them. `totals` only matter if the entry is set aside.
+// has them. `totals` only matter if the entry is set aside, and `further` if it's counted.
 pub data Entry {
   line: Size,
   text: Text,
@@ -32,9 +34,16 @@ pub data Entry {
   is_addition: Bool = false,
   caption: Text? = none,
   totals: List<Total> = [],
+  further: Further? = none,
 }
 
 pub fn Entry.label_key(self) -> Text { @label.lower_ascii() }
+
+// Whether counting its weight as this kind could drop other water or ice that's on its line.
+pub fn Entry.has_further_water(self, kind: Kind?) -> Bool {
+  @further == :water
+    or (@further == :amount and kind is some(:water | :ice | :drum_water | :added_water))
+}
 
 // `heading` is the text of the first one, and is none if the ticket has no heading.
 pub data Ticket { entries: List<Entry>, heading: Text? }
@@ -135,10 +144,13 @@ fn entries_on(
       is_after_addition = true
     } else if is_aside and caption is not none and plant_total.has_actual_amount(part) {
       entries.push(as_addition(Entry { ..entry, caption }, part))
+    } else if is_aside
+        and is_after_addition
+        and entry.totals.is_empty()
+        and further_water.is_in_remark(part) {
+      entries.push(as_addition(Entry { ..entry, row: none }, part))
     } else if is_totals or additions.is_harmless(part) {
       entries.push(Entry { ..entry, role: :remark, row: none })
-    } else if entry.role == :ingredient and row.has_added_water(part, columns) {
-      entries.push(as_addition(Entry { ..entry, row: none }, part))
     } else if is_doubtful_later_water(entry, part) {
       entries.push(Entry { ..entry, row: none, has_assumed_columns: false })
     } else {
@@ -213,7 +225,8 @@ fn may_part_limit(before: [Word], after: [Word]) -> Bool {
 }
 
 fn entry_for(part: [Word], line: Size, columns: Heading, is_in_table: Bool) -> Entry {
-  table = labeled_row.as_table(part) else labeled_row.Table { heading: columns, row: part }
+  labeled = labeled_row.as_table(part)
+  table = labeled else labeled_row.Table { heading: columns, row: part }
   found = row.read(table.row, table.heading)
   Entry {
     line,
@@ -224,5 +237,10 @@ fn entry_for(part: [Word], line: Size, columns: Heading, is_in_table: Bool) -> E
     basis: table.heading.basis(),
     has_assumed_columns: table.heading.is_assumed and found?.target is not none,
     totals: plant_total.all_in(part),
+    further: if found is some(printed) {
+      further_water.on(table.row, table.heading, printed, labeled is not none)
+    } else {
+      none
+    },
   }
 }

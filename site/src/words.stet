@@ -59,6 +59,23 @@ pub fn joined(words: [Word]) -> Text { words.map(word => word.text).join(" ") }
 // Whether the words stand in columns. Text that's copied from a PDF often has only single spaces.
 pub fn are_in_columns(words: [Word]) -> Bool { words.count(word => word.starts_cell) >= 3 }
 
+// What sets a line's cells apart: one space, two, more, or a separator such as a tab.
+pub type Spacing = single | double | padded | separated
+
+pub fn spacing_of(words: [Word]) -> Spacing {
+  var widest = 0
+  for at in 1..words.size { widest = max(widest, words[at].from - words[at - 1].to) }
+  if widest >= cell_spacing - 1 {
+    :separated
+  } else if widest > 2 {
+    :padded
+  } else if widest == 2 {
+    :double
+  } else {
+    :single
+  }
+}
+
 // The runs of letters in a text, in lower case, so "#57STONE/Dry" gives "stone" and "dry".
 pub fn letter_runs(text: Str) -> List<Text> {
   var letters = ""

@@ -52,7 +52,7 @@ view RowQuestion(line: Line, question: Question) {
           {words}
         </button>
       }
-      if line.entry.row is not none { <KindPicker line={line}/> }
+      if line.entry.row is not none and question != :further_water { <KindPicker line={line}/> }
       <button aria-label="Leave out line {@number}" on.click={desk.choose(line, :leave_out)}>
         "Leave out"
       </button>
@@ -95,6 +95,8 @@ fn ask(question: Question, asked: Line) -> Text {
     :unclear_amount =>
       "This may be added water or ice, but its amount is in doubt. Correct the ticket’s text, or "
         + "leave it out and enter any such water under “{form.site_label}”."
+    :further_water => "It has a second amount, which may be water or ice. Give that its own line in the ticket’s text, "
+      + "or leave this line out and enter all of its water under “{form.site_label}”."
     :confirm_amount(_) => "Is {amount_on(asked)} what actually went in, and on no other line?"
     :unfamiliar(_) => "This label is unfamiliar. What is it?"
     :repeats(line, _) =>
