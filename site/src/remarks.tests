@@ -1,5 +1,6 @@
 // Draws ingredients' rows and a ticket's paperwork, puts each anywhere in a ticket, and follows it
 // to the load's verdict.
+import ./answers
 import ./draw_helpers { gaps, other_facts, pick, project, reviewed }
 import ./lines
 import ./wording
@@ -219,4 +220,45 @@ test "the verdict mentions a row that she has left out, however it's worded or d
   mentions =
     wording.findings(reviewed(text, place, given: given)).count(it => it.contains("left out"))
   expect (text, mentions) == (text, min(given.load.choices.size, 1))
+}
+
+// Each has a figure that could be a weight, and no unit.
+const scrawls = [
+  "250|250 MAN", "250 MAN", "25O|25O", "l50|l50", "250/250", "250-250", "???|250 by hand", "=250*x",
+]
+
+test "whatever row she leaves out, its verdict says so and the next truck asks again" (
+  drawn: DrawnRow,
+  scrawl: u16?,
+  place: u16,
+) {
+  text = if scrawl is some(draw) {
+    "{pick(cryptic_labels, drawn.label)}|{pick(scrawls, draw)}".replace("|", pick(gaps, drawn.gap))
+  } else {
+    drawn.text()
+  }
+
+  line = reviewed(text, place).lines.first_where(it => it.is_unrecognized()) else return
+  var given = project()
+  lines.choose(edit given, line, :leave_out)
+  expect (text, wording.rows_left_out(reviewed(text, place, given: given))) == (text, 1)
+
+  given.load = answers.Load {}
+  expect (text, reviewed(text, place, given: given).judgment.allowance) == (text, none)
+}
+
+test "an address, a phone number or a date is only asked about once, and is no row" {
+  text = each(
+    "12 Quarry Road",
+    "Acme Concrete, 1200 N. Quarry Rd., Springfield",
+    "PO Box 12, Springfield",
+    "Call 555-0100 for orders",
+    "Call (217) 555-0100 today",
+    "Printed 1/8/27 at 10:42 by Sam",
+  )
+  var given = project()
+  lines.choose(edit given, reviewed(text, 8).lines[8], :leave_out)
+  given.load = answers.Load {}
+  expect (text, wording.findings(reviewed(text, 8, given: given)))
+    == (text, ["Up to 24 gal more water may be added."])
 }
