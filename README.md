@@ -57,8 +57,8 @@ what dry stone draws from it. (moisture, account, bucket, review)
 
 **Every ingredient row is counted once or shown as unrecognized.** It's proved that each line is
 counted once, or is unrecognized, or is set aside, and that nothing passes while one is unrecognized.
-What was read as an ingredient's row is only set aside if you said so. A counted row has the weights
-that were read. Its unit was read or chosen by you, except that a solid with no unit takes pounds or
+What was read as an ingredient's row is only set aside if you said so, and if a figure was found on
+it that could be a weight, you said so of this truck. A counted row has the weights that were read. Its unit was read or chosen by you, except that a solid with no unit takes pounds or
 kilograms if all the other rows agree. Its kind is the one that you chose, or that of a familiar
 label. No two lines of a ticket share a choice. (line_rules, lines, review)
 
@@ -132,6 +132,7 @@ it fills in the figure that it shows, and that pressing it changes no other truc
 |-|-|
 | Finding a row's label, columns and units | Tables drawn with their columns in any order, nine kinds of spacing, blank cells, unknown columns and two rows on a line, and every unit in each place that a line can name it |
 | Telling a row from a remark | Drawn rows, with misleading words and garbled weights, and drawn paperwork and small print, anywhere in a ticket |
+| Telling a row that you leave out from an address, and mentioning it in the verdict | Drawn rows that can't be read, and a list of addresses, phone numbers and dates |
 | Finding added, drum and site water and ice, and counting no limit as water and no water twice | Drawn wordings, places and columns |
 | Finding a second amount on a line, and not taking the plant's workings for one | Drawn columns, lists and spacings, and the owner's cases |
 | Finding a plant's total, and its unit | Drawn wordings, units and places, on both sides of the 3% |
@@ -406,8 +407,10 @@ is still confirmed.
   start at 1% for cement, 2% for aggregate, and 3% for water and admixtures. Each row is checked by
   itself, against its target as printed. There's no starting value for the ratio.
 - **A row that repeats a label is asked about,** since a ticket pasted twice would double the
-  allowance. So is a second row of cement under any label. A row with weights that you leave out is
-  left out for that truck alone, and the verdict says so.
+  allowance. So is a second row of cement under any label.
+- **A row that you leave out is left out for that truck alone,** even if it can't be read, and the
+  verdict and the entry say so. A line is only remembered for later trucks if it names no ingredient, and
+  all of its figures are plainly part of an address, a phone number, a date or a time.
 - **A load that can't be concrete gets no verdict:** one with no cement, with less aggregate than
   cement, or with a ratio under 0.20.
 - **A plant's own totals, trims and "water to add" are set aside,** and worked out again from the rows,

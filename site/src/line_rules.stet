@@ -5,14 +5,15 @@ import ./ingredient { Ingredient, Kind }
 import ./labels
 import ./lines { Context, Line }
 import ./moisture { Basis }
+import ./remarks
 import ./ticket { Entry }
 import ./units { System, Unit }
 import ./wetness
 
 // A counted line stands for its own entry, at the weights that are printed there, and has no other
 // water. Its kind, unit and moisture are those that were printed or given. An ingredient's row is
-// only ever set aside because the inspector said so, and if its weights can be read, or it tells of
-// added water or ice, she said so of this truck.
+// only ever set aside because the inspector said so, and if it may be a row, she said so of this
+// truck.
 pub spec fn is_accounted_for(line: Line, at: Int, given: Answers, context: Context) -> Bool {
   match line.status {
     :counted(item) => item.id == at
@@ -30,8 +31,13 @@ pub spec fn is_accounted_for(line: Line, at: Int, given: Answers, context: Conte
     :set_aside if line.entry.is_addition => given.load.choices.get(line.key) == :leave_out
     :set_aside => line.entry.role != :ingredient
       or given.load.choices.get(line.key) == :leave_out
-      or (line.entry.row is none and given.project.boilerplate.has(line.entry.text))
+      or (not may_be_row(line.entry) and given.project.boilerplate.has(line.entry.text))
   }
+}
+
+// It has a weight, even one that can't be read, or it tells of added water or ice.
+pub spec fn may_be_row(entry: Entry) -> Bool {
+  entry.row is not none or entry.is_addition or remarks.may_have_weight(entry.text)
 }
 
 // Whatever she answers, the row's weight isn't all the water that's on its line.

@@ -6,6 +6,7 @@ import ./ingredient { Ingredient, Kind }
 import ./labels
 import ./line_rules { is_accounted_for, is_asked_rightly, is_system_of, key_of, named_units }
 import ./moisture { Basis }
+import ./remarks
 import ./ticket { Entry }
 import ./units { System, Unit }
 import ./wetness
@@ -143,8 +144,8 @@ fn intent(
 ) -> Intent {
   if chosen is some(:count_as(kind)) { return :count_as(kind) }
   if chosen == :leave_out { return :leave_out }
-  is_paperwork =
-    entry.role != :ingredient or (entry.row is none and given.project.boilerplate.has(entry.text))
+  is_paperwork = entry.role != :ingredient
+    or (given.project.boilerplate.has(entry.text) and is_like_boilerplate(entry))
   if is_paperwork and not entry.is_addition { return :leave_out }
   printed = entry.row else return :ask(question_without_row(entry))
 
@@ -235,7 +236,7 @@ pub fn choose(edit given: Answers, line: Line, choice: Choice) {
   claim identical(given.load, answers.Load { ..old given.load, choices: given.load.choices })
 
   // Later trucks never learn to pass over weights, added water or ice.
-  claim if choice == :leave_out and (line.entry.row is not none or line.entry.is_addition) {
+  claim if choice == :leave_out and line_rules.may_be_row(line.entry) {
     identical(given.project, old given.project)
   }
 
@@ -259,4 +260,5 @@ pub fn is_like_boilerplate(entry: Entry) -> Bool {
     and not entry.is_addition
     and not labels.names_ingredient(entry.text)
     and not figures.has_amount(words.of(entry.text))
+    and not remarks.may_have_weight(entry.text)
 }

@@ -132,6 +132,46 @@ fn has_familiar_amount(line: [Word]) -> Bool {
   false
 }
 
+// A line that can't be read may be a row if it has any figure at all, unless that's plainly part of
+// an address, a phone number, a date or a time.
+pub fn may_have_weight(text: Str) -> Bool {
+  line = words.of(text)
+  any at, word in line {
+    has_number(word) and not is_in_address(line, at) and not is_phone_or_date(line, at)
+  }
+}
+
+fn is_in_address(line: [Word], at: Size) -> Bool {
+  before = words.letter_runs(line[max(at - 1, 0)].text).last() else ""
+  after = words.letter_runs(words.joined(line[at + 1..min(at + 5, line.size)]))
+  before is "box" | "suite" | "route" | "highway" | "hwy"
+    or after[min(1, after.size)..].any(term => names_street(term))
+}
+
+fn names_street(term: Str) -> Bool {
+  term is "road" | "rd" | "street" | "st" | "avenue" | "ave" | "drive" | "dr" | "lane" | "ln"
+      | "way"
+    or term is "boulevard" | "blvd" | "highway" | "hwy" | "parkway" | "pkwy" | "pike" | "court"
+      | "place"
+}
+
+// These are told by their shapes, in which a 9 stands for any digit.
+fn is_phone_or_date(line: [Word], at: Size) -> Bool {
+  shape = shape_of(line[at].text)
+  shape.contains("999-9999")
+    or (shape == "(999)" and shape_of(line.get(at + 1)?.text else "").starts_with("999-9999"))
+    or ["9/9/99", "9/99/99", "9-9-99", "9-99-99", "9:99"].any(it => shape.contains(it))
+}
+
+fn shape_of(word: Str) -> Text {
+  var shape = ""
+  for character in word.chars {
+    shape.push_char(if character.is_digit() { '9' } else { character })
+  }
+
+  shape
+}
+
 fn has_number(word: Word) -> Bool {
   figures.has_digit(word.text.upper_ascii().replace("H2O", ""))
 }
