@@ -41,7 +41,8 @@ pub data Project {
 // pass to a row with other figures. If the latest edits have only shortened the ticket or left it
 // with no rows, `erased` has its text before the first of them, as it last had rows, and before the
 // last. `may_be_logged` says that it came with a logged truck's number, and she hasn't said whose
-// it is. `moisture_sources` names the trucks that some of the `moistures` were taken from.
+// it is. `moisture_sources` names the trucks that some of the `moistures` were taken from, and
+// `moisture_bases` says which kind each of those was.
 pub data Load {
   ticket: Text = "",
   in_drum: Text = "",
@@ -50,6 +51,7 @@ pub data Load {
   choices: Map<Text, Choice> = Map(),
   moistures: Map<Text, Text> = Map(),
   moisture_sources: Map<Text, Text> = Map(),
+  moisture_bases: Map<Text, Basis> = Map(),
   confirmed: Map<Text, Concern> = Map(),
   erased: List<Text> = [],
   may_be_logged: Bool = false,
@@ -57,13 +59,22 @@ pub data Load {
   note: Text = "",
 }
 
+// The truck that a moisture was taken from, and the kind of moisture that it was there.
+pub data Source { name: Text, basis: Basis }
+
+pub fn Load.source_at(self, key: Str) -> Source? {
+  Source { name: try @moisture_sources.get(key), basis: try @moisture_bases.get(key) }
+}
+
 // `source` is none for a figure that she typed.
-pub fn Load.set_moisture(edit self, key: Str, figure: Str, source: Text?) {
-  claim @moistures.get(key) == figure and @moisture_sources.get(key) == source
+pub fn Load.set_moisture(edit self, key: Str, figure: Str, source: Source?) {
+  claim @moistures.get(key) == figure and @moisture_sources.get(key) == source?.name
+  claim @moisture_bases.get(key) == source?.basis
   claim every other: Text {
     other == key
       or (@moistures.get(other) == old @moistures.get(other)
-        and @moisture_sources.get(other) == old @moisture_sources.get(other))
+        and @moisture_sources.get(other) == old @moisture_sources.get(other)
+        and @moisture_bases.get(other) == old @moisture_bases.get(other))
   }
 
   // It confirms no dryness, and touches nothing else.
@@ -71,13 +82,16 @@ pub fn Load.set_moisture(edit self, key: Str, figure: Str, source: Text?) {
     ..old self,
     moistures: @moistures,
     moisture_sources: @moisture_sources,
+    moisture_bases: @moisture_bases,
   })
 
   @moistures[key] = figure
-  if source is some(name) {
-    @moisture_sources[key] = name
+  if source is some(taken) {
+    @moisture_sources[key] = taken.name
+    @moisture_bases[key] = taken.basis
   } else {
     _ = @moisture_sources.swap_remove(key)
+    _ = @moisture_bases.swap_remove(key)
   }
 }
 

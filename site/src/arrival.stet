@@ -69,8 +69,8 @@ pub fn take_as_same(edit day: Pour, number: Int) {
   for key, choice in newer.choices { load.choices[key] = choice }
   for key, figure in newer.moistures {
     // A figure that only comes back to this truck keeps the record that it had here.
-    source = newer.moisture_sources.get(key)
-    is_returned = source == name and load.moistures.get(key) == figure
+    source = newer.source_at(key)
+    is_returned = source?.name == name and load.moistures.get(key) == figure
     if not is_returned { load.set_moisture(key, figure, source) }
   }
 

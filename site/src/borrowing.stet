@@ -34,7 +34,7 @@ pub fn lendable(checked: Review, given: Answers) -> Map<Measure, FreeContent> {
   claim every measure, content in result {
     checked.lines.any(line => {
       is_measure_of(measure, line, checked)
-        and wetness.is_own_figure(content, line.entry, line.key, given)
+        and wetness.is_own_figure(content, line.entry, line.key, given, measure.basis)
     })
   }
 

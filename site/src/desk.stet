@@ -331,7 +331,8 @@ pub fn set_moisture(line: Line, typed: Str) {
 }
 
 pub fn take_offer(line: Line, taken: Offer) {
-  change(it => it.load.set_moisture(line.key, taken.figure(), taken.name))
+  source = answers.Source { name: taken.name, basis: taken.basis }
+  change(it => it.load.set_moisture(line.key, taken.figure(), source))
 }
 
 pub fn set_absorption(line: Line, typed: Str) {

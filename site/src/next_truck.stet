@@ -132,6 +132,7 @@ pub fn correct(edit load: Load, typed: Str) {
     load.choices.retain((key, _) => kept.has(key))
     load.moistures.retain((key, _) => kept.has(key))
     load.moisture_sources.retain((key, _) => kept.has(key))
+    load.moisture_bases.retain((key, _) => kept.has(key))
     load.confirmed.retain((key, concern) => kept.has(key) and concern is :dry(_))
     load.has_confirmed_columns = false
   }

@@ -3,13 +3,13 @@ import ./answers { Answers }
 import ./borrowing
 import ./lines { Line }
 import ./log_entry { LogEntry }
-import ./moisture { FreeContent }
+import ./moisture { Basis, FreeContent }
 import ./review { Review }
 import ./show
 import ./wetness
 
 // `number` and `name` are those of the truck that it's from.
-pub data Offer { content: FreeContent, number: Int, name: Text }
+pub data Offer { content: FreeContent, basis: Basis, number: Int, name: Text }
 
 pub fn Offer.figure(self) -> Text { show.number(@content) }
 
@@ -30,6 +30,7 @@ pub fn of(line: Line, checked: Review, given: Answers, number: Int, logged: [Log
   claim if result is some(found) {
     found.number < number
       and borrowing.measure_of(line, checked) is some(measure)
+      and found.basis == measure.basis
       and logged.any(entry => {
         entry.number == found.number
           and entry.name == found.name
@@ -60,7 +61,7 @@ pub fn of(line: Line, checked: Review, given: Answers, number: Int, logged: [Log
     .filter_map(entry => {
       content = try entry.moistures.get(measure)
       if entry.number >= number or content < lowest { return none }
-      Offer { content, number: entry.number, name: entry.name }
+      Offer { content, basis: measure.basis, number: entry.number, name: entry.name }
     })
     .max_by(found => found.number)
 }

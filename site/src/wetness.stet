@@ -6,7 +6,8 @@ import ./ticket { Entry }
 import ./units { Number }
 
 // A moisture is of the kind that was named, and has this row's own figures. A printed figure comes
-// before a typed one, unless it's out of range.
+// before a typed one, unless it's out of range. One that was taken as the other kind is none of its
+// own.
 pub spec fn is_as_given(
   used: Moisture,
   entry: Entry,
@@ -16,10 +17,10 @@ pub spec fn is_as_given(
 ) -> Bool {
   match used {
     :total(content, absorption) => basis == :total
-      and given_content(entry, key, given, 0) == content
+      and given_content(entry, key, given, :total, 0) == content
       and given_absorption(entry, given) == absorption
     :free(content, absorption) => basis == :free
-      and given_content(entry, key, given, max(-10, -(absorption else 10))) == content
+      and given_content(entry, key, given, :free, max(-10, -(absorption else 10))) == content
       and given_absorption(entry, given) == absorption
   }
 }
@@ -30,13 +31,35 @@ pub spec fn has_all_figures(entry: Entry, given: Answers, basis: Basis?) -> Bool
     and (basis == :free or (basis == :total and given_absorption(entry, given) is not none))
 }
 
-pub spec fn is_own_figure(content: Number, entry: Entry, key: Str, given: Answers) -> Bool {
+// It's printed or filled in for this row. If it was taken from another truck, it was this kind
+// there.
+pub spec fn is_own_figure(
+  content: Number,
+  entry: Entry,
+  key: Str,
+  given: Answers,
+  basis: Basis?,
+) -> Bool {
   entry.row?.moisture == content
-    or (given.load.moistures.get(key) is some(typed) and figures.read_percent(typed) == content)
+    or (given.load.moistures.get(key) is some(typed)
+      and figures.read_percent(typed) == content
+      and not is_other_kind(key, given, basis))
 }
 
-spec fn given_content(entry: Entry, key: Str, given: Answers, lowest: Number) -> Number? {
+pub spec fn is_other_kind(key: Str, given: Answers, basis: Basis?) -> Bool {
+  given.load.moisture_sources.has(key)
+    and (basis is none or given.load.moisture_bases.get(key) != basis)
+}
+
+spec fn given_content(
+  entry: Entry,
+  key: Str,
+  given: Answers,
+  basis: Basis,
+  lowest: Number,
+) -> Number? {
   if entry.row?.moisture is some(printed) and lowest <= printed <= 40 { return printed }
+  if is_other_kind(key, given, basis) { return none }
   figures.read_percent(try given.load.moistures.get(key))
 }
 
@@ -72,7 +95,7 @@ pub fn of(entry: Entry, key: Str, given: Answers, basis: Basis?) -> Moisture? {
 
 // The moisture's own figure, which may still be waiting for an absorption.
 pub fn content_of(entry: Entry, key: Str, given: Answers, basis: Basis?) -> FreeContent? {
-  claim if result is some(content) { is_own_figure(content, entry, key, given) }
+  claim if result is some(content) { is_own_figure(content, entry, key, given, basis) }
 
   lowest = lowest_moisture(entry, given, basis)
   printed_moisture(entry, lowest) else read_moisture(try given.load.moistures.get(key), lowest)
