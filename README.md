@@ -123,8 +123,12 @@ of moisture. It comes from the latest truck that offers a figure in range for th
 changes nothing of the open truck but that figure and the record of where it's from. (pour, answers,
 borrowing, offer)
 
+**A taken moisture is only ever used as the kind that it was.** It's proved that a figure that's
+recorded as taken isn't used for a row, or offered on, as any kind but the recorded one. (wetness,
+borrowing)
+
 It's only tested that all of a truck's usable figures are found, that only the button takes one, that
-it fills in the figure that it shows, and that pressing it changes no other truck.
+it fills in the figure that it shows and records its kind, and that pressing it changes no other truck.
 
 ### What's only tested
 
@@ -289,10 +293,16 @@ another truck unless you press it. The figure is then this truck's own, like one
 can change or erase it, it's saved, unlikely dryness is asked about, and later trucks are offered it.
 Nothing that you do to the earlier truck changes it.
 
+**It stays the kind that it was.** If the row's moisture changes between total and free, by your answer
+or in the ticket's text, the field is blank and the moisture is missing. The figure comes back if the
+kind does, unless you've filled the field since. A figure that you type is of whichever kind the row is.
+One that was saved before kinds were recorded gets the kind that its earlier truck has it as, or else
+its row's.
+
 **The record.** The truck's entry, and its row in the file, say "SAND moisture from 1042.", with the name
 that the earlier truck had when you pressed. That goes for good once you edit the field, even back to
 the same figure. It's also left off while the figure isn't used, as when the row is left out, or its
-text is changed. "Same truck" brings the figure and its remark along.
+text or its kind of moisture is changed. "Same truck" brings the figure and its remark along.
 
 ## The examples
 

@@ -66,6 +66,13 @@ pub fn Load.source_at(self, key: Str) -> Source? {
   Source { name: try @moisture_sources.get(key), basis: try @moisture_bases.get(key) }
 }
 
+// What's in a row's field while its moisture is of this kind. A figure that was taken as the other
+// kind waits, in case the row's changes back.
+pub fn Load.moisture_at(self, key: Str, basis: Basis?) -> Text? {
+  if @moisture_sources.has(key) and (try @moisture_bases.get(key)) != basis { return none }
+  @moistures.get(key)
+}
+
 // `source` is none for a figure that she typed.
 pub fn Load.set_moisture(edit self, key: Str, figure: Str, source: Source?) {
   claim @moistures.get(key) == figure and @moisture_sources.get(key) == source?.name

@@ -59,8 +59,9 @@ fn settled_content(line: Line, given: Answers, basis: Basis) -> FreeContent? {
 pub fn source_of(line: Line, checked: Review, given: Answers) -> Text? {
   name = try given.load.moisture_sources.get(line.key)
   if line.ingredient()?.kind.is_aggregate() != true { return none }
-  lowest = wetness.lowest_moisture(line.entry, given, checked.basis_of(line))
+  basis = checked.basis_of(line)
+  lowest = wetness.lowest_moisture(line.entry, given, basis)
   is_used = wetness.printed_moisture(line.entry, lowest) is none
-    and wetness.read_moisture(try given.load.moistures.get(line.key), lowest) is not none
+    and wetness.read_moisture(try given.load.moisture_at(line.key, basis), lowest) is not none
   if is_used { name } else { none }
 }

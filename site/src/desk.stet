@@ -55,6 +55,17 @@ task remember_entries {
   @last_worked = @worked
 }
 
+task fill_in_kinds {
+  run while offer.lacks_kinds(@saved.value.load)
+    or @saved_log.value.trucks.any((_, it) => offer.lacks_kinds(it.load))
+
+  logged = @stored_entries
+  _ = step(it => {
+    it.given.load = offer.with_kinds(it.given, logged)
+    for _, edit kept in it.log.trucks { kept.load = offer.with_kinds(kept.answers(), logged) }
+  })
+}
+
 // Her own truck's entry, which stays while an example is shown.
 live own_entry = pour.open_number(@saved.value, @saved_log.value).map(number => {
   is_shown = @scratch is none and ticket.has_rows(@text)
@@ -331,8 +342,7 @@ pub fn set_moisture(line: Line, typed: Str) {
 }
 
 pub fn take_offer(line: Line, taken: Offer) {
-  source = answers.Source { name: taken.name, basis: taken.basis }
-  change(it => it.load.set_moisture(line.key, taken.figure(), source))
+  change(it => it.load.set_moisture(line.key, taken.figure(), taken.source()))
 }
 
 pub fn set_absorption(line: Line, typed: Str) {

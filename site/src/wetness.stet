@@ -98,7 +98,7 @@ pub fn content_of(entry: Entry, key: Str, given: Answers, basis: Basis?) -> Free
   claim if result is some(content) { is_own_figure(content, entry, key, given, basis) }
 
   lowest = lowest_moisture(entry, given, basis)
-  printed_moisture(entry, lowest) else read_moisture(try given.load.moistures.get(key), lowest)
+  printed_moisture(entry, lowest) else read_moisture(try given.load.moisture_at(key, basis), lowest)
 }
 
 fn absorption_of(entry: Entry, given: Answers) -> Content? {

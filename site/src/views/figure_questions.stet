@@ -72,7 +72,7 @@ view BasisChoice(basis: Basis, label: Str) {
 
 view MoistureQuestion(line: Line) {
   live basis = desk.checked.basis_of(line)
-  live moisture = desk.given.load.moistures.get(line.key) else ""
+  live moisture = desk.given.load.moisture_at(line.key, @basis) else ""
   live absorption = desk.given.project.absorptions.get(line.entry.label_key()) else ""
   live lowest = wetness.lowest_moisture(line.entry, desk.given, @basis)
   live asks_moisture = wetness.printed_moisture(line.entry, @lowest) is none
