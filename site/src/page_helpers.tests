@@ -33,6 +33,28 @@ pub fn paste_over(tab: BrowserTab, text: Str) {
   tab.paste("Ticket text", text)
 }
 
+// Selects the last such part of the ticket's text.
+pub fn select_in_box(tab: BrowserTab, part: Str) {
+  after = tab.value("Ticket text").split_text(part).list().last()?.char_count() else 0
+  tab.press_in("Ticket text", "ctrl+a")
+  tab.press("right")
+  for _ in 0..after { tab.press("left") }
+  for _ in 0..part.char_count() { tab.press("shift+left") }
+}
+
+// Types over a part of the ticket's text, a key at a time.
+pub fn retype(tab: BrowserTab, part: Str, keys: Str) {
+  select_in_box(tab, part)
+  if keys.is_empty() { tab.press("backspace") }
+  for key in keys.chars { tab.press(if key == ' ' { "space" } else { "{key}" }) }
+}
+
+pub fn hold_backspace(tab: BrowserTab) {
+  tab.press_in("Ticket text", "ctrl+a")
+  tab.press("right")
+  for _ in 0..tab.value("Ticket text").char_count() { tab.press("backspace") }
+}
+
 pub fn headline(tab: BrowserTab) -> Text { tab.texts(css("#verdict h2")).join("") }
 
 pub fn findings(tab: BrowserTab) -> List<Text> { tab.texts(css(".findings li")) }
