@@ -119,3 +119,87 @@ test "no editing drops an entry, leaves one without rows, or loses a truck's wat
     })
   }
 }
+
+// It has a typed moisture and a row that's left out, which have to outlast the erasing too.
+const flawed =
+  "{ticket_c.replace("0.5% ", "10.55%")}\nXYZ 50 gal\nWater added on site: 300 gal\nLot 88 gal"
+
+type Correction =
+  | typed_over
+  | digit_deleted
+  | digits_backspaced
+  | spaces_deleted
+  | last_line_deleted
+  | lengthened
+
+// The texts that the box goes through.
+fn Correction.made_to(self, text: Text) -> List<Text> {
+  match self {
+    :typed_over => [text.replace("10.55%", "2%")]
+    :digit_deleted => [text.replace("300 gal", "30 gal")]
+    :digits_backspaced => ["10.5%", "10.%", "10%", "1%"].map(it => text.replace("10.55%", it))
+    :spaces_deleted => [text.replace("AIR         ", "AIR        ")]
+    :last_line_deleted => [text.replace("\nLot 88 gal", "")]
+    :lengthened => [text.replace("250 gal", "250.5 gal")]
+  }
+}
+
+type Erasing =
+  | at_once
+  | backspace
+  | delete_from_the_top
+  | keys_then_words
+  | lines
+  | lines_then_their_ends
+  | lines_leaving_blanks
+  | half_then_the_rest
+  | half
+  | half_then_enter
+  | typed_over_half
+
+fn Erasing.done_to(self, text: Text) -> List<Text> {
+  ends = List.filled_by(text.size, n => text.size - 1 - n)
+  line_ends = ends.filter(at => at == 0 or text[at] == '\n')
+  half = Text(text.cut_text("FLY ASH").0)
+  match self {
+    :at_once => [""]
+    :backspace => ends.map(at => Text(text[..at]))
+    :delete_from_the_top => List.filled_by(text.size, n => Text(text[n + 1..]))
+    :keys_then_words => ends
+      .filter(at => at > text.size - 9 or at == 0 or text[at].is_space())
+      .map(at => Text(text[..at]))
+    :lines => line_ends.map(at => Text(text[..at]))
+    :lines_then_their_ends =>
+      ends.filter(at => line_ends.has(at) or line_ends.has(at - 1)).map(at => Text(text[..at]))
+    :lines_leaving_blanks => line_ends.map(at => text[..at] + "\n".repeat(text[at..].count("\n")))
+    :half_then_the_rest => [half, ""]
+    :half => [half]
+    :half_then_enter => [half, "{half}\n"]
+    :typed_over_half => ["{half}x", ""]
+  }
+}
+
+test "however a ticket is corrected and then erased, its truck is logged as it was corrected" (
+  corrections: [Correction; 2],
+  erasing: Erasing,
+) {
+  // Going on from the last line to the one above is erasing line by line.
+  last_cut = corrections.last_where(it => it != :spaces_deleted)
+  if last_cut == :last_line_deleted
+      and erasing is :lines | :lines_then_their_ends | :lines_leaving_blanks {
+    return
+  }
+
+  var day = begun_with(flawed)
+  for line in truck.as_logged(day.given).reviewed().lines {
+    if line.is_unrecognized() { lines.choose(edit day.given, line, :leave_out) }
+    if line.entry.label == "SAND" { day.given.load.set_moisture(line.key, "6", none) }
+  }
+
+  entered = day.given.load
+  for correction in corrections { day.type_in(correction.made_to(day.given.load.ticket)) }
+  corrected = copy day.given.load.ticket
+  day.type_in(erasing.done_to(corrected))
+  day.start(each("", ticket_b))
+  expect day.logged(1).load == Load { ..entered, ticket: corrected }
+}
