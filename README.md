@@ -142,6 +142,7 @@ it fills in the figure that it shows and records its kind, and that pressing it 
 | Finding a plant's total, and its unit | Drawn wordings, units and places, on both sides of the 3% |
 | Reading a number, and what a unit's spelling or a familiar label means | Drawn numbers, and a list of the spellings and names |
 | Telling the next truck from a correction, on which "for this truck" rests | Drawn pairs of tickets, six ways of replacing one, five of emptying the box, and a keystroke anywhere |
+| Keeping a correction when its ticket is erased | Drawn pairs of corrections, eleven ways of erasing, and the owner's case |
 | Confirming and its lapsing, and carrying limits out of an example | Page tests of the owner's cases, and seven routes out of an example |
 | The log as a whole, its file, Undo, and that a decision changes no verdict | Drawn days of work on the page against a plain list of trucks, the owner's cases, two tabs, full storage and 200 trucks |
 | Taking an earlier truck's moisture, and its remark | Drawn days of missing moistures against a plain list of trucks, the owner's cases, two tabs, a phone and paper |
@@ -210,7 +211,8 @@ The typed water is in the unit that's shown beside it. That follows the ticket's
 check it if you change the ticket's units.
 
 When a correction adds or removes several lines at once, your answers about lines that have gone or
-doubled are dropped, and assumed columns and a higher total are asked about again. That covers a ticket
+doubled are dropped, and assumed columns and a higher total are asked about again. Erasing only drops those about a
+line that's still there fewer times. That covers a ticket
 with no plain number that's pasted beside the last, or over a scrap of it, though the last truck's
 typed water can stay.
 
@@ -226,9 +228,16 @@ plain ticket number, or else by its place in the order of arrival, such as "Load
 changes or passes on. Its water added on site is what you typed and what the ticket's counted lines
 add, without the drum's. Examples, and text with no ingredient row, are never logged.
 
-Erasing a ticket loses no entry, and choosing the entry brings the ticket back. If you erased it in
-steps, that's the last text that could still be concrete. So deleting a stray line counts as a
-correction, and deleting half the ticket on the way to the next doesn't.
+**Erasing a ticket** loses no entry, and choosing the entry brings the ticket back, with your corrections
+and your answers about its lines. Typing over part of a line is always a correction. Deletions that go on
+from one place, as when you hold Backspace, are one run. The log has the latest text that could be
+concrete, of the box's own and those that a run began with. So deleting a digit or a stray line counts as
+a correction, and deleting half the ticket doesn't, however you then leave the truck.
+
+A run ends when you delete somewhere else, delete half of what's left at once, go from whole lines to
+single keys, or enter anything else for the truck, apart from a note. **So a deletion at the very spot
+where you go straight on erasing is taken for part of the erasing.** And if you stop while what's left
+could still be concrete, that's a correction, even if a line of added water has gone.
 
 **Each truck keeps what it was judged by.** A limit or a project's answer that you change applies to
 the open truck and to trucks yet to come. So does "New project", so press "Next truck" first to leave
@@ -399,7 +408,7 @@ Dry aggregate adds to the allowance, so you're asked to confirm these figures, p
 
 Confirming them, or going by the rows, changes no sum. It's for one truck, survives a reload, and
 lapses when its line's text changes, or a figure that you typed for that line, or, for a total, the
-rows' water. An edit that only shortens the ticket suspends it, so what you cut and put straight back
+rows' water. An edit that only erases some of the ticket suspends it, so what you cut and put straight back
 is still confirmed.
 
 ## What was decided where the brief is silent
@@ -434,7 +443,7 @@ It's all in site/src, and the files are named above where they hold a proof.
 |-|-|
 | Do the sums | units, moisture, ingredient, limits, account, allowance, verdict, bucket |
 | Read the text | words, figures, heading, row, labeled_row, labels, remarks, additions, addition_row, further_water, plant_total, ticket |
-| Apply your answers | answers, form, wetness, lines, line_rules, concerns, review, next_truck |
+| Apply your answers | answers, form, wetness, lines, line_rules, concerns, review, next_truck, erasing |
 | Keep the log | truck, pour, arrival, log_entry |
 | Offer an earlier truck's moisture | borrowing, offer |
 | Put it in words | show, wording, working, log_file |

@@ -37,12 +37,17 @@ pub data Project {
   bases: Map<Text, Basis> = Map(),
 }
 
+// What a deletion took out of a ticket: whole lines, or less.
+pub type Cut = keys | lines
+
 // What's true of one truck alone. The maps are keyed by a row's whole text, so an answer can't
-// pass to a row with other figures. If the latest edits have only shortened the ticket or left it
-// with no rows, `erased` has its text before the first of them, as it last had rows, and before the
-// last. `may_be_logged` says that it came with a logged truck's number, and she hasn't said whose
-// it is. `moisture_sources` names the trucks that some of the `moistures` were taken from, and
-// `moisture_bases` says which kind each of those was.
+// pass to a row with other figures. `moisture_sources` names the trucks that some of the
+// `moistures` were taken from, and `moisture_bases` says which kind each of those was.
+//
+// If the latest edits have only erased some of the ticket or left it with no rows, `erased` has its
+// text before each run of them, and `last_cut` is none unless the last run may still go on.
+//
+// `may_be_logged` says that it came with a logged truck's number, and she hasn't said whose it is.
 pub data Load {
   ticket: Text = "",
   in_drum: Text = "",
@@ -54,6 +59,7 @@ pub data Load {
   moisture_bases: Map<Text, Basis> = Map(),
   confirmed: Map<Text, Concern> = Map(),
   erased: List<Text> = [],
+  last_cut: Cut? = none,
   may_be_logged: Bool = false,
   decision: Decision? = none,
   note: Text = "",

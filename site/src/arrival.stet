@@ -64,7 +64,7 @@ pub fn take_as_same(edit day: Pour, number: Int) {
   edit load = day.given.load
   name = next_truck.printed_number(load.ticket)
   next_truck.correct(edit load, newer.ticket)
-  load.erased.clear()
+  (load.erased, load.last_cut) = ([], none)
   add_water(edit load, newer)
   for key, choice in newer.choices { load.choices[key] = choice }
   for key, figure in newer.moistures {

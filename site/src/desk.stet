@@ -96,8 +96,10 @@ pub fn offer_for(line: Line) -> Offer? {
   offer.of(line, @checked, @given, try @open_number, @stored_entries)
 }
 
+// Whatever she enters is about the ticket as it stands, so it ends a run of erasing.
 fn change(edit_answers: fn(edit Answers)) {
   store(it => {
+    it.load.last_cut = none
     pour.apply(edit it, either => edit_answers(edit either))
     review.drop_lapsed(edit it)
   })
@@ -311,7 +313,7 @@ pub fn add_site_water(count: Int) {
   set_site_water("{so_far + Number(count)}".without_trailing_zeros())
 }
 
-pub fn decide(decision: Decision?) { store(it => it.load.decision = decision) }
+pub fn decide(decision: Decision?) { store(it => (it.load.decision, it.load.last_cut) = (decision, none)) }
 
 pub fn set_note(typed: Str) { store(it => it.load.note = typed) }
 

@@ -1,7 +1,9 @@
 // Tells a correction to a ticket from the next truck's ticket.
 import ./answers { Load }
+import ./erasing
 import ./lines
 import ./ticket { Entry }
+import ./words { squeezed }
 
 // Emptying the box decides nothing, since the ticket may be on its way back.
 pub fn is_started_by(typed: Str, load: Load) -> Bool {
@@ -114,9 +116,18 @@ pub fn correct(edit load: Load, typed: Str) {
   // Forgetting her water would add to the allowance.
   claim load.in_drum == old load.in_drum and load.on_site == old load.on_site
 
+  // It brings in no moisture.
+  claim load.moistures.size <= old load.moistures.size
+  claim load.moisture_sources.size <= old load.moisture_sources.size
+
   // Emptying the box forgets nothing at all.
   claim if typed.is_blank() {
-    identical(load, Load { ..old load, ticket: load.ticket, erased: load.erased })
+    identical(load, Load {
+      ..old load,
+      ticket: load.ticket,
+      erased: load.erased,
+      last_cut: load.last_cut,
+    })
   }
 
   last_rows: Text? = if is_wiped(load) {
@@ -126,30 +137,31 @@ pub fn correct(edit load: Load, typed: Str) {
   }
 
   before: Text = copy_of(typed, load) else last_rows else load.ticket
-  has_rows = ticket.has_rows(typed)
-  if has_rows and (typed.count("\n") - before.count("\n")).abs() >= 2 {
-    kept = lasting_keys(entries_of(before), entries_of(typed))
-    load.choices.retain((key, _) => kept.has(key))
-    load.moistures.retain((key, _) => kept.has(key))
-    load.moisture_sources.retain((key, _) => kept.has(key))
-    load.moisture_bases.retain((key, _) => kept.has(key))
-    load.confirmed.retain((key, concern) => kept.has(key) and concern is :dry(_))
-    load.has_confirmed_columns = false
+  if ticket.has_rows(typed) and (typed.count("\n") - before.count("\n")).abs() >= 2 {
+    entries = entries_of(typed)
+    kept = lasting_keys(entries_of(before), entries)
+
+    if erasing.is_step(load.ticket, typed) and lines_only_in(typed, load.ticket) < 2 {
+      // The log may yet get the erased lines back, and then needs her answers about them.
+      shown = Set.of(List.filled_by(entries.size, at => lines.key_at(entries, at)))
+      keep_answers(edit load, key => kept.has(key) or not shown.has(key))
+    } else {
+      keep_answers(edit load, key => kept.has(key))
+      load.confirmed.retain((_, concern) => concern is :dry(_))
+      load.has_confirmed_columns = false
+    }
   }
 
-  if has_rows and not is_erasing(load.ticket, typed) {
-    load.erased.clear()
-  } else if not load.ticket.is_blank() {
-    // The last text that had rows stays until there's another.
-    load.erased.truncate(if has_rows or ticket.has_rows(load.ticket) { 1 } else { 2 })
-    load.erased.push(load.ticket)
-  }
-
+  erasing.record(edit load, typed)
   load.ticket = typed
 }
 
-pub fn is_erasing(before: Str, after: Str) -> Bool {
-  after.is_blank() or (after.size < before.size and not before.is_blank())
+fn keep_answers(edit load: Load, is_kept: fn(Str) -> Bool) {
+  load.choices.retain((key, _) => is_kept(key))
+  load.moistures.retain((key, _) => is_kept(key))
+  load.moisture_sources.retain((key, _) => is_kept(key))
+  load.moisture_bases.retain((key, _) => is_kept(key))
+  load.confirmed.retain((key, _) => is_kept(key))
 }
 
 fn entries_of(text: Str) -> List<Entry> { ticket.read_unless_too_long(text).entries }
@@ -173,8 +185,6 @@ fn lines_only_in(text: Str, other: Str) -> Int {
   others = Set.of(other.lines().map(line => squeezed(line)))
   text.lines().count(line => not line.is_blank() and not others.has(squeezed(line)))
 }
-
-fn squeezed(text: Str) -> Text { text.words().list().join("") }
 
 test "replacing a ticket starts another" {
   expect is_another_ticket("No. 1\nColumns\nSAND 100", "No. 2\nColumns\nSAND 101")

@@ -104,7 +104,8 @@ test "a keystroke anywhere loses nothing that she has entered" (place: u16, key:
   typed = pick(keys, key)
   text = first_ticket[..at] + typed + first_ticket[at + if typed.is_empty() { 1 } else { 0 }..]
   load = answered(first_ticket)
-  expect Load { ..after_edits(load, [text]), erased: [] } == Load { ..load, ticket: text }
+  expect Load { ..after_edits(load, [text]), erased: [], last_cut: none }
+    == Load { ..load, ticket: text }
 }
 
 test "cutting out lines or pasting more keeps the water, and the answers about other lines" (

@@ -1,6 +1,7 @@
 // The day's trucks: the one that's open, and the log of the others.
 import json { Json }
 import ./answers { Answers, Load, Project }
+import ./erasing
 import ./examples
 import ./next_truck
 import ./review
@@ -54,6 +55,7 @@ pub spec fn keeps_open_truck(before: Pour, after: Log) -> Bool {
         ..before.given.load,
         ticket: logged.load.ticket,
         erased: logged.load.erased,
+        last_cut: logged.load.last_cut,
       })
   } else {
     true
@@ -158,7 +160,7 @@ pub fn Pour.go_back(edit self, before: Pour) {
 
 // A ticket that's being erased may be pasted back, so nothing lapses on the way.
 pub fn correct(edit given: Answers, typed: Str, log: Log) {
-  is_erasing = next_truck.is_erasing(given.load.ticket, typed)
+  is_erasing = erasing.is_step(given.load.ticket, typed)
   has_new_number = next_truck.printed_number(typed) is not none
     and (open_number(given, log) is none or next_truck.copy_of(typed, given.load) is none)
   if has_new_number and ticket.has_rows(typed) {

@@ -203,3 +203,11 @@ test "however a ticket is corrected and then erased, its truck is logged as it w
   day.start(each("", ticket_b))
   expect day.logged(1).load == Load { ..entered, ticket: corrected }
 }
+
+test "a ticket that can't be concrete yet keeps its correction too" {
+  cryptic = ticket_a.replace("CEMENT", "XJ-9  ").replace("FLY ASH", "FA     ")
+  corrected = cryptic.replace("6.0%", "6%")
+  var day = begun_with(cryptic)
+  day.type_in([corrected] + Erasing.backspace.done_to(corrected) + [ticket_b])
+  expect day.logged(1).load.ticket == corrected
+}

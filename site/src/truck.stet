@@ -16,15 +16,16 @@ pub fn has_ticket(load: Load) -> Bool {
   ticket.has_rows(load.ticket) or load.erased.any(text => ticket.has_rows(text))
 }
 
-// The truck as the log has it. An emptied box still stands for the ticket that was in it.
+// The truck as the log has it. An emptied or half-erased box still stands for the ticket that was
+// in it.
 pub fn as_logged(given: Answers) -> Truck {
   text: Text = if ticket.has_rows(given.load.ticket) {
-    given.load.ticket
+    last_sound_text(given) else given.load.ticket
   } else {
     before_erasing(given)
   }
 
-  Truck { project: given.project, load: Load { ..given.load, ticket: text, erased: [] } }
+  Truck { project: given.project, load: Load { ..given.load, ticket: text, erased: [], last_cut: none } }
 }
 
 // Takes back the edits that were only on the way to another ticket: erasing part of this one, or
@@ -39,13 +40,23 @@ pub fn make_way(edit given: Answers, next_text: Str) {
   if not given.load.erased.is_empty() { given.load.ticket = before_erasing(given) }
 }
 
-// Shortening a ticket may have corrected it, but not once it has too little left to be concrete.
 fn before_erasing(given: Answers) -> Text {
-  var latest_first: List<Text> = [given.load.ticket] + given.load.erased.reversed()
-  latest_first.retain(text => ticket.has_rows(text))
-  latest_first.first_where(text => could_be_concrete(text, given))
-    else latest_first.max_by(text => ticket.read(text).row_count())
+  last_sound_text(given)
+    else latest_first(given.load).max_by(text => ticket.read(text).row_count())
     else given.load.ticket
+}
+
+// Deleting may have corrected a ticket, but not once it has too few rows left to be concrete. This
+// is none if nothing was erased, or it never could be.
+fn last_sound_text(given: Answers) -> Text? {
+  if given.load.erased.is_empty() { return none }
+  texts = latest_first(given.load)
+  rows = ticket.read(try texts.first_where(text => could_be_concrete(text, given))).row_count()
+  texts.first_where(text => ticket.read(text).row_count() >= rows)
+}
+
+fn latest_first(load: Load) -> List<Text> {
+  ([load.ticket] + load.erased.reversed()).filter(text => ticket.has_rows(text))
 }
 
 fn could_be_concrete(text: Str, given: Answers) -> Bool {

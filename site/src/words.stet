@@ -56,6 +56,8 @@ fn spaced(text: Str) -> List<Word> {
 
 pub fn joined(words: [Word]) -> Text { words.map(word => word.text).join(" ") }
 
+pub fn squeezed(text: Str) -> Text { text.words().list().join("") }
+
 // Whether the words stand in columns. Text that's copied from a PDF often has only single spaces.
 pub fn are_in_columns(words: [Word]) -> Bool { words.count(word => word.starts_cell) >= 3 }
 
