@@ -211,3 +211,76 @@ test "a ticket that can't be concrete yet keeps its correction too" {
   day.type_in([corrected] + Erasing.backspace.done_to(corrected) + [ticket_b])
   expect day.logged(1).load.ticket == corrected
 }
+
+// The box has `typed` once `pasted` has gone into it.
+fn Pour.paste(edit self, pasted: Text, typed: Text) {
+  match arrival.of(typed, next_truck.has_same_text(typed, pasted), @given, @log) {
+    :correction => correct(edit @given, typed, @log)
+    :next => @start(typed)
+    :logged(number) => arrival.reopen(edit self, number, typed)
+  }
+}
+
+// Each # is the ticket's number.
+const tops = [
+  "Ticket #",
+  "DELIVERY TICKET  1200 Quarry Road\nTicket #",
+  "Batch Ticket 09JAN27  No. #",
+  "Ticket A-#",
+  "Load #",
+  "Acme",
+]
+
+type Landing = over | erased(Erasing) | over_a_word | below(Removal) | above(Removal) | inside
+
+type Removal = at_once | by_keys | table_first | pasted_again
+
+data Successor { top: u16, numbers: u16, is_wetter: Bool, landing: Landing, is_answered: Bool }
+
+// What's left of a ticket at each step, as it's removed from beside another.
+fn Removal.leaves(self, text: Text) -> List<Text> {
+  match self {
+    :at_once => [""]
+    :by_keys => Erasing.backspace.done_to(text)
+    :table_first => [text.cut_text("Material").0, ""]
+    :pasted_again => []
+  }
+}
+
+test "however another ticket is pasted, the last truck stays as it was, and passes nothing on" (
+  drawn: Successor,
+) {
+  (from, to) = [(1042, 1043), (999, 1000), (1042, 1042)][Int(drawn.numbers) % 3]
+  form = ticket_a.replace("Ticket 1042", draw_helpers.pick(tops, drawn.top))
+  last = form.replace("#", "{from}")
+  next = form
+    .replace("#", "{to}")
+    .replace("250 gal", if drawn.is_wetter { "251 gal" } else { "250 gal" })
+  if next == last { return }
+
+  var day = begun_with(last)
+  day.given.load.decision = :accepted
+  before = truck.as_logged(day.given)
+  match drawn.landing {
+    :over => {}
+    :erased(way) => day.type_in(way.done_to(last))
+    :over_a_word => day.type_in(["hello"])
+    :below(_) => day.paste(next, "{last}\n{next}")
+    :above(_) => day.paste(next, "{next}\n{last}")
+    :inside => day.paste(next, last.replace("SAND", "{next}SAND"))
+  }
+
+  if drawn.is_answered { day.given.load.may_be_logged = false }
+  match drawn.landing {
+    :below(way) if way != :pasted_again =>
+      day.type_in(way.leaves("{last}\n").map(rest => rest + next))
+    :above(way) if way != :pasted_again =>
+      day.type_in(way.leaves("\n{last}").map(rest => next + rest))
+    else => day.paste(next, next)
+  }
+
+  expect (day.given.load.ticket, day.given.load.on_site, day.given.load.decision)
+    == (next, "", none)
+  day.close()
+  expect day.log.trucks.size == 2 and day.logged(1) == before and day.logged(2).load.ticket == next
+}
