@@ -15,8 +15,8 @@ browser. It's written in Stet, whose pages are experimental and have been tried 
    go back to it, and download or print the log to hand it in.
 
 "Next truck" leaves the truck in the log, empties the box and keeps the project's limits, labels, units
-and absorptions. Pasting another ticket over the last does the same, as "The next truck" below
-explains. Three made-up tickets are there to try.
+and absorptions. Pasting another ticket over the last does the same, or asks whether it's the same
+truck, as "The next truck" below explains. Three made-up tickets are there to try.
 
     stet run --watch    # serves it at http://127.0.0.1:8080, and needs Node 22.15 or later
     stet prove          # proves the claims
@@ -42,10 +42,11 @@ the sums and the bucket's layers. A sum that's too large to hold stops with an e
 the rules rest on are **only tested:**
 
 - **Reading the ticket.** A row, a moisture, a total or added water that's missed or misread can let a
-  wet load pass. "What it reads", "Added water and ice" and "A second amount on a line" say what can
-  be missed.
+  wet load pass. "What it reads", "Added water and ice" and "A second amount on a line" say what can be
+  missed.
 - **Telling the next truck from a correction.** A ticket that's taken for a correction replaces the last
-  truck in the log, and gets its water, its answers and your decision. REVIEWS.md has cases of this.
+  truck in the log, and gets its water, its answers and your decision. A whole ticket that you paste is
+  asked about, but one that's typed, or pasted a line at a time, may not be.
 - **Showing and saving** the answers, on the page and in the file.
 
 **Water absorbed inside the stone never counts as free mixing water.** It's proved, to the microgram,
@@ -55,12 +56,13 @@ water that's judged is the sum of the counted rows' mixing water and the water t
 bucket's layers are those shares, with no gap or overlap, each as thick as its source's water less
 what dry stone draws from it. (moisture, account, bucket, review)
 
-**Every ingredient row is counted once or shown as unrecognized.** It's proved that each line is
-counted once, or is unrecognized, or is set aside, and that nothing passes while one is unrecognized.
-What was read as an ingredient's row is only set aside if you said so, and if a figure was found on
-it that could be a weight, you said so of this truck. A counted row has the weights that were read. Its unit was read or chosen by you, except that a solid with no unit takes pounds or
-kilograms if all the other rows agree. Its kind is the one that you chose, or that of a familiar
-label. No two lines of a ticket share a choice. (line_rules, lines, review)
+**Every ingredient row is counted once or shown as unrecognized.** It's proved that each line is counted
+once, or is unrecognized, or is set aside, and that nothing passes while one is unrecognized. What was
+read as an ingredient's row is only set aside if you said so, and if a figure was found on it that could
+be a weight, you said so of this truck. A counted row has the weights that were read. Its unit was read
+or chosen by you, except that a solid with no unit takes pounds or kilograms if all the other rows
+agree. Its kind is the one that you chose, or that of a familiar label. No two lines of a ticket share a
+choice. (line_rules, lines, review)
 
 It's proved that an ordinary row, with a familiar label, a target and a unit, is counted unasked, and
 that these aren't:
@@ -102,9 +104,15 @@ starting the next, leaves the rest of the log exactly as it was. The truck that 
 typed water, its limits and its labels, and the next starts with no typed water. One that you go back
 to is just as the log has it. (pour)
 
-It isn't proved that the truck you leave keeps the right **ticket text,** and REVIEWS.md has cases
-where it doesn't, which change its verdict. That it keeps your other answers when the next truck starts
-is only tested. So are "Same truck", Undo, and which trucks a changed limit reaches.
+**Pasting the next ticket never replaces a truck unasked.** It's proved that a paste that was found to
+be a whole ticket is never taken for a correction, unless it, or the box with it, is a text that the
+open truck has had, apart from spacing. When the page asks, the other trucks in the log are untouched.
+(arrival)
+
+Telling a whole ticket, and that every paste reaches that rule, are only tested. So is that the truck
+you leave keeps the right **ticket text** and your other answers. So are "Same truck", Undo, and which
+trucks a changed limit reaches. One fault is known: Ctrl+Z in the box, just after you choose a logged
+truck, can join another truck's text to it (REVIEWS.md).
 
 **A log entry gives its truck's own verdict.** It's proved that an entry has the verdict, limit and
 allowance that were worked out for it. One that can't pass yet has no ratio or allowance, and none is
@@ -127,8 +135,8 @@ borrowing, offer)
 recorded as taken isn't used for a row, or offered on, as any kind but the recorded one. (wetness,
 borrowing)
 
-It's only tested that all of a truck's usable figures are found, that only the button takes one, that
-it fills in the figure that it shows and records its kind, and that pressing it changes no other truck.
+It's only tested that all of a truck's usable figures are found, that only the button takes one, that it
+fills in the figure that it shows and records its kind, and that pressing it changes no other truck.
 
 ### What's only tested
 
@@ -141,7 +149,7 @@ it fills in the figure that it shows and records its kind, and that pressing it 
 | Finding a second amount on a line, and not taking the plant's workings for one | Drawn columns, lists and spacings, and the owner's cases |
 | Finding a plant's total, and its unit | Drawn wordings, units and places, on both sides of the 3% |
 | Reading a number, and what a unit's spelling or a familiar label means | Drawn numbers, and a list of the spellings and names |
-| Telling the next truck from a correction, on which "for this truck" rests | Drawn pairs of tickets, six ways of replacing one, five of emptying the box, and a keystroke anywhere |
+| Telling the next truck from a correction, on which "for this truck" rests | Drawn pairs of tickets, with numbers that are plain, misread or missing, pasted over, beside or inside the last or what's left of it, and a keystroke anywhere |
 | Keeping a correction when its ticket is erased | Drawn pairs of corrections, eleven ways of erasing, and the owner's case |
 | Confirming and its lapsing, and carrying limits out of an example | Page tests of the owner's cases, and seven routes out of an example |
 | The log as a whole, its file, Undo, and that a decision changes no verdict | Drawn days of work on the page against a plain list of trucks, the owner's cases, two tabs, full storage and 200 trucks |
@@ -185,40 +193,53 @@ have been tried, and a layout that the page can't read has to be tidied in the t
 
 ## The next truck
 
-An edit starts the next truck, with a notice and an Undo, if it replaces two lines or more, or swaps
-the number after the word "Ticket" for another of the same length. But it never does if the ticket
-keeps a plain number of three digits or more, straight after that word. Pasting a ticket with another
-plain number over what's left of a partly erased one starts the next truck too. Any other edit is a
-correction, and it's proved that a correction keeps the water that you typed. (next_truck)
+**A whole ticket** is any text of three lines or more, not counting blank ones, that has an ingredient's
+row. If you paste or drop one while a truck is open, and it isn't that truck's text, it's never taken
+for a correction unasked. It starts the next truck if it takes the whole box and has another plain
+number, or by the next paragraph's rule. Otherwise the page asks whether it's the same truck or another,
+as under "Going back". That goes for the open truck's own number, for an emptied box, and for a ticket
+that's pasted beside the last. Until you say, the last truck stays in the log as it was. Once two
+tickets share the box, erase the old one, or paste the new one over both.
+
+**A ticket's number can be misread.** In `DELIVERY TICKET  1200 Quarry Road` it's taken to be 1200, so
+every truck has that name, and each is asked about. A reprint whose number is read as another's gets a
+new entry and its whole allowance.
+
+Any edit starts the next truck, with a notice and an Undo, if it replaces two lines or more, or swaps
+the number after the word "Ticket" for another of the same length. But it never does if the ticket keeps
+a plain number of three digits or more, straight after that word. Pasting a ticket with another plain
+number over what's left of a partly erased one starts the next truck too. Any other typing, or paste of
+a figure or a line, is a correction, and it's proved that a correction keeps the water that you typed.
+(next_truck)
 
 It's also proved that emptying the box starts no truck, and keeps your typed water and answers. The
 rest of this section is only tested.
 
-If the next text in an emptied box is the same ticket as before the erasing (the same text, or the same
-plain number), that's a correction, however long you waited and after a reload. Any other text, even
-one letter, starts the next truck. Until then the last truck is still open, so water or a limit that
-you type meanwhile is that truck's. "Next truck" always leaves it.
+If the next text in an emptied box is the same as before the erasing, that's a correction, however long
+you waited and after a reload. A whole ticket with just the same plain number, or without a correction
+that you made inside it, is asked about. Any other text, even one letter, starts the next truck. Until
+then the last truck is still open, so water or a limit that you type meanwhile is that truck's. "Next
+truck" always leaves it.
 
 A box that has lost every ingredient row, as when you type a word over the ticket, waits in the same
 way for the next text that has a row. That starts the next truck unless it's the same ticket, or is
 retyped key by key where neither has a plain number.
 
-Emptying an example's box never touches your own truck, and nor does putting the example back or
-typing into that box. If you have no truck yet, what you type there is your own ticket. A ticket
-that you paste into an example is yours, and starts the next truck unless it's the same ticket that you had.
+Emptying an example's box never touches your own truck, and nor does putting the example back or typing
+into that box. If you have no truck yet, what you type there is your own ticket. A ticket that you paste
+into an example is yours, and starts the next truck unless it's the same ticket that you had. If just
+its number is, the page asks.
 
 The typed water is in the unit that's shown beside it. That follows the ticket's first weight, so
 check it if you change the ticket's units.
 
 When a correction adds or removes several lines at once, your answers about lines that have gone or
-doubled are dropped, and assumed columns and a higher total are asked about again. Erasing only drops those about a
-line that's still there fewer times. That covers a ticket
-with no plain number that's pasted beside the last, or over a scrap of it, though the last truck's
-typed water can stay.
+doubled are dropped, and assumed columns and a higher total are asked about again. Erasing only drops
+those about a line that's still there fewer times.
 
-The page can't tell a ticket with no such number that's retyped over the last key by key, or that
-differs from it in a single line. **Press "Next truck" for these, and for those above,** since a ticket
-that's taken for a correction takes the last truck's place in the log.
+The page can't tell a ticket with no plain number that's retyped over the last key by key, or any ticket
+that's pasted over it a line or two at a time. **Press "Next truck" for these,** since a ticket that's
+taken for a correction takes the last truck's place in the log.
 
 ## The pour log
 
@@ -228,11 +249,12 @@ plain ticket number, or else by its place in the order of arrival, such as "Load
 changes or passes on. Its water added on site is what you typed and what the ticket's counted lines
 add, without the drum's. Examples, and text with no ingredient row, are never logged.
 
-**Erasing a ticket** loses no entry, and choosing the entry brings the ticket back, with your corrections
-and your answers about its lines. Typing over part of a line is always a correction. Deletions that go on
-from one place, as when you hold Backspace, are one run. The log has the latest text that could be
-concrete, of the box's own and those that a run began with. So deleting a digit or a stray line counts as
-a correction, and deleting half the ticket doesn't, however you then leave the truck.
+**Erasing a ticket** loses no entry, and choosing the entry brings the ticket back, with your
+corrections and your answers about its lines. Typing over part of a line is always a correction.
+Deletions that go on from one place, as when you hold Backspace, are one run. The log has the latest
+text that could be concrete, of the box's own and those that a run began with. So deleting a digit or a
+stray line counts as a correction, and deleting half the ticket doesn't, however you then leave the
+truck.
 
 A run ends when you delete somewhere else, delete half of what's left at once, go from whole lines to
 single keys, or enter anything else for the truck, apart from a note. **So a deletion at the very spot
@@ -252,13 +274,12 @@ before pasting, or while the page is asking, is added to the logged truck's. The
 
 - Text matches if only its spacing differs from the ticket as it now stands, with your corrections.
   If several trucks have that text, the open one stays open, or else the latest opens.
-- **A ticket with no plain number matches only by its text.** If you've corrected it, or it's
+- **A logged ticket with no plain number matches only by its text.** If you've corrected it, or it's
   reprinted with any change, it gets a new entry and its whole allowance. Choose its entry instead.
 - Two trucks with the very same text are taken for one. Press "It's another truck" in the notice.
 - A logged truck's whole text opens it even where it would have been a correction, if you paste it in
   place of the box's text. A keystroke that happens to give that text doesn't.
-- Other text with the open truck's own number is a correction, and asks nothing. A number that you
-  correct into another logged truck's does ask.
+- A number that you correct into another logged truck's asks too.
 - A truck that you've removed, or one from an earlier pour, isn't matched.
 
 **Your decision and note** change no verdict. An accepted truck that isn't within limits, which
@@ -308,9 +329,9 @@ kind does, unless you've filled the field since. A figure that you type is of wh
 One that was saved before kinds were recorded gets the kind that its earlier truck has it as, or else
 its row's.
 
-**The record.** The truck's entry, and its row in the file, say "SAND moisture from 1042.", with the name
-that the earlier truck had when you pressed. That goes for good once you edit the field, even back to
-the same figure. It's also left off while the figure isn't used, as when the row is left out, or its
+**The record.** The truck's entry, and its row in the file, say "SAND moisture from 1042.", with the
+name that the earlier truck had when you pressed. That goes for good once you edit the field, even back
+to the same figure. It's also left off while the figure isn't used, as when the row is left out, or its
 text or its kind of moisture is changed. "Same truck" brings the figure and its remark along.
 
 ## The examples
@@ -361,8 +382,8 @@ ticket too, and enter such water under "Added on site".
 
 ## A second amount on a line
 
-A line with a second amount of water or ice can't be counted. Give that amount its own line in the
-text, or leave the line out and enter all of its water yourself.
+A line with a second amount of water or ice can't be counted. Give that amount its own line in the text,
+or leave the line out and enter all of its water yourself.
 
 **The rule is that such an amount asks, unless the layout shows it to be a target or the plant's own
 working.** On a row of water or ice, that goes for any figure above zero that isn't a percentage. On
@@ -370,13 +391,13 @@ other rows it goes for gallons and liters, and for what's in a column of added w
 
 - **Workings** stand in a column that's named as one, such as "Design", "Actual Wat", "Free water",
   "Trim", "Temp" or "Bin". Under plain "Water" or "Gallons", a row of water can only repeat its weight.
-  A variance with a unit has to be the row's departure, give or take one. A figure whose
-  column can't be told has to be the variance, or else suit a column of workings, with no unknown
-  column that it could be in. The row's weight in another unit counts as a working there.
-- **Two figures are a target and an actual weight** on an ordinary row, or if the line names them so.
-  On a line of added, site or drum water, or one with a colon, they have to be set out as the table is.
-  That's under its columns, or within 10% of each other where one or two spaces part all its cells.
-  With a plus sign, or a colon after added, site or drum water, they never are.
+  A variance with a unit has to be the row's departure, give or take one. A figure whose column can't be
+  told has to be the variance, or else suit a column of workings, with no unknown column that it could
+  be in. The row's weight in another unit counts as a working there.
+- **Two figures are a target and an actual weight** on an ordinary row, or if the line names them so. On
+  a line of added, site or drum water, or one with a colon, they have to be set out as the table is.
+  That's under its columns, or within 10% of each other where one or two spaces part all its cells. With
+  a plus sign, or a colon after added, site or drum water, they never are.
 
 **Its limit** is that the layout is believed. Two additions that stand where a target and an actual
 would are counted as the second alone, as in `SITE WATER  15 gal  15 gal` or `ICE  125 lb  125 lb`. So
@@ -406,10 +427,10 @@ Dry aggregate adds to the allowance, so you're asked to confirm these figures, p
 - Batched stone whose total moisture is more than 2 points below its absorption, or whose free
   moisture is below -2%.
 
-Confirming them, or going by the rows, changes no sum. It's for one truck, survives a reload, and
-lapses when its line's text changes, or a figure that you typed for that line, or, for a total, the
-rows' water. An edit that only erases some of the ticket suspends it, so what you cut and put straight back
-is still confirmed.
+Confirming them, or going by the rows, changes no sum. It's for one truck, survives a reload, and lapses
+when its line's text changes, or a figure that you typed for that line, or, for a total, the rows'
+water. An edit that only erases some of the ticket suspends it, so what you cut and put straight back is
+still confirmed.
 
 ## What was decided where the brief is silent
 
@@ -425,11 +446,11 @@ is still confirmed.
 - **An ingredient outside its tolerance fails the load,** even with water to spare. The tolerances
   start at 1% for cement, 2% for aggregate, and 3% for water and admixtures. Each row is checked by
   itself, against its target as printed. There's no starting value for the ratio.
-- **A row that repeats a label is asked about,** since a ticket pasted twice would double the
-  allowance. So is a second row of cement under any label.
+- **A row that repeats a label is asked about,** since a ticket pasted twice would double the allowance.
+  So is a second row of cement under any label.
 - **A row that you leave out is left out for that truck alone,** even if it can't be read, and the
-  verdict and the entry say so. A line is only remembered for later trucks if it names no ingredient, and
-  all of its figures are plainly part of an address, a phone number, a date or a time.
+  verdict and the entry say so. A line is only remembered for later trucks if it names no ingredient,
+  and all of its figures are plainly part of an address, a phone number, a date or a time.
 - **A load that can't be concrete gets no verdict:** one with no cement, with less aggregate than
   cement, or with a ratio under 0.20.
 - **A plant's own totals, trims and "water to add" are set aside,** and worked out again from the rows,

@@ -1,5 +1,5 @@
 import test_tabs { BrowserTab, css }
-import ./page_helpers { figures, findings, headline, open_with, paste_over, plain_ticket }
+import ./page_helpers { figures, findings, headline, open_with, paste_correction, plain_ticket }
 
 with test_tabs
 
@@ -51,7 +51,7 @@ test "so is an actual amount below them, which is a plant's total anywhere else"
   tab = open_beside(line, :below)
   expect figures(tab)[2] == "24 gal" and tab.count(css(".question")) == 0
 
-  paste_over(tab, "{on_target}\nWater added on site\n{line}")
+  paste_correction(tab, "{on_target}\nWater added on site\n{line}")
   expect is_held(tab) and quoted(tab) == ["Water added on site", line.words().list().join(" ")]
   tab.click("Count as water added later, line 10")
   expect headline(tab) == "Outside limits" and figures(tab) == ["0.459", "0.450", "6 gal"]

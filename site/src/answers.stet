@@ -47,7 +47,9 @@ pub type Cut = keys | lines
 // If the latest edits have only erased some of the ticket or left it with no rows, `erased` has its
 // text before each run of them, and `last_cut` is none unless the last run may still go on.
 //
-// `may_be_logged` says that it came with a logged truck's number, and she hasn't said whose it is.
+// `may_be_logged` says that it could be a logged truck's ticket, and she hasn't said whose it is.
+// That's a truck with its number, or `may_correct`, which was open when it was pasted. If it was
+// pasted among that truck's text, `pasted` has it alone until the rest is erased.
 pub data Load {
   ticket: Text = "",
   in_drum: Text = "",
@@ -61,9 +63,13 @@ pub data Load {
   erased: List<Text> = [],
   last_cut: Cut? = none,
   may_be_logged: Bool = false,
+  may_correct: Int? = none,
+  pasted: Text = "",
   decision: Decision? = none,
   note: Text = "",
 }
+
+pub fn Load.take_as_another(edit self) { (@may_be_logged, @may_correct) = (false, none) }
 
 // The truck that a moisture was taken from, and the kind of moisture that it was there.
 pub data Source { name: Text, basis: Basis }

@@ -1,5 +1,6 @@
 // Tells whose ticket has come into the box: the open truck's, the next one's or a logged one's.
 import ./answers { Answers, Load }
+import ./erasing
 import ./form
 import ./next_truck
 import ./pour { Log, Pour }
@@ -7,15 +8,88 @@ import ./review
 import ./ticket
 import ./truck
 
-pub type Arrival = correction | next | logged(number: Int)
+// A `doubtful` ticket could be the open truck's or the next one's.
+pub type Arrival = correction | next | doubtful | logged(number: Int)
 
-// `is_pasted` says that a whole ticket has replaced the box's text. A keystroke that only happens
-// to give a logged truck's text is still a correction.
-pub fn of(typed: Str, is_pasted: Bool, given: Answers, log: Log) -> Arrival {
+pub fn is_whole_ticket(text: Str) -> Bool {
+  text.lines().count(line => not line.is_blank()) >= 3 and ticket.has_rows(text)
+}
+
+// The box has `typed`, now that `pasted` has come into it in one piece. A keystroke that only
+// happens to give a logged truck's text is still a correction.
+pub fn of(typed: Str, pasted: Str, given: Answers, log: Log) -> Arrival {
+  // A whole ticket never goes to the open truck unasked, unless that truck has had its very text.
+  claim if result == :correction
+      and is_whole_ticket(pasted)
+      and pour.open_number(given, log) is not none {
+    known =
+      [given.load.ticket, given.load.pasted, truck.as_logged(given).load.ticket] + given.load.erased
+    known.any(
+      text => next_truck.has_same_text(text, typed) or next_truck.has_same_text(text, pasted)
+    )
+  }
+
+  // Anything less is never asked about in this way.
+  claim if result == :doubtful { is_whole_ticket(pasted) }
+
+  if is_parting(typed, pasted, given.load) { return :correction }
   is_next = next_truck.is_started_by(typed, given.load)
-  may_be_other = is_next or is_pasted or pour.open_number(given, log) is none
+  is_alone = next_truck.has_same_text(typed, pasted)
+  may_be_other = is_next or is_alone or pour.open_number(given, log) is none
   if may_be_other and logged_with(typed, given, log) is some(number) { return :logged(number) }
-  if is_next { :next } else { :correction }
+  if is_next { return :next }
+  if not would_replace(typed, pasted, given, log) { return :correction }
+  last = truck.as_logged(given).load.ticket
+  if is_alone and next_truck.has_other_plain_number(last, typed) { :next } else { :doubtful }
+}
+
+// Whether she's clearing the last truck's text from around the ticket that she pasted. That truck
+// is in the log already.
+fn is_parting(typed: Str, pasted: Str, load: Load) -> Bool {
+  if load.pasted.is_empty() { return false }
+  if is_whole_ticket(pasted) {
+    next_truck.has_same_text(load.pasted, typed)
+  } else {
+    erasing.is_step(load.ticket, typed)
+  }
+}
+
+// Whether taking this as a correction would put another text in place of the open truck's ticket.
+pub fn would_replace(typed: Str, pasted: Str, given: Answers, log: Log) -> Bool {
+  if not is_whole_ticket(pasted) or pour.open_number(given, log) is none { return false }
+  load = given.load
+  logged = truck.as_logged(given).load.ticket
+  own: List<Text> = [load.ticket, logged]
+  if own.any(
+    text => next_truck.has_same_text(text, typed) or next_truck.has_same_text(text, pasted)
+  ) {
+    return false
+  }
+
+  // What she has just cut out may come back, and so may the ends that she erased first. Any other
+  // of its earlier texts would take back a correction.
+  if ticket.has_rows(load.ticket) and next_truck.has_same_text(typed, pasted) { return true }
+  at = load.erased.find_last_where(text => next_truck.has_same_text(text, typed)) else return true
+  at < load.erased.size - 1 and not load.erased[at].contains(logged)
+}
+
+// Leaves the open truck in the log, and gives the box's text to a new one. If that's in doubt, it
+// gets no verdict until she says whose it is.
+pub fn start(edit day: Pour, typed: Str, pasted: Str, is_doubtful: Bool) {
+  claim if is_doubtful { day.given.load.may_be_logged }
+  claim pour.keeps_others(
+    old day.log,
+    day.log,
+    old day.given.number else (old day.log.last_number + 1),
+  )
+
+  last = pour.open_number(day.given, day.log)
+  day.start(typed)
+  edit load = day.given.load
+  if is_doubtful { (load.may_be_logged, load.may_correct) = (true, last) }
+  if is_whole_ticket(pasted) and not next_truck.has_same_text(typed, pasted) {
+    load.pasted = pasted
+  }
 }
 
 // The latest truck with this very text, unless the open one has it.
@@ -50,7 +124,7 @@ pub fn take_as_another(edit day: Pour, text: Str) {
     day.start(text)
   }
 
-  day.given.load.may_be_logged = false
+  day.given.load.take_as_another()
 }
 
 // She says that the open ticket is this logged truck's. That takes its text as a correction, along

@@ -1,5 +1,5 @@
 import test_tabs { BrowserTab, css }
-import ./page_helpers { figures, findings, headline, paste_over }
+import ./page_helpers { figures, findings, headline, paste_over, retype, select_in_box }
 import ./pour_helpers { entries, open_pour, open_three_trucks, three_trucks, ticket_a, ticket_c }
 
 with test_tabs
@@ -8,7 +8,7 @@ fn has_notice(tab: BrowserTab, name: Str) -> Bool {
   tab.has_text(css(".toast"), "{name} is already in the log, and is open as you left it.")
 }
 
-type Route = over | next_truck | emptied | over_words | in_example | beside
+type Route = over | next_truck | emptied | over_words | in_example
 
 test "a logged truck's text opens that truck with a notice, by every route" {
   set_time_limit(120s)
@@ -19,12 +19,20 @@ test "a logged truck's text opens that truck with a notice, by every route" {
     :emptied => tab.type("Ticket text", "")
     :over_words => tab.type("Ticket text", "hello")
     :in_example => tab.click("Wet sand")
-    :beside => paste_over(tab, "{tab.value("Ticket text")}\n{ticket_a}")
   }
 
   paste_over(tab, "{ticket_a}\n")
   expect has_notice(tab, "1042") and figures(tab) == ["0.445", "0.450", "4 gal"]
   expect entries(tab) == three_trucks and tab.value("Ticket text") == ticket_a
+}
+
+test "beside another truck's text, it's asked about, and can still be that logged truck's" {
+  tab = open_three_trucks()
+  tab.paste("Ticket text", "\n{ticket_a}")
+  paste_over(tab, ticket_a)
+  expect is_asking(tab) and entries(tab)[..3] == three_trucks
+  tab.click("Same truck as load 1")
+  expect entries(tab) == three_trucks and figures(tab) == ["0.445", "0.450", "4 gal"]
 }
 
 test "water that's typed before the ticket is pasted is added to that truck's" {
@@ -111,6 +119,7 @@ test "with only its number the same, the same truck takes the text as a correcti
 }
 
 test "another truck gets its own entry, and a third such ticket may be either" {
+  set_time_limit(120s)
   tab = open_asking()
   tab.click("Another truck")
   expect figures(tab) == ["0.418", "0.450", "23 gal"]
@@ -118,7 +127,7 @@ test "another truck gets its own entry, and a third such ticket may be either" {
     == three_trucks + ["1042 | Within limits | 0.418 | 0.450 | 0 gal | 23 gal left"]
 
   // Correcting it doesn't ask again.
-  paste_over(tab, reprinted.replace("251 gal", "252 gal"))
+  retype(tab, "251", "252")
   expect figures(tab)[2] == "22 gal"
 
   tab.click("Next truck")
@@ -130,9 +139,10 @@ test "another truck gets its own entry, and a third such ticket may be either" {
 }
 
 test "the question waits if she leaves it or erases the ticket, and no water is lost meanwhile" {
+  set_time_limit(120s)
   tab = open_asking()
   tab.type("Added on site", "2")
-  paste_over(tab, reprinted[8..])
+  retype(tab, "Ticket 1", "")
   tab.type("Ticket text", "")
   expect entries(tab)[3].contains("Can’t pass yet")
   tab.paste("Ticket text", reprinted)
@@ -154,11 +164,14 @@ test "the same truck keeps its answers about the lines that didn't change" {
 }
 
 test "a number that's corrected into a logged one asks too, until it's corrected out of it" {
+  set_time_limit(120s)
   tab = open_three_trucks()
   paste_over(tab, reprinted.replace("1042", "104"))
-  paste_over(tab, reprinted)
+  select_in_box(tab, "104")
+  tab.press("right")
+  tab.press("2")
   expect is_asking(tab)
-  paste_over(tab, reprinted.replace("1042", "10425"))
+  tab.press("5")
   expect figures(tab)[2] == "23 gal" and entries(tab).size == 4
 }
 

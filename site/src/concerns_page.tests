@@ -1,5 +1,7 @@
 import test_tabs { BrowserTab, css }
-import ./page_helpers { figures, findings, headline, open_with, paste_over, plain_ticket }
+import ./page_helpers {
+  figures, findings, headline, open_with, paste_correction, paste_over, plain_ticket,
+}
 
 with test_tabs
 
@@ -46,7 +48,7 @@ test "a lower total, a design figure, a trim and a ratio ask nothing" {
     "Actual W/C 0.52",
     "Design 310.0 gl   Actual 298.0 gl   To Add: 12.0 gl",
   ] {
-    paste_over(tab, "{plain_ticket}\n{line}")
+    paste_correction(tab, "{plain_ticket}\n{line}")
     expect (line, tab.count(css(".question")), figures(tab)[2]) == (line, 0, "24 gal")
   }
 }
@@ -59,9 +61,9 @@ test "a footer gives away a lost row, and going by the rows lapses if either amo
   tab.click("Go by the rows for this truck, line 8")
   expect figures(tab) == ["0.319", "0.450", "94 gal"]
 
-  paste_over(tab, each(text.replace("298.0", "299.0"), text.replace("250 gal", "249 gal")))
+  paste_correction(tab, each(text.replace("298.0", "299.0"), text.replace("250 gal", "249 gal")))
   expect is_held(tab)
-  paste_over(tab, text)
+  paste_correction(tab, text)
   expect is_held(tab)
 }
 
@@ -98,11 +100,11 @@ fn with_stone_absorption(percent: Str) -> Text {
 test "thirsty stone is confirmed from over 2 points, and again when its figures change" {
   tab = open_with(with_stone_absorption("2.5"))
   expect figures(tab) == ["0.387", "0.450", "45 gal"] and tab.count(css(".question")) == 0
-  paste_over(tab, with_stone_absorption("2.6"))
+  paste_correction(tab, with_stone_absorption("2.6"))
   expect is_held(tab)
   tab.click(stone_is_right)
   expect figures(tab) == ["0.384", "0.450", "47 gal"]
-  paste_over(tab, with_stone_absorption("5.1"))
+  paste_correction(tab, with_stone_absorption("5.1"))
   expect is_held(tab)
 }
 
@@ -118,11 +120,12 @@ test "typed figures are confirmed too, and each new one is confirmed afresh" {
 }
 
 test "confirmations wait in an emptied box for their own ticket, and no other" {
+  set_time_limit(120s)
   text = "{plain_ticket.replace("6.0%", "0.0%")}\nTotal water: 360 gal"
   tab = open_with(text)
   tab.click(sand_is_right)
   tab.click(by_rows)
-  if each(false, true) { paste_over(tab, text[..text.size - 5]) }
+  for _ in 0..each(0, 5) { tab.press_in("Ticket text", "backspace") }
   tab.type("Ticket text", "")
   tab.type("Added on site", "10")
   tab.reload()

@@ -86,7 +86,7 @@ pub fn entry_of(number: Int) -> LogEntry? {
 // The logged trucks that the open one may be.
 pub live namesakes: List<LogEntry> = if @given.load.may_be_logged {
   numbers = @saved_log.value.namesakes(@given, @text)
-  @entries.filter(entry => numbers.has(entry.number))
+  @entries.filter(entry => numbers.has(entry.number) or entry.number == @given.load.may_correct)
 } else {
   []
 }
@@ -126,11 +126,12 @@ task leave_example_on_reload {
   if @scratch is none { leave_example() }
 }
 
-pub fn set_ticket(typed: Str, is_pasted: Bool) {
+pub fn set_ticket(typed: Str, pasted_text: Str) {
   if @scratch is none {
-    return match arrival.of(typed, is_pasted, @saved.value, @saved_log.value) {
+    return match arrival.of(typed, pasted_text, @saved.value, @saved_log.value) {
       :correction => correct_ticket(typed)
-      :next => start_load(typed)
+      :next => start_load(typed, pasted_text: pasted_text)
+      :doubtful => start_load(typed, pasted_text: pasted_text, is_doubtful: true)
       :logged(number) => reopen(number, typed)
     }
   }
@@ -141,14 +142,14 @@ pub fn set_ticket(typed: Str, is_pasted: Bool) {
   }
 
   // A few words in an example's emptied box mustn't cost her the truck that she has.
-  if @text.is_blank() and not is_whole_ticket(typed) and @saved.value.load != (Load {}) {
+  if @text.is_blank() and not has_several_lines(typed) and @saved.value.load != (Load {}) {
     return change(it => it.load = Load { ticket: typed })
   }
 
   leave_example_for(typed)
 }
 
-pub fn is_whole_ticket(typed: Str) -> Bool { typed.trim().lines().size > 2 }
+pub fn has_several_lines(typed: Str) -> Bool { typed.trim().lines().size > 2 }
 
 pub fn leave_example_for(typed: Str) {
   if arrival.logged_with(typed, @saved.value, @saved_log.value) is some(number) {
@@ -156,6 +157,10 @@ pub fn leave_example_for(typed: Str) {
   }
 
   if next_truck.copy_of(typed, @saved.value.load) is none { return start_load(typed) }
+  if arrival.would_replace(typed, typed, @saved.value, @saved_log.value) {
+    return start_load(typed, is_doubtful: true)
+  }
+
   leave_example()
   correct_ticket(typed)
 }
@@ -211,8 +216,8 @@ fn undo(change_pour: fn(edit Pour)) {
   leave_example()
 }
 
-pub fn start_load(pasted_text: Str) {
-  before = move_on(it => it.start(pasted_text))
+pub fn start_load(typed: Str, pasted_text: Str = "", is_doubtful: Bool = false) {
+  before = move_on(it => arrival.start(edit it, typed, pasted_text, is_doubtful))
   if truck.has_ticket(before.given.load) {
     offer_pour_back("The last truck is in the log.", before)
   } else if before.given.load != (Load {}) {
@@ -248,7 +253,7 @@ pub fn take_as_same(number: Int) {
   offer_pour_back("The logged truck’s ticket was corrected.", before)
 }
 
-pub fn take_as_another() { change(it => it.load.may_be_logged = false) }
+pub fn take_as_another() { change(it => it.load.take_as_another()) }
 
 action offer_pour_back(notice: Text, before: Pour) {
   restart if running
@@ -313,7 +318,9 @@ pub fn add_site_water(count: Int) {
   set_site_water("{so_far + Number(count)}".without_trailing_zeros())
 }
 
-pub fn decide(decision: Decision?) { store(it => (it.load.decision, it.load.last_cut) = (decision, none)) }
+pub fn decide(decision: Decision?) {
+  store(it => (it.load.decision, it.load.last_cut) = (decision, none))
+}
 
 pub fn set_note(typed: Str) { store(it => it.load.note = typed) }
 

@@ -34,26 +34,36 @@ pub fn record(edit load: Load, typed: Str) {
 
   if not before.is_empty() and not is_same_run(load, before, after) {
     // Of the later texts that have no rows, only the last could be pasted back.
-    if load.erased.size > 1 and not ticket.has_rows(load.erased[load.erased.size - 1]) { _ = load.erased.pop() }
+    if load.erased.size > 1 and not ticket.has_rows(load.erased[load.erased.size - 1]) {
+      _ = load.erased.pop()
+    }
+
     load.erased.push(load.ticket)
   }
 
-  load.last_cut = if cut_from(before, after) is none { none } else { kind_of_cut(load.ticket, typed) }
+  load.last_cut = if cut_from(before, after) is none {
+    none
+  } else {
+    kind_of_cut(load.ticket, typed)
+  }
 }
 
 // A run goes on from one place in the text. It doesn't take in a step that removes half of what's
-// left, or keystrokes that follow a whole line. Both texts are squeezed, since a run may leave blank
-// lines behind.
+// left, or keystrokes that follow a whole line. Both texts are squeezed, since a run may leave
+// blank lines behind.
 fn is_same_run(load: Load, before: Str, after: Str) -> Bool {
   last = load.last_cut else return false
   start = words.squeezed(load.erased.last() else "")
   step = cut_from(before, after) else return false
 
   // Lines often end alike, so losing the last could look like a cut from the line above.
-  is_same_place = if before.starts_with(after) { start.starts_with(before) } else { cut_from(start, after) is not none }
-  is_same_place
-    and step.size < after.size
-    and not (last == :lines and step.char_count() == 1)
+  is_same_place = if before.starts_with(after) {
+    start.starts_with(before)
+  } else {
+    cut_from(start, after) is not none
+  }
+
+  is_same_place and step.size < after.size and not (last == :lines and step.char_count() == 1)
 }
 
 // A line's last word isn't the line, since some keys delete a word at a time.

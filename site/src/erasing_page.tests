@@ -1,13 +1,15 @@
 import csv
 import json
 import test_tabs { BrowserTab }
-import ./page_helpers { figures, hold_backspace, retype }
+import ./page_helpers { figures, hold_backspace, retype, select_in_box }
 import ./pour_helpers { entries, offers, open_pour, sand_field, ticket_a, ticket_c }
 
 with test_tabs
 
 fn delete_lower_half(tab: BrowserTab) {
-  retype(tab, "FLY ASH" + (tab.value("Ticket text").cut_text("FLY ASH").1 else ""), "")
+  select_in_box(tab, "FLY ASH")
+  tab.press("shift+ctrl+end")
+  tab.press("backspace")
 }
 
 const wet = "1042 | Outside limits | 0.477 | 0.450 | 0 gal | over by 20 gal"

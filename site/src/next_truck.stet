@@ -68,6 +68,10 @@ pub fn has_same_number(before: Str, after: Str) -> Bool {
   plain_number(before) is some(number) and plain_number(after) == number
 }
 
+pub fn has_other_plain_number(before: Str, after: Str) -> Bool {
+  (plain_number(before), plain_number(after)) is (some(last), some(next)) and last != next
+}
+
 // Typing or erasing a digit changes a number's length, unless that's its only digit.
 fn has_other_number(before: Str, after: Str) -> Bool {
   (some(last), some(next)) = (number_on(before), number_on(after)) else return false

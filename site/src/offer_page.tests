@@ -1,6 +1,6 @@
 import csv
 import test_tabs { BrowserTab, css, open_tab }
-import ./page_helpers { figures, findings, headline, paste_over }
+import ./page_helpers { figures, findings, headline, paste_correction, paste_over, select_in_box }
 import ./pour_helpers {
   entries, numbered, offers, open_pour, remarks, sand_field, ticket_a, ticket_c, ticket_d,
 }
@@ -86,7 +86,7 @@ test "each row has its own button, and the trucks between are left as they were"
 test "correcting or removing the earlier truck leaves the figure alone" {
   tab = open_borrowed()
   tab.click("Open 1042")
-  paste_over(tab, ticket_a.replace("6.0%", "7.0%"))
+  paste_correction(tab, ticket_a.replace("6.0%", "7.0%"))
   expect figures(tab) == ["0.437", "0.450", "9 gal"] and entries(tab)[1] == within(1044)
   expect remarks(tab) == ["", from_a]
   tab.click("Remove 1042")
@@ -101,7 +101,7 @@ test "until it's pressed, the button follows the log, even in another tab" {
   other = open_tab("/")
   expect offers(other) == ["Use 6% from 1043"]
   tab.click("Open 1043")
-  paste_over(tab, numbered(1043).replace("6.0%", "5.5%"))
+  paste_correction(tab, numbered(1043).replace("6.0%", "5.5%"), load: 2)
   tab.click("Open 1044")
   expect offers(other) == ["Use 5.5% from 1043"]
   other.click("Remove 1043")
@@ -174,20 +174,24 @@ test "the remark is only there while the figure is used" {
   tab.type(reading, "Sand")
   expect remarks(tab) == ["", from_a]
 
-  paste_over(tab, each(numbered(1044), ticket_c.replace("13,780", "13,790")))
+  paste_correction(tab, each(numbered(1044), ticket_c.replace("13,780", "13,790")), load: 2)
   expect remarks(tab) == ["", ""]
-  paste_over(tab, ticket_c)
+  paste_correction(tab, ticket_c, load: 2)
   expect tab.value(sand_field) == "6" and remarks(tab) == ["", from_a]
 }
 
 test "it outlasts an emptied box, another row's correction, and a new name for the earlier truck" {
+  set_time_limit(120s)
   tab = open_borrowed()
   tab.type("Ticket text", "")
   expect remarks(tab) == ["", from_a]
   tab.paste("Ticket text", "{ticket_c.replace("250 gal", "251 gal")}\nDriver: Sam\nSlump: 4 in")
+  tab.click("Same truck as load 2")
   expect remarks(tab) == ["", from_a]
   tab.click("Open 1042")
-  paste_over(tab, numbered(10425))
+  select_in_box(tab, "1042")
+  tab.press("right")
+  tab.press("5")
   expect entries(tab)[0] == within(10425) and remarks(tab) == ["", from_a]
 }
 

@@ -33,20 +33,29 @@ pub fn paste_over(tab: BrowserTab, text: Str) {
   tab.paste("Ticket text", text)
 }
 
-// Selects the last such part of the ticket's text.
+// Pastes a whole ticket as a correction of the open truck, which has this place in the log.
+pub fn paste_correction(tab: BrowserTab, text: Str, load: Int = 1) {
+  paste_over(tab, text)
+  tab.click("Same truck as load {load}")
+}
+
+// Selects the first such part of the ticket's text.
 pub fn select_in_box(tab: BrowserTab, part: Str) {
-  after = tab.value("Ticket text").split_text(part).list().last()?.char_count() else 0
-  tab.press_in("Ticket text", "ctrl+a")
-  tab.press("right")
-  for _ in 0..after { tab.press("left") }
-  for _ in 0..part.char_count() { tab.press("shift+left") }
+  text = tab.value("Ticket text")
+  before = text.cut_text(part).0
+  tab.press_in("Ticket text", "ctrl+home")
+  for _ in 0..before.count("\n") { tab.press("down") }
+  for _ in 0..(before.cut_last('\n').1 else before).char_count() { tab.press("right") }
+  for _ in 0..part.char_count() { tab.press("shift+right") }
 }
 
 // Types over a part of the ticket's text, a key at a time.
 pub fn retype(tab: BrowserTab, part: Str, keys: Str) {
   select_in_box(tab, part)
   if keys.is_empty() { tab.press("backspace") }
-  for key in keys.chars { tab.press(if key == ' ' { "space" } else { "{key}" }) }
+  for key in keys.chars {
+    tab.press(if key == ' ' { "space" } else { "{key}" })
+  }
 }
 
 pub fn hold_backspace(tab: BrowserTab) {

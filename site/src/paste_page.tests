@@ -83,6 +83,7 @@ test "other text with the open truck's number is asked about, and she can say ei
 }
 
 test "typing, pasting a figure or a line, and pasting the same text back ask nothing" {
+  set_time_limit(120s)
   tab = open_decided(ticket_a, "20", "Accepted")
   tab.type("Ticket text", "")
   tab.paste("Ticket text", ticket_a)

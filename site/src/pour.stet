@@ -165,12 +165,22 @@ pub fn correct(edit given: Answers, typed: Str, log: Log) {
     and (open_number(given, log) is none or next_truck.copy_of(typed, given.load) is none)
   if has_new_number and ticket.has_rows(typed) {
     is_shared = not log.namesakes(given, typed).is_empty()
-    given.load.may_be_logged = is_shared or (is_erasing and given.load.may_be_logged)
+    still_asks = given.load.may_be_logged and (is_erasing or given.load.may_correct is not none)
+    given.load.may_be_logged = is_shared or still_asks
   }
 
+  is_retyped = not is_erasing and not next_truck.has_same_text(given.load.ticket, typed)
   next_truck.correct(edit given.load, typed)
+  if not given.load.pasted.is_empty() { part_from_last(edit given.load, is_retyped) }
   if not is_erasing { review.drop_lapsed(edit given) }
   given.number = open_number(given, log)
+}
+
+// Once the last truck's text has gone, it's no part of this one's that could come back.
+fn part_from_last(edit load: Load, is_retyped: Bool) {
+  is_parted = next_truck.has_same_text(load.pasted, load.ticket)
+  if is_parted { (load.erased, load.last_cut) = ([], none) }
+  if is_parted or is_retyped { load.pasted = "" }
 }
 
 // What she changes of the project applies to the open truck, and to the trucks yet to come.

@@ -4,15 +4,18 @@ import ./lines
 import ./next_truck { Way, edits }
 import ./pour_helpers { ticket_a, ticket_b, ticket_c }
 
-// This follows desk.set_ticket.
-fn Pour.type_in(edit self, texts: [Text]) {
-  for text in texts {
-    match arrival.of(text, false, @given, @log) {
-      :correction => correct(edit @given, text, @log)
-      :next => @start(text)
-      :logged(number) => arrival.reopen(edit self, number, text)
-    }
+// This follows desk.set_ticket. The box has `typed` once `pasted` has gone into it.
+fn Pour.paste(edit self, pasted: Str, typed: Str) {
+  match arrival.of(typed, pasted, @given, @log) {
+    :correction => correct(edit @given, typed, @log)
+    :next => arrival.start(edit self, typed, pasted, false)
+    :doubtful => arrival.start(edit self, typed, pasted, true)
+    :logged(number) => arrival.reopen(edit self, number, typed)
   }
+}
+
+fn Pour.type_in(edit self, texts: [Text]) {
+  for text in texts { @paste("", text) }
 }
 
 fn begun_with(text: Text) -> Pour {
@@ -212,15 +215,6 @@ test "a ticket that can't be concrete yet keeps its correction too" {
   expect day.logged(1).load.ticket == corrected
 }
 
-// The box has `typed` once `pasted` has gone into it.
-fn Pour.paste(edit self, pasted: Text, typed: Text) {
-  match arrival.of(typed, next_truck.has_same_text(typed, pasted), @given, @log) {
-    :correction => correct(edit @given, typed, @log)
-    :next => @start(typed)
-    :logged(number) => arrival.reopen(edit self, number, typed)
-  }
-}
-
 // Each # is the ticket's number.
 const tops = [
   "Ticket #",
@@ -270,7 +264,7 @@ test "however another ticket is pasted, the last truck stays as it was, and pass
     :inside => day.paste(next, last.replace("SAND", "{next}SAND"))
   }
 
-  if drawn.is_answered { day.given.load.may_be_logged = false }
+  if drawn.is_answered { day.given.load.take_as_another() }
   match drawn.landing {
     :below(way) if way != :pasted_again =>
       day.type_in(way.leaves("{last}\n").map(rest => rest + next))
@@ -283,4 +277,33 @@ test "however another ticket is pasted, the last truck stays as it was, and pass
     == (next, "", none)
   day.close()
   expect day.log.trucks.size == 2 and day.logged(1) == before and day.logged(2).load.ticket == next
+}
+
+test "the ticket as it was before a correction is asked about, and one that was cut out isn't" {
+  printed = "{ticket_a}\nWater added on site: 300 gal"
+  corrected = printed.replace("300", "30")
+  var day = begun_with(printed)
+  day.type_in([corrected] + each([], [""], Erasing.backspace.done_to(corrected)))
+  expect arrival.of(printed, printed, day.given, day.log) == :doubtful
+  expect arrival.of(corrected, corrected, day.given, day.log) == :correction
+}
+
+test "lines that are cut out and pasted back, or are too few to be a ticket, are a correction" {
+  (top, rows) = ticket_a.cut_text("SAND")
+  var day = begun_with(ticket_a)
+  day.type_in([Text(top)])
+  day.paste("SAND{rows else ""}", ticket_a)
+  more = "\nRETARDER  9 oz  9 oz\nFIBER  15 lb  15 lb"
+  day.paste(more, ticket_a + more)
+  expect day.log == (Log {}) and day.given.load == Load { ticket: ticket_a + more, on_site: "20" }
+}
+
+test "the question stays until she answers, whatever she types or pastes next" {
+  var day = begun_with(ticket_a)
+  before = truck.as_logged(day.given)
+  reprint = ticket_a.replace("250 gal", "251 gal")
+  day.paste(reprint, reprint)
+  day.type_in([reprint.replace("1042", "10425")])
+  day.start(ticket_b)
+  expect day.logged(1) == before and day.logged(2).reviewed().judgment.doubts == [:may_be_logged]
 }

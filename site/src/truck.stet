@@ -25,7 +25,10 @@ pub fn as_logged(given: Answers) -> Truck {
     before_erasing(given)
   }
 
-  Truck { project: given.project, load: Load { ..given.load, ticket: text, erased: [], last_cut: none } }
+  Truck {
+    project: given.project,
+    load: Load { ..given.load, ticket: text, erased: [], last_cut: none },
+  }
 }
 
 // Takes back the edits that were only on the way to another ticket: erasing part of this one, or

@@ -1,5 +1,7 @@
 import test_tabs { BrowserTab, css, open_tab, wait }
-import ./page_helpers { figures, findings, headline, open_with, paste_over, plain_ticket }
+import ./page_helpers {
+  figures, findings, headline, open_with, paste_correction, paste_over, plain_ticket,
+}
 
 with test_tabs
 
@@ -42,8 +44,7 @@ test "pasting over a ticket starts the next truck, and Undo brings the last one 
 test "correcting a ticket keeps its site water" {
   tab = open_with(plain_ticket)
   tab.type("Added on site", "10")
-  tab.press_in("Ticket text", "ctrl+a")
-  tab.paste("Ticket text", plain_ticket.replace("250 gal", "251 gal"))
+  paste_correction(tab, plain_ticket.replace("250 gal", "251 gal"))
   expect figures(tab)[2] == "13 gal"
 }
 
@@ -111,7 +112,7 @@ test "the next truck keeps the units and the absorptions, but not the drum's wat
 test "pasting a tidied copy of the same ticket keeps its site water" {
   tab = open_with(plain_ticket)
   tab.type("Added on site", "30")
-  paste_over(tab, plain_ticket.replace("CEMENT  ", "CEMENT I").replace("AIR", "AEA"))
+  paste_correction(tab, plain_ticket.replace("CEMENT  ", "CEMENT I").replace("AIR", "AEA"))
   expect headline(tab) == "Outside limits" and figures(tab) == ["0.459", "0.450", "6 gal"]
 }
 

@@ -1,4 +1,5 @@
-// Asks whether a ticket that has a logged truck's number is that truck's.
+// Asks whether a ticket that has a logged truck's number, or was pasted over its ticket, is that
+// truck's.
 import ../desk
 import ./decision_form { Flag }
 
@@ -7,10 +8,15 @@ pub view SameTruckQuestion() {
   <div class="question open same-truck">
     <p class="asked">
       if desk.namesakes.is_empty() {
-        "This ticket came with a logged truck’s number, which it no longer shares."
+        "This ticket may have been a logged truck’s, but no truck in the log matches it now."
       } else {
-        "Ticket {desk.namesakes[0].name} is already in the log, with other text. Is this the same truck? "
-        "If so, this text corrects its ticket, and any water that you type here is added to its own."
+        if desk.namesakes.first_where(it => it.number == desk.given.load.may_correct)
+            is some(last) {
+          "This was pasted while {last.name} was open, and has other text. "
+        } else {
+          "Ticket {desk.namesakes[0].name} is already in the log, with other text. "
+        }
+        "Is this the same truck? If so, this text corrects its ticket, and any water that you type here is added to its own."
       }
     </p>
     for entry in desk.namesakes key entry.number {

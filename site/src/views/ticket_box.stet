@@ -3,7 +3,6 @@ import icons { Icon }
 import ../answers { Load }
 import ../desk
 import ../lines { Line }
-import ../next_truck
 import ./line_readings { LineReadings }
 import ./pour_log { LogButton }
 
@@ -46,7 +45,8 @@ pub view TicketBox() {
           }
         }
         on.input={
-          desk.set_ticket(value, is_pasted: next_truck.has_same_text(value, @last_paste))
+          // Text that's dropped, or comes from a phone keyboard's clipboard, has no paste event.
+          desk.set_ticket(value, if @last_paste.is_empty() { event.text } else { @last_paste })
           @last_paste = ""
         }
       ></textarea>
@@ -88,7 +88,7 @@ view LeaveButton() {
 fn replaces_example(pasted_text: Str) -> Bool {
   desk.example is not none
     and not desk.given.load.ticket.is_blank()
-    and desk.is_whole_ticket(pasted_text)
+    and desk.has_several_lines(pasted_text)
 }
 
 // A footer can have several entries on one line, and the margin has room for the one that matters.
