@@ -199,7 +199,8 @@ for a correction unasked. It starts the next truck if it takes the whole box and
 number, or by the next paragraph's rule. Otherwise the page asks whether it's the same truck or another,
 as under "Going back". That goes for the open truck's own number, for an emptied box, and for a ticket
 that's pasted beside the last. Until you say, the last truck stays in the log as it was. Once two
-tickets share the box, erase the old one, or paste the new one over both.
+tickets share the box, erase the old one, or paste the new one over both. Dropped text, and text from a
+phone keyboard's clipboard, are taken for pastes, though neither has been tried.
 
 **A ticket's number can be misread.** In `DELIVERY TICKET  1200 Quarry Road` it's taken to be 1200, so
 every truck has that name, and each is asked about. A reprint whose number is read as another's gets a
@@ -234,8 +235,8 @@ The typed water is in the unit that's shown beside it. That follows the ticket's
 check it if you change the ticket's units.
 
 When a correction adds or removes several lines at once, your answers about lines that have gone or
-doubled are dropped, and assumed columns and a higher total are asked about again. Erasing only drops
-those about a line that's still there fewer times.
+doubled are dropped, and assumed columns and a higher total are asked about again. Erasing keeps
+them, except about a doubled line that has lost a copy.
 
 The page can't tell a ticket with no plain number that's retyped over the last key by key, or any ticket
 that's pasted over it a line or two at a time. **Press "Next truck" for these,** since a ticket that's
