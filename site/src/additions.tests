@@ -1,12 +1,11 @@
 // Draws lines that meet the rule for added water and ice, and follows each to the load's verdict.
-import ./draw_helpers { gaps, other_facts, pick, project, reviewed }
+import ./draw_helpers { gaps, other_facts, pick, project, reviewed, reviewed_with }
 import ./lines
 import ./review { Review }
-import ./ticket
 import ./units { Unit }
 
 fn water_beyond_ticket(checked: Review) -> Int {
-  checked.judgment.account.water - reviewed("", 0).judgment.account.water
+  checked.judgment.account.water - reviewed_with("", 0).judgment.account.water
 }
 
 // Each of these is 30 of some unit.
@@ -64,7 +63,7 @@ fn Telling.among_facts(self, core: Str) -> Text {
 
 test "no allowance is given until added water or ice is counted" (told: Telling, place: u16) {
   line = told.line()
-  checked = reviewed(line, place)
+  checked = reviewed_with(line, place)
   if checked.judgment.allowance is none {
     expect checked.lines.any(it => it.is_unrecognized())
   } else {
@@ -96,7 +95,7 @@ test "figures under those words are always asked about" (
 ) {
   words_above = pick(captions, caption).replace("ADDED", pick(adding_words, adding_word))
   below = pick(figure_lines, numbers)
-  checked = reviewed("{words_above}{pick(line_breaks, line_break)}{below}", place)
+  checked = reviewed_with("{words_above}{pick(line_breaks, line_break)}{below}", place)
   expect checked.judgment.allowance is none
   expect checked.lines.any(line => line.is_unrecognized() and line.entry.text.contains("30"))
 }
@@ -104,13 +103,13 @@ test "figures under those words are always asked about" (
 // The inspector agrees to count every addition that she's asked about.
 fn after_agreeing(text: Str, place: u16) -> Review {
   var given = project()
-  for line in reviewed(text, place).lines {
+  for line in reviewed_with(text, place).lines {
     if line.is_unrecognized() and line.entry.is_addition {
       lines.choose(edit given, line, :count_as(:added_water))
     }
   }
 
-  reviewed(text, place, given: given)
+  reviewed_with(text, place, given: given)
 }
 
 const stray_figures = ["", "", " 4.0", " + 5 gal", " Truck 7", " (max 12 gal)", "   Total 280 gal"]
@@ -146,8 +145,8 @@ test "an actual amount under those words is asked about, and no other figure is 
   words_above = pick(captions, caption).replace("ADDED", pick(adding_words, told.adding_word))
   below = told.among_facts(pick(actual_amounts, told.wording))
   text = "{words_above}{pick(line_breaks, line_break)}{below}"
-  is_asked =
-    reviewed(text, place).lines.any(it => it.is_unrecognized() and it.entry.text.contains("30"))
+  is_asked = reviewed_with(text, place).lines
+    .any(it => it.is_unrecognized() and it.entry.text.contains("30"))
   expect (text, is_asked) == (text, true)
 
   agreed = after_agreeing(text, place)
@@ -163,7 +162,7 @@ test "a total, a ratio or a slump under those words asks nothing, nor does a lin
     "Actual slump 4 in",
     "Driver: Sam\nActual water: 298 gal",
   )
-  expect (below, reviewed("Water added on site\n{below}", 8).judgment.allowance)
+  expect (below, reviewed_with("Water added on site\n{below}", 8).judgment.allowance)
     == (below, :remaining(24))
 }
 
@@ -197,16 +196,16 @@ test "water that's told of twice is never counted twice unasked" (
 
   // Both labels are known from earlier trucks.
   var given = project()
-  for line in reviewed(text, place).lines {
+  for line in reviewed_with(text, place).lines {
     if line.entry.is_addition { given.project.labels[line.entry.label_key()] = :added_water }
   }
 
-  expect water_beyond_ticket(reviewed(text, place, given: given)) <= first.unit().mass(30)
+  expect water_beyond_ticket(reviewed_with(text, place, given: given)) <= first.unit().mass(30)
 }
 
 test "site water that doesn't say it was added isn't counted at the wrong figure" {
   line = each("Water in truck: 30 gal 4.0", "Site water 10 + 20 gal", "Site water: 28 gal, 2 gal")
-  expect reviewed(line, 8).judgment.allowance is none
+  expect reviewed_with(line, 8).judgment.allowance is none
 }
 
 const later_waters = [
@@ -236,7 +235,7 @@ test "drum and site water is counted in full or asked about, whatever figures ar
 
   label = pick(later_waters, told.wording)
   text = told.among_facts("{label}{if has_colon { ":" } else { "" }} {pick(later_amounts, amount)}")
-  checked = reviewed(text, place)
+  checked = reviewed_with(text, place)
   if checked.judgment.allowance is not none {
     expect (text, water_beyond_ticket(checked)) == (text, Unit.gallon.mass(30))
   }
@@ -250,7 +249,7 @@ test "water in a column of its own, on the plant water's row, isn't passed over"
     STONE      18,200 lb   18,090 lb   0.5%
     WATER      230 gal     230 gal                  30 gal
     """
-  expect review.of(ticket.read(text), project()).judgment.allowance is none
+  expect reviewed(text).judgment.allowance is none
 }
 
 test "a column of added water is asked about exactly when it has some, wherever it stands" {
@@ -269,7 +268,7 @@ test "a column of added water is asked about exactly when it has some, wherever 
     [names, cells].map(row => row.filter(cell => gap == "\t" or cell != "").join(gap)).join("\n")
   }
 
-  line = review.of(ticket.read(text), project()).lines[1]
+  line = reviewed(text).lines[1]
   if amount.starts_with("30") {
     expect (text, line.is_unrecognized()) == (text, true)
   } else if text.has('\t') {

@@ -1,22 +1,16 @@
 import test_tabs { BrowserTab, css }
-import ./page_helpers { figures, findings, headline, open_with, paste_correction, plain_ticket }
+import ./page_helpers {
+  asked, figures, findings, headline, is_held_at, open_with, paste_correction, quoted,
+}
+import ./sample_tickets { ticket_a }
 
 with test_tabs
-
-// It leaves 24.18 gal, so another 30 gal, or 250 lb of ice, make 0.459 and are 6 gal too many.
-const on_target = plain_ticket.replace("1,000 lb", "1,020 lb")
 
 type Place = above | below
 
 fn open_beside(text: Str, place: Place) -> BrowserTab {
-  open_with(if place == :above { "{text}\n{on_target}" } else { "{on_target}\n{text}" })
+  open_with(if place == :above { "{text}\n{ticket_a}" } else { "{ticket_a}\n{text}" })
 }
-
-fn is_held(tab: BrowserTab) -> Bool {
-  headline(tab) == "Can’t pass yet" and figures(tab) == ["0.417", "0.450", "–"]
-}
-
-fn quoted(tab: BrowserTab) -> List<Text> { tab.texts(css(".row-question code")) }
 
 test "added water or ice is asked about, whatever else its line says" {
   set_time_limit(120s)
@@ -32,7 +26,7 @@ test "added water or ice is asked about, whatever else its line says" {
     "W/C 0.42   Ice: 250 lb",
   )
   tab = open_beside(line, each(Place.above, Place.below))
-  expect is_held(tab) and quoted(tab) == [line.words().list().join(" ")]
+  expect is_held_at(tab, "0.417") and quoted(tab) == [line.words().list().join(" ")]
 
   tab.click(css(".row-question .primary"))
   expect headline(tab) == "Outside limits" and figures(tab) == ["0.459", "0.450", "6 gal"]
@@ -43,7 +37,8 @@ test "figures on the line below those words are asked about too" {
   (caption, numbers) =
     each(("Water Added (gal)", "30"), ("Slump   Air   Water Added", "4.0     6.0   30"))
   tab = open_beside("{caption}\n{numbers}", each(Place.above, Place.below))
-  expect is_held(tab) and quoted(tab) == [caption, numbers].map(it => it.words().list().join(" "))
+  expect is_held_at(tab, "0.417")
+    and quoted(tab) == [caption, numbers].map(it => it.words().list().join(" "))
 }
 
 test "so is an actual amount below them, which is a plant's total anywhere else" {
@@ -51,8 +46,9 @@ test "so is an actual amount below them, which is a plant's total anywhere else"
   tab = open_beside(line, :below)
   expect figures(tab)[2] == "24 gal" and tab.count(css(".question")) == 0
 
-  paste_correction(tab, "{on_target}\nWater added on site\n{line}")
-  expect is_held(tab) and quoted(tab) == ["Water added on site", line.words().list().join(" ")]
+  paste_correction(tab, "{ticket_a}\nWater added on site\n{line}")
+  expect is_held_at(tab, "0.417")
+    and quoted(tab) == ["Water added on site", line.words().list().join(" ")]
   tab.click("Count as water added later, line 10")
   expect headline(tab) == "Outside limits" and figures(tab) == ["0.459", "0.450", "6 gal"]
 }
@@ -83,8 +79,8 @@ test "added water that's left out is asked about again on the next truck, and th
   left_out = findings(tab)
 
   tab.click("Next truck")
-  tab.paste("Ticket text", "{on_target.replace("1042", "1043")}\n{line}")
-  expect is_held(tab) and quoted(tab) == [line]
+  tab.paste("Ticket text", "{ticket_a.replace("1042", "1043")}\n{line}")
+  expect is_held_at(tab, "0.417") and quoted(tab) == [line]
   expect left_out == ["Up to 24 gal more water may be added.", "You left out 1 row with figures."]
 }
 
@@ -102,29 +98,29 @@ test "a limit, or an amount that's in doubt, is asked about and can't be counted
     "Hot water: target 9 gal, actual 9 gal, added 30 gal",
   )
   tab = open_beside(line, :below)
-  expect is_held(tab) and quoted(tab) == [line]
+  expect is_held_at(tab, "0.417") and quoted(tab) == [line]
   expect tab.texts(css(".row-question button, .row-question select")) == ["Leave out"]
 }
 
 test "added water doesn't take its unit from the table's heading" {
-  in_pounds = on_target.replace("Actual      ", "Actual (lb) ")
+  in_pounds = ticket_a.replace("Actual      ", "Actual (lb) ")
   tab = open_with("{in_pounds}\nWater added on site: 30")
-  expect is_held(tab)
+  expect is_held_at(tab, "0.417")
   tab.click("Water added on site in gal")
   expect figures(tab) == ["0.459", "0.450", "6 gal"]
 }
 
 test "the amount is told from a slump on the same line, and is confirmed" {
   tab = open_beside("Water added to reach 5 in slump: 10 gal", :below)
-  expect is_held(tab)
-    and tab.texts(css(".asked")) == ["Is 10 gal what actually went in, and on no other line?"]
+  expect is_held_at(tab, "0.417")
+    and asked(tab) == ["Is 10 gal what actually went in, and on no other line?"]
   tab.click("Count as water added later, line 9")
   expect headline(tab) == "Within limits" and figures(tab) == ["0.431", "0.450", "14 gal"]
 }
 
 test "one figure under its caption can be counted, in the caption's unit" {
   tab = open_beside("Water Added (gal)\n30", each(Place.above, Place.below))
-  expect tab.texts(css(".asked")) == ["Is 30 gal what actually went in, and on no other line?"]
+  expect asked(tab) == ["Is 30 gal what actually went in, and on no other line?"]
   tab.click(css(".row-question .primary", text: "Count as water added later"))
   expect figures(tab) == ["0.459", "0.450", "6 gal"]
 }
@@ -138,7 +134,7 @@ test "of several figures under a caption none is counted, and she enters the wat
 }
 
 test "water that's told of twice is asked about, even under a label that's remembered" {
-  (again, asked) = each(
+  (again, question) = each(
     ("Gallons added on job: 10", "Line 9 has the same amount. Is this more, or the same again?"),
     ("Total water added: 14 gal", "Is 14 gal what actually went in, and on no other line?"),
   )
@@ -148,9 +144,9 @@ test "water that's told of twice is asked about, even under a label that's remem
 
   tab.paste(
     "Ticket text",
-    "{on_target.replace("1042", "1043")}\nWater added on site: 10 gal\nWater in drum: 4 gal\n{again}",
+    "{ticket_a.replace("1042", "1043")}\nWater added on site: 10 gal\nWater in drum: 4 gal\n{again}",
   )
-  expect figures(tab) == ["0.436", "0.450", "–"] and tab.texts(css(".asked")) == [asked]
+  expect figures(tab) == ["0.436", "0.450", "–"] and asked(tab) == [question]
   tab.click("Leave out line 11")
   expect figures(tab) == ["0.436", "0.450", "10 gal"]
 }

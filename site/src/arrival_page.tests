@@ -1,6 +1,9 @@
 import test_tabs { BrowserTab, css }
-import ./page_helpers { figures, findings, headline, paste_over, retype, select_in_box }
-import ./pour_helpers { entries, open_pour, open_three_trucks, three_trucks, ticket_a, ticket_c }
+import ./page_helpers {
+  asks_only_whose, empty_box, figures, headline, paste_over, retype, select_in_box,
+}
+import ./pour_helpers { entries, open_pour, open_three_trucks, three_trucks }
+import ./sample_tickets { reprint, ticket_a, ticket_c }
 
 with test_tabs
 
@@ -16,7 +19,7 @@ test "a logged truck's text opens that truck with a notice, by every route" {
   match each(Route.all) {
     :over => {}
     :next_truck => tab.click("Next truck")
-    :emptied => tab.type("Ticket text", "")
+    :emptied => empty_box(tab)
     :over_words => tab.type("Ticket text", "hello")
     :in_example => tab.click("Wet sand")
   }
@@ -30,7 +33,7 @@ test "beside another truck's text, it's asked about, and can still be that logge
   tab = open_three_trucks()
   tab.paste("Ticket text", "\n{ticket_a}")
   paste_over(tab, ticket_a)
-  expect is_asking(tab) and entries(tab)[..3] == three_trucks
+  expect asks_only_whose(tab) and entries(tab)[..3] == three_trucks
   tab.click("Same truck as load 1")
   expect entries(tab) == three_trucks and figures(tab) == ["0.445", "0.450", "4 gal"]
 }
@@ -47,7 +50,7 @@ test "water that's typed before the ticket is pasted is added to that truck's" {
 test "but water that's typed for another truck isn't, even with its box emptied" {
   tab = open_three_trucks()
   tab.click("Open 1043")
-  tab.type("Ticket text", "")
+  empty_box(tab)
   tab.type("Added on site", "3")
   tab.paste("Ticket text", ticket_a)
   expect entries(tab)[0] == three_trucks[0] and entries(tab)[1].contains("| 3 gal |")
@@ -89,33 +92,24 @@ test "a logged text that's pasted opens its truck even if one line differs, but 
   expect tab.value("Ticket text") == unnumbered and entries(tab).size == 2
 }
 
-const reprinted = ticket_a.replace("250 gal", "251 gal")
-
-fn is_asking(tab: BrowserTab) -> Bool {
-  headline(tab) == "Can’t pass yet"
-    and figures(tab)[2] == "–"
-    and findings(tab) == ["Say whether this is a truck that’s already in the log, or another."]
-    and tab.is_visible("Another truck")
-}
-
 fn open_asking() -> BrowserTab {
   tab = open_three_trucks()
   if each(false, true) { tab.click("Next truck") }
-  paste_over(tab, reprinted)
+  paste_over(tab, reprint)
   tab
 }
 
 test "with only its number the same, the same truck takes the text as a correction" {
   tab = open_asking()
   tab.reload()
-  expect is_asking(tab)
+  expect asks_only_whose(tab)
   tab.click("Same truck as load 1")
-  expect figures(tab) == ["0.446", "0.450", "3 gal"] and tab.value("Ticket text") == reprinted
+  expect figures(tab) == ["0.446", "0.450", "3 gal"] and tab.value("Ticket text") == reprint
   expect entries(tab)
     == ["1042 | Within limits | 0.446 | 0.450 | 20 gal | 3 gal left"] + three_trucks[1..]
 
   tab.click("Undo")
-  expect is_asking(tab) and entries(tab)[..3] == three_trucks
+  expect asks_only_whose(tab) and entries(tab)[..3] == three_trucks
 }
 
 test "another truck gets its own entry, and a third such ticket may be either" {
@@ -131,7 +125,7 @@ test "another truck gets its own entry, and a third such ticket may be either" {
   expect figures(tab)[2] == "22 gal"
 
   tab.click("Next truck")
-  tab.paste("Ticket text", reprinted.replace("251 gal", "253 gal"))
+  tab.paste("Ticket text", reprint.replace("251 gal", "253 gal"))
   expect tab.is_visible("Same truck as load 1")
   tab.click("Same truck as load 4")
   expect entries(tab)
@@ -143,12 +137,12 @@ test "the question waits if she leaves it or erases the ticket, and no water is 
   tab = open_asking()
   tab.type("Added on site", "2")
   retype(tab, "Ticket 1", "")
-  tab.type("Ticket text", "")
+  empty_box(tab)
   expect entries(tab)[3].contains("Can’t pass yet")
-  tab.paste("Ticket text", reprinted)
+  tab.paste("Ticket text", reprint)
   tab.click("Open 1043")
-  paste_over(tab, reprinted)
-  expect is_asking(tab)
+  paste_over(tab, reprint)
+  expect asks_only_whose(tab)
   tab.click("Same truck as load 1")
   expect entries(tab)
     == ["1042 | Within limits | 0.449 | 0.450 | 22 gal | 1 gal left"] + three_trucks[1..]
@@ -166,11 +160,11 @@ test "the same truck keeps its answers about the lines that didn't change" {
 test "a number that's corrected into a logged one asks too, until it's corrected out of it" {
   set_time_limit(120s)
   tab = open_three_trucks()
-  paste_over(tab, reprinted.replace("1042", "104"))
+  paste_over(tab, reprint.replace("1042", "104"))
   select_in_box(tab, "104")
   tab.press("right")
   tab.press("2")
-  expect is_asking(tab)
+  expect asks_only_whose(tab)
   tab.press("5")
   expect figures(tab)[2] == "23 gal" and entries(tab).size == 4
 }

@@ -1,6 +1,7 @@
 // Reads the bucket's geometry back, for loads that stretch it in different ways.
 import test_tabs { BrowserTab, css }
-import ./page_helpers { number_of, open_with, plain_ticket }
+import ./page_helpers { number_of, open_with }
+import ./sample_tickets { plain_ticket }
 
 with test_tabs
 

@@ -1,5 +1,6 @@
 import test_tabs { BrowserTab, css }
-import ./page_helpers { figures, findings, headline, number_of, open_with, plain_ticket }
+import ./page_helpers { figures, findings, headline, number_of, open_with }
+import ./sample_tickets { plain_ticket }
 
 with test_tabs
 

@@ -1,8 +1,7 @@
 import test_tabs { BrowserTab, css, open_tab }
 import ./page_helpers { figures, headline, paste_over }
-import ./pour_helpers {
-  entries, open_three_trucks, ratio_field, three_trucks, ticket_a, ticket_b, ticket_c,
-}
+import ./pour_helpers { entries, open_three_trucks, ratio_field, three_trucks }
+import ./sample_tickets { reprint, ticket_a, ticket_b, ticket_c }
 
 with test_tabs
 
@@ -73,7 +72,7 @@ test "Undo is withdrawn once a truck has come that it would drop or double" {
 
 test "a truck that's being asked about gets no pass from its namesake's removal" {
   tab = open_three_trucks()
-  paste_over(tab, ticket_a.replace("250 gal", "251 gal"))
+  paste_over(tab, reprint)
   tab.click(css("#log tbody tr:first-child .remove"))
   expect names(tab) == ["1043", "1044", "1042"] and headline(tab) == "Can’t pass yet"
   tab.click("Another truck")

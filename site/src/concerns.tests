@@ -1,12 +1,6 @@
 // Follows unlikely dryness to the verdict.
-import ./draw_helpers { project }
-import ./page_helpers { plain_ticket }
-import ./review { Review }
-import ./ticket
-
-fn reviewed(text: Str, given: answers.Answers = project()) -> Review {
-  review.of(ticket.read(text), given)
-}
+import ./draw_helpers { project, reviewed }
+import ./sample_tickets { plain_ticket }
 
 test "bone-dry sand, or stone that would soak up a great deal, gets no allowance unasked" {
   text = each(

@@ -1,15 +1,12 @@
 import test_tabs { BrowserTab, css }
 import ./page_helpers {
-  figures, findings, headline, open_with, paste_correction, paste_over, plain_ticket,
+  asked, empty_box, figures, findings, headline, is_held, open_with, paste_correction, paste_over,
 }
+import ./sample_tickets { plain_ticket }
 
 with test_tabs
 
 const by_rows = "Go by the rows for this truck, line 9"
-
-fn is_held(tab: BrowserTab) -> Bool {
-  headline(tab) == "Can’t pass yet" and figures(tab)[2] == "–" and tab.count(css(".open")) == 1
-}
 
 test "a higher total shows both amounts, and going by the rows changes no sum" {
   (line, amounts) = each(
@@ -20,7 +17,7 @@ test "a higher total shows both amounts, and going by the rows changes no sum" {
   tab = open_with("{plain_ticket}\n{line}")
   expect is_held(tab) and tab.texts(css(".question code")) == [line]
   expect findings(tab) == ["The plant’s total on line 9 is more water than the rows come to."]
-  expect tab.texts(css(".asked"))[0].starts_with("The plant’s total is {amounts}")
+  expect asked(tab)[0].starts_with("The plant’s total is {amounts}")
 
   tab.click(by_rows)
   expect headline(tab) == "Within limits" and figures(tab) == ["0.417", "0.450", "24 gal"]
@@ -57,7 +54,7 @@ test "a footer gives away a lost row, and going by the rows lapses if either amo
   rows = plain_ticket.lines().filter(line => not line.starts_with("SAND")).join("\n")
   text = "{rows}\nDesign 310.0 gl   Actual 298.0 gl   To Add: 12.0 gl"
   tab = open_with(text)
-  expect is_held(tab) and tab.texts(css(".asked"))[0].contains("the rows come to 229.4 gal")
+  expect is_held(tab) and asked(tab)[0].contains("the rows come to 229.4 gal")
   tab.click("Go by the rows for this truck, line 8")
   expect figures(tab) == ["0.319", "0.450", "94 gal"]
 
@@ -82,7 +79,7 @@ test "dry sand is confirmed for one truck, and the sums are then as printed" {
   text = plain_ticket.replace("6.0%", "0.0%")
   tab = open_with(text)
   expect is_held(tab)
-    and tab.texts(css(".asked"))[0]
+    and asked(tab)[0]
       .starts_with("At 0% total moisture, 1.5% absorption, this sand has no free water.")
   tab.click(sand_is_right)
   tab.reload()
@@ -126,13 +123,13 @@ test "confirmations wait in an emptied box for their own ticket, and no other" {
   tab.click(sand_is_right)
   tab.click(by_rows)
   for _ in 0..each(0, 5) { tab.press_in("Ticket text", "backspace") }
-  tab.type("Ticket text", "")
+  empty_box(tab)
   tab.type("Added on site", "10")
   tab.reload()
   tab.paste("Ticket text", text)
   expect figures(tab)[2] == "109 gal"
 
-  tab.type("Ticket text", "")
+  empty_box(tab)
   tab.paste("Ticket text", text.replace("1042", "1043"))
   expect figures(tab)[2] == "–" and tab.count(css(".open")) == 2
 }

@@ -1,14 +1,11 @@
 import test_tabs { BrowserTab, css }
 import ./page_helpers { figures, headline, paste_over }
-import ./pour_helpers { entries, open_pour, open_three_trucks, three_trucks, ticket_a, ticket_b }
+import ./pour_helpers { decisions, entries, notes, open_pour, open_three_trucks, three_trucks }
+import ./sample_tickets { ticket_a, ticket_b }
 
 with test_tabs
 
 const flag = "Accepted, but not within limits"
-
-fn decisions(tab: BrowserTab) -> List<Text> { tab.texts(css("#log tbody td:nth-child(8)")) }
-
-fn notes(tab: BrowserTab) -> List<Text> { tab.texts(css("#log tbody td:nth-child(9)")) }
 
 test "a truck that she accepted earlier is flagged once it's outside its limits" {
   tab = open_pour()

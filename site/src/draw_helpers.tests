@@ -1,7 +1,7 @@
 // What's shared by the tests that draw a line and put it into a sound ticket.
 import ./answers { Answers }
-import ./page_helpers { plain_ticket }
 import ./review { Review }
+import ./sample_tickets { plain_ticket }
 import ./ticket
 
 pub fn project() -> Answers {
@@ -13,11 +13,15 @@ pub fn project() -> Answers {
 
 pub fn pick(choices: [Str], draw: u16) -> Text { choices[Int(draw) % choices.size] }
 
+pub fn reviewed(text: Str, given: Answers = project()) -> Review {
+  review.of(ticket.read(text), given)
+}
+
 // The text goes above the ticket, below it, or between any two of its lines.
-pub fn reviewed(text: Str, place: u16, given: Answers = project()) -> Review {
+pub fn reviewed_with(text: Str, place: u16, given: Answers = project()) -> Review {
   var all: List<Text> = plain_ticket.lines().map(line => Text(line))
   all.insert(Int(place) % (all.size + 1), text)
-  review.of(ticket.read(all.join("\n")), given)
+  reviewed(all.join("\n"), given: given)
 }
 
 pub const other_facts = [

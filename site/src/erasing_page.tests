@@ -1,8 +1,8 @@
-import csv
 import json
 import test_tabs { BrowserTab }
-import ./page_helpers { figures, hold_backspace, retype, select_in_box }
-import ./pour_helpers { entries, offers, open_pour, sand_field, ticket_a, ticket_c }
+import ./page_helpers { empty_box, figures, hold_backspace, retype, select_in_box }
+import ./pour_helpers { entries, entries_in_file, offers, open_pour, sand_field }
+import ./sample_tickets { ticket_a, ticket_c }
 
 with test_tabs
 
@@ -25,13 +25,12 @@ test "a ticket that's erased in steps is logged with its correction" {
     hold_backspace(tab)
   } else {
     delete_lower_half(tab)
-    tab.type("Ticket text", "")
+    empty_box(tab)
   }
 
   tab.paste("Ticket text", ticket_c)
   expect entries(tab)[0] == wet and offers(tab) == ["Use 9% from 1042"]
-  tab.click("Download log")
-  expect csv.rows(tab.downloads()[0].text(), ',')[1][..6].join(" | ") == wet
+  expect entries_in_file(tab)[0] == wet
   tab.reload()
   expect entries(tab)[0] == wet
   tab.click("Open 1042")

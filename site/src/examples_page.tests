@@ -1,6 +1,8 @@
 import test_tabs { BrowserTab, css, open_tab }
 import ./answers { Setting }
-import ./page_helpers { figures, findings, headline, open_with, plain_ticket }
+import ./page_helpers { empty_box, figures, findings, headline, open_with }
+import ./pour_helpers { ratio_field }
+import ./sample_tickets { plain_ticket, ticket_a }
 
 with test_tabs
 
@@ -55,22 +57,19 @@ test "playing with an example leaves her own truck alone" {
   expect figures(tab) == ["0.417", "0.450", "24 gal"]
 }
 
-const ratio = "Highest water-cement ratio"
-const on_target = plain_ticket.replace("1,000 lb", "1,020 lb")
-
 test "limits that she types on her first visit judge her ticket, and later examples leave them" {
   tab = open_tab("/")
-  tab.type(ratio, "0.42")
+  tab.type(ratio_field, "0.42")
   tab.type("Water tolerance", "0.5")
-  tab.paste("Ticket text", on_target)
+  tab.paste("Ticket text", ticket_a)
   expect headline(tab) == "Outside limits" and figures(tab)[..2] == ["0.417", "0.420"]
   expect findings(tab) == ["WATER is 0.80% under its target, beyond the 0.5% allowed."]
   expect tab.value("Added on site") == ""
 
   tab.click("Wet sand")
-  tab.type(ratio, "0.60")
+  tab.type(ratio_field, "0.60")
   tab.click("Back to my ticket")
-  expect tab.value(ratio) == "0.42"
+  expect tab.value(ratio_field) == "0.42"
 }
 
 type Route = button | paste | empty_then_paste | empty_then_type | another_example | reload | undo
@@ -78,13 +77,13 @@ type Route = button | paste | empty_then_paste | empty_then_type | another_examp
 fn leave_example(tab: BrowserTab, route: Route) {
   match route {
     :button => tab.click(css("#ticket-title + button"))
-    :paste => tab.paste("Ticket text", on_target)
+    :paste => tab.paste("Ticket text", ticket_a)
     :empty_then_paste => {
-      tab.type("Ticket text", "")
-      tab.paste("Ticket text", on_target)
+      empty_box(tab)
+      tab.paste("Ticket text", ticket_a)
     }
     :empty_then_type => {
-      tab.type("Ticket text", "")
+      empty_box(tab)
       tab.type("Ticket text", "T")
     }
     :another_example => {
@@ -106,7 +105,7 @@ test "by every route, just the limits that she typed and didn't have become her 
   tab.type("Cement tolerance", "1.5")
   tab.type("Aggregate tolerance", "")
   if route == :undo {
-    tab.paste("Ticket text", on_target)
+    tab.paste("Ticket text", ticket_a)
     tab.click("Next truck")
   }
 
@@ -130,7 +129,7 @@ test "a label that she explains in an example stays there" {
   tab = open_tab("/")
   tab.click("Cryptic labels")
   tab.click("Count as stone, line 6")
-  tab.type(ratio, "0.45")
-  tab.paste("Ticket text", on_target.replace("STONE", "CA-67"))
-  expect findings(tab)[0] == "1 row is unrecognized." and tab.value(ratio) == "0.45"
+  tab.type(ratio_field, "0.45")
+  tab.paste("Ticket text", ticket_a.replace("STONE", "CA-67"))
+  expect findings(tab)[0] == "1 row is unrecognized." and tab.value(ratio_field) == "0.45"
 }

@@ -1,7 +1,6 @@
 // Draws tickets that have a second amount on a line, and follows each to the load's verdict.
-import ./draw_helpers { pick, project }
+import ./draw_helpers { pick, project, reviewed }
 import ./review { Review }
-import ./ticket
 
 type Spacing = aligned | right_aligned | single | double | tabs | bars | semicolons
 
@@ -59,19 +58,19 @@ fn Table.text(self, columns: [List<Text>]) -> Text {
 }
 
 // She fills in any moisture that the layout hides, so that only the water can hold a load back.
-fn reviewed(text: Str) -> Review {
+fn with_moistures(text: Str) -> Review {
   var given = project()
   given.project.absorptions = Map.of(["sand", "stone"], label => (Text(label), "1.5"))
-  for line in review.of(ticket.read(text), given).lines {
+  for line in reviewed(text, given: given).lines {
     given.load.moistures[line.key] = if line.entry.label == "SAND" { "6" } else { "0.5" }
   }
 
-  review.of(ticket.read(text), given)
+  reviewed(text, given: given)
 }
 
 // The text tells of 30 gal more than the sound load has.
 fn expect_counted_or_asked(text: Str) {
-  checked = reviewed(text)
+  checked = with_moistures(text)
   is_asked = checked.judgment.allowance is none and checked.lines.any(it => it.is_unrecognized())
   expect (text, is_asked or checked.judgment.allowance == :over_by(5)) == (text, true)
 }
@@ -81,15 +80,16 @@ test "the plant's workings ask nothing, however the table is spaced" (drawn: Tab
 
   // With single spaces, "Gallons" can't be told from the unit of the column before it.
   if drawn.spacing == :single and text.contains("Gallons") { return }
-  expect (text, reviewed(text).judgment.allowance) == (text, :remaining(25))
+  expect (text, with_moistures(text).judgment.allowance) == (text, :remaining(25))
 }
 
 test "nor does the water's weight in another unit, but a second batch of the same size does" {
   text = Table { spacing: each(:aligned, :single), working: none, is_working_last: false }.text(
     sound_columns
   )
-  expect reviewed(text.replace("250 gal", "250 gal (2085 lb)")).judgment.allowance == :remaining(25)
-  expect reviewed(text.replace("250 gal", "250 gal (250 gal)")).judgment.allowance is none
+  expect with_moistures(text.replace("250 gal", "250 gal (2085 lb)")).judgment.allowance
+    == :remaining(25)
+  expect with_moistures(text.replace("250 gal", "250 gal (250 gal)")).judgment.allowance is none
 }
 
 const other_names = [
@@ -120,8 +120,8 @@ test "so is water that's written beside a row's weight" (drawn: Table, amount: u
 test "even if it's less than the row's variance" {
   drawn = Table { spacing: each(Spacing.all), working: 1, is_working_last: each(false, true) }
   text = drawn.text(drawn.columns()).replace("248 gal", "243 gal").replace("+2 gal", "+7 gal")
-  expect reviewed(text).judgment.allowance == :remaining(25)
-  expect reviewed(text.replace("250 gal", "250 gal +4 gal")).judgment.allowance is none
+  expect with_moistures(text).judgment.allowance == :remaining(25)
+  expect with_moistures(text.replace("250 gal", "250 gal +4 gal")).judgment.allowance is none
 }
 
 const later_labels = [
@@ -167,12 +167,12 @@ test "so is an amount in a later statement, unless it's plainly the plant's own"
   expect_counted_or_asked(text + each("Then: 10 gal", "Slump adjust: 10 gal", "Total: 30 gal"))
 
   own = each("Trim Water: 1 gl", "Adjust Water: 2 gl", "Total water: 300 gal", "Total: 0 gal")
-  expect (text + own, reviewed(text + own).judgment.allowance) == (text + own, :remaining(5))
+  expect (text + own, with_moistures(text + own).judgment.allowance) == (text + own, :remaining(5))
 }
 
 test "a row that's set out as the others are is counted at its actual weight" (spacing: Spacing) {
   row = spacing.line([each("SITE WATER", "WASH WATER", "WATER ADDED"), "15.2 gal", "15 gal"])
   drawn = Table { spacing, working: none, is_working_last: false }
   text = "{drawn.text(sound_columns)}\n{row}"
-  expect (text, reviewed(text).judgment.allowance) == (text, :remaining(10))
+  expect (text, with_moistures(text).judgment.allowance) == (text, :remaining(10))
 }

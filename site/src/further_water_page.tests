@@ -1,20 +1,9 @@
 // The owner's cases of a second amount on a line. Ticket A leaves 24 gal, and 30 more are too many.
 import test_tabs { BrowserTab, css }
-import ./page_helpers { figures, headline, open_with }
-import ./pour_helpers { ticket_a }
+import ./page_helpers { asked, figures, is_held, open_with }
+import ./sample_tickets { ticket_a, with_column }
 
 with test_tabs
-
-// A with a last column, which has these cells on the sand's and the water's rows.
-fn with_column(name: Str, water: Str, sand: Str = "") -> Text {
-  all = ticket_a.lines()
-  cells = ["", name, "", "", sand, "", water, ""]
-  List.filled_by(all.size, at => all[at].pad_end(66) + cells[at]).join("\n")
-}
-
-fn is_asked(tab: BrowserTab) -> Bool {
-  headline(tab) == "Can’t pass yet" and figures(tab)[2] == "–" and tab.count(css(".asked")) == 1
-}
 
 test "a second amount of water or ice on a line is asked about" {
   set_time_limit(120s)
@@ -26,7 +15,8 @@ test "a second amount of water or ice on a line is asked about" {
     "{ticket_a}\nWater added on site:  10 gal  20 gal",
     "{ticket_a}\nWater added on site: 10 gal; 10 gal; 10 gal",
   )
-  expect is_asked(open_with(text))
+  tab = open_with(text)
+  expect is_held(tab) and asked(tab).size == 1
 }
 
 test "a zero, the plant's workings and a row's target ask nothing" {

@@ -1,6 +1,7 @@
 import test_tabs { BrowserTab, css, open_tab, wait }
-import ./page_helpers { open_with, paste_over, plain_ticket }
-import ./pour_helpers { entries, open_pour, ticket_b }
+import ./page_helpers { open_with, paste_over }
+import ./pour_helpers { entries, open_pour }
+import ./sample_tickets { plain_ticket, ticket_b }
 
 with test_tabs
 

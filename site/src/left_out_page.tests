@@ -1,6 +1,7 @@
 import test_tabs { BrowserTab, css }
-import ./page_helpers { figures, findings, headline, paste_over }
-import ./pour_helpers { entries, open_pour, remarks, ticket_a }
+import ./page_helpers { figures, findings, headline, paste_over, quoted }
+import ./pour_helpers { entries, open_pour, remarks }
+import ./sample_tickets { ticket_a }
 
 with test_tabs
 
@@ -10,8 +11,7 @@ const with_reclaim =
   "{ticket_a.replace("Target      Actual      ", "Target (lb) Actual (lb) ")}\n{reclaim}"
 
 fn asks_about_row(tab: BrowserTab) -> Bool {
-  headline(tab) == "Can’t pass yet"
-    and tab.texts(css(".row-question code")) == ["RECLAIM 250 250 MAN"]
+  headline(tab) == "Can’t pass yet" and quoted(tab) == ["RECLAIM 250 250 MAN"]
 }
 
 test "a row that can't be read is left out of one truck alone, and its verdict and entry say so" {

@@ -1,16 +1,9 @@
-import csv
 import test_tabs { BrowserTab }
-import ./page_helpers { paste_over }
-import ./pour_helpers { open_pour, open_three_trucks, three_trucks, ticket_a, ticket_b }
+import ./page_helpers { empty_box, paste_over }
+import ./pour_helpers { downloaded, entries_in_file, open_pour, open_three_trucks, three_trucks }
+import ./sample_tickets { ticket_a, ticket_b }
 
 with test_tabs
-
-fn downloaded(tab: BrowserTab) -> List<List<Text>> {
-  tab.click("Download log")
-  file = tab.downloads().last() else panic("it should have been downloaded")
-  expect file.name == "pour-log.csv" and file.text().starts_with("\u{feff}")
-  csv.rows(file.text(), ',')
-}
 
 test "the file has a heading, and each truck's figures, flag, note and reasons" {
   tab = open_pour()
@@ -32,10 +25,9 @@ test "the file has a heading, and each truck's figures, flag, note and reasons" 
 
 test "it has her own trucks as the page lists them, even from an example or an emptied box" {
   tab = open_three_trucks()
-  if each(false, true) { tab.click("Too wet") } else { tab.type("Ticket text", "") }
-  rows = downloaded(tab)
-  expect rows[1..].map(row => row[..6].join(" | ")) == three_trucks
-  expect rows[3][9] == "The moisture figures for SAND are incomplete."
+  if each(false, true) { tab.click("Too wet") } else { empty_box(tab) }
+  expect entries_in_file(tab) == three_trucks
+  expect downloaded(tab)[3][9] == "The moisture figures for SAND are incomplete."
 }
 
 test "a spreadsheet can't run a note, split it or change a ticket's number" {

@@ -2,12 +2,10 @@ import json
 import test_tabs { css, open_tab }
 import ./answers { Load }
 import ./draw_helpers { project }
-import ./page_helpers { figures, headline, paste_over }
+import ./page_helpers { empty_box, figures, headline, paste_over }
 import ./pour { Log }
-import ./pour_helpers {
-  entries, numbered, open_pour, open_three_trucks, remarks, summary, three_trucks, ticket_a,
-  ticket_b, ticket_c,
-}
+import ./pour_helpers { entries, open_pour, open_three_trucks, remarks, summary, three_trucks }
+import ./sample_tickets { numbered, ticket_a, ticket_b, ticket_c }
 import ./truck { Truck }
 
 with test_tabs
@@ -95,7 +93,7 @@ test "an entry says what its verdict rests on, and the drum's water isn't the si
 
 test "an emptied box keeps its entry, which brings the ticket back" {
   tab = open_three_trucks()
-  tab.type("Ticket text", "")
+  empty_box(tab)
   tab.reload()
   expect entries(tab) == three_trucks
   tab.click("Open 1044")

@@ -1,19 +1,19 @@
 // Draws two trucks' tickets from one plant, and the ways that she might get from one to the other.
-import ./draw_helpers { pick, project }
-import ./page_helpers { plain_ticket }
+import ./draw_helpers { pick, project, reviewed }
 import ./review { Review }
+import ./sample_tickets { plain_ticket }
 
 // The sand has no moisture, and the last line is held until she counts it or leaves it out.
 const first_ticket = "{plain_ticket.replace("6.0%", "    ")}\nGallons added on job: 30 (driver)"
 
-fn reviewed(load: Load) -> Review {
-  review.of(ticket.read(load.ticket), answers.Answers { ..project(), load })
+fn review_of(load: Load) -> Review {
+  reviewed(load.ticket, given: answers.Answers { ..project(), load })
 }
 
 fn answered(text: Str) -> Load {
   var given = project()
   given.load = Load { ticket: text, in_drum: "2", on_site: "10", has_confirmed_columns: true }
-  for line in reviewed(given.load).lines {
+  for line in review_of(given.load).lines {
     if line.is_unrecognized() { lines.choose(edit given, line, :leave_out) }
     if line.ingredient()?.lacks_moisture() == true { given.load.moistures[line.key] = "6" }
   }
@@ -66,10 +66,10 @@ fn with_other_weights(text: Str, changes: [Bool; 5]) -> Text {
 }
 
 fn is_asked_afresh(load: Load) -> Bool {
-  reviewed(load).judgment.doubts == [:unrecognized_rows(1), :no_moisture("SAND")]
+  review_of(load).judgment.doubts == [:unrecognized_rows(1), :no_moisture("SAND")]
 }
 
-expect reviewed(answered(first_ticket)).judgment.allowance == :remaining(12)
+expect review_of(answered(first_ticket)).judgment.allowance == :remaining(12)
 
 const number_styles = ["Ticket ", "TICKET NO. ", "Ticket#", "Plant 3   Batch ticket: "]
 
@@ -129,8 +129,8 @@ test "a remark that she has counted stays counted when it's cut out and put back
   text = "{plain_ticket}\nTrim water: 5 gal\nSigned: Sam"
   var given = project()
   given.load.ticket = text
-  lines.choose(edit given, reviewed(given.load).lines[8], :count_as(:added_water))
-  expect reviewed(after_edits(given.load, [plain_ticket, text])).judgment.allowance
+  lines.choose(edit given, review_of(given.load).lines[8], :count_as(:added_water))
+  expect review_of(after_edits(given.load, [plain_ticket, text])).judgment.allowance
     == :remaining(19)
 }
 

@@ -1,6 +1,6 @@
 import ./answers { Load }
 import ./draw_helpers { project }
-import ./pour_helpers { numbered, ticket_a, ticket_c }
+import ./sample_tickets { numbered, ticket_a, ticket_c }
 import ./truck { Truck }
 import ./units { Number }
 

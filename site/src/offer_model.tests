@@ -1,7 +1,8 @@
 // Draws a day of trucks that lack their sand's moisture, and follows it with a plain list.
 import test_tabs { BrowserTab }
 import ./page_helpers { paste_over }
-import ./pour_helpers { entries, numbered, offers, open_pour, remarks, sand_field }
+import ./pour_helpers { entries, offers, open_pour, remarks, sand_field }
+import ./sample_tickets { numbered }
 
 with test_tabs
 

@@ -1,9 +1,9 @@
-import csv
 import test_tabs { BrowserTab, css, open_tab }
-import ./page_helpers { figures, findings, headline, paste_correction, paste_over, select_in_box }
-import ./pour_helpers {
-  entries, numbered, offers, open_pour, remarks, sand_field, ticket_a, ticket_c, ticket_d,
+import ./page_helpers {
+  empty_box, figures, findings, headline, paste_correction, paste_over, select_in_box,
 }
+import ./pour_helpers { entries, offers, open_pour, remarks, remarks_in_file, sand_field }
+import ./sample_tickets { numbered, ticket_a, ticket_c, ticket_d }
 
 with test_tabs
 
@@ -11,11 +11,6 @@ fn open_after(texts: [Text]) -> BrowserTab {
   tab = open_pour()
   for text in texts { paste_over(tab, text) }
   tab
-}
-
-fn remarks_in_file(tab: BrowserTab) -> List<Text> {
-  tab.click("Download log")
-  csv.rows(tab.downloads()[0].text(), ',')[1..].map(row => row[6])
 }
 
 fn open_borrowed() -> BrowserTab {
@@ -183,7 +178,7 @@ test "the remark is only there while the figure is used" {
 test "it outlasts an emptied box, another row's correction, and a new name for the earlier truck" {
   set_time_limit(120s)
   tab = open_borrowed()
-  tab.type("Ticket text", "")
+  empty_box(tab)
   expect remarks(tab) == ["", from_a]
   tab.paste("Ticket text", "{ticket_c.replace("250 gal", "251 gal")}\nDriver: Sam\nSlump: 4 in")
   tab.click("Same truck as load 2")
@@ -202,14 +197,14 @@ test "a spreadsheet can't run a remark that begins with a row's label" {
 }
 
 // Leaves C in the log, and has the page ask whether a reprint of it is the same truck.
-fn reprint(tab: BrowserTab) {
+fn paste_reprint_of_c(tab: BrowserTab) {
   tab.click("Next truck")
   tab.paste("Ticket text", ticket_c.replace("Truck 7", "Truck 8"))
 }
 
 test "a figure that she takes while the page asks goes to the same truck, with its remark" {
   tab = open_after([ticket_a, ticket_c])
-  reprint(tab)
+  paste_reprint_of_c(tab)
   tab.click("Use 6% from 1042")
   tab.click("Same truck as load 2")
   expect entries(tab) == [within(1042), within(1044)] and remarks(tab) == ["", from_a]
@@ -217,7 +212,7 @@ test "a figure that she takes while the page asks goes to the same truck, with i
 
 test "one that she types then ends the remark, and the truck's own figure keeps it" {
   tab = open_borrowed()
-  reprint(tab)
+  paste_reprint_of_c(tab)
   is_typed = each(false, true)
   if is_typed { tab.type(sand_field, "7") } else { tab.click("Use 6% from 1044") }
   tab.click("Same truck as load 2")

@@ -1,8 +1,7 @@
 import test_tabs { BrowserTab, css }
 import ./page_helpers { figures, headline, paste_over }
-import ./pour_helpers {
-  entries, numbered, open_pour, open_three_trucks, ratio_field, three_trucks, ticket_a, ticket_b,
-}
+import ./pour_helpers { entries, open_pour, open_three_trucks, ratio_field, three_trucks }
+import ./sample_tickets { numbered, ticket_a, ticket_b }
 
 with test_tabs
 

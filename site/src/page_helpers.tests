@@ -1,22 +1,5 @@
+// Works the page as she would, and reads back the open truck.
 import test_tabs { BrowserTab, css, open_tab }
-
-// Worked by hand, at 8.34 lb to the gallon:
-//   sand    13,780 / 1.06 = 13,000 dry, 195 absorbed, 585 free    70.14 gal
-//   stone   18,090 / 1.005 = 18,000 dry, 90 absorbed, 180 thirst  -21.58 gal
-//   water   250 gal = 2,085 lb
-//   air     128 oz = 8.34 lb                                      1.00 gal
-// That's 2,498.34 lb, or 299.56 gal, on 6,000 lb of cement and ash, which is 0.4164. A ratio of
-// 0.45 allows 2,700 lb, or 323.74 gal, and leaves 24.18 gal.
-pub const plain_ticket = """
-  Ticket 1042   Truck 7
-  Material    Target      Actual      Total moisture   Absorption
-  CEMENT      5,000 lb    4,980 lb
-  FLY ASH     1,000 lb    1,020 lb
-  SAND        13,700 lb   13,780 lb   6.0%             1.5%
-  STONE       18,200 lb   18,090 lb   0.5%             1.5%
-  WATER       252 gal     250 gal
-  AIR         128 oz      128 oz
-  """
 
 // Opens the page with a ticket, a ratio of 0.45, and room for the fly ash's 2% departure.
 pub fn open_with(ticket_text: Str) -> BrowserTab {
@@ -58,6 +41,8 @@ pub fn retype(tab: BrowserTab, part: Str, keys: Str) {
   }
 }
 
+pub fn empty_box(tab: BrowserTab) { tab.type("Ticket text", "") }
+
 pub fn hold_backspace(tab: BrowserTab) {
   tab.press_in("Ticket text", "ctrl+a")
   tab.press("right")
@@ -70,6 +55,32 @@ pub fn findings(tab: BrowserTab) -> List<Text> { tab.texts(css(".findings li")) 
 
 // The ratio, its limit and the allowance.
 pub fn figures(tab: BrowserTab) -> List<Text> { tab.texts(css("#verdict dd")) }
+
+// The wording of the questions, and the lines that they quote.
+pub fn asked(tab: BrowserTab) -> List<Text> { tab.texts(css(".asked")) }
+
+pub fn quoted(tab: BrowserTab) -> List<Text> { tab.texts(css(".row-question code")) }
+
+fn has_no_verdict(tab: BrowserTab) -> Bool {
+  headline(tab) == "Can’t pass yet" and figures(tab)[2] == "–"
+}
+
+// The load has no pass or allowance, and one question is open.
+pub fn is_held(tab: BrowserTab) -> Bool { has_no_verdict(tab) and tab.count(css(".open")) == 1 }
+
+pub fn is_held_at(tab: BrowserTab, ratio: Str) -> Bool {
+  is_held(tab) and figures(tab)[0] == ratio and figures(tab)[1] == "0.450"
+}
+
+// The page asks "same truck or another?".
+pub fn asks_whose(tab: BrowserTab) -> Bool {
+  has_no_verdict(tab) and tab.is_visible("Another truck")
+}
+
+pub fn asks_only_whose(tab: BrowserTab) -> Bool {
+  asks_whose(tab)
+    and findings(tab) == ["Say whether this is a truck that’s already in the log, or another."]
+}
 
 pub fn number_of(tab: BrowserTab, selector: Str, attribute: Str) -> F64 {
   tab.attribute(css(selector), attribute)?.to_float() else panic("that should be a number")

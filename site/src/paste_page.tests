@@ -1,32 +1,17 @@
 // The owner's cases of a whole ticket that's pasted while a truck is open.
 import test_tabs { BrowserTab, css }
-import ./page_helpers { figures, headline, paste_over, retype }
-import ./pour_helpers { entries, numbered, open_pour, ticket_a, ticket_b }
+import ./page_helpers { asks_whose, empty_box, paste_over, retype }
+import ./pour_helpers { a_with_20_gal, decisions, entries, open_decided }
+import ./sample_tickets { numbered, reprint, ticket_a, ticket_b }
 
 with test_tabs
-
-fn open_decided(text: Str, gallons: Str, decision: Str) -> BrowserTab {
-  tab = open_pour()
-  tab.paste("Ticket text", text)
-  tab.type("Added on site", gallons)
-  tab.click(decision)
-  tab
-}
-
-fn decisions(tab: BrowserTab) -> List<Text> { tab.texts(css("#log tbody td:nth-child(8)")) }
-
-fn is_asking(tab: BrowserTab) -> Bool {
-  headline(tab) == "Can’t pass yet" and figures(tab)[2] == "–" and tab.is_visible("Another truck")
-}
-
-const accepted_a = "1042 | Within limits | 0.445 | 0.450 | 20 gal | 4 gal left"
 
 test "a ticket whose number is misread doesn't take the last truck's place" {
   address = "DELIVERY TICKET     1200 Quarry Road"
   tab = open_decided("{address}\n{ticket_b}", "10", "Rejected")
-  if each(false, true) { tab.type("Ticket text", "") }
+  if each(false, true) { empty_box(tab) }
   paste_over(tab, "{address}\n{ticket_a}")
-  expect is_asking(tab)
+  expect asks_whose(tab)
   tab.click("Another truck")
   expect entries(tab) == [
     "1200 | Outside limits | 0.472 | 0.450 | 10 gal | over by 16 gal",
@@ -51,7 +36,7 @@ test "a ticket that's pasted below the last leaves it in the log, as that's back
   tab.press_in("Ticket text", "ctrl+end")
   tab.press("enter")
   tab.paste("Ticket text", ticket_b)
-  expect is_asking(tab) and entries(tab)[0] == accepted_a
+  expect asks_whose(tab) and entries(tab)[0] == a_with_20_gal
 
   is_answered_first = each(false, true)
   if is_answered_first { tab.click("Another truck") }
@@ -61,15 +46,15 @@ test "a ticket that's pasted below the last leaves it in the log, as that's back
   if not is_answered_first { tab.click("Another truck") }
   expect tab.value("Ticket text") == ticket_b and decisions(tab) == ["Accepted", ""]
   expect entries(tab)
-    == [accepted_a, "1043 | Outside limits | 0.459 | 0.450 | 0 gal | over by 6 gal"]
+    == [a_with_20_gal, "1043 | Outside limits | 0.459 | 0.450 | 0 gal | over by 6 gal"]
 }
 
 test "other text with the open truck's number is asked about, and she can say either" {
   tab = open_decided(ticket_a, "20", "Accepted")
   if each(false, true) { tab.click("Wet sand") }
-  paste_over(tab, ticket_a.replace("250 gal", "251 gal"))
+  paste_over(tab, reprint)
   tab.reload()
-  expect is_asking(tab) and entries(tab)[0] == accepted_a
+  expect asks_whose(tab) and entries(tab)[0] == a_with_20_gal
   if each(false, true) {
     tab.click("Same truck as load 1")
     expect entries(tab) == ["1042 | Within limits | 0.446 | 0.450 | 20 gal | 3 gal left"]
@@ -77,7 +62,7 @@ test "other text with the open truck's number is asked about, and she can say ei
   } else {
     tab.click("Another truck")
     expect entries(tab)
-      == [accepted_a, "1042 | Within limits | 0.418 | 0.450 | 0 gal | 23 gal left"]
+      == [a_with_20_gal, "1042 | Within limits | 0.418 | 0.450 | 0 gal | 23 gal left"]
     expect decisions(tab) == ["Accepted", ""]
   }
 }
@@ -85,9 +70,9 @@ test "other text with the open truck's number is asked about, and she can say ei
 test "typing, pasting a figure or a line, and pasting the same text back ask nothing" {
   set_time_limit(120s)
   tab = open_decided(ticket_a, "20", "Accepted")
-  tab.type("Ticket text", "")
+  empty_box(tab)
   tab.paste("Ticket text", ticket_a)
-  expect entries(tab) == [accepted_a] and tab.count(css(".question")) == 0
+  expect entries(tab) == [a_with_20_gal] and tab.count(css(".question")) == 0
 
   row = "WATER       252 gal     250 gal"
   retype(tab, each("250", row), "")

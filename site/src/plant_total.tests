@@ -1,9 +1,9 @@
 // Follows a plant's own total of water to the verdict. The rows come to 299.56 gal.
-import ./draw_helpers { gaps, other_facts, pick, project, reviewed }
+import ./draw_helpers { gaps, other_facts, pick, project, reviewed_with }
 import ./review { Review }
 
 test "a load whose own total is well above its rows gets no allowance" {
-  expect reviewed("Total water: 360 gal", 8).judgment.allowance is none
+  expect reviewed_with("Total water: 360 gal", 8).judgment.allowance is none
 }
 
 // Each # is an amount.
@@ -48,7 +48,7 @@ fn DrawnTotal.text(self, excess: Int) -> Text {
 }
 
 fn has_plain_sums(checked: Review) -> Bool {
-  checked.judgment.account.water == reviewed("", 0).judgment.account.water
+  checked.judgment.account.water == reviewed_with("", 0).judgment.account.water
     and not checked.lines.any(line => line.is_unrecognized())
     and checked.lines.all(line => line.entry.totals.is_empty() or line.entry.row is none)
 }
@@ -59,7 +59,7 @@ test "a total asks exactly when it's over 3% above the rows, and is never offere
   is_higher: Bool,
 ) {
   text = drawn.text(if is_higher { 1 + Int(distance) } else { -Int(distance) })
-  checked = reviewed(text, drawn.place)
+  checked = reviewed_with(text, drawn.place)
   expect (text, checked.judgment.allowance is none) == (text, is_higher)
   expect (text, has_plain_sums(checked)) == (text, true)
 }
@@ -67,7 +67,7 @@ test "a total asks exactly when it's over 3% above the rows, and is never offere
 test "the water that she types doesn't make up the difference" (drawn: DrawnTotal, typed: u8) {
   var given = project()
   (given.load.in_drum, given.load.on_site) = ("{typed}", "10")
-  expect reviewed(drawn.text(1), drawn.place, given: given).judgment.allowance is none
+  expect reviewed_with(drawn.text(1), drawn.place, given: given).judgment.allowance is none
 }
 
 test "design figures, trims, ratios and other totals ask nothing, however high" (place: u16) {
@@ -80,7 +80,7 @@ test "design figures, trims, ratios and other totals ask nothing, however high" 
     "Load Total: 39,124 lb   Actual 39,124 lb",
     "Total water to add: 360 gal",
   )
-  expect (text, reviewed(text, place).judgment.allowance) == (text, :remaining(24))
+  expect (text, reviewed_with(text, place).judgment.allowance) == (text, :remaining(24))
 }
 
 fn totals_in(text: Str) -> List<Total> { all_in(words.of(text)) }
@@ -95,12 +95,12 @@ test "a total's unit can come before it, and its point can mark thousands" {
 
 test "a total with no unit is in gallons, unless that's more than a truck holds" {
   (figure, is_higher) = each(("308", false), ("309", true), ("2,573", false), ("2,574", true))
-  expect (reviewed("Total water: {figure}", 8).judgment.allowance is none) == is_higher
+  expect (reviewed_with("Total water: {figure}", 8).judgment.allowance is none) == is_higher
 }
 
 test "a total of any size is compared" {
   text = each("Total water: 999,999 gal", "Total water: 9223372036854775 gal")
-  expect reviewed(text, 8).judgment.doubts == [:higher_total(9)]
+  expect reviewed_with(text, 8).judgment.doubts == [:higher_total(9)]
 }
 
 test "water that only looks like a total is still asked about" {
@@ -112,5 +112,5 @@ test "water that only looks like a total is still asked about" {
     "Actual 30 gal",
     "Target 30 gal   Actual 30 gal",
   )
-  expect (text, reviewed(text, 8).judgment.doubts) == (text, [:unrecognized_rows(1)])
+  expect (text, reviewed_with(text, 8).judgment.doubts) == (text, [:unrecognized_rows(1)])
 }

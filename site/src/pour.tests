@@ -2,7 +2,7 @@ import ./arrival
 import ./draw_helpers { project }
 import ./lines
 import ./next_truck { Way, edits }
-import ./pour_helpers { ticket_a, ticket_b, ticket_c }
+import ./sample_tickets { reprint, ticket_a, ticket_b, ticket_c }
 
 // This follows desk.set_ticket. The box has `typed` once `pasted` has gone into it.
 fn Pour.paste(edit self, pasted: Str, typed: Str) {
@@ -96,7 +96,7 @@ test "starting a truck with some rows of the last takes none from it" {
 type Edit = whole(u8) | below(u8) | cut_end(u16) | cut_start(u16) | empty | word
 
 fn Edit.applied_to(self, box: Str) -> Text {
-  tickets: List<Text> = [ticket_a, ticket_b, ticket_c, ticket_a.replace("250 gal", "251 gal")]
+  tickets: List<Text> = [ticket_a, ticket_b, ticket_c, reprint]
   match self {
     :whole(draw) => tickets[draw % 4]
     :below(draw) => "{box}\n{tickets[draw % 4]}"
@@ -301,7 +301,6 @@ test "lines that are cut out and pasted back, or are too few to be a ticket, are
 test "the question stays until she answers, whatever she types or pastes next" {
   var day = begun_with(ticket_a)
   before = truck.as_logged(day.given)
-  reprint = ticket_a.replace("250 gal", "251 gal")
   day.paste(reprint, reprint)
   day.type_in([reprint.replace("1042", "10425")])
   day.start(ticket_b)

@@ -1,14 +1,8 @@
-// The owner's tickets for the pour log. At a ratio of 0.45, A leaves 24 gal, B is over by 6, and C
-// lacks its sand's moisture. D lacks its stone's too.
+// Sets up a pour on the page, and reads its log back.
+import csv
 import test_tabs { BrowserTab, css, open_tab }
-import ./page_helpers { paste_over, plain_ticket }
-
-pub const ticket_a = plain_ticket.replace("1,000 lb", "1,020 lb")
-pub const ticket_b = numbered(1043).replace("252 gal", "280 gal").replace("250 gal", "280 gal")
-pub const ticket_c = numbered(1044).replace("6.0%", "    ")
-pub const ticket_d = ticket_c.replace("1044", "1045").replace("0.5%", "    ")
-
-pub fn numbered(number: Int) -> Text { ticket_a.replace("1042", "{number}") }
+import ./page_helpers { paste_over }
+import ./sample_tickets { ticket_a, ticket_b, ticket_c }
 
 pub const ratio_field = "Highest water-cement ratio"
 
@@ -18,6 +12,17 @@ pub fn open_pour() -> BrowserTab {
   tab.type(ratio_field, "0.45")
   tab
 }
+
+pub fn open_decided(text: Str, gallons: Str, decision: Str) -> BrowserTab {
+  tab = open_pour()
+  tab.paste("Ticket text", text)
+  tab.type("Added on site", gallons)
+  tab.click(decision)
+  tab
+}
+
+// Ticket A's entry, with 20 gal added on site.
+pub const a_with_20_gal = "1042 | Within limits | 0.445 | 0.450 | 20 gal | 4 gal left"
 
 // C is left open, and the log is `three_trucks`.
 pub fn open_three_trucks() -> BrowserTab {
@@ -44,7 +49,26 @@ pub fn entries(tab: BrowserTab) -> List<Text> {
 
 pub fn remarks(tab: BrowserTab) -> List<Text> { tab.texts(css("#log tbody td:nth-child(7)")) }
 
+pub fn decisions(tab: BrowserTab) -> List<Text> { tab.texts(css("#log tbody td:nth-child(8)")) }
+
+pub fn notes(tab: BrowserTab) -> List<Text> { tab.texts(css("#log tbody td:nth-child(9)")) }
+
 pub fn summary(tab: BrowserTab) -> List<Text> { tab.texts(css(".totals dd")) }
+
+// The rows of the file, with its heading first.
+pub fn downloaded(tab: BrowserTab) -> List<List<Text>> {
+  tab.click("Download log")
+  file = tab.downloads().last() else panic("it should have been downloaded")
+  expect file.name == "pour-log.csv" and file.text().starts_with("\u{feff}")
+  csv.rows(file.text(), ',')
+}
+
+// The file's trucks, in the form of `entries`.
+pub fn entries_in_file(tab: BrowserTab) -> List<Text> {
+  downloaded(tab)[1..].map(row => row[..6].join(" | "))
+}
+
+pub fn remarks_in_file(tab: BrowserTab) -> List<Text> { downloaded(tab)[1..].map(row => row[6]) }
 
 pub const sand_field = "Total moisture of SAND"
 

@@ -1,8 +1,8 @@
 // Draws a day's work on the page, and follows it with a plain list of trucks.
-import csv
 import test_tabs { BrowserTab }
-import ./page_helpers { figures, headline, paste_over }
-import ./pour_helpers { entries, numbered, open_pour, ratio_field }
+import ./page_helpers { empty_box, figures, headline, paste_over }
+import ./pour_helpers { entries, entries_in_file, open_pour, ratio_field }
+import ./sample_tickets { numbered }
 
 with test_tabs
 
@@ -57,7 +57,7 @@ fn Day.arrive(edit self, number: Int) {
 fn Day.make(edit self, move: Move, tab: BrowserTab) {
   match move {
     :paste(ticket) | :cut_and_paste(ticket) => {
-      if move is :cut_and_paste(_) { tab.type("Ticket text", "") }
+      if move is :cut_and_paste(_) { empty_box(tab) }
       paste_over(tab, numbered(1000 + ticket))
       @arrive(1000 + ticket)
     }
@@ -113,9 +113,7 @@ test "each truck is listed once, with its own figures, on the page, in the file 
   }
 
   if day.trucks.is_empty() { return }
-  tab.click("Download log")
-  expect csv.rows(tab.downloads()[0].text(), ',')[1..].map(row => row[..6].join(" | "))
-    == entries(tab)
+  expect entries_in_file(tab) == entries(tab)
   for logged in day.trucks {
     tab.click("Open {logged.number}")
     expect headline(tab) == logged.verdict() and figures(tab) == logged.figures()

@@ -1,21 +1,21 @@
 // Follows a ticket that has small print, or commas in its heading, to its verdict.
-import ./draw_helpers { pick, project, reviewed }
-import ./page_helpers { plain_ticket }
+import ./draw_helpers { pick, reviewed, reviewed_with }
 import ./review
+import ./sample_tickets { plain_ticket }
 import ./ticket
 
 test "small print isn't taken for the line that names the columns" {
   certified = "This concrete was weighed, batched, and mixed as required."
-  expect reviewed(certified, 0).judgment.allowance == :remaining(24)
+  expect reviewed_with(certified, 0).judgment.allowance == :remaining(24)
 
   // This once made the target of 252 gal the actual amount.
-  water = reviewed("Batched as required", 6).items.first_where(item => item.kind == :water)
+  water = reviewed_with("Batched as required", 6).items.first_where(item => item.kind == :water)
   expect water?.actual == 250
 }
 
 test "commas before the units don't make a ticket comma-separated" {
   text = plain_ticket.replace("Target      Actual      ", "Target, lb  Actual, lb  ")
-  expect review.of(ticket.read(text), project()).judgment.allowance == :remaining(24)
+  expect reviewed(text).judgment.allowance == :remaining(24)
 }
 
 // Each has a word for the actual weight and one for the target.
@@ -39,9 +39,9 @@ test "a sentence about the weights changes nothing, wherever it stands" (
   text = pick(sentences, sentence)
     .replace("ACTUAL", pick(["actual", "Batched", "WEIGHED"], actual))
     .replace("TARGET", pick(["target", "required", "Design", "recipe"], target))
-  expect (text, reviewed(text, place).judgment.account.water)
-    == (text, reviewed("", 0).judgment.account.water)
-  expect (text, reviewed(text, place).judgment.allowance) == (text, :remaining(24))
+  expect (text, reviewed_with(text, place).judgment.account.water)
+    == (text, reviewed_with("", 0).judgment.account.water)
+  expect (text, reviewed_with(text, place).judgment.allowance) == (text, :remaining(24))
 }
 
 test "a heading is read alike however its units are set off" {

@@ -1,5 +1,6 @@
 import test_tabs { css }
-import ./page_helpers { figures, findings, headline, open_with, plain_ticket }
+import ./page_helpers { figures, findings, headline, open_with }
+import ./sample_tickets { plain_ticket }
 
 with test_tabs
 

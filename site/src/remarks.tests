@@ -1,7 +1,7 @@
 // Draws ingredients' rows and a ticket's paperwork, puts each anywhere in a ticket, and follows it
 // to the load's verdict.
 import ./answers
-import ./draw_helpers { gaps, other_facts, pick, project, reviewed }
+import ./draw_helpers { gaps, other_facts, pick, project, reviewed_with }
 import ./lines
 import ./wording
 
@@ -56,8 +56,8 @@ fn DrawnRow.text(self) -> Text {
 }
 
 fn is_passed_over(text: Str, place: u16) -> Bool {
-  checked = reviewed(text, place)
-  is_counted = checked.items.size == reviewed("", 0).items.size + 1
+  checked = reviewed_with(text, place)
+  is_counted = checked.items.size == reviewed_with("", 0).items.size + 1
   not is_counted and not checked.lines.any(line => line.is_unrecognized())
 }
 
@@ -134,14 +134,14 @@ test "paperwork, totals and limits change nothing, and only a higher total of wa
   place: u16,
 ) {
   text = pick(paperwork, first).replace("#", "{number}").replace("|", pick(gaps, gap))
-  checked = reviewed(text, place)
+  checked = reviewed_with(text, place)
   if number > 308 and (text.starts_with("Total water") or text.contains("Actual Water")) {
     expect (text, checked.judgment.doubts) == (text, [:higher_total(Int(place) % 9 + 1)])
   } else {
     expect (text, checked.judgment.allowance) == (text, :remaining(24))
   }
 
-  expect checked.judgment.account.water == reviewed("", 0).judgment.account.water
+  expect checked.judgment.account.water == reviewed_with("", 0).judgment.account.water
 }
 
 test "these were once taken for remarks, and let a wet load pass" {
@@ -153,7 +153,7 @@ test "these were once taken for remarks, and let a wet load pass" {
     "W/C 0.42   Hot water 50 gal",
     "Wash water held in drum: 30 gal",
   )
-  expect reviewed(text, each(u16(0), 8)).judgment.allowance is none
+  expect reviewed_with(text, each(u16(0), 8)).judgment.allowance is none
 }
 
 test "so were these, which don't say that their water was added" {
@@ -165,7 +165,7 @@ test "so were these, which don't say that their water was added" {
     "HOT WATER 50",
     "Water in truck (gal)\n30",
   )
-  expect reviewed(text, each(u16(0), 8)).judgment.allowance is none
+  expect reviewed_with(text, each(u16(0), 8)).judgment.allowance is none
 }
 
 const waters = ["Water", "Hot water", "Site water", "Wash water", "Water in truck", "Temper H2O"]
@@ -213,12 +213,12 @@ test "the verdict mentions a row that she has left out, however it's worded or d
 ) {
   text = DrawnRow { ..drawn, is_familiar: true }.text()
   var given = project()
-  for line in reviewed(text, place).lines {
+  for line in reviewed_with(text, place).lines {
     if line.is_unrecognized() { lines.choose(edit given, line, :leave_out) }
   }
 
   mentions =
-    wording.findings(reviewed(text, place, given: given)).count(it => it.contains("left out"))
+    wording.findings(reviewed_with(text, place, given: given)).count(it => it.contains("left out"))
   expect (text, mentions) == (text, min(given.load.choices.size, 1))
 }
 
@@ -238,13 +238,13 @@ test "whatever row she leaves out, its verdict says so and the next truck asks a
     drawn.text()
   }
 
-  line = reviewed(text, place).lines.first_where(it => it.is_unrecognized()) else return
+  line = reviewed_with(text, place).lines.first_where(it => it.is_unrecognized()) else return
   var given = project()
   lines.choose(edit given, line, :leave_out)
-  expect (text, wording.rows_left_out(reviewed(text, place, given: given))) == (text, 1)
+  expect (text, wording.rows_left_out(reviewed_with(text, place, given: given))) == (text, 1)
 
   given.load = answers.Load {}
-  expect (text, reviewed(text, place, given: given).judgment.allowance) == (text, none)
+  expect (text, reviewed_with(text, place, given: given).judgment.allowance) == (text, none)
 }
 
 test "an address, a phone number or a date is only asked about once, and is no row" {
@@ -257,8 +257,8 @@ test "an address, a phone number or a date is only asked about once, and is no r
     "Printed 1/8/27 at 10:42 by Sam",
   )
   var given = project()
-  lines.choose(edit given, reviewed(text, 8).lines[8], :leave_out)
+  lines.choose(edit given, reviewed_with(text, 8).lines[8], :leave_out)
   given.load = answers.Load {}
-  expect (text, wording.findings(reviewed(text, 8, given: given)))
+  expect (text, wording.findings(reviewed_with(text, 8, given: given)))
     == (text, ["Up to 24 gal more water may be added."])
 }

@@ -1,6 +1,6 @@
 // Prints a drawn load in a drawn layout, and compares what the page counts with what was printed.
 import ./answers { Answers }
-import ./draw_helpers { pick }
+import ./draw_helpers { pick, reviewed }
 import ./ingredient { Ingredient, Kind }
 import ./moisture { Moisture }
 import ./review { Review }
@@ -156,8 +156,6 @@ fn Printed.ingredient(self, id: Size) -> Ingredient {
   }
 }
 
-fn reviewed(text: Str) -> Review { review.of(ticket.read(text), Answers {}) }
-
 test "a table whose cells can be told apart is counted as printed, in any order of columns" (
   layout: Layout,
   draws: [Draw; 6],
@@ -165,7 +163,7 @@ test "a table whose cells can be told apart is counted as printed, in any order 
   if layout.spacing is :ragged | :single | :double and not layout.shows_dashes { return }
   rows = printed_rows(draws, layout.is_metric)
   text = layout.ticket(rows)
-  items = reviewed(text).items
+  items = reviewed(text, given: Answers {}).items
   for at, row in rows {
     expect (text, items.first_where(item => item.id == at + 1)) == (text, row.ingredient(at + 1))
   }
@@ -213,7 +211,7 @@ test "no figure of any other column is used as a moisture or an absorption" (
 
   rows = printed_rows(draws, layout.is_metric)
   text = layout.ticket(rows, stranger: stranger)
-  lines = reviewed(text).lines
+  lines = reviewed(text, given: Answers {}).lines
   for index, row in rows {
     found = lines[index + 1].entry.row else continue
     is_right =
@@ -228,7 +226,7 @@ fn is_blank_or(read: units.Number?, tenths: Int?) -> Bool {
 }
 
 fn expect_nothing_wrong(text: Str, rows: [Printed]) {
-  checked = reviewed(text)
+  checked = reviewed(text, given: Answers {})
   for at, row in rows {
     line = checked.lines[at + 1]
     expect line.status != :set_aside
@@ -250,6 +248,6 @@ test "two rows on one line are asked about, and offer no figure to count" (
   second = printed_rows(others, layout.is_metric)[Int(at) / 6 % 6]
   lines = layout.ticket([first, second]).lines()
   text = "{lines[0]}\n{layout.line(lines[1], [lines[2]])}"
-  line = reviewed(text).lines[1]
+  line = reviewed(text, given: Answers {}).lines[1]
   expect (text, line.is_unrecognized(), line.entry.row?.actual) == (text, true, none)
 }

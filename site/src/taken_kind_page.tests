@@ -1,7 +1,8 @@
 // A moisture that's taken from another truck is only ever used as the kind that it was.
 import test_tabs { BrowserTab }
 import ./page_helpers { figures, findings, headline, paste_over }
-import ./pour_helpers { entries, offers, open_pour, remarks, sand_field, ticket_a, ticket_c }
+import ./pour_helpers { entries, offers, open_pour, remarks, sand_field }
+import ./sample_tickets { ticket_a, ticket_c }
 
 with test_tabs
 

@@ -1,10 +1,8 @@
 // Follows a ticket that doesn't print every row's unit to the units that its rows are counted in.
-import ./draw_helpers { project }
+import ./draw_helpers { reviewed }
 import ./review { Review }
 import ./ticket
 import ./units { Unit }
-
-fn reviewed(text: Str) -> Review { review.of(ticket.read(text), project()) }
 
 // At 0.45 these leave room for 173.1 gal.
 const bare_solids = "CEMENT  6000  6000\nSAND  13700  13780  7.0\nSTONE  18200  18090  2.0"

@@ -1,9 +1,7 @@
 // Follows a table that has two columns' names a single space apart.
-import ./draw_helpers { pick, project }
+import ./draw_helpers { pick, reviewed }
 import ./review { Review }
 import ./ticket
-
-fn reviewed(text: Str) -> Review { review.of(ticket.read(text), project()) }
 
 const under_percent_sign = """
   Material  Target     Actual       % Free Moist

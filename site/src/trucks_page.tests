@@ -1,7 +1,8 @@
 import test_tabs { BrowserTab, css, open_tab, wait }
 import ./page_helpers {
-  figures, findings, headline, open_with, paste_correction, paste_over, plain_ticket,
+  empty_box, figures, findings, headline, open_with, paste_correction, paste_over,
 }
+import ./sample_tickets { plain_ticket }
 
 with test_tabs
 
@@ -115,8 +116,6 @@ test "pasting a tidied copy of the same ticket keeps its site water" {
   paste_correction(tab, plain_ticket.replace("CEMENT  ", "CEMENT I").replace("AIR", "AEA"))
   expect headline(tab) == "Outside limits" and figures(tab) == ["0.459", "0.450", "6 gal"]
 }
-
-fn empty_box(tab: BrowserTab) { tab.type("Ticket text", "") }
 
 fn is_over_by_six(tab: BrowserTab) -> Bool {
   headline(tab) == "Outside limits" and figures(tab) == ["0.459", "0.450", "6 gal"]
