@@ -1,4 +1,4 @@
-import test_tabs { css, open_tab }
+import test_tabs { css }
 import ./page_helpers { figures, findings, headline, open_with }
 import ./sample_tickets { plain_ticket }
 

@@ -1,14 +1,9 @@
-import test_tabs { BrowserTab, css, open_tab }
+import test_tabs { css }
 import ./page_helpers { figures, headline, paste_over }
-import ./pour_helpers { entries, open_three_trucks, ratio_field, three_trucks }
-import ./sample_tickets { reprint, ticket_a, ticket_b, ticket_c }
+import ./pour_helpers { entries, names, open_three_trucks, ratio_field, three_trucks }
+import ./sample_tickets { reprint, ticket_a, ticket_b, ticket_c, unnumbered_gravel }
 
 with test_tabs
-
-// It differs from A in two lines, so it isn't a correction of that.
-const unnumbered = ticket_a.replace("Ticket 1042", "Acme").replace("STONE ", "GRAVEL")
-
-fn names(tab: BrowserTab) -> List<Text> { tab.texts(css("#log .row-link")) }
 
 test "an entry can be removed, and Undo puts it in its place and keeps the water typed since" {
   tab = open_three_trucks()
@@ -35,11 +30,11 @@ test "removing the open truck empties the box, even if she had left that truck b
 
 test "no removal changes a truck's name, or passes it on" {
   tab = open_three_trucks()
-  paste_over(tab, unnumbered)
+  paste_over(tab, unnumbered_gravel)
   tab.click("Remove 1044")
   expect names(tab) == ["1042", "1043", "Load 4"]
   tab.click("Remove Load 4")
-  tab.paste("Ticket text", unnumbered)
+  tab.paste("Ticket text", unnumbered_gravel)
   expect names(tab) == ["1042", "1043", "Load 5"]
 }
 
@@ -55,7 +50,7 @@ test "a new pour empties the log and the box, and keeps the project" {
   } else {
     tab.paste("Ticket text", ticket_a)
     expect figures(tab) == ["0.417", "0.450", "24 gal"]
-    paste_over(tab, unnumbered)
+    paste_over(tab, unnumbered_gravel)
     expect names(tab) == ["1042", "Load 2"]
   }
 }
@@ -77,43 +72,4 @@ test "a truck that's being asked about gets no pass from its namesake's removal"
   expect names(tab) == ["1043", "1044", "1042"] and headline(tab) == "Can’t pass yet"
   tab.click("Another truck")
   expect figures(tab)[2] == "23 gal"
-}
-
-test "the page says when it can't save, goes on working, and saves it all once it can" {
-  tab = open_three_trucks()
-  tab.set_storage_full(true)
-  tab.click("Open 1042")
-  paste_over(tab, unnumbered)
-  expect tab.has_text(css("#log .alert"), "This browser can’t save the log")
-  expect entries(tab)[..3] == three_trucks and names(tab)[3] == "Load 4"
-
-  tab.set_storage_full(false)
-  tab.type("Added on site", "1")
-  expect tab.count(css("#log .alert")) == 0
-  tab.reload()
-  expect entries(tab)[..3] == three_trucks and names(tab)[3] == "Load 4"
-}
-
-test "it says so if the saved log can't be read" {
-  tab = open_three_trucks()
-  tab.store(:local, "log", "garbage")
-  tab.reload()
-  expect names(tab) == ["1044"]
-    and tab.is_visible("The log that this browser had saved can’t be read.")
-}
-
-test "two tabs that take turns keep one log" {
-  first = open_three_trucks()
-  second = open_tab("/")
-  second.click("Open 1042")
-  first.click("Add 1 gal on site")
-  paste_over(second, unnumbered)
-  first.click("Remove 1044")
-  second.click("Add 5 gal on site")
-  expect entries(first) == entries(second)
-  expect entries(first) == [
-    "1042 | Within limits | 0.446 | 0.450 | 21 gal | 3 gal left",
-    three_trucks[1],
-    "Load 4 | Within limits | 0.424 | 0.450 | 5 gal | 19 gal left",
-  ]
 }

@@ -1,4 +1,4 @@
-import test_tabs { BrowserTab, css }
+import test_tabs { css }
 import ./page_helpers {
   asked, empty_box, figures, findings, headline, is_held, open_with, paste_correction, paste_over,
 }

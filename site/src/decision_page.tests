@@ -1,4 +1,4 @@
-import test_tabs { BrowserTab, css }
+import test_tabs { css }
 import ./page_helpers { figures, headline, paste_over }
 import ./pour_helpers { decisions, entries, notes, open_pour, open_three_trucks, three_trucks }
 import ./sample_tickets { ticket_a, ticket_b }

@@ -1,8 +1,9 @@
-import json
-import test_tabs { BrowserTab }
-import ./page_helpers { empty_box, figures, hold_backspace, retype, select_in_box }
+import test_tabs { BrowserTab, wait }
+import ./page_helpers {
+  empty_box, figures, hold_backspace, is_over_by_six, open_with, paste_over, retype, select_in_box,
+}
 import ./pour_helpers { entries, entries_in_file, offers, open_pour, sand_field }
-import ./sample_tickets { ticket_a, ticket_c }
+import ./sample_tickets { plain_ticket, second_ticket, ticket_a, ticket_c }
 
 with test_tabs
 
@@ -59,10 +60,42 @@ test "backspacing over the last figure is a correction once she has gone on to s
   expect entries(tab) == corrected and corrected[0].contains("| 0.4")
 }
 
-test "a box that an earlier release saved as it was emptied keeps its ticket's correction" {
-  tab = open_pour()
-  texts: List<Text> = ["{ticket_a}\nXYZ 50 gal", ticket_a]
-  load = `"number":1,"load":{"erased":` + json.encode(texts) + "}"
-  tab.store(:local, "answers", `{"project":{"settings":[["max_ratio","0.45"]]},` + load + "}")
-  expect entries(tab) == ["1042 | Within limits | 0.417 | 0.450 | 0 gal | 24 gal left"]
+test "a ticket that's cut out and pasted back keeps its water, and another doesn't get it" {
+  tab = open_with(plain_ticket)
+  tab.type("Added on site", "30")
+  empty_box(tab)
+  wait(10m)
+  tab.reload()
+  tab.paste("Ticket text", plain_ticket)
+  expect is_over_by_six(tab)
+
+  tab.click("Too wet")
+  empty_box(tab)
+  tab.click("Back to my ticket")
+  expect is_over_by_six(tab)
+
+  empty_box(tab)
+  tab.paste("Ticket text", plain_ticket.replace("1042", "1043"))
+  expect tab.value("Added on site") == "" and figures(tab)[2] == "24 gal"
+}
+
+test "“Next truck” clears an emptied box's water too, and Undo brings back its ticket" {
+  tab = open_with(plain_ticket)
+  tab.type("Added on site", "30")
+  empty_box(tab)
+  tab.click("Next truck")
+  tab.paste("Ticket text", plain_ticket.replace("1042", "1043"))
+  expect figures(tab)[2] == "24 gal"
+  tab.click("Undo")
+  expect is_over_by_six(tab)
+}
+
+test "Undo brings back the whole of a ticket that was erased in steps" {
+  tab = open_with(plain_ticket)
+  tab.type("Added on site", "30")
+  paste_over(tab, "T")
+  empty_box(tab)
+  tab.paste("Ticket text", second_ticket)
+  tab.click("Undo")
+  expect is_over_by_six(tab) and tab.value("Ticket text") == plain_ticket
 }

@@ -1,7 +1,7 @@
 import test_tabs { BrowserTab, css, open_tab }
 import ./answers { Setting }
-import ./page_helpers { empty_box, figures, findings, headline, open_with }
-import ./pour_helpers { ratio_field }
+import ./page_helpers { empty_box, figures, findings, headline, is_over_by_six, open_with }
+import ./pour_helpers { entries, open_three_trucks, ratio_field, three_trucks }
 import ./sample_tickets { plain_ticket, ticket_a }
 
 with test_tabs
@@ -132,4 +132,41 @@ test "a label that she explains in an example stays there" {
   tab.type(ratio_field, "0.45")
   tab.paste("Ticket text", ticket_a.replace("STONE", "CA-67"))
   expect findings(tab)[0] == "1 row is unrecognized." and tab.value(ratio_field) == "0.45"
+}
+
+test "an example that's retyped stays an example, even with a logged truck's number" {
+  set_time_limit(120s)
+  tab = open_three_trucks()
+  tab.click("Wet sand")
+  tab.type("Ticket text", tab.value("Ticket text").replace("20931", "1042"))
+  expect entries(tab) == three_trucks and headline(tab) == "Within limits"
+  expect tab.is_visible("Made-up example")
+}
+
+test "nothing short of another whole ticket takes her own truck away from inside an example" {
+  tab = open_with(plain_ticket)
+  tab.type("Added on site", "30")
+  tab.click("Wet sand")
+  example = tab.value("Ticket text")
+  empty_box(tab)
+  tab.paste("Ticket text", each(example, "x"))
+  tab.click("Back to my ticket")
+  expect is_over_by_six(tab)
+}
+
+test "nor does her own ticket, pasted into an example" {
+  tab = open_with(plain_ticket)
+  tab.type("Added on site", "30")
+  if each(false, true) { empty_box(tab) }
+  tab.click("Wet sand")
+  if each(false, true) { empty_box(tab) }
+  tab.paste("Ticket text", plain_ticket)
+  expect is_over_by_six(tab) and not tab.is_visible("Made-up example")
+}
+
+test "a ticket that's typed into the first visit's emptied example is her own" {
+  tab = open_tab("/")
+  empty_box(tab)
+  tab.type("Ticket text", "T")
+  expect not tab.is_visible("Made-up example") and tab.value("Added on site") == ""
 }

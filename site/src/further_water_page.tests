@@ -1,5 +1,5 @@
 // The owner's cases of a second amount on a line. Ticket A leaves 24 gal, and 30 more are too many.
-import test_tabs { BrowserTab, css }
+import test_tabs { css }
 import ./page_helpers { asked, figures, is_held, open_with }
 import ./sample_tickets { ticket_a, with_column }
 

@@ -1,4 +1,4 @@
-import test_tabs { BrowserTab, css }
+import test_tabs { BrowserTab }
 import ./page_helpers { figures, findings, headline, paste_over, quoted }
 import ./pour_helpers { entries, open_pour, remarks }
 import ./sample_tickets { ticket_a }

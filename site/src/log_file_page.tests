@@ -1,4 +1,4 @@
-import test_tabs { BrowserTab }
+import test_tabs
 import ./page_helpers { empty_box, paste_over }
 import ./pour_helpers { downloaded, entries_in_file, open_pour, open_three_trucks, three_trucks }
 import ./sample_tickets { ticket_a, ticket_b }

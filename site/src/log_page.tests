@@ -5,7 +5,7 @@ import ./draw_helpers { project }
 import ./page_helpers { empty_box, figures, headline, paste_over }
 import ./pour { Log }
 import ./pour_helpers { entries, open_pour, open_three_trucks, remarks, summary, three_trucks }
-import ./sample_tickets { numbered, ticket_a, ticket_b, ticket_c }
+import ./sample_tickets { numbered, ticket_a, ticket_c }
 import ./truck { Truck }
 
 with test_tabs
@@ -126,20 +126,6 @@ test "Undo is withdrawn once it would take back work on another truck, here or i
   worker.click("Open 1042")
   worker.click("Add 1 gal on site")
   expect not tab.is_visible("Undo") and entries(tab)[0].contains("21 gal")
-}
-
-test "a truck that was saved before there was a log is its first entry" {
-  tab = open_tab("/")
-  load = "\"ticket\":\"{ticket_a.replace("\n", "\\n")}\",\"on_site\":\"20\""
-  tab.store(
-    :local,
-    "answers",
-    `{"project":{"settings":[["max_ratio","0.45"]]},"load":{` + load + "}}",
-  )
-  tab.reload()
-  expect entries(tab) == three_trucks[..1]
-  paste_over(tab, ticket_b)
-  expect entries(tab) == three_trucks[..2]
 }
 
 test "200 trucks are all listed, and a keystroke doesn't write them again" {

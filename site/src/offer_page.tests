@@ -220,15 +220,6 @@ test "one that she types then ends the remark, and the truck's own figure keeps 
     == if is_typed { ("7", "") } else { ("6", from_a) }
 }
 
-test "a log that was saved before there were offers has its typed moistures to offer" {
-  tab = open_pour()
-  text = ticket_c.replace("\n", "\\n")
-  load = `"ticket":"` + text + `","moistures":{"0 SAND 13,700 lb 13,780 lb 1.5%":"5.5"}`
-  tab.store(:local, "log", `{"trucks":[[1,{"project":{},"load":{` + load + `}}]],"last_number":1}`)
-  paste_over(tab, ticket_d)
-  expect offers(tab) == ["Use 5.5% from 1044", "Use 0.5% from 1044"] and remarks(tab) == ["", ""]
-}
-
 test "on a phone the button is large, beside its field and holds still, and it isn't printed" {
   set_time_limit(120s)
   tab = open_after([ticket_a, ticket_d])

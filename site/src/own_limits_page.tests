@@ -1,7 +1,7 @@
 import test_tabs { BrowserTab, css }
-import ./page_helpers { figures, headline, paste_over }
+import ./page_helpers { figures, headline, open_with, paste_over }
 import ./pour_helpers { entries, open_pour, open_three_trucks, ratio_field, three_trucks }
-import ./sample_tickets { numbered, ticket_a, ticket_b }
+import ./sample_tickets { numbered, plain_ticket, second_ticket, ticket_a, ticket_b }
 
 with test_tabs
 
@@ -92,4 +92,15 @@ test "a limit from an example changes no truck that she leaves or goes back to" 
   expect entries(tab)[..3] == three_trucks
   tab.click("Next truck")
   expect tab.value("Cement tolerance") == "0.1"
+}
+
+test "a new project forgets the limits and the labels, unless that's undone" {
+  tab = open_with(plain_ticket.replace("FLY ASH", "ASH-2  "))
+  tab.click("Count as fly ash or slag, line 4")
+  tab.press_in("Ticket text", "ctrl+a")
+  tab.paste("Ticket text", second_ticket.replace("FLY ASH", "ASH-2  "))
+  tab.click("New project")
+  expect figures(tab) == ["0.504", "–", "–"] and tab.value("Cement tolerance") == "1"
+  tab.click(css(".toast:first-child button", text: "Undo"))
+  expect figures(tab) == ["0.418", "0.450", "23 gal"]
 }

@@ -85,3 +85,8 @@ pub fn asks_only_whose(tab: BrowserTab) -> Bool {
 pub fn number_of(tab: BrowserTab, selector: Str, attribute: Str) -> F64 {
   tab.attribute(css(selector), attribute)?.to_float() else panic("that should be a number")
 }
+
+// Ticket A has had 30 gal added.
+pub fn is_over_by_six(tab: BrowserTab) -> Bool {
+  headline(tab) == "Outside limits" and figures(tab) == ["0.459", "0.450", "6 gal"]
+}

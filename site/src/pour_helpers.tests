@@ -47,6 +47,8 @@ pub fn entries(tab: BrowserTab) -> List<Text> {
     .map(cells => cells.join(" | "))
 }
 
+pub fn names(tab: BrowserTab) -> List<Text> { tab.texts(css("#log .row-link")) }
+
 pub fn remarks(tab: BrowserTab) -> List<Text> { tab.texts(css("#log tbody td:nth-child(7)")) }
 
 pub fn decisions(tab: BrowserTab) -> List<Text> { tab.texts(css("#log tbody td:nth-child(8)")) }

@@ -1,6 +1,5 @@
 // Follows a ticket that has small print, or commas in its heading, to its verdict.
 import ./draw_helpers { pick, reviewed, reviewed_with }
-import ./review
 import ./sample_tickets { plain_ticket }
 import ./ticket
 

@@ -18,6 +18,8 @@ pub const plain_ticket = """
   AIR         128 oz      128 oz
   """
 
+pub const second_ticket = plain_ticket.replace("1042", "1043").replace("250 gal", "251 gal")
+
 // The owner's tickets, whose fly ash is on its target. At a ratio of 0.45, A leaves 24.18 gal, so
 // another 30 gal, or 250 lb of ice, make 0.459 and are 6 gal too many. B has those 30 gal, and C
 // lacks its sand's moisture. D lacks its stone's too.
@@ -37,3 +39,6 @@ pub fn with_column(name: Str, water: Str, sand: Str = "") -> Text {
   cells = ["", name, "", "", sand, "", water, ""]
   List.filled_by(all.size, at => all[at].pad_end(66) + cells[at]).join("\n")
 }
+
+// It differs from A in two lines, so it isn't a correction of that.
+pub const unnumbered_gravel = ticket_a.replace("Ticket 1042", "Acme").replace("STONE ", "GRAVEL")

@@ -3,8 +3,6 @@ import ./answers { Answers }
 import ./draw_helpers { pick, reviewed }
 import ./ingredient { Ingredient, Kind }
 import ./moisture { Moisture }
-import ./review { Review }
-import ./ticket
 import ./units { Amount, Unit }
 
 type Column = design | target | actual | variance | moisture | absorption

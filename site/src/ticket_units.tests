@@ -1,7 +1,5 @@
 // Follows a ticket that doesn't print every row's unit to the units that its rows are counted in.
 import ./draw_helpers { reviewed }
-import ./review { Review }
-import ./ticket
 import ./units { Unit }
 
 // At 0.45 these leave room for 173.1 gal.

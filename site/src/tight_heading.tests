@@ -1,6 +1,5 @@
 // Follows a table that has two columns' names a single space apart.
 import ./draw_helpers { pick, reviewed }
-import ./review { Review }
 import ./ticket
 
 const under_percent_sign = """
