@@ -1,17 +1,13 @@
 import test_tabs { BrowserTab, wait }
 import ./page_helpers {
-  empty_box, figures, hold_backspace, is_over_by_six, open_with, paste_over, retype, select_in_box,
+  delete_from, empty_box, figures, hold_backspace, is_over_by_six, open_with, paste_over, retype,
 }
-import ./pour_helpers { entries, entries_in_file, offers, open_pour, sand_field }
-import ./sample_tickets { plain_ticket, second_ticket, ticket_a, ticket_c }
+import ./pour_helpers {
+  entries, entries_in_file, expect_c_logged_with_taken_moisture, offers, open_pour, sand_field,
+}
+import ./sample_tickets { plain_ticket, second_ticket, ticket_a, ticket_b, ticket_c }
 
 with test_tabs
-
-fn delete_lower_half(tab: BrowserTab) {
-  select_in_box(tab, "FLY ASH")
-  tab.press("shift+ctrl+end")
-  tab.press("backspace")
-}
 
 const wet = "1042 | Outside limits | 0.477 | 0.450 | 0 gal | over by 20 gal"
 
@@ -25,7 +21,7 @@ test "a ticket that's erased in steps is logged with its correction" {
   if each(false, true) {
     hold_backspace(tab)
   } else {
-    delete_lower_half(tab)
+    delete_from(tab, "FLY ASH")
     empty_box(tab)
   }
 
@@ -44,7 +40,7 @@ test "“Next truck” logs the whole of a half-erased ticket, with the moisture
   tab = open_pour()
   tab.paste("Ticket text", "{ticket_c}\nWater added on site: 30 gal")
   tab.type(sand_field, "6")
-  delete_lower_half(tab)
+  delete_from(tab, "FLY ASH")
   tab.click("Next truck")
   expect entries(tab) == ["1044 | Outside limits | 0.459 | 0.450 | 30 gal | over by 6 gal"]
 }
@@ -98,4 +94,15 @@ test "Undo brings back the whole of a ticket that was erased in steps" {
   tab.paste("Ticket text", second_ticket)
   tab.click("Undo")
   expect is_over_by_six(tab) and tab.value("Ticket text") == plain_ticket
+}
+
+test "a taken moisture outlasts backspacing the whole ticket, and a reload" {
+  set_time_limit(120s)
+  tab = open_pour()
+  for text in [ticket_a, ticket_c] { paste_over(tab, text) }
+  tab.click("Use 6% from 1042")
+  hold_backspace(tab)
+  tab.reload()
+  tab.paste("Ticket text", ticket_b)
+  expect_c_logged_with_taken_moisture(tab)
 }

@@ -1,8 +1,12 @@
 import test_tabs { BrowserTab, css, open_tab }
 import ./answers { Setting }
-import ./page_helpers { empty_box, figures, findings, headline, is_over_by_six, open_with }
-import ./pour_helpers { entries, open_three_trucks, ratio_field, three_trucks }
-import ./sample_tickets { plain_ticket, ticket_a }
+import ./page_helpers {
+  asks_whose, empty_box, figures, findings, headline, is_over_by_six, open_with, paste_at_end,
+}
+import ./pour_helpers {
+  a_with_20_gal, entries, open_decided, open_three_trucks, ratio_field, three_trucks,
+}
+import ./sample_tickets { plain_ticket, reprint, ticket_a }
 
 with test_tabs
 
@@ -169,4 +173,17 @@ test "a ticket that's typed into the first visit's emptied example is her own" {
   empty_box(tab)
   tab.type("Ticket text", "T")
   expect not tab.is_visible("Made-up example") and tab.value("Added on site") == ""
+}
+
+test "three lines that are pasted into an example are hers, whatever they say, and two aren't" {
+  set_time_limit(120s)
+  tab = open_decided(ticket_a, "20", "Accepted")
+  tab.click("Too wet")
+  two_lines = "\nDriver: Sam\nSlump: 4 in"
+  clipboard = each(ticket_a, reprint, two_lines, "{two_lines}\nSigned")
+  paste_at_end(tab, clipboard)
+  expect tab.is_visible("Made-up example") == (clipboard == two_lines)
+  expect entries(tab)[0] == a_with_20_gal and asks_whose(tab) == (clipboard == reprint)
+  if clipboard == ticket_a { expect figures(tab) == ["0.445", "0.450", "4 gal"] }
+  if clipboard.ends_with("Signed") { expect findings(tab).has("No cement has been counted.") }
 }

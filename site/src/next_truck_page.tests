@@ -1,7 +1,9 @@
 // Going on to the next truck, by the button or by pasting its ticket over or beside the last.
-import test_tabs
-import ./page_helpers { asks_whose, empty_box, figures, findings, headline, open_with, paste_over }
-import ./pour_helpers { a_with_20_gal, decisions, entries, open_decided }
+import test_tabs { css }
+import ./page_helpers {
+  asks_whose, delete_from, empty_box, figures, findings, headline, open_with, paste_over,
+}
+import ./pour_helpers { a_with_20_gal, decisions, entries, open_decided, three_trucks }
 import ./sample_tickets { numbered, plain_ticket, second_ticket, ticket_a, ticket_b }
 
 with test_tabs
@@ -109,4 +111,15 @@ test "a ticket that's pasted below the last leaves it in the log, as that's back
   expect tab.value("Ticket text") == ticket_b and decisions(tab) == ["Accepted", ""]
   expect entries(tab)
     == [a_with_20_gal, "1043 | Outside limits | 0.459 | 0.450 | 0 gal | over by 6 gal"]
+}
+
+test "one that's pasted above it is the next truck once the last is deleted, even after a reload" {
+  set_time_limit(120s)
+  tab = open_decided(ticket_a, "20", "Accepted")
+  tab.press_in("Ticket text", "ctrl+home")
+  tab.paste("Ticket text", "{ticket_b}\n")
+  tab.reload()
+  delete_from(tab, "Ticket 1042")
+  expect tab.count(css(".question")) == 0 and decisions(tab) == ["Accepted", ""]
+  expect entries(tab) == three_trucks[..2]
 }

@@ -22,6 +22,11 @@ pub fn paste_correction(tab: BrowserTab, text: Str, load: Int = 1) {
   tab.click("Same truck as load {load}")
 }
 
+pub fn paste_at_end(tab: BrowserTab, text: Str) {
+  tab.press_in("Ticket text", "ctrl+end")
+  tab.paste("Ticket text", text)
+}
+
 // Selects the first such part of the ticket's text.
 pub fn select_in_box(tab: BrowserTab, part: Str) {
   text = tab.value("Ticket text")
@@ -39,6 +44,13 @@ pub fn retype(tab: BrowserTab, part: Str, keys: Str) {
   for key in keys.chars {
     tab.press(if key == ' ' { "space" } else { "{key}" })
   }
+}
+
+// Deletes this part of the ticket's text and all that follows it, in one step.
+pub fn delete_from(tab: BrowserTab, part: Str) {
+  select_in_box(tab, part)
+  tab.press("shift+ctrl+end")
+  tab.press("backspace")
 }
 
 pub fn empty_box(tab: BrowserTab) { tab.type("Ticket text", "") }

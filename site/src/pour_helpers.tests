@@ -24,6 +24,9 @@ pub fn open_decided(text: Str, gallons: Str, decision: Str) -> BrowserTab {
 // Ticket A's entry, with 20 gal added on site.
 pub const a_with_20_gal = "1042 | Within limits | 0.445 | 0.450 | 20 gal | 4 gal left"
 
+// Ticket A's entry, once its reprint and 2 gal more have been taken for the same truck's.
+pub const reprint_with_22_gal = "1042 | Within limits | 0.449 | 0.450 | 22 gal | 1 gal left"
+
 // C is left open, and the log is `three_trucks`.
 pub fn open_three_trucks() -> BrowserTab {
   tab = open_pour()
@@ -73,5 +76,14 @@ pub fn entries_in_file(tab: BrowserTab) -> List<Text> {
 pub fn remarks_in_file(tab: BrowserTab) -> List<Text> { downloaded(tab)[1..].map(row => row[6]) }
 
 pub const sand_field = "Total moisture of SAND"
+
+// Ticket C has taken A's moisture and been erased, and B has followed it.
+pub fn expect_c_logged_with_taken_moisture(tab: BrowserTab) {
+  expect entries(tab)[1..] == [
+    "1044 | Within limits | 0.417 | 0.450 | 0 gal | 24 gal left",
+    "1043 | Outside limits | 0.459 | 0.450 | 0 gal | over by 6 gal",
+  ]
+  expect remarks(tab) == ["", "SAND moisture from 1042.", ""]
+}
 
 pub fn offers(tab: BrowserTab) -> List<Text> { tab.texts(css(".moisture button")) }

@@ -1,11 +1,12 @@
 // Correcting a truck's ticket, and the question "same truck or another?".
 import test_tabs { BrowserTab, css }
 import ./page_helpers {
-  asks_only_whose, asks_whose, empty_box, figures, headline, open_with, paste_correction,
-  paste_over, retype, select_in_box,
+  asks_only_whose, asks_whose, empty_box, figures, headline, open_with, paste_at_end,
+  paste_correction, paste_over, retype, select_in_box,
 }
 import ./pour_helpers {
-  a_with_20_gal, decisions, entries, open_decided, open_three_trucks, three_trucks,
+  a_with_20_gal, decisions, entries, open_decided, open_three_trucks, reprint_with_22_gal,
+  three_trucks,
 }
 import ./sample_tickets { plain_ticket, reprint, ticket_a, ticket_c }
 
@@ -118,8 +119,7 @@ test "the question waits if she leaves it or erases the ticket, and no water is 
   paste_over(tab, reprint)
   expect asks_only_whose(tab)
   tab.click("Same truck as load 1")
-  expect entries(tab)
-    == ["1042 | Within limits | 0.449 | 0.450 | 22 gal | 1 gal left"] + three_trucks[1..]
+  expect entries(tab) == [reprint_with_22_gal] + three_trucks[1..]
 }
 
 test "the same truck keeps its answers about the lines that didn't change" {
@@ -150,4 +150,38 @@ test "beside another truck's text, it's asked about, and can still be that logge
   expect asks_only_whose(tab) and entries(tab)[..3] == three_trucks
   tab.click("Same truck as load 1")
   expect entries(tab) == three_trucks and figures(tab) == ["0.445", "0.450", "4 gal"]
+}
+
+test "the same truck gets the water and the note that were typed meanwhile, and Undo parts them" {
+  tab = open_decided(ticket_a, "20", "Accepted")
+  tab.type("Note", "slump 4")
+  paste_over(tab, reprint)
+  tab.type("Added on site", "2")
+  tab.type("Note", "reprint")
+  is_reloaded = each(false, true)
+  if is_reloaded { tab.reload() }
+  tab.click("Same truck as load 1")
+  expect entries(tab) == [reprint_with_22_gal] and decisions(tab) == ["Accepted"]
+  expect tab.value("Note") == "slump 4\nreprint"
+  if is_reloaded { return }
+
+  tab.click("Undo")
+  expect asks_only_whose(tab)
+  expect entries(tab) == [a_with_20_gal, "1042 | Can’t pass yet | – | 0.450 | 2 gal | –"]
+}
+
+test "two rows that are pasted below a ticket correct it, and with a third line the page asks" {
+  set_time_limit(120s)
+  tab = open_decided(ticket_a, "20", "Accepted")
+  rows = "\nFIBER       10 lb       10 lb\nRETARDER    128 oz      128 oz"
+  if each(false, true) {
+    paste_at_end(tab, rows)
+  } else {
+    paste_at_end(tab, "{rows}\nSlump: 4 in")
+    expect asks_only_whose(tab)
+    tab.click("Same truck as load 1")
+  }
+
+  expect figures(tab) == ["0.446", "0.450", "3 gal"] and tab.count(css(".question")) == 0
+  expect decisions(tab) == ["Accepted"]
 }
