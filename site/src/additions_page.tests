@@ -1,5 +1,7 @@
 import test_tabs { BrowserTab, css }
-import ./page_helpers { asked, figures, findings, headline, is_held_at, open_with, paste_correction, quoted }
+import ./page_helpers {
+  asked, figures, findings, headline, is_held_at, open_with, paste_correction, quoted,
+}
 import ./sample_tickets { ticket_a }
 
 with test_tabs

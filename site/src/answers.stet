@@ -3,6 +3,7 @@
 import json { Json }
 import ./ingredient { Kind }
 import ./moisture { Basis, Moisture }
+import ./saved_load { SavedLoad }
 import ./units { Unit }
 
 pub type Choice = count_as(Kind) | leave_out
@@ -37,12 +38,18 @@ pub data Project {
   bases: Map<Text, Basis> = Map(),
 }
 
+// The truck that a moisture was taken from, and the kind of moisture that it was there. That's only
+// none until older_saves has filled it in.
+pub data Source { name: Text, basis: Basis? }
+
+// What's in a row's moisture field. `source` is none for a figure that she typed.
+pub data Filled { figure: Text, source: Source? = none }
+
 // What a deletion took out of a ticket: whole lines, or less.
 pub type Cut = keys | lines
 
 // What's true of one truck alone. The maps are keyed by a row's whole text, so an answer can't
-// pass to a row with other figures. `moisture_sources` names the trucks that some of the
-// `moistures` were taken from, and `moisture_bases` says which kind each of those was.
+// pass to a row with other figures.
 //
 // If the latest edits have only erased some of the ticket or left it with no rows, `erased` has its
 // text before each run of them, and `last_cut` is none unless the last run may still go on.
@@ -56,9 +63,7 @@ pub data Load {
   on_site: Text = "",
   has_confirmed_columns: Bool = false,
   choices: Map<Text, Choice> = Map(),
-  moistures: Map<Text, Text> = Map(),
-  moisture_sources: Map<Text, Text> = Map(),
-  moisture_bases: Map<Text, Basis> = Map(),
+  moistures: Map<Text, Filled> = Map(),
   confirmed: Map<Text, Concern> = Map(),
   erased: List<Text> = [],
   last_cut: Cut? = none,
@@ -69,49 +74,32 @@ pub data Load {
   note: Text = "",
 }
 
-pub fn Load.take_as_another(edit self) { (@may_be_logged, @may_correct) = (false, none) }
+pub Load is StandIn {
+  fn stand_in(self) -> SavedLoad { saved_load.of(self) }
 
-// The truck that a moisture was taken from, and the kind of moisture that it was there.
-pub data Source { name: Text, basis: Basis }
-
-pub fn Load.source_at(self, key: Str) -> Source? {
-  Source { name: try @moisture_sources.get(key), basis: try @moisture_bases.get(key) }
+  fn from_stand_in(take saved: SavedLoad) -> Load? { saved.opened() }
 }
+
+pub fn Load.take_as_another(edit self) { (@may_be_logged, @may_correct) = (false, none) }
 
 // What's in a row's field while its moisture is of this kind. A figure that was taken as the other
 // kind waits, in case the row's changes back.
 pub fn Load.moisture_at(self, key: Str, basis: Basis?) -> Text? {
-  if @moisture_sources.has(key) and (try @moisture_bases.get(key)) != basis { return none }
-  @moistures.get(key)
+  filled = try @moistures.get(key)
+  if filled.source is some(taken) and (try taken.basis) != basis { return none }
+  filled.figure
 }
 
-// `source` is none for a figure that she typed.
-pub fn Load.set_moisture(edit self, key: Str, figure: Str, source: Source?) {
-  claim @moistures.get(key) == figure and @moisture_sources.get(key) == source?.name
-  claim @moisture_bases.get(key) == source?.basis
+pub fn Load.set_moisture(edit self, key: Str, filled: Filled) {
+  claim @moistures.get(key) == filled
   claim every other: Text {
-    other == key
-      or (@moistures.get(other) == old @moistures.get(other)
-        and @moisture_sources.get(other) == old @moisture_sources.get(other)
-        and @moisture_bases.get(other) == old @moisture_bases.get(other))
+    other == key or @moistures.get(other) == old @moistures.get(other)
   }
 
   // It confirms no dryness, and touches nothing else.
-  claim identical(self, Load {
-    ..old self,
-    moistures: @moistures,
-    moisture_sources: @moisture_sources,
-    moisture_bases: @moisture_bases,
-  })
+  claim identical(self, Load { ..old self, moistures: @moistures })
 
-  @moistures[key] = figure
-  if source is some(taken) {
-    @moisture_sources[key] = taken.name
-    @moisture_bases[key] = taken.basis
-  } else {
-    _ = @moisture_sources.swap_remove(key)
-    _ = @moisture_bases.swap_remove(key)
-  }
+  @moistures[key] = filled
 }
 
 // The open truck is judged by `project`. Trucks yet to come get that too, unless there's a

@@ -141,11 +141,10 @@ pub fn take_as_same(edit day: Pour, number: Int) {
   (load.erased, load.last_cut) = ([], none)
   add_water(edit load, newer)
   for key, choice in newer.choices { load.choices[key] = choice }
-  for key, figure in newer.moistures {
+  for key, filled in newer.moistures {
     // A figure that only comes back to this truck keeps the record that it had here.
-    source = newer.source_at(key)
-    is_returned = source?.name == name and load.moistures.get(key) == figure
-    if not is_returned { load.set_moisture(key, figure, source) }
+    is_returned = filled.source?.name == name and load.moistures.get(key)?.figure == filled.figure
+    if not is_returned { load.set_moisture(key, filled) }
   }
 
   if newer.decision is not none { load.decision = newer.decision }

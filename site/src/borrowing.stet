@@ -57,7 +57,7 @@ fn settled_content(line: Line, given: Answers, basis: Basis) -> FreeContent? {
 
 // The name of the truck that this row's moisture was taken from, for as long as that's in use.
 pub fn source_of(line: Line, checked: Review, given: Answers) -> Text? {
-  name = try given.load.moisture_sources.get(line.key)
+  name = try given.load.moistures.get(line.key)?.source?.name
   if line.ingredient()?.kind.is_aggregate() != true { return none }
   basis = checked.basis_of(line)
   lowest = wetness.lowest_moisture(line.entry, given, basis)

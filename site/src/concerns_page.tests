@@ -1,5 +1,7 @@
 import test_tabs { css }
-import ./page_helpers { asked, empty_box, figures, findings, headline, is_held, open_with, paste_correction, paste_over }
+import ./page_helpers {
+  asked, empty_box, figures, findings, headline, is_held, open_with, paste_correction, paste_over,
+}
 import ./sample_tickets { plain_ticket }
 
 with test_tabs

@@ -1,7 +1,7 @@
 // The page's state. Everything that's shown is worked out from `given`.
 import storage
 import widgets/toasts
-import ./answers { Answers, Choice, Concern, Decision, Load, Project, Setting }
+import ./answers { Answers, Choice, Concern, Decision, Filled, Load, Project, Setting }
 import ./arrival
 import ./examples { Example }
 import ./form
@@ -10,6 +10,7 @@ import ./log_entry { LogEntry, Worked }
 import ./moisture { Basis }
 import ./next_truck
 import ./offer { Offer }
+import ./older_saves
 import ./pour { Log, Pour }
 import ./review
 import ./ticket
@@ -55,15 +56,11 @@ task remember_entries {
   @last_worked = @worked
 }
 
-task fill_in_kinds {
-  run while offer.lacks_kinds(@saved.value.load)
-    or @saved_log.value.trucks.any((_, it) => offer.lacks_kinds(it.load))
+task repair_older_saves {
+  run while older_saves.need_repair(@saved.value, @saved_log.value)
 
   logged = @stored_entries
-  _ = step(it => {
-    it.given.load = offer.with_kinds(it.given, logged)
-    for _, edit kept in it.log.trucks { kept.load = offer.with_kinds(kept.answers(), logged) }
-  })
+  _ = step(it => older_saves.repair(edit it, logged))
 }
 
 // Her own truck's entry, which stays while an example is shown.
@@ -347,11 +344,11 @@ pub fn set_basis(basis: Basis) {
 }
 
 pub fn set_moisture(line: Line, typed: Str) {
-  change(it => it.load.set_moisture(line.key, typed, none))
+  change(it => it.load.set_moisture(line.key, Filled { figure: typed }))
 }
 
 pub fn take_offer(line: Line, taken: Offer) {
-  change(it => it.load.set_moisture(line.key, taken.figure(), taken.source()))
+  change(it => it.load.set_moisture(line.key, taken.filled()))
 }
 
 pub fn set_absorption(line: Line, typed: Str) {

@@ -1,4 +1,4 @@
-import test_tabs { BrowserTab, wait }
+import test_tabs { wait }
 import ./page_helpers {
   delete_from, empty_box, figures, hold_backspace, is_over_by_six, open_with, paste_over, retype,
 }

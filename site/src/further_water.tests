@@ -1,4 +1,5 @@
 // Draws tickets that have a second amount on a line, and follows each to the load's verdict.
+import ./answers { Filled }
 import ./draw_helpers { pick, project, reviewed }
 import ./review { Review }
 
@@ -62,7 +63,8 @@ fn with_moistures(text: Str) -> Review {
   var given = project()
   given.project.absorptions = Map.of(["sand", "stone"], label => (Text(label), "1.5"))
   for line in reviewed(text, given: given).lines {
-    given.load.moistures[line.key] = if line.entry.label == "SAND" { "6" } else { "0.5" }
+    figure = if line.entry.label == "SAND" { "6" } else { "0.5" }
+    given.load.moistures[line.key] = Filled { figure }
   }
 
   reviewed(text, given: given)

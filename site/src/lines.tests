@@ -103,7 +103,7 @@ test "a typed moisture fills in for a misprint, on that row alone" {
   var given = Answers {}
   expect counted(settled(misprinted)[0]).moisture is none
 
-  given.load.moistures[settled(misprinted)[0].key] = " 4,5 %"
+  given.load.moistures[settled(misprinted)[0].key] = answers.Filled { figure: " 4,5 %" }
   expect counted(settled(misprinted, given: given)[0]).moisture == :total(4.5, 1)
   expect counted(settled("SAND  900  901  --  1", given: given)[0]).moisture is none
 }

@@ -122,7 +122,7 @@ pub fn correct(edit load: Load, typed: Str) {
 
   // It brings in no moisture.
   claim load.moistures.size <= old load.moistures.size
-  claim load.moisture_sources.size <= old load.moisture_sources.size
+  claim every key, filled in load.moistures { old load.moistures.get(key) == filled }
 
   // Emptying the box forgets nothing at all.
   claim if typed.is_blank() {
@@ -163,8 +163,6 @@ pub fn correct(edit load: Load, typed: Str) {
 fn keep_answers(edit load: Load, is_kept: fn(Str) -> Bool) {
   load.choices.retain((key, _) => is_kept(key))
   load.moistures.retain((key, _) => is_kept(key))
-  load.moisture_sources.retain((key, _) => is_kept(key))
-  load.moisture_bases.retain((key, _) => is_kept(key))
   load.confirmed.retain((key, _) => is_kept(key))
 }
 

@@ -15,7 +15,9 @@ fn answered(text: Str) -> Load {
   given.load = Load { ticket: text, in_drum: "2", on_site: "10", has_confirmed_columns: true }
   for line in review_of(given.load).lines {
     if line.is_unrecognized() { lines.choose(edit given, line, :leave_out) }
-    if line.ingredient()?.lacks_moisture() == true { given.load.moistures[line.key] = "6" }
+    if line.ingredient()?.lacks_moisture() == true {
+      given.load.moistures[line.key] = answers.Filled { figure: "6" }
+    }
   }
 
   given.load

@@ -1,26 +1,23 @@
 // Chooses the earlier truck's moisture to offer for a row that lacks its own.
-import unicode
-import ./answers { Answers, Load, Source }
+import ./answers { Answers, Filled, Source }
 import ./borrowing
-import ./figures
 import ./lines { Line }
 import ./log_entry { LogEntry }
 import ./moisture { Basis, FreeContent }
 import ./review { Review }
 import ./show
-import ./truck
 import ./wetness
 
 // `number` and `name` are those of the truck that it's from.
 pub data Offer { content: FreeContent, basis: Basis, number: Int, name: Text }
 
-pub fn Offer.figure(self) -> Text { show.number(@content) }
-
-pub fn Offer.source(self) -> Source { Source { name: @name, basis: @basis } }
+pub fn Offer.filled(self) -> Filled {
+  Filled { figure: show.number(@content), source: Source { name: @name, basis: @basis } }
+}
 
 spec fn is_waiting(line: Line, checked: Review, given: Answers) -> Bool {
   wetness.content_of(line.entry, line.key, given, checked.basis_of(line)) is none
-    and ((given.load.moistures.get(line.key) else "").is_blank()
+    and ((given.load.moistures.get(line.key)?.figure else "").is_blank()
       or wetness.is_other_kind(line.key, given, checked.basis_of(line)))
 }
 
@@ -73,40 +70,4 @@ pub fn of(line: Line, checked: Review, given: Answers, number: Int, logged: [Log
       Offer { content, basis: measure.basis, number: entry.number, name: entry.name }
     })
     .max_by(found => found.number)
-}
-
-// An earlier release saved taken moistures without their kinds.
-pub fn lacks_kinds(load: Load) -> Bool {
-  load.moisture_sources.any((key, _) => not load.moisture_bases.has(key))
-}
-
-// Gives each of those the kind that its truck in the log has that figure as, or else its row's.
-// With neither, the field is emptied.
-pub fn with_kinds(given: Answers, logged: [LogEntry]) -> Load {
-  var load = copy given.load
-  if not lacks_kinds(load) { return load }
-  checked = truck.as_logged(given).reviewed()
-  for key, name in given.load.moisture_sources {
-    if load.moisture_bases.has(key) { continue }
-    figure = given.load.moistures.get(key) else ""
-    sources = logged.filter(entry => entry.name == name)
-    if kind_taken(key, figure, checked, sources) is some(basis) {
-      load.moisture_bases[key] = basis
-    } else {
-      load.set_moisture(key, "", none)
-    }
-  }
-
-  load
-}
-
-fn kind_taken(key: Str, figure: Str, checked: Review, sources: [LogEntry]) -> Basis? {
-  line = checked.lines[try checked.lines.find_where(it => it.key == key)]
-  label = unicode.fold_simple(line.entry.label)
-  lent = Basis.all.filter(basis => sources.any(entry => {
-    entry.moistures.get(borrowing.Measure { label, basis }) is some(content)
-      and figures.read_percent(figure) == content
-  }))
-
-  if lent is [only] { only } else { checked.basis_of(line) }
 }

@@ -14,7 +14,7 @@ fn sand_key(of_truck: Truck) -> Text { of_truck.reviewed().lines[sand].key }
 
 fn with_typed(text: Text, typed: Text) -> Truck {
   var found = truck_with(text)
-  found.load.moistures[sand_key(found)] = typed
+  found.load.moistures[sand_key(found)] = Filled { figure: typed }
   found
 }
 
@@ -123,8 +123,10 @@ test "of two rows with one label, the wetter is offered" {
 test "every figure reads back from the field as itself" {
   for thousandths in -10_000..=40_000 {
     content = FreeContent.of(Number.units(thousandths)) else panic("it's in range")
-    expect wetness.read_moisture(Offer { content, basis: :free, number: 1, name: "" }.figure(), -10)
-      == content
+    expect wetness.read_moisture(
+      Offer { content, basis: :free, number: 1, name: "" }.filled().figure,
+      -10,
+    ) == content
   }
 }
 
@@ -132,7 +134,11 @@ test "a taken figure has no remark while a printed one comes first, or it's out 
   fields = each(("-2 %", "6", "3", "1"), ("    ", "-2", "1", "3"))
   (printed, figure, absorption_if_unused, absorption_if_used) = fields
   var open = truck_with(as_free(ticket_a).replace("6.0%             1.5%", printed))
-  open.load.set_moisture(sand_key(open), figure, answers.Source { name: "1040", basis: :free })
+  open.load.set_moisture(sand_key(open), Filled {
+    figure,
+    source: Source { name: "1040", basis: :free },
+  })
+
   open.project.absorptions["sand"] = absorption_if_used
   expect log_entry.of_truck(2, open).remarks == ["SAND moisture from 1040."]
   open.project.absorptions["sand"] = absorption_if_unused

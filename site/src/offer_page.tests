@@ -1,5 +1,7 @@
 import test_tabs { BrowserTab, css, open_tab }
-import ./page_helpers { empty_box, figures, findings, headline, paste_correction, paste_over, select_in_box }
+import ./page_helpers {
+  empty_box, figures, findings, headline, paste_correction, paste_over, select_in_box,
+}
 import ./pour_helpers { entries, offers, open_pour, remarks, remarks_in_file, sand_field }
 import ./sample_tickets { numbered, ticket_a, ticket_c, ticket_d }
 

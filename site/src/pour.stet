@@ -98,7 +98,7 @@ pub fn Pour.start(edit self, text: Str) {
   claim if old @given.number is some(last) and @given.number is some(next) { next > last }
 
   // Nor does it start with any truck's moisture.
-  claim @given.load.moistures.is_empty() and @given.load.moisture_sources.is_empty()
+  claim @given.load.moistures.is_empty()
 
   if not text.is_blank() { truck.make_way(edit @given, text) }
   @close()

@@ -38,7 +38,10 @@ test "however the next truck starts, the last keeps its ticket and its water" (w
 
 test "it keeps its answers too, whatever took its ticket's place in the box" {
   var day = begun_with(ticket_c)
-  day.given.load.moistures[truck.as_logged(day.given).reviewed().lines[4].key] = "6"
+  day.given.load.moistures[truck.as_logged(day.given).reviewed().lines[4].key] = answers.Filled {
+    figure: "6",
+  }
+
   before = truck.as_logged(day.given)
   expect before.reviewed().judgment.allowance == :remaining(4)
 
@@ -196,7 +199,9 @@ test "however a ticket is corrected and then erased, its truck is logged as it w
   var day = begun_with(flawed)
   for line in truck.as_logged(day.given).reviewed().lines {
     if line.is_unrecognized() { lines.choose(edit day.given, line, :leave_out) }
-    if line.entry.label == "SAND" { day.given.load.set_moisture(line.key, "6", none) }
+    if line.entry.label == "SAND" {
+      day.given.load.set_moisture(line.key, answers.Filled { figure: "6" })
+    }
   }
 
   entered = day.given.load

@@ -41,14 +41,13 @@ pub spec fn is_own_figure(
   basis: Basis?,
 ) -> Bool {
   entry.row?.moisture == content
-    or (given.load.moistures.get(key) is some(typed)
-      and figures.read_percent(typed) == content
+    or (given.load.moistures.get(key) is some(filled)
+      and figures.read_percent(filled.figure) == content
       and not is_other_kind(key, given, basis))
 }
 
 pub spec fn is_other_kind(key: Str, given: Answers, basis: Basis?) -> Bool {
-  given.load.moisture_sources.has(key)
-    and (basis is none or given.load.moisture_bases.get(key) != basis)
+  given.load.moistures.get(key)?.source is some(taken) and (basis is none or taken.basis != basis)
 }
 
 spec fn given_content(
@@ -60,7 +59,7 @@ spec fn given_content(
 ) -> Number? {
   if entry.row?.moisture is some(printed) and lowest <= printed <= 40 { return printed }
   if is_other_kind(key, given, basis) { return none }
-  figures.read_percent(try given.load.moistures.get(key))
+  figures.read_percent(try given.load.moistures.get(key)?.figure)
 }
 
 spec fn given_absorption(entry: Entry, given: Answers) -> Content? {

@@ -127,7 +127,7 @@ view OfferButton(line: Line) {
     title="Moisture of {line.entry.label}"
     on.click={desk.take_offer(line, found)}
   >
-    "Use {found.figure()}% from {found.name}"
+    "Use {found.filled().figure}% from {found.name}"
   </button>
 }
 
