@@ -1,11 +1,14 @@
 // Tells whose ticket has come into the box: the open truck's, the next one's or a logged one's.
 import ./answers { Answers, Load }
+import ./correction
 import ./erasing
 import ./form
+import ./likeness
 import ./next_truck
 import ./pour { Log, Pour }
 import ./review
 import ./ticket
+import ./ticket_number
 import ./truck
 
 // A `doubtful` ticket could be the open truck's or the next one's.
@@ -24,9 +27,7 @@ pub fn of(typed: Str, pasted: Str, given: Answers, log: Log) -> Arrival {
       and pour.open_number(given, log) is not none {
     known =
       [given.load.ticket, given.load.pasted, truck.as_logged(given).load.ticket] + given.load.erased
-    known.any(
-      text => next_truck.has_same_text(text, typed) or next_truck.has_same_text(text, pasted)
-    )
+    known.any(text => likeness.has_same_text(text, typed) or likeness.has_same_text(text, pasted))
   }
 
   // Anything less is never asked about in this way.
@@ -34,13 +35,13 @@ pub fn of(typed: Str, pasted: Str, given: Answers, log: Log) -> Arrival {
 
   if is_parting(typed, pasted, given.load) { return :correction }
   is_next = next_truck.is_started_by(typed, given.load)
-  is_alone = next_truck.has_same_text(typed, pasted)
+  is_alone = likeness.has_same_text(typed, pasted)
   may_be_other = is_next or is_alone or pour.open_number(given, log) is none
   if may_be_other and logged_with(typed, given, log) is some(number) { return :logged(number) }
   if is_next { return :next }
   if not would_replace(typed, pasted, given, log) { return :correction }
   last = truck.as_logged(given).load.ticket
-  if is_alone and next_truck.has_other_plain_number(last, typed) { :next } else { :doubtful }
+  if is_alone and likeness.has_other_plain_number(last, typed) { :next } else { :doubtful }
 }
 
 // Whether she's clearing the last truck's text from around the ticket that she pasted. That truck
@@ -48,7 +49,7 @@ pub fn of(typed: Str, pasted: Str, given: Answers, log: Log) -> Arrival {
 fn is_parting(typed: Str, pasted: Str, load: Load) -> Bool {
   if load.pasted.is_empty() { return false }
   if is_whole_ticket(pasted) {
-    next_truck.has_same_text(load.pasted, typed)
+    likeness.has_same_text(load.pasted, typed)
   } else {
     erasing.is_step(load.ticket, typed)
   }
@@ -60,16 +61,14 @@ pub fn would_replace(typed: Str, pasted: Str, given: Answers, log: Log) -> Bool 
   load = given.load
   logged = truck.as_logged(given).load.ticket
   own: List<Text> = [load.ticket, logged]
-  if own.any(
-    text => next_truck.has_same_text(text, typed) or next_truck.has_same_text(text, pasted)
-  ) {
+  if own.any(text => likeness.has_same_text(text, typed) or likeness.has_same_text(text, pasted)) {
     return false
   }
 
   // What she has just cut out may come back, and so may the ends that she erased first. Any other
   // of its earlier texts would take back a correction.
-  if ticket.has_rows(load.ticket) and next_truck.has_same_text(typed, pasted) { return true }
-  at = load.erased.find_last_where(text => next_truck.has_same_text(text, typed)) else return true
+  if ticket.has_rows(load.ticket) and likeness.has_same_text(typed, pasted) { return true }
+  at = load.erased.find_last_where(text => likeness.has_same_text(text, typed)) else return true
   at < load.erased.size - 1 and not load.erased[at].contains(logged)
 }
 
@@ -87,19 +86,17 @@ pub fn start(edit day: Pour, typed: Str, pasted: Str, is_doubtful: Bool) {
   day.start(typed)
   edit load = day.given.load
   if is_doubtful { (load.may_be_logged, load.may_correct) = (true, last) }
-  if is_whole_ticket(pasted) and not next_truck.has_same_text(typed, pasted) {
-    load.pasted = pasted
-  }
+  if is_whole_ticket(pasted) and not likeness.has_same_text(typed, pasted) { load.pasted = pasted }
 }
 
 // The latest truck with this very text, unless the open one has it.
 pub fn logged_with(text: Str, given: Answers, log: Log) -> Int? {
   own_texts: List<Text> = [given.load.ticket] + given.load.erased
-  if not ticket.has_rows(text) or own_texts.any(own => next_truck.has_same_text(own, text)) {
+  if not ticket.has_rows(text) or own_texts.any(own => likeness.has_same_text(own, text)) {
     return none
   }
 
-  log.others(given, other => next_truck.has_same_text(other, text)).max()
+  log.others(given, other => likeness.has_same_text(other, text)).max()
 }
 
 // Water that's typed before a ticket comes is that truck's.
@@ -136,8 +133,8 @@ pub fn take_as_same(edit day: Pour, number: Int) {
   day.open(number)
 
   edit load = day.given.load
-  name = next_truck.printed_number(load.ticket)
-  next_truck.correct(edit load, newer.ticket)
+  name = ticket_number.as_printed(load.ticket)
+  correction.apply(edit load, newer.ticket)
   (load.erased, load.last_cut) = ([], none)
   add_water(edit load, newer)
   for key, choice in newer.choices { load.choices[key] = choice }

@@ -4,9 +4,9 @@ import ./answers { Answers, Decision }
 import ./borrowing { Measure }
 import ./form
 import ./moisture { FreeContent }
-import ./next_truck
 import ./review { Review }
 import ./show
+import ./ticket_number
 import ./truck { Truck }
 import ./units { System }
 import ./verdict { Verdict }
@@ -52,7 +52,7 @@ pub fn of(number: Int, given: Answers, checked: Review) -> LogEntry {
   printed = checked.items.filter(item => item.kind == :added_water).sum(item => item.mass())
   LogEntry {
     number,
-    name: next_truck.printed_number(load.ticket) else "Load {number}",
+    name: ticket_number.as_printed(load.ticket) else "Load {number}",
     verdict: judgment.verdict,
     ratio: if judgment.verdict == :undecided {
       none

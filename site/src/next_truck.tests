@@ -1,10 +1,9 @@
 // Draws two trucks' tickets from one plant, and the ways that she might get from one to the other.
+import ./correction
 import ./draw_helpers { pick, project, reviewed }
+import ./lines
 import ./review { Review }
-import ./sample_tickets { plain_ticket }
-
-// The sand has no moisture, and the last line is held until she counts it or leaves it out.
-const first_ticket = "{plain_ticket.replace("6.0%", "    ")}\nGallons added on job: 30 (driver)"
+import ./sample_tickets { plain_ticket, unsettled_ticket, with_other_weights }
 
 fn review_of(load: Load) -> Review {
   reviewed(load.ticket, given: answers.Answers { ..project(), load })
@@ -26,7 +25,11 @@ fn answered(text: Str) -> Load {
 // This follows desk.set_ticket, with the box holding each of the texts in turn.
 fn after_edits(take load: Load, texts: [Text]) -> Load {
   for text in texts {
-    if is_started_by(text, load) { load = Load { ticket: text } } else { correct(edit load, text) }
+    if is_started_by(text, load) {
+      load = Load { ticket: text }
+    } else {
+      correction.apply(edit load, text)
+    }
   }
 
   load
@@ -55,23 +58,11 @@ pub fn edits(way: Way, old_text: Text, new_text: Text) -> List<Text> {
   on_the_way + [new_text]
 }
 
-// A plant can batch two trucks alike, so any of these may be left as they were.
-const weights = ["4,980", "1,020", "13,780", "18,090", "250 gal"]
-
-fn with_other_weights(text: Str, changes: [Bool; 5]) -> Text {
-  var changed = Text(text)
-  for at, weight in weights {
-    if changes[at] { changed = changed.replace(weight, weight.replace("0", "1")) }
-  }
-
-  changed
-}
-
 fn is_asked_afresh(load: Load) -> Bool {
   review_of(load).judgment.doubts == [:unrecognized_rows(1), :no_moisture("SAND")]
 }
 
-expect review_of(answered(first_ticket)).judgment.allowance == :remaining(12)
+expect review_of(answered(unsettled_ticket)).judgment.allowance == :remaining(12)
 
 const number_styles = ["Ticket ", "TICKET NO. ", "Ticket#", "Plant 3   Batch ticket: "]
 
@@ -80,13 +71,13 @@ test "a ticket with another number gets none of the last truck's answers" (
   style: u16,
   changes: [Bool; 5],
 ) {
-  before = first_ticket.replace("Ticket ", pick(number_styles, style))
+  before = unsettled_ticket.replace("Ticket ", pick(number_styles, style))
   after = with_other_weights(before.replace("1042", "1043"), changes)
   expect is_asked_afresh(after_edits(answered(before), edits(way, before, after)))
 }
 
 test "nor does one with no number, if two of its weights differ" (way: Way, changes: [Bool; 5]) {
-  before = first_ticket.replace("Ticket 1042   Truck 7", "Acme Ready Mix")
+  before = unsettled_ticket.replace("Ticket 1042   Truck 7", "Acme Ready Mix")
   after = with_other_weights(before, changes).replace("4,980", "4,985").replace("1,020", "1,015")
   expect is_asked_afresh(after_edits(answered(before), edits(way, before, after)))
 }
@@ -94,18 +85,19 @@ test "nor does one with no number, if two of its weights differ" (way: Way, chan
 test "a ticket with another number that's pasted over the last gets none of its water" (
   changes: [Bool; 5],
 ) {
-  after = with_other_weights(first_ticket.replace("1042", "1043"), changes)
-  expect after_edits(answered(first_ticket), [after]) == Load { ticket: after }
+  after = with_other_weights(unsettled_ticket.replace("1042", "1043"), changes)
+  expect after_edits(answered(unsettled_ticket), [after]) == Load { ticket: after }
 }
 
 const keys = ["a", "7", " ", "\n", ",", ""]
 
 // An empty key is a backspace.
 test "a keystroke anywhere loses nothing that she has entered" (place: u16, key: u16) {
-  at = Int(place) % first_ticket.size
+  at = Int(place) % unsettled_ticket.size
   typed = pick(keys, key)
-  text = first_ticket[..at] + typed + first_ticket[at + if typed.is_empty() { 1 } else { 0 }..]
-  load = answered(first_ticket)
+  text =
+    unsettled_ticket[..at] + typed + unsettled_ticket[at + if typed.is_empty() { 1 } else { 0 }..]
+  load = answered(unsettled_ticket)
   expect Load { ..after_edits(load, [text]), erased: [], last_cut: none }
     == Load { ..load, ticket: text }
 }
@@ -114,14 +106,14 @@ test "cutting out lines or pasting more keeps the water, and the answers about o
   place: u16,
   is_cut: Bool,
 ) {
-  var all: List<Text> = first_ticket.lines().map(line => Text(line))
+  var all: List<Text> = unsettled_ticket.lines().map(line => Text(line))
   if is_cut {
     all.remove_range(5, 8)
   } else {
     all.insert(Int(place) % (all.size + 1), "RETARDER  9 oz  9 oz\nFIBER  15 lb  15 lb")
   }
 
-  load = answered(first_ticket)
+  load = answered(unsettled_ticket)
   corrected = after_edits(load, [all.join("\n")])
   expect (corrected.in_drum, corrected.on_site) == ("2", "10")
   expect corrected.choices == load.choices and corrected.moistures == load.moistures
@@ -136,10 +128,10 @@ test "a remark that she has counted stays counted when it's cut out and put back
     == :remaining(19)
 }
 
-expect not is_another_ticket("Ticket 1   Truck 7", "Ticket    Truck 7")
-
 test "two lines are enough for her to be asked about the columns again" {
-  expect not after_edits(answered(first_ticket), ["{first_ticket}\na\nb"]).has_confirmed_columns
+  expect not after_edits(answered(unsettled_ticket), [
+    "{unsettled_ticket}\na\nb",
+  ]).has_confirmed_columns
 }
 
 test "no edit loses her water while the ticket keeps its number" (
@@ -147,24 +139,11 @@ test "no edit loses her water while the ticket keeps its number" (
   changes: [Bool; 5],
   is_recased: Bool,
 ) {
-  before = first_ticket.replace("Ticket ", pick(number_styles, style))
+  before = unsettled_ticket.replace("Ticket ", pick(number_styles, style))
   changed = with_other_weights(before, changes)
   corrected =
     after_edits(answered(before), [if is_recased { changed.lower_ascii() } else { changed }])
   expect (corrected.in_drum, corrected.on_site) == ("2", "10")
-}
-
-test "a figure that every truck's ticket shares isn't taken for its number" {
-  top = each(
-    "BATCH TICKET   Plant 103",
-    "Ticket 01/08/2027",
-    "Ticket 2027-01-08",
-    "Ticket 8 Jan 2027",
-    "Batch ticket   Mix 4000",
-    "Batch ticket\n1200 Quarry Road",
-  )
-  before = first_ticket.replace("Ticket 1042   Truck 7", top)
-  expect is_another_ticket(before, with_other_weights(before, [true; 5]))
 }
 
 type Emptying = cut | cut_to_a_space | backspace | delete_from_the_top
@@ -182,7 +161,12 @@ test "however the box is emptied, the same text gets back all that she had enter
   way: Emptying,
   has_number: Bool,
 ) {
-  text = if has_number { Text(first_ticket) } else { first_ticket.replace("Ticket 1042", "Acme") }
+  text = if has_number {
+    Text(unsettled_ticket)
+  } else {
+    unsettled_ticket.replace("Ticket 1042", "Acme")
+  }
+
   load = answered(text)
   expect after_edits(load, emptied(way, text) + [text]) == load
 }
@@ -191,9 +175,9 @@ test "a ticket with the same number gets what a correction would, and any other 
   way: Emptying,
   changes: [Bool; 5],
 ) {
-  load = answered(first_ticket)
-  empty = after_edits(load, emptied(way, first_ticket))
-  tidied = with_other_weights(first_ticket, changes)
+  load = answered(unsettled_ticket)
+  empty = after_edits(load, emptied(way, unsettled_ticket))
+  tidied = with_other_weights(unsettled_ticket, changes)
   expect after_edits(empty, [tidied]) == after_edits(load, [tidied])
 
   other = each(tidied.replace("1042", each("1043", "104", "10420", "")), "C")
@@ -203,27 +187,32 @@ test "a ticket with the same number gets what a correction would, and any other 
 test "another number that's pasted over what's left of a ticket gets none of its water" (
   kept: u16,
 ) {
-  remains = first_ticket[..Int(kept) % first_ticket.size]
-  after = first_ticket.replace("1042", "1043")
-  expect after_edits(answered(first_ticket), [remains, after]) == Load { ticket: after }
+  remains = unsettled_ticket[..Int(kept) % unsettled_ticket.size]
+  after = unsettled_ticket.replace("1042", "1043")
+  expect after_edits(answered(unsettled_ticket), [remains, after]) == Load { ticket: after }
 }
 
 // Cutting out several lines drops the answers about them, as any correction does.
 test "a ticket that's cut out in two parts keeps its water, whichever text comes back" (at: u16) {
-  text = first_ticket.replace("Ticket 1042", "Acme")
+  text = unsettled_ticket.replace("Ticket 1042", "Acme")
   rest = text[Int(at) % text.size..]
   back = after_edits(answered(text), [rest, "", each(text, Text(rest))])
   expect (back.in_drum, back.on_site) == ("2", "10")
 }
 
 test "water that's typed before the first ticket is that truck's" {
-  expect after_edits(Load { in_drum: "2" }, [" ", first_ticket]).in_drum == "2"
+  expect after_edits(Load { in_drum: "2" }, [" ", unsettled_ticket]).in_drum == "2"
 }
 
 test "words that are typed over a ticket cost it nothing, and another ticket gets nothing of it" (
   has_number: Bool,
 ) {
-  text = if has_number { Text(first_ticket) } else { first_ticket.replace("Ticket 1042", "Acme") }
+  text = if has_number {
+    Text(unsettled_ticket)
+  } else {
+    unsettled_ticket.replace("Ticket 1042", "Acme")
+  }
+
   load = answered(text)
   typed_over = after_edits(load, ["h", "he", "hello", "hell"])
   expect after_edits(typed_over, [text]) == load
@@ -239,8 +228,8 @@ test "a ticket that's retyped key by key keeps its water unless its number is an
     ("Ticket 1042", "Ticket 1043", ""),
     ("Ticket 1042", "Acme", ""),
   )
-  text = first_ticket.replace("Ticket 1042", after)
+  text = unsettled_ticket.replace("Ticket 1042", after)
   keystrokes = List.filled_by(text.size, n => Text(text[..n + 1]))
-  load = after_edits(answered(first_ticket.replace("Ticket 1042", before)), keystrokes)
+  load = after_edits(answered(unsettled_ticket.replace("Ticket 1042", before)), keystrokes)
   expect load.on_site == water and is_asked_afresh(load)
 }

@@ -1,11 +1,14 @@
 // The day's trucks: the one that's open, and the log of the others.
 import json { Json }
 import ./answers { Answers, Load, Project }
+import ./correction
 import ./erasing
 import ./examples
+import ./likeness
 import ./next_truck
 import ./review
 import ./ticket
+import ./ticket_number
 import ./truck { Truck }
 
 // The trucks by their numbers, each as she last left it. So the open truck's copy may be missing or
@@ -25,7 +28,7 @@ pub fn Log.others(self, given: Answers, is_wanted: fn(Str) -> Bool) -> List<Int>
 }
 
 pub fn Log.namesakes(self, given: Answers, text: Str) -> List<Int> {
-  @others(given, other => next_truck.has_same_number(other, text)).sorted()
+  @others(given, other => likeness.has_same_number(other, text)).sorted()
 }
 
 pub data Pour { given: Answers = Answers {}, log: Log = Log {} }
@@ -161,7 +164,7 @@ pub fn Pour.go_back(edit self, before: Pour) {
 // A ticket that's being erased may be pasted back, so nothing lapses on the way.
 pub fn correct(edit given: Answers, typed: Str, log: Log) {
   is_erasing = erasing.is_step(given.load.ticket, typed)
-  has_new_number = next_truck.printed_number(typed) is not none
+  has_new_number = ticket_number.as_printed(typed) is not none
     and (open_number(given, log) is none or next_truck.copy_of(typed, given.load) is none)
   if has_new_number and ticket.has_rows(typed) {
     is_shared = not log.namesakes(given, typed).is_empty()
@@ -169,8 +172,8 @@ pub fn correct(edit given: Answers, typed: Str, log: Log) {
     given.load.may_be_logged = is_shared or still_asks
   }
 
-  is_retyped = not is_erasing and not next_truck.has_same_text(given.load.ticket, typed)
-  next_truck.correct(edit given.load, typed)
+  is_retyped = not is_erasing and not likeness.has_same_text(given.load.ticket, typed)
+  correction.apply(edit given.load, typed)
   if not given.load.pasted.is_empty() { part_from_last(edit given.load, is_retyped) }
   if not is_erasing { review.drop_lapsed(edit given) }
   given.number = open_number(given, log)
@@ -178,7 +181,7 @@ pub fn correct(edit given: Answers, typed: Str, log: Log) {
 
 // Once the last truck's text has gone, it's no part of this one's that could come back.
 fn part_from_last(edit load: Load, is_retyped: Bool) {
-  is_parted = next_truck.has_same_text(load.pasted, load.ticket)
+  is_parted = likeness.has_same_text(load.pasted, load.ticket)
   if is_parted { (load.erased, load.last_cut) = ([], none) }
   if is_parted or is_retyped { load.pasted = "" }
 }

@@ -42,3 +42,19 @@ pub fn with_column(name: Str, water: Str, sand: Str = "") -> Text {
 
 // It differs from A in two lines, so it isn't a correction of that.
 pub const unnumbered_gravel = ticket_a.replace("Ticket 1042", "Acme").replace("STONE ", "GRAVEL")
+
+// The sand has no moisture, and the last line is held until she counts it or leaves it out.
+pub const unsettled_ticket =
+  "{plain_ticket.replace("6.0%", "    ")}\nGallons added on job: 30 (driver)"
+
+// A plant can batch two trucks alike, so any of these may be left as they were.
+const weights = ["4,980", "1,020", "13,780", "18,090", "250 gal"]
+
+pub fn with_other_weights(text: Str, changes: [Bool; 5]) -> Text {
+  var changed = Text(text)
+  for at, weight in weights {
+    if changes[at] { changed = changed.replace(weight, weight.replace("0", "1")) }
+  }
+
+  changed
+}

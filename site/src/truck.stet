@@ -1,5 +1,6 @@
 // One truck, with all that it's judged by.
 import ./answers { Answers, Load, Project }
+import ./correction
 import ./next_truck
 import ./review { Review }
 import ./ticket
@@ -37,7 +38,7 @@ pub fn make_way(edit given: Answers, next_text: Str) {
   is_beside = ticket.has_rows(next_text) and given.load.ticket.contains(next_text)
   if is_beside and next_truck.is_started_by(next_text, given.load) {
     rest = given.load.ticket.replace(next_text, "")
-    if ticket.has_rows(rest) { return next_truck.correct(edit given.load, rest.trim_end()) }
+    if ticket.has_rows(rest) { return correction.apply(edit given.load, rest.trim_end()) }
   }
 
   if not given.load.erased.is_empty() { given.load.ticket = before_erasing(given) }
