@@ -1,7 +1,9 @@
 // All that the inspector has told the page. What she types is kept as text, so that a half-typed
 // number stops a pass and doesn't quietly leave an older value in force.
 import json { Json }
+import ./erasing { Erasing }
 import ./ingredient { Kind }
+import ./likeness
 import ./moisture { Basis, Moisture }
 import ./saved_load { SavedLoad }
 import ./units { Unit }
@@ -45,14 +47,8 @@ pub data Source { name: Text, basis: Basis? }
 // What's in a row's moisture field. `source` is none for a figure that she typed.
 pub data Filled { figure: Text, source: Source? = none }
 
-// What a deletion took out of a ticket: whole lines, or less.
-pub type Cut = keys | lines
-
 // What's true of one truck alone. The maps are keyed by a row's whole text, so an answer can't
 // pass to a row with other figures.
-//
-// If the latest edits have only erased some of the ticket or left it with no rows, `erased` has its
-// text before each run of them, and `last_cut` is none unless the last run may still go on.
 //
 // `may_be_logged` says that it could be a logged truck's ticket, and she hasn't said whose it is.
 // That's a truck with its number, or `may_correct`, which was open when it was pasted. If it was
@@ -65,8 +61,7 @@ pub data Load {
   choices: Map<Text, Choice> = Map(),
   moistures: Map<Text, Filled> = Map(),
   confirmed: Map<Text, Concern> = Map(),
-  erased: List<Text> = [],
-  last_cut: Cut? = none,
+  erasing: Erasing = Erasing(),
   may_be_logged: Bool = false,
   may_correct: Int? = none,
   pasted: Text = "",
@@ -78,6 +73,13 @@ pub Load is StandIn {
   fn stand_in(self) -> SavedLoad { saved_load.of(self) }
 
   fn from_stand_in(take saved: SavedLoad) -> Load? { saved.opened() }
+}
+
+// The load's own ticket, as it last stood, if this has the same text or the same plain number.
+pub fn Load.copy_of(self, text: Str) -> Text? {
+  if @ticket.is_blank() or @erasing.has_wiped(@ticket) { return @erasing.copy_of(text) }
+  is_own = likeness.has_same_text(@ticket, text) or likeness.has_same_number(@ticket, text)
+  if is_own { @ticket } else { none }
 }
 
 pub fn Load.take_as_another(edit self) { (@may_be_logged, @may_correct) = (false, none) }

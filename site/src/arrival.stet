@@ -25,8 +25,8 @@ pub fn of(typed: Str, pasted: Str, given: Answers, log: Log) -> Arrival {
   claim if result == :correction
       and is_whole_ticket(pasted)
       and pour.open_number(given, log) is not none {
-    known =
-      [given.load.ticket, given.load.pasted, truck.as_logged(given).load.ticket] + given.load.erased
+    known = [given.load.ticket, given.load.pasted, truck.as_logged(given).load.ticket]
+      + given.load.erasing.texts
     known.any(text => likeness.has_same_text(text, typed) or likeness.has_same_text(text, pasted))
   }
 
@@ -65,11 +65,9 @@ pub fn would_replace(typed: Str, pasted: Str, given: Answers, log: Log) -> Bool 
     return false
   }
 
-  // What she has just cut out may come back, and so may the ends that she erased first. Any other
-  // of its earlier texts would take back a correction.
+  // A ticket that's pasted over one that's still there isn't coming back from being cut out.
   if ticket.has_rows(load.ticket) and likeness.has_same_text(typed, pasted) { return true }
-  at = load.erased.find_last_where(text => likeness.has_same_text(text, typed)) else return true
-  at < load.erased.size - 1 and not load.erased[at].contains(logged)
+  not load.erasing.may_come_back(typed, logged)
 }
 
 // Leaves the open truck in the log, and gives the box's text to a new one. If that's in doubt, it
@@ -91,8 +89,8 @@ pub fn start(edit day: Pour, typed: Str, pasted: Str, is_doubtful: Bool) {
 
 // The latest truck with this very text, unless the open one has it.
 pub fn logged_with(text: Str, given: Answers, log: Log) -> Int? {
-  own_texts: List<Text> = [given.load.ticket] + given.load.erased
-  if not ticket.has_rows(text) or own_texts.any(own => likeness.has_same_text(own, text)) {
+  if not ticket.has_rows(text) { return none }
+  if likeness.has_same_text(given.load.ticket, text) or given.load.erasing.had_text(text) {
     return none
   }
 
@@ -135,7 +133,7 @@ pub fn take_as_same(edit day: Pour, number: Int) {
   edit load = day.given.load
   name = ticket_number.as_printed(load.ticket)
   correction.apply(edit load, newer.ticket)
-  (load.erased, load.last_cut) = ([], none)
+  load.erasing.forget()
   add_water(edit load, newer)
   for key, choice in newer.choices { load.choices[key] = choice }
   for key, filled in newer.moistures {

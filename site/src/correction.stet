@@ -3,7 +3,6 @@ import ./answers { Load }
 import ./erasing
 import ./likeness { lines_only_in }
 import ./lines
-import ./next_truck { copy_of, is_wiped }
 import ./ticket { Entry }
 
 // The next truck can also come in by steps, each of which looks like a correction. So when several
@@ -20,21 +19,16 @@ pub fn apply(edit load: Load, typed: Str) {
 
   // Emptying the box forgets nothing at all.
   claim if typed.is_blank() {
-    identical(load, Load {
-      ..old load,
-      ticket: load.ticket,
-      erased: load.erased,
-      last_cut: load.last_cut,
-    })
+    identical(load, Load { ..old load, ticket: load.ticket, erasing: load.erasing })
   }
 
-  last_rows: Text? = if is_wiped(load) {
-    load.erased.last_where(text => ticket.has_rows(text))
+  last_rows: Text? = if load.erasing.has_wiped(load.ticket) {
+    load.erasing.last_with_rows()
   } else {
     none
   }
 
-  before: Text = copy_of(typed, load) else last_rows else load.ticket
+  before: Text = load.copy_of(typed) else last_rows else load.ticket
   if ticket.has_rows(typed) and (typed.count("\n") - before.count("\n")).abs() >= 2 {
     entries = entries_of(typed)
     kept = lasting_keys(entries_of(before), entries)
@@ -50,7 +44,7 @@ pub fn apply(edit load: Load, typed: Str) {
     }
   }
 
-  erasing.record(edit load, typed)
+  load.erasing.record(load.ticket, typed)
   load.ticket = typed
 }
 

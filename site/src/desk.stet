@@ -96,7 +96,7 @@ pub fn offer_for(line: Line) -> Offer? {
 // Whatever she enters is about the ticket as it stands, so it ends a run of erasing.
 fn change(edit_answers: fn(edit Answers)) {
   store(it => {
-    it.load.last_cut = none
+    it.load.erasing.end_run()
     pour.apply(edit it, either => edit_answers(edit either))
     review.drop_lapsed(edit it)
   })
@@ -153,7 +153,7 @@ pub fn leave_example_for(typed: Str) {
     return reopen(number, typed)
   }
 
-  if next_truck.copy_of(typed, @saved.value.load) is none { return start_load(typed) }
+  if @saved.value.load.copy_of(typed) is none { return start_load(typed) }
   if arrival.would_replace(typed, typed, @saved.value, @saved_log.value) {
     return start_load(typed, is_doubtful: true)
   }
@@ -316,7 +316,10 @@ pub fn add_site_water(count: Int) {
 }
 
 pub fn decide(decision: Decision?) {
-  store(it => (it.load.decision, it.load.last_cut) = (decision, none))
+  store(it => {
+    it.load.decision = decision
+    it.load.erasing.end_run()
+  })
 }
 
 pub fn set_note(typed: Str) { store(it => it.load.note = typed) }

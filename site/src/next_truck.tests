@@ -98,7 +98,7 @@ test "a keystroke anywhere loses nothing that she has entered" (place: u16, key:
   text =
     unsettled_ticket[..at] + typed + unsettled_ticket[at + if typed.is_empty() { 1 } else { 0 }..]
   load = answered(unsettled_ticket)
-  expect Load { ..after_edits(load, [text]), erased: [], last_cut: none }
+  expect Load { ..after_edits(load, [text]), erasing: load.erasing }
     == Load { ..load, ticket: text }
 }
 

@@ -5,7 +5,6 @@ import ./correction
 import ./erasing
 import ./examples
 import ./likeness
-import ./next_truck
 import ./review
 import ./ticket
 import ./ticket_number
@@ -57,8 +56,7 @@ pub spec fn keeps_open_truck(before: Pour, after: Log) -> Bool {
       and identical(logged.load, Load {
         ..before.given.load,
         ticket: logged.load.ticket,
-        erased: logged.load.erased,
-        last_cut: logged.load.last_cut,
+        erasing: logged.load.erasing,
       })
   } else {
     true
@@ -165,7 +163,7 @@ pub fn Pour.go_back(edit self, before: Pour) {
 pub fn correct(edit given: Answers, typed: Str, log: Log) {
   is_erasing = erasing.is_step(given.load.ticket, typed)
   has_new_number = ticket_number.as_printed(typed) is not none
-    and (open_number(given, log) is none or next_truck.copy_of(typed, given.load) is none)
+    and (open_number(given, log) is none or given.load.copy_of(typed) is none)
   if has_new_number and ticket.has_rows(typed) {
     is_shared = not log.namesakes(given, typed).is_empty()
     still_asks = given.load.may_be_logged and (is_erasing or given.load.may_correct is not none)
@@ -182,7 +180,7 @@ pub fn correct(edit given: Answers, typed: Str, log: Log) {
 // Once the last truck's text has gone, it's no part of this one's that could come back.
 fn part_from_last(edit load: Load, is_retyped: Bool) {
   is_parted = likeness.has_same_text(load.pasted, load.ticket)
-  if is_parted { (load.erased, load.last_cut) = ([], none) }
+  if is_parted { load.erasing.forget() }
   if is_parted or is_retyped { load.pasted = "" }
 }
 

@@ -150,7 +150,7 @@ fn Correction.made_to(self, text: Text) -> List<Text> {
   }
 }
 
-type Erasing =
+type Deletion =
   | at_once
   | backspace
   | delete_from_the_top
@@ -163,7 +163,7 @@ type Erasing =
   | half_then_enter
   | typed_over_half
 
-fn Erasing.done_to(self, text: Text) -> List<Text> {
+fn Deletion.done_to(self, text: Text) -> List<Text> {
   ends = List.filled_by(text.size, n => text.size - 1 - n)
   line_ends = ends.filter(at => at == 0 or text[at] == '\n')
   half = Text(text.cut_text("FLY ASH").0)
@@ -187,12 +187,12 @@ fn Erasing.done_to(self, text: Text) -> List<Text> {
 
 test "however a ticket is corrected and then erased, its truck is logged as it was corrected" (
   corrections: [Correction; 2],
-  erasing: Erasing,
+  deletion: Deletion,
 ) {
   // Going on from the last line to the one above is erasing line by line.
   last_cut = corrections.last_where(it => it != :spaces_deleted)
   if last_cut == :last_line_deleted
-      and erasing is :lines | :lines_then_their_ends | :lines_leaving_blanks {
+      and deletion is :lines | :lines_then_their_ends | :lines_leaving_blanks {
     return
   }
 
@@ -207,7 +207,7 @@ test "however a ticket is corrected and then erased, its truck is logged as it w
   entered = day.given.load
   for correction in corrections { day.type_in(correction.made_to(day.given.load.ticket)) }
   corrected = copy day.given.load.ticket
-  day.type_in(erasing.done_to(corrected))
+  day.type_in(deletion.done_to(corrected))
   day.start(each("", ticket_b))
   expect day.logged(1).load == Load { ..entered, ticket: corrected }
 }
@@ -216,7 +216,7 @@ test "a ticket that can't be concrete yet keeps its correction too" {
   cryptic = ticket_a.replace("CEMENT", "XJ-9  ").replace("FLY ASH", "FA     ")
   corrected = cryptic.replace("6.0%", "6%")
   var day = begun_with(cryptic)
-  day.type_in([corrected] + Erasing.backspace.done_to(corrected) + [ticket_b])
+  day.type_in([corrected] + Deletion.backspace.done_to(corrected) + [ticket_b])
   expect day.logged(1).load.ticket == corrected
 }
 
@@ -230,7 +230,7 @@ const tops = [
   "Acme",
 ]
 
-type Landing = over | erased(Erasing) | over_a_word | below(Removal) | above(Removal) | inside
+type Landing = over | erased(Deletion) | over_a_word | below(Removal) | above(Removal) | inside
 
 type Removal = at_once | by_keys | table_first | pasted_again
 
@@ -240,7 +240,7 @@ data Successor { top: u16, numbers: u16, is_wetter: Bool, landing: Landing, is_a
 fn Removal.leaves(self, text: Text) -> List<Text> {
   match self {
     :at_once => [""]
-    :by_keys => Erasing.backspace.done_to(text)
+    :by_keys => Deletion.backspace.done_to(text)
     :table_first => [text.cut_text("Material").0, ""]
     :pasted_again => []
   }
@@ -288,7 +288,7 @@ test "the ticket as it was before a correction is asked about, and one that was 
   printed = "{ticket_a}\nWater added on site: 300 gal"
   corrected = printed.replace("300", "30")
   var day = begun_with(printed)
-  day.type_in([corrected] + each([], [""], Erasing.backspace.done_to(corrected)))
+  day.type_in([corrected] + each([], [""], Deletion.backspace.done_to(corrected)))
   expect arrival.of(printed, printed, day.given, day.log) == :doubtful
   expect arrival.of(corrected, corrected, day.given, day.log) == :correction
 }

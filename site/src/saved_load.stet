@@ -1,6 +1,7 @@
 // A load as it's saved. Every release has written these fields, or the first few of them, so a tab
 // that still has an earlier release open can share the browser's storage with this one.
-import ./answers { Choice, Concern, Cut, Decision, Filled, Load, Source }
+import ./answers { Choice, Concern, Decision, Filled, Load, Source }
+import ./erasing { Cut, Erasing }
 import ./moisture { Basis }
 
 pub data SavedLoad {
@@ -30,8 +31,8 @@ pub fn of(load: Load) -> SavedLoad {
     has_confirmed_columns: load.has_confirmed_columns,
     choices: load.choices,
     confirmed: load.confirmed,
-    erased: load.erased,
-    last_cut: load.last_cut,
+    erased: load.erasing.texts,
+    last_cut: load.erasing.last_cut,
     may_be_logged: load.may_be_logged,
     may_correct: load.may_correct,
     pasted: load.pasted,
@@ -65,8 +66,7 @@ pub fn SavedLoad.opened(take self) -> Load {
     choices: @choices,
     moistures,
     confirmed: @confirmed,
-    erased: @erased,
-    last_cut: @last_cut,
+    erasing: Erasing(texts: @erased, last_cut: @last_cut),
     may_be_logged: @may_be_logged,
     may_correct: @may_correct,
     pasted: @pasted,

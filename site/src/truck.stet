@@ -1,6 +1,7 @@
 // One truck, with all that it's judged by.
 import ./answers { Answers, Load, Project }
 import ./correction
+import ./erasing { Erasing }
 import ./next_truck
 import ./review { Review }
 import ./ticket
@@ -13,9 +14,7 @@ pub fn Truck.reviewed(self) -> Review {
   review.of(ticket.read_unless_too_long(@load.ticket), @answers())
 }
 
-pub fn has_ticket(load: Load) -> Bool {
-  ticket.has_rows(load.ticket) or load.erased.any(text => ticket.has_rows(text))
-}
+pub fn has_ticket(load: Load) -> Bool { ticket.has_rows(load.ticket) or load.erasing.had_rows() }
 
 // The truck as the log has it. An emptied or half-erased box still stands for the ticket that was
 // in it.
@@ -26,10 +25,7 @@ pub fn as_logged(given: Answers) -> Truck {
     before_erasing(given)
   }
 
-  Truck {
-    project: given.project,
-    load: Load { ..given.load, ticket: text, erased: [], last_cut: none },
-  }
+  Truck { project: given.project, load: Load { ..given.load, ticket: text, erasing: Erasing() } }
 }
 
 // Takes back the edits that were only on the way to another ticket: erasing part of this one, or
@@ -41,26 +37,23 @@ pub fn make_way(edit given: Answers, next_text: Str) {
     if ticket.has_rows(rest) { return correction.apply(edit given.load, rest.trim_end()) }
   }
 
-  if not given.load.erased.is_empty() { given.load.ticket = before_erasing(given) }
+  if given.load.erasing.has_begun() { given.load.ticket = before_erasing(given) }
 }
 
 fn before_erasing(given: Answers) -> Text {
   last_sound_text(given)
-    else latest_first(given.load).max_by(text => ticket.read(text).row_count())
+    else given.load.erasing.latest_first(given.load.ticket)
+      .max_by(text => ticket.read(text).row_count())
     else given.load.ticket
 }
 
 // Deleting may have corrected a ticket, but not once it has too few rows left to be concrete. This
 // is none if nothing was erased, or it never could be.
 fn last_sound_text(given: Answers) -> Text? {
-  if given.load.erased.is_empty() { return none }
-  texts = latest_first(given.load)
+  if not given.load.erasing.has_begun() { return none }
+  texts = given.load.erasing.latest_first(given.load.ticket)
   rows = ticket.read(try texts.first_where(text => could_be_concrete(text, given))).row_count()
   texts.first_where(text => ticket.read(text).row_count() >= rows)
-}
-
-fn latest_first(load: Load) -> List<Text> {
-  ([load.ticket] + load.erased.reversed()).filter(text => ticket.has_rows(text))
 }
 
 fn could_be_concrete(text: Str, given: Answers) -> Bool {
