@@ -2,6 +2,7 @@
 // number stops a pass and doesn't quietly leave an older value in force.
 import json { Json }
 import ./erasing { Erasing }
+import ./identity { Identity }
 import ./ingredient { Kind }
 import ./likeness
 import ./moisture { Basis, Moisture }
@@ -49,10 +50,6 @@ pub data Filled { figure: Text, source: Source? = none }
 
 // What's true of one truck alone. The maps are keyed by a row's whole text, so an answer can't
 // pass to a row with other figures.
-//
-// `may_be_logged` says that it could be a logged truck's ticket, and she hasn't said whose it is.
-// That's a truck with its number, or `may_correct`, which was open when it was pasted. If it was
-// pasted among that truck's text, `pasted` has it alone until the rest is erased.
 pub data Load {
   ticket: Text = "",
   in_drum: Text = "",
@@ -62,9 +59,7 @@ pub data Load {
   moistures: Map<Text, Filled> = Map(),
   confirmed: Map<Text, Concern> = Map(),
   erasing: Erasing = Erasing(),
-  may_be_logged: Bool = false,
-  may_correct: Int? = none,
-  pasted: Text = "",
+  identity: Identity = Identity(),
   decision: Decision? = none,
   note: Text = "",
 }
@@ -81,8 +76,6 @@ pub fn Load.copy_of(self, text: Str) -> Text? {
   is_own = likeness.has_same_text(@ticket, text) or likeness.has_same_number(@ticket, text)
   if is_own { @ticket } else { none }
 }
-
-pub fn Load.take_as_another(edit self) { (@may_be_logged, @may_correct) = (false, none) }
 
 // What's in a row's field while its moisture is of this kind. A figure that was taken as the other
 // kind waits, in case the row's changes back.

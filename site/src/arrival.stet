@@ -3,6 +3,7 @@ import ./answers { Answers, Load }
 import ./correction
 import ./erasing
 import ./form
+import ./identity
 import ./likeness
 import ./next_truck
 import ./pour { Log, Pour }
@@ -25,8 +26,11 @@ pub fn of(typed: Str, pasted: Str, given: Answers, log: Log) -> Arrival {
   claim if result == :correction
       and is_whole_ticket(pasted)
       and pour.open_number(given, log) is not none {
-    known = [given.load.ticket, given.load.pasted, truck.as_logged(given).load.ticket]
-      + given.load.erasing.texts
+    known = [
+      given.load.ticket,
+      given.load.identity.own_part else "",
+      truck.as_logged(given).load.ticket,
+    ] + given.load.erasing.texts
     known.any(text => likeness.has_same_text(text, typed) or likeness.has_same_text(text, pasted))
   }
 
@@ -47,9 +51,9 @@ pub fn of(typed: Str, pasted: Str, given: Answers, log: Log) -> Arrival {
 // Whether she's clearing the last truck's text from around the ticket that she pasted. That truck
 // is in the log already.
 fn is_parting(typed: Str, pasted: Str, load: Load) -> Bool {
-  if load.pasted.is_empty() { return false }
+  if load.identity.own_part is none { return false }
   if is_whole_ticket(pasted) {
-    likeness.has_same_text(load.pasted, typed)
+    load.identity.is_alone_in(typed)
   } else {
     erasing.is_step(load.ticket, typed)
   }
@@ -73,7 +77,7 @@ pub fn would_replace(typed: Str, pasted: Str, given: Answers, log: Log) -> Bool 
 // Leaves the open truck in the log, and gives the box's text to a new one. If that's in doubt, it
 // gets no verdict until she says whose it is.
 pub fn start(edit day: Pour, typed: Str, pasted: Str, is_doubtful: Bool) {
-  claim if is_doubtful { day.given.load.may_be_logged }
+  claim if is_doubtful { day.given.load.identity.is_in_doubt() }
   claim pour.keeps_others(
     old day.log,
     day.log,
@@ -83,8 +87,10 @@ pub fn start(edit day: Pour, typed: Str, pasted: Str, is_doubtful: Bool) {
   last = pour.open_number(day.given, day.log)
   day.start(typed)
   edit load = day.given.load
-  if is_doubtful { (load.may_be_logged, load.may_correct) = (true, last) }
-  if is_whole_ticket(pasted) and not likeness.has_same_text(typed, pasted) { load.pasted = pasted }
+  if is_doubtful { load.identity.ask_about(last) }
+  if is_whole_ticket(pasted) and not likeness.has_same_text(typed, pasted) {
+    load.identity.set_own_part(identity.Part.of(pasted))
+  }
 }
 
 // The latest truck with this very text, unless the open one has it.
@@ -119,7 +125,7 @@ pub fn take_as_another(edit day: Pour, text: Str) {
     day.start(text)
   }
 
-  day.given.load.take_as_another()
+  day.given.load.identity.settle()
 }
 
 // She says that the open ticket is this logged truck's. That takes its text as a correction, along

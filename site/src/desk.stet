@@ -81,9 +81,11 @@ pub fn entry_of(number: Int) -> LogEntry? {
 }
 
 // The logged trucks that the open one may be.
-pub live namesakes: List<LogEntry> = if @given.load.may_be_logged {
+pub live namesakes: List<LogEntry> = if @given.load.identity.is_in_doubt() {
   numbers = @saved_log.value.namesakes(@given, @text)
-  @entries.filter(entry => numbers.has(entry.number) or entry.number == @given.load.may_correct)
+  @entries.filter(
+    entry => numbers.has(entry.number) or entry.number == @given.load.identity.pasted_over()
+  )
 } else {
   []
 }
@@ -250,7 +252,7 @@ pub fn take_as_same(number: Int) {
   offer_pour_back("The logged truck’s ticket was corrected.", before)
 }
 
-pub fn take_as_another() { change(it => it.load.take_as_another()) }
+pub fn take_as_another() { change(it => it.load.identity.settle()) }
 
 action offer_pour_back(notice: Text, before: Pour) {
   restart if running

@@ -166,22 +166,26 @@ pub fn correct(edit given: Answers, typed: Str, log: Log) {
     and (open_number(given, log) is none or given.load.copy_of(typed) is none)
   if has_new_number and ticket.has_rows(typed) {
     is_shared = not log.namesakes(given, typed).is_empty()
-    still_asks = given.load.may_be_logged and (is_erasing or given.load.may_correct is not none)
-    given.load.may_be_logged = is_shared or still_asks
+    edit whose = given.load.identity
+    if is_shared {
+      whose.ask()
+    } else if not is_erasing and whose.pasted_over() is none {
+      whose.settle()
+    }
   }
 
   is_retyped = not is_erasing and not likeness.has_same_text(given.load.ticket, typed)
   correction.apply(edit given.load, typed)
-  if not given.load.pasted.is_empty() { part_from_last(edit given.load, is_retyped) }
+  if given.load.identity.own_part is not none { part_from_last(edit given.load, is_retyped) }
   if not is_erasing { review.drop_lapsed(edit given) }
   given.number = open_number(given, log)
 }
 
 // Once the last truck's text has gone, it's no part of this one's that could come back.
 fn part_from_last(edit load: Load, is_retyped: Bool) {
-  is_parted = likeness.has_same_text(load.pasted, load.ticket)
+  is_parted = load.identity.is_alone_in(load.ticket)
   if is_parted { load.erasing.forget() }
-  if is_parted or is_retyped { load.pasted = "" }
+  if is_parted or is_retyped { load.identity.set_own_part(none) }
 }
 
 // What she changes of the project applies to the open truck, and to the trucks yet to come.

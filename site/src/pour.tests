@@ -269,7 +269,7 @@ test "however another ticket is pasted, the last truck stays as it was, and pass
     :inside => day.paste(next, last.replace("SAND", "{next}SAND"))
   }
 
-  if drawn.is_answered { day.given.load.take_as_another() }
+  if drawn.is_answered { day.given.load.identity.settle() }
   match drawn.landing {
     :below(way) if way != :pasted_again =>
       day.type_in(way.leaves("{last}\n").map(rest => rest + next))

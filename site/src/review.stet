@@ -88,7 +88,7 @@ pub fn of(pasted: Ticket, given: Answers) -> Review {
 
   // Nor while it may be a logged truck, whose water it doesn't have.
   claim if result.judgment.verdict == :passes or result.judgment.allowance is not none {
-    not given.load.may_be_logged
+    not given.load.identity.is_in_doubt()
   }
 
   // No sand leaves the mix as dry as it found it, or drier, without her word.
@@ -180,7 +180,7 @@ spec fn has_no_open_question(
     line.entry.basis is none and line.status is :counted(item) and item.kind is :sand | :stone
   })
 
-  not given.load.may_be_logged
+  not given.load.identity.is_in_doubt()
     and (given.load.has_confirmed_columns or not has_guessed_columns)
     and (context.basis is not none or not has_unnamed_basis)
     and settled.all(line => line.status is not :unrecognized(_))
@@ -191,7 +191,7 @@ fn doubts_about(pasted: Ticket, settled: [Line], given: Answers, context: Contex
   claim result.is_empty() == has_no_open_question(pasted, settled, given, context)
 
   var doubts = List<Doubt>()
-  if given.load.may_be_logged { doubts.push(:may_be_logged) }
+  if given.load.identity.is_in_doubt() { doubts.push(:may_be_logged) }
   if has_assumed_columns(pasted) and not given.load.has_confirmed_columns {
     doubts.push(:assumed_columns)
   }

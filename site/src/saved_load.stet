@@ -2,6 +2,7 @@
 // that still has an earlier release open can share the browser's storage with this one.
 import ./answers { Choice, Concern, Decision, Filled, Load, Source }
 import ./erasing { Cut, Erasing }
+import ./identity { Identity, Part, Question }
 import ./moisture { Basis }
 
 pub data SavedLoad {
@@ -33,9 +34,9 @@ pub fn of(load: Load) -> SavedLoad {
     confirmed: load.confirmed,
     erased: load.erasing.texts,
     last_cut: load.erasing.last_cut,
-    may_be_logged: load.may_be_logged,
-    may_correct: load.may_correct,
-    pasted: load.pasted,
+    may_be_logged: load.identity.is_in_doubt(),
+    may_correct: load.identity.pasted_over(),
+    pasted: load.identity.own_part else "",
     decision: load.decision,
     note: load.note,
   }
@@ -67,9 +68,10 @@ pub fn SavedLoad.opened(take self) -> Load {
     moistures,
     confirmed: @confirmed,
     erasing: Erasing(texts: @erased, last_cut: @last_cut),
-    may_be_logged: @may_be_logged,
-    may_correct: @may_correct,
-    pasted: @pasted,
+    identity: Identity(
+      question: if @may_be_logged { Question { pasted_over: @may_correct } } else { none },
+      own_part: Part.of(@pasted),
+    ),
     decision: @decision,
     note: @note,
   }

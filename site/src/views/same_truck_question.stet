@@ -4,13 +4,13 @@ import ../desk
 import ./decision_form { Flag }
 
 pub view SameTruckQuestion() {
-  if not desk.given.load.may_be_logged or not desk.has_ticket { return }
+  if not desk.given.load.identity.is_in_doubt() or not desk.has_ticket { return }
   <div class="question open same-truck">
     <p class="asked">
       if desk.namesakes.is_empty() {
         "This ticket may have been a logged truck’s, but no truck in the log matches it now."
       } else {
-        if desk.namesakes.first_where(it => it.number == desk.given.load.may_correct)
+        if desk.namesakes.first_where(it => it.number == desk.given.load.identity.pasted_over())
             is some(last) {
           "This was pasted while {last.name} was open, and has other text. "
         } else {
