@@ -1,159 +1,178 @@
-// Tells whose ticket has come into the box: the open truck's, the next one's or a logged one's.
+// Decides whose ticket has come into the box: an example's, the open truck's, the next one's or a
+// logged one's. Nothing here changes anything, and intake carries out what's decided.
 import ./answers { Answers, Load }
-import ./correction
 import ./erasing
-import ./form
-import ./identity
-import ./likeness
-import ./next_truck
-import ./pour { Log, Pour }
-import ./review
+import ./identity { Part }
+import ./likeness { has_same_text, lines_only_in }
+import ./pour { Log }
 import ./ticket
 import ./ticket_number
 import ./truck
 
-// A `doubtful` ticket could be the open truck's or the next one's.
-pub type Arrival = correction | next | doubtful | logged(number: Int)
+// A `doubtful` ticket could be the open truck's or the next one's. Either has an `own_part` if it
+// was pasted among the open truck's text. An example that's overwritten loses its answers too.
+pub type Arrival =
+  | example_corrected
+  | example_overwritten
+  | correction
+  | next(own_part: Part?)
+  | doubtful(own_part: Part?)
+  | logged(number: Int)
 
-pub fn is_whole_ticket(text: Str) -> Bool {
-  text.lines().count(line => not line.is_blank()) >= 3 and ticket.has_rows(text)
-}
-
-// The box has `typed`, now that `pasted` has come into it in one piece. A keystroke that only
-// happens to give a logged truck's text is still a correction.
-pub fn of(typed: Str, pasted: Str, given: Answers, log: Log) -> Arrival {
+// The box has `typed`, now that `piece` has come into it at once, by a key, a paste or a drop.
+// `example` is the one that's shown, if any, and `given` is her own truck.
+pub fn of(typed: Str, piece: Str, example: Load?, given: Answers, log: Log) -> Arrival {
   // A whole ticket never goes to the open truck unasked, unless that truck has had its very text.
   claim if result == :correction
-      and is_whole_ticket(pasted)
+      and example is none
+      and is_whole_ticket(piece)
       and pour.open_number(given, log) is not none {
-    known = [
-      given.load.ticket,
-      given.load.identity.own_part else "",
-      truck.as_logged(given).load.ticket,
-    ] + given.load.erasing.texts
-    known.any(text => likeness.has_same_text(text, typed) or likeness.has_same_text(text, pasted))
+    has_had(given, typed) or has_had(given, piece)
   }
 
   // Anything less is never asked about in this way.
-  claim if result == :doubtful { is_whole_ticket(pasted) }
+  claim if result is :doubtful(_) {
+    is_whole_ticket(if example is none { piece } else { typed })
+  }
 
-  if is_parting(typed, pasted, given.load) { return :correction }
-  is_next = next_truck.is_started_by(typed, given.load)
-  is_alone = likeness.has_same_text(typed, pasted)
+  match example {
+    some(shown) => in_example(typed, shown, given, log)
+    none => in_own_box(typed, piece, given, log)
+  }
+}
+
+// Decides a paste before it goes in, if it's to take the whole box, and is otherwise none. A ticket
+// that's pasted into an example is hers, wherever the caret was. An emptied box may only be getting
+// the example back.
+pub fn of_paste(clipboard: Str, example: Load?, given: Answers, log: Log) -> Arrival? {
+  if (try example).ticket.is_blank() or not is_more_than_a_note(clipboard) { return none }
+  out_of_example(clipboard, given, log)
+}
+
+spec fn has_had(given: Answers, text: Str) -> Bool {
+  load = given.load
+  known = [load.ticket, load.identity.own_part else "", truck.as_logged(given).load.ticket]
+  (known + load.erasing.texts).any(own => has_same_text(own, text))
+}
+
+// What has to be asked about before it can take the place of a truck's ticket.
+fn is_whole_ticket(text: Str) -> Bool {
+  text.lines().count(line => not line.is_blank()) >= 3 and ticket.has_rows(text)
+}
+
+// What's enough to leave an example. That's less than a whole ticket: it needs no row, and blank
+// lines inside it count.
+fn is_more_than_a_note(text: Str) -> Bool { text.trim().lines().size >= 3 }
+
+// A keystroke that only happens to give a logged truck's text is still a correction.
+fn in_own_box(typed: Str, piece: Str, given: Answers, log: Log) -> Arrival {
+  if is_parting(typed, piece, given.load) { return :correction }
+  is_next = is_next_truck(typed, given.load)
+  is_alone = has_same_text(typed, piece)
   may_be_other = is_next or is_alone or pour.open_number(given, log) is none
   if may_be_other and logged_with(typed, given, log) is some(number) { return :logged(number) }
-  if is_next { return :next }
-  if not would_replace(typed, pasted, given, log) { return :correction }
-  last = truck.as_logged(given).load.ticket
-  if is_alone and likeness.has_other_plain_number(last, typed) { :next } else { :doubtful }
+  if not is_next and not would_replace(typed, piece, given, log) { return :correction }
+
+  own_part = if not is_alone and is_whole_ticket(piece) { Part.of(piece) } else { none }
+  is_plainly_next = is_next
+    or (is_alone and likeness.has_other_plain_number(truck.as_logged(given).load.ticket, typed))
+  if is_plainly_next { :next(own_part) } else { :doubtful(own_part) }
+}
+
+// What would start the next truck, if the example were one, leaves it.
+fn in_example(typed: Str, shown: Load, given: Answers, log: Log) -> Arrival {
+  is_emptied = shown.ticket.is_blank()
+  is_retyping = not is_emptied and not ticket.has_rows(shown.ticket)
+  if is_retyping or not is_next_truck(typed, shown) { return :example_corrected }
+
+  // A few words in an example's emptied box mustn't cost her the truck that she has.
+  if is_emptied and not is_more_than_a_note(typed) and given.load != (Load {}) {
+    return :example_overwritten
+  }
+
+  out_of_example(typed, given, log)
+}
+
+// She couldn't see her own truck, so only its own text or number makes this a correction of it.
+fn out_of_example(text: Str, given: Answers, log: Log) -> Arrival {
+  if logged_with(text, given, log) is some(number) { return :logged(number) }
+  if given.load.copy_of(text) is none { return :next(none) }
+  if would_replace(text, text, given, log) { :doubtful(none) } else { :correction }
 }
 
 // Whether she's clearing the last truck's text from around the ticket that she pasted. That truck
 // is in the log already.
-fn is_parting(typed: Str, pasted: Str, load: Load) -> Bool {
+fn is_parting(typed: Str, piece: Str, load: Load) -> Bool {
   if load.identity.own_part is none { return false }
-  if is_whole_ticket(pasted) {
+  if is_whole_ticket(piece) {
     load.identity.is_alone_in(typed)
   } else {
     erasing.is_step(load.ticket, typed)
   }
 }
 
-// Whether taking this as a correction would put another text in place of the open truck's ticket.
-pub fn would_replace(typed: Str, pasted: Str, given: Answers, log: Log) -> Bool {
-  if not is_whole_ticket(pasted) or pour.open_number(given, log) is none { return false }
-  load = given.load
-  logged = truck.as_logged(given).load.ticket
-  own: List<Text> = [load.ticket, logged]
-  if own.any(text => likeness.has_same_text(text, typed) or likeness.has_same_text(text, pasted)) {
-    return false
+// Whether the text alone shows another truck, however it came into the box. Emptying the box
+// decides nothing, since the ticket may be on its way back.
+pub fn is_next_truck(typed: Str, load: Load) -> Bool {
+  claim if typed.is_blank() { not result }
+
+  if typed.is_blank() { return false }
+  if load.ticket.is_blank() {
+    return load.erasing.has_begun() and load.copy_of(typed) is none
   }
 
-  // A ticket that's pasted over one that's still there isn't coming back from being cut out.
-  if ticket.has_rows(load.ticket) and likeness.has_same_text(typed, pasted) { return true }
-  not load.erasing.may_come_back(typed, logged)
+  original = load.erasing.original() else ""
+  if load.erasing.has_wiped(load.ticket) {
+    is_retyped = lines_only_in(typed, load.ticket) < 2
+      and ticket_number.plain(typed) == ticket_number.plain(original)
+    return ticket.has_rows(typed) and load.copy_of(typed) is none and not is_retyped
+  }
+
+  likeness.is_another_ticket(load.ticket, typed)
+    or is_pasted_over_remains(typed, load.ticket, original)
 }
 
-// Leaves the open truck in the log, and gives the box's text to a new one. If that's in doubt, it
-// gets no verdict until she says whose it is.
-pub fn start(edit day: Pour, typed: Str, pasted: Str, is_doubtful: Bool) {
-  claim if is_doubtful { day.given.load.identity.is_in_doubt() }
-  claim pour.keeps_others(
-    old day.log,
-    day.log,
-    old day.given.number else (old day.log.last_number + 1),
-  )
-
-  last = pour.open_number(day.given, day.log)
-  day.start(typed)
-  edit load = day.given.load
-  if is_doubtful { load.identity.ask_about(last) }
-  if is_whole_ticket(pasted) and not likeness.has_same_text(typed, pasted) {
-    load.identity.set_own_part(identity.Part.of(pasted))
-  }
+// What's left of a ticket may have lost its number.
+fn is_pasted_over_remains(typed: Str, remains: Str, original: Str) -> Bool {
+  last = ticket_number.plain(original) else return false
+  next = ticket_number.plain(typed) else return false
+  last != next
+    and not likeness.has_same_number(remains, typed)
+    and lines_only_in(typed, remains) >= 2
 }
 
 // The latest truck with this very text, unless the open one has it.
-pub fn logged_with(text: Str, given: Answers, log: Log) -> Int? {
+fn logged_with(text: Str, given: Answers, log: Log) -> Int? {
   if not ticket.has_rows(text) { return none }
-  if likeness.has_same_text(given.load.ticket, text) or given.load.erasing.had_text(text) {
-    return none
-  }
-
-  log.others(given, other => likeness.has_same_text(other, text)).max()
+  if has_same_text(given.load.ticket, text) or given.load.erasing.had_text(text) { return none }
+  log.others(given, other => has_same_text(other, text)).max()
 }
 
-// Water that's typed before a ticket comes is that truck's.
-pub fn reopen(edit day: Pour, number: Int, text: Str) {
-  early = early_water(day)
-  truck.make_way(edit day.given, text)
-  day.open(number)
-  if early is some(load) { add_water(edit day.given.load, load) }
+// Whether taking this as a correction would put another text in place of the open truck's ticket.
+fn would_replace(typed: Str, piece: Str, given: Answers, log: Log) -> Bool {
+  if not is_whole_ticket(piece) or pour.open_number(given, log) is none { return false }
+  load = given.load
+  logged = truck.as_logged(given).load.ticket
+  own: List<Text> = [load.ticket, logged]
+  if own.any(text => has_same_text(text, typed) or has_same_text(text, piece)) { return false }
+
+  // A ticket that's pasted over one that's still there isn't coming back from being cut out.
+  if ticket.has_rows(load.ticket) and has_same_text(typed, piece) { return true }
+  not load.erasing.may_come_back(typed, logged)
 }
 
-pub fn early_water(day: Pour) -> Load? {
-  load = day.given.load
-  has_water = not load.in_drum.is_blank() or not load.on_site.is_blank()
-  if has_water and pour.open_number(day.given, day.log) is none { load } else { none }
-}
+// What becomes of the question "same truck or another?".
+pub type Asking = begins | ends | stays_as_it_is
 
-// Two trucks with no number can have the very same text.
-pub fn take_as_another(edit day: Pour, text: Str) {
-  if pour.open_number(day.given, day.log) is none {
-    pour.correct(edit day.given, text, day.log)
-  } else {
-    day.start(text)
-  }
-
-  day.given.load.identity.settle()
-}
-
-// She says that the open ticket is this logged truck's. That takes its text as a correction, along
-// with the water and the answers about its lines that she gave while the page was asking.
-pub fn take_as_same(edit day: Pour, number: Int) {
-  if not day.log.trucks.has(number) or day.given.number == number { return }
-  newer = truck.as_logged(day.given).load
-  day.drop_open()
-  day.open(number)
-
-  edit load = day.given.load
-  name = ticket_number.as_printed(load.ticket)
-  correction.apply(edit load, newer.ticket)
-  load.erasing.forget()
-  add_water(edit load, newer)
-  for key, choice in newer.choices { load.choices[key] = choice }
-  for key, filled in newer.moistures {
-    // A figure that only comes back to this truck keeps the record that it had here.
-    is_returned = filled.source?.name == name and load.moistures.get(key)?.figure == filled.figure
-    if not is_returned { load.set_moisture(key, filled) }
-  }
-
-  if newer.decision is not none { load.decision = newer.decision }
-  if not newer.note.is_blank() { load.note = "{load.note}\n{newer.note}".trim() }
-  review.drop_lapsed(edit day.given)
-}
-
-fn add_water(edit load: Load, more: Load) {
-  load.in_drum = form.added_up(load.in_drum, more.in_drum)
-  load.on_site = form.added_up(load.on_site, more.on_site)
+// Any truck may get a logged one's number, as it starts or by a correction. `given` is about to get
+// this text. Another number ends the question, unless that's about where the ticket was pasted, or
+// the number is only being erased.
+pub fn asking_after(typed: Str, given: Answers, log: Log) -> Asking {
+  has_new_number = ticket_number.plain(typed) is not none
+    and (pour.open_number(given, log) is none or given.load.copy_of(typed) is none)
+  if not has_new_number or not ticket.has_rows(typed) { return :stays_as_it_is }
+  if not log.namesakes(given, typed).is_empty() { return :begins }
+  may_still_be_logged =
+    given.load.identity.pasted_over() is not none or erasing.is_step(given.load.ticket, typed)
+  if may_still_be_logged { :stays_as_it_is } else { :ends }
 }

@@ -2,13 +2,13 @@
 import storage
 import widgets/toasts
 import ./answers { Answers, Choice, Concern, Decision, Filled, Load, Project, Setting }
-import ./arrival
+import ./arrival { Arrival }
 import ./examples { Example }
 import ./form
+import ./intake
 import ./lines { Line }
 import ./log_entry { LogEntry, Worked }
 import ./moisture { Basis }
-import ./next_truck
 import ./offer { Offer }
 import ./older_saves
 import ./pour { Log, Pour }
@@ -125,52 +125,38 @@ task leave_example_on_reload {
   if @scratch is none { leave_example() }
 }
 
-pub fn set_ticket(typed: Str, pasted_text: Str) {
-  if @scratch is none {
-    return match arrival.of(typed, pasted_text, @saved.value, @saved_log.value) {
-      :correction => correct_ticket(typed)
-      :next => start_load(typed, pasted_text: pasted_text)
-      :doubtful => start_load(typed, pasted_text: pasted_text, is_doubtful: true)
-      :logged(number) => reopen(number, typed)
-    }
-  }
-
-  is_retyping = not @text.is_blank() and not ticket.has_rows(@text)
-  if is_retyping or not next_truck.is_started_by(typed, @given.load) {
-    return correct_ticket(typed)
-  }
-
-  // A few words in an example's emptied box mustn't cost her the truck that she has.
-  if @text.is_blank() and not has_several_lines(typed) and @saved.value.load != (Load {}) {
-    return change(it => it.load = Load { ticket: typed })
-  }
-
-  leave_example_for(typed)
+// The box has `typed`, now that `piece` has come into it.
+pub fn set_ticket(typed: Str, piece: Str) {
+  take_in(arrival.of(typed, piece, @scratch?.1.load, @saved.value, @saved_log.value), typed)
 }
 
-pub fn has_several_lines(typed: Str) -> Bool { typed.trim().lines().size > 2 }
-
-pub fn leave_example_for(typed: Str) {
-  if arrival.logged_with(typed, @saved.value, @saved_log.value) is some(number) {
-    return reopen(number, typed)
-  }
-
-  if @saved.value.load.copy_of(typed) is none { return start_load(typed) }
-  if arrival.would_replace(typed, typed, @saved.value, @saved_log.value) {
-    return start_load(typed, is_doubtful: true)
-  }
-
-  leave_example()
-  correct_ticket(typed)
+// Returns false if the browser is to paste it as usual.
+pub fn take_paste(clipboard: Str) -> Bool {
+  found =
+    arrival.of_paste(clipboard, @scratch?.1.load, @saved.value, @saved_log.value) else return false
+  take_in(found, clipboard)
+  true
 }
 
-fn correct_ticket(typed: Str) {
-  // An example is no logged truck, whatever its number.
-  if edit @scratch is some((_, copied)) { return pour.correct(edit copied, typed, Log {}) }
+// Saves what was decided, and tells her if she has left a truck.
+fn take_in(found: Arrival, text: Str) {
+  match found {
+    // An example is no logged truck, whatever its number.
+    :example_corrected => store(it => intake.correct_open(edit it, text, Log {}))
+    :example_overwritten => store(it => it.load = Load { ticket: text })
+    :correction => save_correction(text)
+    :next(_) | :doubtful(_) =>
+      offer_last_back(move_on(it => intake.carry_out(edit it, found, text)))
+    :logged(_) => offer_another_truck(text, move_on(it => intake.carry_out(edit it, found, text)))
+  }
+}
 
+// This is every keystroke's path, so it leaves the log unwritten.
+fn save_correction(typed: Str) {
+  if @scratch is not none { leave_example() }
   log = @saved_log.value
   last_number = @saved.value.number
-  store(it => pour.correct(edit it, typed, log))
+  store(it => intake.correct_open(edit it, typed, log))
 
   // Bringing the cleared trucks back would now drop this one, or list it twice.
   if @saved.value.number != last_number { offer_cleared_back.stop() }
@@ -215,8 +201,11 @@ fn undo(change_pour: fn(edit Pour)) {
   leave_example()
 }
 
-pub fn start_load(typed: Str, pasted_text: Str = "", is_doubtful: Bool = false) {
-  before = move_on(it => arrival.start(edit it, typed, pasted_text, is_doubtful))
+pub fn start_next_truck() {
+  offer_last_back(move_on(it => intake.start_next(edit it, "")))
+}
+
+fn offer_last_back(before: Pour) {
   if truck.has_ticket(before.given.load) {
     offer_pour_back("The last truck is in the log.", before)
   } else if before.given.load != (Load {}) {
@@ -226,33 +215,29 @@ pub fn start_load(typed: Str, pasted_text: Str = "", is_doubtful: Bool = false) 
 
 pub fn open_truck(number: Int) { _ = move_on(it => it.open(number)) }
 
-fn reopen(number: Int, text: Str) {
-  offer_another_truck(text, move_on(it => arrival.reopen(edit it, number, text)))
-}
-
 action offer_another_truck(text: Text, before: Pour) {
   restart if running
 
   var notice =
     "{@own_entry?.name else "That truck"} is already in the log, and is open as you left it."
-  if arrival.early_water(before) is not none {
+  if intake.early_water(before) is not none {
     notice += " The water that you had just typed is added."
   }
 
   if await toasts.show_with_button(notice, "It’s another truck") {
     undo(it => {
       it.go_back(before)
-      arrival.take_as_another(edit it, text)
+      intake.start_twin(edit it, text)
     })
   }
 }
 
-pub fn take_as_same(number: Int) {
-  before = move_on(it => arrival.take_as_same(edit it, number))
+pub fn answer_same_truck(number: Int) {
+  before = move_on(it => intake.merge_into(edit it, number))
   offer_pour_back("The logged truck’s ticket was corrected.", before)
 }
 
-pub fn take_as_another() { change(it => it.load.identity.settle()) }
+pub fn answer_another_truck() { change(it => it.load.identity.settle()) }
 
 action offer_pour_back(notice: Text, before: Pour) {
   restart if running

@@ -1,13 +1,9 @@
 // The day's trucks: the one that's open, and the log of the others.
 import json { Json }
 import ./answers { Answers, Load, Project }
-import ./correction
-import ./erasing
 import ./examples
 import ./likeness
 import ./review
-import ./ticket
-import ./ticket_number
 import ./truck { Truck }
 
 // The trucks by their numbers, each as she last left it. So the open truck's copy may be missing or
@@ -84,28 +80,6 @@ fn empty_box(edit given: Answers) {
   examples.adopt_limits(edit given)
 }
 
-// One truck's water and answers must not pass to the next, but the project's limits and labels do.
-pub fn Pour.start(edit self, text: Str) {
-  claim keeps_others(old @log, @log, old @given.number else (old @log.last_number + 1))
-  claim if old @given.number is some(number) {
-    @log.trucks.get(number) is some(logged)
-      and identical(logged.project, old @given.project)
-      and logged.load.on_site == old @given.load.on_site
-      and logged.load.in_drum == old @given.load.in_drum
-  }
-
-  // The new truck has none of that water, and doesn't take that truck's place.
-  claim @given.load.on_site == "" and @given.load.in_drum == ""
-  claim if old @given.number is some(last) and @given.number is some(next) { next > last }
-
-  // Nor does it start with any truck's moisture.
-  claim @given.load.moistures.is_empty()
-
-  if not text.is_blank() { truck.make_way(edit @given, text) }
-  @close()
-  correct(edit @given, text, @log)
-}
-
 pub fn Pour.open(edit self, number: Int) {
   claim keeps_others(old @log, @log, open_number(old @given, old @log))
   claim if old @log.trucks.get(number) is some(logged)
@@ -157,35 +131,6 @@ pub fn Pour.go_back(edit self, before: Pour) {
 
   empty_box(edit @given)
   @given.load = before.given.load
-}
-
-// A ticket that's being erased may be pasted back, so nothing lapses on the way.
-pub fn correct(edit given: Answers, typed: Str, log: Log) {
-  is_erasing = erasing.is_step(given.load.ticket, typed)
-  has_new_number = ticket_number.as_printed(typed) is not none
-    and (open_number(given, log) is none or given.load.copy_of(typed) is none)
-  if has_new_number and ticket.has_rows(typed) {
-    is_shared = not log.namesakes(given, typed).is_empty()
-    edit whose = given.load.identity
-    if is_shared {
-      whose.ask()
-    } else if not is_erasing and whose.pasted_over() is none {
-      whose.settle()
-    }
-  }
-
-  is_retyped = not is_erasing and not likeness.has_same_text(given.load.ticket, typed)
-  correction.apply(edit given.load, typed)
-  if given.load.identity.own_part is not none { part_from_last(edit given.load, is_retyped) }
-  if not is_erasing { review.drop_lapsed(edit given) }
-  given.number = open_number(given, log)
-}
-
-// Once the last truck's text has gone, it's no part of this one's that could come back.
-fn part_from_last(edit load: Load, is_retyped: Bool) {
-  is_parted = load.identity.is_alone_in(load.ticket)
-  if is_parted { load.erasing.forget() }
-  if is_parted or is_retyped { load.identity.set_own_part(none) }
 }
 
 // What she changes of the project applies to the open truck, and to the trucks yet to come.

@@ -1,38 +1,15 @@
-import ./arrival
-import ./draw_helpers { project }
+import ./arrival { Way, edits }
+import ./edit_helpers { begun_with, logged_at, paste, type_in }
+import ./intake
 import ./lines
-import ./next_truck { Way, edits }
 import ./sample_tickets { reprint, ticket_a, ticket_b, ticket_c }
-
-// This follows desk.set_ticket. The box has `typed` once `pasted` has gone into it.
-fn Pour.paste(edit self, pasted: Str, typed: Str) {
-  match arrival.of(typed, pasted, @given, @log) {
-    :correction => correct(edit @given, typed, @log)
-    :next => arrival.start(edit self, typed, pasted, false)
-    :doubtful => arrival.start(edit self, typed, pasted, true)
-    :logged(number) => arrival.reopen(edit self, number, typed)
-  }
-}
-
-fn Pour.type_in(edit self, texts: [Text]) {
-  for text in texts { @paste("", text) }
-}
-
-fn begun_with(text: Text) -> Pour {
-  var day = Pour { given: project() }
-  day.type_in([text])
-  day.given.load.on_site = "20"
-  day
-}
-
-fn Pour.logged(self, number: Int) -> Truck {
-  @log.trucks.get(number) else panic("it should be logged")
-}
+import ./ticket
+import ./draw_helpers
 
 test "however the next truck starts, the last keeps its ticket and its water" (way: Way) {
   var day = begun_with(ticket_a)
-  day.type_in(edits(way, ticket_a, ticket_b))
-  expect day.logged(1).load == Load { ticket: ticket_a, on_site: "20" }
+  type_in(edit day, edits(way, ticket_a, ticket_b))
+  expect logged_at(day, 1).load == Load { ticket: ticket_a, on_site: "20" }
   expect (day.given.number, day.given.load.ticket, day.given.load.on_site) == (2, ticket_b, "")
 }
 
@@ -47,43 +24,43 @@ test "it keeps its answers too, whatever took its ticket's place in the box" {
 
   backspaced = edits(:backspace_then_paste, ticket_c, "")
   ways: List<List<Text>> = [[], [""], ["h", "he", "hello", ""], [ticket_c.repeat(100)], backspaced]
-  day.type_in(each(ways))
+  type_in(edit day, each(ways))
   expect truck.as_logged(day.given) == before
-  day.type_in([ticket_b])
-  expect day.logged(1) == before
+  type_in(edit day, [ticket_b])
+  expect logged_at(day, 1) == before
 }
 
 test "a ticket that was corrected by shortening it is logged as corrected" {
   var day = begun_with("{ticket_a}\nXYZ 50 gal")
   ways: List<List<Text>> = [[], [""], ["h", "he", ""]]
-  day.type_in([ticket_a] + each(ways) + [ticket_b])
-  expect day.logged(1).load.ticket == ticket_a
+  type_in(edit day, [ticket_a] + each(ways) + [ticket_b])
+  expect logged_at(day, 1).load.ticket == ticket_a
 }
 
 test "text with no row is never logged, and takes no number" {
   var day = begun_with("hello")
-  day.start("")
-  day.type_in([ticket_a])
+  intake.start_next(edit day, "")
+  type_in(edit day, [ticket_a])
   expect day.log == (Log {}) and day.given.number == 1
 }
 
 test "a label that she explains goes to the open truck and to later ones, and to no other" {
   cryptic = ticket_a.replace("FLY ASH", "ASH-2  ")
   var day = begun_with(cryptic)
-  day.start(cryptic.replace("1042", "1043"))
+  intake.start_next(edit day, cryptic.replace("1042", "1043"))
   day.open(1)
   line = truck.as_logged(day.given).reviewed().lines[3]
   apply(edit day.given, it => lines.choose(edit it, line, :count_as(:supplement)))
-  day.start(cryptic.replace("1042", "1044"))
+  intake.start_next(edit day, cryptic.replace("1042", "1044"))
   day.close()
-  expect [1, 2, 3].map(number => day.logged(number).reviewed().judgment.allowance)
+  expect [1, 2, 3].map(number => logged_at(day, number).reviewed().judgment.allowance)
     == [:remaining(4), none, :remaining(24)]
 }
 
 test "going back restores the trucks, and leaves the project as it is" {
   before = begun_with(ticket_a)
   var day = copy before
-  day.start(ticket_b)
+  intake.start_next(edit day, ticket_b)
   apply(edit day.given, it => it.project.settings[:max_ratio] = "0.5")
   day.go_back(before)
   expect day.log == before.log and truck.as_logged(day.given) == truck.as_logged(before.given)
@@ -92,8 +69,8 @@ test "going back restores the trucks, and leaves the project as it is" {
 
 test "starting a truck with some rows of the last takes none from it" {
   var day = begun_with(ticket_a)
-  day.start(ticket_a.lines()[1..5].join("\n"))
-  expect day.logged(1).load.ticket == ticket_a
+  intake.start_next(edit day, ticket_a.lines()[1..5].join("\n"))
+  expect logged_at(day, 1).load.ticket == ticket_a
 }
 
 type Edit = whole(u8) | below(u8) | cut_end(u16) | cut_start(u16) | empty | word
@@ -115,7 +92,7 @@ test "no editing drops an entry, leaves one without rows, or loses a truck's wat
 ) {
   var day = begun_with(ticket_a), count = 1
   for one in all {
-    day.type_in([one.applied_to(day.given.load.ticket)])
+    type_in(edit day, [one.applied_to(day.given.load.ticket)])
     var closed = copy day
     closed.close()
     expect closed.log.trucks.size >= count
@@ -205,19 +182,19 @@ test "however a ticket is corrected and then erased, its truck is logged as it w
   }
 
   entered = day.given.load
-  for correction in corrections { day.type_in(correction.made_to(day.given.load.ticket)) }
+  for correction in corrections { type_in(edit day, correction.made_to(day.given.load.ticket)) }
   corrected = copy day.given.load.ticket
-  day.type_in(deletion.done_to(corrected))
-  day.start(each("", ticket_b))
-  expect day.logged(1).load == Load { ..entered, ticket: corrected }
+  type_in(edit day, deletion.done_to(corrected))
+  intake.start_next(edit day, each("", ticket_b))
+  expect logged_at(day, 1).load == Load { ..entered, ticket: corrected }
 }
 
 test "a ticket that can't be concrete yet keeps its correction too" {
   cryptic = ticket_a.replace("CEMENT", "XJ-9  ").replace("FLY ASH", "FA     ")
   corrected = cryptic.replace("6.0%", "6%")
   var day = begun_with(cryptic)
-  day.type_in([corrected] + Deletion.backspace.done_to(corrected) + [ticket_b])
-  expect day.logged(1).load.ticket == corrected
+  type_in(edit day, [corrected] + Deletion.backspace.done_to(corrected) + [ticket_b])
+  expect logged_at(day, 1).load.ticket == corrected
 }
 
 // Each # is the ticket's number.
@@ -262,52 +239,55 @@ test "however another ticket is pasted, the last truck stays as it was, and pass
   before = truck.as_logged(day.given)
   match drawn.landing {
     :over => {}
-    :erased(way) => day.type_in(way.done_to(last))
-    :over_a_word => day.type_in(["hello"])
-    :below(_) => day.paste(next, "{last}\n{next}")
-    :above(_) => day.paste(next, "{next}\n{last}")
-    :inside => day.paste(next, last.replace("SAND", "{next}SAND"))
+    :erased(way) => type_in(edit day, way.done_to(last))
+    :over_a_word => type_in(edit day, ["hello"])
+    :below(_) => paste(edit day, next, "{last}\n{next}")
+    :above(_) => paste(edit day, next, "{next}\n{last}")
+    :inside => paste(edit day, next, last.replace("SAND", "{next}SAND"))
   }
 
   if drawn.is_answered { day.given.load.identity.settle() }
   match drawn.landing {
     :below(way) if way != :pasted_again =>
-      day.type_in(way.leaves("{last}\n").map(rest => rest + next))
+      type_in(edit day, way.leaves("{last}\n").map(rest => rest + next))
     :above(way) if way != :pasted_again =>
-      day.type_in(way.leaves("\n{last}").map(rest => next + rest))
-    else => day.paste(next, next)
+      type_in(edit day, way.leaves("\n{last}").map(rest => next + rest))
+    else => paste(edit day, next, next)
   }
 
   expect (day.given.load.ticket, day.given.load.on_site, day.given.load.decision)
     == (next, "", none)
   day.close()
-  expect day.log.trucks.size == 2 and day.logged(1) == before and day.logged(2).load.ticket == next
+  expect day.log.trucks.size == 2
+    and logged_at(day, 1) == before
+    and logged_at(day, 2).load.ticket == next
 }
 
 test "the ticket as it was before a correction is asked about, and one that was cut out isn't" {
   printed = "{ticket_a}\nWater added on site: 300 gal"
   corrected = printed.replace("300", "30")
   var day = begun_with(printed)
-  day.type_in([corrected] + each([], [""], Deletion.backspace.done_to(corrected)))
-  expect arrival.of(printed, printed, day.given, day.log) == :doubtful
-  expect arrival.of(corrected, corrected, day.given, day.log) == :correction
+  type_in(edit day, [corrected] + each([], [""], Deletion.backspace.done_to(corrected)))
+  expect arrival.of(printed, printed, none, day.given, day.log) == :doubtful(none)
+  expect arrival.of(corrected, corrected, none, day.given, day.log) == :correction
 }
 
 test "lines that are cut out and pasted back, or are too few to be a ticket, are a correction" {
   (top, rows) = ticket_a.cut_text("SAND")
   var day = begun_with(ticket_a)
-  day.type_in([Text(top)])
-  day.paste("SAND{rows else ""}", ticket_a)
+  type_in(edit day, [Text(top)])
+  paste(edit day, "SAND{rows else ""}", ticket_a)
   more = "\nRETARDER  9 oz  9 oz\nFIBER  15 lb  15 lb"
-  day.paste(more, ticket_a + more)
+  paste(edit day, more, ticket_a + more)
   expect day.log == (Log {}) and day.given.load == Load { ticket: ticket_a + more, on_site: "20" }
 }
 
 test "the question stays until she answers, whatever she types or pastes next" {
   var day = begun_with(ticket_a)
   before = truck.as_logged(day.given)
-  day.paste(reprint, reprint)
-  day.type_in([reprint.replace("1042", "10425")])
-  day.start(ticket_b)
-  expect day.logged(1) == before and day.logged(2).reviewed().judgment.doubts == [:may_be_logged]
+  paste(edit day, reprint, reprint)
+  type_in(edit day, [reprint.replace("1042", "10425")])
+  intake.start_next(edit day, ticket_b)
+  expect logged_at(day, 1) == before
+    and logged_at(day, 2).reviewed().judgment.doubts == [:may_be_logged]
 }

@@ -1,8 +1,6 @@
 // One truck, with all that it's judged by.
 import ./answers { Answers, Load, Project }
-import ./correction
 import ./erasing { Erasing }
-import ./next_truck
 import ./review { Review }
 import ./ticket
 
@@ -28,19 +26,8 @@ pub fn as_logged(given: Answers) -> Truck {
   Truck { project: given.project, load: Load { ..given.load, ticket: text, erasing: Erasing() } }
 }
 
-// Takes back the edits that were only on the way to another ticket: erasing part of this one, or
-// pasting that one in beside it.
-pub fn make_way(edit given: Answers, next_text: Str) {
-  is_beside = ticket.has_rows(next_text) and given.load.ticket.contains(next_text)
-  if is_beside and next_truck.is_started_by(next_text, given.load) {
-    rest = given.load.ticket.replace(next_text, "")
-    if ticket.has_rows(rest) { return correction.apply(edit given.load, rest.trim_end()) }
-  }
-
-  if given.load.erasing.has_begun() { given.load.ticket = before_erasing(given) }
-}
-
-fn before_erasing(given: Answers) -> Text {
+// The ticket that an emptied or half-erased box stands for.
+pub fn before_erasing(given: Answers) -> Text {
   last_sound_text(given)
     else given.load.erasing.latest_first(given.load.ticket)
       .max_by(text => ticket.read(text).row_count())

@@ -23,7 +23,7 @@ pub view SameTruckQuestion() {
       <div class="row">
         <button
           aria-label="Same truck as load {entry.number}"
-          on.click={desk.take_as_same(entry.number)}
+          on.click={desk.answer_same_truck(entry.number)}
         >
           "Same truck"
         </button>
@@ -33,6 +33,6 @@ pub view SameTruckQuestion() {
         if entry.is_flagged() { <Flag/> }
       </div>
     }
-    <div class="row"><button on.click={desk.take_as_another()}>"Another truck"</button></div>
+    <div class="row"><button on.click={desk.answer_another_truck()}>"Another truck"</button></div>
   </div>
 }

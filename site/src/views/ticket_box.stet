@@ -37,9 +37,8 @@ pub view TicketBox() {
         rows={max(@line_count + 1, least_rows)}
         value={desk.given.load.ticket}
         on.paste={
-          if replaces_example(event.text) {
+          if desk.take_paste(event.text) {
             event.prevent_default()
-            desk.leave_example_for(event.text)
           } else {
             @last_paste = event.text
           }
@@ -63,7 +62,7 @@ view LeaveButton() {
     <button
       disabled={desk.given.load == (Load {})}
       on.click={
-        desk.start_load("")
+        desk.start_next_truck()
         Window.focus("ticket")
       }
     >
@@ -81,14 +80,6 @@ view LeaveButton() {
       if desk.has_own_ticket { "Back to my ticket" } else { "Use my own ticket" }
     </button>
   }
-}
-
-// A whole ticket that's pasted into an example is hers, wherever the caret was. An emptied box may
-// only be getting the example back.
-fn replaces_example(pasted_text: Str) -> Bool {
-  desk.example is not none
-    and not desk.given.load.ticket.is_blank()
-    and desk.has_several_lines(pasted_text)
 }
 
 // A footer can have several entries on one line, and the margin has room for the one that matters.

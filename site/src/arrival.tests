@@ -1,6 +1,6 @@
 // Draws two trucks' tickets from one plant, and the ways that she might get from one to the other.
-import ./correction
 import ./draw_helpers { pick, project, reviewed }
+import ./edit_helpers { type_in }
 import ./lines
 import ./review { Review }
 import ./sample_tickets { plain_ticket, unsettled_ticket, with_other_weights }
@@ -22,17 +22,11 @@ fn answered(text: Str) -> Load {
   given.load
 }
 
-// This follows desk.set_ticket, with the box holding each of the texts in turn.
+// The open truck's load, once the box has had each of the texts in turn.
 fn after_edits(take load: Load, texts: [Text]) -> Load {
-  for text in texts {
-    if is_started_by(text, load) {
-      load = Load { ticket: text }
-    } else {
-      correction.apply(edit load, text)
-    }
-  }
-
-  load
+  var day = pour.Pour { given: Answers { ..project(), load } }
+  type_in(edit day, texts)
+  day.given.load
 }
 
 pub type FewLines = Int where 1 <= it <= 4
