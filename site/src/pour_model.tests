@@ -1,6 +1,5 @@
 // Draws a day's work on the page, and follows it with a plain list of trucks.
 import test_tabs { BrowserTab }
-import ./edit_helpers { paste }
 import ./page_helpers { empty_box, figures, headline, paste_over }
 import ./pour_helpers { entries, entries_in_file, open_pour, ratio_field }
 import ./sample_tickets { numbered }
