@@ -1,6 +1,6 @@
 // Reads a concrete truck's batch ticket, and accounts for all of its water.
 import widgets/toasts
-import ./desk
+import ./state/desk
 import ./views/aggregates { Aggregates }
 import ./views/bucket_diagram { BucketDiagram }
 import ./views/concern_questions { ConcernQuestions }

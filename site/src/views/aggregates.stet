@@ -1,8 +1,8 @@
 // Takes each aggregate apart into stone, absorbed water and free water.
-import ../desk
 import ../ingredient { Ingredient }
 import ../moisture { Split }
 import ../show
+import ../state/desk
 import ../wording
 
 pub view Aggregates() {

@@ -2,8 +2,8 @@
 import ../account { Share }
 import ../allowance
 import ../bucket { Layer }
-import ../desk
 import ../show
+import ../state/desk
 import ../wording
 import ./bucket_shape { Shape, label_edge, label_gap, middle, rim }
 

@@ -2,9 +2,10 @@
 // can be taken back.
 import ../answers { Concern }
 import ../concerns
-import ../desk
 import ../lines { Line }
 import ../show
+import ../state/desk
+import ../state/setters
 import ../units { System }
 import ../wording
 
@@ -29,7 +30,7 @@ view ConcernQuestion(line: Line, concern: Concern) {
         type="checkbox"
         aria-label="{answer(concern)}, line {line.entry.line}"
         checked={@is_confirmed}
-        on.change={desk.confirm(line, if checked { concern } else { none })}
+        on.change={setters.confirm(line, if checked { concern } else { none })}
       />
       {answer(concern)}
     </label>

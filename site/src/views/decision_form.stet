@@ -1,8 +1,9 @@
 // What she decided about the open truck, which is hers and no part of the verdict.
 import icons { Icon }
 import ../answers { Decision }
-import ../desk
 import ../log_entry
+import ../state/desk
+import ../state/setters
 
 pub view DecisionForm() {
   entry = desk.open_entry else return
@@ -18,7 +19,7 @@ pub view DecisionForm() {
     if entry.is_flagged() { <p role="alert"><Flag/></p> }
     <label>
       "Note"
-      <textarea rows="1" value={entry.note} on.input={desk.set_note(value)}></textarea>
+      <textarea rows="1" value={entry.note} on.input={setters.set_note(value)}></textarea>
     </label>
   </section>
 }
@@ -28,7 +29,7 @@ view Choice(decision: Decision?, label: Str) {
 
   <button
     aria-pressed={@is_chosen}
-    on.click={desk.decide(if @is_chosen { none } else { decision })}
+    on.click={setters.decide(if @is_chosen { none } else { decision })}
   >
     {label}
   </button>

@@ -1,10 +1,10 @@
 // Shows how far each ingredient was from its target, against its tolerance.
 import fields
 import extra/data_table
-import ../desk
 import ../ingredient { Ingredient }
 import ../limits { Limits }
 import ../show
+import ../state/desk
 import ../units { Percent }
 
 // `hundredths` is the departure in hundredths of a percent, and is none if the target is absent

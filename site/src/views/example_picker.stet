@@ -1,5 +1,5 @@
-import ../desk
 import ../examples { Example }
+import ../state/desk
 
 pub view ExamplePicker() {
   <div class="examples" role="group" aria-label="Example tickets">

@@ -1,8 +1,9 @@
 // The water that the plant never knew about.
-import ../desk
 import ../form
 import ../ingredient { Kind }
 import ../show
+import ../state/desk
+import ../state/setters
 import ./number_field { NumberField }
 
 pub view ExtraWater() {
@@ -15,19 +16,19 @@ pub view ExtraWater() {
       <WaterField
         label={form.drum_label}
         typed={@load.in_drum}
-        on.enter={desk.set_drum_water(value)}
+        on.enter={setters.set_drum_water(value)}
       />
       <WaterField
         label={form.site_label}
         typed={@load.on_site}
-        on.enter={desk.set_site_water(value)}
+        on.enter={setters.set_site_water(value)}
       />
       <div class="steps">
         for count in [1, 5] {
           <button
             aria-label="Add {count} {@unit} on site"
             disabled={form.read_water(@load.on_site) is none}
-            on.click={desk.add_site_water(count)}
+            on.click={setters.add_site_water(count)}
           >
             "+{count}"
           </button>

@@ -1,9 +1,10 @@
 // Asks for the units and the moisture figures that the ticket leaves out. Each question stays once
 // it's answered, so that a field doesn't vanish under her fingers.
-import ../desk
 import ../lines { Line }
 import ../moisture { Basis }
 import ../review
+import ../state/desk
+import ../state/setters
 import ../units { Unit }
 import ../wetness
 import ./number_field { NumberField }
@@ -37,7 +38,7 @@ view UnitQuestion(line: Line) {
         <button
           aria-label="{line.entry.label} in {unit.symbol}"
           aria-pressed={@chosen == unit}
-          on.click={desk.set_unit(line, unit)}
+          on.click={setters.set_unit(line, unit)}
         >
           {unit.symbol}
         </button>
@@ -64,7 +65,7 @@ view BasisChoice(basis: Basis, label: Str) {
       name="basis"
       aria-describedby="basis-question"
       checked={desk.checked.context.basis == basis}
-      on.change={desk.set_basis(basis)}
+      on.change={setters.set_basis(basis)}
     />
     {label}
   </label>
@@ -98,7 +99,7 @@ view MoistureQuestion(line: Line) {
             unit="%"
             typed={@moisture}
             problem={problem(@moisture, wetness.read_moisture(@moisture, @lowest) is not none)}
-            on.enter={desk.set_moisture(line, value)}
+            on.enter={setters.set_moisture(line, value)}
           />
           <OfferButton line={line}/>
         </div>
@@ -110,7 +111,7 @@ view MoistureQuestion(line: Line) {
           unit="%"
           typed={@absorption}
           problem={problem(@absorption, wetness.read_absorption(@absorption) is not none)}
-          on.enter={desk.set_absorption(line, value)}
+          on.enter={setters.set_absorption(line, value)}
         />
       }
     </div>
@@ -125,7 +126,7 @@ view OfferButton(line: Line) {
   <button
     class="primary"
     title="Moisture of {line.entry.label}"
-    on.click={desk.take_offer(line, found)}
+    on.click={setters.take_offer(line, found)}
   >
     "Use {found.filled().figure}% from {found.name}"
   </button>

@@ -1,6 +1,8 @@
 import ../answers { Project, Setting }
-import ../desk
 import ../form
+import ../state/desk
+import ../state/moves
+import ../state/setters
 import ./number_field { NumberField }
 
 const tolerances: List<(Setting, Text)> = [
@@ -16,7 +18,7 @@ pub view LimitsForm() {
       <h2 id="limits-title">"Project limits"</h2>
       if desk.example is none {
         is_new = desk.given.project == (Project {}) and desk.given.project_to_come() == (Project {})
-        <button disabled={is_new} on.click={desk.start_project()}>"New project"</button>
+        <button disabled={is_new} on.click={moves.start_project()}>"New project"</button>
       }
     </header>
     <div class="fields two">
@@ -27,7 +29,7 @@ pub view LimitsForm() {
       <input
         type="checkbox"
         checked={desk.given.project.counts_supplements}
-        on.change={desk.set_counts_supplements(checked)}
+        on.change={setters.set_counts_supplements(checked)}
       />
       "Count fly ash and slag as cement"
     </label>
@@ -58,6 +60,6 @@ view SettingField(setting: Setting, label: Str, unit: Str) {
     hint={if setting == :max_ratio { "From the specification" } else { "" }}
     typed={@typed}
     problem={if @is_fine { none } else { setting.advice }}
-    on.enter={desk.set_setting(setting, value)}
+    on.enter={setters.set_setting(setting, value)}
   />
 }

@@ -1,7 +1,8 @@
 // Lists every entry of the ticket with what was made of it, so that any reading can be changed.
-import ../desk
 import ../ingredient { Kind }
 import ../lines { Line }
+import ../state/desk
+import ../state/setters
 
 const left_out = "leave_out"
 
@@ -58,8 +59,8 @@ fn reading_of(line: Line) -> Text {
 
 fn change(line: Line, reading: Str) {
   if Kind.from_name(reading) is some(kind) {
-    desk.choose(line, :count_as(kind))
+    setters.choose(line, :count_as(kind))
   } else if reading == left_out {
-    desk.choose(line, :leave_out)
+    setters.choose(line, :leave_out)
   }
 }

@@ -1,6 +1,7 @@
 // Says so when a truck that she has gone back to isn't judged by the project's limits.
-import ../desk
 import ../form
+import ../state/desk
+import ../state/setters
 
 pub view OtherLimits() {
   live project = desk.given.project_to_come()
@@ -15,6 +16,6 @@ pub view OtherLimits() {
         "The project has no ratio."
       }
     </p>
-    <button on.click={desk.use_project_limits()}>"Use the project’s limits"</button>
+    <button on.click={setters.use_project_limits()}>"Use the project’s limits"</button>
   </div>
 }

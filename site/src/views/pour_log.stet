@@ -3,9 +3,11 @@ import browser
 import fields
 import icons { Icon }
 import extra/data_table
-import ../desk
 import ../log_entry { LogEntry }
 import ../log_file
+import ../state/desk
+import ../state/moves
+import ../state/saving
 import ../verdict { Verdict }
 import ../wording
 import ./decision_form { Flag }
@@ -32,15 +34,15 @@ pub view PourLog() {
       if not desk.has_ticket and not desk.entries.is_empty() {
         <button on.click={Window.print()}><Icon name={icons.printer}/>"Print"</button>
       }
-      <button disabled={desk.entries.is_empty()} on.click={desk.start_pour()}>"New pour"</button>
+      <button disabled={desk.entries.is_empty()} on.click={moves.start_pour()}>"New pour"</button>
     </header>
-    if desk.cannot_save {
+    if saving.has_failed {
       <p class="alert danger" role="alert">
         "This browser can’t save the log, so your latest work will be lost when the page is closed or reloaded. "
         "Download the log now."
       </p>
     }
-    if desk.is_log_unreadable {
+    if saving.is_log_unreadable {
       <p class="alert danger" role="alert">"The log that this browser had saved can’t be read."</p>
     }
     if desk.entries.is_empty() {
@@ -143,7 +145,7 @@ view OpenButton(number: Int, name: Str, is_open: Bool) {
     aria-label="Open {name}"
     aria-current={is_open}
     on.click={
-      desk.open_truck(number)
+      moves.open_truck(number)
       Window.scroll_to("verdict")
     }
   >
@@ -156,7 +158,7 @@ view RemoveButton(number: Int, name: Str) {
     class="ghost icon remove"
     aria-label="Remove {name}"
     title="Remove"
-    on.click={desk.remove_truck(number, name)}
+    on.click={moves.remove_truck(number, name)}
   >
     <Icon name={icons.trash_2}/>
   </button>

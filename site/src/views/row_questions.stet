@@ -1,11 +1,12 @@
 // Asks about the rows that couldn't be counted, and about columns that had to be assumed.
 import ../answers { Choice }
-import ../desk
 import ../form
 import ../ingredient { Kind }
 import ../lines { Line, Question }
 import ../review
 import ../show
+import ../state/desk
+import ../state/setters
 
 pub view RowQuestions() {
   if review.has_assumed_columns(desk.pasted) {
@@ -15,7 +16,7 @@ pub view RowQuestions() {
         <input
           type="checkbox"
           checked={desk.given.load.has_confirmed_columns}
-          on.change={desk.confirm_columns(checked)}
+          on.change={setters.confirm_columns(checked)}
         />
         "They are target, actual, moisture and absorption"
       </label>
@@ -47,13 +48,13 @@ view RowQuestion(line: Line, question: Question) {
         <button
           class="primary"
           aria-label="{words}, line {@number}"
-          on.click={desk.choose(line, :count_as(kind))}
+          on.click={setters.choose(line, :count_as(kind))}
         >
           {words}
         </button>
       }
       if line.entry.row is not none and question != :further_water { <KindPicker line={line}/> }
-      <button aria-label="Leave out line {@number}" on.click={desk.choose(line, :leave_out)}>
+      <button aria-label="Leave out line {@number}" on.click={setters.choose(line, :leave_out)}>
         "Leave out"
       </button>
     </div>
@@ -72,7 +73,7 @@ view KindPicker(line: Line) {
     <button
       class="primary"
       aria-label="Confirm line {line.entry.line}"
-      on.click={desk.choose(line, :count_as(kind))}
+      on.click={setters.choose(line, :count_as(kind))}
     >
       "Confirm"
     </button>

@@ -1,6 +1,8 @@
 // Asks whether a ticket that has a logged truck's number, or was pasted over its ticket, is that
 // truck's.
-import ../desk
+import ../state/desk
+import ../state/moves
+import ../state/setters
 import ./decision_form { Flag }
 
 pub view SameTruckQuestion() {
@@ -23,7 +25,7 @@ pub view SameTruckQuestion() {
       <div class="row">
         <button
           aria-label="Same truck as load {entry.number}"
-          on.click={desk.answer_same_truck(entry.number)}
+          on.click={moves.answer_same_truck(entry.number)}
         >
           "Same truck"
         </button>
@@ -33,6 +35,8 @@ pub view SameTruckQuestion() {
         if entry.is_flagged() { <Flag/> }
       </div>
     }
-    <div class="row"><button on.click={desk.answer_another_truck()}>"Another truck"</button></div>
+    <div class="row">
+      <button on.click={setters.answer_another_truck()}>"Another truck"</button>
+    </div>
   </div>
 }

@@ -1,6 +1,6 @@
 import icons { Icon }
 import widgets/toasts
-import ../desk
+import ../state/desk
 import ../working { Step }
 
 action copy_report() {

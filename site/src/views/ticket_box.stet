@@ -1,8 +1,9 @@
 // The ticket as it was pasted, with a margin that says what each line was taken for.
 import icons { Icon }
 import ../answers { Load }
-import ../desk
 import ../lines { Line }
+import ../state/desk
+import ../state/moves
 import ./line_readings { LineReadings }
 import ./pour_log { LogButton }
 
@@ -37,7 +38,7 @@ pub view TicketBox() {
         rows={max(@line_count + 1, least_rows)}
         value={desk.given.load.ticket}
         on.paste={
-          if desk.take_paste(event.text) {
+          if moves.take_paste(event.text) {
             event.prevent_default()
           } else {
             @last_paste = event.text
@@ -45,7 +46,7 @@ pub view TicketBox() {
         }
         on.input={
           // Text that's dropped, or comes from a phone keyboard's clipboard, has no paste event.
-          desk.set_ticket(value, if @last_paste.is_empty() { event.text } else { @last_paste })
+          moves.set_ticket(value, if @last_paste.is_empty() { event.text } else { @last_paste })
           @last_paste = ""
         }
       ></textarea>
@@ -62,7 +63,7 @@ view LeaveButton() {
     <button
       disabled={desk.given.load == (Load {})}
       on.click={
-        desk.start_next_truck()
+        moves.start_next_truck()
         Window.focus("ticket")
       }
     >

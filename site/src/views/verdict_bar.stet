@@ -1,6 +1,6 @@
 // On a phone the verdict is far below the ticket, so this keeps it in sight and leads to it and
 // to the log.
-import ../desk
+import ../state/desk
 import ../wording
 import ./pour_log { LogButton }
 import ./verdict_card { VerdictIcon }

@@ -1,6 +1,6 @@
 import icons { Icon }
-import ../desk
 import ../show
+import ../state/desk
 import ../verdict { Verdict }
 import ../wording
 
