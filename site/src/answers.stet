@@ -98,18 +98,18 @@ pub fn Load.set_moisture(edit self, key: Str, filled: Filled) {
 }
 
 // The open truck is judged by `project`. Trucks yet to come get that too, unless there's a
-// `next_project`. `number` is its place in the order of arrival, once it has had an ingredient's
+// `next_project`. `place` is its place in the order of arrival, once it has had an ingredient's
 // row. `typed_in_example` waits until she leaves the examples. It's saved, since a reload leaves
 // them too.
 pub data Answers {
   project: Project = Project {},
   load: Load = Load {},
-  number: Int? = none,
+  place: Int? = none,
   next_project: Project? = none,
   typed_in_example: Map<Setting, Text> = Map(),
 }
 
-pub Answers is Json
+pub Answers is Json { place as "number" }
 
 pub fn Answers.project_to_come(self) -> Project { @next_project else @project }
 

@@ -17,7 +17,7 @@ pub type Arrival =
   | correction
   | next(own_part: Part?)
   | doubtful(own_part: Part?)
-  | logged(number: Int)
+  | logged(place: Int)
 
 // The box has `typed`, now that `piece` has come into it at once, by a key, a paste or a drop.
 // `example` is the one that's shown, if any, and `given` is her own truck.
@@ -26,7 +26,7 @@ pub fn of(typed: Str, piece: Str, example: Load?, given: Answers, log: Log) -> A
   claim if result == :correction
       and example is none
       and is_whole_ticket(piece)
-      and pour.open_number(given, log) is not none {
+      and pour.open_place(given, log) is not none {
     has_had(given, typed) or has_had(given, piece)
   }
 
@@ -69,8 +69,8 @@ fn in_own_box(typed: Str, piece: Str, given: Answers, log: Log) -> Arrival {
   if is_parting(typed, piece, given.load) { return :correction }
   is_next = is_next_truck(typed, given.load)
   is_alone = has_same_text(typed, piece)
-  may_be_other = is_next or is_alone or pour.open_number(given, log) is none
-  if may_be_other and logged_with(typed, given, log) is some(number) { return :logged(number) }
+  may_be_other = is_next or is_alone or pour.open_place(given, log) is none
+  if may_be_other and logged_with(typed, given, log) is some(place) { return :logged(place) }
   if not is_next and not would_replace(typed, piece, given, log) { return :correction }
 
   own_part = if not is_alone and is_whole_ticket(piece) { Part.of(piece) } else { none }
@@ -95,7 +95,7 @@ fn in_example(typed: Str, shown: Load, given: Answers, log: Log) -> Arrival {
 
 // She couldn't see her own truck, so only its own text or number makes this a correction of it.
 fn out_of_example(text: Str, given: Answers, log: Log) -> Arrival {
-  if logged_with(text, given, log) is some(number) { return :logged(number) }
+  if logged_with(text, given, log) is some(place) { return :logged(place) }
   if given.load.copy_of(text) is none { return :next(none) }
   if would_replace(text, text, given, log) { :doubtful(none) } else { :correction }
 }
@@ -150,7 +150,7 @@ fn logged_with(text: Str, given: Answers, log: Log) -> Int? {
 
 // Whether taking this as a correction would put another text in place of the open truck's ticket.
 fn would_replace(typed: Str, piece: Str, given: Answers, log: Log) -> Bool {
-  if not is_whole_ticket(piece) or pour.open_number(given, log) is none { return false }
+  if not is_whole_ticket(piece) or pour.open_place(given, log) is none { return false }
   load = given.load
   logged = truck.as_logged(given).load.ticket
   own: List<Text> = [load.ticket, logged]
@@ -169,7 +169,7 @@ pub type Asking = begins | ends | stays_as_it_is
 // the number is only being erased.
 pub fn asking_after(typed: Str, given: Answers, log: Log) -> Asking {
   has_new_number = ticket_number.plain(typed) is not none
-    and (pour.open_number(given, log) is none or given.load.copy_of(typed) is none)
+    and (pour.open_place(given, log) is none or given.load.copy_of(typed) is none)
   if not has_new_number or not ticket.has_rows(typed) { return :stays_as_it_is }
   if not log.namesakes(given, typed).is_empty() { return :begins }
   may_still_be_logged =

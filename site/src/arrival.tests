@@ -79,7 +79,7 @@ test "however the next truck starts, the last keeps its ticket and its water" (l
   var day = begun_with(ticket_a)
   type_in(edit day, landing.on_the_way(ticket_a, ticket_b) + [ticket_b])
   expect logged_at(day, 1).load == Load { ticket: ticket_a, on_site: "20" }
-  expect (day.given.number, day.given.load.ticket, day.given.load.on_site) == (2, ticket_b, "")
+  expect (day.given.place, day.given.load.ticket, day.given.load.on_site) == (2, ticket_b, "")
 }
 
 // Each # is the ticket's number.

@@ -27,8 +27,8 @@ pub fn begun_with(text: Text) -> Pour {
   day
 }
 
-pub fn logged_at(day: Pour, number: Int) -> Truck {
-  day.log.trucks.get(number) else panic("it should be logged")
+pub fn logged_at(day: Pour, place: Int) -> Truck {
+  day.log.trucks.get(place) else panic("it should be logged")
 }
 
 pub fn review_of(load: Load) -> Review {

@@ -23,7 +23,7 @@ pub fn Example.answers(self) -> Answers {
 
 // Makes the ratio and the tolerances that she typed into examples her project's, unless it has
 // them.
-pub fn adopt_limits(edit own: Answers) {
+pub fn fill_blank_limits(edit own: Answers) {
   claim every setting: Setting {
     had = old own.project.settings.get(setting)
     typed = old own.typed_in_example.get(setting)

@@ -15,7 +15,7 @@ pub fn carry_out(edit day: Pour, found: Arrival, text: Str) {
   // A ticket that's in doubt gets no verdict until she says whose it is.
   claim if found is :doubtful(_) { day.given.load.identity.is_in_doubt() }
   claim if found is :next(_) | :doubtful(_) {
-    pour.keeps_others(old day.log, day.log, old day.given.number else (old day.log.last_number + 1))
+    pour.keeps_others(old day.log, day.log, old day.given.place else (old day.log.last_place + 1))
   }
 
   match found {
@@ -27,12 +27,12 @@ pub fn carry_out(edit day: Pour, found: Arrival, text: Str) {
       day.given.load.identity.set_own_part(own_part)
     }
     :doubtful(own_part) => {
-      last = pour.open_number(day.given, day.log)
+      last = pour.open_place(day.given, day.log)
       start_next(edit day, text)
       day.given.load.identity.ask_about(last)
       day.given.load.identity.set_own_part(own_part)
     }
-    :logged(number) => reopen(edit day, number, text)
+    :logged(place) => reopen(edit day, place, text)
   }
 }
 
@@ -49,7 +49,7 @@ pub fn correct_open(edit given: Answers, typed: Str, log: Log) {
   correction.apply(edit given.load, typed)
   if given.load.identity.own_part is not none { part_from_last(edit given.load, is_retyped) }
   if not is_erasing { review.drop_lapsed(edit given) }
-  given.number = pour.open_number(given, log)
+  given.place = pour.open_place(given, log)
 }
 
 // Once the last truck's text has gone, it's no part of this one's that could come back.
@@ -64,10 +64,10 @@ pub fn start_next(edit day: Pour, text: Str) {
   claim pour.keeps_others(
     old day.log,
     day.log,
-    old day.given.number else (old day.log.last_number + 1),
+    old day.given.place else (old day.log.last_place + 1),
   )
-  claim if old day.given.number is some(number) {
-    day.log.trucks.get(number) is some(logged)
+  claim if old day.given.place is some(place) {
+    day.log.trucks.get(place) is some(logged)
       and identical(logged.project, old day.given.project)
       and logged.load.on_site == old day.given.load.on_site
       and logged.load.in_drum == old day.given.load.in_drum
@@ -75,7 +75,7 @@ pub fn start_next(edit day: Pour, text: Str) {
 
   // The new truck has none of that water, and doesn't take that truck's place.
   claim day.given.load.on_site == "" and day.given.load.in_drum == ""
-  claim if old day.given.number is some(last) and day.given.number is some(next) { next > last }
+  claim if old day.given.place is some(last) and day.given.place is some(next) { next > last }
 
   // Nor does it start with any truck's moisture.
   claim day.given.load.moistures.is_empty()
@@ -98,22 +98,22 @@ fn make_way(edit given: Answers, next_text: Str) {
 }
 
 // Water that's typed before a ticket comes is that truck's.
-fn reopen(edit day: Pour, number: Int, text: Str) {
+fn reopen(edit day: Pour, place: Int, text: Str) {
   early = early_water(day)
   make_way(edit day.given, text)
-  day.open(number)
+  day.open(place)
   if early is some(load) { add_water(edit day.given.load, load) }
 }
 
 pub fn early_water(day: Pour) -> Load? {
   load = day.given.load
   has_water = not load.in_drum.is_blank() or not load.on_site.is_blank()
-  if has_water and pour.open_number(day.given, day.log) is none { load } else { none }
+  if has_water and pour.open_place(day.given, day.log) is none { load } else { none }
 }
 
 // She says that a logged truck's text is another truck's too, as it can be if it has no number.
 pub fn start_twin(edit day: Pour, text: Str) {
-  if pour.open_number(day.given, day.log) is none {
+  if pour.open_place(day.given, day.log) is none {
     correct_open(edit day.given, text, day.log)
   } else {
     start_next(edit day, text)
@@ -124,11 +124,11 @@ pub fn start_twin(edit day: Pour, text: Str) {
 
 // She says that the open ticket is this logged truck's. That takes its text as a correction, along
 // with the water and the answers about its lines that she gave while the page was asking.
-pub fn merge_into(edit day: Pour, number: Int) {
-  if not day.log.trucks.has(number) or day.given.number == number { return }
+pub fn merge_into(edit day: Pour, place: Int) {
+  if not day.log.trucks.has(place) or day.given.place == place { return }
   newer = truck.as_logged(day.given).load
   day.drop_open()
-  day.open(number)
+  day.open(place)
 
   edit load = day.given.load
   name = ticket_number.as_printed(load.ticket)

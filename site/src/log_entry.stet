@@ -12,11 +12,11 @@ import ./units { System }
 import ./verdict { Verdict }
 import ./wording
 
-// `ratio` is in thousandths. `added` is the mass of the water that was added on site, and is none
-// if its field can't be read. `remarks` tell what the verdict rests on, and `reasons` explain it.
-// `moistures` are what it can offer later trucks.
+// `place` is in the order of arrival. `ratio` is in thousandths. `added` is the mass of the water
+// that was added on site, and is none if its field can't be read. `remarks` tell what the verdict
+// rests on, and `reasons` explain it. `moistures` are what it can offer later trucks.
 pub data LogEntry {
-  number: Int,
+  place: Int,
   name: Text,
   verdict: Verdict,
   ratio: i128?,
@@ -40,8 +40,8 @@ pub fn LogEntry.decision_text(self) -> Text {
 }
 
 // `checked` is the review of `given`.
-pub fn of(number: Int, given: Answers, checked: Review) -> LogEntry {
-  claim result.number == number and result.verdict == checked.judgment.verdict
+pub fn of(place: Int, given: Answers, checked: Review) -> LogEntry {
+  claim result.place == place and result.verdict == checked.judgment.verdict
   claim result.allowance == checked.judgment.allowance and result.limit == checked.limits.max_ratio
   claim (result.ratio is none) == (result.verdict == :undecided)
   claim result.is_flagged()
@@ -51,8 +51,8 @@ pub fn of(number: Int, given: Answers, checked: Review) -> LogEntry {
   (load, judgment) = (given.load, checked.judgment)
   printed = checked.items.filter(item => item.kind == :added_water).sum(item => item.mass())
   LogEntry {
-    number,
-    name: ticket_number.as_printed(load.ticket) else "Load {number}",
+    place,
+    name: ticket_number.as_printed(load.ticket) else "Load {place}",
     verdict: judgment.verdict,
     ratio: if judgment.verdict == :undecided {
       none
@@ -75,7 +75,7 @@ pub fn of(number: Int, given: Answers, checked: Review) -> LogEntry {
   }
 }
 
-pub fn of_truck(number: Int, logged: Truck) -> LogEntry {
+pub fn of_truck(place: Int, logged: Truck) -> LogEntry {
   // No truck is listed as within limits at a ratio over its limit, or offered water while in doubt.
   claim if result.verdict == :passes {
     result.ratio is some(ratio) and result.limit is some(limit) and ratio <= limit.units
@@ -83,7 +83,7 @@ pub fn of_truck(number: Int, logged: Truck) -> LogEntry {
 
   claim if result.verdict == :undecided { result.ratio is none and result.allowance is none }
 
-  of(number, logged.answers(), logged.reviewed())
+  of(place, logged.answers(), logged.reviewed())
 }
 
 // An entry, with the truck that it was worked out from.
@@ -92,11 +92,11 @@ pub data Worked { from: Truck, entry: LogEntry }
 // Only works out the entries of trucks that have changed.
 pub fn work_out(trucks: Map<Int, Truck>, earlier: Map<Int, Worked>) -> Map<Int, Worked> {
   var found = Map<Int, Worked>()
-  for number, logged in trucks {
-    found[number] = if earlier.get(number) is some(known) and known.from == logged {
+  for place, logged in trucks {
+    found[place] = if earlier.get(place) is some(known) and known.from == logged {
       known
     } else {
-      Worked { from: logged, entry: of_truck(number, logged) }
+      Worked { from: logged, entry: of_truck(place, logged) }
     }
   }
 
@@ -150,16 +150,16 @@ pub fn LogEntry.allowance_text(self) -> Text {
 
 // The open truck's entry takes the place of the one that it had when she last left it.
 pub fn in_order(stored: [LogEntry], open: LogEntry?) -> List<LogEntry> {
-  claim every at in 1..result.size { result[at - 1].number <= result[at].number }
+  claim every at in 1..result.size { result[at - 1].place <= result[at].place }
   claim if open is some(entry) {
-    result.has(entry) and result.count(it => it.number == entry.number) == 1
+    result.has(entry) and result.count(it => it.place == entry.place) == 1
   }
 
-  claim every entry in stored { entry.number == open?.number or result.has(entry) }
+  claim every entry in stored { entry.place == open?.place or result.has(entry) }
 
-  var entries = stored.filter(entry => entry.number != open?.number)
+  var entries = stored.filter(entry => entry.place != open?.place)
   if open is some(entry) { entries.push(entry) }
-  entries.sort_by(entry => entry.number)
+  entries.sort_by(entry => entry.place)
   entries
 }
 

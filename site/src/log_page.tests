@@ -130,7 +130,7 @@ test "Undo is withdrawn once it would take back work on another truck, here or i
 
 test "200 trucks are all listed, and a keystroke doesn't write them again" {
   set_time_limit(120s)
-  var log = Log { last_number: 200 }
+  var log = Log { last_place: 200 }
   for number in 1..=200 {
     load = Load { ticket: numbered(2000 + number), on_site: "{number % 50}" }
     log.trucks[number] = Truck { project: project().project, load }

@@ -8,8 +8,8 @@ import ./review { Review }
 import ./show
 import ./wetness
 
-// `number` and `name` are those of the truck that it's from.
-pub data Offer { content: FreeContent, basis: Basis, number: Int, name: Text }
+// `place` and `name` are those of the truck that it's from.
+pub data Offer { content: FreeContent, basis: Basis, place: Int, name: Text }
 
 pub fn Offer.filled(self) -> Filled {
   Filled { figure: show.number(@content), source: Source { name: @name, basis: @basis } }
@@ -27,15 +27,15 @@ spec fn would_do(entry: LogEntry, line: Line, checked: Review, given: Answers) -
     and content >= wetness.lowest_moisture(line.entry, given, measure.basis)
 }
 
-// `line` is one of `checked`, which is the review of `given`, the truck with this number.
-pub fn of(line: Line, checked: Review, given: Answers, number: Int, logged: [LogEntry]) -> Offer? {
+// `line` is one of `checked`, which is the review of `given`, the truck at this place.
+pub fn of(line: Line, checked: Review, given: Answers, place: Int, logged: [LogEntry]) -> Offer? {
   // It's an earlier truck's figure for the same thing, and no later one has a figure that would do.
   claim if result is some(found) {
-    found.number < number
+    found.place < place
       and borrowing.measure_of(line, checked) is some(measure)
       and found.basis == measure.basis
       and logged.any(entry => {
-        entry.number == found.number
+        entry.place == found.place
           and entry.name == found.name
           and entry.moistures.get(measure) == found.content
       })
@@ -43,8 +43,8 @@ pub fn of(line: Line, checked: Review, given: Answers, number: Int, logged: [Log
 
   claim if is_waiting(line, checked, given) {
     every entry in logged {
-      if entry.number < number and would_do(entry, line, checked, given) {
-        result is some(found) and entry.number <= found.number
+      if entry.place < place and would_do(entry, line, checked, given) {
+        result is some(found) and entry.place <= found.place
       }
     }
   }
@@ -66,8 +66,8 @@ pub fn of(line: Line, checked: Review, given: Answers, number: Int, logged: [Log
   logged
     .filter_map(entry => {
       content = try entry.moistures.get(measure)
-      if entry.number >= number or content < lowest { return none }
-      Offer { content, basis: measure.basis, number: entry.number, name: entry.name }
+      if entry.place >= place or content < lowest { return none }
+      Offer { content, basis: measure.basis, place: entry.place, name: entry.name }
     })
-    .max_by(found => found.number)
+    .max_by(found => found.place)
 }

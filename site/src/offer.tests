@@ -124,7 +124,7 @@ test "every figure reads back from the field as itself" {
   for thousandths in -10_000..=40_000 {
     content = FreeContent.of(Number.units(thousandths)) else panic("it's in range")
     expect wetness.read_moisture(
-      Offer { content, basis: :free, number: 1, name: "" }.filled().figure,
+      Offer { content, basis: :free, place: 1, name: "" }.filled().figure,
       -10,
     ) == content
   }

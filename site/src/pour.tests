@@ -4,11 +4,11 @@ import ./lines
 import ./sample_tickets { reprint, ticket_a, ticket_b, ticket_c }
 import ./ticket
 
-test "text with no row is never logged, and takes no number" {
+test "text with no row is never logged, and takes no place" {
   var day = begun_with("hello")
   intake.start_next(edit day, "")
   type_in(edit day, [ticket_a])
-  expect day.log == (Log {}) and day.given.number == 1
+  expect day.log == (Log {}) and day.given.place == 1
 }
 
 test "a label that she explains goes to the open truck and to later ones, and to no other" {
@@ -20,7 +20,7 @@ test "a label that she explains goes to the open truck and to later ones, and to
   apply(edit day.given, it => lines.choose(edit it, line, :count_as(:supplement)))
   intake.start_next(edit day, cryptic.replace("1042", "1044"))
   day.close()
-  expect [1, 2, 3].map(number => logged_at(day, number).reviewed().judgment.allowance)
+  expect [1, 2, 3].map(place => logged_at(day, place).reviewed().judgment.allowance)
     == [:remaining(4), none, :remaining(24)]
 }
 
@@ -64,8 +64,8 @@ test "no editing drops an entry, leaves one without rows, or loses a truck's wat
     closed.close()
     expect closed.log.trucks.size >= count
     count = closed.log.trucks.size
-    expect closed.log.trucks.all((number, logged) => {
-      ticket.has_rows(logged.load.ticket) and (logged.load.on_site == "20") == (number == 1)
+    expect closed.log.trucks.all((place, logged) => {
+      ticket.has_rows(logged.load.ticket) and (logged.load.on_site == "20") == (place == 1)
     })
   }
 }

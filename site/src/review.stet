@@ -30,24 +30,24 @@ pub fn Review.concern_about(self, line: Line) -> Concern? {
 
 pub fn Review.basis_of(self, line: Line) -> Basis? { line.entry.basis else @context.basis }
 
-pub fn of(pasted: Ticket, given: Answers) -> Review {
+pub fn of(reading: Ticket, given: Answers) -> Review {
   spec water = all_water(result.items, result.extra, result.limits)
   spec cement = all_cement(result.items, result.limits)
   spec unit = result.context.system.water_unit()
 
   // Each entry has one line, and the sums are of the counted lines, once each.
-  claim result.lines.size == pasted.entries.size
+  claim result.lines.size == reading.entries.size
   claim every at, line in result.lines {
-    line.entry == pasted.entries[at] and is_accounted_for(line, at, given, result.context)
+    line.entry == reading.entries[at] and is_accounted_for(line, at, given, result.context)
   }
 
   claim every at, line in result.lines {
-    is_asked_rightly(line, pasted.entries[..at], given) and line.key == key_of(pasted.entries, at)
+    is_asked_rightly(line, reading.entries[..at], given) and line.key == key_of(reading.entries, at)
   }
 
-  claim result.context.basis == given.project.bases.get(pasted.heading else "")
-  claim is_system_of(result.context.system, pasted.entries, given)
-  claim every line in result.lines { line_rules.is_safely_assumed(line, pasted.entries, given) }
+  claim result.context.basis == given.project.bases.get(reading.heading else "")
+  claim is_system_of(result.context.system, reading.entries, given)
+  claim every line in result.lines { line_rules.is_safely_assumed(line, reading.entries, given) }
   claim result.items == result.lines.filter_map(line => line.ingredient())
   claim result.judgment.account.water == water and result.judgment.account.cement == cement
   claim account.is_itemized(result.judgment.account, result.items, result.extra, result.limits)
@@ -103,7 +103,7 @@ pub fn of(pasted: Ticket, given: Answers) -> Review {
   // Nothing else holds a verdict back, so a page that refused every load wouldn't meet these
   // claims.
   claim (result.judgment.verdict != :undecided)
-    == (has_no_open_question(pasted, result.lines, given, result.context)
+    == (has_no_open_question(reading, result.lines, given, result.context)
       and is_all_vouched_for
       and not result.items.any(item => item.lacks_moisture())
       and result.limits.max_ratio is not none
@@ -136,14 +136,15 @@ pub fn of(pasted: Ticket, given: Answers) -> Review {
       and not is_within_ratio(water - (count - 1) * unit.one(), cement, limit)
   }
 
-  context = lines.context_of(pasted.entries, given, given.project.bases.get(pasted.heading else ""))
-  settled = lines.settle(pasted.entries, given, context)
+  context =
+    lines.context_of(reading.entries, given, given.project.bases.get(reading.heading else ""))
+  settled = lines.settle(reading.entries, given, context)
   items = settled.filter_map(line => line.ingredient())
   project_limits = form.limits_of(given.project)
   water_unit = context.system.water_unit()
   extra = form.extra_of(given.load, water_unit)
   rows_water = account.add_up(items, Extra {}, project_limits).water
-  doubts = doubts_about(pasted, settled, given, context)
+  doubts = doubts_about(reading, settled, given, context)
     + unconfirmed(settled, rows_water, context.system, given.load)
   judgment = verdict.judge(items, extra, project_limits, water_unit, earlier_doubts: doubts)
   Review { lines: settled, items, context, limits: project_limits, extra, rows_water, judgment }
@@ -170,12 +171,12 @@ pub fn drop_lapsed(edit given: Answers) {
 }
 
 spec fn has_no_open_question(
-  pasted: Ticket,
+  reading: Ticket,
   settled: [Line],
   given: Answers,
   context: Context,
 ) -> Bool {
-  has_guessed_columns = pasted.entries.any(it => it.role == :ingredient and it.has_assumed_columns)
+  has_guessed_columns = reading.entries.any(it => it.role == :ingredient and it.has_assumed_columns)
   has_unnamed_basis = settled.any(line => {
     line.entry.basis is none and line.status is :counted(item) and item.kind is :sand | :stone
   })
@@ -187,12 +188,12 @@ spec fn has_no_open_question(
     and form.are_fields_readable(given)
 }
 
-fn doubts_about(pasted: Ticket, settled: [Line], given: Answers, context: Context) -> List<Doubt> {
-  claim result.is_empty() == has_no_open_question(pasted, settled, given, context)
+fn doubts_about(reading: Ticket, settled: [Line], given: Answers, context: Context) -> List<Doubt> {
+  claim result.is_empty() == has_no_open_question(reading, settled, given, context)
 
   var doubts = List<Doubt>()
   if given.load.identity.is_in_doubt() { doubts.push(:may_be_logged) }
-  if has_assumed_columns(pasted) and not given.load.has_confirmed_columns {
+  if has_assumed_columns(reading) and not given.load.has_confirmed_columns {
     doubts.push(:assumed_columns)
   }
 
@@ -202,8 +203,8 @@ fn doubts_about(pasted: Ticket, settled: [Line], given: Answers, context: Contex
   doubts + form.unreadable_fields(given).map(label => Doubt.unreadable_field(label))
 }
 
-pub fn has_assumed_columns(pasted: Ticket) -> Bool {
-  pasted.entries.any(entry => entry.role == :ingredient and entry.has_assumed_columns)
+pub fn has_assumed_columns(reading: Ticket) -> Bool {
+  reading.entries.any(entry => entry.role == :ingredient and entry.has_assumed_columns)
 }
 
 pub fn needs_basis(settled: [Line]) -> Bool {

@@ -27,9 +27,9 @@ pub live has_own_ticket = not saving.own.load.ticket.is_blank()
 
 live text = @given.load.ticket
 pub live is_too_long = ticket.is_too_long(@text)
-pub live pasted = ticket.read_unless_too_long(@text)
-pub live has_ticket = not @pasted.entries.is_empty()
-pub live checked = review.of(@pasted, @given)
+pub live reading = ticket.read_unless_too_long(@text)
+pub live has_ticket = not @reading.entries.is_empty()
+pub live checked = review.of(@reading, @given)
 pub live system = @checked.context.system
 
 // Reading every ticket again would hold up each change of truck. Entries are never saved, so they
@@ -52,27 +52,27 @@ task repair_older_saves {
 }
 
 // Her own truck's entry, which stays while an example is shown.
-pub live own_entry = pour.open_number(saving.own, saving.log).map(number => {
+pub live own_entry = pour.open_place(saving.own, saving.log).map(place => {
   is_shown = @scratch is none and ticket.has_rows(@text)
-  if is_shown { return log_entry.of(number, @given, @checked) }
-  log_entry.of_truck(number, truck.as_logged(saving.own))
+  if is_shown { return log_entry.of(place, @given, @checked) }
+  log_entry.of_truck(place, truck.as_logged(saving.own))
 })
 
 pub live open_entry: LogEntry? = if @scratch is none { @own_entry } else { none }
 pub live entries = log_entry.in_order(@stored_entries, @own_entry)
-pub live own_number = @own_entry?.number
-pub live open_number = @open_entry?.number
+pub live own_place = @own_entry?.place
+pub live open_place = @open_entry?.place
 
 // Whatever draws another truck's entry with this isn't drawn again at a keystroke.
-pub fn entry_of(number: Int) -> LogEntry? {
-  if number == @own_number { @own_entry } else { @worked.get(number)?.entry }
+pub fn entry_of(place: Int) -> LogEntry? {
+  if place == @own_place { @own_entry } else { @worked.get(place)?.entry }
 }
 
 // The logged trucks that the open one may be.
 pub live namesakes: List<LogEntry> = if @given.load.identity.is_in_doubt() {
-  numbers = saving.log.namesakes(@given, @text)
+  places = saving.log.namesakes(@given, @text)
   @entries.filter(
-    entry => numbers.has(entry.number) or entry.number == @given.load.identity.pasted_over()
+    entry => places.has(entry.place) or entry.place == @given.load.identity.pasted_over()
   )
 } else {
   []
@@ -80,7 +80,7 @@ pub live namesakes: List<LogEntry> = if @given.load.identity.is_in_doubt() {
 
 // An example has no entry, and so is offered nothing.
 pub fn offer_for(line: Line) -> Offer? {
-  offer.of(line, @checked, @given, try @open_number, @stored_entries)
+  offer.of(line, @checked, @given, try @open_place, @stored_entries)
 }
 
 // Changes the truck that's shown, which may be an example.
@@ -95,7 +95,7 @@ pub fn show_example(chosen: Example) { @scratch = (chosen, chosen.answers()) }
 pub fn leave_example() {
   @scratch = none
   if saving.own.typed_in_example.is_empty() { return }
-  saving.change_own(it => pour.adopt_limits(edit it))
+  saving.change_own(it => pour.carry_example_limits(edit it))
 }
 
 task leave_example_on_reload {

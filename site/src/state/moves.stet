@@ -37,11 +37,11 @@ fn take_in(found: Arrival, text: Str) {
 fn save_correction(typed: Str) {
   if desk.example is not none { desk.leave_example() }
   log = saving.log
-  last_number = saving.own.number
+  last_place = saving.own.place
   desk.change_shown(it => intake.correct_open(edit it, typed, log))
 
   // Bringing the cleared trucks back would now drop this one, or list it twice.
-  if saving.own.number != last_number { notices.withdraw_cleared() }
+  if saving.own.place != last_place { notices.withdraw_cleared() }
 }
 
 // Leaves the open truck for another. An earlier Undo would now take back more than it says.
@@ -64,17 +64,17 @@ fn offer_last_back(before: Pour) {
   }
 }
 
-pub fn open_truck(number: Int) { _ = move_on(it => it.open(number)) }
+pub fn open_truck(place: Int) { _ = move_on(it => it.open(place)) }
 
-pub fn answer_same_truck(number: Int) {
-  before = move_on(it => intake.merge_into(edit it, number))
+pub fn answer_same_truck(place: Int) {
+  before = move_on(it => intake.merge_into(edit it, place))
   notices.offer_undo("The logged truck’s ticket was corrected.", before)
 }
 
-pub fn remove_truck(number: Int, name: Str) {
-  is_open = desk.own_number == number
+pub fn remove_truck(place: Int, name: Str) {
+  is_open = desk.own_place == place
   if is_open { notices.withdraw_all() } else { notices.withdraw_about_trucks() }
-  before = saving.step(it => it.remove(number))
+  before = saving.step(it => it.remove(place))
   notices.offer_cleared_back("{name} was removed from the log.", before, has_emptied_box: is_open)
 }
 

@@ -26,7 +26,7 @@ pub fn set_setting(setting: Setting, typed: Str) {
   }
 }
 
-pub fn use_project_limits() { desk.change_shown(it => pour.use_project_limits(edit it)) }
+pub fn take_project_limits() { desk.change_shown(it => pour.use_project_limits(edit it)) }
 
 pub fn set_counts_supplements(is_on: Bool) { change(it => it.project.counts_supplements = is_on) }
 
@@ -69,7 +69,7 @@ pub fn set_unit(line: Line, unit: Unit) {
 }
 
 pub fn set_basis(basis: Basis) {
-  heading = desk.pasted.heading else ""
+  heading = desk.reading.heading else ""
   change(it => it.project.bases[heading] = basis)
 }
 

@@ -16,6 +16,6 @@ pub view OtherLimits() {
         "The project has no ratio."
       }
     </p>
-    <button on.click={setters.use_project_limits()}>"Use the project’s limits"</button>
+    <button on.click={setters.take_project_limits()}>"Use the project’s limits"</button>
   </div>
 }

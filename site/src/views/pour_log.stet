@@ -88,8 +88,9 @@ view Totals() {
 // Every truck is drawn, so that every truck is printed.
 const one_page = data_table.Query { page_size: 0xffff_ffff }
 
-// The table only has the numbers, and each row looks up its entry. So a keystroke draws one row.
-data Listed { number: Int }
+// The table only has the trucks' places, and each row looks up its entry. So a keystroke draws one
+// row.
+data Listed { place: Int }
 
 Listed is fields.Fields
 
@@ -98,7 +99,7 @@ fn column(field: Str, label: Str, numeric: Bool = false) -> data_table.Column {
 }
 
 view Entries() {
-  live rows = desk.entries.map(entry => Listed { number: entry.number })
+  live rows = desk.entries.map(entry => Listed { place: entry.place })
   live columns = [
     column("name", "Ticket"),
     column("verdict", "Verdict"),
@@ -111,12 +112,12 @@ view Entries() {
     column("note", "Note"),
     data_table.actions_column("Remove"),
   ]
-  live table = data_table.table(@rows, row => "{row.number}", @columns, query: one_page)
+  live table = data_table.table(@rows, row => "{row.place}", @columns, query: one_page)
 
   <data_table.Table table={@table} label="Pour log" cards={false} id="log-entries">
     view row(index, row) {
-      entry = desk.entry_of(row.record.number) else return
-      is_open = desk.open_number == entry.number
+      entry = desk.entry_of(row.record.place) else return
+      is_open = desk.open_place == entry.place
       <data_table.TableRow table={@table} index={index} row={row}>
         view cell(_, field) { <Cell entry={entry} field={field} is_open={is_open}/> }
       </data_table.TableRow>
@@ -126,7 +127,7 @@ view Entries() {
 
 view Cell(entry: LogEntry, field: Str, is_open: Bool) {
   match field {
-    "name" => <OpenButton number={entry.number} name={entry.name} is_open={is_open}/>
+    "name" => <OpenButton place={entry.place} name={entry.name} is_open={is_open}/>
     "verdict" => <VerdictBadge outcome={entry.verdict}/>
     "ratio" => "{log_entry.ratio_text(entry.ratio)}"
     "limit" => "{entry.limit_text()}"
@@ -135,17 +136,17 @@ view Cell(entry: LogEntry, field: Str, is_open: Bool) {
     "remarks" => "{entry.remarks.join(" ")}"
     "decision" => if entry.is_flagged() { <Flag/> } else { "{entry.decision_text()}" }
     "note" => "{entry.note}"
-    else => <RemoveButton number={entry.number} name={entry.name}/>
+    else => <RemoveButton place={entry.place} name={entry.name}/>
   }
 }
 
-view OpenButton(number: Int, name: Str, is_open: Bool) {
+view OpenButton(place: Int, name: Str, is_open: Bool) {
   <button
     class="link row-link"
     aria-label="Open {name}"
     aria-current={is_open}
     on.click={
-      moves.open_truck(number)
+      moves.open_truck(place)
       Window.scroll_to("verdict")
     }
   >
@@ -153,12 +154,12 @@ view OpenButton(number: Int, name: Str, is_open: Bool) {
   </button>
 }
 
-view RemoveButton(number: Int, name: Str) {
+view RemoveButton(place: Int, name: Str) {
   <button
     class="ghost icon remove"
     aria-label="Remove {name}"
     title="Remove"
-    on.click={moves.remove_truck(number, name)}
+    on.click={moves.remove_truck(place, name)}
   >
     <Icon name={icons.trash_2}/>
   </button>

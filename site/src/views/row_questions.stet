@@ -9,7 +9,7 @@ import ../state/desk
 import ../state/setters
 
 pub view RowQuestions() {
-  if review.has_assumed_columns(desk.pasted) {
+  if review.has_assumed_columns(desk.reading) {
     <div class="question" class.open={not desk.given.load.has_confirmed_columns}>
       <p>"No line above the rows names their columns, so their order is a guess."</p>
       <label>

@@ -12,7 +12,7 @@ pub view SameTruckQuestion() {
       if desk.namesakes.is_empty() {
         "This ticket may have been a logged truck’s, but no truck in the log matches it now."
       } else {
-        if desk.namesakes.first_where(it => it.number == desk.given.load.identity.pasted_over())
+        if desk.namesakes.first_where(it => it.place == desk.given.load.identity.pasted_over())
             is some(last) {
           "This was pasted while {last.name} was open, and has other text. "
         } else {
@@ -21,16 +21,16 @@ pub view SameTruckQuestion() {
         "Is this the same truck? If so, this text corrects its ticket, and any water that you type here is added to its own."
       }
     </p>
-    for entry in desk.namesakes key entry.number {
+    for entry in desk.namesakes key entry.place {
       <div class="row">
         <button
-          aria-label="Same truck as load {entry.number}"
-          on.click={moves.answer_same_truck(entry.number)}
+          aria-label="Same truck as load {entry.place}"
+          on.click={moves.answer_same_truck(entry.place)}
         >
           "Same truck"
         </button>
         <span class="note">
-          "Load {entry.number} in the log, with {entry.added_text()} added on site"
+          "Load {entry.place} in the log, with {entry.added_text()} added on site"
         </span>
         if entry.is_flagged() { <Flag/> }
       </div>
