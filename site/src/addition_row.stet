@@ -5,12 +5,13 @@ import ./figures
 import ./labeled_row
 import ./row { Row }
 import ./units { Unit }
+import ./vocabulary
 import ./words { Word }
 
 // Returns none if the amount is in doubt, so that there's nothing that could be counted.
 pub fn confirmed(found: Row, statement: [Word]) -> Row? {
   text = words.joined(statement)
-  if additions.sounds_like_limit(text) { return none }
+  if vocabulary.sounds_like_limit(text) { return none }
 
   // In "Water: target 250 gal, actual 250 gal, added 30 gal", the row has lost the addition.
   after_label = words.letter_runs(text)[words.letter_runs(found.label).size..]

@@ -2,6 +2,7 @@
 // It looks for a few words, so that nothing else on a line can hide them. README.md has it in full.
 import ./figures
 import ./labels
+import ./vocabulary { is_adding, is_total, is_water }
 import ./words { Word }
 
 fn meets_rule(line: [Word]) -> Bool {
@@ -64,11 +65,9 @@ pub fn has_words(text: Str) -> Bool { says_added_water(text) or words.letter_run
 fn says_added_water(text: Str) -> Bool {
   terms = words.letter_runs(text)
   terms.any(term => is_adding(term)) and terms.any(term => {
-    term is "water" | "wtr" | "wat" or figures.unit_named(term) is some(:gallon | :liter)
+    is_water(term) or figures.unit_named(term) is some(:gallon | :liter)
   })
 }
-
-pub fn is_adding(term: Str) -> Bool { term is "added" | "extra" | "additional" }
 
 pub fn is_key_term(term: Str) -> Bool { is_adding(term) or term == "ice" }
 
@@ -79,13 +78,12 @@ fn gives_ice(line: [Word]) -> Bool {
   phrases(line).any(terms => {
     at = terms.find("ice") else return false
     next = terms.get(at + 1) else ""
-    is_total = terms[..at].any(term => is_total_word(term)) or terms is ["ice", "total" | "totals"]
-    is_other_thing = next is "temp" | "temperature" | "rink" | "arena" | "house" | "road" | "street"
-    not is_total and (not is_other_thing or has_amount)
+    is_summed = terms[..at].any(term => is_total(term)) or (terms is ["ice", _] and is_total(next))
+    is_other_thing =
+      vocabulary.is_temperature(next) or next is "rink" | "arena" | "house" | "road" | "street"
+    not is_summed and (not is_other_thing or has_amount)
   })
 }
-
-pub fn is_total_word(term: Str) -> Bool { term is "total" | "totals" }
 
 // The terms of each phrase, so that "Total 39124 lb Ice 250 lb" isn't taken for a total of ice.
 fn phrases(line: [Word]) -> List<List<Text>> {
@@ -106,17 +104,7 @@ pub const blank = "__"
 fn is_plain_limit(text: Str) -> Bool {
   after_blank = text.cut_text(blank).1 else ""
   text.lower_ascii().trim_start_chars(ascii_set("*([- ")).starts_with("max")
-    and words.letter_runs(text)[0] is "max" | "maximum"
+    and vocabulary.is_maximum(words.letter_runs(text)[0])
     and figures.count_in(text) == 1
     and not (has_words(after_blank) and figures.count_in(after_blank) == 1)
-}
-
-pub fn sounds_like_limit(text: Str) -> Bool {
-  terms = words.letter_runs(text)
-  spaced = " {terms.join(" ")} "
-  ["to add", "be added", "up to", "more than", "at most"].any(it => spaced.contains(" {it} "))
-    or terms.any(term => {
-      term is "max" | "maximum" | "limit" | "exceed" | "allowance" | "remaining" | "available"
-        or term is "allowed" | "allowable" | "permitted" | "permissible"
-    })
 }

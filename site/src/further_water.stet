@@ -1,12 +1,12 @@
 // Finds the figures on a row that aren't its weight, and may be more water or ice. Each one has to
 // be shown to be something else, since a figure that's wrongly passed over lets a wet load through.
-import ./additions
 import ./figures { Figure }
 import ./heading { Column, Heading }
 import ./ingredient
 import ./labels
 import ./row { Row }
 import ./units { Number, Unit }
+import ./vocabulary
 import ./words { Word }
 
 // An `amount` is only water if its row is, which may not be known until she says.
@@ -134,11 +134,7 @@ fn mass(number: Number, unit: Unit) -> i128 { i128(number.units) * unit.milligra
 // Whether a statement that follows added water on its line may tell of more, as "Total: 30 gal"
 // does, though it would be a remark by itself.
 pub fn is_in_remark(statement: [Word]) -> Bool {
-  text = words.joined(statement).lower_ascii()
-  is_plants_own = additions.sounds_like_limit(text)
-    or text.starts_with("adjust water")
-    or words.letter_runs(text).any(term => term is "design" | "trim" | "held" | "withheld")
-  not is_plants_own and figures.has_some_water(statement)
+  not vocabulary.is_plants_own(words.joined(statement)) and figures.has_some_water(statement)
 }
 
 // Whether what was read as a target and an actual weight may be two amounts, as in "Site water:
@@ -149,7 +145,7 @@ fn is_list(line: [Word], columns: Heading, printed: Row) -> Bool {
   if weights.any(((_, figure)) => has_plus(figure, line)) { return true }
 
   is_later = labels.names_later_water(printed.label)
-    or words.letter_runs(printed.label).any(term => additions.is_adding(term))
+    or words.letter_runs(printed.label).any(term => vocabulary.is_adding(term))
   has_colon = line.any(word => word.text.has(':'))
   if is_later and has_colon { return true }
 

@@ -1,8 +1,8 @@
 // Reads the line that names a ticket's columns.
-import ./additions
 import ./figures
 import ./moisture { Basis }
 import ./units { Unit }
+import ./vocabulary { is_water }
 import ./words { Spacing, Word }
 
 // `design` is the recipe for one yard or one cubic meter, and `target` is for the whole load.
@@ -134,26 +134,24 @@ fn begins_with_unit(text: Str) -> Bool {
 
 // What a column holds, if it isn't one that's read.
 fn other_column(terms: [Text]) -> Column {
-  if terms.any(term => names_added_water(term)) { return :added_water }
+  if terms.any(term => vocabulary.heads_added_water(term)) { return :added_water }
   if terms.any(term => names_variance(term)) { return :variance }
-  if terms.any(term => term is "temp" | "temperature") { return :other }
+  if terms.any(term => vocabulary.is_temperature(term)) { return :other }
 
   has_water =
-    terms.any(term => names_water(term) or figures.unit_named(term) is some(:gallon | :liter))
-  names = terms.filter(term => not is_filler(term) and not names_water(term))
+    terms.any(term => is_water(term) or figures.unit_named(term) is some(:gallon | :liter))
+  names = terms.filter(term => not is_filler(term) and not is_water(term))
   if names.is_empty() {
     if has_water { return :water }
     return if terms.any(term => is_percent_sign(term)) { :other } else { :unknown }
   }
 
-  if names.all(term => names_working(term)) or additions.sounds_like_limit(terms.join(" ")) {
+  if names.all(term => names_working(term)) or vocabulary.sounds_like_limit(terms.join(" ")) {
     return :other
   }
 
   if has_water or names.has("ice") { :added_water } else { :unknown }
 }
-
-fn names_water(term: Str) -> Bool { term is "water" | "wat" | "wtr" }
 
 fn names_variance(term: Str) -> Bool {
   term is "var" | "variance" | "dev" | "deviation" | "diff" | "difference" | "error"
@@ -161,15 +159,12 @@ fn names_variance(term: Str) -> Bool {
 
 fn names_working(term: Str) -> Bool {
   column_named(term) != :other
+    or vocabulary.heads_workings(term)
     or term is "free" | "surface" | "surf" | "absorbed" | "total" | "tot" | "net" | "ssd" | "dry"
-    or term is "adj" | "adjust" | "adjusted" | "adjustment" | "corr" | "correction" | "trim"
-    or term is "held" | "withheld" | "tol" | "tolerance" | "min" | "low" | "high" | "tare" | "zero"
+    or term is "adj" | "adjusted" | "adjustment" | "corr" | "correction"
+    or term is "tol" | "tolerance" | "min" | "low" | "high" | "tare" | "zero"
     or term is "sg" | "specific" | "gravity" | "density" | "volume" | "vol" | "yield" | "dosage"
     or term is "bin" | "silo" | "scale" | "code" | "no" | "id" | "time"
-}
-
-fn names_added_water(term: Str) -> Bool {
-  term is "added" | "extra" | "additional" | "temper" | "retemper" | "site" | "jobsite" | "drum"
 }
 
 fn names_label(term: Str) -> Bool {
@@ -290,7 +285,7 @@ fn pair_named(first: Str, second: Str) -> Column? {
     ("total" | "tot", :moisture) => :total_moisture
     ("free" | "surface" | "surf", :moisture) => :free_moisture
     ("ssd", :target) => :design
-    ("actual" | "free" | "total" | "moisture", _) if second is "water" | "wat" => :other
+    ("actual" | "free" | "total" | "moisture", _) if vocabulary.is_paired_water(second) => :other
     else => none
   }
 }

@@ -1,5 +1,6 @@
 // Works out what a row's label means. A label is only familiar if every word in it is.
 import ./ingredient { Kind }
+import ./vocabulary { later_water }
 import ./words
 
 // `kind` is the best guess, which is only relied on if `is_familiar`.
@@ -95,13 +96,16 @@ pub fn names_later_water(text: Str) -> Bool {
     and terms.any(term => later_water(term) is not none or term == "added")
 }
 
-table kind_named(term: Str) -> Kind? {
+fn kind_named(term: Str) -> Kind? {
+  if vocabulary.is_water_label(term) { :water } else { material_named(term) }
+}
+
+table material_named(term: Str) -> Kind? {
   "cement" or "cem" or "portland" or "opc"    => :cement
   "flyash" or "slag" or "ggbs" or "ggbfs" or "pfa" => :supplement
   "pozzolan" or "microsilica" or "metakaolin" => :supplement
   "sand"                                      => :sand
   "stone" or "gravel" or "rock" or "limestone" or "granite" => :stone
-  "water" or "wtr"                            => :water
   "ice"                                       => :ice
   "admixture" or "admix" or "air" or "aea" or "retarder" => :admixture
   "accelerator" or "plasticizer" or "superplasticizer" => :admixture
@@ -119,12 +123,6 @@ table hint(term: Text) -> Kind? {
   "cmt" or "type"                 => :cement
   "wr" or "wrda" or "ae" or "adm" => :admixture
   else                            => none
-}
-
-table later_water(term: Str) -> Kind? {
-  "truck" or "drum" or "wash" or "washout" => :drum_water
-  "site" or "jobsite" or "job" or "temper" => :added_water
-  else                                     => none
 }
 
 // Words that describe a material without changing what it is.

@@ -1,5 +1,4 @@
 // Settles what becomes of each entry on a ticket, from its own words and the inspector's answers.
-import ./additions
 import ./answers { Answers, Choice }
 import ./figures
 import ./ingredient { Ingredient, Kind }
@@ -9,6 +8,7 @@ import ./moisture { Basis }
 import ./remarks
 import ./ticket { Entry }
 import ./units { System, Unit }
+import ./vocabulary
 import ./wetness
 import ./words
 
@@ -192,7 +192,7 @@ fn meaning_of(entry: Entry) -> labels.Meaning {
 // These are asked about on every truck, however well their labels are known.
 fn needs_confirming(entry: Entry) -> Bool {
   has_other_figure = entry.row?.target is none and figures.count_in(entry.label) > 0
-  is_total = words.letter_runs(entry.label).any(term => additions.is_total_word(term))
+  is_total = words.letter_runs(entry.label).any(term => vocabulary.is_total(term))
   entry.is_addition and (entry.caption is not none or has_other_figure or is_total)
 }
 

@@ -2,6 +2,7 @@
 import ./figures
 import ./labels
 import ./units { Number, System, Unit }
+import ./vocabulary
 import ./words { Word }
 
 pub data Total { number: Number, unit: Unit? }
@@ -88,7 +89,7 @@ fn amount_at(pieces: [Word], start: Int) -> Stated? {
   var at = start + 1, names_water = false, named_unit: Unit? = none
   while figures.count_in(try pieces.get(at)?.text) == 0 {
     for term in terms_at(pieces, at) {
-      if term is "water" | "wtr" | "wat" {
+      if vocabulary.is_water(term) {
         names_water = true
       } else {
         named_unit = some(try figures.unit_named(term))

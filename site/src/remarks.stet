@@ -4,6 +4,7 @@
 import ./figures
 import ./labels
 import ./row { Row }
+import ./vocabulary { is_sum }
 import ./words { Word }
 
 // `found` is the line's figures, if they could be read. A line is in the table if it's below a
@@ -37,7 +38,7 @@ pub fn may_be_ingredient(line: [Word], found: Row?, is_in_table: Bool) -> Bool {
   // In "Load total 39124 lb  Water 298 gal", the first words are about all that follows.
   if words.letter_runs(subject).any(term => is_sum(term) or term == "design") { return false }
   if has_familiar_amount(line) { return true }
-  if is_setting(subject) or is_ratio(subject) { return false }
+  if vocabulary.tells_of_setting(subject) or is_ratio(subject) { return false }
 
   if has_water_volume or (has_amount and (names_ingredient or is_in_table)) { return true }
   if is_in_table and numbers > 0 and labels.names_ingredient(subject) { return true }
@@ -55,7 +56,7 @@ fn before_aside(opening: [Word]) -> [Word] {
     term = words.letter_runs(word.text).first() else continue
     is_to_add = term == "to" and opening.get(at + 1)?.text.lower_ascii().starts_with("add") == true
     is_purpose = term is "to" | "for" and not is_to_add
-    if is_purpose or (at > 0 and term is "temp" | "temperature") { return opening[..at] }
+    if is_purpose or (at > 0 and vocabulary.is_temperature(term)) { return opening[..at] }
   }
 
   opening
@@ -64,7 +65,7 @@ fn before_aside(opening: [Word]) -> [Word] {
 // Water that's held in the drum, unlike water that's held back, is in the load.
 fn is_withheld(subject: Str) -> Bool {
   held = if labels.meaning(subject).kind == :drum_water { "held" } else { "held in " }
-  is_setting(subject.lower_ascii().replace(held, ""))
+  vocabulary.tells_of_setting(subject.lower_ascii().replace(held, ""))
 }
 
 // A row that's too damaged to read still has a row's shape.
@@ -181,9 +182,6 @@ fn is_ratio(text: Str) -> Bool {
   lower.contains("w/c") or lower.contains("water/cem")
 }
 
-// A total repeats what the rows have already said.
-fn is_sum(term: Str) -> Bool { term is "total" | "totals" | "gross" | "tare" | "net" }
-
 fn is_row_of_totals(label: Str, terms: [Text]) -> Bool {
   // The GL of "NET GL 3000" names a product, and isn't gallons.
   has_unit = words.letter_runs(label).any(term => figures.unit_named(term) is not none)
@@ -191,14 +189,6 @@ fn is_row_of_totals(label: Str, terms: [Text]) -> Bool {
 
   terms.any(term => is_sum(term)) and terms.all(term => {
     is_sum(term) or term is "load" | "batch" | "weight" or figures.unit_named(term) is not none
-  })
-}
-
-// These tell of a limit or a plant's setting, and not of anything that went into the truck.
-fn is_setting(subject: Str) -> Bool {
-  subject.lower_ascii().contains("to add") or words.letter_runs(subject).any(term => {
-    term is "max" | "maximum" | "allowed" | "allowable" | "permitted" | "withheld" | "held"
-      or term is "design" | "trim" | "adjust" | "ratio" | "temp" | "temperature"
   })
 }
 

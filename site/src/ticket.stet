@@ -12,6 +12,7 @@ import ./moisture { Basis }
 import ./plant_total { Total }
 import ./remarks
 import ./row { Row }
+import ./vocabulary
 import ./words { Word }
 
 // A real ticket has a few dozen lines, and a pasted book would stall the page.
@@ -221,7 +222,7 @@ fn may_part_limit(before: [Word], after: [Word]) -> Bool {
   colon = after.find_where(word => word.text.has(':')) else 0
   is_aside = colon > 0 and (after[1].starts_cell or after[0].text.ends_with(")"))
   end = if not after[0].starts_cell { colon + 1 } else if is_aside { 1 } else { 0 }
-  additions.sounds_like_limit("{words.joined(before[from..])} {words.joined(after[..end])}")
+  vocabulary.sounds_like_limit("{words.joined(before[from..])} {words.joined(after[..end])}")
 }
 
 fn entry_for(part: [Word], line: Size, columns: Heading, is_in_table: Bool) -> Entry {
