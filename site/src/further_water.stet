@@ -12,19 +12,25 @@ import ./words { Word }
 // An `amount` is only water if its row is, which may not be known until she says.
 pub type Further = water | amount
 
+// What a row is supposed to be, in asking whether a figure on it is one of the plant's workings.
+type RowOf = anything | water
+
 // A figure other than the actual weight. Its column is none if the layout doesn't show which it is.
 data Spare { figure: Figure, column: Column?, is_added_on: Bool }
 
 // `printed` is what was read from the line. A labeled row names each of its figures.
 pub fn on(line: [Word], columns: Heading, printed: Row, is_labeled: Bool) -> Further? {
   spares = spares_on(line, columns, is_labeled)
-  of_water = spares.filter(spare => is_water(spare, columns))
-  if of_water.any(spare => not is_working(spare, columns, printed, false)) { return :water }
 
+  // A figure that's plainly water is asked about on any row, unless it's a working even for sand.
+  of_water = spares.filter(spare => is_water(spare, columns))
+  if of_water.any(spare => not is_working(spare, columns, printed, :anything)) { return :water }
+
+  // Any other figure only matters if the row is water or ice, where fewer can be workings.
   is_listed = not is_labeled and is_list(line, columns, printed)
   has_more = spares.any(spare => {
     if spare.column is some(:design | :target) { return is_listed }
-    not is_working(spare, columns, printed, true)
+    not is_working(spare, columns, printed, :water)
   })
 
   if has_more { :amount } else { none }
@@ -66,32 +72,32 @@ fn is_water(spare: Spare, columns: Heading) -> Bool {
     or (spare.column is none and spare.figure.unit is not none and columns.has(:added_water))
 }
 
-fn is_working(spare: Spare, columns: Heading, printed: Row, is_water_row: Bool) -> Bool {
+fn is_working(spare: Spare, columns: Heading, printed: Row, row_of: RowOf) -> Bool {
   figure = spare.figure
   if spare.column is some(column) {
     return column == :other
       or (column == :variance and figure.unit is none)
-      or suits(column, figure, printed, is_water_row)
+      or suits(column, figure, printed, row_of)
   }
 
   if columns.has(:variance) and is_variance(figure, printed) { return true }
   if spare.is_added_on or has_open_column(columns) { return false }
   is_converted(figure, printed) or columns.beyond_label().any(column => {
-    column is :other | :water and suits(column, figure, printed, is_water_row)
+    column is :other | :water and suits(column, figure, printed, row_of)
   })
 }
 
 // Whether a figure is what the plant would put in this column. On a row of sand or stone, that
 // includes the water that it carries.
-fn suits(column: Column, figure: Figure, printed: Row, is_water_row: Bool) -> Bool {
+fn suits(column: Column, figure: Figure, printed: Row, row_of: RowOf) -> Bool {
   match column {
     :design | :target => true
     :variance => is_variance(figure, printed)
-    :other => not is_water_row or figure.unit is none or restates(figure, printed)
-    :water => not is_water_row or restates(figure, printed)
+    :other => row_of == :anything or figure.unit is none or restates(figure, printed)
+    :water => row_of == :anything or restates(figure, printed)
     :actual => is_converted(figure, printed)
     :moisture | :total_moisture | :free_moisture | :absorption =>
-      not is_water_row or (figure.unit is none and figure.number == 100)
+      row_of == :anything or (figure.unit is none and figure.number == 100)
     :added_water | :unknown => false
   }
 }

@@ -7,45 +7,103 @@ import ./row { Row }
 import ./vocabulary { is_sum }
 import ./words { Word }
 
-// `found` is the line's figures, if they could be read. A line is in the table if it's below a
-// heading, or if the ticket has none.
+// Each step below takes a line for one of these, or leaves it to the next.
+type Taken = ingredient | remark
+
+// A line is in the table if it's below a heading, or if the ticket has none.
+data Clues {
+  terms: List<Text>,
+  names_ingredient: Bool,
+  has_amount: Bool,
+  number_count: Int,
+  is_in_table: Bool,
+}
+
+// `subject` is the words that say what a line is about.
+data Topic { subject: Text, is_later_water: Bool, has_water_volume: Bool }
+
+// `found` is the line's figures, if they could be read. The surest signs come first, so that a word
+// such as "total" or "truck" can't hide a row, or water that was added.
 pub fn may_be_ingredient(line: [Word], found: Row?, is_in_table: Bool) -> Bool {
   text = words.joined(line)
-  terms = words.letter_runs(text)
-  names_ingredient = labels.names_ingredient(text)
-  has_amount = figures.has_amount(line)
-  numbers = line.count(word => has_number(word))
-
-  if found is some(printed)
-      and printed.target is not none
-      and (is_in_table or names_ingredient or has_amount) {
-    return not is_row_of_totals(printed.label, terms)
+  clues = Clues {
+    terms: words.letter_runs(text),
+    names_ingredient: labels.names_ingredient(text),
+    has_amount: figures.has_amount(line),
+    number_count: line.count(word => has_number(word)),
+    is_in_table,
   }
 
-  if has_row_shape(line) { return true }
+  if by_two_weights(line, found, clues) is some(taken) { return taken == :ingredient }
+  topic = topic_of(line, text)
+  taken = by_later_water(topic, clues)
+    else by_subject(line, topic.subject)
+    else by_lone_figure(found, topic, clues)
+    else by_what_is_left(clues)
+  taken == :ingredient
+}
 
-  // Only the words before the first number say what a line is about.
+// A target and an actual weight make a row, even if they're damaged, unless it's a row of totals.
+fn by_two_weights(line: [Word], found: Row?, clues: Clues) -> Taken? {
+  if found is some(printed)
+      and printed.target is not none
+      and (clues.is_in_table or clues.names_ingredient or clues.has_amount) {
+    return if is_row_of_totals(printed.label, clues.terms) { :remark } else { :ingredient }
+  }
+
+  if has_row_shape(line) { :ingredient } else { none }
+}
+
+// Only the words before the first number say what a line is about.
+fn topic_of(line: [Word], text: Str) -> Topic {
   opening = line[..line.find_where(word => has_number(word)) else line.size]
   is_later_water = labels.names_later_water(text)
   has_water_volume = figures.has_water_volume(line)
   subject =
     words.joined(if is_later_water or has_water_volume { before_aside(opening) } else { opening })
-  if is_later_water or (terms.has("added") and has_amount) {
-    // "Max water added on site: 12 gal" is only a limit, but a second figure may be what was added.
-    return numbers > 1 or (numbers == 1 and not is_withheld(subject))
+  Topic { subject, is_later_water, has_water_volume }
+}
+
+// Water from the drum or the site is an ingredient if it has a figure. "Max water added on site:
+// 12 gal" is only a limit, but a second figure may be what was added.
+fn by_later_water(topic: Topic, clues: Clues) -> Taken? {
+  if not topic.is_later_water and not (clues.terms.has("added") and clues.has_amount) {
+    return none
   }
 
-  // In "Load total 39124 lb  Water 298 gal", the first words are about all that follows.
-  if words.letter_runs(subject).any(term => is_sum(term) or term == "design") { return false }
-  if has_familiar_amount(line) { return true }
-  if vocabulary.tells_of_setting(subject) or is_ratio(subject) { return false }
+  is_in_load =
+    clues.number_count > 1 or (clues.number_count == 1 and not is_withheld(topic.subject))
+  if is_in_load { :ingredient } else { :remark }
+}
 
-  if has_water_volume or (has_amount and (names_ingredient or is_in_table)) { return true }
-  if is_in_table and numbers > 0 and labels.names_ingredient(subject) { return true }
-  if found is some(printed) and labels.meaning(printed.label) == plain_water { return true }
-  if terms.any(term => is_paperwork(term)) { return false }
-  if not is_in_table { return has_amount }
-  numbers > 0 or (names_ingredient and terms.size <= 3)
+// A sum, a design, a setting or a ratio is a remark. In "Load total 39124 lb  Water 298 gal", the
+// first words are about all that follows. A setting's aren't, so an ingredient can come after one.
+fn by_subject(line: [Word], subject: Str) -> Taken? {
+  if words.letter_runs(subject).any(term => is_sum(term) or term == "design") { return :remark }
+  if has_familiar_amount(line) { return :ingredient }
+  if vocabulary.tells_of_setting(subject) or is_ratio(subject) { :remark } else { none }
+}
+
+// One figure is enough if its unit, its place or its label could be an ingredient's.
+fn by_lone_figure(found: Row?, topic: Topic, clues: Clues) -> Taken? {
+  is_ingredient = topic.has_water_volume
+    or (clues.has_amount and (clues.names_ingredient or clues.is_in_table))
+    or (clues.is_in_table and clues.number_count > 0 and labels.names_ingredient(topic.subject))
+    or (found is some(printed) and labels.meaning(printed.label) == plain_water)
+  if is_ingredient { :ingredient } else { none }
+}
+
+// A word of paperwork now makes a remark. Without one, it takes an amount above the table to be
+// asked about, and in the table only a number or an ingredient's bare name.
+fn by_what_is_left(clues: Clues) -> Taken {
+  if clues.terms.any(term => is_paperwork(term)) { return :remark }
+  is_in_doubt = if clues.is_in_table {
+    clues.number_count > 0 or (clues.names_ingredient and clues.terms.size <= 3)
+  } else {
+    clues.has_amount
+  }
+
+  if is_in_doubt { :ingredient } else { :remark }
 }
 
 const plain_water = labels.Meaning { kind: :water, is_familiar: true }

@@ -104,14 +104,25 @@ pub fn read(text: Str) -> Ticket {
 }
 
 // Of several figures, across or down, there's no telling which is the water.
-fn entry_under(caption: Str, line: [Word], number: Size, is_first: Bool) -> Entry {
+fn entry_under(caption: Str, line: [Word], line_number: Size, is_first: Bool) -> Entry {
   text = words.joined(line)
   if not is_first or figures.count_in(text) > 1 {
-    return Entry { line: number, text, role: :ingredient, label: "", is_addition: true, caption }
+    return Entry {
+      line: line_number,
+      text,
+      role: :ingredient,
+      label: "",
+      is_addition: true,
+      caption,
+    }
   }
 
   both = words.of("{caption} {text}")
-  Entry { ..as_addition(entry_for(both, number, heading.assumed(), false), both), text, caption }
+  Entry {
+    ..as_addition(entry_for(both, line_number, heading.assumed(), false), both),
+    text,
+    caption,
+  }
 }
 
 fn as_addition(entry: Entry, statement: [Word]) -> Entry {
@@ -127,7 +138,7 @@ fn as_addition(entry: Entry, statement: [Word]) -> Entry {
 
 fn entries_on(
   line: [Word],
-  number: Size,
+  line_number: Size,
   columns: Heading,
   is_in_table: Bool,
   caption: Text?,
@@ -137,29 +148,62 @@ fn entries_on(
   var entries = List<Entry>(), is_after_addition = false
   for at, part in parts {
     // What follows added water on its line may be more of it, even above the table.
-    entry = entry_for(part, number, columns, is_in_table or is_after_addition)
-    is_totals = not is_after_addition and is_only_totals(entry, part, columns, is_in_table)
-    is_aside = is_totals or entry.role == :remark
-    if held[at] {
-      entries.push(as_addition(entry, part))
-      is_after_addition = true
-    } else if is_aside and caption is not none and plant_total.has_actual_amount(part) {
-      entries.push(as_addition(Entry { ..entry, caption }, part))
-    } else if is_aside
-        and is_after_addition
-        and entry.totals.is_empty()
-        and further_water.is_in_remark(part) {
-      entries.push(as_addition(Entry { ..entry, row: none }, part))
-    } else if is_totals or additions.is_harmless(part) {
-      entries.push(Entry { ..entry, role: :remark, row: none })
-    } else if is_doubtful_later_water(entry, part) {
-      entries.push(Entry { ..entry, row: none, has_assumed_columns: false })
+    entry = entry_for(part, line_number, columns, is_in_table or is_after_addition)
+    sense: Sense = if held[at] {
+      :addition
     } else {
-      entries.push(entry)
+      is_totals = not is_after_addition and is_only_totals(entry, part, columns, is_in_table)
+      sense_of(entry, part, Clues {
+        is_totals,
+        has_caption: caption is not none,
+        is_after_addition,
+      })
     }
+
+    if sense == :addition { is_after_addition = true }
+    entries.push(match sense {
+      :addition => as_addition(entry, part)
+      :amount_of_caption => as_addition(Entry { ..entry, caption }, part)
+      :more_of_addition => as_addition(Entry { ..entry, row: none }, part)
+      :remark => Entry { ..entry, role: :remark, row: none }
+      :amount_in_doubt => Entry { ..entry, row: none, has_assumed_columns: false }
+      :as_read => entry
+    })
   }
 
   entries
+}
+
+// What a statement is taken for. An `addition` meets the owner's rule for added water and ice,
+// which comes before anything else that its line says.
+type Sense = addition | amount_of_caption | more_of_addition | remark | amount_in_doubt | as_read
+
+// `has_caption` says that the line above names added water, and gives no figure for it.
+data Clues { is_totals: Bool, has_caption: Bool, is_after_addition: Bool }
+
+// The steps that find water come before the one that sets a statement aside, since the same
+// statement can suit both.
+fn sense_of(entry: Entry, statement: [Word], clues: Clues) -> Sense {
+  would_be_set_aside = clues.is_totals or entry.role == :remark
+
+  // "Actual 30 gal" is a plant's total, except just under "Water added on site".
+  if would_be_set_aside and clues.has_caption and plant_total.has_actual_amount(statement) {
+    return :amount_of_caption
+  }
+
+  // "Total: 30 gal" is a remark, except after added water on its line.
+  if would_be_set_aside
+      and clues.is_after_addition
+      and entry.totals.is_empty()
+      and further_water.is_in_remark(statement) {
+    return :more_of_addition
+  }
+
+  // A plant's total, a plain limit or a blank has nothing to count, even if it reads as a row. So
+  // its amount isn't worth doubting either.
+  if clues.is_totals or additions.is_harmless(statement) { return :remark }
+
+  if is_doubtful_later_water(entry, statement) { :amount_in_doubt } else { :as_read }
 }
 
 // Whether a statement has the plant's totals, and nothing else that could be counted.
