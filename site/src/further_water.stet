@@ -75,7 +75,7 @@ fn is_water(spare: Spare, columns: Heading) -> Bool {
 fn is_working(spare: Spare, columns: Heading, printed: Row, row_of: RowOf) -> Bool {
   figure = spare.figure
   if spare.column is some(column) {
-    return column == :other
+    return column == :workings
       or (column == :variance and figure.unit is none)
       or suits(column, figure, printed, row_of)
   }
@@ -83,7 +83,7 @@ fn is_working(spare: Spare, columns: Heading, printed: Row, row_of: RowOf) -> Bo
   if columns.has(:variance) and is_variance(figure, printed) { return true }
   if spare.is_added_on or has_open_column(columns) { return false }
   is_converted(figure, printed) or columns.beyond_label().any(column => {
-    column is :other | :water and suits(column, figure, printed, row_of)
+    column is :workings | :water and suits(column, figure, printed, row_of)
   })
 }
 
@@ -93,7 +93,7 @@ fn suits(column: Column, figure: Figure, printed: Row, row_of: RowOf) -> Bool {
   match column {
     :design | :target => true
     :variance => is_variance(figure, printed)
-    :other => row_of == :anything or figure.unit is none or restates(figure, printed)
+    :workings => row_of == :anything or figure.unit is none or restates(figure, printed)
     :water => row_of == :anything or restates(figure, printed)
     :actual => is_converted(figure, printed)
     :moisture | :total_moisture | :free_moisture | :absorption =>

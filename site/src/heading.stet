@@ -6,8 +6,8 @@ import ./vocabulary { is_water }
 import ./words { Spacing, Word }
 
 // `design` is the recipe for one yard or one cubic meter, and `target` is for the whole load.
-// `water` is headed by just that word or a unit of it. `other` has the rest of the plant's usual
-// workings, which add no water, and an `unknown` column may have anything.
+// `water` is headed by just that word or a unit of it. `workings` has the rest of the plant's usual
+// figures, which add no water, and an `unknown` column may have anything.
 pub type Column =
   | design
   | target
@@ -19,7 +19,7 @@ pub type Column =
   | variance
   | added_water
   | water
-  | other
+  | workings
   | unknown
 
 pub fn Column.is_percentage(self) -> Bool {
@@ -29,6 +29,12 @@ pub fn Column.is_percentage(self) -> Bool {
 // `name_from` is where a percentage's own name begins, if the word before it may head another
 // column, as in "% Free Moist" or "Temp Total Moist".
 pub data Place { column: Column, from: Int = 0, to: Int = 0, name_from: Int? = none }
+
+// A place as it's first found. Its column is none unless it's one that's read, until
+// `unread_column` has named it from all of its words.
+data Span { column: Column?, from: Int, to: Int, name_from: Int? = none }
+
+fn Span.is_percentage(self) -> Bool { @column?.is_percentage() == true }
 
 // `places` has only the columns of figures. `unit` is one that's given in the heading itself.
 // `leading` has the columns before them, unless the last of those plainly holds the label.
@@ -74,19 +80,14 @@ pub fn read(line: [Word]) -> Heading? {
 
   var places = List<Place>(), leading = List<Place>(), is_after_label = false
   for cell in cells_of(line) {
-    for found in places_in(cell) {
-      column = if found.column == :other {
-        other_column(terms_at(found, cell))
-      } else {
-        found.column
-      }
-
-      place = Place { ..found, column }
-      if column is not :water | :other | :unknown or not places.is_empty() {
+    for span in spans_in(cell) {
+      column = span.column else unread_column(terms_at(span, cell))
+      place = Place { column, from: span.from, to: span.to, name_from: span.name_from }
+      if column is not :water | :workings | :unknown or not places.is_empty() {
         places.push(place)
       } else {
         leading.push(place)
-        is_after_label = terms_at(place, cell).any(term => names_label(term))
+        is_after_label = terms_at(span, cell).any(term => names_label(term))
       }
     }
   }
@@ -114,7 +115,8 @@ pub fn is_sentence(line: Str) -> Bool {
   terms = words.letter_runs(line).filter(term => term != "mix")
   actual = terms.find_where(term => column_named(term) == :actual) else return false
   leads_to_target = any at in actual + 1..terms.size {
-    terms[at - 1] is "as" | "to" | "per" | "vs" and column_named(terms[at]) is :target | :design
+    terms[at - 1] is "as" | "to" | "per" | "vs"
+      and column_named(terms[at]) is some(:target | :design)
   }
 
   leads_to_target or terms.any(term => {
@@ -133,21 +135,21 @@ fn begins_with_unit(text: Str) -> Bool {
 }
 
 // What a column holds, if it isn't one that's read.
-fn other_column(terms: [Text]) -> Column {
+fn unread_column(terms: [Text]) -> Column {
   if terms.any(term => vocabulary.heads_added_water(term)) { return :added_water }
   if terms.any(term => names_variance(term)) { return :variance }
-  if terms.any(term => vocabulary.is_temperature(term)) { return :other }
+  if terms.any(term => vocabulary.is_temperature(term)) { return :workings }
 
   has_water =
     terms.any(term => is_water(term) or figures.unit_named(term) is some(:gallon | :liter))
   names = terms.filter(term => not is_filler(term) and not is_water(term))
   if names.is_empty() {
     if has_water { return :water }
-    return if terms.any(term => is_percent_sign(term)) { :other } else { :unknown }
+    return if terms.any(term => is_percent_sign(term)) { :workings } else { :unknown }
   }
 
   if names.all(term => names_working(term)) or vocabulary.sounds_like_limit(terms.join(" ")) {
-    return :other
+    return :workings
   }
 
   if has_water or names.has("ice") { :added_water } else { :unknown }
@@ -158,7 +160,7 @@ fn names_variance(term: Str) -> Bool {
 }
 
 fn names_working(term: Str) -> Bool {
-  column_named(term) != :other
+  column_named(term) is not none
     or vocabulary.heads_workings(term)
     or term is "free" | "surface" | "surf" | "absorbed" | "total" | "tot" | "net" | "ssd" | "dry"
     or term is "adj" | "adjusted" | "adjustment" | "corr" | "correction"
@@ -171,8 +173,8 @@ fn names_label(term: Str) -> Bool {
   term is "material" | "materials" | "ingredient" | "item" | "product" | "description" | "name"
 }
 
-fn terms_at(place: Place, cell: [Word]) -> List<Text> {
-  cell.filter(word => place.from <= word.from < place.to).map(word => word.text)
+fn terms_at(span: Span, cell: [Word]) -> List<Text> {
+  cell.filter(word => span.from <= word.from < span.to).map(word => word.text)
 }
 
 // "Absorption (gal)" and "Moisture Wt" are amounts of water, and not percentages.
@@ -180,7 +182,7 @@ fn column_at(place: Place, places: [Place], line: [Word]) -> Column {
   if not place.column.is_percentage() { return place.column }
   text = text_from(place.from, place, places, line)
   is_weight = not text.has('%') and words.letter_runs(text).any(term => names_amount(term))
-  if is_weight or not figures.units_in(text).is_empty() { :other } else { place.column }
+  if is_weight or not figures.units_in(text).is_empty() { :workings } else { place.column }
 }
 
 // The heading's words from a position up to the column that follows `last`.
@@ -209,48 +211,48 @@ fn terms_of(word: Str) -> List<Text> {
 }
 
 // A cell is usually one column, but with single spaces the whole heading is one cell.
-fn places_in(cell: [Word]) -> List<Place> {
+fn spans_in(cell: [Word]) -> List<Span> {
   if cell.all(word => has_no_figures(word.text)) { return [] }
   terms = cell.filter(word => not is_filler(word.text))
-  whole_cell = Place { column: :other, from: cell[0].from, to: cell[cell.size - 1].to }
+  whole_cell = Span { column: none, from: cell[0].from, to: cell[cell.size - 1].to }
   if terms is [first, second]
       and not cell.any(word => first.from < word.from < second.from and ends_name(word.text))
-      and cell_named(first.text, second.text) is some(column) {
-    return [named_from(first.from, Place { ..whole_cell, column })]
+      and cell_named(first.text, second.text) is some(name) {
+    return [named_from(first.from, Span { ..whole_cell, column: name.column })]
   }
 
-  places = with_loose_signs(places_named(terms), cell)
-  known = places.filter(place => place.column != :other)
-  if known.any(place => place.column != known[0].column) { return places }
+  spans = with_loose_signs(spans_named(terms), cell)
+  known = spans.filter(span => span.column is not none)
+  if known.any(span => span.column != known[0].column) { return spans }
 
   // What follows the name of a percentage may be another column, a single space away.
-  if places[..max(places.size - 1, 0)].any(place => place.column.is_percentage()) { return places }
-  name = known.first() else return [whole_cell]
-  [named_from(name.from, Place { ..whole_cell, column: name.column })]
+  if spans[..max(spans.size - 1, 0)].any(span => span.is_percentage()) { return spans }
+  only = known.first() else return [whole_cell]
+  [named_from(only.from, Span { ..whole_cell, column: only.column })]
 }
 
-fn named_from(from: Int, place: Place) -> Place {
-  is_shared = place.column.is_percentage() and place.from < from
-  if is_shared { Place { ..place, name_from: from } } else { place }
+fn named_from(from: Int, span: Span) -> Span {
+  is_shared = span.is_percentage() and span.from < from
+  if is_shared { Span { ..span, name_from: from } } else { span }
 }
 
 // The sign in "Actual % Moist" may be a variance. That in "Var % Moist" or "Moist % Abs" isn't.
-fn with_loose_signs(take places: List<Place>, cell: [Word]) -> List<Place> {
-  for at in 1..places.size {
-    (before, place) = (places[at - 1], places[at])
-    has_sign = cell.any(word => before.to <= word.from < place.from and is_percent_sign(word.text))
+fn with_loose_signs(take spans: List<Span>, cell: [Word]) -> List<Span> {
+  for at in 1..spans.size {
+    (before, span) = (spans[at - 1], spans[at])
+    has_sign = cell.any(word => before.to <= word.from < span.from and is_percent_sign(word.text))
     is_variance = terms_at(before, cell).any(term => names_variance(term))
-    is_loose = has_sign and not before.column.is_percentage() and not is_variance
-    if is_loose and place.column.is_percentage() { places[at].name_from = place.from }
+    is_loose = has_sign and not before.is_percentage() and not is_variance
+    if is_loose and span.is_percentage() { spans[at].name_from = span.from }
   }
 
-  places
+  spans
 }
 
 fn is_percent_sign(term: Str) -> Bool { term is "pct" | "percent" }
 
-fn places_named(terms: [Word]) -> List<Place> {
-  var places = List<Place>(), at = 0
+fn spans_named(terms: [Word]) -> List<Span> {
+  var spans = List<Span>(), at = 0
   while at < terms.size {
     term = terms[at]
 
@@ -258,50 +260,56 @@ fn places_named(terms: [Word]) -> List<Place> {
     is_parted = terms.get(at + 1)?.text == "water" and terms.get(at + 2)?.text == "added"
     if not is_parted
         and terms.get(at + 1) is some(next)
-        and pair_named(term.text, next.text) is some(column) {
-      places.push(Place { column, from: term.from, to: next.to })
+        and pair_named(term.text, next.text) is some(name) {
+      spans.push(Span { column: name.column, from: term.from, to: next.to })
       at += 2
     } else {
-      places.push(Place { column: column_named(term.text), from: term.from, to: term.to })
+      spans.push(Span { column: column_named(term.text), from: term.from, to: term.to })
       at += 1
     }
   }
 
-  places
+  spans
 }
 
+// Two words that make one column's name. As in a Span, that column is none unless it's read.
+data Pair { column: Column? }
+
 // These pairs are only one column when they fill a cell. Elsewhere they may be two.
-fn cell_named(first: Str, second: Str) -> Column? {
+fn cell_named(first: Str, second: Str) -> Pair? {
   match (column_named(first), column_named(second)) {
-    (:actual, :moisture) => :moisture
-    (:moisture, :other) => pair_named(second, first) else :other
-    (:absorption, :other) => :other
+    (some(:actual), some(:moisture)) => Pair { column: :moisture }
+    (some(:moisture), none) => Pair { column: pair_named(second, first)?.column }
+    (some(:absorption), none) => Pair { column: none }
     else => none
   }
 }
 
-fn pair_named(first: Str, second: Str) -> Column? {
+fn pair_named(first: Str, second: Str) -> Pair? {
   match (first, column_named(second)) {
-    ("total" | "tot", :moisture) => :total_moisture
-    ("free" | "surface" | "surf", :moisture) => :free_moisture
-    ("ssd", :target) => :design
-    ("actual" | "free" | "total" | "moisture", _) if vocabulary.is_paired_water(second) => :other
+    ("total" | "tot", some(:moisture)) => Pair { column: :total_moisture }
+    ("free" | "surface" | "surf", some(:moisture)) => Pair { column: :free_moisture }
+    ("ssd", some(:target)) => Pair { column: :design }
+    ("actual" | "free" | "total" | "moisture", _) if vocabulary.is_paired_water(second) => Pair {
+      column: none,
+    }
     else => none
   }
 }
 
 pub fn begins_column_name(word: Str) -> Bool {
-  column_named(word.lower_ascii()) != :other
+  column_named(word.lower_ascii()) is not none
     or pair_named(word.lower_ascii(), "moisture") is not none
 }
 
-table column_named(word: Str) -> Column {
+// The columns that are read.
+table column_named(word: Str) -> Column? {
   "design" or "recipe"                        => :design
   "target" or "tgt" or "required" or "req" or "reqd" => :target
   "actual" or "act" or "batched" or "weighed" => :actual
   "moisture" or "moist" or "mois" or "mst" or "mc" => :moisture
   "absorption" or "absorp" or "absorb" or "abs" => :absorption
-  else                                        => :other
+  else                                        => none
 }
 
 // These words add to a column's name.

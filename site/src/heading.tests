@@ -7,7 +7,7 @@ test "names of several words are one column each, however they're spaced" {
     "Material   Design Qty   Required   Batched   % Var   % Moisture   Actual Wat",
     "Material Design Qty Required Batched % Var % Moisture Actual Wat",
   )
-  expect columns(line) == [:design, :target, :actual, :variance, :moisture, :other]
+  expect columns(line) == [:design, :target, :actual, :variance, :moisture, :workings]
 }
 
 test "columns can come in any order, and one for units has no figures" {
@@ -17,7 +17,7 @@ test "columns can come in any order, and one for units has no figures" {
 
 test "a correction for moisture isn't the moisture" {
   expect columns("Item  Target  Actual  Moisture Adj  Actual Moisture  Abs Water")
-    == [:target, :actual, :other, :moisture, :other]
+    == [:target, :actual, :workings, :moisture, :workings]
 }
 
 test "the basis of the moisture is only known if the heading says it" {

@@ -250,7 +250,7 @@ fn suits_units(cells: Cells, found: [Figure]) -> Bool {
     :moisture | :total_moisture | :free_moisture | :absorption =>
       figure.unit is none and (figure.number else 0) <= 100
     :target | :actual => figure.unit is not none or figure.number is none or not prints_units
-    :design | :variance | :added_water | :water | :other | :unknown => true
+    :design | :variance | :added_water | :water | :workings | :unknown => true
   })
 }
 
