@@ -153,7 +153,7 @@ fn entries_on(
       :addition
     } else {
       is_totals = not is_after_addition and is_only_totals(entry, part, columns, is_in_table)
-      sense_of(entry, part, Clues {
+      sense_of(entry, part, Surroundings {
         is_totals,
         has_caption: caption is not none,
         is_after_addition,
@@ -179,21 +179,21 @@ fn entries_on(
 type Sense = addition | amount_of_caption | more_of_addition | remark | amount_in_doubt | as_read
 
 // `has_caption` says that the line above names added water, and gives no figure for it.
-data Clues { is_totals: Bool, has_caption: Bool, is_after_addition: Bool }
+data Surroundings { is_totals: Bool, has_caption: Bool, is_after_addition: Bool }
 
 // The steps that find water come before the one that sets a statement aside, since the same
 // statement can suit both.
-fn sense_of(entry: Entry, statement: [Word], clues: Clues) -> Sense {
-  would_be_set_aside = clues.is_totals or entry.role == :remark
+fn sense_of(entry: Entry, statement: [Word], around: Surroundings) -> Sense {
+  would_be_set_aside = around.is_totals or entry.role == :remark
 
   // "Actual 30 gal" is a plant's total, except just under "Water added on site".
-  if would_be_set_aside and clues.has_caption and plant_total.has_actual_amount(statement) {
+  if would_be_set_aside and around.has_caption and plant_total.has_actual_amount(statement) {
     return :amount_of_caption
   }
 
   // "Total: 30 gal" is a remark, except after added water on its line.
   if would_be_set_aside
-      and clues.is_after_addition
+      and around.is_after_addition
       and entry.totals.is_empty()
       and further_water.is_in_remark(statement) {
     return :more_of_addition
@@ -201,7 +201,7 @@ fn sense_of(entry: Entry, statement: [Word], clues: Clues) -> Sense {
 
   // A plant's total, a plain limit or a blank has nothing to count, even if it reads as a row. So
   // its amount isn't worth doubting either.
-  if clues.is_totals or additions.is_harmless(statement) { return :remark }
+  if around.is_totals or additions.is_harmless(statement) { return :remark }
 
   if is_doubtful_later_water(entry, statement) { :amount_in_doubt } else { :as_read }
 }
